@@ -1,0 +1,40 @@
+// takes [LOG]
+//
+// This is the only module that reads or prints. The others work on plain values.
+import cli
+import io
+import ./log { Log, Problem }
+
+// Cuts a keyboard log into phrases, and lists each idea with its takes.
+data Options {
+  log: cli.FileOrDash?,  // the log of key and pedal events, or else standard input
+}
+
+Options is cli.Cli { log as "LOG" }
+
+type BadLine { line: Size, problem: Problem }
+
+fn read_log(path: Path?) -> Log {
+  var night = Log(), line: Size = 0
+  io.reader_or_stdin(path).each_line(text => {
+    line += 1
+    night.add_line(text, line) catch problem { fail BadLine { line, problem } }
+  })
+
+  night
+}
+
+fn main() -> u8 {
+  options = cli.read<Options>("takes") catch e { return cli.report(e) }
+  night = read_log(options.log?.path()) catch e {
+    return match e {
+      BadLine(bad) => io.report(1, "takes: line {bad.line}: {bad.problem.message}")
+      io.Error(reason) => io.report(2, "takes: {reason}")
+    }
+  }
+
+  output = "{night.events.size.with_noun("event", "events")}\n"
+  io.with_stdout(add => add(output)) catch e { return io.report(3, "takes: output was lost: {e}") }
+
+  0
+}

@@ -1,0 +1,34 @@
+// These tests run the real main on a simulated machine.
+import server/scenarios { CommandResult, run_command, start_command }
+
+fn with_tool(scene: fn()) {
+  scenarios.run(main, autostart: false, files: [("night.log", "1 on C4\r\n2 off C4\r\n")], scene)
+}
+
+test "reads a file or standard input" with scenarios {
+  with_tool(() => {
+    expect run_command("night.log") == CommandResult { stdout: "2 events\n" }
+    expect run_command(each("", "-"), input: "1 on C4\n2 off C4") == run_command("night.log")
+  })
+}
+
+test "each failure has its message and exit code" with scenarios {
+  with_tool(() => {
+    expect run_command("", input: "# start\n2 on 60\n1 off 60\n") == CommandResult {
+      exit_code: 1,
+      stderr: "takes: line 3: the time is earlier than the event before it\n",
+    }
+
+    expect run_command("x")
+      == CommandResult { exit_code: 2, stderr: "takes: \"x\": no such file or folder\n" }
+    expect run_command("--loud").exit_code == 2
+  })
+}
+
+test "a reader that goes away ends the tool with 141" with scenarios {
+  with_tool(() => {
+    process = start_command("night.log")
+    process.close_output()
+    expect process.wait_for_exit(1m) == 141
+  })
+}
