@@ -4,6 +4,8 @@
 import cli
 import io
 import ./log { Log, Problem }
+import ./notes
+import ./report
 
 // Cuts a keyboard log into phrases, and lists each idea with its takes.
 data Options {
@@ -33,7 +35,7 @@ fn main() -> u8 {
     }
   }
 
-  output = "{night.events.size.with_noun("event", "events")}\n"
+  output = report.note_list(notes.pair(night))
   io.with_stdout(add => add(output)) catch e { return io.report(3, "takes: output was lost: {e}") }
 
   0

@@ -7,8 +7,16 @@ fn with_tool(scene: fn()) {
 
 test "reads a file or standard input" with scenarios {
   with_tool(() => {
-    expect run_command("night.log") == CommandResult { stdout: "2 events\n" }
+    expect run_command("night.log")
+      == CommandResult { stdout: "0:00:01.000  0:00:02.000  C4    line 1\n" }
     expect run_command(each("", "-"), input: "1 on C4\n2 off C4") == run_command("night.log")
+  })
+}
+
+test "marks a guessed ending" with scenarios {
+  with_tool(() => {
+    expect run_command("", input: "1 on F#4\n").stdout
+      == "0:00:01.000  0:00:01.500  F#4   line 1  ending guessed\n"
   })
 }
 
