@@ -5,14 +5,18 @@ import cli
 import io
 import ./log { Log, Problem }
 import ./notes
+import ./phrases
 import ./report
 
 // Cuts a keyboard log into phrases, and lists each idea with its takes.
 data Options {
-  log: cli.FileOrDash?,  // the log of key and pedal events, or else standard input
+  log: cli.FileOrDash?,     // the log of key and pedal events, or else standard input
+  pause: Silence = 1500ms,  // how long a silence ends a phrase
 }
 
-Options is cli.Cli { log as "LOG" }
+Options is cli.Cli { log as "LOG", pause as "--pause TIME" }
+
+type Silence = Duration where it >= 1ms, "must be at least 1ms"
 
 type BadLine { line: Size, problem: Problem }
 
@@ -35,7 +39,7 @@ fn main() -> u8 {
     }
   }
 
-  output = report.note_list(notes.pair(night))
+  output = report.note_list(phrases.cut(night, notes.pair(night), options.pause.ms()))
   io.with_stdout(add => add(output)) catch e { return io.report(3, "takes: output was lost: {e}") }
 
   0

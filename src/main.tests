@@ -20,6 +20,17 @@ test "marks a guessed ending" with scenarios {
   })
 }
 
+test "--pause sets the silence that ends a phrase" with scenarios {
+  input = "1 on C4\n2 off C4\n4 on D4\n5 off D4\n"
+  first = "0:00:01.000  0:00:02.000  C4    line 1\n"
+  second = "0:00:04.000  0:00:05.000  D4    line 3\n"
+  with_tool(() => {
+    expect run_command("", input: input).stdout == "{first}\n{second}"
+    expect run_command("--pause 2.5s", input: input).stdout == "{first}{second}"
+    expect run_command("--pause 0s", input: input).exit_code == 2
+  })
+}
+
 test "each failure has its message and exit code" with scenarios {
   with_tool(() => {
     expect run_command("", input: "# start\n2 on 60\n1 off 60\n") == CommandResult {

@@ -1,17 +1,17 @@
 // Words what was found, for the composer to read.
 import ./notes { Note }
+import ./phrases { Phrase }
 import ./pitch
 
-// Lists each note on one line: its start, its end, its key and its line in the log.
-pub fn note_list(played: [Note]) -> Text {
-  var text = ""
-  for note in played {
-    mark = if note.is_guessed { "  ending guessed" } else { "" }
-    key = pitch.name(note.key).pad_end(4)
-    text.add("{exact_time(note.start)}  {exact_time(note.end)}  {key}  line {note.line}{mark}\n")
-  }
+// Lists each note on one line, with a blank line between phrases.
+pub fn note_list(played: [Phrase]) -> Text {
+  played.map(phrase => phrase.notes.map(note_line).join("")).join("\n")
+}
 
-  text
+fn note_line(note: Note) -> Text {
+  mark = if note.is_guessed { "  ending guessed" } else { "" }
+  key = pitch.name(note.key).pad_end(4)
+  "{exact_time(note.start)}  {exact_time(note.end)}  {key}  line {note.line}{mark}\n"
 }
 
 fn exact_time(milliseconds: Int) -> Text {

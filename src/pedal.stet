@@ -1,0 +1,102 @@
+// Works out when the sustain pedal was down.
+import ./log { Event, Log, Time }
+
+// A hold lasts until the log says that the pedal is up. If it never does, there's no end.
+data Hold { start: Time, end: Time? }
+
+// Each `pedal down` starts a hold, even during another. So both starts and ends are in order.
+pub type Pedal { holds: List<Hold> }
+  claim every j in 0..@holds.size {
+    every i in 0..j { is_in_order(@holds[i], @holds[j]) }
+  }
+
+spec fn is_in_order(first: Hold, second: Hold) -> Bool {
+  first.start <= second.start and lasts_until_end_of(second, first)
+}
+
+spec fn lasts_until_end_of(hold: Hold, other: Hold) -> Bool {
+  if hold.end is some(end) { other.end is some(other_end) and other_end <= end }
+}
+
+// The log has the pedal going down by `from`, and not coming up after that until `to`.
+pub spec fn is_held(events: [Event], from: Int, to: Int) -> Bool {
+  any at, event in events {
+    event.action is :pedal_down and event.time <= from and stays_down(events, at, to)
+  }
+}
+
+spec fn stays_down(events: [Event], at: Int, until: Int) -> Bool {
+  every later, event in events {
+    if later > at and event.action is :pedal_up { event.time >= until }
+  }
+}
+
+pub spec fn Pedal.covers(self, from: Int, to: Int) -> Bool {
+  any hold in @holds { hold.start <= from and (hold.end else to) >= to }
+}
+
+pub fn Pedal.new(night: Log) -> Pedal {
+  claim every from: Int, to: Int {
+    if is_held(night.events, from, to) { result.covers(from, to) }
+  }
+
+  var holds = List<Hold>(), next_lift: Time? = none
+  for at, event in reverse night.events {
+    invariant if next_lift is some(time) { is_later_lift(night.events, at - 1, time) }
+    invariant every k in at..night.events.size {
+      if night.events[k].action is :pedal_down {
+        any hold in holds { is_hold_of(hold, night.events, k) }
+      }
+    }
+
+    invariant every hold in holds {
+      at < night.events.size
+        and is_in_order(Hold { start: night.events[at].time, end: next_lift }, hold)
+    }
+
+    invariant every j in 0..holds.size {
+      every i in 0..j { is_in_order(holds[j], holds[i]) }
+    }
+
+    if event.action is :pedal_up { next_lift = event.time }
+    if event.action is :pedal_down { holds.push(Hold { start: event.time, end: next_lift }) }
+  }
+
+  Pedal { holds: holds.reversed() }
+}
+
+spec fn is_later_lift(events: [Event], at: Int, time: Int) -> Bool {
+  any later, event in events {
+    later > at and event.action is :pedal_up and event.time == time
+  }
+}
+
+spec fn is_hold_of(hold: Hold, events: [Event], at: Int) -> Bool {
+  0 <= at < events.size
+    and hold.start == events[at].time
+    and if hold.end is some(end) { is_later_lift(events, at, end) }
+}
+
+// Returns when the pedal went down, if the log never lifts it after that.
+pub fn Pedal.stuck_since(self) -> Time? { @holds.first_where(hold => hold.end is none)?.start }
+
+// Returns the longest that the pedal was up without a break, between these two times.
+pub fn Pedal.longest_lift(self, from: Int, to: Time) -> Int {
+  claim if @covers(from, to) or to <= from { result == 0 }
+  claim result <= max(to - from, 0)
+
+  first = @holds.partition_point(hold => hold.end is some(end) and end < from)
+  var longest = 0, lifted_at = from
+  for at in first..@holds.size {
+    invariant lifted_at >= from
+    invariant if @covers(from, to) { longest == 0 }
+    invariant every k in first..at { (@holds[k].end else to) <= lifted_at }
+
+    hold = @holds[at]
+    if hold.start >= to { break }
+    longest = max(longest, hold.start - lifted_at)
+    lifted_at = max(lifted_at, hold.end else to)
+  }
+
+  max(longest, to - lifted_at)
+}

@@ -1,0 +1,49 @@
+// Cuts the night's notes into phrases, wherever the keyboard falls silent.
+import ./log { Log }
+import ./notes { Note }
+import ./pedal { Pedal }
+
+// The silence that ends a phrase, in milliseconds.
+pub type Pause = Int where it > 0
+
+// The notes are in the order that they were pressed.
+pub data Phrase { notes: List<Note> } where notes.size > 0
+
+pub fn Phrase.start(self) -> Int { @notes[0].start }
+
+// A silence is a time with no key down and the pedal up.
+pub fn cut(night: Log, played: [Note], pause: Pause) -> List<Phrase> {
+  claim result.flat_map(phrase => phrase.notes) == played
+  claim every n in 1..result.size { are_apart(night, result[n - 1], result[n].notes[0], pause) }
+
+  sustain = Pedal(night)
+  var phrases = List<Phrase>(), current = List<Note>(), keys_up_at = 0
+  for at, note in played {
+    invariant phrases.flat_map(phrase => phrase.notes) + current == played[..at]
+    invariant every held in current { held.end <= keys_up_at }
+    invariant every n in 1..phrases.size {
+      are_apart(night, phrases[n - 1], phrases[n].notes[0], pause)
+    }
+
+    invariant if phrases.last() is some(last) {
+      current.size > 0 and are_apart(night, last, current[0], pause)
+    }
+
+    if current.size > 0 and sustain.longest_lift(keys_up_at, note.start) >= pause {
+      phrases.push(Phrase { notes: replace(edit current, []) })
+    }
+
+    current.push(note)
+    keys_up_at = max(keys_up_at, note.end)
+  }
+
+  if current.size > 0 { phrases.push(Phrase { notes: current }) }
+  phrases
+}
+
+// After each note of the phrase, there's a whole pause that the pedal isn't held through.
+spec fn are_apart(night: Log, phrase: Phrase, next: Note, pause: Int) -> Bool {
+  every note in phrase.notes {
+    next.start - note.end >= pause and not pedal.is_held(night.events, note.end, next.start)
+  }
+}
