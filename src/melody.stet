@@ -1,0 +1,51 @@
+// Picks out a phrase's top voice, which is what phrases are compared by.
+import ./notes { Note, chord_spread }
+import ./phrases { Phrase }
+import ./pitch { Key }
+
+// The top voice has one note at a time. `accompaniment` has the keys of all the other notes.
+pub data Melody { notes: List<Note>, accompaniment: List<Key> } where notes.size > 0
+
+pub fn Melody.new(phrase: Phrase) -> Melody {
+  is_hidden = find_hidden(phrase.notes)
+  var top = List<Note>(), accompaniment = List<Key>()
+  for at, note in phrase.notes {
+    if is_hidden[at] { accompaniment.push(note.key) } else { top.push(note) }
+  }
+
+  Melody { notes: top, accompaniment }
+}
+
+pub fn Melody.size(self) -> Int { @notes.size }
+pub fn Melody.key(self, at: Int) -> Key { @notes[at].key }
+
+// The milliseconds from one note's start to another's.
+pub fn Melody.time_between(self, from: Int, to: Int) -> Int {
+  @notes[to].start - @notes[from].start
+}
+
+// Only a higher note can hide another, so the highest is always left.
+fn find_hidden(played: [Note]) -> List<Bool> {
+  var is_hidden = List.filled(played.size, false), held = List<Int>()
+  for at, note in played {
+    held.retain(earlier => played[earlier].end >= note.start and played[earlier].key != note.key)
+    for earlier in held {
+      if hides(played[earlier], note) { is_hidden[at] = true }
+      if hides(note, played[earlier]) { is_hidden[earlier] = true }
+    }
+
+    held.push(at)
+  }
+
+  is_hidden
+}
+
+// A note is hidden in a chord, or under a held note. The overlaps of legato playing hide nothing.
+fn hides(upper: Note, lower: Note) -> Bool {
+  if upper.key <= lower.key { return false }
+  overlap = min(upper.end, lower.end) - max(upper.start, lower.start)
+  lag = upper.start - lower.start
+  is_chord = lag.abs() <= min(overlap, chord_spread)
+  is_covered = overlap * 3 > min(upper.length(), lower.length()) * 2 and lag * 2 <= overlap
+  is_chord or is_covered
+}

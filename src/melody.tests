@@ -1,0 +1,29 @@
+import ./playing { Move, Wait, log_of, log_of_moves }
+
+fn top_voice(text: Str) -> Text {
+  tune = Melody(Phrase { notes: notes.pair(log_of(text)) })
+  tune.notes.map(note => pitch.name(note.key)).join(" ")
+}
+
+test "takes the top of a chord, in whatever order its keys land" {
+  expect top_voice("0 on C4; 0.01 on G4; 0.03 on E4; 0.07 off C4; 0.08 off G4; 1 off E4") == "G4"
+  expect top_voice("0 on C4; 0.1 on E4; 0.2 on G4; 2 off C4; 2 off G4; 2 off E4") == "G4"
+}
+
+test "leaves out a bass under the tune" {
+  expect top_voice("0 on C3; 0 on E5; 0.2 off E5; 1 on D5; 1.2 off D5; 2 off C3") == "E5 D5"
+  expect top_voice("0 on E5; 0.5 on C3; 0.9 off C3; 1 on G3; 1.4 off G3; 2 off E5") == "E5"
+}
+
+test "keeps legato notes and grace notes" {
+  expect top_voice("0 on G4; 0.5 on E4; 0.7 off G4; 1 on A4; 1.2 off E4; 2 off A4") == "G4 E4 A4"
+  expect top_voice("0 on D4; 0.04 on E4; 0.05 off D4; 1 off E4") == "D4 E4"
+}
+
+test "every note is in the melody or under it" (moves: List<(Wait, Move)>) {
+  played = notes.pair(log_of_moves(moves))
+  if played.is_empty() { return }
+  tune = Melody(Phrase { notes: played })
+  expect (tune.notes.map(note => note.key) + tune.accompaniment).sorted()
+    == played.map(note => note.key).sorted()
+}
