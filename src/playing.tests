@@ -1,5 +1,8 @@
 // Helpers that make logs for the tests.
 import ./log { Action, Event, Log }
+import ./notes { Note }
+import ./phrases { Phrase }
+import ./pitch
 
 pub fn log_of(text: Str) -> Log {
   var night = Log()
@@ -35,4 +38,36 @@ pub fn log_of_moves(moves: [(Wait, Move)]) -> Log {
   }
 
   night
+}
+
+// Plays a tune such as "D4 E4:0.5 G4:2", where a note lasts one beat unless it says otherwise.
+pub fn phrase_of(tune: Str, shift: Int = 0, beat: Int = 500, start: Int = 0) -> Phrase {
+  var played = List<Note>(), beats = 0.0
+  for word in tune.words() {
+    (name, length) = word.cut(':')
+    key = (pitch.parse(name) else panic("not a key")) + shift
+    from = start + to_milliseconds(beats, beat)
+    beats += (length else "1").to_float() else panic("not a length")
+    end = start + to_milliseconds(beats, beat)
+    played.push(Note { key, start: from, end, is_guessed: false, line: played.size + 1 })
+  }
+
+  Phrase { notes: played }
+}
+
+fn to_milliseconds(beats: F64, beat: Int) -> Int {
+  (beats * F64(beat)).round().to_int() else panic("too long")
+}
+
+// The opening of "Jasmine Flower", and two other tunes on the same five notes.
+pub const jasmine = "E4 E4:.5 G4:.5 A4:.5 C5:.5 C5:.5 A4:.5 G4 G4:.5 A4:.5 G4:2"
+pub const river = "D5:1.5 C5:.5 A4 G4 E4:.5 G4:.5 D4 C4 D4:2"
+pub const march = "G4 C5 C5 D5 E5:2 D5 G5 E5 D5 C5:2"
+
+pub type Degree = Int where 0 <= it <= 12
+pub type Beats = Int where 1 <= it <= 4
+pub type Tones = List<(Degree, Beats)> where it.size > 0
+
+pub fn tune_of(tones: Tones) -> Text {
+  tones.map(((degree, beats)) => "{60 + degree}:{beats}").join(" ")
 }

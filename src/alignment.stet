@@ -1,0 +1,179 @@
+// Lines up two melodies note by note, whatever their keys and tempos.
+//
+// An alignment is a chain of pairs of notes, all the same interval apart. Each pair scores a point,
+// less what it takes to get there: notes that are skipped, and time that doesn't fit the tempo. The
+// search only extends the best few chains at each note, so it takes time in proportion to length.
+import ./melody { Melody }
+
+// The most notes in a row that can be added, as in a trill, or added before the first note.
+const longest_ornament = 24
+const longest_lead_in = 12
+
+// The most notes in a row that can be changed.
+const longest_change = 3
+
+// The search keeps this many chains at each note, and drops any that scores less than this.
+const chains_per_note = 5
+const hopeless_score = -1.5
+
+// A composer changes how an idea starts or ends more freely than its middle.
+const changed_note_cost = 1.5
+const changed_edge_cost = 0.75
+
+// This only breaks ties, in favor of a melody that ends at the same place.
+const overhang_cost = 0.1
+
+// The positions of one note in each melody.
+pub data Pair { before: Int, after: Int }
+
+// `shift` is how many semitones higher the second melody is. The pairs are in order, and an exact
+// repeat scores a point for each note.
+pub data Alignment { pairs: List<Pair>, shift: Int, score: F64 } where pairs.size > 0
+
+// The end of a chain. `pace` is how much longer its last step took in the second melody.
+type Link { pair: Pair, first: Pair, shift: Int, score: F64, pace: F64?, previous: Int? }
+
+// `waiting` has the chains that end at each note of `before`. They move to `links` once extended.
+type Search {
+  before: read Melody,
+  after: read Melody,
+  waiting: List<List<Link>>,
+  links: List<Link>,
+}
+
+pub fn align(before: Melody, after: Melody) -> Alignment {
+  var search = Search { before, after, waiting: List.filled(before.size(), []), links: [] }
+  for link in first_links(before, after) { search.extend(link) }
+  for at in 0..before.size() {
+    for link in replace(edit search.waiting[at], []) { search.extend(link) }
+  }
+
+  search.best()
+}
+
+// Returns how many notes the melody plays before it breaks off and begins again, if it does.
+pub fn find_restart(tune: Melody) -> Int? {
+  for at in 3..=min(tune.size() / 2, longest_ornament) {
+    if [0, 1, 2].all(n => tune.key(at + n) == tune.key(n)) { return at }
+  }
+
+  none
+}
+
+fn first_links(before: Melody, after: Melody) -> List<Link> {
+  var links = List<Link>()
+  for i in 0..min(before.size(), longest_lead_in + 1) {
+    for j in 0..min(after.size(), reach(i, longest_lead_in) + 1) {
+      cost = changed_edge_cost * F64(min(i, j)) + ornament_cost((i - j).abs())
+      links.push(first_link(before, after, Pair { before: i, after: j }, cost))
+    }
+  }
+
+  if find_restart(before) is some(at) {
+    links.push(first_link(before, after, Pair { before: at, after: 0 }, ornament_cost(1)))
+  }
+
+  if find_restart(after) is some(at) {
+    links.push(first_link(before, after, Pair { before: 0, after: at }, ornament_cost(1)))
+  }
+
+  links
+}
+
+fn first_link(before: Melody, after: Melody, pair: Pair, cost: F64) -> Link {
+  shift = after.key(pair.after) - before.key(pair.before)
+  Link { pair, first: pair, shift, score: 1.0 - cost, pace: none, previous: none }
+}
+
+// Returns how many notes of one melody can be skipped, along with this many of the other.
+fn reach(skipped: Int, longest_run: Int) -> Int {
+  if skipped == 0 { longest_run } else if skipped <= longest_change { longest_change } else { 0 }
+}
+
+// A long ornament costs little more than a short one, and never as much as a pair scores.
+fn ornament_cost(added: Int) -> F64 { 0.9 * F64(added) / F64(added + 3) }
+
+fn Search.extend(edit self, link: Link) {
+  previous = @links.size
+  @links.push(link)
+  (i, j) = (link.pair.before + 1, link.pair.after + 1)
+  for skipped in 0..min(@before.size() - i, longest_ornament + 1) {
+    wanted = @before.key(i + skipped) + link.shift
+    for at in j..min(@after.size(), j + reach(skipped, longest_ornament) + 1) {
+      if @after.key(at) == wanted {
+        @offer(@step(link, previous, Pair { before: i + skipped, after: at }))
+      }
+    }
+  }
+}
+
+fn Search.step(self, link: Link, previous: Int, pair: Pair) -> Link {
+  (left_out, added) = (pair.before - link.pair.before - 1, pair.after - link.pair.after - 1)
+  pace = @pace(link.pair, pair)
+
+  // Fitting the tempo so far allows for an uneven step, and fitting the last step allows for
+  // rubato.
+  timing_cost = if link.pace is some(last_pace) {
+    rhythm_cost(min(misfit(pace, @pace(link.first, link.pair)), misfit(pace, last_pace)))
+  } else {
+    0.0
+  }
+
+  notes_cost =
+    changed_note_cost * F64(min(left_out, added)) + ornament_cost((left_out - added).abs())
+  Link { ..link, pair, score: link.score + 1.0 - notes_cost - timing_cost, pace, previous }
+}
+
+fn Search.pace(self, from: Pair, to: Pair) -> F64 { pace_between(@before, @after, from, to) }
+
+// Returns how many times longer the second melody takes between two pairs.
+pub fn pace_between(before: Melody, after: Melody, from: Pair, to: Pair) -> F64 {
+  felt_time(after, from.after, to.after) / felt_time(before, from.before, to.before)
+}
+
+// Adding a little of the average gap stops a grace note's tiny gap from counting as a new rhythm.
+fn felt_time(tune: Melody, from: Int, to: Int) -> F64 {
+  average_gap = F64(tune.time_between(0, tune.size() - 1) + 1) / F64(tune.size())
+  F64(tune.time_between(from, to)) + average_gap / 8.0
+}
+
+// Returns how many times larger one pace is than the other, which is at least 1.
+pub fn misfit(a: F64, b: F64) -> F64 {
+  if a > b { a / b } else { b / a }
+}
+
+// Being a tenth out costs almost nothing, and being twice as long costs more than the pair scores.
+fn rhythm_cost(ratio: F64) -> F64 {
+  error = ratio - 1.0
+  min(2.0 * error * error / (0.5 + error), 2.0)
+}
+
+// Keeps the link if it's among the best that end at its note. The best is first.
+fn Search.offer(edit self, link: Link) {
+  if link.score < hopeless_score { return }
+  edit rivals = @waiting[link.pair.before]
+  if rivals.find_where(rival => rival.pair == link.pair and rival.shift == link.shift) is some(at) {
+    if rivals[at].score >= link.score { return }
+    _ = rivals.remove(at)
+  }
+
+  rivals.insert(rivals.count(rival => rival.score >= link.score), link)
+  rivals.truncate(chains_per_note)
+}
+
+fn Search.final_score(self, link: Link) -> F64 {
+  (left_out, added) = (@before.size() - link.pair.before - 1, @after.size() - link.pair.after - 1)
+  overhang = if left_out == added { 0.0 } else { overhang_cost }
+  link.score - changed_edge_cost * F64(min(left_out, added)) - overhang
+}
+
+fn Search.best(self) -> Alignment {
+  last = @links.max_by(link => @final_score(link)) else panic("the first notes always make a link")
+  var pairs: List<Pair> = [last.pair], previous = last.previous
+  while previous is some(at) {
+    pairs.push(@links[at].pair)
+    previous = @links[at].previous
+  }
+
+  Alignment { pairs: pairs.reversed(), shift: last.shift, score: @final_score(last) }
+}
