@@ -1,0 +1,131 @@
+// Puts phrases into groups, which can be joined but never split. Exact replays start out together,
+// so no later judgment of likeness can part them.
+import ./notes { chord_spread }
+import ./phrases { Phrase }
+
+// Each phrase has the position of the first phrase in its group.
+pub type Groups { pub readonly leaders: List<Int> }
+
+pub fn Groups.of_replays(played: [Phrase]) -> Groups {
+  claim result.leaders.size == played.size
+  claim every j in 0..played.size {
+    every i in 0..j {
+      if replays(played[i], played[j]) { result.leaders[i] == result.leaders[j] }
+    }
+  }
+
+  var groups = Groups { leaders: List.filled_by(played.size, at => at) }
+  for later in 0..played.size {
+    invariant groups.leaders.size == played.size
+    invariant every j in 0..later {
+      every i in 0..j {
+        if replays(played[i], played[j]) { groups.leaders[i] == groups.leaders[j] }
+      }
+    }
+
+    groups.join_earlier_replays(played, later)
+  }
+
+  groups
+}
+
+fn Groups.join_earlier_replays(edit self, played: [Phrase], later: Size) {
+  require later < played.size, @leaders.size == played.size
+  claim @keeps_together(old self)
+  claim every i in 0..later {
+    if replays(played[i], played[later]) { @leaders[i] == @leaders[later] }
+  }
+
+  for earlier in 0..later {
+    invariant @keeps_together(old self)
+    invariant every i in 0..earlier {
+      if replays(played[i], played[later]) { @leaders[i] == @leaders[later] }
+    }
+
+    if @leaders[earlier] != @leaders[later] and is_replay(played[earlier], played[later]) {
+      @join(earlier, later)
+    }
+  }
+}
+
+pub fn Groups.join(edit self, a: Int, b: Int) {
+  claim @keeps_together(old self)
+  claim @leaders[a] == @leaders[b]
+
+  (kept, gone) = (min(@leaders[a], @leaders[b]), max(@leaders[a], @leaders[b]))
+  for edit leader in @leaders {
+    if leader == gone { leader = kept }
+  }
+}
+
+pub spec fn Groups.keeps_together(self, before: Groups) -> Bool {
+  @leaders.size == before.leaders.size and every i in 0..@leaders.size {
+    every j in 0..@leaders.size {
+      if before.leaders[i] == before.leaders[j] { @leaders[i] == @leaders[j] }
+    }
+  }
+}
+
+// Every note is the same interval away, and as far through the phrase, give or take the rounding of
+// times to milliseconds. Any rhythm fits a span of almost nothing, so a chord only replays a chord.
+fn is_replay(a: Phrase, b: Phrase) -> Bool {
+  claim result == replays(a, b)
+
+  if a.notes.size != b.notes.size { return false }
+  for at in 1..a.notes.size {
+    if b.notes[at].key - a.notes[at].key != b.notes[0].key - a.notes[0].key { return false }
+  }
+
+  last = a.notes.size - 1
+  (a_span, b_span) = (a.notes[last].start - a.start(), b.notes[last].start - b.start())
+  if (a_span <= chord_spread) != (b_span <= chord_spread) { return false }
+  for at in 0..a.notes.size {
+    (a_time, b_time) = (a.notes[at].start - a.start(), b.notes[at].start - b.start())
+    drift = i128(a_time) * b_span - i128(b_time) * a_span
+    if max(drift, -drift) > 2 * max(a_span, b_span) { return false }
+  }
+
+  true
+}
+
+pub spec fn replays(a: Phrase, b: Phrase) -> Bool {
+  a.notes.size == b.notes.size
+    and (span(a) <= chord_spread) == (span(b) <= chord_spread)
+    and every at in 0..a.notes.size {
+      b.notes[at].key - a.notes[at].key == b.notes[0].key - a.notes[0].key
+        and (offset(a, at) * span(b) - offset(b, at) * span(a)).abs() <= 2 * max(span(a), span(b))
+    }
+}
+
+spec fn offset(phrase: Phrase, at: Int) -> Int {
+  if 0 <= at < phrase.notes.size { phrase.notes[at].start - phrase.notes[0].start } else { 0 }
+}
+
+spec fn span(phrase: Phrase) -> Int { offset(phrase, phrase.notes.size - 1) }
+
+// This is the rule in the composer's terms. If `b` is `a` moved by any interval, and with its times
+// multiplied by any fraction `times / over` to within a millisecond, then each replays the other.
+pub proof fn higher_or_faster_is_a_replay(a: Phrase, b: Phrase, shift: Int, times: Int, over: Int) {
+  require times > 0, over > 0, a.notes.size == b.notes.size
+  require span(a) > 50, span(b) > 50
+  require every at in 0..a.notes.size {
+    0 <= offset(a, at) <= span(a)
+      and b.notes[at].key == a.notes[at].key + shift
+      and (offset(b, at) * over - offset(a, at) * times).abs() <= over
+  }
+
+  claim replays(a, b) and replays(b, a)
+
+  prove every at in 0..a.notes.size {
+    (offset(a, at) * span(b) - offset(b, at) * span(a)).abs() <= 2 * span(a)
+  } by {
+    drift_is_small(offset(a, at), span(a), offset(b, at), span(b), times, over)
+  }
+}
+
+proof fn drift_is_small(a_time: Int, a_span: Int, b_time: Int, b_span: Int, times: Int, over: Int) {
+  require over > 0, 0 <= a_time <= a_span
+  require (b_time * over - a_time * times).abs() <= over
+  require (b_span * over - a_span * times).abs() <= over
+  claim (a_time * b_span - b_time * a_span).abs() <= 2 * a_span
+}
