@@ -30,6 +30,8 @@ pub data Pair { before: Int, after: Int }
 // repeat scores a point for each note.
 pub data Alignment { pairs: List<Pair>, shift: Int, score: F64 } where pairs.size > 0
 
+pub fn Alignment.last_pair(self) -> Pair { @pairs[@pairs.size - 1] }
+
 // The end of a chain. `pace` is how much longer its last step took in the second melody.
 type Link { pair: Pair, first: Pair, shift: Int, score: F64, pace: F64?, previous: Int? }
 

@@ -58,6 +58,56 @@ pub fn Groups.join(edit self, a: Int, b: Int) {
   }
 }
 
+// Lists the phrases of each group. Both the groups and their phrases are in order of time.
+pub fn Groups.members(self) -> List<List<Int>> {
+  claim lists_each_once(result, @leaders.size)
+  claim every group in result {
+    every i in 0..@leaders.size {
+      every j in 0..@leaders.size {
+        if @leaders[i] == @leaders[j] { group.has(i) == group.has(j) }
+      }
+    }
+  }
+
+  Set.of(@leaders).keys().map(leader => @led_by(leader))
+}
+
+fn Groups.led_by(self, leader: Int) -> List<Int> {
+  claim every at: Int {
+    result.has(at) == (0 <= at < @leaders.size and @leaders[at] == leader)
+  }
+
+  claim is_rising(result)
+
+  var found = List<Int>()
+  for at in 0..@leaders.size {
+    invariant every k: Int { found.has(k) == (0 <= k < at and @leaders[k] == leader) }
+    invariant is_rising(found)
+
+    if @leaders[at] == leader { found.push(at) }
+  }
+
+  found
+}
+
+pub spec fn lists_each_once(lists: [List<Int>], count: Int) -> Bool {
+  (every at in 0..count {
+    any list in lists { list.has(at) }
+  })
+    and (every list in lists { is_rising(list) })
+    and every j in 0..lists.size {
+      every i in 0..j {
+        every at in lists[i] { not lists[j].has(at) }
+      }
+    }
+}
+
+spec fn is_rising(list: [Int]) -> Bool {
+  every j in 0..list.size {
+    every i in 0..j { list[i] < list[j] }
+  }
+}
+
 pub spec fn Groups.keeps_together(self, before: Groups) -> Bool {
   @leaders.size == before.leaders.size and every i in 0..@leaders.size {
     every j in 0..@leaders.size {

@@ -1,0 +1,57 @@
+// Sorts the night's phrases into ideas.
+import ./groups { Groups }
+import ./likeness { Distance, Match }
+import ./melody { Melody }
+import ./phrases { Phrase }
+
+// This many phrases on each side count as played moments apart.
+const near_phrases = 3
+
+// Returns the positions of each idea's phrases, in the order that they were played. `tunes` has the
+// melody of each phrase.
+pub fn group(played: [Phrase], tunes: [Melody]) -> List<List<Int>> {
+  claim groups.lists_each_once(result, played.size)
+  claim every j in 0..played.size {
+    every i in 0..j {
+      if groups.replays(played[i], played[j]) {
+        every idea in result { idea.has(i) == idea.has(j) }
+      }
+    }
+  }
+
+  replayed = Groups.of_replays(played)
+  var ideas = copy replayed
+  for (attempt, model) in find_links(tunes, replayed.leaders) {
+    invariant ideas.keeps_together(replayed)
+
+    ideas.join(attempt, model)
+  }
+
+  ideas.members()
+}
+
+// Links each phrase to the one that it's most like, if any. There's at most one link from a phrase
+// and all its replays, so one that resembles two ideas can't merge them.
+fn find_links(tunes: [Melody], first_played: [Int]) -> List<(Int, Int)> {
+  var links = List<(Int, Int)>(), models = List<Int>()
+  for at, tune in tunes {
+    if first_played[at] != at { continue }
+    recent = first_played[max(at - near_phrases, 0)..at]
+    closest = find_closest(tunes, tune, models, recent)
+    if closest is some((model, _)) { links.push((at, model)) }
+
+    // An opening is no model, or it would draw in every tune that starts the same way.
+    if not (closest is some((_, found)) and found.is_opening) { models.push(at) }
+  }
+
+  links
+}
+
+fn find_closest(tunes: [Melody], tune: Melody, models: [Int], recent: [Int]) -> (Int, Match)? {
+  matches = models.filter_map(model => {
+    distance: Distance = if recent.has(model) { :near } else { :far }
+    (model, try likeness.compare(tunes[model], tune, distance))
+  })
+
+  matches.max_by(((model, found)) => (found.score, model))
+}

@@ -1,0 +1,57 @@
+import ./playing { Tones, jasmine, march, phrase_of, river, tune_of }
+
+fn group_phrases(played: [Phrase]) -> List<List<Int>> {
+  group(played, played.map(phrase => Melody(phrase)))
+}
+
+// Each tune is played a semitone higher and a little faster than the one before.
+fn group_tunes(tunes: [Str]) -> List<List<Int>> {
+  group_phrases(List.filled_by(tunes.size, at => phrase_of(tunes[at], at, 600 - 37 * at)))
+}
+
+const ornamented =
+  "E4 E4:.5 G4:.4 B4:.1 A4:.5 C5:.25 D5:.25 C5:.5 A4:.5 G4:.8 A4:.1 E4:.1 G4:.5 A4:.5 G4:2"
+
+test "tells tunes apart, and knows one when it comes back" {
+  expect group_tunes([]) == []
+  expect group_tunes([jasmine, river, march, river, jasmine]) == [[0, 4], [1, 3], [2]]
+}
+
+test "ornaments don't make a new idea, whichever comes first" {
+  expect group_tunes([jasmine, river, ornamented]) == [[0, 2], [1]]
+  expect group_tunes([ornamented, river, jasmine]) == [[0, 2], [1]]
+}
+
+test "nor does an ornament on every note, even in a short motif" {
+  expect group_tunes(["C4 E4 G4 A4 G4", "C4:.5 D4:.5 E4:.5 F4:.5 G4:.5 C5:.5 A4:.5 C5:.5 G4"])
+    == [[0, 1]]
+  expect group_tunes(["C4 G4 E4", "C4:.9 A4:.1 G4 E4"]) == [[0, 1]]
+}
+
+test "nor does a wrong note, a new ending or carrying on" {
+  other = each(
+    "G4 C5 C5 D5 F5:2 D5 G5 E5 D5 C5:2",
+    "G4 C5 C5 D5 E5:2 D5 G5 A5 B5 C6:2",
+    "{march} {river}",
+  )
+  expect group_tunes([march, other]) == [[0, 1]]
+}
+
+test "the same steps in a very different rhythm are another idea" {
+  expect group_tunes([march, "G4:3 C5:.5 C5:2 D5:.25 E5:.25 D5:3 G5:.5 E5:2 D5:.25 C5"])
+    == [[0], [1]]
+}
+
+test "an opening that two ideas share doesn't merge them" {
+  other = "G4 C5 C5 D5 A4:.5 F4:.5 F#4:3 B3:.5 Eb4:.5 Bb4 Ab3"
+  expect group_tunes([march, "G4 C5 C5 D5", other, "G4 C5 C5 D5"]) == [[0, 1, 3], [2]]
+}
+
+test "a replay stays with its phrase, whatever comes between" (tunes: List<Tones>, choice: u8) {
+  if tunes.is_empty() { return }
+  chosen = Int(choice) % tunes.size
+  replay = phrase_of(tune_of(tunes[chosen]), shift: 7, beat: 217)
+  found = group_phrases(tunes.map(tones => phrase_of(tune_of(tones))) + [replay])
+  expect found.flatten().sorted() == List.filled_by(tunes.size + 1, at => at)
+  expect found.any(idea => idea.has(chosen) and idea.has(tunes.size))
+}
