@@ -32,8 +32,8 @@ pub data Alignment { pairs: List<Pair>, shift: Int, score: F64 } where pairs.siz
 
 pub fn Alignment.last_pair(self) -> Pair { @pairs[@pairs.size - 1] }
 
-// The end of a chain. `pace` is how much longer its last step took in the second melody.
-type Link { pair: Pair, first: Pair, shift: Int, score: F64, pace: F64?, previous: Int? }
+// The end of a chain. `pace` is how many times longer the second melody has lately been taking.
+type Link { pair: Pair, shift: Int, score: F64, pace: F64?, previous: Int? }
 
 // `waiting` has the chains that end at each note of `before`. They move to `links` once extended.
 type Search {
@@ -84,7 +84,7 @@ fn first_links(before: Melody, after: Melody) -> List<Link> {
 
 fn first_link(before: Melody, after: Melody, pair: Pair, cost: F64) -> Link {
   shift = after.key(pair.after) - before.key(pair.before)
-  Link { pair, first: pair, shift, score: 1.0 - cost, pace: none, previous: none }
+  Link { pair, shift, score: 1.0 - cost, pace: none, previous: none }
 }
 
 // Returns how many notes of one melody can be skipped, along with this many of the other.
@@ -111,32 +111,28 @@ fn Search.extend(edit self, link: Link) {
 
 fn Search.step(self, link: Link, previous: Int, pair: Pair) -> Link {
   (left_out, added) = (pair.before - link.pair.before - 1, pair.after - link.pair.after - 1)
-  pace = @pace(link.pair, pair)
+  step_pace = @pace(link.pair, pair)
+  pace = link.pace else step_pace
 
-  // Fitting the tempo so far allows for an uneven step, and fitting the last step allows for
-  // rubato.
-  timing_cost = if link.pace is some(last_pace) {
-    rhythm_cost(min(misfit(pace, @pace(link.first, link.pair)), misfit(pace, last_pace)))
-  } else {
-    0.0
-  }
+  // Notes that follow each other in both melodies are seldom chance, so their timing matters less.
+  timing_weight = if left_out == 0 and added == 0 { 0.6 } else { 1.0 }
+  cost = changed_note_cost * F64(min(left_out, added))
+    + ornament_cost((left_out - added).abs())
+    + timing_weight * rhythm_cost(misfit(step_pace, pace))
 
-  notes_cost =
-    changed_note_cost * F64(min(left_out, added)) + ornament_cost((left_out - added).abs())
-  Link { ..link, pair, score: link.score + 1.0 - notes_cost - timing_cost, pace, previous }
+  // The pace follows rubato, but one hesitation only moves it a little.
+  new_pace = pace * (step_pace / pace).clamp(0.7, 1.4).sqrt()
+  Link { pair, shift: link.shift, score: link.score + 1.0 - cost, pace: new_pace, previous }
 }
-
-fn Search.pace(self, from: Pair, to: Pair) -> F64 { pace_between(@before, @after, from, to) }
 
 // Returns how many times longer the second melody takes between two pairs.
-pub fn pace_between(before: Melody, after: Melody, from: Pair, to: Pair) -> F64 {
-  felt_time(after, from.after, to.after) / felt_time(before, from.before, to.before)
+fn Search.pace(self, from: Pair, to: Pair) -> F64 {
+  felt_time(@after, from.after, to.after) / felt_time(@before, from.before, to.before)
 }
 
-// Adding a little of the average gap stops a grace note's tiny gap from counting as a new rhythm.
+// Adding a little of the pulse stops a grace note's tiny gap from counting as a new rhythm.
 fn felt_time(tune: Melody, from: Int, to: Int) -> F64 {
-  average_gap = F64(tune.time_between(0, tune.size() - 1) + 1) / F64(tune.size())
-  F64(tune.time_between(from, to)) + average_gap / 8.0
+  F64(tune.time_between(from, to)) + tune.pulse / 8.0
 }
 
 // Returns how many times larger one pace is than the other, which is at least 1.

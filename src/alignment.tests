@@ -47,6 +47,12 @@ test "slowing down costs little, and another rhythm costs a lot" {
   expect align_tunes(even, "C4:3 D4:.5 E4:.5 G4:3 A4:.25 G4:2 E4:.5 D4").score < 3.0
 }
 
+test "a long pause under the pedal costs little, however long it is" {
+  paused = "G4 C5 C5 D5 E5:{each(20, 2000)} D5 G5 E5 D5 C5:2"
+  expect found_at(march, paused) == [0, 1, 2, 3, 4, 5, 6, 7, 8, 9]
+  expect align_tunes(march, paused).score > 8.5
+}
+
 test "different tunes score little" {
   (first, second) = each((jasmine, river), (river, march), (march, jasmine))
   expect align_tunes(first, second).score < 2.0

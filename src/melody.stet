@@ -4,7 +4,8 @@ import ./phrases { Phrase }
 import ./pitch { Key }
 
 // The top voice has one note at a time. `accompaniment` has the keys of all the other notes.
-pub data Melody { notes: List<Note>, accompaniment: List<Key> } where notes.size > 0
+// `pulse` is the usual time from one note to the next, in milliseconds.
+pub data Melody { notes: List<Note>, accompaniment: List<Key>, pulse: F64 } where notes.size > 0
 
 pub fn Melody.new(phrase: Phrase) -> Melody {
   is_hidden = find_hidden(phrase.notes)
@@ -13,7 +14,13 @@ pub fn Melody.new(phrase: Phrase) -> Melody {
     if is_hidden[at] { accompaniment.push(note.key) } else { top.push(note) }
   }
 
-  Melody { notes: top, accompaniment }
+  Melody { notes: top, accompaniment, pulse: pulse_of(top) }
+}
+
+// This is a median, so a long pause under the pedal doesn't move it. It's never 0.
+fn pulse_of(top: [Note]) -> F64 {
+  gaps = List.filled_by(top.size - 1, at => top[at + 1].start - top[at].start).sorted()
+  F64(max(gaps.get(gaps.size / 2) else 1, 1))
 }
 
 pub fn Melody.size(self) -> Int { @notes.size }
