@@ -1,0 +1,69 @@
+import ./playing { Tones, log_of, march, phrase_of, tune_of }
+import ./notes
+import ./phrases { Phrase }
+
+// The second take is a tone higher and a quarter faster, which shouldn't show up as anything else.
+fn compare(before: Str, after: Str) -> Differences {
+  between(Melody(phrase_of(before)), Melody(phrase_of(after, shift: 2, beat: 400)))
+}
+
+const plain = "60 64 67 69 67 62"
+
+test "a replay differs only in key and tempo" (tones: Tones) {
+  expect compare(tune_of(tones), tune_of(tones)) == Differences {
+    shift: 2,
+    speed: if tones.size > 1 { 1.25 } else { 1.0 },
+    edits: [],
+    longer: [],
+    shorter: [],
+    is_accompaniment_changed: false,
+  }
+}
+
+test "making the listed edits turns any take into the next" (first: Tones, second: Tones) {
+  found = compare(tune_of(first), tune_of(second))
+  var keys = first.map(tone => 60 + tone.0 + found.shift)
+  for change in found.edits {
+    expect change.removed != change.added and keys[change.at..].starts_with(change.removed)
+    keys = keys[..change.at] + change.added + keys[change.at + change.removed.size..]
+  }
+
+  expect keys == second.map(tone => 62 + tone.0)
+}
+
+test "an ornament takes no extra time, and other notes do" {
+  expect compare(plain, "60 64:.5 65:.5 67 69 67 62").edits
+    == [Edit { at: 2, removed: [], added: [67], kind: :ornament }]
+  expect compare(plain, "60 64 65 67 69 67 62").edits
+    == [Edit { at: 2, removed: [], added: [67], kind: :notes }]
+  expect compare("60 64:.5 65:.5 67 69 67 62", plain).edits
+    == [Edit { at: 2, removed: [67], added: [], kind: :ornament }]
+}
+
+test "tells a grace note, an upbeat and a stumble apart" {
+  (start, kind) = each(("59:.1", EditKind.ornament), ("59", :notes), ("60 64 67:2", :restart))
+  expect compare(plain, "{start} {plain}").edits.map(change => (change.at, change.kind))
+    == [(0, kind)]
+  expect compare("{start} {plain}", plain).edits.map(change => (change.at, change.kind))
+    == [(0, kind)]
+}
+
+test "finds a changed note and a longer ending" {
+  expect compare(plain, "60 64 67 72 67 62 60 57").edits == [
+    Edit { at: 3, removed: [71], added: [74], kind: :notes },
+    Edit { at: 6, removed: [], added: [62, 59], kind: :notes },
+  ]
+}
+
+test "a change of rhythm isn't a change of tempo" {
+  found = compare(march, "G4 C5:1.5 C5:.5 D5 E5:9 D5 G5 E5 D5 C5:2")
+  expect (found.longer, found.shorter, found.speed, found.edits) == ([1, 4], [2], 1.25, [])
+}
+
+test "notices the accompaniment" {
+  over_c = Melody(Phrase { notes: notes.pair(log_of("0 on C3; 0 on G4")) })
+  over_d = Melody(Phrase { notes: notes.pair(log_of("0 on A4; 0 on D3")) })
+  over_e = Melody(Phrase { notes: notes.pair(log_of("0 on E3; 0 on G4")) })
+  expect not between(over_c, over_d).is_accompaniment_changed
+  expect between(over_c, over_e).is_accompaniment_changed
+}
