@@ -65,8 +65,15 @@ fn pace_of(before: Melody, after: Melody, found: Alignment) -> F64 {
   paces = times.map(((was, now)) => F64(now) / F64(was)).sorted()
   median = paces.get(paces.size / 2) else return 1.0
   steady = times.filter(((was, now)) => misfit(F64(now) / F64(was), median) <= noticeable)
-  counted = if steady.size * 3 >= times.size * 2 { steady } else { times }
-  F64(counted.sum(time => time.1)) / F64(counted.sum(time => time.0))
+
+  // When even notes become dotted ones, the median is a long step or a short one, and not the
+  // tempo.
+  is_median_biased = steady.size * 3 < times.size * 2 and misfit(total_pace(times), median) > 1.25
+  total_pace(if is_median_biased { times } else { steady })
+}
+
+fn total_pace(times: [(Int, Int)]) -> F64 {
+  F64(times.sum(time => time.1)) / F64(times.sum(time => time.0))
 }
 
 // Returns the steps from one note to the next that both melodies have, even if the keys differ.

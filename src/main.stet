@@ -3,6 +3,7 @@
 // This is the only module that reads or prints. The others work on plain values.
 import cli
 import io
+import ./index
 import ./log { Log, Problem }
 import ./notes
 import ./phrases
@@ -12,6 +13,7 @@ import ./report
 data Options {
   log: cli.FileOrDash?,     // the log of key and pedal events, or else standard input
   pause: Silence = 1500ms,  // how long a silence ends a phrase
+  notes: Bool,              // list every note, phrase by phrase, in place of the index
 }
 
 Options is cli.Cli { log as "LOG", pause as "--pause TIME" }
@@ -30,6 +32,15 @@ fn read_log(path: Path?) -> Log {
   night
 }
 
+fn process(night: Log, options: Options) -> Text {
+  played = phrases.cut(night, notes.pair(night), options.pause.ms())
+  if options.notes {
+    report.note_list(played)
+  } else {
+    report.index_of(night, played, index.build(played))
+  }
+}
+
 fn main() -> u8 {
   options = cli.read<Options>("takes") catch e { return cli.report(e) }
   night = read_log(options.log?.path()) catch e {
@@ -39,7 +50,7 @@ fn main() -> u8 {
     }
   }
 
-  output = report.note_list(phrases.cut(night, notes.pair(night), options.pause.ms()))
+  output = process(night, options)
   io.with_stdout(add => add(output)) catch e { return io.report(3, "takes: output was lost: {e}") }
 
   0

@@ -1,5 +1,6 @@
 // These tests run the real main on a simulated machine.
 import server/scenarios { CommandResult, run_command, start_command }
+import ./playing { jasmine, log_text, march, phrase_of }
 
 fn with_tool(scene: fn()) {
   scenarios.run(main, autostart: false, files: [("night.log", "1 on C4\r\n2 off C4\r\n")], scene)
@@ -7,7 +8,7 @@ fn with_tool(scene: fn()) {
 
 test "reads a file or standard input" with scenarios {
   with_tool(() => {
-    expect run_command("night.log")
+    expect run_command("--notes night.log")
       == CommandResult { stdout: "0:00:01.000  0:00:02.000  C4    line 1\n" }
     expect run_command(each("", "-"), input: "1 on C4\n2 off C4") == run_command("night.log")
   })
@@ -15,7 +16,7 @@ test "reads a file or standard input" with scenarios {
 
 test "marks a guessed ending" with scenarios {
   with_tool(() => {
-    expect run_command("", input: "1 on F#4\n").stdout
+    expect run_command("--notes", input: "1 on F#4\n").stdout
       == "0:00:01.000  0:00:01.500  F#4   line 1  ending guessed\n"
   })
 }
@@ -25,9 +26,55 @@ test "--pause sets the silence that ends a phrase" with scenarios {
   first = "0:00:01.000  0:00:02.000  C4    line 1\n"
   second = "0:00:04.000  0:00:05.000  D4    line 3\n"
   with_tool(() => {
-    expect run_command("", input: input).stdout == "{first}\n{second}"
-    expect run_command("--pause 2.5s", input: input).stdout == "{first}{second}"
+    expect run_command("--notes", input: input).stdout == "{first}\n{second}"
+    expect run_command("--notes --pause 2.5s", input: input).stdout == "{first}{second}"
     expect run_command("--pause 0s", input: input).exit_code == 2
+  })
+}
+
+test "prints each idea, with its takes and their differences" with scenarios {
+  input = log_text([
+    phrase_of(march),
+    phrase_of(march, shift: 2, beat: 400),
+    phrase_of("G4 C5 C5 D5:.9 G5:.1 E5:2 D5 G5 E5 D5 C5:2", shift: 2, beat: 400),
+    phrase_of(jasmine),
+  ])
+  with_tool(() => {
+    expect run_command("", input: input).stdout == """
+      2 ideas in 4 phrases, from 42 notes.
+
+      Idea 1: G4 C5 C5 D5 E5 D5 G5 E5 D5 C5
+        0:00:00  take 1, 10 notes from line 1
+        0:00:30  take 2, 10 notes from line 21
+                   up 2 semitones, 25% faster, same notes and rhythm
+        0:01:00  take 3, 11 notes from line 41
+                   same key, same tempo
+                   adds an ornament after note 4: A5
+
+      Idea 2: E4 E4 G4 A4 C5 C5 A4 G4 G4 A4 G4
+        0:01:30  take 1, 11 notes from line 63
+
+      """
+  })
+}
+
+test "the index owns up to every repair" with scenarios {
+  input = "0 off B3\n1 on C4\n2 on D4\n2.5 pedal down\n3 off D4\n9 on G4\n"
+  with_tool(() => {
+    expect run_command("", input: input).stdout == """
+      1 idea in 1 phrase, from 3 notes.
+      Guessed 2 endings where the log has no release.
+      Ignored 1 release with no press.
+      The pedal never came up after 0:00:02, so it counts as held to the end.
+
+      Idea 1: C4 D4 G4
+        0:00:01  take 1, 3 notes from line 2
+                   ending guessed for C4 on line 2
+                   ending guessed for G4 on line 6
+
+      """
+    expect run_command("", input: "")
+      == CommandResult { stdout: "0 ideas in 0 phrases, from 0 notes.\n" }
   })
 }
 

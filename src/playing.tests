@@ -71,3 +71,20 @@ pub type Tones = List<(Degree, Beats)> where it.size > 0
 pub fn tune_of(tones: Tones) -> Text {
   tones.map(((degree, beats)) => "{60 + degree}:{beats}").join(" ")
 }
+
+// Writes the log of these phrases, with one starting every half minute.
+pub fn log_text(played: [Phrase]) -> Text {
+  var text = ""
+  for at, phrase in played {
+    for note in phrase.notes {
+      text.add("{seconds(at * 30_000 + note.start)} on {note.key}\n")
+      text.add("{seconds(at * 30_000 + note.end)} off {note.key}\n")
+    }
+  }
+
+  text
+}
+
+fn seconds(milliseconds: Int) -> Text {
+  "{milliseconds / 1000}.{(milliseconds % 1000).zero_pad(3)}"
+}

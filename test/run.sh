@@ -20,7 +20,7 @@ expect_text() {
 
 printf '1 on C4\n2 off C4\n' > in
 echo '0:00:01.000  0:00:02.000  C4    line 1' > expected
-expect_exit 0 "$PROGRAM" in
+expect_exit 0 "$PROGRAM" --notes in
 diff expected out
 
 expect_exit 2 "$PROGRAM" missing

@@ -1,0 +1,48 @@
+import ./melody { Melody }
+import ./playing { phrase_of }
+
+fn words(before: Str, after: Str, shift: Int = 0, beat: Int = 500) -> List<Text> {
+  tune = Melody(phrase_of(after, shift, beat))
+  describe(differences.between(Melody(phrase_of(before)), tune), tune.size())
+}
+
+const plain = "C4 E4 G4 A4 G4 D4 E4 C4"
+
+expect exact_time(0) == "0:00:00.000" and exact_time(90_061_005) == "25:01:01.005"
+expect key_names(List.filled(14, 60)) == "{"C4 ".repeat(12)}and 2 more"
+
+test "key and tempo" {
+  expect words(plain, plain, 0, 510) == ["same key, same tempo, same notes and rhythm"]
+  expect words(plain, plain, 1, 400) == ["up 1 semitone, 25% faster, same notes and rhythm"]
+  expect words(plain, plain, -12, 625) == ["down 12 semitones, 20% slower, same notes and rhythm"]
+}
+
+test "a changed note is compared in the new key" {
+  expect words(plain, "C4 E4 G4 C5 G4 D4 E4 C4", 2)[1..] == ["note 4 is D5, not B4"]
+  expect words(plain, "C4 E4 G4 A4 G4 D4 B3 A3")[1..] == ["notes 7-8 are B3 A3, not E4 C4"]
+}
+
+test "notes that come and go" {
+  (other, added, dropped) = each(
+    (
+      "C4 E4:.5 F4:.5 G4 A4 G4 D4 E4 C4",
+      "adds an ornament after note 2: F4",
+      "drops an ornament after note 2: F4",
+    ),
+    ("G3 {plain}", "adds G3 at the start", "leaves out G3 at the start"),
+    ("{plain} A3 G3", "adds A3 G3 at the end", "leaves out A3 G3 at the end"),
+    (
+      "C4 E4 G4:2 {plain}",
+      "breaks off and starts again after C4 E4 G4",
+      "doesn't break off after C4 E4 G4",
+    ),
+  )
+  expect words(plain, other)[1..] == [added] and words(other, plain)[1..] == [dropped]
+}
+
+test "rhythm" {
+  expect words(plain, "C4:1.5 E4:.5 G4 A4:2 G4 D4 E4 C4")
+    == ["same key, same tempo", "lingers on notes 1, 4", "hurries note 2"]
+  expect words("{plain} G3", "C4:1.6 E4:.4 G4:1.6 A4:.4 G4:1.6 D4:.4 E4:1.6 C4:.4 G3")
+    == ["same key, same tempo", "lingers on notes 1, 3, 5, 7", "hurries notes 2, 4, 6, 8"]
+}
