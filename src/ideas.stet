@@ -1,11 +1,8 @@
 // Sorts the night's phrases into ideas.
 import ./groups { Groups }
-import ./likeness { Distance, Match }
+import ./likeness { Distance, Match, near_phrases }
 import ./melody { Melody }
 import ./phrases { Phrase }
-
-// This many phrases on each side count as played moments apart.
-const near_phrases = 3
 
 // Returns the positions of each idea's phrases, in the order that they were played. `tunes` has the
 // melody of each phrase.
@@ -35,13 +32,18 @@ pub fn group(played: [Phrase], tunes: [Melody]) -> List<List<Int>> {
 fn find_links(tunes: [Melody], first_played: [Int]) -> List<(Int, Int)> {
   var links = List<(Int, Int)>(), models = List<Int>()
   for at, tune in tunes {
-    if first_played[at] != at { continue }
+    if first_played[at] != at or tune.size() < likeness.fewest_notes { continue }
     recent = first_played[max(at - near_phrases, 0)..at]
     closest = find_closest(tunes, tune, models, recent)
-    if closest is some((model, _)) { links.push((at, model)) }
+    is_whole = closest is some((_, found)) and not found.is_opening
+
+    // A false start is more likely to belong to what follows than to an old idea that opens alike.
+    next = if is_whole { none } else { likeness.leads_into(tunes, at) }
+    link = next else closest?.0
+    if link is some(other) { links.push((at, other)) }
 
     // An opening is no model, or it would draw in every tune that starts the same way.
-    if not (closest is some((_, found)) and found.is_opening) { models.push(at) }
+    if is_whole or link is none { models.push(at) }
   }
 
   links

@@ -44,7 +44,7 @@ test "the same steps in a very different rhythm are another idea" {
 
 test "an opening that two ideas share doesn't merge them" {
   other = "G4 C5 C5 D5 A4:.5 F4:.5 F#4:3 B3:.5 Eb4:.5 Bb4 Ab3"
-  expect group_tunes([march, "G4 C5 C5 D5", other, "G4 C5 C5 D5"]) == [[0, 1, 3], [2]]
+  expect group_tunes([march, "G4 C5 C5 D5", other, "G4 C5 C5 D5"]) == [[0], [1, 2, 3]]
 }
 
 test "a replay stays with its phrase, whatever comes between" (tunes: List<Tones>, choice: u8) {

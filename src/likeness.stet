@@ -5,6 +5,15 @@ import ./melody { Melody }
 // One or two notes have too little shape to compare.
 pub const fewest_notes = 3
 
+// This many phrases on each side count as played moments apart.
+pub const near_phrases = 3
+
+// Before an idea has been played in full, a phrase with more notes is a first version of it.
+const longest_false_start = 7
+
+// The take follows its false start within this many milliseconds.
+const longest_hesitation = 30_000
+
 // Among a night's phrases, a few notes often agree by chance. So it takes less to match a phrase
 // that was played moments ago than one from any time.
 pub table Distance | evidence: F64 {
@@ -36,4 +45,28 @@ fn is_close_throughout(model: Melody, attempt: Melody, found: Alignment) -> Bool
   last.before == model.size() - 1
     and last.after == attempt.size() - 1
     and found.score >= short_melody_share * F64(min(model.size(), attempt.size()))
+}
+
+// Two notes are too few to align, so they have to be the very keys that the longer melody starts
+// on.
+pub fn opens(attempt: Melody, whole: Melody) -> Bool {
+  if attempt.size() == 2 {
+    return whole.size() > 2 and attempt.key(0) == whole.key(0) and attempt.key(1) == whole.key(1)
+  }
+
+  whole.size() > attempt.size()
+    and compare(whole, attempt, :near) is some(found)
+    and found.is_opening
+}
+
+// If this phrase is a false start of one that soon follows, returns that one's position.
+pub fn leads_into(tunes: [Melody], at: Int) -> Int? {
+  for next in at + 1..min(at + 1 + near_phrases, tunes.size) {
+    before = tunes[next - 1]
+    hesitation = tunes[next].start() - before.notes[before.size() - 1].end
+    if before.size() > longest_false_start or hesitation > longest_hesitation { return none }
+    if opens(tunes[at], tunes[next]) { return next }
+  }
+
+  none
 }

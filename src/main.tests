@@ -58,6 +58,33 @@ test "prints each idea, with its takes and their differences" with scenarios {
   })
 }
 
+test "shows false starts, returns and fragments" with scenarios {
+  tunes = ["G4 C5 C5", march, "C3", "E4 E4", jasmine, march]
+  with_tool(() => {
+    expect run_command("", input: log_text(tunes.map(tune => phrase_of(tune)))).stdout == """
+      2 ideas in 6 phrases, from 37 notes.
+
+      Idea 1: G4 C5 C5 D5 E5 D5 G5 E5 D5 C5
+        0:00:00  false start, 3 notes from line 1
+                   G4 C5 C5
+        0:00:30  take 1, 10 notes from line 7
+        0:02:30  take 2, 10 notes from line 55
+                   a return, 0:02:00 after the last take
+                   same key, same tempo, same notes and rhythm
+
+      Idea 2: E4 E4 G4 A4 C5 C5 A4 G4 G4 A4 G4
+        0:02:00  take 1, 11 notes from line 33
+
+      Fragments, too short to compare
+        0:01:00  fragment, 1 note from line 27
+                   C3
+        0:01:30  false start of idea 2, 2 notes from line 29
+                   E4 E4
+
+      """
+  })
+}
+
 test "the index owns up to every repair" with scenarios {
   input = "0 off B3\n1 on C4\n2 on D4\n2.5 pedal down\n3 off D4\n9 on G4\n"
   with_tool(() => {

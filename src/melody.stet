@@ -24,6 +24,7 @@ fn pulse_of(top: [Note]) -> F64 {
 }
 
 pub fn Melody.size(self) -> Int { @notes.size }
+pub fn Melody.start(self) -> Int { @notes[0].start }
 pub fn Melody.key(self, at: Int) -> Key { @notes[at].key }
 
 // The milliseconds from one note's start to another's.

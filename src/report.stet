@@ -1,5 +1,5 @@
 // Lays out what was found, for the composer to read.
-import ./index { Entry, Idea }
+import ./index { Entry, Index, Take }
 import ./log { Log }
 import ./notes { Note }
 import ./pedal { Pedal }
@@ -18,15 +18,16 @@ fn note_line(note: Note) -> Text {
   "{exact_time(note.start)}  {exact_time(note.end)}  {key}  line {note.line}{mark}\n"
 }
 
-pub fn index_of(night: Log, played: [Phrase], ideas: [Idea]) -> Text {
-  var text = summary(night, played, ideas)
-  for at, idea in ideas { text.add("\n{idea_section(at + 1, idea)}") }
+pub fn index_of(night: Log, played: [Phrase], found: Index) -> Text {
+  var text = summary(night, played, found.ideas.size)
+  for idea, entries in found.ideas { text.add("\n{idea_section(idea, entries)}") }
+  if found.fragments.size > 0 { text.add("\n{fragment_section(found.fragments)}") }
   text
 }
 
-fn summary(night: Log, played: [Phrase], ideas: [Idea]) -> Text {
+fn summary(night: Log, played: [Phrase], idea_count: Int) -> Text {
   note_count = played.sum(phrase => phrase.notes.size)
-  var text = "{ideas.size.with_noun("idea", "ideas")} in "
+  var text = "{idea_count.with_noun("idea", "ideas")} in "
   text.add("{played.size.with_noun("phrase", "phrases")}, ")
   text.add("from {note_count.with_noun("note", "notes")}.\n")
 
@@ -47,22 +48,58 @@ fn summary(night: Log, played: [Phrase], ideas: [Idea]) -> Text {
   text
 }
 
-fn idea_section(number: Int, idea: Idea) -> Text {
-  var text = "Idea {number}: {melody_of(idea.entries[0])}\n"
-  for at, entry in idea.entries { text.add(entry_lines("take {at + 1}", entry)) }
+fn idea_section(idea: Int, entries: [Entry]) -> Text {
+  first_take = entries.first_where(entry => entry.role is :attempt(_)) else entries[0]
+  var text = "Idea {idea + 1}: {melody_of(first_take)}\n", takes = 0
+  for entry in entries {
+    text.add(match entry.role {
+      :attempt(found) => {
+        takes += 1
+        entry_lines("take {takes}", entry, take_details(found, entry))
+      }
+      :false_start(begun) if begun == idea => entry_lines("false start", entry, [melody_of(entry)])
+      :false_start(_) | :fragment => stray_lines(entry)
+    })
+  }
+
   text
+}
+
+fn fragment_section(entries: [Entry]) -> Text {
+  "Fragments, too short to compare\n{entries.map(stray_lines).join("")}"
+}
+
+// Lists a phrase that isn't an attempt at the idea that it's under, if it's under one.
+fn stray_lines(entry: Entry) -> Text {
+  label = if entry.role is :false_start(idea) {
+    "false start of idea {idea + 1}"
+  } else {
+    "fragment"
+  }
+
+  entry_lines(label, entry, [melody_of(entry)])
+}
+
+fn take_details(found: Take, entry: Entry) -> List<Text> {
+  var lines = List<Text>()
+  if found.away is some(time) {
+    lines.push("a return, {clock_time(time)} after the last take")
+  }
+
+  if found.differences is some(changes) {
+    lines.append(wording.describe(changes, entry.tune.size()))
+  }
+
+  lines
 }
 
 fn melody_of(entry: Entry) -> Text { key_names(entry.tune.notes.map(note => Int(note.key))) }
 
-fn entry_lines(label: Str, entry: Entry) -> Text {
+fn entry_lines(label: Str, entry: Entry, details: [Text]) -> Text {
   played = entry.phrase.notes
   var text = "  {clock_time(played[0].start)}  {label}, "
   text.add("{played.size.with_noun("note", "notes")} from line {played[0].line}\n")
-  if entry.differences is some(found) {
-    for line in wording.describe(found, entry.tune.size()) { text.add(detail(line)) }
-  }
-
+  for line in details { text.add(detail(line)) }
   for note in played.filter(note => note.is_guessed) {
     text.add(detail("ending guessed for {pitch.name(note.key)} on line {note.line}"))
   }

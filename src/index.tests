@@ -1,0 +1,77 @@
+import ./playing { Tones, jasmine, march, phrase_of, river, tune_of }
+
+// Plays the tunes twenty seconds apart.
+fn index_of(tunes: [Str]) -> Index {
+  build(List.filled_by(tunes.size, at => phrase_of(tunes[at], start: at * 20_000)))
+}
+
+// Lists each idea's entries by the order they were played in, and then the fragments.
+fn outline(tunes: [Str]) -> Text {
+  found = index_of(tunes)
+  (found.ideas + [found.fragments]).map(entries => entries.map(label).join(", ")).join(" | ")
+}
+
+fn label(entry: Entry) -> Text {
+  role = match entry.role {
+    :attempt(found) => if found.away is none { "take" } else { "return" }
+    :false_start(idea) => "opens {idea}"
+    :fragment => "fragment"
+  }
+
+  "{entry.phrase.start() / 20_000} {role}"
+}
+
+test "false starts may come before an idea's first take" {
+  expect outline(["G4 C5 C5", "G4 C5 C5 D5 E5:2 F5", march]) == "0 opens 0, 1 opens 0, 2 take | "
+}
+
+test "or after its last" {
+  expect outline([march, "G4 C5 C5 D5", river]) == "0 take, 1 opens 0 | 2 take | "
+}
+
+test "a return needs another idea in between, and not just a fragment or a false start" {
+  expect outline([march, "C2", "G4 C5 C5", march, river, march])
+    == "0 take, 2 opens 0, 3 take, 5 return | 4 take | 1 fragment"
+}
+
+test "a false start doesn't hide a return, or count as the last take" {
+  found = index_of([march, river, "G4 C5 C5 D5", march])
+  expect found.ideas[0][2].role is :attempt(Take { differences: some(changes), away: some(60_000) })
+    and changes.edits.is_empty()
+}
+
+test "an idea that grows isn't a false start of its longer self" {
+  expect outline([march, "{march} {river}", march]) == "0 take, 1 take, 2 take | "
+}
+
+test "a short motif that's been heard stays a take when it's extended" {
+  motif = "G4 C5 C5 D5 E5:2"
+  expect outline([motif, jasmine, "G4:1.05 C5 C5 D5 E5:2", march])
+    == "0 take, 2 return, 3 take | 1 take | "
+}
+
+test "a false start goes with the take it leads into" {
+  other = "G4 C5 C5 D5 A4:.5 F4:.5 F#4:3 B3:.5 Eb4:.5 Bb4 Ab3"
+  expect outline([march, "G4 C5 C5 D5", other]) == "0 take | 1 opens 1, 2 take | "
+
+  // An exact replay has to stay with its group, so it only points to the other idea.
+  expect outline(["G4 C5 C5 D5", march, "G4 C5 C5 D5", other])
+    == "0 opens 0, 1 take, 2 opens 1 | 3 take | "
+}
+
+test "two notes are a fragment, though they may be a false start too" {
+  expect outline(["G4 C5", march, "G4 C5", river]) == "1 take | 3 take | 0 opens 0, 2 fragment"
+}
+
+test "a phrase isn't a false start of one that's played much later" {
+  found = build([phrase_of("G4 C5 C5 D5"), phrase_of(march, start: 600_000)])
+  expect found.ideas.flatten().all(entry => entry.role is :attempt(_))
+}
+
+test "every phrase is in the index once, and every idea has a take" (tunes: List<Tones>) {
+  played = List.filled_by(tunes.size, at => phrase_of(tune_of(tunes[at]), start: at * 20_000))
+  found = build(played)
+  listed = (found.ideas.flatten() + found.fragments).map(entry => entry.phrase)
+  expect listed.sorted_by(phrase => phrase.start()) == played
+  expect found.ideas.all(entries => entries.any(entry => entry.role is :attempt(_)))
+}
