@@ -20,6 +20,9 @@ const hopeless_score = -1.5
 const changed_note_cost = 1.5
 const changed_edge_cost = 0.75
 
+// An ornament costs much less than a pair scores, so one on every note is still a match.
+const added_note_cost = 0.25
+
 // This only breaks ties, in favor of a melody that ends at the same place.
 const overhang_cost = 0.1
 
@@ -27,7 +30,7 @@ const overhang_cost = 0.1
 pub data Pair { before: Int, after: Int }
 
 // `shift` is how many semitones higher the second melody is. The pairs are in order, and an exact
-// repeat scores a point for each note.
+// repeat scores the melody's total weight.
 pub data Alignment { pairs: List<Pair>, shift: Int, score: F64 } where pairs.size > 0
 
 pub fn Alignment.last_pair(self) -> Pair { @pairs[@pairs.size - 1] }
@@ -66,17 +69,17 @@ fn first_links(before: Melody, after: Melody) -> List<Link> {
   var links = List<Link>()
   for i in 0..min(before.size(), longest_lead_in + 1) {
     for j in 0..min(after.size(), reach(i, longest_lead_in) + 1) {
-      cost = changed_edge_cost * F64(min(i, j)) + ornament_cost((i - j).abs())
+      cost = skip_cost(before.weight(0, i), after.weight(0, j), changed_edge_cost)
       links.push(first_link(before, after, Pair { before: i, after: j }, cost))
     }
   }
 
   if find_restart(before) is some(at) {
-    links.push(first_link(before, after, Pair { before: at, after: 0 }, ornament_cost(1)))
+    links.push(first_link(before, after, Pair { before: at, after: 0 }, added_note_cost))
   }
 
   if find_restart(after) is some(at) {
-    links.push(first_link(before, after, Pair { before: 0, after: at }, ornament_cost(1)))
+    links.push(first_link(before, after, Pair { before: 0, after: at }, added_note_cost))
   }
 
   links
@@ -92,8 +95,10 @@ fn reach(skipped: Int, longest_run: Int) -> Int {
   if skipped == 0 { longest_run } else if skipped <= longest_change { longest_change } else { 0 }
 }
 
-// A long ornament costs little more than a short one, and never as much as a pair scores.
-fn ornament_cost(added: Int) -> F64 { 0.9 * F64(added) / F64(added + 3) }
+// Where both melodies skip notes, those were changed. Any more on one side were added.
+fn skip_cost(left_out: F64, added: F64, change_cost: F64) -> F64 {
+  change_cost * min(left_out, added) + added_note_cost * (left_out - added).abs()
+}
 
 fn Search.extend(edit self, link: Link) {
   previous = @links.size
@@ -110,19 +115,21 @@ fn Search.extend(edit self, link: Link) {
 }
 
 fn Search.step(self, link: Link, previous: Int, pair: Pair) -> Link {
-  (left_out, added) = (pair.before - link.pair.before - 1, pair.after - link.pair.after - 1)
+  left_out = @before.weight(link.pair.before + 1, pair.before)
+  added = @after.weight(link.pair.after + 1, pair.after)
+  points =
+    min(@before.weight(pair.before, pair.before + 1), @after.weight(pair.after, pair.after + 1))
   step_pace = @pace(link.pair, pair)
   pace = link.pace else step_pace
 
   // Notes that follow each other in both melodies are seldom chance, so their timing matters less.
-  timing_weight = if left_out == 0 and added == 0 { 0.6 } else { 1.0 }
-  cost = changed_note_cost * F64(min(left_out, added))
-    + ornament_cost((left_out - added).abs())
+  timing_weight = if left_out + added == 0.0 { 0.6 * points } else { 1.0 }
+  cost = skip_cost(left_out, added, changed_note_cost)
     + timing_weight * rhythm_cost(misfit(step_pace, pace))
 
   // The pace follows rubato, but one hesitation only moves it a little.
   new_pace = pace * (step_pace / pace).clamp(0.7, 1.4).sqrt()
-  Link { pair, shift: link.shift, score: link.score + 1.0 - cost, pace: new_pace, previous }
+  Link { pair, shift: link.shift, score: link.score + points - cost, pace: new_pace, previous }
 }
 
 // Returns how many times longer the second melody takes between two pairs.
@@ -160,9 +167,11 @@ fn Search.offer(edit self, link: Link) {
 }
 
 fn Search.final_score(self, link: Link) -> F64 {
-  (left_out, added) = (@before.size() - link.pair.before - 1, @after.size() - link.pair.after - 1)
-  overhang = if left_out == added { 0.0 } else { overhang_cost }
-  link.score - changed_edge_cost * F64(min(left_out, added)) - overhang
+  left_out = @before.weight(link.pair.before + 1, @before.size())
+  added = @after.weight(link.pair.after + 1, @after.size())
+  link.score
+    - changed_edge_cost * min(left_out, added)
+    - overhang_cost * min((left_out - added).abs(), 1.0)
 }
 
 fn Search.best(self) -> Alignment {

@@ -11,7 +11,7 @@ fn found_at(before: Str, after: Str) -> List<Int> {
 
 test "a repeat in another key and tempo pairs every note" (tones: Tones) {
   found = align_tunes(tune_of(tones), tune_of(tones))
-  expect found.shift == 5 and found.score > F64(tones.size) - 0.01
+  expect found.shift == 5 and found.score > Melody(phrase_of(tune_of(tones))).total_weight() - 0.01
   expect found.pairs == List.filled_by(tones.size, at => Pair { before: at, after: at })
 }
 

@@ -37,6 +37,12 @@ test "nor does a wrong note, a new ending or carrying on" {
   expect group_tunes([march, other]) == [[0, 1]]
 }
 
+test "two tunes aren't alike just because both have a trill" {
+  trill = "G4:.15 A4:.15 ".repeat(7)
+  expect group_tunes(["C4 E4 {trill} D5 C5", "F5:2 B3:.5 {trill} Eb4"]) == [[0], [1]]
+  expect group_tunes([trill, river, "G4:.16 A4:.15 {trill}"]) == [[0, 2], [1]]
+}
+
 test "the same steps in a very different rhythm are another idea" {
   expect group_tunes([march, "G4:3 C5:.5 C5:2 D5:.25 E5:.25 D5:3 G5:.5 E5:2 D5:.25 C5"])
     == [[0], [1]]

@@ -44,7 +44,7 @@ fn is_close_throughout(model: Melody, attempt: Melody, found: Alignment) -> Bool
   last = found.last_pair()
   last.before == model.size() - 1
     and last.after == attempt.size() - 1
-    and found.score >= short_melody_share * F64(min(model.size(), attempt.size()))
+    and found.score >= short_melody_share * min(model.total_weight(), attempt.total_weight())
 }
 
 // Two notes are too few to align, so they have to be the very keys that the longer melody starts

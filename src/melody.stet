@@ -3,9 +3,16 @@ import ./notes { Note, chord_spread }
 import ./phrases { Phrase }
 import ./pitch { Key }
 
-// The top voice has one note at a time. `accompaniment` has the keys of all the other notes.
-// `pulse` is the usual time from one note to the next, in milliseconds.
-pub data Melody { notes: List<Note>, accompaniment: List<Key>, pulse: F64 } where notes.size > 0
+// A note that only carries on a trill or a tremolo says this much about the tune. Others say 1.
+const repetition_weight = 0.1
+
+// The top voice has one note at a time.
+pub type Melody {
+  pub readonly notes: List<Note>,
+  pub readonly accompaniment: List<Key>,  // the keys of all the other notes
+  pub readonly pulse: F64,  // the usual time from one note to the next, in milliseconds
+  weight_before: List<F64>,  // a running total, with one more item than `notes`
+} where notes.size > 0
 
 pub fn Melody.new(phrase: Phrase) -> Melody {
   is_hidden = find_hidden(phrase.notes)
@@ -14,7 +21,17 @@ pub fn Melody.new(phrase: Phrase) -> Melody {
     if is_hidden[at] { accompaniment.push(note.key) } else { top.push(note) }
   }
 
-  Melody { notes: top, accompaniment, pulse: pulse_of(top) }
+  Melody { notes: top, accompaniment, pulse: pulse_of(top), weight_before: running_weights(top) }
+}
+
+fn running_weights(top: [Note]) -> List<F64> {
+  var totals: List<F64> = [0.0]
+  for at, note in top {
+    is_repetition = at >= 3 and note.key == top[at - 2].key and top[at - 1].key == top[at - 3].key
+    totals.push(totals[at] + if is_repetition { repetition_weight } else { 1.0 })
+  }
+
+  totals
 }
 
 // This is a median, so a long pause under the pedal doesn't move it. It's never 0.
@@ -26,6 +43,10 @@ fn pulse_of(top: [Note]) -> F64 {
 pub fn Melody.size(self) -> Int { @notes.size }
 pub fn Melody.start(self) -> Int { @notes[0].start }
 pub fn Melody.key(self, at: Int) -> Key { @notes[at].key }
+
+// How much the notes in `from..to` say about the tune.
+pub fn Melody.weight(self, from: Int, to: Int) -> F64 { @weight_before[to] - @weight_before[from] }
+pub fn Melody.total_weight(self) -> F64 { @weight(0, @size()) }
 
 // The milliseconds from one note's start to another's.
 pub fn Melody.time_between(self, from: Int, to: Int) -> Int {
