@@ -3,6 +3,7 @@ import ./groups { Groups }
 import ./likeness { Distance, Match, near_phrases }
 import ./melody { Melody }
 import ./phrases { Phrase }
+import ./shortlist { Shortlist }
 
 // Returns the positions of each idea's phrases, in the order that they were played. `tunes` has the
 // melody of each phrase.
@@ -30,11 +31,11 @@ pub fn group(played: [Phrase], tunes: [Melody]) -> List<List<Int>> {
 // Links each phrase to the one that it's most like, if any. There's at most one link from a phrase
 // and all its replays, so one that resembles two ideas can't merge them.
 fn find_links(tunes: [Melody], first_played: [Int]) -> List<(Int, Int)> {
-  var links = List<(Int, Int)>(), models = List<Int>()
+  var links = List<(Int, Int)>(), models = Set<Int>(), catalog = Shortlist()
   for at, tune in tunes {
     if first_played[at] != at or tune.size() < likeness.fewest_notes { continue }
-    recent = first_played[max(at - near_phrases, 0)..at]
-    closest = find_closest(tunes, tune, models, recent)
+    recent = first_played[max(at - near_phrases, 0)..at].filter(other => models.has(other))
+    closest = find_closest(tunes, tune, recent, catalog.candidates(tune))
     is_whole = closest is some((_, found)) and not found.is_opening
 
     // A false start is more likely to belong to what follows than to an old idea that opens alike.
@@ -43,14 +44,17 @@ fn find_links(tunes: [Melody], first_played: [Int]) -> List<(Int, Int)> {
     if link is some(other) { links.push((at, other)) }
 
     // An opening is no model, or it would draw in every tune that starts the same way.
-    if is_whole or link is none { models.push(at) }
+    if is_whole or link is none {
+      models.add(at)
+      catalog.add(at, tune)
+    }
   }
 
   links
 }
 
-fn find_closest(tunes: [Melody], tune: Melody, models: [Int], recent: [Int]) -> (Int, Match)? {
-  matches = models.filter_map(model => {
+fn find_closest(tunes: [Melody], tune: Melody, recent: [Int], listed: [Int]) -> (Int, Match)? {
+  matches = Set.of(recent + listed).filter_map(model => {
     distance: Distance = if recent.has(model) { :near } else { :far }
     (model, try likeness.compare(tunes[model], tune, distance))
   })
