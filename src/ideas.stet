@@ -5,6 +5,9 @@ import ./melody { Melody }
 import ./phrases { Phrase }
 import ./shortlist { Shortlist }
 
+// Over a long night, a shorter phrase often matches some earlier one by chance.
+const telling_notes = 5
+
 // Returns the positions of each idea's phrases, in the order that they were played. `tunes` has the
 // melody of each phrase.
 pub fn group(played: [Phrase], tunes: [Melody]) -> List<List<Int>> {
@@ -38,13 +41,16 @@ fn find_links(tunes: [Melody], first_played: [Int]) -> List<(Int, Int)> {
     closest = find_closest(tunes, tune, recent, catalog.candidates(tune))
     is_whole = closest is some((_, found)) and not found.is_opening
 
-    // A false start is more likely to belong to what follows than to an old idea that opens alike.
-    next = if is_whole { none } else { likeness.leads_into(tunes, at) }
+    // A false start belongs to what follows, unless it's plainly a known idea played in full.
+    is_known = is_whole
+      and closest is some((model, _))
+      and (recent.has(model) or tune.size() >= telling_notes)
+    next = if is_known { none } else { likeness.leads_into(tunes, at) }
     link = next else closest?.0
     if link is some(other) { links.push((at, other)) }
 
     // An opening is no model, or it would draw in every tune that starts the same way.
-    if is_whole or link is none {
+    if next is none and (is_whole or closest is none) {
       models.add(at)
       catalog.add(at, tune)
     }

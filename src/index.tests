@@ -59,6 +59,11 @@ test "a false start goes with the take it leads into" {
     == "0 opens 0, 1 take, 2 opens 1 | 3 take | "
 }
 
+test "a false start isn't taken for a few stray notes from long before" {
+  expect outline(["D4:1.1 G4 G4", river, jasmine, river, "G4 C5 C5", march])
+    == "0 take | 1 take, 3 return | 2 take | 4 opens 3, 5 take | "
+}
+
 test "two notes are a fragment, though they may be a false start too" {
   expect outline(["G4 C5", march, "G4 C5", river]) == "1 take | 3 take | 0 opens 0, 2 fragment"
 }
