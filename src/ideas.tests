@@ -1,4 +1,6 @@
-import ./playing { Tones, jasmine, march, phrase_of, river, tune_of }
+import ./log { Action, Event, Log }
+import ./notes
+import ./playing { Move, Tones, Wait, jasmine, log_of_moves, march, phrase_of, river, tune_of }
 
 fn group_phrases(played: [Phrase]) -> List<List<Int>> {
   group(played, played.map(phrase => Melody(phrase)))
@@ -60,4 +62,36 @@ test "a replay stays with its phrase, whatever comes between" (tunes: List<Tones
   found = group_phrases(tunes.map(tones => phrase_of(tune_of(tones))) + [replay])
   expect found.flatten().sorted() == List.filled_by(tunes.size + 1, at => at)
   expect found.any(idea => idea.has(chosen) and idea.has(tunes.size))
+}
+
+fn transposed(action: Action, shift: Int) -> Action {
+  match action {
+    :press(key) => :press(key + shift)
+    :release(key) => :release(key + shift)
+    :pedal_down | :pedal_up => action
+  }
+}
+
+test "a log with chords and lost releases stays one idea when replayed" (
+  moves: List<(Wait, Move)>,
+) {
+  // The pedal makes it one phrase, and the first two notes make it more than a chord.
+  opening: List<(Wait, Move)> = [
+    (:at_once, :pedal_down),
+    (:at_once, :press(60)),
+    (:a_beat, :press(61)),
+  ]
+  body = opening + moves.filter(((_, move)) => move is not :pedal_up) + [(:a_beat, :pedal_up)]
+  original = log_of_moves(body)
+  start = original.events[body.size - 1].time * 2 + 5000
+  var night = copy original
+  for event in original.events {
+    night.add(Event {
+      ..event,
+      time: start + event.time * 3 / 7,
+      action: transposed(event.action, 6),
+    })
+  }
+
+  expect group_phrases(phrases.cut(night, notes.pair(night), 1500)) == [[0, 1]]
 }
