@@ -5,6 +5,9 @@
   one. A real recorder's output may need converting.
 - **When did the pedal come up, if the log lost that?** It counts as held until the log says that
   it's up, since a guess could split a phrase under a held pedal. So a lost lift can join phrases.
+- **Should the pause that ends a phrase follow the tempo?** It's fixed, and set by `--pause`. So a
+  slow take with a long rest and no pedal is cut in two, though a faster one isn't, and its second
+  half becomes an idea of its own.
 - **Should a damaged line stop the run?** It does, with its line number. Skipping it could lose a
   key press without anyone noticing.
 
@@ -16,3 +19,26 @@
 5. Nothing that I played is missing from the index, or is in it twice.
 6. Adding ornaments doesn't make a new idea, and different tunes aren't filed as one.
 7. The differences listed for a take are the real ones from the take before.
+
+## Other rules
+- A release belongs to its key's latest press. One with no press is ignored, and counted.
+- A guessed note is as long as the median of the logged notes among the four presses on each side,
+  or half a second if there are none. It ends sooner if its key is pressed again, or if any key is
+  pressed more than 50 ms after it.
+- A silence is an unbroken time with no key down and the pedal up. So changing the pedal, or
+  catching it a little late, doesn't end a phrase.
+- Phrases are compared by their top voice. A note in a chord, or under a higher key that's held, is
+  accompaniment, and the index only says whether those keys changed.
+- Takes have to begin at about the same place. Playing only an idea's second half makes a new idea.
+- A phrase joins the earlier one that it's most like, so an idea can drift over a night.
+- A group whose melodies have only one or two notes is listed under Fragments, and isn't an idea.
+- A false start is the opening of its idea's last take, or has at most seven notes and opens one of
+  the next three phrases, with no gap over 30 s. It has at most two thirds of the notes of each
+  earlier take of its idea. It isn't numbered, and the next take isn't compared with it.
+- If an exact replay of one idea's false start leads into another idea, it stays in its group, by
+  rule 4, and is listed as "false start of idea N".
+- Breaking off and starting again with no silence is one take, and shows among its differences.
+- A take is a return if another idea has had a take since this one's last.
+- Differences leave out loudness, pedaling, how long keys are held, a change of tempo under 5%, and
+  a change of under about 35% in the time from one note to the next.
+- A list of notes in the index stops after twelve, and says how many more there are.

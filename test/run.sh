@@ -18,10 +18,15 @@ expect_text() {
   grep -qF -- "$2" "$1" || { echo "expected '$2' in $1, but got: $(cat "$1")"; exit 1; }
 }
 
-printf '1 on C4\n2 off C4\n' > in
-echo '0:00:01.000  0:00:02.000  C4    line 1' > expected
-expect_exit 0 "$PROGRAM" --notes in
+# The example prints what README.md says that it does.
+project=$(dirname "$0")/..
+sed -n '/^```text$/,/^```$/p' "$project/README.md" | grep -v '^```' > expected
+expect_exit 0 "$PROGRAM" "$project/example/sketch.log"
 diff expected out
+
+printf '1 on C4\n2 off H4\n' > in
+expect_exit 1 "$PROGRAM" < in
+expect_text err 'line 2: expected a key'
 
 expect_exit 2 "$PROGRAM" missing
 expect_text err 'no such file or folder'
