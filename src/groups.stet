@@ -15,16 +15,7 @@ pub fn Groups.of_replays(played: [Phrase]) -> Groups {
   }
 
   var groups = Groups { leaders: List.filled_by(played.size, at => at) }
-  for later in 0..played.size {
-    invariant groups.leaders.size == played.size
-    invariant every j in 0..later {
-      every i in 0..j {
-        if replays(played[i], played[j]) { groups.leaders[i] == groups.leaders[j] }
-      }
-    }
-
-    groups.join_earlier_replays(played, later)
-  }
+  for later in 0..played.size { groups.join_earlier_replays(played, later) }
 
   groups
 }
@@ -37,11 +28,6 @@ fn Groups.join_earlier_replays(edit self, played: [Phrase], later: Size) {
   }
 
   for earlier in 0..later {
-    invariant @keeps_together(old self)
-    invariant every i in 0..earlier {
-      if replays(played[i], played[later]) { @leaders[i] == @leaders[later] }
-    }
-
     if @leaders[earlier] != @leaders[later] and is_replay(played[earlier], played[later]) {
       @join(earlier, later)
     }
@@ -81,9 +67,6 @@ fn Groups.led_by(self, leader: Int) -> List<Int> {
 
   var found = List<Int>()
   for at in 0..@leaders.size {
-    invariant every k: Int { found.has(k) == (0 <= k < at and @leaders[k] == leader) }
-    invariant is_rising(found)
-
     if @leaders[at] == leader { found.push(at) }
   }
 

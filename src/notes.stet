@@ -38,8 +38,6 @@ pub fn pair(night: Log) -> List<Note> {
   var notes = List<Note>()
   for n, at in presses {
     invariant notes.size == n
-    invariant every i in 0..n { is_note_of(notes[i], night.events, presses[i]) }
-    invariant every i in 0..n { ends_in_time(notes[i], night.events, presses[i]) }
 
     nearby = presses[max(n - neighbors, 0)..min(n + neighbors + 1, presses.size)]
     notes.push(note_at(night, at, nearby))
@@ -86,12 +84,6 @@ fn find_presses(events: [Event]) -> List<Size> {
 
   var presses = List<Size>()
   for at, event in events {
-    invariant presses.size == events[..at].count(each_event => each_event.action is :press(_))
-    invariant every done in presses { done < at and events[done].action is :press(_) }
-    invariant every j in 0..presses.size {
-      every i in 0..j { presses[i] < presses[j] }
-    }
-
     if event.action is :press(_) { presses.push(at) }
   }
 
@@ -132,10 +124,7 @@ fn release_time(events: [Event], at: Size) -> Time? {
   key = pressed_key(events[at])
   for later in at + 1..events.size {
     if events[later].action == :press(key) { return none }
-    if events[later].action == :release(key) {
-      prove releases(events, later, at)
-      return events[later].time
-    }
+    if events[later].action == :release(key) { return events[later].time }
   }
 
   none

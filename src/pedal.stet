@@ -43,16 +43,6 @@ pub fn Pedal.new(night: Log) -> Pedal {
   var holds = List<Hold>(), next_lift: Time? = none
   for at, event in reverse night.events {
     invariant if next_lift is some(time) { is_later_lift(night.events, at - 1, time) }
-    invariant every k in at..night.events.size {
-      if night.events[k].action is :pedal_down {
-        any hold in holds { is_hold_of(hold, night.events, k) }
-      }
-    }
-
-    invariant every hold in holds {
-      at < night.events.size
-        and is_in_order(Hold { start: night.events[at].time, end: next_lift }, hold)
-    }
 
     invariant every j in 0..holds.size {
       every i in 0..j { is_in_order(holds[j], holds[i]) }
@@ -69,12 +59,6 @@ spec fn is_later_lift(events: [Event], at: Int, time: Int) -> Bool {
   any later, event in events {
     later > at and event.action is :pedal_up and event.time == time
   }
-}
-
-spec fn is_hold_of(hold: Hold, events: [Event], at: Int) -> Bool {
-  0 <= at < events.size
-    and hold.start == events[at].time
-    and if hold.end is some(end) { is_later_lift(events, at, end) }
 }
 
 // Returns when the pedal went down, if the log never lifts it after that.

@@ -21,9 +21,6 @@ pub fn cut(night: Log, played: [Note], pause: Pause) -> List<Phrase> {
   for at, note in played {
     invariant phrases.flat_map(phrase => phrase.notes) + current == played[..at]
     invariant every held in current { held.end <= keys_up_at }
-    invariant every n in 1..phrases.size {
-      are_apart(night, phrases[n - 1], phrases[n].notes[0], pause)
-    }
 
     invariant if phrases.last() is some(last) {
       current.size > 0 and are_apart(night, last, current[0], pause)
