@@ -1,15 +1,7 @@
 # Notes
 
 ## Open questions
-- **What does the keyboard's log look like?** SPEC.md gives no format, so README.md defines a plain
-  one. A real recorder's output may need converting.
-- **When did the pedal come up, if the log lost that?** It counts as held until the log says that
-  it's up, since a guess could split a phrase under a held pedal. So a lost lift can join phrases.
-- **Should the pause that ends a phrase follow the tempo?** It's fixed, and set by `--pause`. So a
-  slow take with a long rest and no pedal is cut in two, though a faster one isn't, and its second
-  half becomes an idea of its own.
-- **Should a damaged line stop the run?** It does, with its line number. Skipping it could lose a
-  key press without anyone noticing.
+None.
 
 ## Rules that must always hold
 1. Every key I pressed becomes exactly one note.
