@@ -1,6 +1,6 @@
 // These tests run the real main on a simulated machine.
 import server/scenarios { CommandResult, run_command, start_command }
-import ./playing { jasmine, log_text, march, phrase_of }
+import ./playing { detached_log, jasmine, log_text, march, phrase_of }
 
 fn with_tool(scene: fn()) {
   scenarios.run(main, autostart: false, files: [("night.log", "1 on C4\r\n2 off C4\r\n")], scene)
@@ -123,5 +123,33 @@ test "a reader that goes away ends the tool with 141" with scenarios {
     process = start_command("night.log")
     process.close_output()
     expect process.wait_for_exit(1m) == 141
+  })
+}
+
+fn index_for(input: Str) -> Text {
+  outcome = run_command("", input: input)
+  expect outcome.exit_code == 0
+  outcome.stdout
+}
+
+test "starting later is one difference" with scenarios {
+  later = "G4 G4:.5 A4:.5 G4:2 G4 G4 G4 E4:.5 G4:.5 A4 A4 G4:2 "
+    + "E4 D4:.5 E4:.5 G4 E4:.5 D4:.5 C4 C4:.5 D4:.5 C4:2"
+  whole = "E4 E4:.5 G4:.5 A4:.5 C5:.5 C5:.5 A4:.5 {later}"
+  input = detached_log([(1000, whole), (23_200, later), (42_200, whole)])
+  with_tool(() => {
+    expect index_for(input) == """
+      1 idea in 3 phrases, from 80 notes.
+
+      Idea 1: E4 E4 G4 A4 C5 C5 A4 G4 G4 A4 G4 G4 and 17 more
+        0:00:01  take 1, 29 notes from line 1
+        0:00:23  take 2, 22 notes from line 59
+                   same key, same tempo
+                   leaves out E4 E4 G4 A4 C5 C5 A4 at the start
+        0:00:42  take 3, 29 notes from line 103
+                   same key, same tempo
+                   adds E4 E4 G4 A4 C5 C5 A4 at the start
+
+      """
   })
 }

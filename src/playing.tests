@@ -85,6 +85,19 @@ pub fn log_text(played: [Phrase]) -> Text {
   text
 }
 
+// Writes the log of tunes that start at these times, with a little air after each note.
+pub fn detached_log(tunes: [(Int, Str)]) -> Text {
+  var text = ""
+  for (start, tune) in tunes {
+    for note in phrase_of(tune, 0, 800, start).notes {
+      text.add("{seconds(note.start)} on {pitch.name(note.key)}\n")
+      text.add("{seconds(note.start + (note.length() * 9 + 5) / 10)} off {pitch.name(note.key)}\n")
+    }
+  }
+
+  text
+}
+
 fn seconds(milliseconds: Int) -> Text {
   "{milliseconds / 1000}.{(milliseconds % 1000).zero_pad(3)}"
 }
