@@ -67,3 +67,34 @@ test "notices the accompaniment" {
   expect not between(over_c, over_d).is_accompaniment_changed
   expect between(over_c, over_e).is_accompaniment_changed
 }
+
+test "an opening that comes or goes is the one difference" (opening: Tones, rest: Tones) {
+  (whole, later) = (tune_of(opening + rest), tune_of(rest))
+  keys = opening.map(tone => 60 + tone.0)
+  is_added = each(true, false)
+  (before, after) = if is_added { (later, whole) } else { (whole, later) }
+  found = between(Melody(phrase_of(before)), Melody(phrase_of(after, beat: 400)))
+  expect (found.shift, found.longer, found.shorter) == (0, [], [])
+  expect found.edits.map(change => (change.at, change.removed + change.added)) == [(0, keys)]
+  expect found.edits[0].removed.is_empty() == is_added
+
+  // In another key, the shorter take may as well be how the longer one begins.
+  moved = compare(before, after)
+  expect (moved.edits.size, moved.longer, moved.shorter) == (1, [], [])
+  if steps_in((opening + rest)[..rest.size]) != steps_in(rest) {
+    expect (moved.shift, moved.edits[0].at) == (2, 0)
+  }
+}
+
+fn steps_in(tones: [(playing.Degree, playing.Beats)]) -> List<Int> {
+  tones.map(tone => tone.0 - tones[0].0)
+}
+
+test "an opening's accompaniment comes and goes with it" {
+  whole = Melody(playing.over_bass(phrase_of("D5 A4 {march}"), [0, 1000, 3000]))
+  later = Melody(playing.over_bass(phrase_of(march), [0, 2000]))
+  expect not between(whole, later).is_accompaniment_changed
+  expect not between(later, whole).is_accompaniment_changed
+  thinner = Melody(playing.over_bass(phrase_of(march), [2000]))
+  expect between(whole, thinner).is_accompaniment_changed
+}

@@ -55,6 +55,12 @@ pub fn phrase_of(tune: Str, shift: Int = 0, beat: Int = 500, start: Int = 0) -> 
   Phrase { notes: played }
 }
 
+// Adds a low C, 400 ms long, at each of these times.
+pub fn over_bass(phrase: Phrase, times: [Int]) -> Phrase {
+  bass = times.map(start => Note { key: 24, start, end: start + 400, is_guessed: false, line: 1 })
+  Phrase { notes: (phrase.notes + bass).sorted_by(note => note.start) }
+}
+
 fn to_milliseconds(beats: F64, beat: Int) -> Int {
   (beats * F64(beat)).round().to_int() else panic("too long")
 }
