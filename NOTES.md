@@ -10,7 +10,9 @@ None.
 4. The same phrase, played uniformly higher or faster, stays in the same group.
 5. Nothing that I played is missing from the index, or is in it twice.
 6. Adding ornaments doesn't make a new idea, and different tunes aren't filed as one.
-7. The differences listed for a take are the real ones from the take before.
+7. The differences listed for a take are the real ones from the take before. If it's that take with
+   only its opening left out, or only an opening put before it, that's its one difference, apart
+   from key and tempo.
 
 ## Other rules
 - A release belongs to its key's latest press. One with no press is ignored, and counted.
@@ -31,6 +33,8 @@ None.
   rule 4, and is listed as "false start of idea N".
 - Breaking off and starting again with no silence is one take, and shows among its differences.
 - A take is a return if another idea has had a take since this one's last.
+- Where a take can be described in several ways, the index gives the one with the fewest differences,
+  and then the smallest change of key. An opening's accompaniment comes and goes with it.
 - Differences leave out loudness, pedaling, how long keys are held, a change of tempo under 5%, and
   a change of under about 35% in the time from one note to the next.
 - A list of notes in the index stops after twelve, and says how many more there are.

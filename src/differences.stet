@@ -1,6 +1,8 @@
 // Works out how a take differs from the one before it.
-import ./alignment { Alignment, Pair, misfit }
+import ./alignment { Pair, misfit }
 import ./melody { Melody }
+import ./notes { chord_spread }
+import ./pairing { Pairing }
 
 // Timing has to be out by this factor to count, since nobody plays the same way twice.
 const noticeable = 1.35
@@ -32,8 +34,23 @@ fn Stretch.added(self) -> Int { @to.after - @from.after - 1 }
 // `pace` is how many times longer the new take is than the old one, beat for beat.
 type Comparison { before: read Melody, after: read Melody, shift: Int, pace: F64 }
 
+// Gives the simplest account of the new take, and of two as simple, the one in the nearer key.
 pub fn between(before: Melody, after: Melody) -> Differences {
-  found = alignment.align(before, after)
+  accounts = pairing.candidates(before, after).map(found => account_of(before, after, found))
+  accounts.min_by(account => (account.complexity(), account.shift.abs()))
+    else panic("there's always a pairing")
+}
+
+// Notes that come or go together are one difference, but each changed note is another.
+fn Differences.complexity(self) -> Int {
+  changed = @edits.filter(change => change.removed.size > 0 and change.added.size > 0)
+  @edits.size
+    + changed.sum(change => max(change.removed.size, change.added.size))
+    + @longer.size
+    + @shorter.size
+}
+
+fn account_of(before: Melody, after: Melody, found: Pairing) -> Differences {
   comparison = Comparison { before, after, shift: found.shift, pace: pace_of(before, after, found) }
   ends = [Pair { before: -1, after: -1 }]
     + found.pairs
@@ -48,13 +65,26 @@ pub fn between(before: Melody, after: Melody) -> Differences {
     shorter: steps
       .filter(step => comparison.growth(step) < 1.0 / noticeable)
       .map(step => step.from.after),
-    is_accompaniment_changed: before.accompaniment.map(key => key + found.shift).sorted()
-      != after.accompaniment.map(key => Int(key)).sorted(),
+    is_accompaniment_changed: comparison.is_accompaniment_changed(found.pairs[0]),
   }
 }
 
+fn Comparison.is_accompaniment_changed(self, first: Pair) -> Bool {
+  accompaniment_from(@before, first.before, @after).map(key => key + @shift)
+    != accompaniment_from(@after, first.after, @before)
+}
+
+// Returns the keys under a melody, sorted. If it has more of them than the other take, those before
+// its note at `first` are left out, since they came with an opening that's already listed.
+fn accompaniment_from(tune: Melody, first: Int, other: Melody) -> List<Int> {
+  under = tune.accompaniment
+  early = under.count(note => first > 0 and note.start < tune.notes[first].start - chord_spread)
+  extra = max(under.size - other.accompaniment.size, 0)
+  under[min(early, extra)..].map(note => Int(note.key)).sorted()
+}
+
 // If most steps agree on a tempo, the rest are left out, so one held note isn't a slower take.
-fn pace_of(before: Melody, after: Melody, found: Alignment) -> F64 {
+fn pace_of(before: Melody, after: Melody, found: Pairing) -> F64 {
   times = List
     .filled_by(found.pairs.size - 1, at => {
       (from, to) = (found.pairs[at], found.pairs[at + 1])
@@ -129,7 +159,7 @@ fn Comparison.kind_of(self, stretch: Stretch) -> EditKind {
     (@before, stretch.from.before, stretch.to.before, @after.pulse / @pace)
   }
 
-  if from < 0 and alignment.find_restart(tune) == to { return :restart }
+  if from < 0 and breaks_off_at(tune, to) { return :restart }
 
   // At either end there's no time to fit into, so ornaments are the notes that are quick.
   for at in max(from, 0)..min(to, tune.size() - 1) {
@@ -137,4 +167,10 @@ fn Comparison.kind_of(self, stretch: Stretch) -> EditKind {
   }
 
   :ornament
+}
+
+// A melody that's played through twice hasn't broken off.
+fn breaks_off_at(tune: Melody, at: Int) -> Bool {
+  keys = tune.notes.map(note => note.key)
+  alignment.find_restart(tune) == at and keys[..at] != keys[at..]
 }

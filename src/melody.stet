@@ -9,16 +9,16 @@ const repetition_weight = 0.1
 // The top voice has one note at a time.
 pub type Melody {
   pub readonly notes: List<Note>,
-  pub readonly accompaniment: List<Key>,  // the keys of all the other notes
+  pub readonly accompaniment: List<Note>,  // all the other notes
   pub readonly pulse: F64,  // the usual time from one note to the next, in milliseconds
   weight_before: List<F64>,  // a running total, with one more item than `notes`
 } where notes.size > 0
 
 pub fn Melody.new(phrase: Phrase) -> Melody {
   is_hidden = find_hidden(phrase.notes)
-  var top = List<Note>(), accompaniment = List<Key>()
+  var top = List<Note>(), accompaniment = List<Note>()
   for at, note in phrase.notes {
-    if is_hidden[at] { accompaniment.push(note.key) } else { top.push(note) }
+    if is_hidden[at] { accompaniment.push(note) } else { top.push(note) }
   }
 
   Melody { notes: top, accompaniment, pulse: pulse_of(top), weight_before: running_weights(top) }

@@ -24,6 +24,6 @@ test "every note is in the melody or under it" (moves: List<(Wait, Move)>) {
   played = notes.pair(log_of_moves(moves))
   if played.is_empty() { return }
   tune = Melody(Phrase { notes: played })
-  expect (tune.notes.map(note => note.key) + tune.accompaniment).sorted()
+  expect (tune.notes + tune.accompaniment).map(note => note.key).sorted()
     == played.map(note => note.key).sorted()
 }

@@ -46,3 +46,12 @@ test "rhythm" {
   expect words("{plain} G3", "C4:1.6 E4:.4 G4:1.6 A4:.4 G4:1.6 D4:.4 E4:1.6 C4:.4 G3")
     == ["same key, same tempo", "lingers on notes 1, 3, 5, 7", "hurries notes 2, 4, 6, 8"]
 }
+
+test "a run that stops early hasn't started late, an octave down" {
+  expect words("C3 E3 G3 C4 E4 G4 C5 E5 G5", "C3 E3 G3 C4 E4 G4")
+    == ["same key, same tempo", "leaves out C5 E5 G5 at the end"]
+}
+
+test "a tune that's played through twice is no stumble" {
+  expect words(plain, "{plain} {plain}")[1..] == ["adds {plain} at the start"]
+}
