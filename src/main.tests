@@ -153,3 +153,56 @@ test "starting later is one difference" with scenarios {
       """
   })
 }
+
+const two_octaves = "C2:.1 D2:.1 E2:.1 G2:.1 A2:.1 C3:.1 D3:.1 E3:.1 G3:.1 A3:.1"
+const three_octaves = "{two_octaves} C4:.1 D4:.1 E4:.1 G4:.1 A4:.1"
+const falling = "D5:1.5 C5:.5 A4 G4:.5 E4:.5 G4 D4:.5 C4:.5 D4:2"
+
+test "two tunes after the same sweep are two ideas" with scenarios {
+  input = detached_log([(1000, "{two_octaves} {jasmine}"), (11_200, "{two_octaves} {falling}")])
+  with_tool(() => {
+    expect index_for(input) == """
+      2 ideas in 2 phrases, from 40 notes.
+
+      Idea 1: C2 D2 E2 G2 A2 C3 D3 E3 G3 A3 E4 E4 and 9 more
+        0:00:01  take 1, 21 notes from line 1
+
+      Idea 2: C2 D2 E2 G2 A2 C3 D3 E3 G3 A3 D5 C5 and 7 more
+        0:00:11  take 1, 19 notes from line 43
+
+      """
+  })
+}
+
+test "a sweep into a tune is an ornament" with scenarios {
+  input = detached_log([(1000, falling), (10_400, "{three_octaves} {falling}")])
+  with_tool(() => {
+    expect index_for(input) == """
+      1 idea in 2 phrases, from 33 notes.
+
+      Idea 1: D5 C5 A4 G4 E4 G4 D4 C4 D4
+        0:00:01  take 1, 9 notes from line 1
+        0:00:10  take 2, 24 notes from line 19
+                   same key, same tempo
+                   adds an ornament at the start: C2 D2 E2 G2 A2 C3 D3 E3 G3 A3 C4 D4 and 3 more
+
+      """
+  })
+}
+
+test "a phrase that's only a quick run is an idea" with scenarios {
+  uneven = "D2:.1 E2:.1 F#2:.11 A2:.1 B2:.1 D3:.1 E3:.1 F#3:.1 A3:.09 B3:.1 "
+    + "D4:.1 E4:.1 F#4:.1 A4:.1 B4:.1"
+  input = detached_log([(1000, three_octaves), (5200, uneven)])
+  with_tool(() => {
+    expect index_for(input) == """
+      1 idea in 2 phrases, from 30 notes.
+
+      Idea 1: C2 D2 E2 G2 A2 C3 D3 E3 G3 A3 C4 D4 and 3 more
+        0:00:01  take 1, 15 notes from line 1
+        0:00:05  take 2, 15 notes from line 31
+                   up 2 semitones, same tempo, same notes and rhythm
+
+      """
+  })
+}
