@@ -1,0 +1,1 @@
+// Tells a melody's ornaments from its tune.
