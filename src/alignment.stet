@@ -3,7 +3,7 @@
 // An alignment is a chain of pairs of notes, all the same interval apart. Each pair scores a point,
 // less what it takes to get there: notes that are skipped, and time that doesn't fit the tempo. The
 // search only extends the best few chains at each note, so it takes time in proportion to length.
-import ./melody { Melody }
+import ./outline { Outline }
 
 // The most notes in a row that can be added, as in a trill, or added before the first note.
 const longest_ornament = 24
@@ -40,13 +40,13 @@ type Link { pair: Pair, shift: Int, score: F64, pace: F64?, previous: Int? }
 
 // `waiting` has the chains that end at each note of `before`. They move to `links` once extended.
 type Search {
-  before: read Melody,
-  after: read Melody,
+  before: read Outline,
+  after: read Outline,
   waiting: List<List<Link>>,
   links: List<Link>,
 }
 
-pub fn align(before: Melody, after: Melody) -> Alignment {
+pub fn align(before: Outline, after: Outline) -> Alignment {
   var search = Search { before, after, waiting: List.filled(before.size(), []), links: [] }
   for link in first_links(before, after) { search.extend(link) }
   for at in 0..before.size() {
@@ -57,7 +57,7 @@ pub fn align(before: Melody, after: Melody) -> Alignment {
 }
 
 // Returns how many notes the melody plays before it breaks off and begins again, if it does.
-pub fn find_restart(tune: Melody) -> Int? {
+pub fn find_restart(tune: Outline) -> Int? {
   for at in 3..=min(tune.size() / 2, longest_ornament) {
     if [0, 1, 2].all(n => tune.key(at + n) == tune.key(n)) { return at }
   }
@@ -65,7 +65,7 @@ pub fn find_restart(tune: Melody) -> Int? {
   none
 }
 
-fn first_links(before: Melody, after: Melody) -> List<Link> {
+fn first_links(before: Outline, after: Outline) -> List<Link> {
   var links = List<Link>()
   for i in 0..min(before.size(), longest_lead_in + 1) {
     for j in 0..min(after.size(), reach(i, longest_lead_in) + 1) {
@@ -85,7 +85,7 @@ fn first_links(before: Melody, after: Melody) -> List<Link> {
   links
 }
 
-fn first_link(before: Melody, after: Melody, pair: Pair, cost: F64) -> Link {
+fn first_link(before: Outline, after: Outline, pair: Pair, cost: F64) -> Link {
   shift = after.key(pair.after) - before.key(pair.before)
   Link { pair, shift, score: 1.0 - cost, pace: none, previous: none }
 }
@@ -138,7 +138,7 @@ fn Search.pace(self, from: Pair, to: Pair) -> F64 {
 }
 
 // Adding a little of the pulse stops a grace note's tiny gap from counting as a new rhythm.
-fn felt_time(tune: Melody, from: Int, to: Int) -> F64 {
+pub fn felt_time(tune: Outline, from: Int, to: Int) -> F64 {
   F64(tune.time_between(from, to)) + tune.pulse / 8.0
 }
 

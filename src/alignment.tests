@@ -1,7 +1,8 @@
+import ./melody { Melody }
 import ./playing { Tones, jasmine, march, phrase_of, river, tune_of }
 
 fn align_tunes(before: Str, after: Str) -> Alignment {
-  align(Melody(phrase_of(before)), Melody(phrase_of(after, shift: 5, beat: 380)))
+  align(Melody(phrase_of(before)).plain, Melody(phrase_of(after, shift: 5, beat: 380)).plain)
 }
 
 // Returns the positions in `after` that the notes of `before` were found at.
@@ -11,12 +12,14 @@ fn found_at(before: Str, after: Str) -> List<Int> {
 
 test "a repeat in another key and tempo pairs every note" (tones: Tones) {
   found = align_tunes(tune_of(tones), tune_of(tones))
-  expect found.shift == 5 and found.score > Melody(phrase_of(tune_of(tones))).total_weight() - 0.01
+  expect found.shift == 5
+    and found.score > Melody(phrase_of(tune_of(tones))).plain.total_weight() - 0.01
   expect found.pairs == List.filled_by(tones.size, at => Pair { before: at, after: at })
 }
 
 test "pairs are in order, and all the same interval apart" (first: Tones, second: Tones) {
-  (before, after) = (Melody(phrase_of(tune_of(first))), Melody(phrase_of(tune_of(second))))
+  (before, after) =
+    (Melody(phrase_of(tune_of(first))).plain, Melody(phrase_of(tune_of(second))).plain)
   found = align(before, after)
   for at, pair in found.pairs {
     expect after.key(pair.after) - before.key(pair.before) == found.shift

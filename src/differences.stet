@@ -2,7 +2,7 @@
 import ./alignment { Pair, misfit }
 import ./melody { Melody }
 import ./notes { chord_spread }
-import ./pairing { Pairing }
+import ./pairing { Pairing, Stretch }
 
 // Timing has to be out by this factor to count, since nobody plays the same way twice.
 const noticeable = 1.35
@@ -24,13 +24,6 @@ pub data Differences {
   is_accompaniment_changed: Bool,
 }
 
-// The notes between two pairs, which neither melody shares. The first pair may be before the start
-// of both melodies, and the second may be past their ends.
-type Stretch { from: Pair, to: Pair }
-
-fn Stretch.removed(self) -> Int { @to.before - @from.before - 1 }
-fn Stretch.added(self) -> Int { @to.after - @from.after - 1 }
-
 // `pace` is how many times longer the new take is than the old one, beat for beat.
 type Comparison { before: read Melody, after: read Melody, shift: Int, pace: F64 }
 
@@ -41,26 +34,24 @@ pub fn between(before: Melody, after: Melody) -> Differences {
     else panic("there's always a pairing")
 }
 
-// Notes that come or go together are one difference, but each changed note is another.
 fn Differences.complexity(self) -> Int {
-  changed = @edits.filter(change => change.removed.size > 0 and change.added.size > 0)
-  @edits.size
-    + changed.sum(change => max(change.removed.size, change.added.size))
-    + @longer.size
-    + @shorter.size
+  @edits.sum(change => change.complexity()) + @longer.size + @shorter.size
+}
+
+// Notes that come or go together are one difference, but each changed note is one.
+fn Edit.complexity(self) -> Int {
+  if @removed.is_empty() or @added.is_empty() { 1 } else { max(@removed.size, @added.size) }
 }
 
 fn account_of(before: Melody, after: Melody, found: Pairing) -> Differences {
-  comparison = Comparison { before, after, shift: found.shift, pace: pace_of(before, after, found) }
-  ends = [Pair { before: -1, after: -1 }]
-    + found.pairs
-    + [Pair { before: before.size(), after: after.size() }]
-  stretches = List.filled_by(ends.size - 1, at => Stretch { from: ends[at], to: ends[at + 1] })
+  stretches = found.stretches(before, after)
+  pace = pace_of(before, after, stretches[1..stretches.size - 1])
+  comparison = Comparison { before, after, shift: found.shift, pace }
   steps = stretches.flat_map(stretch => comparison.steps_of(stretch))
   Differences {
     shift: found.shift,
     speed: 1.0 / comparison.pace,
-    edits: stretches.filter_map(stretch => comparison.edit_of(stretch)),
+    edits: stretches.flat_map(stretch => comparison.edits_of(stretch)),
     longer: steps.filter(step => comparison.growth(step) > noticeable).map(step => step.from.after),
     shorter: steps
       .filter(step => comparison.growth(step) < 1.0 / noticeable)
@@ -78,18 +69,28 @@ fn Comparison.is_accompaniment_changed(self, first: Pair) -> Bool {
 // its note at `first` are left out, since they came with an opening that's already listed.
 fn accompaniment_from(tune: Melody, first: Int, other: Melody) -> List<Int> {
   under = tune.accompaniment
-  early = under.count(note => first > 0 and note.start < tune.notes[first].start - chord_spread)
+  early =
+    under.count(note => first > 0 and note.start < tune.played.notes[first].start - chord_spread)
   extra = max(under.size - other.accompaniment.size, 0)
   under[min(early, extra)..].map(note => Int(note.key)).sorted()
 }
 
 // If most steps agree on a tempo, the rest are left out, so one held note isn't a slower take.
-fn pace_of(before: Melody, after: Melody, found: Pairing) -> F64 {
-  times = List
-    .filled_by(found.pairs.size - 1, at => {
-      (from, to) = (found.pairs[at], found.pairs[at + 1])
-      (before.time_between(from.before, to.before), after.time_between(from.after, to.after))
-    })
+fn pace_of(before: Melody, after: Melody, steps: [Stretch]) -> F64 {
+  // A sweep may take time of its own.
+  unswept = steps.filter(step => {
+    not before.has_ornament(step.from.before + 1, step.to.before)
+      and not after.has_ornament(step.from.after + 1, step.to.after)
+  })
+
+  timed: [Stretch] = if unswept.is_empty() { steps } else { unswept }
+  times = timed
+    .map(
+      step => (
+        before.played.time_between(step.from.before, step.to.before),
+        after.played.time_between(step.from.after, step.to.after),
+      )
+    )
     .filter(((was, now)) => was > 0 and now > 0)
 
   paces = times.map(((was, now)) => F64(now) / F64(was)).sorted()
@@ -116,6 +117,9 @@ fn Comparison.steps_of(self, stretch: Stretch) -> List<Stretch> {
       to: Pair { before: i + n + 1, after: j + n + 1 },
     })
     .filter(step => @is_inside(step))
+    .filter(
+      step => not (@before.is_ornament(step.from.before) and @after.is_ornament(step.from.after))
+    )
 }
 
 fn Comparison.is_inside(self, stretch: Stretch) -> Bool {
@@ -124,28 +128,70 @@ fn Comparison.is_inside(self, stretch: Stretch) -> Bool {
 
 // Returns how many times longer the stretch has become, once the new tempo is allowed for.
 fn Comparison.growth(self, stretch: Stretch) -> F64 {
-  slack = @after.pulse / 8.0
-  was = F64(@before.time_between(stretch.from.before, stretch.to.before)) * @pace
-  (F64(@after.time_between(stretch.from.after, stretch.to.after)) + slack) / (was + slack)
+  slack = @after.plain.pulse / 8.0
+  was = F64(@before.played.time_between(stretch.from.before, stretch.to.before)) * @pace
+  (F64(@after.played.time_between(stretch.from.after, stretch.to.after)) + slack) / (was + slack)
 }
 
-fn Comparison.edit_of(self, stretch: Stretch) -> Edit? {
-  removed = @before.notes[stretch.from.before + 1..stretch.to.before].map(note => note.key + @shift)
-  added = @after.notes[stretch.from.after + 1..stretch.to.after].map(note => Int(note.key))
-  if removed == added { return none }
+// Lists the edits from the stretch's first pair up to its second.
+fn Comparison.edits_of(self, stretch: Stretch) -> List<Edit> {
+  Pair { before: i, after: j } = stretch.from
+  paired = Stretch {
+    from: Pair { before: i - 1, after: j - 1 },
+    to: Pair { before: i + 1, after: j + 1 },
+  }
+
+  if j < 0 { @edits_in(stretch) } else { @edits_in(paired) + @edits_in(stretch) }
+}
+
+fn Comparison.edits_in(self, stretch: Stretch) -> List<Edit> {
+  (i, j) = (stretch.from.before + 1, stretch.from.after + 1)
+  removed = @before.played.notes[i..stretch.to.before].map(note => note.key + @shift)
+  added = @after.played.notes[j..stretch.to.after].map(note => Int(note.key))
+  if removed == added { return [] }
 
   // An alignment may skip a note whose key is right, but that's no change of key.
-  head = removed.common_prefix(added).size
+  is_opening = j == 0 and (removed.ends_with(added) or added.ends_with(removed))
+  head = if is_opening { 0 } else { removed.common_prefix(added).size }
   tail = removed[head..].common_suffix(added[head..]).size
-  Edit {
-    at: stretch.from.after + 1 + head,
+  change = Edit {
+    at: j + head,
     removed: removed[head..removed.size - tail],
     added: added[head..added.size - tail],
-    kind: @kind_of(stretch),
+    kind: :notes,
   }
+
+  if change.removed.is_empty() or change.added.is_empty() {
+    known = if change.added.is_empty() {
+      known_kind(@before, i + head, stretch.to.before - tail)
+    } else {
+      known_kind(@after, j + head, stretch.to.after - tail)
+    }
+
+    return [Edit { ..change, kind: known else @kind_by_timing(stretch) }]
+  }
+
+  // An ornament that has little to do with what stood in its place isn't a change to that.
+  was = known_kind(@before, i, stretch.to.before) else :notes
+  now = known_kind(@after, j, stretch.to.after) else :notes
+  is_alike = (head + tail) * 2 >= max(removed.size, added.size)
+  if is_alike or (was != :ornament and now != :ornament) { return [change] }
+  [Edit { at: j, removed, added: [], kind: was }, Edit { at: j, removed: [], added, kind: now }]
 }
 
-fn Comparison.kind_of(self, stretch: Stretch) -> EditKind {
+// Says what the notes in `from..to` are, if their own melody shows that.
+fn known_kind(tune: Melody, from: Int, to: Int) -> EditKind? {
+  if tune.plain_in(from, to).is_empty() { return :ornament }
+  if tune.plain_before(from) == 0 and breaks_off_at(tune, to) { :restart } else { none }
+}
+
+// A melody that's played through twice hasn't broken off.
+fn breaks_off_at(tune: Melody, at: Int) -> Bool {
+  (keys, count) = (tune.plain.keys(), tune.plain_before(at))
+  alignment.find_restart(tune.plain) == count and keys[..count] != keys[count..]
+}
+
+fn Comparison.kind_by_timing(self, stretch: Stretch) -> EditKind {
   if stretch.removed() > 0 and stretch.added() > 0 { return :notes }
 
   // Ornaments are fitted into the time that was already there.
@@ -154,12 +200,10 @@ fn Comparison.kind_of(self, stretch: Stretch) -> EditKind {
   }
 
   (tune, from, to, plain_pulse) = if stretch.added() > 0 {
-    (@after, stretch.from.after, stretch.to.after, @before.pulse * @pace)
+    (@after.played, stretch.from.after, stretch.to.after, @before.plain.pulse * @pace)
   } else {
-    (@before, stretch.from.before, stretch.to.before, @after.pulse / @pace)
+    (@before.played, stretch.from.before, stretch.to.before, @after.plain.pulse / @pace)
   }
-
-  if from < 0 and breaks_off_at(tune, to) { return :restart }
 
   // At either end there's no time to fit into, so ornaments are the notes that are quick.
   for at in max(from, 0)..min(to, tune.size() - 1) {
@@ -167,10 +211,4 @@ fn Comparison.kind_of(self, stretch: Stretch) -> EditKind {
   }
 
   :ornament
-}
-
-// A melody that's played through twice hasn't broken off.
-fn breaks_off_at(tune: Melody, at: Int) -> Bool {
-  keys = tune.notes.map(note => note.key)
-  alignment.find_restart(tune) == at and keys[..at] != keys[at..]
 }

@@ -36,7 +36,7 @@ pub fn group(played: [Phrase], tunes: [Melody]) -> List<List<Int>> {
 fn find_links(tunes: [Melody], first_played: [Int]) -> List<(Int, Int)> {
   var links = List<(Int, Int)>(), models = Set<Int>(), catalog = Shortlist()
   for at, tune in tunes {
-    if first_played[at] != at or tune.size() < likeness.fewest_notes { continue }
+    if first_played[at] != at or tune.size() < melody.fewest_notes { continue }
     recent = first_played[max(at - near_phrases, 0)..at].filter(other => models.has(other))
     closest = find_closest(tunes, tune, recent, catalog.candidates(tune))
     is_whole = closest is some((_, found)) and not found.is_opening
@@ -44,7 +44,7 @@ fn find_links(tunes: [Melody], first_played: [Int]) -> List<(Int, Int)> {
     // A false start belongs to what follows, unless it's plainly a known idea played in full.
     is_known = is_whole
       and closest is some((model, _))
-      and (recent.has(model) or tune.size() >= telling_notes)
+      and (recent.has(model) or tune.plain.size() >= telling_notes)
     next = if is_known { none } else { likeness.leads_into(tunes, at) }
     link = next else closest?.0
     if link is some(other) { links.push((at, other)) }

@@ -36,7 +36,7 @@ pub fn build(played: [Phrase]) -> Index {
 }
 
 fn is_fragment(tunes: [Melody], members: [Int]) -> Bool {
-  members.all(at => tunes[at].size() < likeness.fewest_notes)
+  members.all(at => tunes[at].size() < melody.fewest_notes)
 }
 
 fn find_roles(tunes: [Melody], full: [List<Int>]) -> List<Role> {
@@ -65,7 +65,7 @@ fn find_roles(tunes: [Melody], full: [List<Int>]) -> List<Role> {
 // Returns the phrase that this one is a false start of. `takes` are the earlier ones of its idea.
 fn false_start_of(tunes: [Melody], at: Int, takes: [Int]) -> Int? {
   // Once a short version has stood as a take, playing it again isn't a false start.
-  if takes.any(other => tunes[at].size() * 3 > tunes[other].size() * 2) { return none }
+  if takes.any(other => tunes[at].plain.size() * 3 > tunes[other].plain.size() * 2) { return none }
   if likeness.leads_into(tunes, at) is some(next) { return next }
   last = try takes.last()
   if likeness.opens(tunes[at], tunes[last]) { last } else { none }

@@ -1,9 +1,7 @@
 // Judges whether two melodies are attempts at one idea.
-import ./alignment { Alignment, align }
-import ./melody { Melody }
-
-// One or two notes have too little shape to compare.
-pub const fewest_notes = 3
+import ./alignment { Alignment, align, felt_time, misfit }
+import ./melody { Melody, fewest_notes }
+import ./outline { Outline }
 
 // This many phrases on each side count as played moments apart.
 pub const near_phrases = 3
@@ -27,10 +25,35 @@ const same_key_evidence = 1.0
 // A melody that's too short for that much evidence has to agree in this share of its notes.
 const short_melody_share = 0.8
 
+// Timing that's out by less than this factor is only uneven, and isn't another rhythm.
+const uneven_timing = 1.5
+
 // `is_opening` means that the second melody stops well before the first one does.
 pub data Match { score: F64, is_opening: Bool }
 
+// Ornaments say nothing about which idea this is, so melodies are compared without them.
 pub fn compare(model: Melody, attempt: Melody, distance: Distance) -> Match? {
+  // The same notes can be quick enough for an ornament in one take, and not in another.
+  if model.plain.positions != attempt.plain.positions and is_repeat(model.played, attempt.played) {
+    return compare_outlines(model.played, attempt.played, distance)
+  }
+
+  compare_outlines(model.plain, attempt.plain, distance)
+}
+
+fn is_repeat(model: Outline, attempt: Outline) -> Bool {
+  if model.size() != attempt.size() or model.steps() != attempt.steps() { return false }
+  last = model.size() - 1
+  pace = felt_time(attempt, 0, last) / felt_time(model, 0, last)
+  for at in 0..last {
+    step_pace = felt_time(attempt, at, at + 1) / felt_time(model, at, at + 1)
+    if misfit(step_pace, pace) > uneven_timing { return false }
+  }
+
+  true
+}
+
+fn compare_outlines(model: Outline, attempt: Outline, distance: Distance) -> Match? {
   if min(model.size(), attempt.size()) < fewest_notes { return none }
   found = align(model, attempt)
   evidence = found.score + if found.shift == 0 { same_key_evidence } else { 0.0 }
@@ -40,31 +63,45 @@ pub fn compare(model: Melody, attempt: Melody, distance: Distance) -> Match? {
   Match { score: found.score, is_opening: unplayed * 3 >= model.size() }
 }
 
-fn is_close_throughout(model: Melody, attempt: Melody, found: Alignment) -> Bool {
+fn is_close_throughout(model: Outline, attempt: Outline, found: Alignment) -> Bool {
   last = found.last_pair()
   last.before == model.size() - 1
     and last.after == attempt.size() - 1
     and found.score >= short_melody_share * min(model.total_weight(), attempt.total_weight())
 }
 
-// Two notes are too few to align, so they have to be the very keys that the longer melody starts
-// on.
 pub fn opens(attempt: Melody, whole: Melody) -> Bool {
-  if attempt.size() == 2 {
-    return whole.size() > 2 and attempt.key(0) == whole.key(0) and attempt.key(1) == whole.key(1)
+  if is_first_two(attempt.main_keys(), whole.main_keys()) or stops_early(attempt, whole) {
+    return true
   }
 
-  whole.size() > attempt.size()
+  whole.plain.size() > attempt.plain.size()
     and compare(whole, attempt, :near) is some(found)
     and found.is_opening
+}
+
+// Two notes are too few to align, so they have to be the very keys that the longer melody starts
+// on.
+fn is_first_two(attempt: [Int], whole: [Int]) -> Bool {
+  attempt.size == 2 and whole.size > 2 and whole.starts_with(attempt)
+}
+
+// So do a few notes that break off in an opening ornament, or just after it.
+fn stops_early(attempt: Melody, whole: Melody) -> Bool {
+  2 <= attempt.size() <= longest_false_start
+    and whole.plain_before(attempt.size()) < fewest_notes <= whole.plain.size()
+    and whole.played.keys().starts_with(attempt.played.keys())
 }
 
 // If this phrase is a false start of one that soon follows, returns that one's position.
 pub fn leads_into(tunes: [Melody], at: Int) -> Int? {
   for next in at + 1..min(at + 1 + near_phrases, tunes.size) {
     before = tunes[next - 1]
-    hesitation = tunes[next].start() - before.notes[before.size() - 1].end
-    if before.size() > longest_false_start or hesitation > longest_hesitation { return none }
+    hesitation = tunes[next].start() - before.end()
+    if before.main_keys().size > longest_false_start or hesitation > longest_hesitation {
+      return none
+    }
+
     if opens(tunes[at], tunes[next]) { return next }
   }
 

@@ -1,18 +1,19 @@
 // Picks out a phrase's top voice, which is what phrases are compared by.
 import ./notes { Note, chord_spread }
+import ./ornaments { Part }
+import ./outline { Outline }
 import ./phrases { Phrase }
-import ./pitch { Key }
 
-// A note that only carries on a trill or a tremolo says this much about the tune. Others say 1.
-const repetition_weight = 0.1
+// One or two notes have too little shape to compare.
+pub const fewest_notes = 3
 
 // The top voice has one note at a time.
 pub type Melody {
-  pub readonly notes: List<Note>,
+  pub readonly played: Outline,            // all of it
+  pub readonly plain: Outline,             // without its sweeps, unless too few notes would be left
   pub readonly accompaniment: List<Note>,  // all the other notes
-  pub readonly pulse: F64,  // the usual time from one note to the next, in milliseconds
-  weight_before: List<F64>,  // a running total, with one more item than `notes`
-} where notes.size > 0
+  parts: List<Part>,
+}
 
 pub fn Melody.new(phrase: Phrase) -> Melody {
   is_hidden = find_hidden(phrase.notes)
@@ -21,37 +22,40 @@ pub fn Melody.new(phrase: Phrase) -> Melody {
     if is_hidden[at] { accompaniment.push(note) } else { top.push(note) }
   }
 
-  Melody { notes: top, accompaniment, pulse: pulse_of(top), weight_before: running_weights(top) }
-}
-
-fn running_weights(top: [Note]) -> List<F64> {
-  var totals: List<F64> = [0.0]
-  for at, note in top {
-    is_repetition = at >= 3 and note.key == top[at - 2].key and top[at - 1].key == top[at - 3].key
-    totals.push(totals[at] + if is_repetition { repetition_weight } else { 1.0 })
+  parts = ornaments.find_parts(top)
+  is_run = parts.count(role => role == :tune) < fewest_notes
+  Melody {
+    played: Outline(top, _ => true),
+    plain: Outline(top, at => parts[at] == :tune or is_run),
+    accompaniment,
+    parts,
   }
-
-  totals
 }
 
-// This is a median, so a long pause under the pedal doesn't move it. It's never 0.
-fn pulse_of(top: [Note]) -> F64 {
-  gaps = List.filled_by(top.size - 1, at => top[at + 1].start - top[at].start).sorted()
-  F64(max(gaps.get(gaps.size / 2) else 1, 1))
+pub fn Melody.size(self) -> Int { @played.size() }
+pub fn Melody.start(self) -> Int { @played.notes[0].start }
+pub fn Melody.end(self) -> Int { @played.notes[@size() - 1].end }
+
+// The keys that are no part of an ornament, even if they're too few to be a tune.
+pub fn Melody.main_keys(self) -> List<Int> {
+  @played.positions.filter(at => @parts[at] == :tune).map(at => Int(@played.key(at)))
 }
 
-pub fn Melody.size(self) -> Int { @notes.size }
-pub fn Melody.start(self) -> Int { @notes[0].start }
-pub fn Melody.key(self, at: Int) -> Key { @notes[at].key }
-
-// How much the notes in `from..to` say about the tune.
-pub fn Melody.weight(self, from: Int, to: Int) -> F64 { @weight_before[to] - @weight_before[from] }
-pub fn Melody.total_weight(self) -> F64 { @weight(0, @size()) }
-
-// The milliseconds from one note's start to another's.
-pub fn Melody.time_between(self, from: Int, to: Int) -> Int {
-  @notes[to].start - @notes[from].start
+// Returns how many notes of the plain tune come before this position.
+pub fn Melody.plain_before(self, at: Int) -> Int {
+  @plain.positions.partition_point(position => position < at)
 }
+
+// Returns the positions in `from..to` that belong to the plain tune.
+pub fn Melody.plain_in(self, from: Int, to: Int) -> [Int] {
+  @plain.positions[@plain_before(from)..@plain_before(to)]
+}
+
+pub fn Melody.has_ornament(self, from: Int, to: Int) -> Bool {
+  @plain_in(from, to).size < to - from
+}
+
+pub fn Melody.is_ornament(self, at: Int) -> Bool { @has_ornament(at, at + 1) }
 
 // Only a higher note can hide another, so the highest is always left.
 fn find_hidden(played: [Note]) -> List<Bool> {

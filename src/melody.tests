@@ -1,8 +1,9 @@
+import ./pitch
 import ./playing { Move, Wait, log_of, log_of_moves }
 
 fn top_voice(text: Str) -> Text {
   tune = Melody(Phrase { notes: notes.pair(log_of(text)) })
-  tune.notes.map(note => pitch.name(note.key)).join(" ")
+  tune.played.notes.map(note => pitch.name(note.key)).join(" ")
 }
 
 test "takes the top of a chord, in whatever order its keys land" {
@@ -24,6 +25,6 @@ test "every note is in the melody or under it" (moves: List<(Wait, Move)>) {
   played = notes.pair(log_of_moves(moves))
   if played.is_empty() { return }
   tune = Melody(Phrase { notes: played })
-  expect (tune.notes + tune.accompaniment).map(note => note.key).sorted()
+  expect (tune.played.notes + tune.accompaniment).map(note => note.key).sorted()
     == played.map(note => note.key).sorted()
 }

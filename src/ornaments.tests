@@ -3,7 +3,7 @@ import ./differences
 import ./index
 import ./melody { Melody }
 import ./phrases { Phrase }
-import ./playing { Beats, Degree, phrase_of, tune_of }
+import ./playing { Beats, Degree, march, phrase_of, river, tune_of }
 import ./wording { key_names }
 
 type Tune = List<(Degree, Beats)> where 3 <= it.size <= 16
@@ -50,4 +50,52 @@ test "any sweep into any tune is one ornament of the same idea" (tones: Tune, sw
 test "tunes that share a sweep are filed as they are without it" (a: Tune, b: Tune, sweep: Sweep) {
   tunes = [tune_of(a), tune_of(b[..3]), tune_of(b)]
   expect filing(tunes.map(tune => "{sweep.played()} {tune}")) == filing(tunes)
+}
+
+const up = "C3:.1 D3:.1 E3:.1 G3:.1 A3:.1 C4:.1 D4:.1 E4:.1"
+const down = "A6:.1 G6:.1 E6:.1 D6:.1 C6:.1 A5:.1"
+
+test "a sweep may turn round, or come inside the tune or after it" {
+  (swept, place) = each(
+    ("{up} {down} {march}", "at the start: C3 D3 E3 G3 A3 C4 D4 E4 A6 G6 E6 D6 and 2 more"),
+    ("G4 C5 C5 D5 E5:2 {down} D5 G5 E5 D5 C5:2", "after note 5: A6 G6 E6 D6 C6 A5"),
+    ("{march} {down}", "at the end: A6 G6 E6 D6 C6 A5"),
+  )
+  expect filing([march, swept]) == [[(0, true), (1, true)]]
+  expect words(march, swept) == [unchanged, "adds an ornament {place}"]
+  expect filing(["C4 {up} {down} G4:2 E4 D4", "C4 {up} {down} B4 F5:2 F4"]).size == 2
+}
+
+test "a sweep is listed apart from the changes beside it" {
+  added = "adds an ornament at the start: A6 G6 E6 D6 C6 A5"
+  expect words("{up} {march}", "{down} {march}")[1..]
+    == ["drops an ornament at the start: C3 D3 E3 G3 A3 C4 D4 E4", added]
+  expect words("B4 {march}", "{down} A4 {march}")[1..] == [added, "note 7 is A4, not B4"]
+  expect words("B4 {march}", "{down} {march}")[1..] == ["leaves out B4 at the start", added]
+  expect words("{up} {march}", "{up} G4 C5 C5:2 {march}")[1..]
+    == ["breaks off and starts again after G4 C5 C5"]
+}
+
+test "a sweep's own speed isn't the take's tempo" {
+  expect words("{up} C5 G4 A4", "{up.replace(".1", ".13")} C5 G4 A4")
+    == ["{unchanged}, same notes and rhythm"]
+}
+
+test "a run is its own idea, and doesn't join the tunes that it sweeps into" {
+  expect filing([up, "{up} {march}", "{up} {river}", "{up} G4:4"])
+    == [[(0, true), (3, true)], [(1, true)], [(2, true)]]
+}
+
+test "a false start may begin with a sweep, or break off in it" {
+  opening = each("{up} G4 C5 C5 D5", "{up} G4 C5", "G4 C5 C5", "C3:.1 D3:.1 E3:.1 G3")
+  found = index.build([phrase_of(opening), phrase_of("{up} {march}", start: 9000)])
+  expect found.ideas.size == 1 and found.ideas[0][0].role is :false_start(0)
+}
+
+test "a tune stays one idea when it's played so fast that its run is a sweep" {
+  run = "C4:.25 D4:.25 E4:.25 G4:.25 A4:.25 C5:.25 D5:.25 E5:.25"
+  slow = phrase_of("{run} G5 E5:2 C5", beat: 1200)
+  fast = phrase_of("{run} G5:1.05 E5:1.95 C5", shift: 2, beat: 600)
+  expect index.build([slow, fast]).ideas.size == 1
+  expect describe(slow, fast) == ["up 2 semitones, 100% faster, same notes and rhythm"]
 }

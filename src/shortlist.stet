@@ -1,6 +1,7 @@
 // Picks the few earlier phrases that are worth aligning with a new one. Aligning every two phrases
 // of a long night would take minutes.
 import ./melody { Melody }
+import ./outline { Outline }
 
 // With no more phrases than this, every one of them is on the list.
 const list_size = 32
@@ -20,7 +21,7 @@ pub type Shortlist { models: List<Model> = [], holders: Map<Feature, List<Int>> 
 pub fn Shortlist.new() -> Shortlist { Shortlist {} }
 
 pub fn Shortlist.add(edit self, phrase: Int, tune: Melody) {
-  features = features_of(tune)
+  features = features_of(tune.plain)
   for feature in features { @holders.get_or_insert(feature, []).push(@models.size) }
   @models.push(Model { phrase, feature_count: features.size })
 }
@@ -28,7 +29,7 @@ pub fn Shortlist.add(edit self, phrase: Int, tune: Melody) {
 // Returns the phrases that share the most features with this melody. Rare features count for more.
 pub fn Shortlist.candidates(self, tune: Melody) -> List<Int> {
   var shared = List.filled(@models.size, 0.0)
-  for feature in features_of(tune) {
+  for feature in features_of(tune.plain) {
     holders = @holders.get(feature) else continue
     rarity = (1.0 + F64(@models.size) / F64(holders.size)).ln()
     for at in holders { shared[at] += rarity }
@@ -46,7 +47,7 @@ pub fn Shortlist.candidates(self, tune: Melody) -> List<Int> {
   best.map(entry => entry.1)
 }
 
-fn features_of(tune: Melody) -> Set<Feature> {
+fn features_of(tune: Outline) -> Set<Feature> {
   last = tune.size() - 1
   var features = Set<Feature>()
   for at in 0..=last {
@@ -63,4 +64,4 @@ fn features_of(tune: Melody) -> Set<Feature> {
   features
 }
 
-fn step(tune: Melody, to: Int) -> Int { tune.key(to) - tune.key(to - 1) }
+fn step(tune: Outline, to: Int) -> Int { tune.key(to) - tune.key(to - 1) }

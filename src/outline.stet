@@ -1,0 +1,53 @@
+// Some or all of a melody's notes, which can be lined up with another's.
+import ./notes { Note }
+import ./pitch { Key }
+
+// A note that only carries on a trill or a tremolo says this much about the tune. Others say 1.
+const repetition_weight = 0.1
+
+pub type Outline {
+  pub readonly notes: List<Note>,
+  pub readonly positions: List<Int>,  // where each note is in the whole melody
+  pub readonly pulse: F64,            // the usual time from one note to the next, in milliseconds
+  weight_before: List<F64>,           // a running total, with one more item than `notes`
+} where notes.size > 0
+
+pub fn Outline.new(top: [Note], keeps: fn(Int) -> Bool) -> Outline {
+  positions = List.filled_by(top.size, at => at).filter(at => keeps(at))
+  kept = positions.map(at => top[at])
+  Outline { notes: kept, positions, pulse: pulse_of(kept), weight_before: running_weights(kept) }
+}
+
+fn running_weights(top: [Note]) -> List<F64> {
+  var totals: List<F64> = [0.0]
+  for at, note in top {
+    is_repetition = at >= 3 and note.key == top[at - 2].key and top[at - 1].key == top[at - 3].key
+    totals.push(totals[at] + if is_repetition { repetition_weight } else { 1.0 })
+  }
+
+  totals
+}
+
+// This is a median, so a long pause under the pedal doesn't move it. It's never 0.
+fn pulse_of(top: [Note]) -> F64 {
+  gaps = List.filled_by(top.size - 1, at => top[at + 1].start - top[at].start).sorted()
+  F64(max(gaps.get(gaps.size / 2) else 1, 1))
+}
+
+pub fn Outline.size(self) -> Int { @notes.size }
+pub fn Outline.key(self, at: Int) -> Key { @notes[at].key }
+
+// How much the notes in `from..to` say about the tune.
+pub fn Outline.weight(self, from: Int, to: Int) -> F64 { @weight_before[to] - @weight_before[from] }
+pub fn Outline.total_weight(self) -> F64 { @weight(0, @size()) }
+
+// The milliseconds from one note's start to another's.
+pub fn Outline.time_between(self, from: Int, to: Int) -> Int {
+  @notes[to].start - @notes[from].start
+}
+
+pub fn Outline.keys(self) -> List<Int> { @notes.map(note => Int(note.key)) }
+
+pub fn Outline.steps(self) -> List<Int> {
+  List.filled_by(@size() - 1, at => @key(at + 1) - @key(at))
+}
