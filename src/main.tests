@@ -206,3 +206,45 @@ test "a phrase that's only a quick run is an idea" with scenarios {
       """
   })
 }
+
+fn tremolo(key: Str, strokes: Int) -> Text { "{key}:.125 ".repeat(strokes) }
+
+test "a long tremolo is an ornament" with scenarios {
+  input = detached_log([
+    (1000, "A4 C5 D5:4 E5 D5:.5 C5:.5 A4:2"),
+    (12_000, "A4 C5 {tremolo("D5", 32)} E5 D5:.5 C5:.5 A4:2"),
+  ])
+  with_tool(() => {
+    expect index_for(input) == """
+      1 idea in 2 phrases, from 45 notes.
+
+      Idea 1: A4 C5 D5 E5 D5 C5 A4
+        0:00:01  take 1, 7 notes from line 1
+        0:00:12  take 2, 38 notes from line 15
+                   same key, same tempo
+                   adds an ornament after note 3: D5 D5 D5 D5 D5 D5 D5 D5 D5 D5 D5 D5 and 19 more
+
+      """
+  })
+}
+
+test "a tremolo on the first note is no stumble" with scenarios {
+  trembling = "{tremolo("D5", 12)} C5:.5 {tremolo("A4", 8)} G4:.5 E4:.5 "
+    + "{tremolo("G4", 8)} D4:.5 C4:.5 {tremolo("D4", 16)}"
+  input = detached_log([(1000, falling), (10_400, trembling)])
+  with_tool(() => {
+    expect index_for(input) == """
+      1 idea in 2 phrases, from 58 notes.
+
+      Idea 1: D5 C5 A4 G4 E4 G4 D4 C4 D4
+        0:00:01  take 1, 9 notes from line 1
+        0:00:10  take 2, 49 notes from line 19
+                   same key, same tempo
+                   adds an ornament after note 1: D5 D5 D5 D5 D5 D5 D5 D5 D5 D5 D5
+                   adds an ornament after note 14: A4 A4 A4 A4 A4 A4 A4
+                   adds an ornament after note 24: G4 G4 G4 G4 G4 G4 G4
+                   adds an ornament at the end: D4 D4 D4 D4 D4 D4 D4 D4 D4 D4 D4 D4 and 3 more
+
+      """
+  })
+}
