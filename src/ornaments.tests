@@ -99,3 +99,50 @@ test "a tune stays one idea when it's played so fast that its run is a sweep" {
   expect index.build([slow, fast]).ideas.size == 1
   expect describe(slow, fast) == ["up 2 semitones, 100% faster, same notes and rhythm"]
 }
+
+type StrokesPerBeat = Int where 3 <= it <= 10
+type Trembling = List<(Degree, Beats, StrokesPerBeat?)> where 3 <= it.size <= 16
+
+fn without_tremolos(tones: Trembling) -> Text { tune_of(tones.map(tone => (tone.0, tone.1))) }
+
+fn with_tremolos(tones: Trembling) -> Text {
+  tones
+    .map(((degree, beats, rate)) => match rate {
+      some(strokes) => "{60 + degree}:{1.0 / F64(strokes)} ".repeat(beats * strokes)
+      none => "{60 + degree}:{beats} "
+    })
+    .join("")
+}
+
+test "tremolos on any notes of any tune leave it one idea" (tones: Trembling) {
+  (plain, trembling) = (without_tremolos(tones), with_tremolos(tones))
+  expect filing([plain, trembling]) == [[(0, true), (1, true)]]
+  expect filing([trembling, plain]) == [[(0, true), (1, true)]]
+}
+
+test "each tremolo is one ornament after its first stroke" (tones: Trembling) {
+  var expected: List<Text> = [unchanged], count = 0
+  for at, (degree, beats, rate) in tones {
+    strokes = rate.map(per_beat => beats * per_beat) else 1
+    place: Text = if at == tones.size - 1 { "at the end" } else { "after note {count + 1}" }
+    keys = key_names(List.filled(strokes - 1, 60 + degree))
+    if strokes > 1 { expected.push("adds an ornament {place}: {keys}") }
+    count += strokes
+  }
+
+  if expected.size == 1 { expected = ["{unchanged}, same notes and rhythm"] }
+  (plain, trembling) = (without_tremolos(tones), with_tremolos(tones))
+  expect words(plain, trembling) == expected
+  back = words(trembling, plain)
+  expect back.size == expected.size and back[0] == expected[0]
+  expect back[1..].all(line => line.starts_with("drops an ornament"))
+}
+
+type Strokes = Int where 9 <= it <= 200
+
+test "two tunes aren't one idea for sharing a tremolo" (strokes: Strokes) {
+  tremolo = "D5:{4.0 / F64(strokes)} ".repeat(strokes)
+  expect filing(["{tremolo} E5 C5 A4:2", "{tremolo} G4:2 B4 F5"]).size == 2
+  expect filing(["A4 {tremolo} E5 C5 A4:2", "A4 {tremolo} G4:2 B4 F5"]).size == 2
+  expect filing(["E5 C5 {tremolo}", "G4:2 B4 {tremolo}"]).size == 2
+}
