@@ -9,8 +9,8 @@ None.
 3. A pause under a held pedal never splits my phrase.
 4. The same phrase, played uniformly higher or faster, stays in the same group.
 5. Nothing that I played is missing from the index, or is in it twice.
-6. Adding a sweep or another ornament doesn't make a new idea, and different tunes aren't filed as
-   one, even if they share one.
+6. Adding a sweep, a tremolo or another ornament doesn't make a new idea, and different tunes aren't
+   filed as one, even if they share one.
 7. The differences listed for a take are the real ones from the take before. If it's that take with
    only its opening left out, or only an opening put before it, that's its one difference, apart
    from key and tempo.

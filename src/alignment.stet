@@ -29,6 +29,10 @@ const overhang_cost = 0.1
 // The positions of one note in each melody.
 pub data Pair { before: Int, after: Int }
 
+pub fn Pair.moved(self, notes: Int) -> Pair {
+  Pair { before: @before + notes, after: @after + notes }
+}
+
 // `shift` is how many semitones higher the second melody is. The pairs are in order, and an exact
 // repeat scores the melody's total weight.
 pub data Alignment { pairs: List<Pair>, shift: Int, score: F64 } where pairs.size > 0

@@ -2,10 +2,7 @@
 import ./alignment { Pair, misfit }
 import ./melody { Melody }
 import ./notes { chord_spread }
-import ./pairing { Pairing, Stretch }
-
-// Timing has to be out by this factor to count, since nobody plays the same way twice.
-const noticeable = 1.35
+import ./pairing { Pairing, Stretch, noticeable }
 
 pub type EditKind = ornament | restart | notes
 
@@ -29,13 +26,32 @@ type Comparison { before: read Melody, after: read Melody, shift: Int, pace: F64
 
 // Gives the simplest account of the new take, and of two as simple, the one in the nearer key.
 pub fn between(before: Melody, after: Melody) -> Differences {
-  accounts = pairing.candidates(before, after).map(found => account_of(before, after, found))
-  accounts.min_by(account => (account.complexity(), account.shift.abs()))
-    else panic("there's always a pairing")
+  accounts = pairing.candidates(before, after)
+    .map(found => (account_of(before, after, found), found.unmatched(before, after)))
+
+  // Strokes can be paired to fit any tempo. So where there's little else, a new one is suspect.
+  has_no_beat = melody.is_mostly_tremolo(before, after)
+  best = accounts.min_by(((account, unmatched)) => {
+    complexity = account.complexity(unmatched)
+    is_suspect = has_no_beat and complexity > 0 and misfit(account.speed, 1.0) > noticeable
+    (is_suspect, complexity, account.shift.abs(), unmatched)
+  })
+
+  best?.0 else panic("there's always a pairing")
 }
 
-fn Differences.complexity(self) -> Int {
-  @edits.sum(change => change.complexity()) + @longer.size + @shorter.size
+// A lone difference is simple however long it is. Otherwise the notes that are left unmatched count
+// most, or it would be simple to say that all of one take went and all of the other came. Tremolos
+// don't count, since there may be one on every note.
+fn Differences.complexity(self, unmatched: Int) -> Int {
+  count = @edits.sum(change => change.complexity()) + @longer.size + @shorter.size
+  if count <= 1 { return count }
+  2 + count - @edits.count(change => change.is_tremolo()) + 2 * unmatched
+}
+
+fn Edit.is_tremolo(self) -> Bool {
+  keys = @removed + @added
+  @kind == :ornament and keys.size > 1 and keys.all(key => key == keys[0])
 }
 
 // Notes that come or go together are one difference, but each changed note is one.
@@ -45,8 +61,7 @@ fn Edit.complexity(self) -> Int {
 
 fn account_of(before: Melody, after: Melody, found: Pairing) -> Differences {
   stretches = found.stretches(before, after)
-  pace = pace_of(before, after, stretches[1..stretches.size - 1])
-  comparison = Comparison { before, after, shift: found.shift, pace }
+  comparison = Comparison { before, after, shift: found.shift, pace: found.pace(before, after) }
   steps = stretches.flat_map(stretch => comparison.steps_of(stretch))
   Differences {
     shift: found.shift,
@@ -75,51 +90,16 @@ fn accompaniment_from(tune: Melody, first: Int, other: Melody) -> List<Int> {
   under[min(early, extra)..].map(note => Int(note.key)).sorted()
 }
 
-// If most steps agree on a tempo, the rest are left out, so one held note isn't a slower take.
-fn pace_of(before: Melody, after: Melody, steps: [Stretch]) -> F64 {
-  // A sweep may take time of its own.
-  unswept = steps.filter(step => {
-    not before.has_ornament(step.from.before + 1, step.to.before)
-      and not after.has_ornament(step.from.after + 1, step.to.after)
-  })
-
-  timed: [Stretch] = if unswept.is_empty() { steps } else { unswept }
-  times = timed
-    .map(
-      step => (
-        before.played.time_between(step.from.before, step.to.before),
-        after.played.time_between(step.from.after, step.to.after),
-      )
-    )
-    .filter(((was, now)) => was > 0 and now > 0)
-
-  paces = times.map(((was, now)) => F64(now) / F64(was)).sorted()
-  median = paces.get(paces.size / 2) else return 1.0
-  steady = times.filter(((was, now)) => misfit(F64(now) / F64(was), median) <= noticeable)
-
-  // When even notes become dotted ones, the median is a long step or a short one, and not the
-  // tempo.
-  is_median_biased = steady.size * 3 < times.size * 2 and misfit(total_pace(times), median) > 1.25
-  total_pace(if is_median_biased { times } else { steady })
-}
-
-fn total_pace(times: [(Int, Int)]) -> F64 {
-  F64(times.sum(time => time.1)) / F64(times.sum(time => time.0))
-}
-
 // Returns the steps from one note to the next that both melodies have, even if the keys differ.
 fn Comparison.steps_of(self, stretch: Stretch) -> List<Stretch> {
-  if stretch.removed() != stretch.added() { return [] }
-  Pair { before: i, after: j } = stretch.from
+  rest = stretch.past_tremolo(@before, @after)
+  if rest.removed() != rest.added() { return [] }
   List
-    .filled_by(stretch.added() + 1, n => Stretch {
-      from: Pair { before: i + n, after: j + n },
-      to: Pair { before: i + n + 1, after: j + n + 1 },
+    .filled_by(rest.added() + 1, n => Stretch {
+      from: if n == 0 { stretch.from } else { rest.from.moved(n) },
+      to: rest.from.moved(n + 1),
     })
-    .filter(step => @is_inside(step))
-    .filter(
-      step => not (@before.is_ornament(step.from.before) and @after.is_ornament(step.from.after))
-    )
+    .filter(step => @is_inside(step) and not pairing.is_shared_ornament(@before, @after, step.from))
 }
 
 fn Comparison.is_inside(self, stretch: Stretch) -> Bool {
@@ -135,16 +115,18 @@ fn Comparison.growth(self, stretch: Stretch) -> F64 {
 
 // Lists the edits from the stretch's first pair up to its second.
 fn Comparison.edits_of(self, stretch: Stretch) -> List<Edit> {
-  Pair { before: i, after: j } = stretch.from
-  paired = Stretch {
-    from: Pair { before: i - 1, after: j - 1 },
-    to: Pair { before: i + 1, after: j + 1 },
-  }
-
-  if j < 0 { @edits_in(stretch) } else { @edits_in(paired) + @edits_in(stretch) }
+  from = stretch.from
+  if from.after < 0 { return @edits_in(stretch, stretch) }
+  paired = Stretch { from: from.moved(-1), to: from.moved(1) }
+  rest = stretch.past_tremolo(@before, @after)
+  strokes = @edits_in(Stretch { from, to: rest.from.moved(1) }, stretch)
+  @edits_in(paired, stretch)
+    + strokes.map(change => Edit { ..change, kind: :ornament })
+    + @edits_in(rest, stretch)
 }
 
-fn Comparison.edits_in(self, stretch: Stretch) -> List<Edit> {
+// The stretch may be only a part of `whole`, which runs from one pair to the next.
+fn Comparison.edits_in(self, stretch: Stretch, whole: Stretch) -> List<Edit> {
   (i, j) = (stretch.from.before + 1, stretch.from.after + 1)
   removed = @before.played.notes[i..stretch.to.before].map(note => note.key + @shift)
   added = @after.played.notes[j..stretch.to.after].map(note => Int(note.key))
@@ -168,7 +150,7 @@ fn Comparison.edits_in(self, stretch: Stretch) -> List<Edit> {
       known_kind(@after, j + head, stretch.to.after - tail)
     }
 
-    return [Edit { ..change, kind: known else @kind_by_timing(stretch) }]
+    return [Edit { ..change, kind: known else @kind_by_timing(stretch, whole) }]
   }
 
   // An ornament that has little to do with what stood in its place isn't a change to that.
@@ -182,32 +164,44 @@ fn Comparison.edits_in(self, stretch: Stretch) -> List<Edit> {
 // Says what the notes in `from..to` are, if their own melody shows that.
 fn known_kind(tune: Melody, from: Int, to: Int) -> EditKind? {
   if tune.plain_in(from, to).is_empty() { return :ornament }
-  if tune.plain_before(from) == 0 and breaks_off_at(tune, to) { :restart } else { none }
+  if tune.plain.count_before(from) == 0 and breaks_off_at(tune, to) { :restart } else { none }
 }
 
-// A melody that's played through twice hasn't broken off.
 fn breaks_off_at(tune: Melody, at: Int) -> Bool {
-  (keys, count) = (tune.plain.keys(), tune.plain_before(at))
-  alignment.find_restart(tune.plain) == count and keys[..count] != keys[count..]
+  if at == tune.size() or tune.is_stroke(at) { return false }
+
+  // A melody that's played through twice hasn't broken off.
+  (keys, count) = (tune.plain.keys(), tune.plain.count_before(at))
+  if keys[..count] == keys[count..] { return false }
+  if alignment.find_restart(tune.plain) == count { return true }
+
+  // Quick strokes can run the three notes that show a restart together, into two keys or one.
+  if not tune.has_quick_strokes or at < 3 { return false }
+  var opening = copy keys[..count], rest = copy keys[count..]
+  opening.dedup()
+  rest.dedup()
+  (opening.size >= 2 and rest.starts_with(opening)) or alignment.find_restart(tune.played) == at
 }
 
-fn Comparison.kind_by_timing(self, stretch: Stretch) -> EditKind {
+fn Comparison.kind_by_timing(self, stretch: Stretch, whole: Stretch) -> EditKind {
   if stretch.removed() > 0 and stretch.added() > 0 { return :notes }
 
   // Ornaments are fitted into the time that was already there.
-  if @is_inside(stretch) {
-    return if misfit(@growth(stretch), 1.0) <= noticeable { :ornament } else { :notes }
+  if @is_inside(whole) {
+    return if misfit(@growth(whole), 1.0) <= noticeable { :ornament } else { :notes }
   }
 
   (tune, from, to, plain_pulse) = if stretch.added() > 0 {
-    (@after.played, stretch.from.after, stretch.to.after, @before.plain.pulse * @pace)
+    (@after, whole.from.after, whole.to.after, @before.plain.pulse * @pace)
   } else {
-    (@before.played, stretch.from.before, stretch.to.before, @after.plain.pulse / @pace)
+    (@before, whole.from.before, whole.to.before, @after.plain.pulse / @pace)
   }
 
   // At either end there's no time to fit into, so ornaments are the notes that are quick.
-  for at in max(from, 0)..min(to, tune.size() - 1) {
-    if F64(tune.time_between(at, at + 1)) > plain_pulse * 0.4 { return :notes }
+  edge = tune.plain_in(from, to + 1)
+  for n in 1..edge.size {
+    is_slow = F64(tune.played.time_between(edge[n - 1], edge[n])) > plain_pulse * 0.4
+    if is_slow and not (from >= 0 and tune.is_restrike(edge[n])) { return :notes }
   }
 
   :ornament

@@ -33,12 +33,26 @@ pub data Match { score: F64, is_opening: Bool }
 
 // Ornaments say nothing about which idea this is, so melodies are compared without them.
 pub fn compare(model: Melody, attempt: Melody, distance: Distance) -> Match? {
+  if min(model.size(), attempt.size()) < fewest_notes { return none }
+
   // The same notes can be quick enough for an ornament in one take, and not in another.
   if model.plain.positions != attempt.plain.positions and is_repeat(model.played, attempt.played) {
     return compare_outlines(model.played, attempt.played, distance)
   }
 
-  compare_outlines(model.plain, attempt.plain, distance)
+  if melody.is_mostly_tremolo(model, attempt) {
+    if model.bare.steps() != attempt.bare.steps() { return none }
+    return Match { score: model.bare.total_weight(), is_opening: false }
+  }
+
+  found = compare_outlines(model.plain, attempt.plain, distance)
+  if not (model.may_have_tremolo or attempt.may_have_tremolo) { return found }
+  merged = compare_outlines(model.bare, attempt.bare, distance) else return found
+  plain = found else return merged
+  Match {
+    score: max(plain.score, merged.score),
+    is_opening: plain.is_opening and merged.is_opening,
+  }
 }
 
 fn is_repeat(model: Outline, attempt: Outline) -> Bool {
@@ -71,25 +85,30 @@ fn is_close_throughout(model: Outline, attempt: Outline, found: Alignment) -> Bo
 }
 
 pub fn opens(attempt: Melody, whole: Melody) -> Bool {
-  if is_first_two(attempt.main_keys(), whole.main_keys()) or stops_early(attempt, whole) {
-    return true
-  }
+  if is_first_two(attempt, whole) or stops_early(attempt, whole) { return true }
 
-  whole.plain.size() > attempt.plain.size()
+  // A tremolo can hide some of the whole melody's notes.
+  (whole.plain.size() > attempt.plain.size() or whole.may_have_tremolo)
     and compare(whole, attempt, :near) is some(found)
     and found.is_opening
 }
 
 // Two notes are too few to align, so they have to be the very keys that the longer melody starts
 // on.
-fn is_first_two(attempt: [Int], whole: [Int]) -> Bool {
-  attempt.size == 2 and whole.size > 2 and whole.starts_with(attempt)
+fn is_first_two(attempt: Melody, whole: Melody) -> Bool {
+  var opening = attempt.main_keys(), keys = whole.main_keys()
+  if attempt.may_have_tremolo or whole.may_have_tremolo {
+    opening.dedup()
+    keys.dedup()
+  }
+
+  opening.size == 2 and keys.size > 2 and keys.starts_with(opening)
 }
 
 // So do a few notes that break off in an opening ornament, or just after it.
 fn stops_early(attempt: Melody, whole: Melody) -> Bool {
   2 <= attempt.size() <= longest_false_start
-    and whole.plain_before(attempt.size()) < fewest_notes <= whole.plain.size()
+    and whole.plain.count_before(attempt.size()) < fewest_notes <= whole.plain.size()
     and whole.played.keys().starts_with(attempt.played.keys())
 }
 

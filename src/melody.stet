@@ -7,11 +7,18 @@ import ./phrases { Phrase }
 // One or two notes have too little shape to compare.
 pub const fewest_notes = 3
 
-// The top voice has one note at a time.
+// A key that's struck this many times running may be a tremolo, however slow it is.
+const slow_tremolo_strokes = 4
+
+// The top voice has one note at a time. `played` is all of it, and `plain` leaves out its
+// ornaments. `bare` also leaves out repeated notes, since a tremolo runs those together.
 pub type Melody {
-  pub readonly played: Outline,            // all of it
-  pub readonly plain: Outline,             // without its sweeps, unless too few notes would be left
+  pub readonly played: Outline,
+  pub readonly plain: Outline,
+  pub readonly bare: Outline,
   pub readonly accompaniment: List<Note>,  // all the other notes
+  pub readonly has_quick_strokes: Bool,
+  pub readonly may_have_tremolo: Bool,  // even a slow one
   parts: List<Part>,
 }
 
@@ -23,11 +30,21 @@ pub fn Melody.new(phrase: Phrase) -> Melody {
   }
 
   parts = ornaments.find_parts(top)
-  is_run = parts.count(role => role == :tune) < fewest_notes
+
+  // With too few other notes for a tune, a quick run is the tune.
+  is_run = parts.count(role => not role.is_ornament) < fewest_notes
+  is_plain = parts.map(role => not role.is_ornament or (role == :sweep and is_run))
+  has_quick_strokes = parts.count(role => role is :stroke | :restrike) > 1
   Melody {
     played: Outline(top, _ => true),
-    plain: Outline(top, at => parts[at] == :tune or is_run),
+    plain: Outline(top, at => is_plain[at]),
+    bare: Outline(top, at => {
+      is_plain[at] and (at == 0 or top[at - 1].key != top[at].key or parts[at - 1] == :sweep)
+    }),
     accompaniment,
+    has_quick_strokes,
+    may_have_tremolo: has_quick_strokes
+      or top.chunks_by(note => note.key).any(row => row.size >= slow_tremolo_strokes),
     parts,
   }
 }
@@ -38,17 +55,12 @@ pub fn Melody.end(self) -> Int { @played.notes[@size() - 1].end }
 
 // The keys that are no part of an ornament, even if they're too few to be a tune.
 pub fn Melody.main_keys(self) -> List<Int> {
-  @played.positions.filter(at => @parts[at] == :tune).map(at => Int(@played.key(at)))
-}
-
-// Returns how many notes of the plain tune come before this position.
-pub fn Melody.plain_before(self, at: Int) -> Int {
-  @plain.positions.partition_point(position => position < at)
+  @played.positions.filter(at => not @parts[at].is_ornament).map(at => Int(@played.key(at)))
 }
 
 // Returns the positions in `from..to` that belong to the plain tune.
 pub fn Melody.plain_in(self, from: Int, to: Int) -> [Int] {
-  @plain.positions[@plain_before(from)..@plain_before(to)]
+  @plain.positions[@plain.count_before(from)..@plain.count_before(to)]
 }
 
 pub fn Melody.has_ornament(self, from: Int, to: Int) -> Bool {
@@ -56,6 +68,21 @@ pub fn Melody.has_ornament(self, from: Int, to: Int) -> Bool {
 }
 
 pub fn Melody.is_ornament(self, at: Int) -> Bool { @has_ornament(at, at + 1) }
+
+pub fn Melody.is_stroke(self, at: Int) -> Bool { @parts[at] == :stroke }
+pub fn Melody.is_restrike(self, at: Int) -> Bool { @parts[at] == :restrike }
+pub fn Melody.has_sweep(self, from: Int, to: Int) -> Bool { @parts[from..to].has(:sweep) }
+
+// Returns how many notes in a row repeat the key at `from`, before the position `to`.
+pub fn Melody.repeats(self, from: Int, to: Int) -> Int {
+  rest = @played.notes[from + 1..to]
+  rest.find_where(note => note.key != @played.key(from)) else rest.size
+}
+
+// Quick strokes on just one or two keys have too little shape to align.
+pub fn is_mostly_tremolo(a: Melody, b: Melody) -> Bool {
+  (a.has_quick_strokes or b.has_quick_strokes) and max(a.bare.size(), b.bare.size()) < fewest_notes
+}
 
 // Only a higher note can hide another, so the highest is always left.
 fn find_hidden(played: [Note]) -> List<Bool> {

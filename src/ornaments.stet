@@ -8,18 +8,59 @@ const quick_limit = 250
 // eighths in a tune of quarters aren't a sweep.
 const sweep_share = 0.45
 
-// Three or four quick notes in a row are common inside a tune, so there it takes more.
-const shortest_opening_sweep = 3
-const shortest_inner_sweep = 5
+// Three or four quick notes in a row are common in a tune. So they're only an ornament if they
+// sweep into the phrase, or strike one key less than `rapid_limit` milliseconds apart.
+const shortest_ornament = 5
+const shortest_clear_ornament = 3
+const rapid_limit = 150
 
-pub type Part = tune | sweep
+// A tremolo's first stroke belongs to the tune, and `stroke` is each of the others. A `restrike`
+// may be either, since there are too few in a row to tell without another take.
+pub table Part | is_ornament: Bool {
+  tune         | false
+  restrike     | false
+  stroke       | true
+  sweep        | true
+}
 
 // Says what part each note of a top voice plays.
 pub fn find_parts(top: [Note]) -> List<Part> {
-  lengths = List.filled_by(top.size, at => length_of(top, at))
-  usual = usual_length(top, lengths)
-  is_quick = lengths.map(length => length < quick_limit and is_much_shorter(length, usual))
-  find_sweeps(top, is_quick).map(is_swept => if is_swept { Part.sweep } else { :tune })
+  var parts = List.filled(top.size, Part.tune)
+  mark_repeats(edit parts, top, 2, rapid_limit, :restrike)
+  mark_repeats(edit parts, top, shortest_clear_ornament, quick_limit, :restrike)
+  mark_repeats(edit parts, top, shortest_clear_ornament, rapid_limit, :stroke)
+  mark_repeats(edit parts, top, shortest_ornament, quick_limit, :stroke)
+
+  // Sweeps are measured against whole notes, so a tremolo counts as one.
+  positions = List.filled_by(top.size, at => at)
+  usual = usual_length(positions.filter(at => parts[at] == :tune).map(at => top[at]))
+  is_quick = positions.map(at => {
+    length = length_of(top, at)
+    length < quick_limit
+      and is_much_shorter(length, usual)
+      and not parts[at..].first_items(2).has(:stroke)
+  })
+
+  for at, is_swept in find_sweeps(top, is_quick) {
+    if is_swept { parts[at] = :sweep }
+  }
+
+  parts
+}
+
+// Marks all but the first of each long enough row of strokes that are under `limit` apart.
+fn mark_repeats(edit parts: [Part], top: [Note], shortest: Int, limit: Int, mark: Part) {
+  var from = 0
+  for to in 1..=top.size {
+    if to < top.size and is_restrike(top[to - 1], top[to], limit) { continue }
+    if to - from >= shortest { parts[from + 1..to].fill(mark) }
+    from = to
+  }
+}
+
+// A key that's struck again and held is the tune's next note.
+fn is_restrike(note: Note, next: Note, limit: Int) -> Bool {
+  next.key == note.key and next.start - note.start < limit and next.length() < quick_limit
 }
 
 // A note lasts until the next one starts, and the last until its key comes up.
@@ -31,7 +72,8 @@ fn is_much_shorter(length: Int, other: Int) -> Bool { F64(length) < sweep_share 
 
 // This is a median in which a quick, even run or trill counts as one note, or a long sweep would be
 // the usual itself. The last note is left out, since how long it's held isn't rhythm.
-fn usual_length(top: [Note], lengths: [Int]) -> Int {
+fn usual_length(top: [Note]) -> Int {
+  lengths = List.filled_by(top.size, at => length_of(top, at))
   is_in_run = find_sweeps(top, lengths.map(length => length < quick_limit))
   var counted = List<Int>()
   for at in 0..lengths.size - 1 {
@@ -64,7 +106,7 @@ fn find_sweeps(top: [Note], is_quick: [Bool]) -> List<Bool> {
         and is_quick[to]
         and (top[to].key - top[to - 1].key).sign() == direction
       if goes_on { continue }
-      shortest = if from == 0 { shortest_opening_sweep } else { shortest_inner_sweep }
+      shortest = if from == 0 { shortest_clear_ornament } else { shortest_ornament }
       if to - from >= shortest { is_swept[from..to].fill(true) }
       from = to
     }

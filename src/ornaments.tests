@@ -21,9 +21,16 @@ fn Sweep.keys(self) -> List<Int> {
 
 fn Sweep.played(self) -> Text { @keys().map(key => "{key}:{F64(@beats) / 100.0}").join(" ") }
 
-// Lists each idea's phrases, and whether each is a take. Each phrase has its own key and tempo.
+// Lists each idea's phrases, and whether each is a take. Each phrase has its own key and tempo, and
+// its last note is a little late, since exact replays would be grouped without being compared.
 fn filing(tunes: [Text]) -> List<List<(Int, Bool)>> {
-  played = List.filled_by(tunes.size, at => phrase_of(tunes[at], at, 500 - 20 * at, start: at))
+  var played = List.filled_by(tunes.size, at => phrase_of(tunes[at], at, 500 - 20 * at, start: at))
+  for at in 0..played.size {
+    edit last = played[at].notes[played[at].notes.size - 1]
+    last.start += 15 * at
+    last.end += 15 * at
+  }
+
   index.build(played).ideas.map(entries => {
     entries.map(entry => (entry.phrase.start(), entry.role is :attempt(_)))
   })
@@ -145,4 +152,73 @@ test "two tunes aren't one idea for sharing a tremolo" (strokes: Strokes) {
   expect filing(["{tremolo} E5 C5 A4:2", "{tremolo} G4:2 B4 F5"]).size == 2
   expect filing(["A4 {tremolo} E5 C5 A4:2", "A4 {tremolo} G4:2 B4 F5"]).size == 2
   expect filing(["E5 C5 {tremolo}", "G4:2 B4 {tremolo}"]).size == 2
+}
+
+// Strikes a key eight times a beat.
+fn roll(key: Str, strokes: Int) -> Text { "{key}:.125 ".repeat(strokes) }
+
+test "a slow tremolo is known by the long note that it stands for" {
+  strokes = each(2, 3, 6, 32)
+  slow = "D5:{32.0 / F64(strokes)} ".repeat(strokes)
+  (plain, trembling) = ("D5:32 E5:8 C5:4 A4:8 G4:8", "{slow} E5:8 C5:4 A4:8 G4:8")
+  expect filing([plain, trembling]) == [[(0, true), (1, true)]]
+  expect words(plain, trembling)
+    == [unchanged, "adds an ornament after note 1: {key_names(List.filled(strokes - 1, 74))}"]
+}
+
+test "a tremolo is listed apart from the changes beside it" {
+  plain = "D5:.5 C5 A4 G4 E4 G4 D4"
+  added = "adds an ornament after note 1: D5 D5 D5"
+  expect words(plain, "{roll("D5", 4)} B4 A4 G4 E4 G4 D4")[1..] == [added, "note 5 is B4, not C5"]
+  expect words("E5:.5 C5 A4 G4 E4", "{roll("D5", 4)} C5 A4 G4 E4")[1..]
+    == ["note 1 is D5, not E5", added]
+  expect words("D5:2 C5 A4 G4 E4", "{roll("D5", 4)} C5 A4 G4 E4")[1..] == [added, "hurries note 1"]
+  expect words(plain, "{down} {roll("D5", 4)} C5 A4 G4 E4 G4 D4")[1..] == [
+    "adds an ornament at the start: A6 G6 E6 D6 C6 A5",
+    "adds an ornament after note 7: D5 D5 D5",
+  ]
+  expect words("{"D5:.15 ".repeat(10)} C5 A4 G4", "{roll("D5", 12)} C5 A4 G4")
+    == [unchanged, "adds an ornament after note 10: D5 D5"]
+}
+
+test "a real stumble is still one, among quick strokes" {
+  (stumble, rest, keys) = each(
+    ("{roll("D5", 4)} C5 A4:2", "{roll("D5", 4)} C5 A4 G4 E4 G4", "D5 D5 D5 D5 C5 A4"),
+    ("{roll("E4", 6)} G4:2", "{roll("E4", 6)} G4 A4 C5 A4 G4", "E4 E4 E4 E4 E4 E4 G4"),
+    ("C4:.4 C4:.4 C4:2", "C4:.4 C4:.4 C4:.4 G4 E4 A4 D4", "C4 C4 C4"),
+    ("C4 C4 C4:3", "C4 C4 C4 G4 E4 A4 D4", "C4 C4 C4"),
+  )
+  expect words(rest, "{stumble} {rest}") == [unchanged, "breaks off and starts again after {keys}"]
+}
+
+test "starting among quick repeated notes is still one difference" {
+  expect words("E4 G4:.4 G4:.4 G4:.4 A4 C5 D5", "G4:.4 G4:.4 A4 C5 D5")
+    == [unchanged, "leaves out E4 G4 at the start"]
+}
+
+test "a false start may have a tremolo that its take hasn't, or the other way round" {
+  rest = "A4:.5 C5:.5 C5:.5 A4:.5 G4 G4:.5 A4:.5 G4:2"
+  opening = each("E4 E4:.5 G4:.5", "{roll("E4", 12)} {roll("G4", 4)}") + each("", " A4")
+  whole = each("E4 E4:.5 G4:.5 {rest}", "{roll("E4", 12)} {roll("G4", 4)} {rest}")
+  found = index.build([phrase_of(opening), phrase_of(whole, start: 9000)])
+  expect found.ideas.size == 1 and found.ideas[0][0].role is :false_start(0)
+}
+
+test "a lone tremolo is still an idea, with a tempo" {
+  (slow, fast) = (phrase_of(roll("D5", 20)), phrase_of(roll("E5", 20), beat: 250))
+  expect index.build([slow, fast, phrase_of(roll("D5", 9))]).ideas.map(idea => idea.size) == [3]
+  expect describe(slow, fast) == ["up 2 semitones, 100% faster, same notes and rhythm"]
+}
+
+test "tremolos on a tune that rocks between two keys" {
+  (c, d) = ("C4:.333 ".repeat(3), "D4:.333 ".repeat(3))
+  expect filing(["C4 C4 D4 C4", "C4 C4 D4 {c}"]) == [[(0, true), (1, true)]]
+  expect words("C4 D4 C4 D4", "C4 D4 {c} D4") == [unchanged, "adds an ornament after note 3: C4 C4"]
+  expect words("D4 C4 D4:2 D4", "{d} {c} {d} {d} {d}") == [
+    unchanged,
+    "adds an ornament after note 1: D4 D4",
+    "adds an ornament after note 4: C4 C4",
+    "adds an ornament after note 7: D4 D4 D4 D4 D4",
+    "adds an ornament at the end: D4 D4",
+  ]
 }

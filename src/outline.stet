@@ -2,7 +2,8 @@
 import ./notes { Note }
 import ./pitch { Key }
 
-// A note that only carries on a trill or a tremolo says this much about the tune. Others say 1.
+// A note that only carries on a trill or a repeated key says this much about the tune. Others
+// say 1.
 const repetition_weight = 0.1
 
 pub type Outline {
@@ -50,4 +51,9 @@ pub fn Outline.keys(self) -> List<Int> { @notes.map(note => Int(note.key)) }
 
 pub fn Outline.steps(self) -> List<Int> {
   List.filled_by(@size() - 1, at => @key(at + 1) - @key(at))
+}
+
+// Returns how many of these notes come before a position in the whole melody.
+pub fn Outline.count_before(self, at: Int) -> Int {
+  @positions.partition_point(position => position < at)
 }

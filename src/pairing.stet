@@ -1,7 +1,10 @@
 // Proposes ways to say which note of one take stands for which note of the next.
-import ./alignment { Pair }
+import ./alignment { Pair, misfit }
 import ./melody { Melody }
 import ./outline { Outline }
+
+// Timing has to be out by this factor to count, since nobody plays the same way twice.
+pub const noticeable = 1.35
 
 // `shift` is how many semitones higher the second take is. The pairs are in order.
 pub data Pairing { pairs: List<Pair>, shift: Int } where pairs.size > 0
@@ -13,6 +16,16 @@ pub data Stretch { from: Pair, to: Pair }
 pub fn Stretch.removed(self) -> Int { @to.before - @from.before - 1 }
 pub fn Stretch.added(self) -> Int { @to.after - @from.after - 1 }
 
+// If either take has a tremolo on the first pair, returns what follows its strokes.
+pub fn Stretch.past_tremolo(self, before: Melody, after: Melody) -> Stretch {
+  Pair { before: i, after: j } = @from
+  if j < 0 { return self }
+  last = Pair { before: i + before.repeats(i, @to.before), after: j + after.repeats(j, @to.after) }
+  is_tremolo =
+    before.has_ornament(i + 1, last.before + 1) or after.has_ornament(j + 1, last.after + 1)
+  if is_tremolo { Stretch { from: last, to: @to } } else { self }
+}
+
 pub fn Pairing.stretches(self, before: Melody, after: Melody) -> List<Stretch> {
   ends = [Pair { before: -1, after: -1 }]
     + @pairs
@@ -20,22 +33,70 @@ pub fn Pairing.stretches(self, before: Melody, after: Melody) -> List<Stretch> {
   List.filled_by(ends.size - 1, at => Stretch { from: ends[at], to: ends[at + 1] })
 }
 
+// Counts the notes of both takes that aren't ornaments, and aren't paired with the same key.
+pub fn Pairing.unmatched(self, before: Melody, after: Melody) -> Int {
+  matched =
+    @pairs.filter(pair => after.played.key(pair.after) - before.played.key(pair.before) == @shift)
+  was = matched.count(pair => not before.is_ornament(pair.before))
+  now = matched.count(pair => not after.is_ornament(pair.after))
+  before.plain.size() - was + after.plain.size() - now
+}
+
+// If most steps agree on a tempo, the rest are left out, so one held note isn't a slower take.
+pub fn Pairing.pace(self, before: Melody, after: Melody) -> F64 {
+  stretches = @stretches(before, after)
+  steps = stretches[1..stretches.size - 1]
+
+  // A sweep may take time of its own.
+  unswept = steps.filter(step => {
+    not before.has_sweep(step.from.before + 1, step.to.before)
+      and not after.has_sweep(step.from.after + 1, step.to.after)
+  })
+
+  timed: [Stretch] = if unswept.is_empty() { steps } else { unswept }
+  times = timed
+    .map(
+      step => (
+        before.played.time_between(step.from.before, step.to.before),
+        after.played.time_between(step.from.after, step.to.after),
+      )
+    )
+    .filter(((was, now)) => was > 0 and now > 0)
+
+  paces = times.map(((was, now)) => F64(now) / F64(was)).sorted()
+  median = paces.get(paces.size / 2) else return 1.0
+  steady = times.filter(((was, now)) => misfit(F64(now) / F64(was), median) <= noticeable)
+
+  // When even notes become dotted ones, the median is a long step or a short one, and not the
+  // tempo.
+  is_median_biased = steady.size * 3 < times.size * 2 and misfit(total_pace(times), median) > 1.25
+  total_pace(if is_median_biased { times } else { steady })
+}
+
+fn total_pace(times: [(Int, Int)]) -> F64 {
+  F64(times.sum(time => time.1)) / F64(times.sum(time => time.0))
+}
+
 // There is always at least one. Of two that explain a take equally well, prefer the earlier.
 pub fn candidates(before: Melody, after: Melody) -> List<Pairing> {
-  var found: List<Pairing?> = [
-    by_endings(before.played, after.played).map(all => all.without_ornaments(before, after)),
-    by_alignment(before.plain, after.plain),
-    by_endings(before.plain, after.plain),
-  ]
+  may_have_tremolo = before.may_have_tremolo or after.may_have_tremolo
+  var found: List<Pairing?> = [by_alignment(before.plain, after.plain)]
+  if may_have_tremolo { found.push(by_alignment(before.bare, after.bare)) }
+  found.push(by_endings(before.plain, after.plain))
+  if may_have_tremolo { found.push(by_endings(before.bare, after.bare)) }
+
+  // This is the likeliest, unless it has one take start in the middle of the other's tremolo.
+  if by_endings(before.played, after.played) is some(all) {
+    is_split = before.is_stroke(all.pairs[0].before) or after.is_stroke(all.pairs[0].after)
+    found.insert(if is_split { found.size } else { 0 }, all.without_ornaments(before, after))
+  }
 
   // What looks like an ornament in one take may be the tune in the other.
   if before.has_ornament(0, before.size()) or after.has_ornament(0, after.size()) {
     found.push(by_alignment(before.played, after.played))
   }
 
-  found.filter_map(pairing => {
-    (try pairing).filled(before, after, stretch => changed_notes(before, after, stretch))
-  })
+  found.filter_map(proposed => (try proposed).completed(before, after))
 }
 
 fn by_alignment(before: Outline, after: Outline) -> Pairing {
@@ -62,22 +123,65 @@ fn as_played(before: Outline, after: Outline, pair: Pair) -> Pair {
 }
 
 // An ornament that both takes have says nothing about their tempo or rhythm.
-fn Pairing.without_ornaments(self, before: Melody, after: Melody) -> Pairing {
-  pairs =
-    @pairs.filter(pair => not (before.is_ornament(pair.before) and after.is_ornament(pair.after)))
-  Pairing { pairs, shift: @shift }
+pub fn is_shared_ornament(before: Melody, after: Melody, pair: Pair) -> Bool {
+  before.is_ornament(pair.before) and after.is_ornament(pair.after)
 }
 
-// Adds the pairs that are found in each stretch.
+// A lone tremolo keeps its strokes, since nothing else gives it a tempo.
+fn Pairing.without_ornaments(self, before: Melody, after: Melody) -> Pairing {
+  pairs = @pairs.filter(pair => not is_shared_ornament(before, after, pair))
+  if pairs.size < 2 { self } else { Pairing { pairs, shift: @shift } }
+}
+
+// Pairs the notes that an outline left out, or that a change of key kept apart.
+fn Pairing.completed(self, before: Melody, after: Melody) -> Pairing {
+  pace = @pace(before, after)
+  @filled(before, after, stretch => repeated_notes(before, after, stretch, pace))
+    .filled(before, after, stretch => changed_notes(before, after, stretch))
+}
+
 fn Pairing.filled(self, before: Melody, after: Melody, find: fn(Stretch) -> List<Pair>) -> Pairing {
   more = @stretches(before, after).flat_map(stretch => find(stretch))
   Pairing { pairs: (@pairs + more).sorted_by(pair => pair.before), shift: @shift }
 }
 
+// Pairs each repeated note with the stroke of a tremolo that falls at the same time.
+fn repeated_notes(before: Melody, after: Melody, stretch: Stretch, pace: F64) -> List<Pair> {
+  Stretch { from, to } = stretch
+  if from.after < 0 or not (before.may_have_tremolo or after.may_have_tremolo) { return [] }
+  was = repeat_times(before, from.before, to.before).map(time => time * pace)
+  now = repeat_times(after, from.after, to.after)
+  var pairs = List<Pair>()
+  for i in 1..was.size - 1 {
+    j = nearest(now, was[i])
+    if j == 0 or j == now.size - 1 or nearest(was, now[j]) != i { continue }
+    pair = Pair { before: from.before + i, after: from.after + j }
+    if not is_shared_ornament(before, after, pair) { pairs.push(pair) }
+  }
+
+  pairs
+}
+
+// Returns how long after the note at `from` it and each of its repeats start, and then when they
+// end.
+fn repeat_times(tune: Melody, from: Int, to: Int) -> List<F64> {
+  top = tune.played.notes
+  List.filled_by(tune.repeats(from, to) + 2, n => {
+    F64((top.get(from + n)?.start else tune.end()) - top[from].start)
+  })
+}
+
+fn nearest(times: [F64], time: F64) -> Int {
+  later = times.partition_point(other => other < time)
+  is_earlier = later == times.size or (later > 0 and time - times[later - 1] <= times[later] - time)
+  if is_earlier { later - 1 } else { later }
+}
+
 // Pairs the changed notes beside an ornament, so that it isn't listed as one of them.
 fn changed_notes(before: Melody, after: Melody, stretch: Stretch) -> List<Pair> {
-  was = before.plain_in(stretch.from.before + 1, stretch.to.before)
-  now = after.plain_in(stretch.from.after + 1, stretch.to.after)
+  rest = stretch.past_tremolo(before, after)
+  was = before.plain_in(rest.from.before + 1, rest.to.before)
+  now = after.plain_in(rest.from.after + 1, rest.to.after)
   if was.size == stretch.removed() and now.size == stretch.added() { return [] }
   size = min(was.size, now.size)
   (i, j) = if stretch.from.after < 0 { (was.size - size, now.size - size) } else { (0, 0) }
