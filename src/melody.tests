@@ -28,3 +28,14 @@ test "every note is in the melody or under it" (moves: List<(Wait, Move)>) {
   expect (tune.played.notes + tune.accompaniment).map(note => note.key).sorted()
     == played.map(note => note.key).sorted()
 }
+
+test "keeps a sweep whose keys overlap" {
+  sweep = "0 on C4; .04 on D4; .08 on E4; .09 off C4; .12 on G4; .13 off D4; .16 on A4; "
+    + ".17 off E4; .21 off G4; 1 off A4"
+  expect top_voice(sweep.replace(" .", " 0.")) == "C4 D4 E4 G4 A4"
+}
+
+test "leaves out a bass that lands between a tremolo's strokes" {
+  strokes = "0 on D5; .04 off D5; .045 on C3; .1 on D5; .14 off D5; .2 on D5; .24 off D5; 1 off C3"
+  expect top_voice(strokes.replace(" .", " 0.")) == "D5 D5 D5"
+}
