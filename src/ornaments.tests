@@ -2,8 +2,9 @@
 import ./differences
 import ./index
 import ./melody { Melody }
+import ./notes { Note }
 import ./phrases { Phrase }
-import ./playing { Beats, Degree, march, phrase_of, river, tune_of }
+import ./playing { Beats, Degree, march, over_bass, phrase_of, river, tune_of }
 import ./wording { key_names }
 
 type Tune = List<(Degree, Beats)> where 3 <= it.size <= 16
@@ -221,4 +222,33 @@ test "tremolos on a tune that rocks between two keys" {
     "adds an ornament after note 7: D4 D4 D4 D4 D4",
     "adds an ornament at the end: D4 D4",
   ]
+}
+
+type Gap = Int where 20 <= it <= 100
+type HeldPercent = Int where 50 <= it <= 300
+
+test "a sweep is the same ornament however its keys overlap" (gap: Gap, held: HeldPercent) {
+  sweep = each(up, down, "C5:.1 D5:.1 E5:.1 G5:.1 A5:.1")
+  detached = phrase_of("{sweep.replace(".1", "{F64(gap) / 500.0}")} {march}")
+  overlapping = Phrase {
+    notes: detached.notes.map(note => {
+      if note.length() == gap { Note { ..note, end: note.start + gap * held / 100 } } else { note }
+    }),
+  }
+
+  expect describe(phrase_of(march), overlapping) == describe(phrase_of(march), detached)
+}
+
+test "a tremolo is the same ornament wherever the bass lands" (held: Gap) {
+  (plain, trembling) = (phrase_of("D5:2 C5 A4 G4"), phrase_of("{"D5:.2 ".repeat(10)} C5 A4 G4"))
+  detached = Phrase {
+    notes: trembling.notes.map(note => {
+      if note.length() == 100 { Note { ..note, end: note.start + held } } else { note }
+    }),
+  }
+
+  for time in 200..300 by 3 {
+    expect describe(over_bass(plain, [time]), over_bass(detached, [time]))
+      == describe(plain, trembling)
+  }
 }
