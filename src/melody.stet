@@ -89,7 +89,9 @@ fn find_hidden(played: [Note]) -> List<Bool> {
   var is_hidden = List.filled(played.size, false), held = List<Int>()
   for at, note in played {
     held.retain(earlier => played[earlier].end >= note.start and played[earlier].key != note.key)
+    if ornaments.is_under_tremolo(played, at) { is_hidden[at] = true }
     for earlier in held {
+      if ornaments.are_swept_together(played, earlier, at) { continue }
       if hides(played[earlier], note) { is_hidden[at] = true }
       if hides(note, played[earlier]) { is_hidden[earlier] = true }
     }

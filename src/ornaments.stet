@@ -14,6 +14,9 @@ const shortest_ornament = 5
 const shortest_clear_ornament = 3
 const rapid_limit = 150
 
+// The other hand can put down this many keys between two strokes.
+const fingers = 5
+
 // A tremolo's first stroke belongs to the tune, and `stroke` is each of the others. A `restrike`
 // may be either, since there are too few in a row to tell without another take.
 pub table Part | is_ornament: Bool {
@@ -87,11 +90,14 @@ fn usual_length(top: [Note]) -> Int {
   counted.get(counted.size / 2) else 0
 }
 
-// A flurry is three quick notes of about the same length.
 fn starts_flurry(lengths: [Int], at: Int) -> Bool {
-  three = lengths.slice(at, at + 3) else return false
-  three.all(
-    length => length < quick_limit and not three.any(other => is_much_shorter(length, other))
+  lengths.slice(at, at + 3) is some(three) and is_flurry(three)
+}
+
+// A flurry's notes are all quick, and about the same length.
+fn is_flurry(lengths: [Int]) -> Bool {
+  lengths.all(
+    length => length < quick_limit and not lengths.any(other => is_much_shorter(length, other))
   )
 }
 
@@ -113,4 +119,34 @@ fn find_sweeps(top: [Note], is_quick: [Bool]) -> List<Bool> {
   }
 
   is_swept
+}
+
+// Says whether two of a phrase's notes are close together in a sweep, where keys often overlap.
+pub fn are_swept_together(played: [Note], earlier: Int, later: Int) -> Bool {
+  for from in later + 1 - shortest_ornament..earlier + 1 {
+    if played.slice(from, from + shortest_ornament) is some(row) and is_glide(row) { return true }
+  }
+
+  false
+}
+
+// Unlike a rolled chord's, these keys come up as the hand moves on. The last note is where it
+// lands.
+fn is_glide(row: [Note]) -> Bool {
+  swept = row[..row.size - 1]
+  lengths = List.filled_by(swept.size, at => length_of(row, at))
+  keys = swept.map(note => note.key)
+  (keys.is_sorted() or keys.reversed().is_sorted())
+    and is_flurry(lengths)
+    and swept.all(note => note.length() < lengths.sum())
+}
+
+// Says whether one of a phrase's notes lands between two quick strokes above it, and outlasts them.
+pub fn is_under_tremolo(played: [Note], at: Int) -> Bool {
+  note = played[at]
+  stroke =
+    played[..at].last_items(fingers).last_where(other => other.key > note.key) else return false
+  next = played[at + 1..].first_items(fingers).first_where(other => other.key > note.key)
+    else return false
+  is_restrike(stroke, next, quick_limit) and note.end > next.end
 }
