@@ -2,7 +2,8 @@
 """Plays a made-up night, whose ideas are known, and checks how the built program files them.
 
 The tunes are all pentatonic and mostly stepwise, so many are alike by chance. Each take has its own
-key, tempo, uneven timing, ornaments and slips. Usage: night.py [HOURS [SEED]]
+key, tempo, uneven timing, ornaments and slips. SHARE is the chance that a take has a sweep, and that
+it has tremolos. Usage: night.py [HOURS [SEED [SHARE]]]
 """
 import collections
 import os
@@ -14,6 +15,8 @@ import time
 
 hours = float(sys.argv[1]) if len(sys.argv) > 1 else 12
 rng = random.Random(int(sys.argv[2]) if len(sys.argv) > 2 else 1)
+plucked_share = float(sys.argv[3]) if len(sys.argv) > 3 else 0
+plucking = random.Random(0)
 RHYTHMS = [[1], [1], [0.5, 0.5], [0.5, 0.5], [1.5, 0.5], [2], [0.75, 0.25], [0.5, 0.25, 0.25]]
 
 
@@ -43,6 +46,19 @@ def vary(tune, slip):
             share = rng.choice([beats / 2, 0.12])
             varied += [(degree, beats - share), (degree + rng.choice([-1, 1]), share)]
     return varied
+
+
+def pluck(tune, beat):
+    """Adds tremolos and a sweep, which take the same seconds a note at any tempo."""
+    share = plucking.choice([0.3, 1]) if plucking.random() < plucked_share else 0
+    plucked = []
+    if plucking.random() < plucked_share:
+        sweep = [(degree, 0.06 / beat) for degree in range(-5, plucking.randint(0, 20))]
+        plucked += sweep[::plucking.choice([1, -1])]
+    for degree, beats in tune:
+        strokes = max(int(beats * beat * 10), 1) if plucking.random() < share else 1
+        plucked += [(degree, beats / strokes)] * strokes
+    return plucked
 
 
 def play(events, tune, now, shift, beat, idea, is_take):
@@ -77,7 +93,7 @@ def make_night():
                 now = play(events, tunes[idea][:opening], now, shift, beat, idea, False)
             # A slip comes later, or the false start wouldn't be this take's opening at all.
             slip = rng.randrange(opening, len(tunes[idea])) if rng.random() < 0.3 else None
-            now = play(events, vary(tunes[idea], slip), now, shift, beat, idea, True)
+            now = play(events, pluck(vary(tunes[idea], slip), beat), now, shift, beat, idea, True)
     return sorted(events, key=lambda event: event[0])
 
 
