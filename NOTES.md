@@ -1,7 +1,8 @@
 # Notes
 
 ## Open questions
-None.
+- **Is one or two notes with a tremolo or a sweep an idea?** Played plain, it's a fragment, but a
+  phrase that's only quick notes is an idea. It's listed as an idea, unless it's a false start.
 
 ## Rules that must always hold
 1. Every key I pressed becomes exactly one note.
@@ -24,6 +25,12 @@ None.
   catching it a little late, doesn't end a phrase.
 - Phrases are compared by their top voice. A note in a chord, or under a higher key that's held, is
   accompaniment, and the index only says whether those keys changed.
+- A sweep's keys may overlap, but if each is still down four notes later, it's a rolled chord. A lower
+  key that's held through a tremolo's strokes is accompaniment.
+- The usual note that a sweep is measured against is the phrase's median time between notes, with
+  each tremolo, quick run and trill counted once.
+- A false start's notes are counted without its sweeps and tremolos. The index lists and numbers
+  every note of the top voice, ornaments too.
 - Takes have to begin at about the same place. Playing only an idea's second half makes a new idea.
 - A phrase joins the earlier one that it's most like, so an idea can drift over a night.
 - A group whose melodies have only one or two notes is listed under Fragments, and isn't an idea.
