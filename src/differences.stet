@@ -174,13 +174,14 @@ fn breaks_off_at(tune: Melody, at: Int) -> Bool {
   (keys, count) = (tune.plain.keys(), tune.plain.count_before(at))
   if keys[..count] == keys[count..] { return false }
   if alignment.find_restart(tune.plain) == count { return true }
+  if alignment.find_restart(tune.played) == at { return true }
 
   // Quick strokes can run the three notes that show a restart together, into two keys or one.
   if not tune.has_quick_strokes or at < 3 { return false }
   var opening = copy keys[..count], rest = copy keys[count..]
   opening.dedup()
   rest.dedup()
-  (opening.size >= 2 and rest.starts_with(opening)) or alignment.find_restart(tune.played) == at
+  opening.size >= 2 and rest.starts_with(opening)
 }
 
 fn Comparison.kind_by_timing(self, stretch: Stretch, whole: Stretch) -> EditKind {

@@ -84,6 +84,14 @@ test "a sweep is listed apart from the changes beside it" {
     == ["breaks off and starts again after G4 C5 C5"]
 }
 
+test "a stumble may break off in a sweep, or just after it" {
+  stumble = each("C3:.1 D3:.1 E3:.1 G3:2", "{up} G4 C5:2")
+  expect words("{up} {march}", "{stumble} {up} {march}") == [
+    unchanged,
+    "breaks off and starts again after {key_names(Melody(phrase_of(stumble)).played.keys())}",
+  ]
+}
+
 test "a sweep's own speed isn't the take's tempo" {
   expect words("{up} C5 G4 A4", "{up.replace(".1", ".13")} C5 G4 A4")
     == ["{unchanged}, same notes and rhythm"]
