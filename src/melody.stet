@@ -73,10 +73,14 @@ pub fn Melody.is_stroke(self, at: Int) -> Bool { @parts[at] == :stroke }
 pub fn Melody.is_restrike(self, at: Int) -> Bool { @parts[at] == :restrike }
 pub fn Melody.has_sweep(self, from: Int, to: Int) -> Bool { @parts[from..to].has(:sweep) }
 
-// Returns how many notes in a row repeat the key at `from`, before the position `to`.
+// Returns how many notes in a row repeat the key at `from`, before the position `to`. A sweep that
+// sets off from that key doesn't repeat it.
 pub fn Melody.repeats(self, from: Int, to: Int) -> Int {
-  rest = @played.notes[from + 1..to]
-  rest.find_where(note => note.key != @played.key(from)) else rest.size
+  for at in from + 1..to {
+    if @played.key(at) != @played.key(from) or @parts[at] == :sweep { return at - from - 1 }
+  }
+
+  to - from - 1
 }
 
 // Quick strokes on just one or two keys have too little shape to align.

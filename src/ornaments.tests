@@ -74,6 +74,57 @@ test "a sweep may turn round, or come inside the tune or after it" {
   expect filing(["C4 {up} {down} G4:2 E4 D4", "C4 {up} {down} B4 F5:2 F4"]).size == 2
 }
 
+test "a sweep may set off from the key that the tune has just played" {
+  opening = "E4 G4 A4 C5 D5 E5"
+  sweep = "E5:.12 D5:.12 C5:.12 A4:.12 G4:.12 E4:.12 D4:.12"
+  (rest, place) = each(("", "at the end"), ("G4 A4 C5", "after note 6"))
+  (plain, swept) = ("{opening} {rest}", "{opening} {sweep} {rest}")
+  expect words(plain, swept) == [unchanged, "adds an ornament {place}: E5 D5 C5 A4 G4 E4 D4"]
+  expect words(swept, plain) == [unchanged, "drops an ornament {place}: E5 D5 C5 A4 G4 E4 D4"]
+}
+
+// This sweep runs through the tune's own keys. It starts `offset` from the note before it, or if it
+// `lands`, it ends that far from the note after it.
+type InnerSize = Int where 5 <= it <= 20
+type Offset = Int where -2 <= it <= 2
+
+data InnerSweep {
+  size: InnerSize,
+  offset: Offset,
+  step: SweepStep,
+  beats: Hundredths,
+  rises: Bool,
+  lands: Bool,
+}
+
+fn InnerSweep.keys(self, tones: Tune, at: Int) -> List<Int> {
+  step = if @rises { @step } else { -@step }
+  first = if @lands and at < tones.size {
+    tones[at].0 - (@size - 1) * step
+  } else {
+    tones[at - 1].0
+  }
+
+  List.filled_by(@size, n => 60 + first + @offset + n * step)
+}
+
+// Plays the tune with the sweep after its first `at` notes.
+fn InnerSweep.played_in(self, tones: Tune, at: Int) -> Text {
+  var played = tones.map(((degree, beats)) => "{60 + degree}:{beats}")
+  played.insert(at, @keys(tones, at).map(key => "{key}:{F64(@beats) / 100.0}").join(" "))
+  played.join(" ")
+}
+
+test "any sweep after any note is one ornament" (tones: Tune, sweep: InnerSweep) {
+  for at in 1..=tones.size {
+    (plain, swept) = (tune_of(tones), sweep.played_in(tones, at))
+    place: Text = if at == tones.size { "at the end" } else { "after note {at}" }
+    keys = key_names(sweep.keys(tones, at))
+    expect words(plain, swept) == [unchanged, "adds an ornament {place}: {keys}"]
+    expect words(swept, plain) == [unchanged, "drops an ornament {place}: {keys}"]
+  }
+}
+
 test "a sweep is listed apart from the changes beside it" {
   added = "adds an ornament at the start: A6 G6 E6 D6 C6 A5"
   expect words("{up} {march}", "{down} {march}")[1..]
@@ -188,6 +239,15 @@ test "a tremolo is listed apart from the changes beside it" {
   ]
   expect words("{"D5:.15 ".repeat(10)} C5 A4 G4", "{roll("D5", 12)} C5 A4 G4")
     == [unchanged, "adds an ornament after note 10: D5 D5"]
+}
+
+test "a sweep that sets off from a tremolo's key begins after that stroke" {
+  sweep = "D5:.1 C5:.1 A4:.1 G4:.1 E4:.1 D4:.1"
+  expect words("A4 C5 D5 E5 G5", "A4 C5 {roll("D5", 4)} {sweep} E5 G5") == [
+    unchanged,
+    "adds an ornament after note 3: D5 D5 D5 D5",
+    "adds an ornament after note 7: C5 A4 G4 E4 D4",
+  ]
 }
 
 test "a real stumble is still one, among quick strokes" {
