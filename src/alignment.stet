@@ -39,8 +39,14 @@ pub data Alignment { pairs: List<Pair>, shift: Int, score: F64 } where pairs.siz
 
 pub fn Alignment.last_pair(self) -> Pair { @pairs[@pairs.size - 1] }
 
-// The end of a chain. `pace` is how many times longer the second melody has lately been taking.
-type Link { pair: Pair, shift: Int, score: F64, pace: F64?, previous: Int? }
+// How many times longer the second melody takes. It's a range, since a sweep may take its time from
+// the note before it, or add its own, or some of each. With no sweep, the two ends are the same.
+type Pace { least: F64, most: F64 }
+
+fn Pace.nearest(self, pace: F64) -> F64 { pace.clamp(@least, @most) }
+
+// The end of a chain, with the pace that it has lately had.
+type Link { pair: Pair, shift: Int, score: F64, pace: Pace?, previous: Int? }
 
 // `waiting` has the chains that end at each note of `before`. They move to `links` once extended.
 type Search {
@@ -108,13 +114,20 @@ fn Search.extend(edit self, link: Link) {
   previous = @links.size
   @links.push(link)
   (i, j) = (link.pair.before + 1, link.pair.after + 1)
-  for skipped in 0..min(@before.size() - i, longest_ornament + 1) {
+  if j == @after.size() { return }
+  for skipped in 0..min(@before.size() - i, longest_change + 1) {
     wanted = @before.key(i + skipped) + link.shift
     for at in j..min(@after.size(), j + reach(skipped, longest_ornament) + 1) {
       if @after.key(at) == wanted {
         @offer(@step(link, previous, Pair { before: i + skipped, after: at }))
       }
     }
+  }
+
+  // A longer skip can only reach the very next note of `after`, and is much quicker to try apart.
+  sought = @after.key(j) - link.shift
+  for at in i + longest_change + 1..min(@before.size(), i + longest_ornament + 1) {
+    if @before.key(at) == sought { @offer(@step(link, previous, Pair { before: at, after: j })) }
   }
 }
 
@@ -126,19 +139,27 @@ fn Search.step(self, link: Link, previous: Int, pair: Pair) -> Link {
   step_pace = @pace(link.pair, pair)
   pace = link.pace else step_pace
 
+  // Of the paces that the chain may have had, keep those that suit this step best.
+  (least, most) = (pace.nearest(step_pace.least), pace.nearest(step_pace.most))
+  played = step_pace.nearest(least)
+
   // Notes that follow each other in both melodies are seldom chance, so their timing matters less.
   timing_weight = if left_out + added == 0.0 { 0.6 * points } else { 1.0 }
   cost = skip_cost(left_out, added, changed_note_cost)
-    + timing_weight * rhythm_cost(misfit(step_pace, pace))
+    + timing_weight * rhythm_cost(misfit(played, least))
 
   // The pace follows rubato, but one hesitation only moves it a little.
-  new_pace = pace * (step_pace / pace).clamp(0.7, 1.4).sqrt()
+  drift = (played / least).clamp(0.7, 1.4).sqrt()
+  new_pace = Pace { least: least * drift, most: most * drift }
   Link { pair, shift: link.shift, score: link.score + points - cost, pace: new_pace, previous }
 }
 
-// Returns how many times longer the second melody takes between two pairs.
-fn Search.pace(self, from: Pair, to: Pair) -> F64 {
-  felt_time(@after, from.after, to.after) / felt_time(@before, from.before, to.before)
+fn Search.pace(self, from: Pair, to: Pair) -> Pace {
+  (was, now) = (felt_time(@before, from.before, to.before), felt_time(@after, from.after, to.after))
+  Pace {
+    least: (now - F64(@after.time_swept(from.after, to.after))) / was,
+    most: now / (was - F64(@before.time_swept(from.before, to.before))),
+  }
 }
 
 // Adding a little of the pulse stops a grace note's tiny gap from counting as a new rhythm.

@@ -36,9 +36,9 @@ pub fn Melody.new(phrase: Phrase) -> Melody {
   is_plain = parts.map(role => not role.is_ornament or (role == :sweep and is_run))
   has_quick_strokes = parts.count(role => role is :stroke | :restrike) > 1
   Melody {
-    played: Outline(top, _ => true),
-    plain: Outline(top, at => is_plain[at]),
-    bare: Outline(top, at => {
+    played: Outline(top, parts, _ => true),
+    plain: Outline(top, parts, at => is_plain[at]),
+    bare: Outline(top, parts, at => {
       is_plain[at] and (at == 0 or top[at - 1].key != top[at].key or parts[at - 1] == :sweep)
     }),
     accompaniment,

@@ -125,6 +125,27 @@ test "any sweep after any note is one ornament" (tones: Tune, sweep: InnerSweep)
   }
 }
 
+test "any sweep after any note leaves it one idea" (tones: Tune, sweep: InnerSweep) {
+  for at in 1..=tones.size {
+    (plain, swept) = (tune_of(tones), sweep.played_in(tones, at))
+    expect filing([plain, swept]) == [[(0, true), (1, true)]]
+    expect filing([swept, plain]) == [[(0, true), (1, true)]]
+  }
+}
+
+test "a sweep may take its own time, or some of the note's before it" {
+  sweep = "63:.25 65:.25 67:.25 69:.25 71:.25 73:.25 75:.25 77:.25"
+  beats = each(1, 2, 3)
+  swept = each("C4:{beats} {sweep} E4:3 C4:3 G4", "C4:3 E4:{beats} {sweep} C4:3 G4")
+  expect filing(["C4:3 E4:3 C4:3 G4", swept]) == [[(0, true), (1, true)]]
+  expect filing(["60 60 60", "60 64:.2 63:.2 62:.2 61:.2 60:.2 60 60"]).size == 1
+}
+
+test "a sweep's time doesn't excuse a very different rhythm" {
+  expect filing(["C4:6 {down} E4 G4", "C4 {down} E4:6 G4"]).size == 2
+  expect filing(["C4:6 E4 {down} G4", "C4 E4:6 {down} G4"]).size == 2
+}
+
 test "a sweep is listed apart from the changes beside it" {
   added = "adds an ornament at the start: A6 G6 E6 D6 C6 A5"
   expect words("{up} {march}", "{down} {march}")[1..]

@@ -1,5 +1,6 @@
 // Some or all of a melody's notes, which can be lined up with another's.
 import ./notes { Note }
+import ./ornaments { Part }
 import ./pitch { Key }
 
 // A note that only carries on a trill or a repeated key says this much about the tune. Others
@@ -11,12 +12,32 @@ pub type Outline {
   pub readonly positions: List<Int>,  // where each note is in the whole melody
   pub readonly pulse: F64,            // the usual time from one note to the next, in milliseconds
   weight_before: List<F64>,           // a running total, with one more item than `notes`
+  swept_before: List<Int>,            // a running total of the time in sweeps that were left out
 } where notes.size > 0
 
-pub fn Outline.new(top: [Note], keeps: fn(Int) -> Bool) -> Outline {
+pub fn Outline.new(top: [Note], parts: [Part], keeps: fn(Int) -> Bool) -> Outline {
   positions = List.filled_by(top.size, at => at).filter(at => keeps(at))
   kept = positions.map(at => top[at])
-  Outline { notes: kept, positions, pulse: pulse_of(kept), weight_before: running_weights(kept) }
+  Outline {
+    notes: kept,
+    positions,
+    pulse: pulse_of(kept),
+    weight_before: running_weights(kept),
+    swept_before: running_sweep_times(top, parts, positions),
+  }
+}
+
+fn running_sweep_times(top: [Note], parts: [Part], kept: [Int]) -> List<Int> {
+  var totals: List<Int> = [0], total = 0
+  for n in 1..kept.size {
+    for at in kept[n - 1] + 1..kept[n] {
+      if parts[at] == :sweep { total += top[at + 1].start - top[at].start }
+    }
+
+    totals.push(total)
+  }
+
+  totals
 }
 
 fn running_weights(top: [Note]) -> List<F64> {
@@ -45,6 +66,11 @@ pub fn Outline.total_weight(self) -> F64 { @weight(0, @size()) }
 // The milliseconds from one note's start to another's.
 pub fn Outline.time_between(self, from: Int, to: Int) -> Int {
   @notes[to].start - @notes[from].start
+}
+
+// How many of those milliseconds go to sweeps that this outline leaves out.
+pub fn Outline.time_swept(self, from: Int, to: Int) -> Int {
+  @swept_before[to] - @swept_before[from]
 }
 
 pub fn Outline.keys(self) -> List<Int> { @notes.map(note => Int(note.key)) }
