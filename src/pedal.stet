@@ -31,6 +31,27 @@ spec fn stays_down(events: [Event], at: Int, until: Int) -> Bool {
   }
 }
 
+// Whenever the log has the pedal going down before `to`, it has it up again by `from`.
+pub spec fn is_up(events: [Event], from: Int, to: Int) -> Bool {
+  every at, event in events {
+    if event.action is :pedal_down and event.time < to { is_lifted_by(events, at, from) }
+  }
+}
+
+spec fn is_lifted_by(events: [Event], at: Int, time: Int) -> Bool {
+  any later, event in events {
+    later > at and event.action is :pedal_up and event.time <= time
+  }
+}
+
+pub spec fn Pedal.is_clear(self, from: Int, to: Int) -> Bool {
+  every hold in @holds { misses(hold, from, to) }
+}
+
+spec fn misses(hold: Hold, from: Int, to: Int) -> Bool {
+  hold.start >= to or (hold.end is some(end) and end <= from)
+}
+
 pub spec fn Pedal.covers(self, from: Int, to: Int) -> Bool {
   any hold in @holds { hold.start <= from and (hold.end else to) >= to }
 }
@@ -40,6 +61,8 @@ pub fn Pedal.new(night: Log) -> Pedal {
     if is_held(night.events, from, to) { result.covers(from, to) }
   }
 
+  claim every from: Int, to: Int { result.is_clear(from, to) == is_up(night.events, from, to) }
+
   var holds = List<Hold>(), next_lift: Time? = none
   for at, event in reverse night.events {
     invariant if next_lift is some(time) { is_later_lift(night.events, at - 1, time) }
@@ -48,11 +71,38 @@ pub fn Pedal.new(night: Log) -> Pedal {
       every i in 0..j { is_in_order(holds[j], holds[i]) }
     }
 
+    invariant every later in at..night.events.size {
+      if night.events[later].action is :pedal_up {
+        next_lift is some(time) and time <= night.events[later].time
+      }
+    }
+
+    invariant every hold in holds {
+      any down in at..night.events.size { is_hold_of(hold, night.events, down) }
+    }
+
+    invariant every down in at..night.events.size {
+      if night.events[down].action is :pedal_down {
+        any hold in holds { is_hold_of(hold, night.events, down) }
+      }
+    }
+
     if event.action is :pedal_up { next_lift = event.time }
     if event.action is :pedal_down { holds.push(Hold { start: event.time, end: next_lift }) }
   }
 
   Pedal { holds: holds.reversed() }
+}
+
+// The hold runs from the `pedal down` at this position to the first `pedal up` after it.
+spec fn is_hold_of(hold: Hold, events: [Event], at: Int) -> Bool {
+  0 <= at < events.size
+    and events[at].action is :pedal_down
+    and hold.start == events[at].time
+    and (if hold.end is some(end) { is_later_lift(events, at, end) })
+    and every later, event in events {
+      if later > at and event.action is :pedal_up { hold.end is some(end) and end <= event.time }
+    }
 }
 
 spec fn is_later_lift(events: [Event], at: Int, time: Int) -> Bool {
@@ -68,6 +118,15 @@ pub fn Pedal.stuck_since(self) -> Time? { @holds.first_where(hold => hold.end is
 pub fn Pedal.longest_lift(self, from: Int, to: Time) -> Int {
   claim if @covers(from, to) or to <= from { result == 0 }
   claim result <= max(to - from, 0)
+  claim if result > 0 {
+    any start: Int, end: Int {
+      from <= start and end <= to and end - start == result and @is_clear(start, end)
+    }
+  }
+
+  claim every start: Int, end: Int {
+    if from <= start and end <= to and @is_clear(start, end) { end - start <= result }
+  }
 
   first = @holds.partition_point(hold => hold.end is some(end) and end < from)
   var longest = 0, lifted_at = from
@@ -75,12 +134,25 @@ pub fn Pedal.longest_lift(self, from: Int, to: Time) -> Int {
     invariant lifted_at >= from
     invariant if @covers(from, to) { longest == 0 }
     invariant every k in first..at { (@holds[k].end else to) <= lifted_at }
+    invariant every start: Int, end: Int {
+      if from <= start and end <= to and @is_clear(start, end) {
+        end - start <= longest or lifted_at <= start
+      }
+    }
+
+    invariant if longest > 0 {
+      any start: Int, end: Int {
+        from <= start and end <= to and end - start == longest and @is_clear(start, end)
+      }
+    }
 
     hold = @holds[at]
+    prove if lifted_at < to { @is_clear(lifted_at, min(hold.start, to)) }
     if hold.start >= to { break }
     longest = max(longest, hold.start - lifted_at)
     lifted_at = max(lifted_at, hold.end else to)
   }
 
+  prove if lifted_at < to { @is_clear(lifted_at, to) }
   max(longest, to - lifted_at)
 }
