@@ -21,11 +21,53 @@ pub type Melody {
   pub readonly may_have_tremolo: Bool,  // even a slow one
   parts: List<Part>,
 }
+  claim @played.is_drawn_from(@played.notes)
+  claim @plain.is_drawn_from(@played.notes) and @bare.is_drawn_from(@played.notes)
+
+  // `plain` leaves out only the notes of sweeps and tremolos.
+  claim every at in 0..@played.size() {
+    @plain.positions.has(at)
+      or ornaments.is_in_sweep(@played.notes, at)
+      or ornaments.is_later_stroke(@played.notes, at)
+  }
+
+  // It does leave out those that were found, unless a sweep is all the tune that there is.
+  claim @parts.size == @played.size() and every at in @plain.positions {
+    if @parts[at].is_ornament {
+      @parts[at] == :sweep and @parts.count(role => not role.is_ornament) < 3
+    }
+  }
+
+  // `bare` leaves out those too, and otherwise only a key that's played again.
+  claim every at in @bare.positions { @plain.positions.has(at) }
+  claim every at in @plain.positions {
+    @bare.positions.has(at) or (at > 0 and @played.notes[at - 1].key == @played.notes[at].key)
+  }
+
+// Each of the phrase's notes is in the top voice or the accompaniment, exactly once.
+pub spec fn Melody.is_made_of(self, phrase: Phrase) -> Bool {
+  is_permutation(@played.notes + @accompaniment, phrase.notes)
+}
 
 pub fn Melody.new(phrase: Phrase) -> Melody {
+  claim result.is_made_of(phrase)
+
+  // The top voice stays in order, and never loses a note that sounds alone or on top.
+  claim if is_in_order(phrase.notes) {
+    is_in_order(result.played.notes)
+      and every note in result.accompaniment { is_under_another(phrase.notes, note) }
+  }
+
   is_hidden = find_hidden(phrase.notes)
   var top = List<Note>(), accompaniment = List<Note>()
   for at, note in phrase.notes {
+    invariant is_permutation(top + accompaniment, phrase.notes[..at])
+    invariant if is_in_order(phrase.notes) {
+      is_in_order(top) and every kept in top {
+        every later in at..phrase.notes.size { kept.start <= phrase.notes[later].start }
+      }
+    }
+
     if is_hidden[at] { accompaniment.push(note) } else { top.push(note) }
   }
 
@@ -46,6 +88,19 @@ pub fn Melody.new(phrase: Phrase) -> Melody {
     may_have_tremolo: has_quick_strokes
       or top.chunks_by(note => note.key).any(row => row.size >= slow_tremolo_strokes),
     parts,
+  }
+}
+
+// `notes.pair` proves this of a night's notes.
+spec fn is_in_order(played: [Note]) -> Bool {
+  every j, note in played {
+    note.start <= note.end and every i in 0..j { played[i].start <= note.start }
+  }
+}
+
+spec fn is_under_another(played: [Note], note: Note) -> Bool {
+  any other in played {
+    other.key > note.key and other.start <= note.end and note.start <= other.end
   }
 }
 
@@ -90,6 +145,13 @@ pub fn is_mostly_tremolo(a: Melody, b: Melody) -> Bool {
 
 // Only a higher note can hide another, so the highest is always left.
 fn find_hidden(played: [Note]) -> List<Bool> {
+  claim result.size == played.size
+  claim if is_in_order(played) {
+    every at, note in played {
+      if result[at] { is_under_another(played, note) }
+    }
+  }
+
   var is_hidden = List.filled(played.size, false), held = List<Int>()
   for at, note in played {
     held.retain(earlier => played[earlier].end >= note.start and played[earlier].key != note.key)

@@ -28,6 +28,12 @@ pub table Part | is_ornament: Bool {
 
 // Says what part each note of a top voice plays.
 pub fn find_parts(top: [Note]) -> List<Part> {
+  claim result.size == top.size
+  claim every at, role in result {
+    (if role == :stroke { is_later_stroke(top, at) })
+      and (if role == :sweep { is_in_sweep(top, at) })
+  }
+
   var parts = List.filled(top.size, Part.tune)
   mark_repeats(edit parts, top, 2, rapid_limit, :restrike)
   mark_repeats(edit parts, top, shortest_clear_ornament, quick_limit, :restrike)
@@ -51,10 +57,53 @@ pub fn find_parts(top: [Note]) -> List<Part> {
   parts
 }
 
+// These two say the least that README.md asks of an ornament, in its own numbers.
+pub spec fn is_later_stroke(top: [Note], at: Int) -> Bool {
+  is_struck_again(top, at, 5, 250) or is_struck_again(top, at, 3, 150)
+}
+
+pub spec fn is_in_sweep(top: [Note], at: Int) -> Bool {
+  any from: Int, to: Int {
+    from <= at < to
+      and is_run(top, from, to)
+      and every n in from..to { (top.get(n + 1)?.start else top[n].end) - top[n].start < 250 }
+  }
+}
+
+// The note is in a row of at least `shortest` strokes, and isn't the first.
+spec fn is_struck_again(top: [Note], at: Int, shortest: Int, limit: Int) -> Bool {
+  any from: Int, to: Int {
+    from < at < to and to - from >= shortest and are_strokes(top, from, to, limit)
+  }
+}
+
+spec fn are_strokes(top: [Note], from: Int, to: Int, limit: Int) -> Bool {
+  0 <= from and to <= top.size and every n in from + 1..to {
+    top[n].key == top[n - 1].key and top[n].start - top[n - 1].start < limit
+  }
+}
+
+spec fn is_run(top: [Note], from: Int, to: Int) -> Bool {
+  to - from >= (if from == 0 { 3 } else { 5 })
+    and (moves(top, from, to, 1) or moves(top, from, to, -1))
+}
+
+spec fn moves(top: [Note], from: Int, to: Int, direction: Int) -> Bool {
+  0 <= from
+    and to <= top.size
+    and every n in from + 1..to { (top[n].key - top[n - 1].key).sign() == direction }
+}
+
 // Marks all but the first of each long enough row of strokes that are under `limit` apart.
 fn mark_repeats(edit parts: [Part], top: [Note], shortest: Int, limit: Int, mark: Part) {
+  claim every at, role in parts {
+    role == (old parts)[at] or (role == mark and is_struck_again(top, at, shortest, limit))
+  }
+
   var from = 0
   for to in 1..=top.size {
+    invariant from < to and are_strokes(top, from, min(to, top.size), limit)
+
     if to < top.size and is_restrike(top[to - 1], top[to], limit) { continue }
     if to - from >= shortest { parts[from + 1..to].fill(mark) }
     from = to
@@ -103,10 +152,18 @@ fn is_flurry(lengths: [Int]) -> Bool {
 
 // Marks each long enough row of quick notes that all rise or all fall.
 fn find_sweeps(top: [Note], is_quick: [Bool]) -> List<Bool> {
+  claim marks_quick_runs(result, top, is_quick)
+
   var is_swept = List.filled(top.size, false)
   for direction in [1, -1] {
+    invariant marks_quick_runs(is_swept, top, is_quick)
+
     var from = 0
     for to in 1..=top.size {
+      invariant marks_quick_runs(is_swept, top, is_quick)
+      invariant from < to and moves(top, from, min(to, top.size), direction)
+      invariant to == from + 1 or every n in from..to { is_quick.get(n) == true }
+
       goes_on = to < top.size
         and is_quick[to - 1]
         and is_quick[to]
@@ -119,6 +176,18 @@ fn find_sweeps(top: [Note], is_quick: [Bool]) -> List<Bool> {
   }
 
   is_swept
+}
+
+spec fn marks_quick_runs(marks: [Bool], top: [Note], is_quick: [Bool]) -> Bool {
+  marks.size == top.size and every at, is_marked in marks {
+    if is_marked {
+      any from: Int, to: Int {
+        from <= at < to
+          and is_run(top, from, to)
+          and every n in from..to { is_quick.get(n) == true }
+      }
+    }
+  }
 }
 
 // Says whether two of a phrase's notes are close together in a sweep, where keys often overlap.

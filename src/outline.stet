@@ -16,6 +16,10 @@ pub type Outline {
 } where notes.size > 0
 
 pub fn Outline.new(top: [Note], parts: [Part], keeps: fn(Int) -> Bool) -> Outline {
+  claim result.is_drawn_from(top)
+  claim every at in 0..top.size { result.positions.has(at) == keeps(at) }
+  claim if every at in 0..top.size { keeps(at) } { result.notes == top }
+
   positions = List.filled_by(top.size, at => at).filter(at => keeps(at))
   kept = positions.map(at => top[at])
   Outline {
@@ -25,6 +29,15 @@ pub fn Outline.new(top: [Note], parts: [Part], keeps: fn(Int) -> Bool) -> Outlin
     weight_before: running_weights(kept),
     swept_before: running_sweep_times(top, parts, positions),
   }
+}
+
+// Each of its notes is the one at that position, and they're in order, with none twice.
+pub spec fn Outline.is_drawn_from(self, top: [Note]) -> Bool {
+  @positions.size == @notes.size
+    and (every n, at in @positions { 0 <= at < top.size and @notes[n] == top[at] })
+    and every j in 0..@positions.size {
+      every i in 0..j { @positions[i] < @positions[j] }
+    }
 }
 
 fn running_sweep_times(top: [Note], parts: [Part], kept: [Int]) -> List<Int> {
