@@ -77,12 +77,40 @@ pub spec fn lists_each_once(lists: [List<Int>], count: Int) -> Bool {
   (every at in 0..count {
     any list in lists { list.has(at) }
   })
-    and (every list in lists { is_rising(list) })
-    and every j in 0..lists.size {
-      every i in 0..j {
-        every at in lists[i] { not lists[j].has(at) }
+    and (every list in lists {
+      every at in list { 0 <= at < count }
+    })
+    and lists_none_twice(lists)
+}
+
+pub spec fn lists_none_twice(lists: [List<Int>]) -> Bool {
+  (every list in lists { is_rising(list) }) and every j in 0..lists.size {
+    every i in 0..j {
+      every at in lists[i] { not lists[j].has(at) }
+    }
+  }
+}
+
+pub proof fn joined_lists_none_twice(lists: [List<Int>]) {
+  require lists_none_twice(lists)
+  claim lists.flat_map(list => list).all_distinct(at => at)
+
+  if lists.last() is some(last) {
+    rest = lists[..lists.size - 1]
+    joined_lists_none_twice(rest)
+    prove lists.flat_map(list => list) == rest.flat_map(list => list) + last
+    prove every at in rest.flat_map(list => list) { not last.has(at) }
+  }
+}
+
+pub spec fn keeps_replays_together(lists: [List<Int>], played: [Phrase]) -> Bool {
+  every j in 0..played.size {
+    every i in 0..j {
+      if replays(played[i], played[j]) {
+        every list in lists { list.has(i) == list.has(j) }
       }
     }
+  }
 }
 
 spec fn is_rising(list: [Int]) -> Bool {

@@ -12,13 +12,7 @@ const telling_notes = 5
 // melody of each phrase.
 pub fn group(played: [Phrase], tunes: [Melody]) -> List<List<Int>> {
   claim groups.lists_each_once(result, played.size)
-  claim every j in 0..played.size {
-    every i in 0..j {
-      if groups.replays(played[i], played[j]) {
-        every idea in result { idea.has(i) == idea.has(j) }
-      }
-    }
-  }
+  claim groups.keeps_replays_together(result, played)
 
   replayed = Groups.of_replays(played)
   var ideas = copy replayed

@@ -1,5 +1,6 @@
 // Builds the index of a night's ideas.
 import ./differences { Differences }
+import ./groups
 import ./ideas
 import ./likeness
 import ./melody { Melody }
@@ -12,27 +13,106 @@ pub data Take { differences: Differences?, away: Int? }
 // A false start has the position of the idea that it begins.
 pub type Role = attempt(Take) | false_start(Int) | fragment
 
-pub data Entry { phrase: Phrase, tune: Melody, role: Role }
+// `position` is the phrase's, among all of the night's.
+pub data Entry { position: Int, phrase: Phrase, tune: Melody, role: Role }
 
 // Entries are in the order that they were played. Fragments are too short to be ideas.
 pub data Index { ideas: List<List<Entry>>, fragments: List<Entry> }
 
+// The lists that are printed under a heading each.
+pub spec fn Index.sections(self) -> [List<Entry>] { @ideas + [@fragments] }
+
+pub spec fn Index.positions(self) -> [List<Int>] {
+  @sections().map(entries => entries.map(entry => entry.position))
+}
+
 pub fn build(played: [Phrase]) -> Index {
+  // Each phrase has exactly one entry, which holds that phrase and its melody.
+  claim groups.lists_each_once(result.positions(), played.size)
+  claim every entries in result.sections() {
+    every entry in entries {
+      played.get(entry.position) == entry.phrase and entry.tune.is_made_of(entry.phrase)
+    }
+  }
+
+  claim groups.keeps_replays_together(result.positions(), played)
+  claim every entry in result.fragments { entry.tune.size() <= 2 }
+
   tunes = played.map(phrase => Melody(phrase))
-  found = ideas.group(played, tunes)
-  full = found.filter(members => not is_fragment(tunes, members))
-  brief = found.filter(members => is_fragment(tunes, members)).flatten().sorted()
+  (full, brief) = set_fragments_aside(tunes, ideas.group(played, tunes))
   roles = find_roles(tunes, full)
   entries = List.filled_by(played.size, at => Entry {
+    position: at,
     phrase: played[at],
     tune: tunes[at],
     role: roles[at],
   })
 
-  Index {
+  found = Index {
     ideas: full.map(members => members.map(at => entries[at])),
     fragments: brief.map(at => entries[at]),
   }
+
+  prove every n, members in full { found.positions()[n] == members }
+  prove found.positions()[full.size] == brief
+  prove found.positions() == full + [brief]
+  found
+}
+
+// Returns the groups that are ideas, and the phrases of all the others.
+fn set_fragments_aside(tunes: [Melody], found: [List<Int>]) -> (List<List<Int>>, List<Int>) {
+  proved require groups.lists_each_once(found, tunes.size)
+  claim groups.lists_each_once(result.0 + [result.1], tunes.size)
+  claim every members in result.0 { found.has(members) }
+  claim every at in result.1 { tunes[at].size() <= 2 }
+
+  full = found.filter(members => not is_fragment(tunes, members))
+  short = found.filter(members => is_fragment(tunes, members))
+  brief = short.flatten().sorted()
+  prove groups.lists_none_twice(full)
+  prove groups.lists_none_twice(short)
+  proof groups.joined_lists_none_twice(short)
+  proof permutation_distinct(brief, short.flat_map(list => list), at => at)
+  prove groups.lists_none_twice([brief])
+  prove every at in brief {
+    any members in short { members.has(at) }
+  }
+
+  prove every members in short {
+    every at in members { brief.has(at) }
+  }
+
+  prove every at in brief { 0 <= at < tunes.size }
+  prove every i, a in found {
+    every j, b in found {
+      every at in a {
+        if b.has(at) { i == j }
+      }
+    }
+  }
+
+  prove every a in full {
+    every b in short { found.has(a) and found.has(b) and a != b }
+  }
+
+  prove every a in full {
+    every b in short {
+      every at in a { not b.has(at) }
+    }
+  }
+
+  prove every members in full {
+    every at in members { not brief.has(at) }
+  }
+
+  prove every members in found { full.has(members) or short.has(members) }
+  prove every at in 0..tunes.size {
+    brief.has(at) or any members in full { members.has(at) }
+  }
+
+  prove (full + [brief])[full.size] == brief
+  prove every n, members in full { (full + [brief])[n] == members }
+  (full, brief)
 }
 
 fn is_fragment(tunes: [Melody], members: [Int]) -> Bool {
