@@ -1,4 +1,6 @@
 // Works out how a take differs from the one before it.
+part proofs/differences
+
 import ./alignment { Pair, misfit }
 import ./melody { Melody }
 import ./notes { chord_spread }
@@ -24,8 +26,37 @@ pub data Differences {
 // `pace` is how many times longer the new take is than the old one, beat for beat.
 type Comparison { before: read Melody, after: read Melody, shift: Int, pace: F64 }
 
+// Moving the old take by the shift, and then making each edit in turn, gives the new take's keys.
+pub spec fn Differences.turns(self, before: Melody, after: Melody) -> Bool {
+  edited(keys_of(before, @shift), @edits) == keys_of(after, 0)
+    and every change in @edits { change.shows_in(keys_of(after, 0)) }
+}
+
+spec fn keys_of(tune: Melody, shift: Int) -> [Int] {
+  tune.played.notes.map(note => note.key + shift)
+}
+
+// This is none if an edit removes keys that aren't where it says.
+spec fn edited(keys: [Int], edits: [Edit]) -> [Int]? {
+  change = edits.last() else return keys
+  so_far = try edited(keys, edits[..edits.size - 1])
+  if not has_at(so_far, change.at, change.removed) { return none }
+  so_far[..change.at] + change.added + so_far[change.at + change.removed.size..]
+}
+
+// The edit changes something, and what it adds is where it says in the new take.
+spec fn Edit.shows_in(self, keys: [Int]) -> Bool {
+  @removed != @added and has_at(keys, @at, @added)
+}
+
+spec fn has_at(keys: [Int], at: Int, run: [Int]) -> Bool {
+  0 <= at and at + run.size <= keys.size and keys[at..at + run.size] == run
+}
+
 // Gives the simplest account of the new take, and of two as simple, the one in the nearer key.
 pub fn between(before: Melody, after: Melody) -> Differences {
+  claim result.turns(before, after)
+
   accounts = pairing.candidates(before, after)
     .map(found => (account_of(before, after, found), found.unmatched(before, after)))
 
@@ -60,13 +91,15 @@ fn Edit.complexity(self) -> Int {
 }
 
 fn account_of(before: Melody, after: Melody, found: Pairing) -> Differences {
+  claim result.turns(before, after)
+
   stretches = found.stretches(before, after)
   comparison = Comparison { before, after, shift: found.shift, pace: found.pace(before, after) }
   steps = stretches.flat_map(stretch => comparison.steps_of(stretch))
   Differences {
     shift: found.shift,
     speed: 1.0 / comparison.pace,
-    edits: stretches.flat_map(stretch => comparison.edits_of(stretch)),
+    edits: comparison.edits_along(stretches),
     longer: steps.filter(step => comparison.growth(step) > noticeable).map(step => step.from.after),
     shorter: steps
       .filter(step => comparison.growth(step) < 1.0 / noticeable)
@@ -113,23 +146,66 @@ fn Comparison.growth(self, stretch: Stretch) -> F64 {
   (F64(@after.played.time_between(stretch.from.after, stretch.to.after)) + slack) / (was + slack)
 }
 
+fn Comparison.edits_along(self, stretches: [Stretch]) -> List<Edit> {
+  proved require pairing.run_end_to_end(stretches, @before, @after)
+  claim @rewrites(result, 0, 0, @before.size(), @after.size())
+
+  var edits = List<Edit>()
+  for at, stretch in stretches {
+    invariant if at == 0 {
+      edits.is_empty()
+    } else {
+      @rewrites(edits, 0, 0, stretches[at - 1].to.before, stretches[at - 1].to.after)
+    }
+
+    more = @edits_of(stretch)
+    proof edits_compose(@halfway(0, 0), edits, more)
+    edits.append(more)
+  }
+
+  edits
+}
+
 // Lists the edits from the stretch's first pair up to its second.
 fn Comparison.edits_of(self, stretch: Stretch) -> List<Edit> {
+  spec lead = Int(stretch.from.after < 0)
+  claim @rewrites(
+    result,
+    stretch.from.before + lead,
+    stretch.from.after + lead,
+    stretch.to.before,
+    stretch.to.after,
+  )
+
   from = stretch.from
   if from.after < 0 { return @edits_in(stretch, stretch) }
   paired = Stretch { from: from.moved(-1), to: from.moved(1) }
   rest = stretch.past_tremolo(@before, @after)
   strokes = @edits_in(Stretch { from, to: rest.from.moved(1) }, stretch)
-  @edits_in(paired, stretch)
-    + strokes.map(change => Edit { ..change, kind: :ornament })
-    + @edits_in(rest, stretch)
+  tremolo = strokes.map(change => Edit { ..change, kind: :ornament })
+  (own, others) = (@edits_in(paired, stretch), @edits_in(rest, stretch))
+  proof kind_is_ignored(@halfway(from.before + 1, from.after + 1), strokes, tremolo)
+  proof edits_compose(@halfway(from.before, from.after), own, tremolo)
+  proof edits_compose(@halfway(from.before, from.after), own + tremolo, others)
+  own + tremolo + others
 }
 
 // The stretch may be only a part of `whole`, which runs from one pair to the next.
 fn Comparison.edits_in(self, stretch: Stretch, whole: Stretch) -> List<Edit> {
+  claim @rewrites(
+    result,
+    stretch.from.before + 1,
+    stretch.from.after + 1,
+    stretch.to.before,
+    stretch.to.after,
+  )
+
   (i, j) = (stretch.from.before + 1, stretch.from.after + 1)
   removed = @before.played.notes[i..stretch.to.before].map(note => note.key + @shift)
   added = @after.played.notes[j..stretch.to.after].map(note => Int(note.key))
+  spec was_keys = keys_of(@before, @shift)
+  spec now_keys = keys_of(@after, 0)
+  prove removed == was_keys[i..stretch.to.before] and added == now_keys[j..stretch.to.after]
   if removed == added { return [] }
 
   // An alignment may skip a note whose key is right, but that's no change of key.
@@ -143,6 +219,9 @@ fn Comparison.edits_in(self, stretch: Stretch, whole: Stretch) -> List<Edit> {
     kind: :notes,
   }
 
+  proof trimmed_edit_rewrites(
+    was_keys, now_keys, i, j, stretch.to.before, stretch.to.after, head, tail, change,
+  )
   if change.removed.is_empty() or change.added.is_empty() {
     known = if change.added.is_empty() {
       known_kind(@before, i + head, stretch.to.before - tail)

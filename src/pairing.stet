@@ -26,7 +26,16 @@ pub fn Stretch.past_tremolo(self, before: Melody, after: Melody) -> Stretch {
   if is_tremolo { Stretch { from: last, to: @to } } else { self }
 }
 
+// Each stretch starts where the last one ended, from before both melodies to past their ends.
+pub spec fn run_end_to_end(stretches: [Stretch], before: Melody, after: Melody) -> Bool {
+  stretches.first()?.from == Pair { before: -1, after: -1 }
+    and stretches.last()?.to == Pair { before: before.size(), after: after.size() }
+    and every at in 1..stretches.size { stretches[at].from == stretches[at - 1].to }
+}
+
 pub fn Pairing.stretches(self, before: Melody, after: Melody) -> List<Stretch> {
+  claim run_end_to_end(result, before, after)
+
   ends = [Pair { before: -1, after: -1 }]
     + @pairs
     + [Pair { before: before.size(), after: after.size() }]
