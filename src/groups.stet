@@ -113,7 +113,7 @@ pub spec fn keeps_replays_together(lists: [List<Int>], played: [Phrase]) -> Bool
   }
 }
 
-spec fn is_rising(list: [Int]) -> Bool {
+pub spec fn is_rising(list: [Int]) -> Bool {
   every j in 0..list.size {
     every i in 0..j { list[i] < list[j] }
   }

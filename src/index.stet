@@ -1,4 +1,6 @@
 // Builds the index of a night's ideas.
+part proofs/index
+
 import ./differences { Differences }
 import ./groups
 import ./ideas
@@ -26,6 +28,22 @@ pub spec fn Index.positions(self) -> [List<Int>] {
   @sections().map(entries => entries.map(entry => entry.position))
 }
 
+// The first take has no differences, and every other's are from the take just before it.
+spec fn compares_each_with_last(entries: [Entry]) -> Bool {
+  every j, entry in entries {
+    if entry.role is :attempt(found) {
+      match found.differences {
+        none => every i in 0..j { entries[i].role is not :attempt(_) }
+        some(changes) => any i in 0..j {
+          entries[i].role is :attempt(_)
+            and (every between in i + 1..j { entries[between].role is not :attempt(_) })
+            and changes.turns(entries[i].tune, entry.tune)
+        }
+      }
+    }
+  }
+}
+
 pub fn build(played: [Phrase]) -> Index {
   // Each phrase has exactly one entry, which holds that phrase and its melody.
   claim groups.lists_each_once(result.positions(), played.size)
@@ -37,6 +55,7 @@ pub fn build(played: [Phrase]) -> Index {
 
   claim groups.keeps_replays_together(result.positions(), played)
   claim every entry in result.fragments { entry.tune.size() <= 2 }
+  claim every entries in result.ideas { compares_each_with_last(entries) }
 
   tunes = played.map(phrase => Melody(phrase))
   (full, brief) = set_fragments_aside(tunes, ideas.group(played, tunes))
@@ -56,6 +75,10 @@ pub fn build(played: [Phrase]) -> Index {
   prove every n, members in full { found.positions()[n] == members }
   prove found.positions()[full.size] == brief
   prove found.positions() == full + [brief]
+  prove every n, members in full { compares_each_with_last(found.ideas[n]) } by {
+    entries_follow_roles(found.ideas[n], members, tunes, roles)
+  }
+
   found
 }
 
@@ -63,6 +86,7 @@ pub fn build(played: [Phrase]) -> Index {
 fn set_fragments_aside(tunes: [Melody], found: [List<Int>]) -> (List<List<Int>>, List<Int>) {
   proved require groups.lists_each_once(found, tunes.size)
   claim groups.lists_each_once(result.0 + [result.1], tunes.size)
+  claim groups.lists_none_twice(result.0)
   claim every members in result.0 { found.has(members) }
   claim every at in result.1 { tunes[at].size() <= 2 }
 
@@ -120,13 +144,17 @@ fn is_fragment(tunes: [Melody], members: [Int]) -> Bool {
 }
 
 fn find_roles(tunes: [Melody], full: [List<Int>]) -> List<Role> {
-  var idea_of = Map<Int, Int>()
-  for idea, members in full {
-    for at in members { idea_of[at] = idea }
-  }
+  proved require groups.lists_none_twice(full)
+  claim result.size == tunes.size
+  claim every members in full { follows_last_takes(result, members, tunes) }
 
+  idea_of = ideas_by_phrase(full)
   var roles = List<Role>(), takes = List.filled(full.size, List<Int>()), latest_take: Int? = none
   for at in 0..tunes.size {
+    invariant roles.size == at and takes.size == full.size
+    invariant every n, members in full { is_last_take(takes[n].last(), roles, members, at) }
+    invariant every members in full { follows_last_takes(roles, members, tunes) }
+
     earlier: [Int] = if idea_of.get(at) is some(own) { takes[own] } else { [] }
     if false_start_of(tunes, at, earlier) is some(whole) {
       roles.push(:false_start(idea_of.get(whole) else panic("a fragment has no false starts")))
@@ -140,6 +168,34 @@ fn find_roles(tunes: [Melody], full: [List<Int>]) -> List<Role> {
   }
 
   roles
+}
+
+fn ideas_by_phrase(full: [List<Int>]) -> Map<Int, Int> {
+  proved require groups.lists_none_twice(full)
+  claim every idea, members in full {
+    every at: Int { members.has(at) == (result.get(at) == idea) }
+  }
+
+  var idea_of = Map<Int, Int>()
+  for idea, members in full {
+    invariant every at, own in idea_of { 0 <= own < idea and full[own].has(at) }
+    invariant every own in 0..idea {
+      every at in full[own] { idea_of.get(at) == own }
+    }
+
+    for n, member in members {
+      invariant every at, own in idea_of { 0 <= own <= idea and full[own].has(at) }
+      invariant every own in 0..idea {
+        every at in full[own] { idea_of.get(at) == own }
+      }
+
+      invariant every at in members[..n] { idea_of.get(at) == idea }
+
+      idea_of[member] = idea
+    }
+  }
+
+  idea_of
 }
 
 // Returns the phrase that this one is a false start of. `takes` are the earlier ones of its idea.
