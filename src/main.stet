@@ -5,8 +5,7 @@ import cli
 import io
 import ./index
 import ./log { Log, Problem }
-import ./notes
-import ./phrases
+import ./passages
 import ./report
 
 // Cuts a keyboard log into phrases, and lists each idea with its takes.
@@ -33,7 +32,7 @@ fn read_log(path: Path?) -> Log {
 }
 
 fn process(night: Log, options: Options) -> Text {
-  played = phrases.cut(night, notes.pair(night), options.pause.ms())
+  played = passages.phrases_of(night, options.pause.ms())
   if options.notes {
     report.note_list(played)
   } else {

@@ -34,10 +34,13 @@ pub fn pair(night: Log) -> List<Note> {
     }
   }
 
+  claim are_notes_of(result, night.events)
+
   presses = find_presses(night.events)
   var notes = List<Note>()
   for n, at in presses {
     invariant notes.size == n
+    invariant every k, note in notes { ends_by_next_strike(note, night.events, presses[k]) }
 
     nearby = presses[max(n - neighbors, 0)..min(n + neighbors + 1, presses.size)]
     notes.push(note_at(night, at, nearby))
@@ -46,9 +49,26 @@ pub fn pair(night: Log) -> List<Note> {
   notes
 }
 
+// Each press has the note of its own number, and there are no other notes.
+pub spec fn are_notes_of(played: [Note], events: [Event]) -> Bool {
+  played.size == presses_before(events, events.size) and every at, event in events {
+    if event.action is :press(_) {
+      played.get(presses_before(events, at)) is some(note)
+        and is_note_of(note, events, at)
+        and note.start <= note.end
+        and ends_by_next_strike(note, events, at)
+    }
+  }
+}
+
+pub spec fn presses_before(events: [Event], at: Int) -> Int {
+  if at <= 0 { return 0 }
+  presses_before(events, at - 1) + Int(events.get(at - 1)?.action is some(:press(_)))
+}
+
 // The note starts with the press at this position. It ends with that press's release if the log has
 // one, and otherwise it's marked.
-spec fn is_note_of(note: Note, events: [Event], at: Int) -> Bool {
+pub spec fn is_note_of(note: Note, events: [Event], at: Int) -> Bool {
   0 <= at < events.size
     and events[at].action == :press(note.key)
     and note.start == events[at].time
@@ -60,7 +80,7 @@ spec fn is_note_of(note: Note, events: [Event], at: Int) -> Bool {
 }
 
 // Event `later` lifts the key that event `at` pressed, and nothing moved that key in between.
-spec fn releases(events: [Event], later: Int, at: Int) -> Bool {
+pub spec fn releases(events: [Event], later: Int, at: Int) -> Bool {
   0 <= at < later < events.size
     and events[at].action is :press(key)
     and events[later].action == :release(key)
@@ -75,6 +95,19 @@ spec fn ends_in_time(note: Note, events: [Event], at: Int) -> Bool {
   }
 }
 
+spec fn ends_by_next_strike(note: Note, events: [Event], at: Int) -> Bool {
+  every later, event in events {
+    if note.is_guessed and cuts_off(events, later, at) { note.end <= event.time }
+  }
+}
+
+// Event `later` presses the same key as event `at`, or any key more than 50 ms after it.
+pub spec fn cuts_off(events: [Event], later: Int, at: Int) -> Bool {
+  0 <= at < later < events.size
+    and events[later].action is :press(_)
+    and (events[later].action == events[at].action or events[later].time > events[at].time + 50)
+}
+
 fn find_presses(events: [Event]) -> List<Size> {
   claim result.size == events.count(event => event.action is :press(_))
   claim every at in result { at < events.size and events[at].action is :press(_) }
@@ -82,8 +115,18 @@ fn find_presses(events: [Event]) -> List<Size> {
     every i in 0..j { result[i] < result[j] }
   }
 
+  claim result.size == presses_before(events, events.size)
+  claim every at, event in events {
+    if event.action is :press(_) { result.get(presses_before(events, at)) == at }
+  }
+
   var presses = List<Size>()
   for at, event in events {
+    invariant presses.size == presses_before(events, at)
+    invariant every k in 0..at {
+      if events[k].action is :press(_) { presses.get(presses_before(events, k)) == k }
+    }
+
     if event.action is :press(_) { presses.push(at) }
   }
 
@@ -94,6 +137,7 @@ fn find_presses(events: [Event]) -> List<Size> {
 fn note_at(night: Log, at: Size, nearby: [Size]) -> Note {
   claim is_note_of(result, night.events, at)
   claim ends_in_time(result, night.events, at)
+  claim ends_by_next_strike(result, night.events, at)
 
   press = night.events[at]
   key = pressed_key(press)

@@ -22,6 +22,8 @@ pub fn cut(night: Log, played: [Note], pause: Pause) -> List<Phrase> {
     follows_silence(night, result[n - 1].notes, result[n].notes[0], pause)
   }
 
+  claim if run_forward(played) { has_each_run(result, night, played, played.size, pause) }
+
   sustain = Pedal(night)
   var phrases = List<Phrase>(), current = List<Note>(), keys_up_at = 0
   for at, note in played {
@@ -38,6 +40,14 @@ pub fn cut(night: Log, played: [Note], pause: Pause) -> List<Phrase> {
       current.size > 0
         and are_apart(night, last, current[0], pause)
         and follows_silence(night, last.notes, current[0], pause)
+    }
+
+    invariant current == played[at - current.size..at] and (at == 0 or current.size > 0)
+    invariant if run_forward(played) {
+      (every held in played[..at] { held.end <= keys_up_at })
+        and is_edge(night, played, at - current.size, pause)
+        and (every n in at - current.size + 1..at { not is_edge(night, played, n, pause) })
+        and has_each_run(phrases, night, played, at - current.size, pause)
     }
 
     if current.size > 0 and sustain.longest_lift(keys_up_at, note.start) >= pause {
@@ -71,4 +81,37 @@ pub spec fn follows_silence(night: Log, earlier: [Note], next: Note, pause: Int)
 
 pub spec fn is_unbroken(night: Log, played: [Note], pause: Int) -> Bool {
   every at in 1..played.size { not follows_silence(night, played[..at], played[at], pause) }
+}
+
+// The position is at either end of the night, or just after a silence.
+pub spec fn is_edge(night: Log, played: [Note], at: Int, pause: Int) -> Bool {
+  if 0 < at < played.size { follows_silence(night, played[..at], played[at], pause) }
+}
+
+// The notes in `from..to` run from one edge to the next.
+pub spec fn is_run(night: Log, played: [Note], from: Int, to: Int, pause: Int) -> Bool {
+  0 <= from < to <= played.size
+    and is_edge(night, played, from, pause)
+    and is_edge(night, played, to, pause)
+    and every at in from + 1..to { not is_edge(night, played, at, pause) }
+}
+
+// Each such run among the first `count` notes is one of the phrases.
+pub spec fn has_each_run(
+  phrases: [Phrase],
+  night: Log,
+  played: [Note],
+  count: Int,
+  pause: Int,
+) -> Bool {
+  every from: Int, to: Int {
+    if to <= count and is_run(night, played, from, to, pause) {
+      any phrase in phrases { phrase.notes == played[from..to] }
+    }
+  }
+}
+
+// `notes.pair` proves this of a night's notes.
+spec fn run_forward(played: [Note]) -> Bool {
+  every note in played { note.start <= note.end }
 }
