@@ -158,17 +158,17 @@ pub spec fn replays(a: Phrase, b: Phrase) -> Bool {
     }
 }
 
-spec fn offset(phrase: Phrase, at: Int) -> Int {
+pub spec fn offset(phrase: Phrase, at: Int) -> Int {
   if 0 <= at < phrase.notes.size { phrase.notes[at].start - phrase.notes[0].start } else { 0 }
 }
 
-spec fn span(phrase: Phrase) -> Int { offset(phrase, phrase.notes.size - 1) }
+pub spec fn span(phrase: Phrase) -> Int { offset(phrase, phrase.notes.size - 1) }
 
 // This is the rule in the composer's terms. If `b` is `a` moved by any interval, and with its times
 // multiplied by any fraction `times / over` to within a millisecond, then each replays the other.
 pub proof fn higher_or_faster_is_a_replay(a: Phrase, b: Phrase, shift: Int, times: Int, over: Int) {
   require times > 0, over > 0, a.notes.size == b.notes.size
-  require span(a) > 50, span(b) > 50
+  require (span(a) > 50) == (span(b) > 50)
   require every at in 0..a.notes.size {
     0 <= offset(a, at) <= span(a)
       and b.notes[at].key == a.notes[at].key + shift

@@ -28,6 +28,15 @@ pub spec fn Index.positions(self) -> [List<Int>] {
   @sections().map(entries => entries.map(entry => entry.position))
 }
 
+// Each phrase has exactly one entry, which holds that phrase and its melody.
+pub spec fn Index.lists(self, played: [Phrase]) -> Bool {
+  groups.lists_each_once(@positions(), played.size) and every entries in @sections() {
+    every entry in entries {
+      played.get(entry.position) == entry.phrase and entry.tune.is_made_of(entry.phrase)
+    }
+  }
+}
+
 // The first take has no differences, and every other's are from the take just before it.
 spec fn compares_each_with_last(entries: [Entry]) -> Bool {
   every j, entry in entries {
@@ -45,14 +54,7 @@ spec fn compares_each_with_last(entries: [Entry]) -> Bool {
 }
 
 pub fn build(played: [Phrase]) -> Index {
-  // Each phrase has exactly one entry, which holds that phrase and its melody.
-  claim groups.lists_each_once(result.positions(), played.size)
-  claim every entries in result.sections() {
-    every entry in entries {
-      played.get(entry.position) == entry.phrase and entry.tune.is_made_of(entry.phrase)
-    }
-  }
-
+  claim result.lists(played)
   claim groups.keeps_replays_together(result.positions(), played)
   claim every entry in result.fragments { entry.tune.size() <= 2 }
   claim every entries in result.ideas { compares_each_with_last(entries) }

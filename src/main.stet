@@ -5,7 +5,9 @@ import cli
 import io
 import ./index
 import ./log { Log, Problem }
+import ./notes
 import ./passages
+import ./replays
 import ./report
 
 // Cuts a keyboard log into phrases, and lists each idea with its takes.
@@ -32,12 +34,22 @@ fn read_log(path: Path?) -> Log {
 }
 
 fn process(night: Log, options: Options) -> Text {
-  played = passages.phrases_of(night, options.pause.ms())
-  if options.notes {
-    report.note_list(played)
-  } else {
-    report.index_of(night, played, index.build(played))
+  // What's reported has a note for every press, lists every phrase, and keeps replays together.
+  claim before report.note_list(listed) {
+    notes.are_notes_of(listed.flat_map(phrase => phrase.notes), night.events)
   }
+
+  claim before report.index_of(_, listed, shown) {
+    notes.are_notes_of(listed.flat_map(phrase => phrase.notes), night.events)
+      and shown.lists(listed)
+      and replays.stay_together(shown, night.events, options.pause.ms())
+  }
+
+  played = passages.phrases_of(night, options.pause.ms())
+  if options.notes { return report.note_list(played) }
+  found = index.build(played)
+  proof replays.follow_from_phrases(night, played, found, options.pause.ms())
+  report.index_of(night, played, found)
 }
 
 fn main() -> u8 {

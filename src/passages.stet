@@ -56,7 +56,7 @@ spec fn is_break(events: [Event], at: Int, pause: Int) -> Bool {
 }
 
 // This is a rest in the whole log, which no guessed ending can reach into.
-spec fn is_silence(events: [Event], first: Int, last: Int) -> Bool {
+pub spec fn is_silence(events: [Event], first: Int, last: Int) -> Bool {
   Size.of(events.size) is some(size)
     and Passage { from: 0, to: size }.rests(events, first, last)
     and every at in 0..first + 1 {
