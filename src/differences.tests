@@ -60,6 +60,19 @@ test "a change of rhythm isn't a change of tempo" {
   expect (found.longer, found.shorter, found.speed, found.edits) == ([1, 4], [2], 1.25, [])
 }
 
+type LongTones = List<(playing.Degree, playing.Beats)> where 6 <= it.size <= 16
+
+test "one note that's held longer is the one difference" (tones: LongTones) {
+  for at in 0..tones.size - 1 {
+    var held = tones.map(((degree, beats)) => "{60 + degree}:{beats}")
+    held[at] = "{60 + tones[at].0}:{tones[at].1 * 2}"
+    (there, back) =
+      (compare(tune_of(tones), held.join(" ")), compare(held.join(" "), tune_of(tones)))
+    expect (there.longer, there.shorter, there.speed, there.edits) == ([at], [], 1.25, [])
+    expect (back.longer, back.shorter, back.speed, back.edits) == ([], [at], 1.25, [])
+  }
+}
+
 test "notices the accompaniment" {
   over_c = Melody(Phrase { notes: notes.pair(log_of("0 on C3; 0 on G4")) })
   over_d = Melody(Phrase { notes: notes.pair(log_of("0 on A4; 0 on D3")) })

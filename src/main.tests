@@ -1,6 +1,7 @@
 // These tests run the real main on a simulated machine.
 import server/scenarios { CommandResult, run_command, start_command }
-import ./playing { detached_log, jasmine, log_text, march, phrase_of }
+import ./pitch
+import ./playing { Move, Wait, detached_log, jasmine, log_of_moves, log_text, march, phrase_of }
 
 fn with_tool(scene: fn()) {
   scenarios.run(main, autostart: false, files: [("night.log", "1 on C4\r\n2 off C4\r\n")], scene)
@@ -130,6 +131,79 @@ fn index_for(input: Str) -> Text {
   outcome = run_command("", input: input)
   expect outcome.exit_code == 0
   outcome.stdout
+}
+
+fn text_of(night: Log) -> Text {
+  lines = night.events.map(event => {
+    words = match event.action {
+      :press(key) => "on {key}"
+      :release(key) => "off {key}"
+      :pedal_down => "pedal down"
+      :pedal_up => "pedal up"
+    }
+
+    "{playing.seconds(event.time)} {words}\n"
+  })
+
+  lines.join("")
+}
+
+// Returns what follows the mark in each line that has it.
+fn all_after(mark: Str, text: Str) -> List<Text> {
+  text.lines().filter_map(line => "{try line.cut_text(mark).1}")
+}
+
+test "any log's notes are printed once each, and its guesses are marked" (moves: List<(Wait, Move)>)
+    with scenarios {
+  night = log_of_moves(moves)
+  expected = passages.phrases_of(night, 1500).map(phrase => {
+    phrase.notes.map(note => "{note.line}{if note.is_guessed { "  ending guessed" } else { "" }}")
+  })
+
+  with_tool(() => {
+    listing = run_command("--notes", input: text_of(night)).stdout
+    blocks = listing.split_text("\n\n").filter(block => not block.is_empty())
+    expect blocks.map(block => all_after("  line ", block)) == expected
+  })
+}
+
+test "any log's phrases are printed under their own headings, with their guesses" (
+  moves: List<(Wait, Move)>,
+) with scenarios {
+  night = log_of_moves(moves)
+  found = index.build(passages.phrases_of(night, 1500))
+  expected = (found.ideas + [found.fragments]).filter(entries => entries.size > 0)
+  with_tool(() => {
+    printed = index_for(text_of(night))
+    sections = printed.split_text("\n\n").map(section => "{section}")
+    expect sections.size == 1 + expected.size
+    for at, entries in expected {
+      section = sections[at + 1]
+      expect section.starts_with("Idea {at + 1}:") == (at < found.ideas.size)
+      expect all_after(" from line ", section)
+        == entries.map(entry => "{entry.phrase.notes[0].line}")
+      guessed = entries.flat_map(entry => entry.phrase.notes.filter(note => note.is_guessed))
+      expect all_after("ending guessed for ", section)
+        == guessed.map(note => "{pitch.name(note.key)} on line {note.line}")
+    }
+  })
+}
+
+test "a faster replay stays whole, but a slower one is cut where its rest becomes a pause"
+    with scenarios {
+  (percent, count) = each((10, 2), (100, 2), (107, 2), (108, 3))
+  var input = ""
+  for (start, scale) in [(0, 100), (60_000, percent)] {
+    for (time, key) in [(0, 60), (500, 64), (1000, 67), (2900, 69), (3400, 62), (3900, 72)] {
+      input.add("{playing.seconds(start + time * scale / 100)} on {key}\n")
+      input.add("{playing.seconds(start + (time + 500) * scale / 100)} off {key}\n")
+    }
+  }
+
+  with_tool(() => {
+    expect index_for(input).contains(" in {count} phrases")
+    expect index_for(input).starts_with("1 idea ") == (count == 2)
+  })
 }
 
 test "starting later is one difference" with scenarios {

@@ -104,6 +104,6 @@ pub fn detached_log(tunes: [(Int, Str)]) -> Text {
   text
 }
 
-fn seconds(milliseconds: Int) -> Text {
+pub fn seconds(milliseconds: Int) -> Text {
   "{milliseconds / 1000}.{(milliseconds % 1000).zero_pad(3)}"
 }

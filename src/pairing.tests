@@ -1,0 +1,59 @@
+// The proof about edits covers the calls that return, and pairs that were out of order would panic.
+// These tests try that on rough playing, with chords, ties, sweeps and tremolos run together.
+import ./index
+import ./notes { Note }
+import ./phrases { Phrase }
+
+table Gap | milliseconds: Int {
+  at_once | 0
+  rapid   | 60
+  quick   | 200
+  a_beat  | 500
+  an_hour | 3_600_000
+}
+
+type NearKey = Int where 60 <= it <= 63
+type Step = Int where -1 <= it <= 1
+type Count = Int where 1 <= it <= 7
+
+// Plays `count` notes that are `gap` apart, each `step` above the last and held for `length`.
+data Gesture { key: NearKey, step: Step, count: Count, gap: Gap, length: Gap }
+type Gestures = List<Gesture> where 1 <= it.size <= 8
+
+fn phrase_of(gestures: [Gesture]) -> Phrase {
+  var played = List<Note>(), start = 0
+  for Gesture { key, step, count, gap, length } in gestures {
+    for n in 0..count {
+      end = start + length.milliseconds
+      played.push(Note { key: key + n * step, start, end, is_guessed: false, line: played.size })
+      start += gap.milliseconds
+    }
+  }
+
+  Phrase { notes: played }
+}
+
+test "every pairing of any two takes is in order, and inside both" (
+  first: Gestures,
+  second: Gestures,
+  common: Gestures,
+) {
+  before = Melody(phrase_of(each(first, first + common, common + first)))
+  after = Melody(phrase_of(each(second, second + common, common + second)))
+  for found in candidates(before, after) {
+    expect found.stretches(before, after)
+      .all(stretch => stretch.removed() >= 0 and stretch.added() >= 0)
+  }
+}
+
+test "any rough takes get an index" (first: Gestures, second: Gestures) {
+  played = [
+    phrase_of(first),
+    phrase_of(first + second),
+    phrase_of(second),
+    phrase_of(second + first),
+  ]
+  found = index.build(played)
+  expect found.ideas.flatten().size + found.fragments.size == played.size
+  expect found.ideas.all(entries => entries.any(entry => entry.role is :attempt(_)))
+}
