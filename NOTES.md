@@ -37,6 +37,8 @@
 - A false start is the opening of its idea's last take, or has at most seven notes and opens one of
   the next three phrases, with no gap over 30 s. It has at most two thirds of the notes of each
   earlier take of its idea. It isn't numbered, and the next take isn't compared with it.
+- A few notes only break off in an opening ornament if they're quick where it is, or at least half
+  as fast. A slow tune on the same keys is a take.
 - If an exact replay of one idea's false start leads into another idea, it stays in its group, by
   rule 4, and is listed as "false start of idea N".
 - Breaking off and starting again with no silence is one take, and shows among its differences.

@@ -1,6 +1,7 @@
 // Judges whether two melodies are attempts at one idea.
 import ./alignment { Alignment, align, felt_time, misfit }
 import ./melody { Melody, fewest_notes }
+import ./ornaments { quick_limit }
 import ./outline { Outline }
 
 // This many phrases on each side count as played moments apart.
@@ -110,6 +111,18 @@ fn stops_early(attempt: Melody, whole: Melody) -> Bool {
   2 <= attempt.size() <= longest_false_start
     and whole.plain.count_before(attempt.size()) < fewest_notes <= whole.plain.size()
     and whole.played.keys().starts_with(attempt.played.keys())
+    and keeps_up(attempt.played, whole.played)
+}
+
+// A slow tune may have an ornament's first keys by chance. So where the whole melody is quick, the
+// attempt has to be quick too, or at least half as fast.
+fn keeps_up(attempt: Outline, whole: Outline) -> Bool {
+  for at in 1..attempt.size() {
+    (time, wanted) = (attempt.time_between(at - 1, at), whole.time_between(at - 1, at))
+    if wanted < quick_limit <= time and time > 2 * wanted { return false }
+  }
+
+  true
 }
 
 // If this phrase is a false start of one that soon follows, returns that one's position.

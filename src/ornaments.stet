@@ -2,7 +2,7 @@
 import ./notes { Note }
 
 // A note that lasts this many milliseconds is never quick.
-const quick_limit = 250
+pub const quick_limit = 250
 
 // A sweep's notes are shorter than this share of the usual note. It's under a half, so that the
 // eighths in a tune of quarters aren't a sweep.

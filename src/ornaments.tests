@@ -294,6 +294,27 @@ test "a false start may have a tremolo that its take hasn't, or the other way ro
   expect found.ideas.size == 1 and found.ideas[0][0].role is :false_start(0)
 }
 
+test "a slow tune is no false start of an ornament that begins on its keys" {
+  sweep = Sweep { size: 38, bottom: 24, step: 1, beats: 4, rises: false }
+  expect filing(["62 61 60", "{sweep.played()} 62 61 60"]) == [[(0, true), (1, true)]]
+  (tune, next, count) = each(
+    ("C3 D3 E3 G3 A3", "{up} C3 D3 E3 G3 A3", 1),
+    ("C3 D3 E3 G3 A3", "{up} {march}", 2),
+    ("D5 D5 D5", "{roll("D5", 8)} D5 D5", 1),
+  )
+  found = index.build([phrase_of(tune), phrase_of(next, start: 9000)])
+  expect found.ideas.size == count
+  expect found.ideas.flatten().all(entry => entry.role is :attempt(_))
+}
+
+test "in the same key too, any tremolos make a second take" (tones: Trembling) {
+  (plain, trembling) = (without_tremolos(tones), with_tremolos(tones))
+  (first, second) = each((plain, trembling), (trembling, plain))
+  start = tones.sum(tone => Int(tone.1)) * 500 + 2000
+  found = index.build([phrase_of(first), phrase_of(second, start: start)])
+  expect found.ideas.size == 1 and found.ideas[0].count(entry => entry.role is :attempt(_)) == 2
+}
+
 test "a lone tremolo is still an idea, with a tempo" {
   (slow, fast) = (phrase_of(roll("D5", 20)), phrase_of(roll("E5", 20), beat: 250))
   expect index.build([slow, fast, phrase_of(roll("D5", 9))]).ideas.map(idea => idea.size) == [3]
