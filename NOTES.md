@@ -45,6 +45,8 @@
 - A take is a return if another idea has had a take since this one's last.
 - Where a take can be described in several ways, the index gives the one with the fewest differences,
   and then the smallest change of key. An opening's accompaniment comes and goes with it.
+- On just one or two keys, strokes fit any tempo. So there the index prefers to say that only
+  tremolos came or went, at the same tempo, even if another account is shorter.
 - Differences leave out loudness, pedaling, how long keys are held, a change of tempo under 5%, and
   a change of under about 35% in the time from one note to the next.
 - A list of notes in the index stops after twelve, and says how many more there are.

@@ -6,6 +6,9 @@ import ./melody { Melody }
 import ./notes { chord_spread }
 import ./pairing { Pairing, Stretch, noticeable }
 
+// Two tempos within this factor count as the same.
+const same_tempo = 1.05
+
 pub type EditKind = ornament | restart | notes
 
 // At position `at` of the new melody, the keys `added` stand where `removed` used to. The removed
@@ -65,7 +68,8 @@ pub fn between(before: Melody, after: Melody) -> Differences {
   best = accounts.min_by(((account, unmatched)) => {
     complexity = account.complexity(unmatched)
     is_suspect = has_no_beat and complexity > 0 and misfit(account.speed, 1.0) > noticeable
-    (is_suspect, complexity, account.shift.abs(), unmatched)
+    is_evident = has_no_beat and account.is_evident()
+    (is_suspect, not is_evident, complexity, account.shift.abs(), unmatched)
   })
 
   best?.0 else panic("there's always a pairing")
@@ -78,6 +82,14 @@ fn Differences.complexity(self, unmatched: Int) -> Int {
   count = @edits.sum(change => change.complexity()) + @longer.size + @shorter.size
   if count <= 1 { return count }
   2 + count - @edits.count(change => change.is_tremolo()) + 2 * unmatched
+}
+
+// Nothing changed but the opening, or nothing but tremolos at the same tempo.
+fn Differences.is_evident(self) -> Bool {
+  if @longer.size + @shorter.size > 0 { return false }
+  is_opening =
+    @edits.sum(change => change.complexity()) <= 1 and @edits.all(change => change.at == 0)
+  is_opening or (misfit(@speed, 1.0) < same_tempo and @edits.all(change => change.is_tremolo()))
 }
 
 fn Edit.is_tremolo(self) -> Bool {

@@ -334,6 +334,27 @@ test "tremolos on a tune that rocks between two keys" {
   ]
 }
 
+test "three strokes are a tremolo among others on the same key" {
+  three = "C4:.333 C4:.333 C4:.334"
+  expect words("C4 C4 C4 C4 C4", "{three} {three} {three} C4 {three}") == [
+    unchanged,
+    "adds an ornament after note 1: C4 C4",
+    "adds an ornament after note 4: C4 C4",
+    "adds an ornament after note 7: C4 C4",
+    "adds an ornament at the end: C4 C4",
+  ]
+}
+
+test "tremolos on one key aren't a change of tempo" {
+  trembling = "{"C4:.333 C4:.333 C4:.334 ".repeat(3)} C4 {"C4:.25 ".repeat(8)}"
+  expect words(trembling, "C4:2 C4 C4 C4:2") == [
+    unchanged,
+    "drops an ornament after note 1: C4 C4 C4 C4 C4",
+    "drops an ornament after note 2: C4 C4",
+    "drops an ornament at the end: C4 C4 C4 C4 C4 C4 C4",
+  ]
+}
+
 type Gap = Int where 20 <= it <= 100
 type HeldPercent = Int where 50 <= it <= 300
 
