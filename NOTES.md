@@ -3,6 +3,11 @@
 ## Open questions
 - **Is one or two notes with a tremolo or a sweep an idea?** Played plain, it's a fragment, but a
   phrase that's only quick notes is an idea. It's listed as an idea, unless it's a false start.
+- **On just one or two keys, is it a new tempo or a tremolo?** Three slow strokes against nine quick
+  ones are either the same tempo with tremolos (rule 6), or a faster take with an opening put before
+  it (rule 7). Where both fit, it's listed as tremolos.
+- **Should a replay that's lost a release still be one phrase?** A guess goes by the notes around it,
+  so it can end a long note early, and leave a silence that cuts the phrase. It's cut there.
 
 ## Rules that must always hold
 1. Every key I pressed becomes exactly one note.
@@ -45,6 +50,8 @@
 - A take is a return if another idea has had a take since this one's last.
 - Where a take can be described in several ways, the index gives the one with the fewest differences,
   and then the smallest change of key. An opening's accompaniment comes and goes with it.
+- A take that starts partway through a tremolo is listed as leaving out an opening if the rest is
+  timed the same, to within 5%. Otherwise it's listed as dropping some strokes.
 - On just one or two keys, strokes fit any tempo. So there the index prefers to say that only
   tremolos came or went, at the same tempo, even if another account is shorter.
 - Differences leave out loudness, pedaling, how long keys are held, a change of tempo under 5%, and

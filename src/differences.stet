@@ -4,6 +4,8 @@ part proofs/differences
 import ./alignment { Pair, misfit }
 import ./melody { Melody }
 import ./notes { chord_spread }
+import ./ornaments { sweep_share }
+import ./outline { Outline }
 import ./pairing { Pairing, Stretch, noticeable }
 
 // Two tempos within this factor count as the same.
@@ -63,13 +65,16 @@ pub fn between(before: Melody, after: Melody) -> Differences {
   accounts = pairing.candidates(before, after)
     .map(found => (account_of(before, after, found), found.unmatched(before, after)))
 
-  // Strokes can be paired to fit any tempo. So where there's little else, a new one is suspect.
   has_no_beat = melody.is_mostly_tremolo(before, after)
+  are_ends_alike = end_in_same_rhythm(before.played, after.played)
   best = accounts.min_by(((account, unmatched)) => {
     complexity = account.complexity(unmatched)
-    is_suspect = has_no_beat and complexity > 0 and misfit(account.speed, 1.0) > noticeable
-    is_evident = has_no_beat and account.is_evident()
-    (is_suspect, not is_evident, complexity, account.shift.abs(), unmatched)
+    is_exact = are_ends_alike and account.is_only_opening()
+    doubt = if has_no_beat and complexity > 0 { account.doubt(is_exact) } else { 0 }
+
+    // A tune may have the keys of a sweep by chance, which then looks like a leap in tempo.
+    is_leap = complexity == 1 and misfit(account.speed, 1.0) * sweep_share > 1.0
+    (doubt, complexity, account.shift.abs(), is_leap, not is_exact, unmatched)
   })
 
   best?.0 else panic("there's always a pairing")
@@ -84,12 +89,31 @@ fn Differences.complexity(self, unmatched: Int) -> Int {
   2 + count - @edits.count(change => change.is_tremolo()) + 2 * unmatched
 }
 
-// Nothing changed but the opening, or nothing but tremolos at the same tempo.
-fn Differences.is_evident(self) -> Bool {
-  if @longer.size + @shorter.size > 0 { return false }
-  is_opening =
-    @edits.sum(change => change.complexity()) <= 1 and @edits.all(change => change.at == 0)
-  is_opening or (misfit(@speed, 1.0) < same_tempo and @edits.all(change => change.is_tremolo()))
+// Strokes can be paired to fit any tempo. So where there's little else, a new one is suspect.
+fn Differences.doubt(self, is_exact_opening: Bool) -> Int {
+  is_only_tremolos = @is_rhythm_kept() and @edits.all(change => change.is_tremolo())
+  if misfit(@speed, 1.0) < same_tempo and (is_only_tremolos or is_exact_opening) { return 0 }
+  if misfit(@speed, 1.0) <= noticeable or is_exact_opening { 1 } else { 2 }
+}
+
+fn Differences.is_rhythm_kept(self) -> Bool { @longer.is_empty() and @shorter.is_empty() }
+
+fn Differences.is_only_opening(self) -> Bool {
+  [change] = @edits else return false
+  @is_rhythm_kept() and change.at == 0 and (change.removed.is_empty() or change.added.is_empty())
+}
+
+// Says whether the shorter melody is timed just as the longer one ends, apart from its tempo.
+fn end_in_same_rhythm(before: Outline, after: Outline) -> Bool {
+  steps = min(before.size(), after.size()) - 1
+  (i, j) = (before.size() - 1 - steps, after.size() - 1 - steps)
+  pace = F64(after.time_between(j, j + steps) + 1) / F64(before.time_between(i, i + steps) + 1)
+  for n in 0..steps {
+    (was, now) = (before.time_between(i + n, i + n + 1), after.time_between(j + n, j + n + 1))
+    if misfit(F64(now) + 1.0, F64(was) * pace + 1.0) > same_tempo { return false }
+  }
+
+  true
 }
 
 fn Edit.is_tremolo(self) -> Bool {

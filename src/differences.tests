@@ -99,6 +99,52 @@ test "an opening that comes or goes is the one difference" (opening: Tones, rest
   }
 }
 
+type NearKey = Int where 60 <= it <= 64
+type Step = Int where -1 <= it <= 1
+type Count = Int where 1 <= it <= 7
+
+// A run or a repeated key, which is a sweep or a tremolo if it's quick and long enough.
+data Figure { key: NearKey, step: Step, count: Count, is_quick: Bool }
+type Figures = List<Figure> where 1 <= it.size <= 5
+
+test "so is one that's cut from among sweeps and tremolos" (figures: Figures) {
+  whole = figures.flat_map(figure => List.filled_by(figure.count, n => {
+    "{figure.key + n * figure.step}:{if figure.is_quick { 0.2 } else { 1.0 }}"
+  }))
+
+  keys = phrase_of(whole.join(" ")).notes.map(note => Int(note.key))
+  beat = each(500, 400, 250)
+  for cut in 1..whole.size {
+    (long, short) = (whole.join(" "), whole[cut..].join(" "))
+    for (first, second) in [(long, short), (short, long)] {
+      (before, after) = (Melody(phrase_of(first)), Melody(phrase_of(second, beat: beat)))
+      found = between(before, after)
+      expect (found.shift, found.longer, found.shorter) == (0, [], [])
+
+      // NOTES.md has this exception: on one or two keys, tremolos are preferred to a new tempo.
+      are_tremolos = 0.95 < found.speed < 1.05 and found.edits.all(change => change.is_tremolo())
+      if beat != 500 and melody.is_mostly_tremolo(before, after) and are_tremolos { continue }
+      expect found.edits.map(change => change.removed.size + change.added.size) == [cut]
+
+      // The shorter take may as well be how the longer one begins.
+      expect found.edits[0].at == 0 or keys.starts_with(keys[cut..])
+    }
+  }
+}
+
+test "starting inside an ornament is one difference, and leaves the tempo as it was" {
+  (opening, rest) = each(
+    ("60:.2", "60:.2 60:.2 60 59 58"),
+    ("62:.2", "62:.2 62:.2 63:.2 64:.2 65:.2 66:.2 64 65"),
+    ("61 62 63 60:.2", "61:.2 62:.2 63:.2 64:.2"),
+    ("60 63:.2", "63:.2 63:.2"),
+  )
+  found = between(Melody(phrase_of("{opening} {rest}")), Melody(phrase_of(rest, beat: 250)))
+  expect (found.speed, found.longer, found.shorter) == (2.0, [], [])
+  expect found.edits.map(change => (change.at, change.removed.size))
+    == [(0, opening.words().count())]
+}
+
 fn steps_in(tones: [(playing.Degree, playing.Beats)]) -> List<Int> {
   tones.map(tone => tone.0 - tones[0].0)
 }

@@ -6,7 +6,7 @@ pub const quick_limit = 250
 
 // A sweep's notes are shorter than this share of the usual note. It's under a half, so that the
 // eighths in a tune of quarters aren't a sweep.
-const sweep_share = 0.45
+pub const sweep_share = 0.45
 
 // Three or four quick notes in a row are common in a tune. So they're only an ornament if they
 // sweep into the phrase, or strike one key less than `rapid_limit` milliseconds apart.

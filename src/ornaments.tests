@@ -133,6 +133,11 @@ test "any sweep after any note leaves it one idea" (tones: Tune, sweep: InnerSwe
   }
 }
 
+test "a tune isn't heard again, much faster, in the end of its sweep" {
+  expect words("G4 F#4 G4", "G4 F#4 Bb4:.04 A4:.04 Ab4:.04 G4:.04 F#4:.04 G4")
+    == [unchanged, "adds an ornament after note 2: Bb4 A4 Ab4 G4 F#4"]
+}
+
 test "a sweep may take its own time, or some of the note's before it" {
   sweep = "63:.25 65:.25 67:.25 69:.25 71:.25 73:.25 75:.25 77:.25"
   beats = each(1, 2, 3)

@@ -133,7 +133,9 @@ fn as_played(before: Outline, after: Outline, pair: Pair) -> Pair {
 
 // An ornament that both takes have says nothing about their tempo or rhythm.
 pub fn is_shared_ornament(before: Melody, after: Melody, pair: Pair) -> Bool {
-  before.is_ornament(pair.before) and after.is_ornament(pair.after)
+  before.is_ornament(pair.before)
+    and after.is_ornament(pair.after)
+    and before.is_stroke(pair.before) == after.is_stroke(pair.after)
 }
 
 // A lone tremolo keeps its strokes, since nothing else gives it a tempo.
