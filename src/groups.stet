@@ -98,8 +98,6 @@ pub proof fn joined_lists_none_twice(lists: [List<Int>]) {
   if lists.last() is some(last) {
     rest = lists[..lists.size - 1]
     joined_lists_none_twice(rest)
-    prove lists.flat_map(list => list) == rest.flat_map(list => list) + last
-    prove every at in rest.flat_map(list => list) { not last.has(at) }
   }
 }
 

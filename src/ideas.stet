@@ -17,6 +17,7 @@ pub fn group(played: [Phrase], tunes: [Melody]) -> List<List<Int>> {
   replayed = Groups.of_replays(played)
   var ideas = copy replayed
   for (attempt, model) in find_links(tunes, replayed.leaders) {
+    // Joining never parts the replays.
     invariant ideas.keeps_together(replayed)
 
     ideas.join(attempt, model)

@@ -95,17 +95,13 @@ fn set_fragments_aside(tunes: [Melody], found: [List<Int>]) -> (List<List<Int>>,
   full = found.filter(members => not is_fragment(tunes, members))
   short = found.filter(members => is_fragment(tunes, members))
   brief = short.flatten().sorted()
+
+  // No phrase is in two groups, and each group goes to just one side.
   prove groups.lists_none_twice(full)
-  prove groups.lists_none_twice(short)
   proof groups.joined_lists_none_twice(short)
-  proof permutation_distinct(brief, short.flat_map(list => list), at => at)
   prove groups.lists_none_twice([brief])
   prove every at in brief {
     any members in short { members.has(at) }
-  }
-
-  prove every members in short {
-    every at in members { brief.has(at) }
   }
 
   prove every at in brief { 0 <= at < tunes.size }
@@ -155,7 +151,6 @@ fn find_roles(tunes: [Melody], full: [List<Int>]) -> List<Role> {
   for at in 0..tunes.size {
     invariant roles.size == at and takes.size == full.size
     invariant every n, members in full { is_last_take(takes[n].last(), roles, members, at) }
-    invariant every members in full { follows_last_takes(roles, members, tunes) }
 
     earlier: [Int] = if idea_of.get(at) is some(own) { takes[own] } else { [] }
     if false_start_of(tunes, at, earlier) is some(whole) {
@@ -180,11 +175,6 @@ fn ideas_by_phrase(full: [List<Int>]) -> Map<Int, Int> {
 
   var idea_of = Map<Int, Int>()
   for idea, members in full {
-    invariant every at, own in idea_of { 0 <= own < idea and full[own].has(at) }
-    invariant every own in 0..idea {
-      every at in full[own] { idea_of.get(at) == own }
-    }
-
     for n, member in members {
       invariant every at, own in idea_of { 0 <= own <= idea and full[own].has(at) }
       invariant every own in 0..idea {

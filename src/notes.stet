@@ -123,9 +123,6 @@ fn find_presses(events: [Event]) -> List<Size> {
   var presses = List<Size>()
   for at, event in events {
     invariant presses.size == presses_before(events, at)
-    invariant every k in 0..at {
-      if events[k].action is :press(_) { presses.get(presses_before(events, k)) == k }
-    }
 
     if event.action is :press(_) { presses.push(at) }
   }

@@ -156,11 +156,8 @@ fn find_sweeps(top: [Note], is_quick: [Bool]) -> List<Bool> {
 
   var is_swept = List.filled(top.size, false)
   for direction in [1, -1] {
-    invariant marks_quick_runs(is_swept, top, is_quick)
-
     var from = 0
     for to in 1..=top.size {
-      invariant marks_quick_runs(is_swept, top, is_quick)
       invariant from < to and moves(top, from, min(to, top.size), direction)
       invariant to == from + 1 or every n in from..to { is_quick.get(n) == true }
 

@@ -67,10 +67,6 @@ pub fn Pedal.new(night: Log) -> Pedal {
   for at, event in reverse night.events {
     invariant if next_lift is some(time) { is_later_lift(night.events, at - 1, time) }
 
-    invariant every j in 0..holds.size {
-      every i in 0..j { is_in_order(holds[j], holds[i]) }
-    }
-
     invariant every later in at..night.events.size {
       if night.events[later].action is :pedal_up {
         next_lift is some(time) and time <= night.events[later].time
@@ -133,7 +129,6 @@ pub fn Pedal.longest_lift(self, from: Int, to: Time) -> Int {
   for at in first..@holds.size {
     invariant lifted_at >= from
     invariant if @covers(from, to) { longest == 0 }
-    invariant every k in first..at { (@holds[k].end else to) <= lifted_at }
     invariant every start: Int, end: Int {
       if from <= start and end <= to and @is_clear(start, end) {
         end - start <= longest or lifted_at <= start

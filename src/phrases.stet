@@ -30,11 +30,6 @@ pub fn cut(night: Log, played: [Note], pause: Pause) -> List<Phrase> {
     invariant phrases.flat_map(phrase => phrase.notes) + current == played[..at]
     invariant every held in current { held.end <= keys_up_at }
     invariant current.is_empty() or any held in current { held.end == keys_up_at }
-    invariant is_unbroken(night, current, pause)
-    invariant every phrase in phrases { is_unbroken(night, phrase.notes, pause) }
-    invariant every n in 1..phrases.size {
-      follows_silence(night, phrases[n - 1].notes, phrases[n].notes[0], pause)
-    }
 
     invariant if phrases.last() is some(last) {
       current.size > 0

@@ -23,10 +23,7 @@ proof fn edits_compose(keys: [Int], first: [Edit], second: [Edit]) {
     edited(keys, first + second) == edited(so_far, second)
   }
 
-  if second.size > 0 {
-    edits_compose(keys, first, second[..second.size - 1])
-    prove (first + second)[..first.size + second.size - 1] == first + second[..second.size - 1]
-  }
+  if second.size > 0 { edits_compose(keys, first, second[..second.size - 1]) }
 }
 
 proof fn kind_is_ignored(keys: [Int], a: [Edit], b: [Edit]) {

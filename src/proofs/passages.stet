@@ -48,8 +48,6 @@ proof fn silence_is_an_edge(
 
   n = presses_before(events, at)
   if 0 < n < played.size {
-    number_has_a_press(events, at, events.size, n)
-    prove events[last].time <= played[n].start
     prove pedal.is_up(events, events[first].time, events[last].time)
     prove every k in 0..n { played[k].end <= events[first].time } by {
       number_has_a_press(events, 0, at, k)
@@ -66,8 +64,6 @@ proof fn break_is_an_edge(night: Log, played: [Note], at: Int, pause: Int) {
 
   n = presses_before(events, at)
   if 0 < n < played.size {
-    number_has_a_press(events, 0, at, 0)
-    number_has_a_press(events, at, events.size, n)
     prove every first: Int, last: Int {
       if first < at <= last
           and is_silence(events, first, last)
@@ -80,7 +76,7 @@ proof fn break_is_an_edge(night: Log, played: [Note], at: Int, pause: Int) {
   }
 }
 
-// Returns the position of the first event that's later than this time.
+// Returns how many events have happened by this time.
 spec fn events_by(events: [Event], time: Int) -> Int {
   events.find_where(event => event.time > time) else events.size
 }
@@ -107,17 +103,8 @@ proof fn quiet_is_a_rest(
 
   (first, last) = (events_by(events, start) - 1, events_by(events, end - 1))
   presses_are_numbered(events, 0, at)
-  prove every k, event in events { (k <= first) == (event.time <= start) }
-  prove every k, event in events { (k < last) == (event.time < end) }
-  prove every k in 0..at {
-    if events[k].action is :press(_) {
-      played[presses_before(events, k)].end <= start and k <= first
-    }
-  }
 
-  prove passage.from <= first < last <= at
   prove passage.rests(events, first, last)
-  prove has_press(events, passage.from, first + 1) and has_press(events, last, passage.to)
 }
 
 proof fn edge_is_a_rest(night: Log, played: [Note], passage: Passage, at: Int, pause: Int) {
@@ -131,8 +118,6 @@ proof fn edge_is_a_rest(night: Log, played: [Note], passage: Passage, at: Int, p
   claim passage.has_rest(events, pause)
 
   n = presses_before(events, at)
-  presses_are_numbered(events, passage.from, at)
-  number_has_a_press(events, passage.from, at, n - 1)
   prove every start: Int, end: Int {
     if end - start >= pause
         and end <= played[n].start
@@ -162,8 +147,10 @@ proof fn passage_is_a_phrase(
   (from, to) = (presses_before(events, passage.from), presses_before(events, passage.to))
   presses_are_numbered(events, passage.from, passage.to)
   presses_are_numbered(events, passage.to, events.size)
+
+  // Its notes have an edge at each end, and none inside.
   break_is_an_edge(night, played, passage.from, pause)
-  break_is_an_edge(night, played, passage.to, pause)
+  break_is_an_edge(night, played, passage.to, pause)  // The other end is alike.
   prove every at in passage.from..passage.to {
     if events[at].action is :press(_)
         and from < presses_before(events, at)
@@ -176,11 +163,5 @@ proof fn passage_is_a_phrase(
 
   prove every n in from + 1..to { not phrases.is_edge(night, played, n, pause) } by {
     number_has_a_press(events, passage.from, passage.to, n)
-  }
-
-  prove phrases.is_run(night, played, from, to, pause)
-  prove any phrase in found { phrase.notes == played[from..to] }
-  prove every phrase in found {
-    if phrase.notes == played[from..to] { passage.became(events, phrase) }
   }
 }

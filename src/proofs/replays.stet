@@ -52,7 +52,6 @@ proof fn rest_was_in_original(
   }
 
   prove a.rests(events, i, j)
-  prove has_press(events, a.from, i + 1) and has_press(events, j, a.to)
   faster_is_no_longer(
     events[j].time - events[i].time,
     events[last].time - events[first].time,
@@ -64,8 +63,6 @@ proof fn faster_is_no_longer(was: Int, now: Int, change: Change) {
   require was >= 0, change.times <= change.over
   require now * change.over - was * change.times <= change.over
   claim now <= was + 1
-
-  prove was * change.times <= was * change.over
 }
 
 proof fn presses_keep_step(events: [Event], a: Passage, b: Passage, change: Change, at: Int) {
@@ -102,10 +99,6 @@ proof fn note_has_a_press(events: [Event], passage: Passage, phrase: Phrase, n: 
   prove every at in passage.from..passage.to {
     range_list(passage.from, passage.to)[at - passage.from] == at
   }
-
-  prove any at in range_list(passage.from, passage.to) {
-    events.get(at)?.action is some(:press(_)) and presses_before(events, at) == number
-  }
 }
 
 proof fn notes_are_in_order(night: Log, passage: Passage, phrase: Phrase, m: Int, n: Int) {
@@ -116,7 +109,6 @@ proof fn notes_are_in_order(night: Log, passage: Passage, phrase: Phrase, m: Int
 
   note_has_a_press(night.events, passage, phrase, m)
   note_has_a_press(night.events, passage, phrase, n)
-  passages.presses_are_numbered(night.events, 0, press_of(night.events, passage, m))
 }
 
 proof fn span_is_the_passages(night: Log, passage: Passage, phrase: Phrase) {
@@ -226,9 +218,6 @@ pub proof fn a_log_can_hold_a_replay(events: [Event]) {
   spec original = Passage { from: 0, to: 5 }
   spec replay = Passage { from: 5, to: 10 }
   claim is_replay(events, original, replay, Change { shift: 2, times: 1, over: 2 }, 1500)
-
-  prove notes.cuts_off(events, 2, 0) and notes.releases(events, 3, 2)
-  prove passages.is_silence(events, 4, 5)
 }
 
 spec fn is_event(event: Event, time: Int, action: Action) -> Bool {
