@@ -73,6 +73,18 @@ test "a phrase isn't a false start of one that's played much later" {
   expect found.ideas.flatten().all(entry => entry.role is :attempt(_))
 }
 
+test "a false start is followed within 30 s" {
+  (gap, is_false_start) = each((30_000, true), (30_001, false))
+  found = build([phrase_of("G4 C5 C5 D5"), phrase_of(march, start: 2000 + gap)])
+  expect (found.ideas[0][0].role is :false_start(_)) == is_false_start
+}
+
+test "before its idea's first take, it has at most seven notes" {
+  seven = "G4 C5 C5 D5 E5:2 D5 G5"
+  expect outline([seven, "{march} {river}"]) == "0 opens 0, 1 take | "
+  expect outline(["{seven} E5", "{march} {river}"]) == "0 take, 1 take | "
+}
+
 test "every phrase is in the index once, and every idea has a take" (tunes: List<Tones>) {
   played = List.filled_by(tunes.size, at => phrase_of(tune_of(tunes[at]), start: at * 20_000))
   found = build(played)

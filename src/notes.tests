@@ -31,6 +31,17 @@ test "a guess is as long as the usual note around it" {
   expect endings("7 on C4") == [(7500, true)]
 }
 
+test "a guess looks at just the four presses on each side" {
+  lengths: List<Int?> = [900, 800, 100, 200, 300, none, 400, 450, 600, 700, 900]
+  var text = ""
+  for at, length in lengths {
+    text.add("{at} on C4;")
+    if length is some(milliseconds) { text.add("{at}.{milliseconds} off C4;") }
+  }
+
+  expect endings(text)[5] == (5450, true)
+}
+
 test "agrees with a keyboard that remembers which keys are down" (moves: List<(Wait, Move)>) {
   night = log_of_moves(moves)
   var expected = List<(Int, Int, Int?)>(), down = Map<Int, Int>()

@@ -45,6 +45,32 @@ fn words(before: Str, after: Str) -> List<Text> { describe(phrase_of(before), ph
 
 const unchanged = "same key, same tempo"
 
+// Counts the ornaments in a tune whose lengths are in milliseconds.
+fn count_of(role: Part, tune: Str) -> Int {
+  find_parts(phrase_of(tune, beat: 1).notes).count(found => found == role)
+}
+
+test "a tremolo is five strokes under 250 ms apart, or three under 150" {
+  (strokes, gap, later) = each((5, 249, 4), (5, 250, 0), (4, 150, 0), (3, 149, 2), (2, 50, 0))
+  expect count_of(:stroke, "C4:900 {"D4:{gap} ".repeat(strokes)} G4:900 E4:900") == later
+}
+
+test "a sweep is five notes under 250 ms and 45% of the usual one, or three at the start" {
+  (size, gap, usual, inside, opening) = each(
+    (5, 249, 900, 5, 5),
+    (5, 250, 900, 0, 0),
+    (5, 179, 400, 5, 5),
+    (5, 180, 400, 0, 0),
+    (4, 60, 900, 0, 4),
+    (3, 60, 900, 0, 3),
+    (2, 60, 900, 0, 0),
+  )
+  sweep = List.filled_by(size, n => "{40 + n}:{gap}").join(" ")
+  tune = "C4:{usual} G4:{usual} E4:{usual} A4:{usual} ".repeat(2)
+  expect count_of(:sweep, "{tune} {sweep} {tune}") == inside
+  expect count_of(:sweep, "{sweep} {tune}") == opening
+}
+
 test "any sweep into any tune is one ornament of the same idea" (tones: Tune, sweep: Sweep) {
   plain = tune_of(tones)
   swept = "{sweep.played()} {plain}"

@@ -16,6 +16,11 @@ test "a held key keeps a phrase going, but a lost release doesn't" {
   expect sizes("0 on 48; 0 on 60; 1 off 60; 9 on 48; 10 off 48") == [2, 1]
 }
 
+test "so a long note whose release was lost can end its phrase" {
+  expect sizes("0 on 60; 0.5 off 60; 0.5 on 62; 3 off 62; 3 on 64; 3.5 off 64") == [3]
+  expect sizes("0 on 60; 0.5 off 60; 0.5 on 62; 3 on 64; 3.5 off 64") == [2, 1]
+}
+
 test "a pause under the pedal doesn't split a phrase" {
   expect sizes("0 on 60; 0.5 pedal down; 1 off 60; 600 on 62; 601 off 62; 601 pedal up") == [2]
   expect sizes("0 on 60; 1 off 60; 1 pedal down; 9 pedal up; 9 on 62") == [2]

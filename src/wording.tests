@@ -10,11 +10,25 @@ const plain = "C4 E4 G4 A4 G4 D4 E4 C4"
 
 expect exact_time(0) == "0:00:00.000" and exact_time(90_061_005) == "25:01:01.005"
 expect key_names(List.filled(14, 60)) == "{"C4 ".repeat(12)}and 2 more"
+expect key_names(List.filled(12, 60)) == "{"C4 ".repeat(11)}C4"
 
 test "key and tempo" {
   expect words(plain, plain, 0, 510) == ["same key, same tempo, same notes and rhythm"]
   expect words(plain, plain, 1, 400) == ["up 1 semitone, 25% faster, same notes and rhythm"]
   expect words(plain, plain, -12, 625) == ["down 12 semitones, 20% slower, same notes and rhythm"]
+}
+
+test "a change of tempo is listed from 5%, and of one note's length from about 35%" {
+  expect words(plain, plain, 0, 480) == ["same key, same tempo, same notes and rhythm"]
+  expect words(plain, plain, 0, 476) == ["same key, 5% faster, same notes and rhythm"]
+  expect words(plain, "C4 E4:1.3 G4 A4 G4 D4 E4 C4")[1..] == []
+  expect words(plain, "C4 E4:1.42 G4 A4 G4 D4 E4 C4")[1..] == ["lingers on note 2"]
+}
+
+test "a new accompaniment" {
+  over_bass = Melody(playing.over_bass(phrase_of(plain), [1000]))
+  expect describe(differences.between(Melody(phrase_of(plain)), over_bass), over_bass.size())
+    == ["same key, same tempo", "different notes under the melody"]
 }
 
 test "a changed note is compared in the new key" {
