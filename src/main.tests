@@ -331,3 +331,42 @@ test "a tremolo on the first note is no stumble" with scenarios {
       """
   })
 }
+
+fn trill(first: Str, second: Str, pairs: Int) -> Text {
+  "{first}:.125 {second}:.125 ".repeat(pairs)
+}
+
+test "a long trill is an ornament" with scenarios {
+  input = detached_log([
+    (1000, "A4 C5 D5:4 E5 D5:.5 C5:.5 A4:2"),
+    (12_000, "A4 C5 {trill("D5", "E5", 16)} E5 D5:.5 C5:.5 A4:2"),
+  ])
+  with_tool(() => {
+    expect index_for(input) == """
+      1 idea in 2 phrases, from 45 notes.
+
+      Idea 1: A4 C5 D5 E5 D5 C5 A4
+        0:00:01  take 1, 7 notes from line 1
+        0:00:12  take 2, 38 notes from line 15
+                   same key, same tempo
+                   adds an ornament after note 3: E5 D5 E5 D5 E5 D5 E5 D5 E5 D5 E5 D5 and 19 more
+
+      """
+  })
+}
+
+test "a trill on the first note is no stumble" with scenarios {
+  trilled = "{trill("D5", "E5", 6)} {falling.trim_prefix("D5:1.5")}"
+  with_tool(() => {
+    expect index_for(detached_log([(1000, falling), (10_400, trilled)])) == """
+      1 idea in 2 phrases, from 29 notes.
+
+      Idea 1: D5 C5 A4 G4 E4 G4 D4 C4 D4
+        0:00:01  take 1, 9 notes from line 1
+        0:00:10  take 2, 20 notes from line 19
+                   same key, same tempo
+                   adds an ornament after note 1: E5 D5 E5 D5 E5 D5 E5 D5 E5 D5 E5
+
+      """
+  })
+}
