@@ -414,3 +414,45 @@ test "a tremolo is the same ornament wherever the bass lands" (held: Gap) {
       == describe(plain, trembling)
   }
 }
+
+// A note is played in turn with a key that's `step` away. It's 50 to 200 ms from one to the next.
+type TrillStep = Int where -12 <= it <= 12 and it != 0
+type TrillSize = Int where 5 <= it <= 80
+type TrillGap = Int where 10 <= it <= 40
+data Trill { step: TrillStep, size: TrillSize, beats: TrillGap }
+
+fn Trill.keys(self, key: Int) -> List<Int> { List.filled_by(@size, n => key + n % 2 * @step) }
+fn Trill.held(self, key: Int) -> Text { "{key}:{F64(@size * @beats) / 100.0}" }
+
+fn Trill.played(self, key: Int) -> Text {
+  @keys(key).map(struck => "{struck}:{F64(@beats) / 100.0}").join(" ")
+}
+
+test "any trill on any note is one ornament of the same idea" (tones: Tune, trill: Trill) {
+  for at, (degree, _) in tones {
+    (opening, rest, key) = (tune_of(tones[..at]), tune_of(tones[at + 1..]), 60 + degree)
+    (plain, trilled) =
+      ("{opening} {trill.held(key)} {rest}", "{opening} {trill.played(key)} {rest}")
+    expect filing([plain, trilled]) == [[(0, true), (1, true)]]
+    expect filing([trilled, plain]) == [[(0, true), (1, true)]]
+    place: Text = if at == tones.size - 1 { "at the end" } else { "after note {at + 1}" }
+    keys = key_names(trill.keys(key)[1..])
+    expect words(plain, trilled) == [unchanged, "adds an ornament {place}: {keys}"]
+    expect words(trilled, plain) == [unchanged, "drops an ornament {place}: {keys}"]
+  }
+}
+
+test "a trill on every note of a tune leaves it one idea" (trill: Trill) {
+  keys = Melody(phrase_of(each(march, river))).bare.keys()
+  plain = keys.map(key => trill.held(key)).join(" ")
+  trilled = keys.map(key => trill.played(key)).join(" ")
+  expect filing([plain, trilled]) == [[(0, true), (1, true)]]
+  expect filing([trilled, plain]) == [[(0, true), (1, true)]]
+}
+
+test "two tunes aren't one idea for sharing a trill" (trill: Trill) {
+  shared = trill.played(74)
+  expect filing(["{shared} E5 C5 A4:2", "{shared} G4:2 B4 F5"]).size == 2
+  expect filing(["A4 {shared} E5 C5 A4:2", "A4 {shared} G4:2 B4 F5"]).size == 2
+  expect filing(["E5 C5 {shared}", "G4:2 B4 {shared}"]).size == 2
+}

@@ -74,7 +74,7 @@ pub type Degree = Int where 0 <= it <= 12
 pub type Beats = Int where 1 <= it <= 4
 pub type Tones = List<(Degree, Beats)> where it.size > 0
 
-pub fn tune_of(tones: Tones) -> Text {
+pub fn tune_of(tones: [(Degree, Beats)]) -> Text {
   tones.map(((degree, beats)) => "{60 + degree}:{beats}").join(" ")
 }
 
