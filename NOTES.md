@@ -34,8 +34,8 @@
   key that's held through a tremolo's strokes is accompaniment.
 - The usual note that a sweep is measured against is the phrase's median time between notes, with
   each tremolo, quick run and trill counted once.
-- A false start's notes are counted without its sweeps and tremolos. The index lists and numbers
-  every note of the top voice, ornaments too.
+- A false start's notes are counted without its sweeps, tremolos and trills. The index lists and
+  numbers every note of the top voice, ornaments too.
 - Takes have to begin at about the same place. Playing only an idea's second half makes a new idea.
 - A phrase joins the earlier one that it's most like, so an idea can drift over a night.
 - A group whose melodies have only one or two notes is listed under Fragments, and isn't an idea.

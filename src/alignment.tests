@@ -33,7 +33,9 @@ test "steps over grace notes and passing notes" {
 
 test "rhythm tells a trill's notes from the note after it" {
   trill = "G4:.125 A4:.125 ".repeat(8)
-  expect found_at("C4 E4 G4:2 A4 C5", "C4 E4 {trill} A4 C5") == [0, 1, 2, 18, 19]
+  (held, trilled) =
+    (Melody(phrase_of("C4 E4 G4:2 A4 C5")), Melody(phrase_of("C4 E4 {trill} A4 C5", 5, 380)))
+  expect align(held.played, trilled.played).pairs.map(pair => pair.after) == [0, 1, 2, 18, 19]
 }
 
 test "steps over changed notes, even the first" {

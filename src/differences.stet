@@ -278,12 +278,12 @@ fn Comparison.edits_in(self, stretch: Stretch, whole: Stretch) -> List<Edit> {
 
 // Says what the notes in `from..to` are, if their own melody shows that.
 fn known_kind(tune: Melody, from: Int, to: Int) -> EditKind? {
-  if tune.plain_in(from, to).is_empty() { return :ornament }
+  if tune.plain_in(from, to).all(at => tune.is_trill(at)) { return :ornament }
   if tune.plain.count_before(from) == 0 and breaks_off_at(tune, to) { :restart } else { none }
 }
 
 fn breaks_off_at(tune: Melody, at: Int) -> Bool {
-  if at == tune.size() or tune.is_stroke(at) { return false }
+  if at == tune.size() or tune.is_stroke(at) or tune.is_trill(at) { return false }
 
   // A melody that's played through twice hasn't broken off.
   (keys, count) = (tune.plain.keys(), tune.plain.count_before(at))

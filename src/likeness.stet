@@ -80,8 +80,8 @@ fn compare_outlines(model: Outline, attempt: Outline, distance: Distance) -> Mat
 
 fn is_close_throughout(model: Outline, attempt: Outline, found: Alignment) -> Bool {
   last = found.last_pair()
-  last.before == model.size() - 1
-    and last.after == attempt.size() - 1
+  last.before >= model.last_of_tune
+    and last.after >= attempt.last_of_tune
     and found.score >= short_melody_share * min(model.total_weight(), attempt.total_weight())
 }
 

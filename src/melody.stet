@@ -24,17 +24,19 @@ pub type Melody {
   claim @played.is_drawn_from(@played.notes)
   claim @plain.is_drawn_from(@played.notes) and @bare.is_drawn_from(@played.notes)
 
-  // `plain` leaves out only the notes of sweeps and tremolos.
+  // `plain` leaves out only the notes of sweeps, tremolos and trills.
   claim every at in 0..@played.size() {
     @plain.positions.has(at)
       or ornaments.is_in_sweep(@played.notes, at)
       or ornaments.is_later_stroke(@played.notes, at)
+      or ornaments.is_later_in_trill(@played.notes, at)
   }
 
-  // It does leave out those that were found, unless a sweep is all the tune that there is.
+  // It does leave out those that were found, unless a sweep or a trill is all the tune that there
+  // is.
   claim @parts.size == @played.size() and every at in @plain.positions {
     if @parts[at].is_ornament {
-      @parts[at] == :sweep and @parts.count(role => not role.is_ornament) < 3
+      @parts[at] is :sweep | :trill and @parts.count(role => not role.is_ornament) < 3
     }
   }
 
@@ -73,15 +75,16 @@ pub fn Melody.new(phrase: Phrase) -> Melody {
 
   parts = ornaments.find_parts(top)
 
-  // With too few other notes for a tune, a quick run is the tune.
+  // With too few other notes for a tune, a quick run or a trill is the tune.
   is_run = parts.count(role => not role.is_ornament) < fewest_notes
-  is_plain = parts.map(role => not role.is_ornament or (role == :sweep and is_run))
+  is_plain = parts.map(role => not role.is_ornament or (role is :sweep | :trill and is_run))
   has_quick_strokes = parts.count(role => role is :stroke | :restrike) > 1
   Melody {
     played: Outline(top, parts, _ => true),
     plain: Outline(top, parts, at => is_plain[at]),
     bare: Outline(top, parts, at => {
-      is_plain[at] and (at == 0 or top[at - 1].key != top[at].key or parts[at - 1] == :sweep)
+      is_plain[at]
+        and (at == 0 or top[at - 1].key != top[at].key or parts[at - 1] is :sweep | :trill)
     }),
     accompaniment,
     has_quick_strokes,
@@ -110,7 +113,7 @@ pub fn Melody.end(self) -> Int { @played.notes[@size() - 1].end }
 
 // The keys that are no part of an ornament, even if they're too few to be a tune.
 pub fn Melody.main_keys(self) -> List<Int> {
-  @played.positions.filter(at => not @parts[at].is_ornament).map(at => Int(@played.key(at)))
+  @played.positions.filter(at => @parts[at] is :tune | :restrike).map(at => Int(@played.key(at)))
 }
 
 // Returns the positions in `from..to` that belong to the plain tune.
@@ -125,6 +128,7 @@ pub fn Melody.has_ornament(self, from: Int, to: Int) -> Bool {
 pub fn Melody.is_ornament(self, at: Int) -> Bool { @has_ornament(at, at + 1) }
 
 pub fn Melody.is_stroke(self, at: Int) -> Bool { @parts[at] == :stroke }
+pub fn Melody.is_trill(self, at: Int) -> Bool { @parts[at] is :partner | :trill }
 pub fn Melody.is_restrike(self, at: Int) -> Bool { @parts[at] == :restrike }
 pub fn Melody.has_sweep(self, from: Int, to: Int) -> Bool { @parts[from..to].has(:sweep) }
 

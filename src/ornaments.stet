@@ -19,11 +19,15 @@ const fingers = 5
 
 // A tremolo's first stroke belongs to the tune, and `stroke` is each of the others. A `restrike`
 // may be either, since there are too few in a row to tell without another take.
+// A trill may start on either of its keys, so the outline keeps its first note and that note's
+// `partner`. The rest are `trill`.
 pub table Part | is_ornament: Bool {
   tune         | false
   restrike     | false
   stroke       | true
   sweep        | true
+  partner      | false
+  trill        | true
 }
 
 // Says what part each note of a top voice plays.
@@ -32,6 +36,7 @@ pub fn find_parts(top: [Note]) -> List<Part> {
   claim every at, role in result {
     (if role == :stroke { is_later_stroke(top, at) })
       and (if role == :sweep { is_in_sweep(top, at) })
+      and (if role == :trill { is_later_in_trill(top, at) })
   }
 
   var parts = List.filled(top.size, Part.tune)
@@ -39,15 +44,16 @@ pub fn find_parts(top: [Note]) -> List<Part> {
   mark_repeats(edit parts, top, shortest_clear_ornament, quick_limit, :restrike)
   mark_repeats(edit parts, top, shortest_clear_ornament, rapid_limit, :stroke)
   mark_repeats(edit parts, top, shortest_ornament, quick_limit, :stroke)
+  mark_trills(edit parts, top)
 
-  // Sweeps are measured against whole notes, so a tremolo counts as one.
+  // Sweeps are measured against whole notes, so a tremolo or a trill counts as one.
   positions = List.filled_by(top.size, at => at)
   usual = usual_length(positions.filter(at => parts[at] == :tune).map(at => top[at]))
   is_quick = positions.map(at => {
     length = length_of(top, at)
     length < quick_limit
       and is_much_shorter(length, usual)
-      and not parts[at..].first_items(2).has(:stroke)
+      and not parts[at..].first_items(2).any(role => role is :stroke | :partner | :trill)
   })
 
   for at, is_swept in find_sweeps(top, is_quick) {
@@ -57,7 +63,7 @@ pub fn find_parts(top: [Note]) -> List<Part> {
   parts
 }
 
-// These two say the least that README.md asks of an ornament, in its own numbers.
+// These three say the least that README.md asks of an ornament, in its own numbers.
 pub spec fn is_later_stroke(top: [Note], at: Int) -> Bool {
   is_struck_again(top, at, 5, 250) or is_struck_again(top, at, 3, 150)
 }
@@ -67,6 +73,20 @@ pub spec fn is_in_sweep(top: [Note], at: Int) -> Bool {
     from <= at < to
       and is_run(top, from, to)
       and every n in from..to { (top.get(n + 1)?.start else top[n].end) - top[n].start < 250 }
+  }
+}
+
+pub spec fn is_later_in_trill(top: [Note], at: Int) -> Bool {
+  any from: Int, to: Int {
+    from + 2 <= at < to and to - from >= 5 and alternate(top, from, to)
+  }
+}
+
+spec fn alternate(top: [Note], from: Int, to: Int) -> Bool {
+  0 <= from and to <= top.size and every n in from + 2..to {
+    top[n].key == top[n - 2].key
+      and top[n].start - top[n - 1].start < 250
+      and top[n - 1].start - top[n - 2].start < 250
   }
 }
 
@@ -113,6 +133,37 @@ fn mark_repeats(edit parts: [Part], top: [Note], shortest: Int, limit: Int, mark
 // A key that's struck again and held is the tune's next note.
 fn is_restrike(note: Note, next: Note, limit: Int) -> Bool {
   next.key == note.key and next.start - note.start < limit and next.length() < quick_limit
+}
+
+// Marks all but the first of each long enough row of quick notes that go back and forth.
+fn mark_trills(edit parts: [Part], top: [Note]) {
+  claim every at, role in parts {
+    role == (old parts)[at]
+      or role is :tune | :partner
+      or (role == :trill and is_later_in_trill(top, at))
+  }
+
+  var from = 0
+  for to in 2..=top.size {
+    invariant 0 <= from <= to - 2 and alternate(top, from, min(to, top.size))
+
+    if to < top.size and turns_back(top, to) and parts.get(to + 1) != :stroke { continue }
+    if to - from >= shortest_ornament {
+      // The trill before may have run on into this one's first note.
+      if parts[from] == :trill { parts[from] = :tune }
+      parts[from + 1] = :partner
+      parts[from + 2..to].fill(:trill)
+    }
+
+    from = to - 1
+  }
+}
+
+// This note and the two before it are quick, and it comes back to the key that they left.
+fn turns_back(top: [Note], at: Int) -> Bool {
+  top[at].key == top[at - 2].key
+    and top[at].key != top[at - 1].key
+    and [at - 2, at - 1, at].all(n => length_of(top, n) < quick_limit)
 }
 
 // A note lasts until the next one starts, and the last until its key comes up.

@@ -442,6 +442,23 @@ test "any trill on any note is one ornament of the same idea" (tones: Tune, tril
   }
 }
 
+test "a trill is five notes under 250 ms, of which the outline keeps two" {
+  (size, gap, later) = each((5, 249, 3), (5, 250, 0), (4, 60, 0))
+  trill = List.filled_by(size, n => "{62 + n % 2 * 2}:{gap}").join(" ")
+  expect count_of(:trill, "C4:900 {trill} G4:900 E4:900") == later
+}
+
+test "a trill may start on its other key" {
+  trill = "E5:.125 D5:.125 ".repeat(16)
+  expect filing(["A4 C5 D5:4 G5 E5 C5 A4", "A4 C5 {trill} G5 E5 C5 A4"]) == [[(0, true), (1, true)]]
+}
+
+test "a trill is an ornament even if it's barely quicker than its tune" {
+  (opening, trill) = ("C4:.5 G4:.5 A4:.5 C5:.5", "D5:.4 E5:.4 ".repeat(3))
+  expect words("{opening} D5:2.4", "{opening} {trill}")
+    == [unchanged, "adds an ornament at the end: E5 D5 E5 D5 E5"]
+}
+
 test "a trill on every note of a tune leaves it one idea" (trill: Trill) {
   keys = Melody(phrase_of(each(march, river))).bare.keys()
   plain = keys.map(key => trill.held(key)).join(" ")

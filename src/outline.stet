@@ -11,6 +11,7 @@ pub type Outline {
   pub readonly notes: List<Note>,
   pub readonly positions: List<Int>,  // where each note is in the whole melody
   pub readonly pulse: F64,            // the usual time from one note to the next, in milliseconds
+  pub readonly last_of_tune: Int,     // the last note, unless that's a trill's second key
   weight_before: List<F64>,           // a running total, with one more item than `notes`
   swept_before: List<Int>,            // a running total of the time in sweeps that were left out
 } where notes.size > 0
@@ -22,11 +23,16 @@ pub fn Outline.new(top: [Note], parts: [Part], keeps: fn(Int) -> Bool) -> Outlin
 
   positions = List.filled_by(top.size, at => at).filter(at => keeps(at))
   kept = positions.map(at => top[at])
+
+  // This note is only here in case the trill that was left out began on its other key.
+  is_spare = positions.map(at => parts[at] == :partner and not keeps(at + 1))
+  of_tune = List.filled_by(kept.size, n => n).filter(n => not is_spare[n])
   Outline {
     notes: kept,
     positions,
-    pulse: pulse_of(kept),
-    weight_before: running_weights(kept),
+    pulse: pulse_of(of_tune.map(n => kept[n])),
+    last_of_tune: of_tune[of_tune.size - 1],
+    weight_before: running_weights(kept, is_spare),
     swept_before: running_sweep_times(top, parts, positions),
   }
 }
@@ -53,10 +59,11 @@ fn running_sweep_times(top: [Note], parts: [Part], kept: [Int]) -> List<Int> {
   totals
 }
 
-fn running_weights(top: [Note]) -> List<F64> {
+fn running_weights(top: [Note], is_spare: [Bool]) -> List<F64> {
   var totals: List<F64> = [0.0]
   for at, note in top {
-    is_repetition = at >= 3 and note.key == top[at - 2].key and top[at - 1].key == top[at - 3].key
+    is_repetition = is_spare[at]
+      or (at >= 3 and note.key == top[at - 2].key and top[at - 1].key == top[at - 3].key)
     totals.push(totals[at] + if is_repetition { repetition_weight } else { 1.0 })
   }
 
