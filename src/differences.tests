@@ -81,6 +81,24 @@ test "notices the accompaniment" {
   expect between(over_c, over_e).is_accompaniment_changed
 }
 
+// Plays the march over these keys, which are `gap` milliseconds apart.
+fn march_over(keys: [Int], gap: Int) -> Melody {
+  under = List.filled_by(keys.size, at => notes.Note {
+    key: keys[at],
+    start: at * gap,
+    end: at * gap + 200,
+    is_guessed: false,
+    line: 1,
+  })
+
+  Melody(Phrase { notes: (phrase_of(march).notes + under).sorted_by(note => note.start) })
+}
+
+test "the same bass notes in another order are a new accompaniment" {
+  (first, second) = (march_over([48, 41, 43, 45, 48], 1000), march_over([45, 48, 48, 41, 43], 1000))
+  expect between(first, second).is_accompaniment_changed
+}
+
 test "an opening that comes or goes is the one difference" (opening: Tones, rest: Tones) {
   (whole, later) = (tune_of(opening + rest), tune_of(rest))
   keys = opening.map(tone => 60 + tone.0)
