@@ -1,3 +1,4 @@
+import random
 import ./playing { Tones, log_of, march, phrase_of, tune_of }
 import ./notes
 import ./phrases { Phrase }
@@ -86,7 +87,7 @@ fn march_over(keys: [Int], gap: Int) -> Melody {
   under = List.filled_by(keys.size, at => notes.Note {
     key: keys[at],
     start: at * gap,
-    end: at * gap + 200,
+    end: at * gap + 100,
     is_guessed: false,
     line: 1,
   })
@@ -97,6 +98,27 @@ fn march_over(keys: [Int], gap: Int) -> Melody {
 test "the same bass notes in another order are a new accompaniment" {
   (first, second) = (march_over([48, 41, 43, 45, 48], 1000), march_over([45, 48, 48, 41, 43], 1000))
   expect between(first, second).is_accompaniment_changed
+}
+
+type BassKey = Int where 40 <= it <= 43
+type BassLine = List<BassKey> where it.size <= 12
+
+test "an accompaniment is the same only if its keys come in the same order" (
+  first: BassLine,
+  other: BassLine,
+  seed: u64,
+) {
+  var shuffled = copy first, rng = random.new(seed)
+  rng.shuffle(edit shuffled)
+  second = each(shuffled, other)
+  (before, after) = (march_over(first, 400), march_over(second, each(400, 300)))
+  expect between(before, after).is_accompaniment_changed == (first != second)
+}
+
+test "but a chord's keys may land in any order" {
+  (gap, is_changed) = each((0, false), (25, false), (26, true))
+  (rising, falling) = (march_over([40, 43, 48], gap), march_over([48, 43, 40], gap))
+  expect between(rising, falling).is_accompaniment_changed == is_changed
 }
 
 test "an opening that comes or goes is the one difference" (opening: Tones, rest: Tones) {
