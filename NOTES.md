@@ -29,7 +29,7 @@
 - A silence is an unbroken time with no key down and the pedal up. So changing the pedal, or
   catching it a little late, doesn't end a phrase.
 - Phrases are compared by their top voice. A note in a chord, or under a higher key that's held, is
-  accompaniment, and the index only says whether those keys changed.
+  accompaniment, and the index only says whether those keys or their order changed.
 - A sweep's keys may overlap, but if each is still down four notes later, it's a rolled chord. A lower
   key that's held through a tremolo's strokes is accompaniment.
 - The usual note that a sweep is measured against is the phrase's median time between notes, with

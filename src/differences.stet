@@ -3,7 +3,7 @@ part proofs/differences
 
 import ./alignment { Pair, misfit }
 import ./melody { Melody }
-import ./notes { chord_spread }
+import ./notes { Note, chord_spread }
 import ./ornaments { sweep_share }
 import ./outline { Outline }
 import ./pairing { Pairing, Stretch, noticeable }
@@ -145,18 +145,37 @@ fn account_of(before: Melody, after: Melody, found: Pairing) -> Differences {
 }
 
 fn Comparison.is_accompaniment_changed(self, first: Pair) -> Bool {
-  accompaniment_from(@before, first.before, @after).map(key => key + @shift)
-    != accompaniment_from(@after, first.after, @before)
+  was = accompaniment_from(@before, first.before, @after)
+  now = accompaniment_from(@after, first.after, @before)
+  was.map(note => note.key + @shift) != now.map(note => Int(note.key)) or is_reordered(was, now)
 }
 
-// Returns the keys under a melody, sorted. If it has more of them than the other take, those before
-// its note at `first` are left out, since they came with an opening that's already listed.
-fn accompaniment_from(tune: Melody, first: Int, other: Melody) -> List<Int> {
+// Says whether two notes have changed places, and aren't in one chord in either take. The two lists
+// have the same notes at the same positions.
+fn is_reordered(was: [Note], now: [Note]) -> Bool {
+  starts = List.filled_by(was.size, at => (was[at].start, now[at].start)).sorted()
+  var passed = 0, latest = 0
+  for (old_start, new_start) in starts {
+    // `latest` is the last that any note starts now, of those that used to be before this chord.
+    while starts[passed].0 < old_start - chord_spread {
+      latest = max(latest, starts[passed].1)
+      passed += 1
+    }
+
+    if latest > new_start + chord_spread { return true }
+  }
+
+  false
+}
+
+// Returns the notes under a melody, by key and then by time. If it has more of them than the other
+// take, those before its note at `first` are left out, since they came with a listed opening.
+fn accompaniment_from(tune: Melody, first: Int, other: Melody) -> List<Note> {
   under = tune.accompaniment
   early =
     under.count(note => first > 0 and note.start < tune.played.notes[first].start - chord_spread)
   extra = max(under.size - other.accompaniment.size, 0)
-  under[min(early, extra)..].map(note => Int(note.key)).sorted()
+  under[min(early, extra)..].sorted_by(note => note.key)
 }
 
 // Returns the steps from one note to the next that both melodies have, even if the keys differ.
