@@ -39,3 +39,8 @@ test "leaves out a bass that lands between a tremolo's strokes" {
   strokes = "0 on D5; .04 off D5; .045 on C3; .1 on D5; .14 off D5; .2 on D5; .24 off D5; 1 off C3"
   expect top_voice(strokes.replace(" .", " 0.")) == "D5 D5 D5"
 }
+
+test "leaves out a bass that's struck off the beat, and held over the next" {
+  played = "0 on G4; 0.25 on C2; 0.45 off G4; 0.5 on C5; 0.7 off C2; 0.95 off C5"
+  expect top_voice(played) == "G4 C5"
+}
