@@ -1,5 +1,5 @@
 import ./pitch
-import ./playing { Move, Wait, log_of, log_of_moves }
+import ./playing { Beats, Degree, Move, Wait, log_of, log_of_moves, phrase_of, tune_of }
 
 fn top_voice(text: Str) -> Text {
   tune = Melody(Phrase { notes: notes.pair(log_of(text)) })
@@ -43,4 +43,32 @@ test "leaves out a bass that lands between a tremolo's strokes" {
 test "leaves out a bass that's struck off the beat, and held over the next" {
   played = "0 on G4; 0.25 on C2; 0.45 off G4; 0.5 on C5; 0.7 off C2; 0.95 off C5"
   expect top_voice(played) == "G4 C5"
+}
+
+type Tune = List<(Degree, Beats)> where 3 <= it.size <= 12
+type BassKey = Int where 24 <= it <= 47
+type BassLength = Int where 300 <= it <= 3000
+type HeldPercent = Int where 90 <= it <= 110
+
+test "a tune is the top voice, wherever a bass comes in below it and however long it's held" (
+  tones: Tune,
+  held: HeldPercent,
+  key: BassKey,
+  length: BassLength,
+) {
+  tune =
+    phrase_of(tune_of(tones)).notes.map(note => Note { ..note, end: note.end - 500 + 5 * held })
+
+  for start in 0..tune[tune.size - 1].end - length by 35 {
+    bass = Note { key, start, end: start + length, is_guessed: false, line: 0 }
+    found = Melody(Phrase { notes: (tune + [bass]).sorted_by(note => note.start) })
+    expect found.played.notes == tune
+  }
+}
+
+test "but a tune may leap down any distance, even legato" (key: BassKey, held: HeldPercent) {
+  tune = phrase_of("G5 {key} G5:.5 {key}:.5 G5:.25 {key}:2").notes
+    .map(note => Note { ..note, end: note.start + note.length() * (held + 20) / 100 })
+
+  expect Melody(Phrase { notes: tune }).played.notes == tune
 }
