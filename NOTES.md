@@ -30,6 +30,9 @@
   catching it a little late, doesn't end a phrase.
 - Phrases are compared by their top voice. A note in a chord, or under a higher key that's held, is
   accompaniment, and the index only says whether those keys or their order changed.
+- A note is under a higher key if they're down together for two thirds of the shorter one, unless the
+  higher comes in late. If it's over an octave below, a third of its own length is enough, and it
+  doesn't matter which came first.
 - A sweep's keys may overlap, but if each is still down four notes later, it's a rolled chord. A lower
   key that's held through a tremolo's strokes is accompaniment.
 - The usual note that a sweep is measured against is the phrase's median time between notes, with

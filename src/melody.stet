@@ -10,6 +10,9 @@ pub const fewest_notes = 3
 // A key that's struck this many times running may be a tremolo, however slow it is.
 const slow_tremolo_strokes = 4
 
+// Keys that are more than this many semitones apart, and down together, are played by two hands.
+const hand_span = 12
+
 // The top voice has one note at a time. `played` is all of it, and `plain` leaves out its
 // ornaments. `bare` also leaves out repeated notes, since a tremolo runs those together.
 pub type Melody {
@@ -178,6 +181,12 @@ fn hides(upper: Note, lower: Note) -> Bool {
   overlap = min(upper.end, lower.end) - max(upper.start, lower.start)
   lag = upper.start - lower.start
   is_chord = lag.abs() <= min(overlap, chord_spread)
-  is_covered = overlap * 3 > min(upper.length(), lower.length()) * 2 and lag * 2 <= overlap
-  is_chord or is_covered
+  is_covered = overlap * 3 > min(upper.length(), lower.length()) * 2
+
+  // The other hand may come in between the tune's notes, and hold on past the next.
+  if upper.key - lower.key > hand_span and (is_covered or overlap * 3 > lower.length()) {
+    return true
+  }
+
+  is_chord or (is_covered and lag * 2 <= overlap)
 }
