@@ -1,3 +1,4 @@
+import random
 import ./log { Action, Event, Log }
 import ./notes
 import ./playing { Move, Tones, Wait, jasmine, log_of_moves, march, phrase_of, river, tune_of }
@@ -43,6 +44,37 @@ test "nor does starting at the eleventh note of twenty-six" {
   opening = "C4:1.5 A3:.5 C4:.5 C4:.5 C4 G4:2 E4:1.5 G4:.5 E4 G4:.5"
   rest = "G4:.5 D5:.5 A4:.5 C5:2 A4:.5 D4:.25 C4:.25 G3:2 D4 G4 C4 E4:.5 D4:.25 E4:.25 C4 A3"
   expect group_tunes(["{opening} {rest}", rest]) == [[0, 1]]
+}
+
+type TuneSize = Int where 9 <= it <= 80
+
+fn wandering_tune(edit rng: random.Rng, size: Int) -> List<Text> {
+  var tune = List<Text>(), key = 60
+  for _ in 0..size {
+    key = (key + rng.below(5) - 2).clamp(54, 66)
+    tune.push("{key}:{1 + rng.below(3)}")
+  }
+
+  tune
+}
+
+test "nor does starting anywhere in the first half, even with a slip later on" (
+  size: TuneSize,
+  seed: u64,
+) {
+  var rng = random.new(seed)
+  whole = wandering_tune(edit rng, size)
+  for cut in 1..=(size - 1) / 2 {
+    var later = copy whole[cut..]
+    if later.size > 12 { later[8] = "C5" }
+    expect group_tunes([whole.join(" "), later.join(" ")]) == [[0, 1]]
+    expect group_tunes([later.join(" "), whole.join(" ")]) == [[0, 1]]
+  }
+}
+
+test "but half of a tune, or less, is an idea of its own" {
+  later = "{river} F#5 Bb3"
+  expect group_tunes(["{jasmine} {march} {later}", later]) == [[0], [1]]
 }
 
 test "two tunes aren't alike just because both have a trill" {
