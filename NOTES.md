@@ -39,7 +39,8 @@
   each tremolo, quick run and trill counted once.
 - A false start's notes are counted without its sweeps, tremolos and trills. The index lists and
   numbers every note of the top voice, ornaments too.
-- Takes have to begin at about the same place. Playing only an idea's second half makes a new idea.
+- A take may begin anywhere in its idea's first half, if its first five notes are right and it's over
+  half as long. Playing only an idea's second half can make a new idea.
 - A phrase joins the earlier one that it's most like, so an idea can drift over a night.
 - A group whose melodies have only one or two notes is listed under Fragments, and isn't an idea.
 - A false start is the opening of its idea's last take, or has at most seven notes and opens one of

@@ -9,6 +9,11 @@ import ./outline { Outline }
 const longest_ornament = 24
 const longest_lead_in = 12
 
+// A melody may start later than that in the other, if this many of its first notes show where.
+// They often agree by chance, so it also has to score this share of what an exact repeat would.
+pub const late_start_notes = 5
+const late_start_share = 0.5
+
 // The most notes in a row that can be changed.
 const longest_change = 3
 
@@ -57,8 +62,19 @@ type Search {
 }
 
 pub fn align(before: Outline, after: Outline) -> Alignment {
+  from_the_top = best_from(first_links(before, after), before, after)
+
+  // These get a search of their own, or chains that had a head start would crowd them out.
+  late = late_links(before, after)
+  if late.is_empty() { return from_the_top }
+  from_later = best_from(late, before, after)
+  needed = late_start_share * min(before.total_weight(), after.total_weight())
+  if from_later.score > max(from_the_top.score, needed) { from_later } else { from_the_top }
+}
+
+fn best_from(first: [Link], before: Outline, after: Outline) -> Alignment {
   var search = Search { before, after, waiting: List.filled(before.size(), []), links: [] }
-  for link in first_links(before, after) { search.extend(link) }
+  for link in first { search.extend(link) }
   for at in 0..before.size() {
     for link in replace(edit search.waiting[at], []) { search.extend(link) }
   }
@@ -93,6 +109,31 @@ fn first_links(before: Outline, after: Outline) -> List<Link> {
   }
 
   links
+}
+
+fn late_links(before: Outline, after: Outline) -> List<Link> {
+  pairs = late_starts(before, after).map(at => Pair { before: at, after: 0 })
+    + late_starts(after, before).map(at => Pair { before: 0, after: at })
+  pairs.map(pair => first_link(before, after, pair, added_note_cost))
+}
+
+// Returns where in the first half of `whole` a melody that's over half as long may have started.
+fn late_starts(whole: Outline, later: Outline) -> List<Int> {
+  var starts = List<Int>()
+  if later.size() < late_start_notes or later.size() * 2 <= whole.size() { return starts }
+  for at in 1..min((whole.size() + 1) / 2, whole.size() - late_start_notes + 1) {
+    if takes_same_steps(whole, at, later) { starts.push(at) }
+  }
+
+  starts
+}
+
+fn takes_same_steps(whole: Outline, at: Int, later: Outline) -> Bool {
+  for n in 1..late_start_notes {
+    if whole.key(at + n) - whole.key(at) != later.key(n) - later.key(0) { return false }
+  }
+
+  true
 }
 
 fn first_link(before: Outline, after: Outline, pair: Pair, cost: F64) -> Link {

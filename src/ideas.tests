@@ -46,6 +46,11 @@ test "nor does starting at the eleventh note of twenty-six" {
   expect group_tunes(["{opening} {rest}", rest]) == [[0, 1]]
 }
 
+test "or where the tune rocks between two keys" {
+  rest = "57 59 57:3 59:3 58:3"
+  expect group_tunes(["59 59:3 59 59:2 {rest}", rest]) == [[0, 1]]
+}
+
 type TuneSize = Int where 9 <= it <= 80
 
 fn wandering_tune(edit rng: random.Rng, size: Int) -> List<Text> {
@@ -58,17 +63,25 @@ fn wandering_tune(edit rng: random.Rng, size: Int) -> List<Text> {
   tune
 }
 
-test "nor does starting anywhere in the first half, even with a slip later on" (
-  size: TuneSize,
-  seed: u64,
-) {
+test "nor does starting anywhere in the first half" (size: TuneSize, seed: u64) {
   var rng = random.new(seed)
   whole = wandering_tune(edit rng, size)
   for cut in 1..=(size - 1) / 2 {
-    var later = copy whole[cut..]
-    if later.size > 12 { later[8] = "C5" }
-    expect group_tunes([whole.join(" "), later.join(" ")]) == [[0, 1]]
-    expect group_tunes([later.join(" "), whole.join(" ")]) == [[0, 1]]
+    expect group_tunes([whole.join(" "), whole[cut..].join(" ")]) == [[0, 1]]
+    expect group_tunes([whole[cut..].join(" "), whole.join(" ")]) == [[0, 1]]
+  }
+}
+
+test "even with a slip later on" {
+  whole = phrase_of("{jasmine} {river} {march}").notes
+    .map(note => "{note.key}:{F64(note.length()) / 500.0}")
+  for cut in 1..15 {
+    for slip in 5..whole.size - cut {
+      var later = copy whole[cut..]
+      later[slip] = "Bb4"
+      expect group_tunes([whole.join(" "), later.join(" ")]) == [[0, 1]]
+      expect group_tunes([later.join(" "), whole.join(" ")]) == [[0, 1]]
+    }
   }
 }
 

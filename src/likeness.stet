@@ -57,11 +57,25 @@ pub fn compare(model: Melody, attempt: Melody, distance: Distance) -> Match? {
 }
 
 fn is_repeat(model: Outline, attempt: Outline) -> Bool {
-  if model.size() != attempt.size() or model.steps() != attempt.steps() { return false }
-  last = model.size() - 1
-  pace = felt_time(attempt, 0, last) / felt_time(model, 0, last)
+  model.size() == attempt.size() and ends_with(model, attempt)
+}
+
+// Repeated notes score little, so even an exact later start can fall short in an alignment.
+fn starts_later(whole: Outline, later: Outline) -> Bool {
+  alignment.late_start_notes <= later.size() < whole.size() < 2 * later.size()
+    and ends_with(whole, later)
+}
+
+// The whole melody's last notes have the steps and the rhythm of `ending`.
+fn ends_with(whole: Outline, ending: Outline) -> Bool {
+  (from, last) = (whole.size() - ending.size(), ending.size() - 1)
+  for at in 1..=last {
+    if whole.key(from + at) - whole.key(from) != ending.key(at) - ending.key(0) { return false }
+  }
+
+  pace = felt_time(ending, 0, last) / felt_time(whole, from, from + last)
   for at in 0..last {
-    step_pace = felt_time(attempt, at, at + 1) / felt_time(model, at, at + 1)
+    step_pace = felt_time(ending, at, at + 1) / felt_time(whole, from + at, from + at + 1)
     if misfit(step_pace, pace) > uneven_timing { return false }
   }
 
@@ -72,7 +86,11 @@ fn compare_outlines(model: Outline, attempt: Outline, distance: Distance) -> Mat
   if min(model.size(), attempt.size()) < fewest_notes { return none }
   found = align(model, attempt)
   evidence = found.score + if found.shift == 0 { same_key_evidence } else { 0.0 }
-  if evidence < distance.evidence and not is_close_throughout(model, attempt, found) { return none }
+  is_alike = evidence >= distance.evidence
+    or is_close_throughout(model, attempt, found)
+    or starts_later(model, attempt)
+    or starts_later(attempt, model)
+  if not is_alike { return none }
   last = found.last_pair()
   unplayed = (model.size() - last.before) - (attempt.size() - last.after)
   Match { score: found.score, is_opening: unplayed * 3 >= model.size() }
