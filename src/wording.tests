@@ -36,6 +36,22 @@ test "a changed note is compared in the new key" {
   expect words(plain, "C4 E4 G4 A4 G4 D4 B3 A3")[1..] == ["notes 7-8 are B3 A3, not E4 C4"]
 }
 
+test "a wrong note isn't two ornaments, even if it has the key of the note after it" {
+  expect words("C5 A4 C5 G4:1.5 E4:.25 E4:.25 A4 E4 D4", "C5 A4 C5 G4:1.5 E4:.25 A4:.25 A4 E4 D4")
+    == ["same key, same tempo", "note 6 is A4, not E4"]
+}
+
+test "a rewritten bar is one change of notes" {
+  (opening, rest) = (playing.jasmine, "G4:.5 A4 A4 G4:2 E4 D4:.5 E4:.5 G4")
+  expect words("{opening} D4 C4 D4 E4:.5 {rest}", "{opening} C5 D5 E5 D5:.5 {rest}")
+    == ["same key, same tempo", "notes 12-15 are C5 D5 E5 D5, not D4 C4 D4 E4"]
+}
+
+test "a cut from the middle is one omission" {
+  expect words("D4:2 E4 E4 C5 A4:.5 C5:.5 E4:.5 A4:.5 G4:2", "D4:2 E4 A4:.5 C5:.5 E4:.5 A4:.5 G4:2")
+    == ["same key, same tempo", "leaves out E4 C5 after note 2"]
+}
+
 test "notes that come and go" {
   (other, added, dropped) = each(
     (
