@@ -74,6 +74,51 @@ test "one note that's held longer is the one difference" (tones: LongTones) {
   }
 }
 
+// These have few keys, so that a changed note is often the same as one nearby.
+type FewDegrees = Int where 0 <= it <= 4
+type Passage = List<(FewDegrees, playing.Beats)> where 3 <= it.size <= 8
+type NewKeys = List<FewDegrees> where 1 <= it.size <= 6
+
+fn text_of(tones: [(FewDegrees, playing.Beats)]) -> Text {
+  tones.map(((degree, beats)) => "{60 + degree}:{beats}").join(" ")
+}
+
+// Counts each note that the differences mention, where a changed note is mentioned once.
+fn Differences.notes_listed(self) -> Int {
+  @edits.sum(change => max(change.removed.size, change.added.size)) + @longer.size + @shorter.size
+}
+
+test "new keys in the same rhythm are listed as just those, or as something simpler" (
+  opening: Passage,
+  rest: Passage,
+  keys: NewKeys,
+) {
+  tones = opening + rest + opening
+  for at in 0..=tones.size - keys.size {
+    var changed = copy tones
+    for n, key in keys { changed[at + n].0 = key }
+    found = compare(text_of(tones), text_of(changed))
+    is_as_played = found.shift == 2
+      and found.is_rhythm_kept()
+      and found.edits.all(change => change.removed.size == change.added.size)
+    count = List.filled_by(tones.size, n => tones[n] != changed[n]).count(differs => differs)
+    expect is_as_played or found.edits.size <= 1 or found.notes_listed() < count
+  }
+}
+
+test "notes that come or go together, anywhere, are one difference" (
+  opening: Passage,
+  middle: Passage,
+  rest: Passage,
+) {
+  for size in 1..=middle.size {
+    (long, short) = (text_of(opening + middle[..size] + rest), text_of(opening + rest))
+    for found in [compare(long, short), compare(short, long)] {
+      expect found.edits.size == 1 and found.notes_listed() == size
+    }
+  }
+}
+
 test "notices the accompaniment" {
   over_c = Melody(Phrase { notes: notes.pair(log_of("0 on C3; 0 on G4")) })
   over_d = Melody(Phrase { notes: notes.pair(log_of("0 on A4; 0 on D3")) })
