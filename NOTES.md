@@ -52,8 +52,9 @@
   rule 4, and is listed as "false start of idea N".
 - Breaking off and starting again with no silence is one take, and shows among its differences.
 - A take is a return if another idea has had a take since this one's last.
-- Where a take can be described in several ways, the index gives the one with the fewest differences,
-  and then the smallest change of key. An opening's accompaniment comes and goes with it.
+- Where a take can be described in several ways, the index gives one difference if that's enough, or
+  else about the fewest notes, and then the smallest change of key. So new keys in the same rhythm
+  are changed notes, unless fewer notes came and went. An opening's accompaniment goes with it.
 - A take that starts partway through a tremolo is listed as leaving out an opening if the rest is
   timed the same, to within 5%. Otherwise it's listed as dropping some strokes.
 - On just one or two keys, strokes fit any tempo. So there the index prefers to say that only

@@ -1,5 +1,5 @@
 // Works out how a take differs from the one before it.
-part proofs/differences
+part simplifying, proofs/differences
 
 import ./alignment { Pair, misfit }
 import ./melody { Melody }
@@ -63,6 +63,7 @@ pub fn between(before: Melody, after: Melody) -> Differences {
   claim result.turns(before, after)
 
   accounts = pairing.candidates(before, after)
+    .map(found => simplified(before, after, found))
     .map(found => (account_of(before, after, found), found.unmatched(before, after)))
 
   has_no_beat = melody.is_mostly_tremolo(before, after)
@@ -80,23 +81,32 @@ pub fn between(before: Melody, after: Melody) -> Differences {
   best?.0 else panic("there's always a pairing")
 }
 
-// A lone difference is simple however long it is. Otherwise the notes that are left unmatched count
-// most, or it would be simple to say that all of one take went and all of the other came. Tremolos
-// don't count, since there may be one on every note.
+// A lone difference is simple however long it is, and so are tremolos with nothing else. Otherwise
+// the notes count most, or it would be simple to say that all of one take went and all of the other
+// came. Tremolos don't count, since there may be one on every note.
 fn Differences.complexity(self, unmatched: Int) -> Int {
-  count = @edits.sum(change => change.complexity()) + @longer.size + @shorter.size
+  retimed = @longer.size + @shorter.size
+  count = @edits.sum(change => change.complexity()) + retimed
   if count <= 1 { return count }
-  2 + count - @edits.count(change => change.is_tremolo()) + 2 * unmatched
+  if @is_only_tremolos() and misfit(@speed, 1.0) < same_tempo { return 1 }
+
+  // A note that only changes its key is unmatched in both takes, but it's one note.
+  rekeyed = @edits.filter(change => change.is_in_place()).sum(change => change.added.size)
+  others = @edits.filter(change => not change.is_in_place() and not change.is_tremolo())
+  2 + others.sum(change => change.complexity()) + 2 * (unmatched - rekeyed + retimed)
 }
 
 // Strokes can be paired to fit any tempo. So where there's little else, a new one is suspect.
 fn Differences.doubt(self, is_exact_opening: Bool) -> Int {
-  is_only_tremolos = @is_rhythm_kept() and @edits.all(change => change.is_tremolo())
-  if misfit(@speed, 1.0) < same_tempo and (is_only_tremolos or is_exact_opening) { return 0 }
+  if misfit(@speed, 1.0) < same_tempo and (@is_only_tremolos() or is_exact_opening) { return 0 }
   if misfit(@speed, 1.0) <= noticeable or is_exact_opening { 1 } else { 2 }
 }
 
 fn Differences.is_rhythm_kept(self) -> Bool { @longer.is_empty() and @shorter.is_empty() }
+
+fn Differences.is_only_tremolos(self) -> Bool {
+  @is_rhythm_kept() and @edits.all(change => change.is_tremolo())
+}
 
 fn Differences.is_only_opening(self) -> Bool {
   [change] = @edits else return false
@@ -115,6 +125,8 @@ fn end_in_same_rhythm(before: Outline, after: Outline) -> Bool {
 
   true
 }
+
+fn Edit.is_in_place(self) -> Bool { @removed.size == @added.size }
 
 fn Edit.is_tremolo(self) -> Bool {
   keys = @removed + @added

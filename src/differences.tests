@@ -98,11 +98,16 @@ test "new keys in the same rhythm are listed as just those, or as something simp
     var changed = copy tones
     for n, key in keys { changed[at + n].0 = key }
     found = compare(text_of(tones), text_of(changed))
-    is_as_played = found.shift == 2
+    count = List.filled_by(tones.size, n => tones[n] != changed[n]).count(differs => differs)
+
+    is_as_played = found.shift.abs() <= 2
+      and found.notes_listed() == count
       and found.is_rhythm_kept()
       and found.edits.all(change => change.removed.size == change.added.size)
-    count = List.filled_by(tones.size, n => tones[n] != changed[n]).count(differs => differs)
-    expect is_as_played or found.edits.size <= 1 or found.notes_listed() < count
+
+    // Of two accounts that are as simple, NOTES.md prefers the one in the nearer key.
+    is_simpler = found.edits.size <= 1 or (found.notes_listed(), found.shift.abs()) < (count, 2)
+    expect is_as_played or is_simpler
   }
 }
 
@@ -117,6 +122,16 @@ test "notes that come or go together, anywhere, are one difference" (
       expect found.edits.size == 1 and found.notes_listed() == size
     }
   }
+}
+
+test "a cut is placed by the rhythm, where the keys would let it be at the end" {
+  found = compare("60 60 60 61 62 60 61:3 62:2 60", "60 60 60 61:3 62:2 60")
+  expect (found.edits.size, found.notes_listed(), found.speed) == (1, 3, 1.25)
+}
+
+test "changed keys are preferred to a new tempo that happens to match more of them" {
+  found = compare("60:2 60:2 61 60 60 60 60:2 60:2 61", "61:2 61:2 60 60 60 60 60:2 60:2 61")
+  expect (found.edits.size, found.notes_listed(), found.speed) == (1, 3, 1.25)
 }
 
 test "notices the accompaniment" {

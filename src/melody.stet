@@ -133,6 +133,7 @@ pub fn Melody.is_ornament(self, at: Int) -> Bool { @has_ornament(at, at + 1) }
 pub fn Melody.is_stroke(self, at: Int) -> Bool { @parts[at] == :stroke }
 pub fn Melody.is_trill(self, at: Int) -> Bool { @parts[at] is :partner | :trill }
 pub fn Melody.is_restrike(self, at: Int) -> Bool { @parts[at] == :restrike }
+pub fn Melody.has_restrike(self, from: Int, to: Int) -> Bool { @parts[from..to].has(:restrike) }
 pub fn Melody.has_sweep(self, from: Int, to: Int) -> Bool { @parts[from..to].has(:sweep) }
 
 // Returns how many notes in a row repeat the key at `from`, before the position `to`. A sweep that

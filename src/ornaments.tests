@@ -376,6 +376,11 @@ test "three strokes are a tremolo among others on the same key" {
   ]
 }
 
+test "three strokes on each of two keys are two tremolos, and not one insertion" {
+  expect words("C4 D4:2 C4 D4", "C4 D4:2 {"C4:.333 ".repeat(3)} {"D4:.333 ".repeat(3)}")
+    == [unchanged, "adds an ornament after note 3: C4 C4", "adds an ornament at the end: D4 D4"]
+}
+
 test "tremolos on one key aren't a change of tempo" {
   trembling = "{"C4:.333 C4:.333 C4:.334 ".repeat(3)} C4 {"C4:.25 ".repeat(8)}"
   expect words(trembling, "C4:2 C4 C4 C4:2") == [
@@ -457,6 +462,12 @@ test "a trill is an ornament even if it's barely quicker than its tune" {
   (opening, trill) = ("C4:.5 G4:.5 A4:.5 C5:.5", "D5:.4 E5:.4 ".repeat(3))
   expect words("{opening} D5:2.4", "{opening} {trill}")
     == [unchanged, "adds an ornament at the end: E5 D5 E5 D5 E5"]
+}
+
+test "a trill's second key doesn't make the notes after it a repetition" {
+  trilled = "D4 {"C#4:.1 D4:.1 ".repeat(13)} C#4 C#4 C#4"
+  expect words("D4 C#4:2.6 C#4 C#4 C#4", trilled)[1..]
+    == ["adds an ornament after note 2: {"D4 C#4 ".repeat(6)}and 13 more"]
 }
 
 test "a trill on every note of a tune leaves it one idea" (trill: Trill) {

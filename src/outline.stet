@@ -60,10 +60,10 @@ fn running_sweep_times(top: [Note], parts: [Part], kept: [Int]) -> List<Int> {
 }
 
 fn running_weights(top: [Note], is_spare: [Bool]) -> List<F64> {
-  var totals: List<F64> = [0.0]
+  var totals: List<F64> = [0.0], keys = List<Key>()
   for at, note in top {
-    is_repetition = is_spare[at]
-      or (at >= 3 and note.key == top[at - 2].key and top[at - 1].key == top[at - 3].key)
+    if not is_spare[at] { keys.push(note.key) }
+    is_repetition = is_spare[at] or (keys.last_items(4) is [a, b, c, d] and (a, b) == (c, d))
     totals.push(totals[at] + if is_repetition { repetition_weight } else { 1.0 })
   }
 

@@ -1,5 +1,5 @@
 // Proposes ways to say which note of one take stands for which note of the next.
-import ./alignment { Pair, misfit }
+import ./alignment { Pair, felt_time, misfit }
 import ./melody { Melody }
 import ./outline { Outline }
 
@@ -15,6 +15,7 @@ pub data Stretch { from: Pair, to: Pair }
 
 pub fn Stretch.removed(self) -> Int { @to.before - @from.before - 1 }
 pub fn Stretch.added(self) -> Int { @to.after - @from.after - 1 }
+pub fn Stretch.shared(self) -> Int { min(@removed(), @added()) }
 
 // If either take has a tremolo on the first pair, returns what follows its strokes.
 pub fn Stretch.past_tremolo(self, before: Melody, after: Melody) -> Stretch {
@@ -36,9 +37,11 @@ pub spec fn run_end_to_end(stretches: [Stretch], before: Melody, after: Melody) 
 pub fn Pairing.stretches(self, before: Melody, after: Melody) -> List<Stretch> {
   claim run_end_to_end(result, before, after)
 
-  ends = [Pair { before: -1, after: -1 }]
-    + @pairs
-    + [Pair { before: before.size(), after: after.size() }]
+  past_ends = Pair { before: before.size(), after: after.size() }
+  stretches_between([Pair { before: -1, after: -1 }] + @pairs + [past_ends])
+}
+
+pub fn stretches_between(ends: [Pair]) -> List<Stretch> {
   List.filled_by(ends.size - 1, at => Stretch { from: ends[at], to: ends[at + 1] })
 }
 
@@ -105,6 +108,10 @@ pub fn candidates(before: Melody, after: Melody) -> List<Pairing> {
     found.push(by_alignment(before.played, after.played))
   }
 
+  // Where a tune repeats itself, an alignment can settle on the wrong tempo.
+  found.push(note_for_note(before.plain, after.plain))
+  found.push(around_cut(before.plain, after.plain))
+
   found.filter_map(proposed => (try proposed).completed(before, after))
 }
 
@@ -125,6 +132,44 @@ fn by_endings(before: Outline, after: Outline) -> Pairing? {
     })),
     shift: after.key(j) - before.key(i),
   }
+}
+
+// Pairs the notes in the same places that are the commonest interval apart, if there are as many.
+fn note_for_note(before: Outline, after: Outline) -> Pairing? {
+  if before.size() != after.size() { return none }
+  places = List.filled_by(before.size(), at => Pair { before: at, after: at })
+  by_shift = places.group_by(pair => after.key(pair.after) - before.key(pair.before))
+  commonest = try by_shift.entry_list().max_by(entry => (entry.value.size, -entry.key.abs()))
+  Pairing {
+    pairs: commonest.value.map(pair => as_played(before, after, pair)),
+    shift: commonest.key,
+  }
+}
+
+// Pairs all of the shorter melody, if it's the longer one with something cut out.
+fn around_cut(before: Outline, after: Outline) -> Pairing? {
+  if before.size() == after.size() { return none }
+  shift = after.key(0) - before.key(0)
+  (was, now) = (before.keys().map(key => key + shift), after.keys())
+  size = min(was.size, now.size)
+  head = in_same_rhythm(before, after, was.common_prefix(now).size)
+  if was.last_items(size - head) != now.last_items(size - head) { return none }
+  pairs = List.filled_by(size, n => {
+    if n < head {
+      Pair { before: n, after: n }
+    } else {
+      Pair { before: was.size, after: now.size }.moved(n - size)
+    }
+  })
+
+  Pairing { pairs: pairs.map(pair => as_played(before, after, pair)), shift }
+}
+
+// Returns how many of the first `count` notes keep to the tempo that the first two set.
+fn in_same_rhythm(before: Outline, after: Outline, count: Int) -> Int {
+  paces =
+    List.filled_by(count - 1, at => felt_time(after, at, at + 1) / felt_time(before, at, at + 1))
+  1 + (paces.find_where(pace => misfit(pace, paces[0]) > noticeable) else paces.size)
 }
 
 fn as_played(before: Outline, after: Outline, pair: Pair) -> Pair {
