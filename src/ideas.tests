@@ -40,6 +40,10 @@ test "nor does a wrong note, a new ending or carrying on" {
   expect group_tunes([march, other]) == [[0, 1]]
 }
 
+test "nor does holding the first note" {
+  expect group_tunes([march, "G4:30 C5 C5 D5 E5:2 D5 G5 E5 D5 C5:2"]) == [[0, 1]]
+}
+
 test "nor does starting at the eleventh note of twenty-six" {
   opening = "C4:1.5 A3:.5 C4:.5 C4:.5 C4 G4:2 E4:1.5 G4:.5 E4 G4:.5"
   rest = "G4:.5 D5:.5 A4:.5 C5:2 A4:.5 D4:.25 C4:.25 G3:2 D4 G4 C4 E4:.5 D4:.25 E4:.25 C4 A3"
