@@ -44,6 +44,21 @@ test "nor does holding the first note" {
   expect group_tunes([march, "G4:30 C5 C5 D5 E5:2 D5 G5 E5 D5 C5:2"]) == [[0, 1]]
 }
 
+type Times = Int where 2 <= it <= 2000
+
+test "any one note may be held for any time" (seed: u64, times: Times) {
+  var rng = random.new(seed)
+  lengths = List.filled_by(10, _ => 1 + rng.below(4))
+  keys = phrase_of(each(march, jasmine)).notes.map(note => note.key)
+  plain = List.filled_by(10, at => "{keys[at]}:{lengths[at]}")
+  for at in 0..plain.size {
+    var held = copy plain
+    held[at] = "{keys[at]}:{lengths[at] * times}"
+    expect group_tunes([plain.join(" "), held.join(" ")]) == [[0, 1]]
+    expect group_tunes([held.join(" "), plain.join(" ")]) == [[0, 1]]
+  }
+}
+
 test "nor does starting at the eleventh note of twenty-six" {
   opening = "C4:1.5 A3:.5 C4:.5 C4:.5 C4 G4:2 E4:1.5 G4:.5 E4 G4:.5"
   rest = "G4:.5 D5:.5 A4:.5 C5:2 A4:.5 D4:.25 C4:.25 G3:2 D4 G4 C4 E4:.5 D4:.25 E4:.25 C4 A3"
