@@ -28,6 +28,12 @@ const changed_edge_cost = 0.75
 // An ornament costs much less than a pair scores, so one on every note is still a match.
 const added_note_cost = 0.25
 
+// A step that's this many times too long or too short may be a pause in one of the melodies.
+// Deciding that the first step was one isn't free, or it would excuse another rhythm. That's only
+// charged at the end, so that the chain isn't dropped for one that keeps the wrong pace.
+const pause_misfit = 2.5
+const opening_pause_cost = 0.5
+
 // This only breaks ties, in favor of a melody that ends at the same place.
 const overhang_cost = 0.1
 
@@ -50,8 +56,24 @@ type Pace { least: F64, most: F64 }
 
 fn Pace.nearest(self, pace: F64) -> F64 { pace.clamp(@least, @most) }
 
-// The end of a chain, with the pace that it has lately had.
-type Link { pair: Pair, shift: Int, score: F64, pace: Pace?, previous: Int? }
+// How many times faster or slower than this range the other one is. It's 1 if they overlap.
+fn Pace.misfit(self, other: Pace) -> F64 {
+  least = @nearest(other.least)
+  misfit(other.nearest(least), least)
+}
+
+// The end of a chain, with the pace that it has lately had. If its only two steps are far apart in
+// pace, either may be a pause, so `other_pace` has the second's until the third step decides.
+type Link {
+  pair: Pair,
+  shift: Int,
+  score: F64,
+  pace: Pace?,
+  other_pace: Pace? = none,
+  opens_with_pause: Bool = false,
+  steps: Int = 0,
+  previous: Int?,
+}
 
 // `waiting` has the chains that end at each note of `before`. They move to `links` once extended.
 type Search {
@@ -178,7 +200,7 @@ fn Search.step(self, link: Link, previous: Int, pair: Pair) -> Link {
   points =
     min(@before.weight(pair.before, pair.before + 1), @after.weight(pair.after, pair.after + 1))
   step_pace = @pace(link.pair, pair)
-  pace = link.pace else step_pace
+  pace = link.pace_for(step_pace)
 
   // Of the paces that the chain may have had, keep those that suit this step best.
   (least, most) = (pace.nearest(step_pace.least), pace.nearest(step_pace.most))
@@ -192,7 +214,23 @@ fn Search.step(self, link: Link, previous: Int, pair: Pair) -> Link {
   // The pace follows rubato, but one hesitation only moves it a little.
   drift = (played / least).clamp(0.7, 1.4).sqrt()
   new_pace = Pace { least: least * drift, most: most * drift }
-  Link { pair, shift: link.shift, score: link.score + points - cost, pace: new_pace, previous }
+  is_in_doubt = link.steps == 1 and misfit(played, least) > pause_misfit
+  Link {
+    pair,
+    shift: link.shift,
+    score: link.score + points - cost,
+    pace: new_pace,
+    other_pace: if is_in_doubt { step_pace } else { none },
+    opens_with_pause: link.opens_with_pause or link.other_pace == pace,
+    steps: link.steps + 1,
+    previous,
+  }
+}
+
+// Returns the pace that the chain's next step is judged by.
+fn Link.pace_for(self, step: Pace) -> Pace {
+  pace = @pace else return step
+  if @other_pace is some(other) and other.misfit(step) < pace.misfit(step) { other } else { pace }
 }
 
 fn Search.pace(self, from: Pair, to: Pair) -> Pace {
@@ -238,6 +276,7 @@ fn Search.final_score(self, link: Link) -> F64 {
   link.score
     - changed_edge_cost * min(left_out, added)
     - overhang_cost * min((left_out - added).abs(), 1.0)
+    - if link.opens_with_pause { opening_pause_cost } else { 0.0 }
 }
 
 fn Search.best(self) -> Alignment {
