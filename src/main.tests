@@ -128,6 +128,15 @@ test "each failure has its message and exit code" with scenarios {
   })
 }
 
+test "a comment doesn't swallow a log whose lines end in carriage returns" with scenarios {
+  with_tool(() => {
+    expect run_command("", input: "# night one\r1 on C4\r2 off C4\r") == CommandResult {
+      exit_code: 1,
+      stderr: "takes: line 1: expected a line feed after the carriage return\n",
+    }
+  })
+}
+
 test "a reader that goes away ends the tool with 141" with scenarios {
   with_tool(() => {
     process = start_command("night.log")
