@@ -137,6 +137,35 @@ test "a comment doesn't swallow a log whose lines end in carriage returns" with 
   })
 }
 
+table LineEnd | text: Str {
+  unix        | "\n"
+  windows     | "\r\n"
+  doubled     | "\r\r\n"
+  swapped     | "\n\r"
+  bare        | "\r"
+}
+
+table Line  | text: Str        | presses: Int {
+  blank     | ""               | 0
+  comment   | "# again"        | 0
+  press     | "1 on C4"        | 1
+  annotated | "1 on C4 # soft" | 1
+}
+
+test "however its lines end, every press is read or the log is refused" (
+  lines: List<(Line, LineEnd)>,
+) with scenarios {
+  input = lines.map(((line, end)) => "{line.text}{end.text}").join("")
+  with_tool(() => {
+    outcome = run_command("--notes", input: input)
+    if outcome.exit_code == 0 {
+      expect outcome.stdout.count("C4") == lines.sum(entry => entry.0.presses)
+    } else {
+      expect outcome.exit_code == 1 and lines.any(entry => entry.1 == :bare)
+    }
+  })
+}
+
 test "a reader that goes away ends the tool with 141" with scenarios {
   with_tool(() => {
     process = start_command("night.log")
