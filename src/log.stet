@@ -21,6 +21,7 @@ pub table Problem | message: LogLine {
   bad_key         | "expected a key from 0 to 127, or a name such as F#4"
   bad_velocity    | "expected a velocity from 0 to 127"
   bad_pedal       | "expected down, up or a pedal position from 0 to 127"
+  bad_line_end    | "expected a line feed after the carriage return"
   backward        | "the time is earlier than the event before it"
 }
 
@@ -35,6 +36,9 @@ pub fn Log.add(edit self, event: Event) {
 }
 
 pub fn Log.add_line(edit self, text: [u8], line: Size) {
+  // These are really several lines, and a comment in one would hide the rest.
+  if text.trim().has('\r') { fail Problem.bad_line_end }
+
   // A # inside a word is a sharp, and not a comment.
   all_words = text.words().list()
   words = all_words[..all_words.find_where(word => word.starts_with("#")) else all_words.size]
