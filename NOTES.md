@@ -6,8 +6,21 @@
 - **On just one or two keys, is it a new tempo or a tremolo?** Three slow strokes against nine quick
   ones are either the same tempo with tremolos (rule 6), or a faster take with an opening put before
   it (rule 7). Where both fit, it's listed as tremolos.
-- **Should a replay that's lost a release still be one phrase?** A guess goes by the notes around it,
-  so it can end a long note early, and leave a silence that cuts the phrase. It's cut there.
+- **Should a replay that's lost a release still be one phrase?** A guess goes by the notes around
+  it, so it can end a long note early, and leave a silence that cuts the phrase. It's cut there.
+- **Is the top voice always the tune?** It's taken to be. So a tune under one held high key is a
+  fragment, and a bass that's struck in the gaps of a detached tune is listed as ornaments. The
+  other way is to split the keyboard at a key that you'd name.
+- **Should moving the accompaniment count as a difference?** The same keys in the same order, on
+  other beats, are listed as "same notes and rhythm".
+- **How much of an idea can be rewritten?** Four to eight changed notes in a row make a new idea
+  about one time in twenty, and so can playing only its second half. Allowing more would join more
+  tunes.
+- **Are README.md's limits on ornaments good enough for rule 6?** A fifteen-note sweep that's slower
+  than four notes a second can make a new idea, and so can a turn that goes on for over 24 notes.
+  Tunes that differ only in a quick run, or in the length of the note before a sweep, are one idea.
+- **Can the recorder log a key's release just after its next press, at the same time?** That release
+  goes to the new press, so the new note has no length, which can cut the phrase.
 
 ## Rules that must always hold
 1. Every key I pressed becomes exactly one note.
@@ -30,17 +43,17 @@
   catching it a little late, doesn't end a phrase.
 - Phrases are compared by their top voice. A note in a chord, or under a higher key that's held, is
   accompaniment, and the index only says whether those keys or their order changed.
-- A note is under a higher key if they're down together for two thirds of the shorter one, unless the
-  higher comes in late. If it's over an octave below, a third of its own length is enough, and it
-  doesn't matter which came first.
-- A sweep's keys may overlap, but if each is still down four notes later, it's a rolled chord. A lower
-  key that's held through a tremolo's strokes is accompaniment.
+- A note is under a higher key if they're down together for two thirds of the shorter one, unless
+  the higher comes in late. If it's over an octave below, a third of its own length is enough, and
+  it doesn't matter which came first.
+- A sweep's keys may overlap, but if each is still down four notes later, it's a rolled chord. A
+  lower key that's held through a tremolo's strokes is accompaniment.
 - The usual note that a sweep is measured against is the phrase's median time between notes, with
   each tremolo, quick run and trill counted once.
 - A false start's notes are counted without its sweeps, tremolos and trills. The index lists and
   numbers every note of the top voice, ornaments too.
-- A take may begin anywhere in its idea's first half, if its first five notes are right and it's over
-  half as long. Playing only an idea's second half can make a new idea.
+- A take may begin anywhere in its idea's first half, if its first five notes are right and it's
+  over half as long. Playing only an idea's second half can make a new idea.
 - A phrase joins the earlier one that it's most like, so an idea can drift over a night.
 - A group whose melodies have only one or two notes is listed under Fragments, and isn't an idea.
 - A false start is the opening of its idea's last take, or has at most seven notes and opens one of
@@ -51,6 +64,7 @@
 - If an exact replay of one idea's false start leads into another idea, it stays in its group, by
   rule 4, and is listed as "false start of idea N".
 - Breaking off and starting again with no silence is one take, and shows among its differences.
+  After more than 24 notes, it's listed as notes added at the start.
 - A take is a return if another idea has had a take since this one's last.
 - Where a take can be described in several ways, the index gives one difference if that's enough, or
   else about the fewest notes, and then the smallest change of key. So new keys in the same rhythm
