@@ -89,6 +89,11 @@ test "tunes that share a sweep are filed as they are without it" (a: Tune, b: Tu
 const up = "C3:.1 D3:.1 E3:.1 G3:.1 A3:.1 C4:.1 D4:.1 E4:.1"
 const down = "A6:.1 G6:.1 E6:.1 D6:.1 C6:.1 A5:.1"
 
+test "a sweep that lands on a tune's repeated key isn't one more stroke of it" {
+  sweep = "G3:.1 A3:.1 B3:.1 C4:.1 D4:.1"
+  expect filing(["{sweep} D4 D4 D4 C#4", "{sweep} C#4 C4 C#4"]) == [[(0, true)], [(1, true)]]
+}
+
 test "a sweep may turn round, or come inside the tune or after it" {
   (swept, place) = each(
     ("{up} {down} {march}", "at the start: C3 D3 E3 G3 A3 C4 D4 E4 A6 G6 E6 D6 and 2 more"),
