@@ -91,10 +91,15 @@ pub fn Melody.new(phrase: Phrase) -> Melody {
     }),
     accompaniment,
     has_quick_strokes,
-    may_have_tremolo: has_quick_strokes
-      or top.chunks_by(note => note.key).any(row => row.size >= slow_tremolo_strokes),
+    may_have_tremolo: has_quick_strokes or has_slow_strokes(top, parts),
     parts,
   }
+}
+
+// A sweep that lands on a key, or sets off from it, isn't one of its strokes.
+fn has_slow_strokes(top: [Note], parts: [Part]) -> Bool {
+  keys = List.filled_by(top.size, at => (top[at].key, parts[at] == :sweep))
+  keys.chunks_by(key => key).any(row => row.size >= slow_tremolo_strokes)
 }
 
 // `notes.pair` proves this of a night's notes.
