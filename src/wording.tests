@@ -28,7 +28,7 @@ test "a change of tempo is listed from 5%, and of one note's length from about 3
 test "a new accompaniment" {
   over_bass = Melody(playing.over_bass(phrase_of(plain), [1000]))
   expect describe(differences.between(Melody(phrase_of(plain)), over_bass), over_bass.size())
-    == ["same key, same tempo", "different notes under the melody"]
+    == ["same key, same tempo", "different notes in the accompaniment"]
 }
 
 test "a changed note is compared in the new key" {
