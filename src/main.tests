@@ -1,7 +1,10 @@
 // These tests run the real main on a simulated machine.
 import server/scenarios { CommandResult, run_command, start_command }
 import ./pitch
-import ./playing { Move, Wait, detached_log, jasmine, log_of_moves, log_text, march, phrase_of }
+import ./playing {
+  Move, Wait, detached_log, detached_notes, jasmine, log_of_moves, log_of_notes, log_text, march,
+  phrase_of,
+}
 
 fn with_tool(scene: fn()) {
   scenarios.run(main, autostart: false, files: [("night.log", "1 on C4\r\n2 off C4\r\n")], scene)
@@ -404,6 +407,100 @@ test "a trill on the first note is no stumble" with scenarios {
         0:00:10  take 2, 20 notes from line 19
                    same key, same tempo
                    adds an ornament after note 1: E5 D5 E5 D5 E5 D5 E5 D5 E5 D5 E5
+
+      """
+  })
+}
+
+const sketch = "E4 G4 A4 C5 A4 G4 D4 E4"
+
+// Holds each of the keys from one time to another.
+fn held(keys: [(Str, Int, Int)]) -> List<notes.Note> {
+  keys.map(
+    ((key, start, end)) => playing.pressed(pitch.parse(key) else panic("not a key"), start, end)
+  )
+}
+
+test "a tune under a held high key is a take of that tune" with scenarios {
+  played = detached_notes(sketch, 1000)
+    + held([("E6", 10_000, 14_000)])
+    + detached_notes(sketch, 10_000)
+    + detached_notes(sketch, 20_000, shift: 2)
+  with_tool(() => {
+    expect index_for(log_of_notes(played)) == """
+      1 idea in 3 phrases, from 25 notes.
+
+      Idea 1: E4 G4 A4 C5 A4 G4 D4 E4
+        0:00:01  take 1, 8 notes from line 1
+        0:00:10  take 2, 9 notes from line 17
+                   same key, same tempo
+                   different notes in the accompaniment
+        0:00:20  take 3, 8 notes from line 35
+                   up 2 semitones, same tempo
+                   different notes in the accompaniment
+
+      """
+  })
+}
+
+test "two tunes under the same held keys are two ideas" with scenarios {
+  played = held([("E6", 1000, 3000), ("D6", 3000, 5000)])
+    + detached_notes(sketch, 1000)
+    + held([("E6", 10_000, 12_000), ("D6", 12_000, 14_000)])
+    + detached_notes("D5:1.5 C5:.5 A4:2 G4:.5 E4:.5 G4 C4:2", 10_000)
+    + held([("G6", 20_000, 21_600), ("F6", 21_600, 23_200)])
+    + detached_notes(sketch, 20_000, shift: 3, beat: 400)
+  with_tool(() => {
+    expect index_for(log_of_notes(played)) == """
+      2 ideas in 3 phrases, from 29 notes.
+
+      Idea 1: E4 G4 A4 C5 A4 G4 D4 E4
+        0:00:01  take 1, 10 notes from line 1
+        0:00:20  take 2, 10 notes from line 39
+                   a return, 0:00:19 after the last take
+                   up 3 semitones, 25% faster, same notes and rhythm
+
+      Idea 2: D5 C5 A4 G4 E4 G4 C4
+        0:00:10  take 1, 9 notes from line 21
+
+      """
+  })
+}
+
+test "it takes three notes under a held key to make a tune" with scenarios {
+  played = ["C4", "E4", "G4", "C5"].flat_map(key => held([(key, 1000, 1900)]))
+    + held([("E6", 5000, 6500), ("E6", 10_000, 11_500)])
+    + detached_notes("C4 D4", 5000)
+    + detached_notes("A4 G4 D4", 10_000)
+  with_tool(() => {
+    expect index_for(log_of_notes(played)) == """
+      1 idea in 3 phrases, from 11 notes.
+
+      Idea 1: A4 G4 D4
+        0:00:10  take 1, 4 notes from line 15
+
+      Fragments, too short to compare
+        0:00:01  fragment, 4 notes from line 1
+                   C5
+        0:00:05  fragment, 3 notes from line 9
+                   E6
+
+      """
+  })
+}
+
+test "a last note that outlasts the held key stays in the tune" with scenarios {
+  played =
+    detached_notes(sketch, 1000) + held([("E6", 10_000, 13_450)]) + detached_notes(sketch, 10_000)
+  with_tool(() => {
+    expect index_for(log_of_notes(played)) == """
+      1 idea in 2 phrases, from 17 notes.
+
+      Idea 1: E4 G4 A4 C5 A4 G4 D4 E4
+        0:00:01  take 1, 8 notes from line 1
+        0:00:10  take 2, 9 notes from line 17
+                   same key, same tempo
+                   different notes in the accompaniment
 
       """
   })

@@ -61,6 +61,19 @@ pub fn over_bass(phrase: Phrase, times: [Int]) -> Phrase {
   Phrase { notes: (phrase.notes + bass).sorted_by(note => note.start) }
 }
 
+pub fn pressed(key: Int, start: Int, end: Int) -> Note {
+  Note { key, start, end, is_guessed: false, line: 1 }
+}
+
+// Plays a tune with a little air after each note.
+pub fn detached_notes(tune: Str, start: Int, shift: Int = 0, beat: Int = 500) -> List<Note> {
+  phrase_of(tune, shift, beat, start).notes
+    .map(note => Note { ..note, end: note.start + (note.length() * 9 + 5) / 10 })
+}
+
+// Plays the notes of both hands as one phrase.
+pub fn together(played: [Note]) -> Phrase { Phrase { notes: played.sorted_by(note => note.start) } }
+
 fn to_milliseconds(beats: F64, beat: Int) -> Int {
   (beats * F64(beat)).round().to_int() else panic("too long")
 }
@@ -93,15 +106,16 @@ pub fn log_text(played: [Phrase]) -> Text {
 
 // Writes the log of tunes that start at these times, with a little air after each note.
 pub fn detached_log(tunes: [(Int, Str)]) -> Text {
-  var text = ""
-  for (start, tune) in tunes {
-    for note in phrase_of(tune, 0, 800, start).notes {
-      text.add("{seconds(note.start)} on {pitch.name(note.key)}\n")
-      text.add("{seconds(note.start + (note.length() * 9 + 5) / 10)} off {pitch.name(note.key)}\n")
-    }
-  }
+  log_of_notes(tunes.flat_map(((start, tune)) => detached_notes(tune, start, beat: 800)))
+}
 
-  text
+// Writes the log of these notes, which may overlap.
+pub fn log_of_notes(played: [Note]) -> Text {
+  events = played.flat_map(note => [(note.start, "on", note.key), (note.end, "off", note.key)])
+  events
+    .sorted_by(event => event.0)
+    .map(((time, word, key)) => "{seconds(time)} {word} {pitch.name(key)}\n")
+    .join("")
 }
 
 pub fn seconds(milliseconds: Int) -> Text {
