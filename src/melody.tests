@@ -1,5 +1,7 @@
 import ./pitch
-import ./playing { Beats, Degree, Move, Wait, log_of, log_of_moves, phrase_of, tune_of }
+import ./playing {
+  Beats, Degree, Move, Wait, log_of, log_of_moves, phrase_of, pressed, together, tune_of,
+}
 
 fn top_voice(text: Str) -> Text {
   tune = Melody(Phrase { notes: notes.pair(log_of(text)) })
@@ -71,4 +73,51 @@ test "but a tune may leap down any distance, even legato" (key: BassKey, held: H
     .map(note => Note { ..note, end: note.start + note.length() * (held + 20) / 100 })
 
   expect Melody(Phrase { notes: tune }).played.notes == tune
+}
+
+type HighKey = Int where 73 <= it <= 108
+type Overhang = Int where 0 <= it <= 3000
+
+// The held keys come in this long before the tune, and the last stays down this long after it.
+data Descant { first: HighKey, second: HighKey, lead: Overhang, tail: Overhang }
+
+test "a tune is the melody under any one or two held keys, wherever they change" (
+  tones: Tune,
+  held: HeldPercent,
+  above: Descant,
+  bass_key: BassKey?,
+) {
+  tune = phrase_of(tune_of(tones), start: above.lead).notes
+    .map(note => Note { ..note, end: note.end - 500 + 5 * held })
+  bass = [bass_key].filter_map(key => pressed(try key, above.lead + 100, above.lead + 400))
+  last = tune[tune.size - 1]
+  end = last.end + above.tail
+  var descants: List<List<Note>> = [
+    [pressed(above.first, 0, end)],
+    [pressed(above.first, 0, last.start)],
+  ]
+  for note in tune[1..] {
+    descants.push([pressed(above.first, 0, note.start), pressed(above.second, note.start, end)])
+  }
+
+  for descant in descants {
+    found = Melody(together(tune + bass + descant))
+    expect found.played.notes == tune
+    expect found.accompaniment == together(bass + descant).notes
+  }
+}
+
+test "but three high notes are the tune, even a tremolo's strokes" {
+  above = phrase_of(each("E6 D6 E6:2", "E6:.25 E6:.25 E6:3.5")).notes
+  expect Melody(together(above + phrase_of("E4 G4 A4 C5").notes)).played.notes == above
+}
+
+test "and so is the top of a held chord, since keys are set aside only once" {
+  chord = [pressed(88, 0, 2000), pressed(84, 0, 2000)]
+  expect Melody(together(chord + phrase_of("E4 G4 A4 C5").notes)).played.notes == chord[..1]
+}
+
+test "a broken chord under two long notes is taken for the tune" {
+  broken = phrase_of("C3 E3 G3 B2 D3 G3").notes
+  expect Melody(together(phrase_of("E5:3 D5:3").notes + broken)).played.notes == broken
 }
