@@ -8,9 +8,6 @@
   it (rule 7). Where both fit, it's listed as tremolos.
 - **Should a replay that's lost a release still be one phrase?** A guess goes by the notes around
   it, so it can end a long note early, and leave a silence that cuts the phrase. It's cut there.
-- **Is the top voice always the tune?** It's taken to be. So a tune under one held high key is a
-  fragment, and a bass that's struck in the gaps of a detached tune is listed as ornaments. The
-  other way is to split the keyboard at a key that you'd name.
 - **Should moving the accompaniment count as a difference?** The same keys in the same order, on
   other beats, are listed as "same notes and rhythm".
 - **How much of an idea can be rewritten?** Four to eight changed notes in a row make a new idea
@@ -33,6 +30,7 @@
 7. The differences listed for a take are the real ones from the take before. If it's that take with
    only its opening left out, or only an opening put before it, that's its one difference, apart
    from key and tempo.
+8. Each note that I played is in its phrase's melody or its accompaniment, exactly once.
 
 ## Other rules
 - A release belongs to its key's latest press. One with no press is ignored, and counted.
@@ -41,17 +39,18 @@
   pressed more than 50 ms after it.
 - A silence is an unbroken time with no key down and the pedal up. So changing the pedal, or
   catching it a little late, doesn't end a phrase.
-- Phrases are compared by their top voice. A note in a chord, or under a higher key that's held, is
-  accompaniment, and the index only says whether those keys or their order changed.
+- A note in a chord, or under a higher key that's held, isn't in the top voice. Of the
+  accompaniment, the index only says whether its keys or their order changed.
 - A note is under a higher key if they're down together for two thirds of the shorter one, unless
   the higher comes in late. If it's over an octave below, a third of its own length is enough, and
-  it doesn't matter which came first.
+  it doesn't matter which came first. A held key is only set aside if a note is under it in this
+  sense, so a legato overlap isn't enough.
 - A sweep's keys may overlap, but if each is still down four notes later, it's a rolled chord. A
   lower key that's held through a tremolo's strokes is accompaniment.
 - The usual note that a sweep is measured against is the phrase's median time between notes, with
   each tremolo, quick run and trill counted once.
 - A false start's notes are counted without its sweeps, tremolos and trills. The index lists and
-  numbers every note of the top voice, ornaments too.
+  numbers every note of the melody, ornaments too.
 - A take may begin anywhere in its idea's first half, if its first five notes are right and it's
   over half as long. Playing only an idea's second half can make a new idea.
 - A phrase joins the earlier one that it's most like, so an idea can drift over a night.

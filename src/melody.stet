@@ -1,4 +1,5 @@
-// Picks out a phrase's top voice, which is what phrases are compared by.
+// Picks out a phrase's melody, which is what phrases are compared by. It's the top voice, once any
+// keys that are only held above it have been set aside.
 import ./notes { Note, chord_spread }
 import ./ornaments { Part }
 import ./outline { Outline }
@@ -13,7 +14,7 @@ const slow_tremolo_strokes = 4
 // Keys that are more than this many semitones apart, and down together, are played by two hands.
 const hand_span = 12
 
-// The top voice has one note at a time. `played` is all of it, and `plain` leaves out its
+// The melody has one note at a time. `played` is all of it, and `plain` leaves out its
 // ornaments. `bare` also leaves out repeated notes, since a tremolo runs those together.
 pub type Melody {
   pub readonly played: Outline,
@@ -49,7 +50,7 @@ pub type Melody {
     @bare.positions.has(at) or (at > 0 and @played.notes[at - 1].key == @played.notes[at].key)
   }
 
-// Each of the phrase's notes is in the top voice or the accompaniment, exactly once.
+// Each of the phrase's notes is in the melody or the accompaniment, exactly once.
 pub spec fn Melody.is_made_of(self, phrase: Phrase) -> Bool {
   is_permutation(@played.notes + @accompaniment, phrase.notes)
 }
@@ -57,13 +58,18 @@ pub spec fn Melody.is_made_of(self, phrase: Phrase) -> Bool {
 pub fn Melody.new(phrase: Phrase) -> Melody {
   claim result.is_made_of(phrase)
 
-  // The top voice stays in order, and never loses a note that sounds alone or on top.
+  // The melody stays in order, and never loses a note that sounds alone. It loses at most two that
+  // sound on top.
+  spec held = find_held_keys(phrase.notes).map(at => phrase.notes[at])
+  claim held.size <= 2
   claim if is_in_order(phrase.notes) {
-    is_in_order(result.played.notes)
-      and every note in result.accompaniment { is_under_another(phrase.notes, note) }
+    is_in_order(result.played.notes) and every note in result.accompaniment {
+      is_under_another(phrase.notes, note)
+        or (held.has(note) and is_over_another(phrase.notes, note))
+    }
   }
 
-  is_hidden = find_hidden(phrase.notes)
+  is_accompaniment = find_hidden_without(phrase.notes, find_held_keys(phrase.notes))
   var top = List<Note>(), accompaniment = List<Note>()
   for at, note in phrase.notes {
     invariant is_permutation(top + accompaniment, phrase.notes[..at])
@@ -73,7 +79,7 @@ pub fn Melody.new(phrase: Phrase) -> Melody {
       }
     }
 
-    if is_hidden[at] { accompaniment.push(note) } else { top.push(note) }
+    if is_accompaniment[at] { accompaniment.push(note) } else { top.push(note) }
   }
 
   parts = ornaments.find_parts(top)
@@ -112,6 +118,12 @@ spec fn is_in_order(played: [Note]) -> Bool {
 spec fn is_under_another(played: [Note], note: Note) -> Bool {
   any other in played {
     other.key > note.key and other.start <= note.end and note.start <= other.end
+  }
+}
+
+spec fn is_over_another(played: [Note], note: Note) -> Bool {
+  any other in played {
+    other.key < note.key and other.start <= note.end and note.start <= other.end
   }
 }
 
@@ -156,6 +168,44 @@ pub fn is_mostly_tremolo(a: Melody, b: Melody) -> Bool {
   (a.has_quick_strokes or b.has_quick_strokes) and max(a.bare.size(), b.bare.size()) < fewest_notes
 }
 
+// A top voice that's too short for a tune may be keys that are held over one. Returns their
+// positions, if it is.
+fn find_held_keys(played: [Note]) -> List<Int> {
+  claim result.size <= 2 and every at in result { 0 <= at < played.size }
+  claim if is_in_order(played) {
+    every at in result { is_over_another(played, played[at]) }
+  }
+
+  is_hidden = find_hidden(played)
+  positions = List.filled_by(played.size, at => at)
+  top = positions.filter(at => not is_hidden[at])
+  if top.size >= fewest_notes { return [] }
+  held = top.filter(at => positions.any(other => is_over(played, at, other)))
+  tune_size = find_hidden_without(played, held).count(is_left_out => not is_left_out)
+  if tune_size >= fewest_notes { held } else { [] }
+}
+
+// Marks the notes at these positions, and those that are hidden among the rest.
+fn find_hidden_without(played: [Note], set_aside: [Int]) -> List<Bool> {
+  claim result.size == played.size
+  claim if is_in_order(played) {
+    every at, note in played {
+      if result[at] { set_aside.has(at) or is_under_another(played, note) }
+    }
+  }
+
+  rest = List.filled_by(played.size, at => at).filter(at => not set_aside.has(at))
+  is_hidden = find_hidden(rest.map(at => played[at]))
+  var is_left_out = List.filled(played.size, true)
+  for n, at in rest {
+    invariant every k in 0..n { is_left_out[rest[k]] == is_hidden[k] }
+
+    is_left_out[at] = is_hidden[n]
+  }
+
+  is_left_out
+}
+
 // Only a higher note can hide another, so the highest is always left.
 fn find_hidden(played: [Note]) -> List<Bool> {
   claim result.size == played.size
@@ -170,15 +220,20 @@ fn find_hidden(played: [Note]) -> List<Bool> {
     held.retain(earlier => played[earlier].end >= note.start and played[earlier].key != note.key)
     if ornaments.is_under_tremolo(played, at) { is_hidden[at] = true }
     for earlier in held {
-      if ornaments.are_swept_together(played, earlier, at) { continue }
-      if hides(played[earlier], note) { is_hidden[at] = true }
-      if hides(note, played[earlier]) { is_hidden[earlier] = true }
+      if is_over(played, earlier, at) { is_hidden[at] = true }
+      if is_over(played, at, earlier) { is_hidden[earlier] = true }
     }
 
     held.push(at)
   }
 
   is_hidden
+}
+
+// A sweep's keys hide nothing of each other, however they overlap.
+fn is_over(played: [Note], upper: Int, lower: Int) -> Bool {
+  hides(played[upper], played[lower])
+    and not ornaments.are_swept_together(played, min(upper, lower), max(upper, lower))
 }
 
 // A note is hidden in a chord, or under a held note. The overlaps of legato playing hide nothing.

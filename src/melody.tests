@@ -121,3 +121,8 @@ test "a broken chord under two long notes is taken for the tune" {
   broken = phrase_of("C3 E3 G3 B2 D3 G3").notes
   expect Melody(together(phrase_of("E5:3 D5:3").notes + broken)).played.notes == broken
 }
+
+test "a last note isn't set aside for overlapping the one before it" {
+  tune = [pressed(64, 0, 600), pressed(62, 500, 1100), pressed(67, 1000, 1500)]
+  expect Melody(together(tune + [pressed(88, 0, 1000)])).played.notes == tune
+}
