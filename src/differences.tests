@@ -1,5 +1,5 @@
 import random
-import ./playing { Tones, log_of, march, phrase_of, tune_of }
+import ./playing { Tones, log_of, march, phrase_of, pressed, together, tune_of }
 import ./notes
 import ./phrases { Phrase }
 
@@ -256,4 +256,11 @@ test "an opening's accompaniment comes and goes with it" {
   expect not between(later, whole).is_accompaniment_changed
   thinner = Melody(playing.over_bass(phrase_of(march), [2000]))
   expect between(whole, thinner).is_accompaniment_changed
+}
+
+test "a key that's held over both takes doesn't go with the opening" {
+  (whole, later) = (phrase_of("D5 A4 {march}").notes, phrase_of(march).notes)
+  before = Melody(together(whole + [pressed(88, 0, 7000), pressed(36, 500, 900)]))
+  after = Melody(together(later + [pressed(88, 0, 6000)]))
+  expect not between(before, after).is_accompaniment_changed
 }
