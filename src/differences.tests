@@ -264,3 +264,26 @@ test "a key that's held over both takes doesn't go with the opening" {
   after = Melody(together(later + [pressed(88, 0, 6000)]))
   expect not between(before, after).is_accompaniment_changed
 }
+
+type Drone = Int where 30 <= it <= 39 or 84 <= it <= 96
+type OpeningBass = List<BassKey> where 1 <= it.size <= 4
+
+test "an opening's bass goes with it, whatever key is held above or below" (
+  drone: Drone,
+  early: OpeningBass,
+  bass: BassLine,
+) {
+  opening = "D5 A4 E5 B4"
+  rest = phrase_of(march, start: 2000).notes
+    + List.filled_by(bass.size, at => pressed(bass[at], 2000 + at * 400, 2100 + at * 400))
+  lead_in = phrase_of(opening).notes
+    + List.filled_by(early.size, at => pressed(early[at], at * 500, at * 500 + 100))
+  whole = Melody(together([pressed(drone, 0, 8000)] + lead_in + rest))
+
+  // The held key may go with the opening too, but another in its place is a change.
+  (keys, is_changed) = each<(List<Int>, Bool)>(([drone], false), ([], false), ([drone - 1], true))
+  held = keys.map(key => pressed(key, 2000, 8000))
+  later = Melody(together(held + rest))
+  expect between(whole, later).is_accompaniment_changed == is_changed
+  expect between(later, whole).is_accompaniment_changed == is_changed
+}
