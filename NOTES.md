@@ -67,7 +67,8 @@
 - A take is a return if another idea has had a take since this one's last.
 - Where a take can be described in several ways, the index gives one difference if that's enough, or
   else about the fewest notes, and then the smallest change of key. So new keys in the same rhythm
-  are changed notes, unless fewer notes came and went. An opening's accompaniment goes with it.
+  are changed notes, unless fewer notes came and went. An opening's accompaniment goes with it,
+  apart from a key that's held on into the rest and is in the other take too.
 - A take that starts partway through a tremolo is listed as leaving out an opening if the rest is
   timed the same, to within 5%. Otherwise it's listed as dropping some strokes.
 - On just one or two keys, strokes fit any tempo. So there the index prefers to say that only

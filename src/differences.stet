@@ -157,8 +157,8 @@ fn account_of(before: Melody, after: Melody, found: Pairing) -> Differences {
 }
 
 fn Comparison.is_accompaniment_changed(self, first: Pair) -> Bool {
-  was = accompaniment_from(@before, first.before, @after)
-  now = accompaniment_from(@after, first.after, @before)
+  was = accompaniment_from(@before, first.before, @after, @shift)
+  now = accompaniment_from(@after, first.after, @before, -@shift)
   was.map(note => note.key + @shift) != now.map(note => Int(note.key)) or is_reordered(was, now)
 }
 
@@ -180,14 +180,23 @@ fn is_reordered(was: [Note], now: [Note]) -> Bool {
   false
 }
 
-// Returns the notes under a melody, by key and then by time. If it has more of them than the other
-// take, those before its note at `first` are left out, since they came with a listed opening.
-fn accompaniment_from(tune: Melody, first: Int, other: Melody) -> List<Note> {
-  under = tune.accompaniment
-  early =
-    under.count(note => first > 0 and note.start < tune.played.notes[first].start - chord_spread)
-  extra = max(under.size - other.accompaniment.size, 0)
-  under[min(early, extra)..].sorted_by(note => note.key)
+// Returns a take's accompaniment, by key and then by time. If it has more notes than the other
+// take's, which is `shift` higher, those before its note at `first` are left out, since they came
+// with a listed opening. One that's held on stays, if the other take has it too.
+fn accompaniment_from(tune: Melody, first: Int, other: Melody, shift: Int) -> List<Note> {
+  begins = tune.played.notes[first].start
+  var kept = List<Note>(), extra = tune.accompaniment.size - other.accompaniment.size
+  for note in tune.accompaniment {
+    is_dropped = extra > 0
+      and first > 0
+      and note.start < begins - chord_spread
+      and (note.end <= begins
+        or tune.accompaniment.count(own => own.key == note.key and own.end > begins)
+          > other.accompaniment.count(theirs => theirs.key == note.key + shift))
+    if is_dropped { extra -= 1 } else { kept.push(note) }
+  }
+
+  kept.sorted_by(note => note.key)
 }
 
 // Returns the steps from one note to the next that both melodies have, even if the keys differ.
