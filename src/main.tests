@@ -505,3 +505,77 @@ test "a last note that outlasts the held key stays in the tune" with scenarios {
       """
   })
 }
+
+test "a bass on other beats is a different rhythm" with scenarios {
+  played = detached_notes(sketch, 1000)
+    + held([("C3", 1000, 1100), ("G2", 3000, 3100)])
+    + detached_notes(sketch, 10_000)
+    + held([("C3", 10_500, 10_600), ("G2", 12_500, 12_600)])
+    + detached_notes(sketch, 20_000, shift: 2, beat: 400)
+    + held([("D3", 20_400, 20_500), ("A2", 22_000, 22_100)])
+    + detached_notes(sketch, 30_000, shift: 2, beat: 400)
+    + held([("D3", 30_000, 30_100), ("B2", 31_600, 31_700)])
+  with_tool(() => {
+    expect index_for(log_of_notes(played)) == """
+      1 idea in 4 phrases, from 40 notes.
+
+      Idea 1: E4 G4 A4 C5 A4 G4 D4 E4
+        0:00:01  take 1, 10 notes from line 1
+        0:00:10  take 2, 10 notes from line 21
+                   same key, same tempo
+                   different rhythm in the accompaniment
+        0:00:20  take 3, 10 notes from line 41
+                   up 2 semitones, 25% faster, same notes and rhythm
+        0:00:30  take 4, 10 notes from line 61
+                   same key, same tempo
+                   different notes in the accompaniment
+
+      """
+  })
+}
+
+test "a bass note has to move by more than 0.15 s" with scenarios {
+  played = [(1000, 3000), (10_000, 12_150), (20_000, 22_301)].flat_map(((start, late)) => {
+    detached_notes(sketch, start) + held([("C3", start, start + 100), ("G2", late, late + 100)])
+  })
+
+  with_tool(() => {
+    expect index_for(log_of_notes(played)) == """
+      1 idea in 3 phrases, from 30 notes.
+
+      Idea 1: E4 G4 A4 C5 A4 G4 D4 E4
+        0:00:01  take 1, 10 notes from line 1
+        0:00:10  take 2, 10 notes from line 21
+                   same key, same tempo, same notes and rhythm
+        0:00:20  take 3, 10 notes from line 41
+                   same key, same tempo
+                   different rhythm in the accompaniment
+
+      """
+  })
+}
+
+test "a bass note keeps its place by its share of a lingering note" with scenarios {
+  played = detached_notes(sketch, 1000)
+    + held([("C3", 2750, 2850), ("G2", 4000, 4100)])
+    + detached_notes("E4 G4 A4 C5:3 A4 G4 D4 E4", 10_000)
+    + held([("C3", 12_250, 12_350), ("G2", 14_000, 14_100)])
+    + detached_notes(sketch, 20_000)
+    + held([("C3", 21_750, 21_850), ("G2", 22_500, 22_600)])
+  with_tool(() => {
+    expect index_for(log_of_notes(played)) == """
+      1 idea in 3 phrases, from 30 notes.
+
+      Idea 1: E4 G4 A4 C5 A4 G4 D4 E4
+        0:00:01  take 1, 10 notes from line 1
+        0:00:10  take 2, 10 notes from line 21
+                   same key, same tempo
+                   lingers on note 4
+        0:00:20  take 3, 10 notes from line 41
+                   same key, same tempo
+                   hurries note 4
+                   different rhythm in the accompaniment
+
+      """
+  })
+}
