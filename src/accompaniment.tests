@@ -1,0 +1,90 @@
+// Wherever the accompaniment is put, the index has to say whether it moved.
+import ./differences
+import ./melody { Melody }
+import ./notes { Note }
+import ./playing { Beats, Degree, march, phrase_of, pressed, together, tune_of }
+import ./wording
+
+const moved = "different rhythm in the accompaniment"
+const changed = "different notes in the accompaniment"
+
+// Returns the lines that are about the accompaniment.
+fn remarks(before: [Note], after: [Note]) -> List<Text> {
+  tune = Melody(together(after))
+  wording.describe(differences.between(Melody(together(before)), tune), tune.size())
+    .filter(line => line.ends_with("accompaniment"))
+}
+
+fn bass(key: Int, start: Int) -> List<Note> { [pressed(key, start, start + 20)] }
+
+fn expected_for(slip: Int) -> List<Text> {
+  if slip.abs() > 150 { [moved] } else { [] }
+}
+
+type Tune = List<(Degree, Beats)> where 4 <= it.size <= 10
+type Percent = Int where 0 <= it <= 99
+type Slip = Int where -300 <= it <= 300
+type Tenths = Int where 0 <= it <= 200
+
+test "a bass note has moved if it's over 0.15 s from its share of the way to the next note" (
+  tones: Tune,
+  share: Percent,
+  drawn: Slip,
+) {
+  (beat, times) = each((500, 1), (400, 1), (900, 1), (400, 3))
+  was = phrase_of(tune_of(tones)).notes
+  for at in 1..tones.size - 1 {
+    var lengths = tones.map(((degree, beats)) => "{60 + degree}:{beats}")
+    lengths[at] = "{60 + tones[at].0}:{tones[at].1 * times}"
+    now = phrase_of(lengths.join(" "), 2, beat, start: 60_000).notes
+    before = was + bass(36, was[at].start + was[at].length() * share / 100)
+    for slip in [drawn, -151, -150, 150, 151] {
+      after = now + bass(38, now[at].start + now[at].length() * share / 100 + slip)
+      expect remarks(before, after) == expected_for(slip)
+    }
+  }
+}
+
+test "before the melody or after its last note, it keeps its distance at the new tempo" (
+  tones: Tune,
+  distance: Tenths,
+  drawn: Slip,
+) {
+  beat = each(500, 400, 350, 550)
+  tune = "{tune_of(tones)} C4:50"
+  (was, now) = (phrase_of(tune, start: 30_000).notes, phrase_of(tune, 2, beat, 90_000).notes)
+  (far, scaled) = (distance * 100, distance * beat / 5)
+  (was_last, now_last) = (was[tones.size], now[tones.size])
+  for slip in [drawn, -151, -150, 150, 151] {
+    held_before = pressed(88, was[0].start - far, was_last.end)
+    held_after = pressed(90, now[0].start - scaled + slip, now_last.end)
+    expect remarks(was + [held_before], now + [held_after]) == expected_for(slip)
+
+    (under_before, under_after) =
+      (bass(36, was_last.start + far), bass(38, now_last.start + scaled + slip))
+    expect remarks(was + under_before, now + under_after) == expected_for(slip)
+  }
+}
+
+test "one moved note among many is enough, and the line comes once" (count: Beats) {
+  tune = phrase_of(march).notes
+  line = List.filled_by(6, at => bass(36 + at % 2, at * 1000))
+  for from in 0..=line.size - count {
+    var late = copy line
+    for at in from..from + count { late[at] = bass(36 + at % 2, at * 1000 + 500) }
+    expect remarks(tune + line.flatten(), tune + late.flatten()) == [moved]
+  }
+}
+
+test "a chord that's spread out has moved, but keys in another order have changed" {
+  tune = phrase_of(march).notes
+  spread = tune + bass(43, 1000) + bass(36, 1500)
+  expect remarks(tune + bass(36, 1000) + bass(43, 1000), spread) == [moved]
+  expect remarks(tune + bass(36, 1000) + bass(43, 1500), spread) == [changed]
+}
+
+test "a move isn't looked for if the melody has other keys" {
+  other = each("G4 C5 C5 D5 F5:2 D5 G5 E5 D5 C5:2", "{march} G4", "A4 {march}")
+  expect remarks(phrase_of(march).notes + bass(36, 1000), phrase_of(other).notes + bass(36, 3000))
+    == []
+}
