@@ -1,9 +1,9 @@
 // Works out how a take differs from the one before it.
 part simplifying, proofs/differences
 
+import ./accompaniment
 import ./alignment { Pair, misfit }
 import ./melody { Melody }
-import ./notes { Note, chord_spread }
 import ./ornaments { sweep_share }
 import ./outline { Outline }
 import ./pairing { Pairing, Stretch, noticeable }
@@ -25,7 +25,7 @@ pub data Differences {
   edits: List<Edit>,
   longer: List<Int>,
   shorter: List<Int>,
-  is_accompaniment_changed: Bool,
+  accompaniment: accompaniment.Change,
 }
 
 // `pace` is how many times longer the new take is than the old one, beat for beat.
@@ -152,51 +152,8 @@ fn account_of(before: Melody, after: Melody, found: Pairing) -> Differences {
     shorter: steps
       .filter(step => comparison.growth(step) < 1.0 / noticeable)
       .map(step => step.from.after),
-    is_accompaniment_changed: comparison.is_accompaniment_changed(found.pairs[0]),
+    accompaniment: accompaniment.compare(before, after, found),
   }
-}
-
-fn Comparison.is_accompaniment_changed(self, first: Pair) -> Bool {
-  was = accompaniment_from(@before, first.before, @after, @shift)
-  now = accompaniment_from(@after, first.after, @before, -@shift)
-  was.map(note => note.key + @shift) != now.map(note => Int(note.key)) or is_reordered(was, now)
-}
-
-// Says whether two notes have changed places, and aren't in one chord in either take. The two lists
-// have the same notes at the same positions.
-fn is_reordered(was: [Note], now: [Note]) -> Bool {
-  starts = List.filled_by(was.size, at => (was[at].start, now[at].start)).sorted()
-  var passed = 0, latest = 0
-  for (old_start, new_start) in starts {
-    // `latest` is the last that any note starts now, of those that used to be before this chord.
-    while starts[passed].0 < old_start - chord_spread {
-      latest = max(latest, starts[passed].1)
-      passed += 1
-    }
-
-    if latest > new_start + chord_spread { return true }
-  }
-
-  false
-}
-
-// Returns a take's accompaniment, by key and then by time. If it has more notes than the other
-// take's, which is `shift` higher, those before its note at `first` are left out, since they came
-// with a listed opening. One that's held on stays, if the other take has it too.
-fn accompaniment_from(tune: Melody, first: Int, other: Melody, shift: Int) -> List<Note> {
-  begins = tune.played.notes[first].start
-  var kept = List<Note>(), extra = tune.accompaniment.size - other.accompaniment.size
-  for note in tune.accompaniment {
-    is_dropped = extra > 0
-      and first > 0
-      and note.start < begins - chord_spread
-      and (note.end <= begins
-        or tune.accompaniment.count(own => own.key == note.key and own.end > begins)
-          > other.accompaniment.count(theirs => theirs.key == note.key + shift))
-    if is_dropped { extra -= 1 } else { kept.push(note) }
-  }
-
-  kept.sorted_by(note => note.key)
 }
 
 // Returns the steps from one note to the next that both melodies have, even if the keys differ.

@@ -17,7 +17,7 @@ test "a replay differs only in key and tempo" (tones: Tones) {
     edits: [],
     longer: [],
     shorter: [],
-    is_accompaniment_changed: false,
+    accompaniment: :same,
   }
 }
 
@@ -138,8 +138,8 @@ test "notices the accompaniment" {
   over_c = Melody(Phrase { notes: notes.pair(log_of("0 on C3; 0 on G4")) })
   over_d = Melody(Phrase { notes: notes.pair(log_of("0 on A4; 0 on D3")) })
   over_e = Melody(Phrase { notes: notes.pair(log_of("0 on E3; 0 on G4")) })
-  expect not between(over_c, over_d).is_accompaniment_changed
-  expect between(over_c, over_e).is_accompaniment_changed
+  expect between(over_c, over_d).accompaniment == :same
+  expect between(over_c, over_e).accompaniment == :notes
 }
 
 // Plays the march over these keys, which are `gap` milliseconds apart.
@@ -157,7 +157,7 @@ fn march_over(keys: [Int], gap: Int) -> Melody {
 
 test "the same bass notes in another order are a new accompaniment" {
   (first, second) = (march_over([48, 41, 43, 45, 48], 1000), march_over([45, 48, 48, 41, 43], 1000))
-  expect between(first, second).is_accompaniment_changed
+  expect between(first, second).accompaniment == :notes
 }
 
 type BassKey = Int where 40 <= it <= 43
@@ -172,13 +172,13 @@ test "an accompaniment is the same only if its keys come in the same order" (
   rng.shuffle(edit shuffled)
   second = each(shuffled, other)
   (before, after) = (march_over(first, 400), march_over(second, each(400, 300)))
-  expect between(before, after).is_accompaniment_changed == (first != second)
+  expect between(before, after).accompaniment == if first == second { :same } else { :notes }
 }
 
 test "but a chord's keys may land in any order" {
-  (gap, is_changed) = each((0, false), (25, false), (26, true))
+  (gap, change) = each((0, accompaniment.Change.same), (25, :same), (26, :notes))
   (rising, falling) = (march_over([40, 43, 48], gap), march_over([48, 43, 40], gap))
-  expect between(rising, falling).is_accompaniment_changed == is_changed
+  expect between(rising, falling).accompaniment == change
 }
 
 test "an opening that comes or goes is the one difference" (opening: Tones, rest: Tones) {
@@ -252,17 +252,17 @@ fn steps_in(tones: [(playing.Degree, playing.Beats)]) -> List<Int> {
 test "an opening's accompaniment comes and goes with it" {
   whole = Melody(playing.over_bass(phrase_of("D5 A4 {march}"), [0, 1000, 3000]))
   later = Melody(playing.over_bass(phrase_of(march), [0, 2000]))
-  expect not between(whole, later).is_accompaniment_changed
-  expect not between(later, whole).is_accompaniment_changed
+  expect between(whole, later).accompaniment == :same
+  expect between(later, whole).accompaniment == :same
   thinner = Melody(playing.over_bass(phrase_of(march), [2000]))
-  expect between(whole, thinner).is_accompaniment_changed
+  expect between(whole, thinner).accompaniment == :notes
 }
 
 test "a key that's held over both takes doesn't go with the opening" {
   (whole, later) = (phrase_of("D5 A4 {march}").notes, phrase_of(march).notes)
   before = Melody(together(whole + [pressed(88, 0, 7000), pressed(36, 500, 900)]))
   after = Melody(together(later + [pressed(88, 0, 6000)]))
-  expect not between(before, after).is_accompaniment_changed
+  expect between(before, after).accompaniment == :same
 }
 
 type Drone = Int where 30 <= it <= 39 or 84 <= it <= 96
@@ -281,9 +281,10 @@ test "an opening's bass goes with it, whatever key is held above or below" (
   whole = Melody(together([pressed(drone, 0, 8000)] + lead_in + rest))
 
   // The held key may go with the opening too, but another in its place is a change.
-  (keys, is_changed) = each<(List<Int>, Bool)>(([drone], false), ([], false), ([drone - 1], true))
+  (keys, change) =
+    each<(List<Int>, accompaniment.Change)>(([drone], :same), ([], :same), ([drone - 1], :notes))
   held = keys.map(key => pressed(key, 2000, 8000))
   later = Melody(together(held + rest))
-  expect between(whole, later).is_accompaniment_changed == is_changed
-  expect between(later, whole).is_accompaniment_changed == is_changed
+  expect between(whole, later).accompaniment == change
+  expect between(later, whole).accompaniment == change
 }
