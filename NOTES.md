@@ -8,8 +8,6 @@
   it (rule 7). Where both fit, it's listed as tremolos.
 - **Should a replay that's lost a release still be one phrase?** A guess goes by the notes around
   it, so it can end a long note early, and leave a silence that cuts the phrase. It's cut there.
-- **Should moving the accompaniment count as a difference?** The same keys in the same order, on
-  other beats, are listed as "same notes and rhythm".
 - **How much of an idea can be rewritten?** Four to eight changed notes in a row make a new idea
   about one time in twenty, and so can playing only its second half. Allowing more would join more
   tunes.
@@ -31,6 +29,8 @@
    only its opening left out, or only an opening put before it, that's its one difference, apart
    from key and tempo.
 8. Each note that I played is in its phrase's melody or its accompaniment, exactly once.
+9. A take is never called "same notes and rhythm" when its accompaniment has moved, by README.md's
+   rule.
 
 ## Other rules
 - A release belongs to its key's latest press. One with no press is ignored, and counted.
@@ -39,8 +39,9 @@
   pressed more than 50 ms after it.
 - A silence is an unbroken time with no key down and the pedal up. So changing the pedal, or
   catching it a little late, doesn't end a phrase.
-- A note in a chord, or under a higher key that's held, isn't in the top voice. Of the
-  accompaniment, the index only says whether its keys or their order changed.
+- A note in a chord, or under a higher key that's held, isn't in the top voice.
+- An accompaniment's keys are in the same order unless two have changed places, and aren't within a
+  chord's 50 ms in either take. So a chord that's spread out is a change of rhythm.
 - A note is under a higher key if they're down together for two thirds of the shorter one, unless
   the higher comes in late. If it's over an octave below, a third of its own length is enough, and
   it doesn't matter which came first. A held key is only set aside if a note is under it in this
@@ -74,5 +75,5 @@
 - On just one or two keys, strokes fit any tempo. So there the index prefers to say that only
   tremolos came or went, at the same tempo, even if another account is shorter.
 - Differences leave out loudness, pedaling, how long keys are held, a change of tempo under 5%, and
-  a change of under about 35% in the time from one note to the next.
+  a change of under about 35% in the time from one note of the melody to the next.
 - A list of notes in the index stops after twelve, and says how many more there are.

@@ -1,15 +1,51 @@
 // Works out how a take's accompaniment differs from the one before it.
 import ./melody { Melody }
 import ./notes { Note, chord_spread }
-import ./pairing { Pairing }
+import ./pairing { Pairing, Scale }
 
-pub type Change = same | notes
+// A note may start this many milliseconds from its place, and not count as moved.
+const leeway = 150
+
+pub type Change = same | notes | rhythm
 
 // `found` pairs the two melodies.
 pub fn compare(before: Melody, after: Melody, found: Pairing) -> Change {
   was = accompaniment_from(before, found.pairs[0].before, after, found.shift)
   now = accompaniment_from(after, found.pairs[0].after, before, -found.shift)
-  if not have_same_keys(was, now, found.shift) or is_reordered(was, now) { :notes } else { :same }
+  if not have_same_keys(was, now, found.shift) or is_reordered(was, now) { return :notes }
+
+  // A note only has a place to keep if both takes have all the same notes.
+  (old_tune, new_tune) = (before.played.notes, after.played.notes)
+  if not have_same_keys(old_tune, new_tune, found.shift)
+      or before.accompaniment.size != after.accompaniment.size {
+    return :same
+  }
+
+  tempo = found.scale(before, after)
+  for at, note in was {
+    if has_moved(old_tune, new_tune, tempo, note.start, now[at].start) { return :rhythm }
+  }
+
+  :same
+}
+
+// A note's place is its share of the way between the starts of the melody's notes on each side.
+// Before the first or after the last, it's the same distance at the new tempo.
+fn has_moved(old_tune: [Note], new_tune: [Note], tempo: Scale, was: Int, now: Int) -> Bool {
+  next = old_tune.partition_point(note => note.start <= was)
+  from = max(next - 1, 0)
+  scale = if 0 < next < old_tune.size {
+    Scale {
+      was: old_tune[next].start - old_tune[from].start,
+      now: new_tune[next].start - new_tune[from].start,
+    }
+  } else {
+    tempo
+  }
+
+  // Multiplying out keeps this exact, so a note that's just `leeway` away hasn't moved.
+  slip = i128(now - new_tune[from].start) * scale.was - i128(was - old_tune[from].start) * scale.now
+  max(slip, -slip) > i128(leeway) * scale.was
 }
 
 fn have_same_keys(was: [Note], now: [Note], shift: Int) -> Bool {

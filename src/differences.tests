@@ -171,8 +171,12 @@ test "an accompaniment is the same only if its keys come in the same order" (
   var shuffled = copy first, rng = random.new(seed)
   rng.shuffle(edit shuffled)
   second = each(shuffled, other)
-  (before, after) = (march_over(first, 400), march_over(second, each(400, 300)))
-  expect between(before, after).accompaniment == if first == second { :same } else { :notes }
+  gap = each(400, 300)
+  (before, after) = (march_over(first, 400), march_over(second, gap))
+
+  // At the shorter gap, the third note is 200 ms early.
+  timing: accompaniment.Change = if gap == 300 and first.size >= 3 { :rhythm } else { :same }
+  expect between(before, after).accompaniment == if first == second { timing } else { :notes }
 }
 
 test "but a chord's keys may land in any order" {

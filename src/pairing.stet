@@ -9,6 +9,11 @@ pub const noticeable = 1.35
 // `shift` is how many semitones higher the second take is. The pairs are in order.
 pub data Pairing { pairs: List<Pair>, shift: Int } where pairs.size > 0
 
+// What took `was` milliseconds in the first take, takes `now` in the second.
+pub data Scale { was: Int, now: Int }
+
+fn Scale.pace(self) -> F64 { F64(@now) / F64(@was) }
+
 // The notes between two pairs. The first pair may be before the start of both melodies, and the
 // second may be past their ends.
 pub data Stretch { from: Pair, to: Pair }
@@ -54,8 +59,10 @@ pub fn Pairing.unmatched(self, before: Melody, after: Melody) -> Int {
   before.plain.size() - was + after.plain.size() - now
 }
 
+pub fn Pairing.pace(self, before: Melody, after: Melody) -> F64 { @scale(before, after).pace() }
+
 // If most steps agree on a tempo, the rest are left out, so one held note isn't a slower take.
-pub fn Pairing.pace(self, before: Melody, after: Melody) -> F64 {
+pub fn Pairing.scale(self, before: Melody, after: Melody) -> Scale {
   stretches = @stretches(before, after)
   steps = stretches[1..stretches.size - 1]
 
@@ -76,17 +83,18 @@ pub fn Pairing.pace(self, before: Melody, after: Melody) -> F64 {
     .filter(((was, now)) => was > 0 and now > 0)
 
   paces = times.map(((was, now)) => F64(now) / F64(was)).sorted()
-  median = paces.get(paces.size / 2) else return 1.0
+  median = paces.get(paces.size / 2) else return Scale { was: 1, now: 1 }
   steady = times.filter(((was, now)) => misfit(F64(now) / F64(was), median) <= noticeable)
 
   // When even notes become dotted ones, the median is a long step or a short one, and not the
   // tempo.
-  is_median_biased = steady.size * 3 < times.size * 2 and misfit(total_pace(times), median) > 1.25
-  total_pace(if is_median_biased { times } else { steady })
+  is_median_biased =
+    steady.size * 3 < times.size * 2 and misfit(total_scale(times).pace(), median) > 1.25
+  total_scale(if is_median_biased { times } else { steady })
 }
 
-fn total_pace(times: [(Int, Int)]) -> F64 {
-  F64(times.sum(time => time.1)) / F64(times.sum(time => time.0))
+fn total_scale(times: [(Int, Int)]) -> Scale {
+  Scale { was: times.sum(time => time.0), now: times.sum(time => time.1) }
 }
 
 // There is always at least one. Of two that explain a take equally well, prefer the earlier.

@@ -29,7 +29,12 @@ pub fn describe(found: Differences, size: Int) -> List<Text> {
   var lines = found.edits.map(change => describe_edit(change, size))
   if found.longer.size > 0 { lines.push("lingers on {note_numbers(found.longer)}") }
   if found.shorter.size > 0 { lines.push("hurries {note_numbers(found.shorter)}") }
-  if found.accompaniment == :notes { lines.push("different notes in the accompaniment") }
+  match found.accompaniment {
+    :same => {}
+    :notes => lines.push("different notes in the accompaniment")
+    :rhythm => lines.push("different rhythm in the accompaniment")
+  }
+
   overall = "{describe_shift(found.shift)}, {describe_speed(found.speed)}"
   if lines.is_empty() { ["{overall}, same notes and rhythm"] } else { [overall] + lines }
 }
