@@ -88,3 +88,20 @@ test "a move isn't looked for if the melody has other keys" {
   expect remarks(phrase_of(march).notes + bass(36, 1000), phrase_of(other).notes + bass(36, 3000))
     == []
 }
+
+// Plays the notes `shift` higher, in this many percent of the time.
+fn replayed(played: [Note], shift: Int, percent: Int) -> List<Note> {
+  played.map(note => {
+    pressed(note.key + shift, (note.start * percent + 50) / 100, (note.end * percent + 50) / 100)
+  })
+}
+
+test "a faster replay has the same accompaniment, though its grace note is now in a chord" {
+  played = playing.detached_notes(march, 0) + [pressed(71, 940, 1060)]
+  expect remarks(played, replayed(played, 0, 80)) == []
+}
+
+test "or though rounding its few quick notes gives it another tempo" {
+  played = [pressed(72, 0, 65), pressed(76, 65, 130), pressed(74, 130, 60_000)] + bass(36, 59_000)
+  expect remarks(played, replayed(played, 0, 75)) == []
+}
