@@ -105,3 +105,30 @@ test "or though rounding its few quick notes gives it another tempo" {
   played = [pressed(72, 0, 65), pressed(76, 65, 130), pressed(74, 130, 60_000)] + bass(36, 59_000)
   expect remarks(played, replayed(played, 0, 75)) == []
 }
+
+type AnyKey = Int where 48 <= it <= 84
+type Gap = Int where 0 <= it <= 300
+type Length = Int where 0 <= it <= 900
+type Presses = List<(Gap, AnyKey, Length)> where 1 <= it.size <= 16
+type Shift = Int where -12 <= it <= 12
+type TimePercent = Int where 10 <= it <= 100
+
+test "no phrase's accompaniment changes when it's played uniformly higher or faster, or back" (
+  presses: Presses,
+  shift: Shift,
+  percent: TimePercent,
+) {
+  var played = List<Note>(), time = 0
+  for (gap, key, length) in presses {
+    time += gap
+    played.push(pressed(key, time, time + length))
+  }
+
+  replay = replayed(played, shift, percent)
+  expect remarks(played, replay) == [] and remarks(replay, played) == []
+}
+
+test "but the same presses may be held so that another key is the accompaniment" {
+  tune = phrase_of(march).notes
+  expect remarks(tune + [pressed(88, 0, 6000)], tune + [pressed(88, 0, 400)]) == [changed]
+}
