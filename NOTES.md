@@ -21,7 +21,8 @@
 1. Every key I pressed becomes exactly one note.
 2. An ending that was guessed is marked, and an ending that was logged is never changed.
 3. A pause under a held pedal never splits my phrase.
-4. The same phrase, played uniformly higher or faster, stays in the same group.
+4. The same phrase, played uniformly higher or faster, stays in the same group, and its
+   accompaniment isn't said to have changed.
 5. Nothing that I played is missing from the index, or is in it twice.
 6. Adding a sweep, a tremolo or another ornament doesn't make a new idea, and different tunes aren't
    filed as one, even if they share one.
@@ -42,6 +43,8 @@
 - A note in a chord, or under a higher key that's held, isn't in the top voice.
 - An accompaniment's keys are in the same order unless two have changed places, and aren't within a
   chord's 50 ms in either take. So a chord that's spread out is a change of rhythm.
+- For its accompaniment, a take is the same phrase played higher or faster if its logged releases
+  are in proportion too, since how long a key is held can decide which voice it's in.
 - A note is under a higher key if they're down together for two thirds of the shorter one, unless
   the higher comes in late. If it's over an octave below, a third of its own length is enough, and
   it doesn't matter which came first. A held key is only set aside if a note is under it in this

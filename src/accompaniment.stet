@@ -2,6 +2,7 @@
 import ./melody { Melody }
 import ./notes { Note, chord_spread }
 import ./pairing { Pairing, Scale }
+import ./phrases { Phrase }
 
 // A note may start this many milliseconds from its place, and not count as moved.
 const leeway = 150
@@ -10,6 +11,9 @@ pub type Change = same | notes | rhythm
 
 // `found` pairs the two melodies.
 pub fn compare(before: Melody, after: Melody, found: Pairing) -> Change {
+  // Chords and sweeps don't follow the tempo, so a replay's voices may have been split another way.
+  if is_replay(before.phrase, after.phrase) { return :same }
+
   was = accompaniment_from(before, found.pairs[0].before, after, found.shift)
   now = accompaniment_from(after, found.pairs[0].after, before, -found.shift)
   if not have_same_keys(was, now, found.shift) or is_reordered(was, now) { return :notes }
@@ -46,6 +50,27 @@ fn has_moved(old_tune: [Note], new_tune: [Note], tempo: Scale, was: Int, now: In
   // Multiplying out keeps this exact, so a note that's just `leeway` away hasn't moved.
   slip = i128(now - new_tune[from].start) * scale.was - i128(was - old_tune[from].start) * scale.now
   max(slip, -slip) > i128(leeway) * scale.was
+}
+
+// Every press and release is the same interval away, and as far through the phrase, give or take
+// rounding. Grouping asks less, but how long a key is held can make it the accompaniment.
+fn is_replay(a: Phrase, b: Phrase) -> Bool {
+  if not have_same_keys(a.notes, b.notes, b.notes[0].key - a.notes[0].key) { return false }
+  (was, now) = (logged_times(a), logged_times(b))
+  last = was.find_max_by(time => time) else panic("a phrase has a note")
+  for at in 0..was.size {
+    drift = i128(was[at]) * now[last] - i128(now[at]) * was[last]
+    if max(drift, -drift) > 2 * (was[last] + now[last]) { return false }
+  }
+
+  true
+}
+
+// Returns how far into the phrase each note starts, and then each ends. A guess wasn't played, so
+// that's 0.
+fn logged_times(phrase: Phrase) -> List<Int> {
+  phrase.notes.map(note => note.start - phrase.start())
+    + phrase.notes.map(note => if note.is_guessed { 0 } else { note.end - phrase.start() })
 }
 
 fn have_same_keys(was: [Note], now: [Note], shift: Int) -> Bool {

@@ -132,3 +132,12 @@ test "but the same presses may be held so that another key is the accompaniment"
   tune = phrase_of(march).notes
   expect remarks(tune + [pressed(88, 0, 6000)], tune + [pressed(88, 0, 400)]) == [changed]
 }
+
+test "a replay is still one if both takes lost the same release" {
+  played = playing.detached_notes(march, 0) + [pressed(71, 940, 1060)]
+  lost = Note { ..pressed(72, 6000, 6500), is_guessed: true }
+  expect remarks(
+    played + [lost],
+    replayed(played, 0, 80) + [Note { ..lost, start: 4800, end: 5300 }],
+  ) == []
+}

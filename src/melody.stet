@@ -17,6 +17,7 @@ const hand_span = 12
 // The melody has one note at a time. `played` is all of it, and `plain` leaves out its
 // ornaments. `bare` also leaves out repeated notes, since a tremolo runs those together.
 pub type Melody {
+  pub readonly phrase: Phrase,
   pub readonly played: Outline,
   pub readonly plain: Outline,
   pub readonly bare: Outline,
@@ -52,7 +53,7 @@ pub type Melody {
 
 // Each of the phrase's notes is in the melody or the accompaniment, exactly once.
 pub spec fn Melody.is_made_of(self, phrase: Phrase) -> Bool {
-  is_permutation(@played.notes + @accompaniment, phrase.notes)
+  @phrase == phrase and is_permutation(@played.notes + @accompaniment, phrase.notes)
 }
 
 pub fn Melody.new(phrase: Phrase) -> Melody {
@@ -89,6 +90,7 @@ pub fn Melody.new(phrase: Phrase) -> Melody {
   is_plain = parts.map(role => not role.is_ornament or (role is :sweep | :trill and is_run))
   has_quick_strokes = parts.count(role => role is :stroke | :restrike) > 1
   Melody {
+    phrase,
     played: Outline(top, parts, _ => true),
     plain: Outline(top, parts, at => is_plain[at]),
     bare: Outline(top, parts, at => {
