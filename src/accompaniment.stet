@@ -1,4 +1,5 @@
 // Works out how a take's accompaniment differs from the one before it.
+import ./groups
 import ./melody { Melody }
 import ./notes { Note, chord_spread }
 import ./pairing { Pairing, Scale }
@@ -9,8 +10,32 @@ const leeway = 150
 
 pub type Change = same | notes | rhythm
 
+// `b` is `a` in some key, with its presses and releases at `times / over` of their times, to within
+// a millisecond.
+spec fn is_copy(a: Phrase, b: Phrase, times: Int, over: Int) -> Bool {
+  times > 0 and over > 0 and a.notes.size == b.notes.size and every at, was in a.notes {
+    now = b.notes[at]
+    now.key - was.key == b.notes[0].key - a.notes[0].key
+      and now.is_guessed == was.is_guessed
+      and is_scaled(was.start - a.start(), now.start - b.start(), times, over)
+      and (was.is_guessed or is_scaled(was.end - a.start(), now.end - b.start(), times, over))
+  }
+}
+
+spec fn is_scaled(was: Int, now: Int, times: Int, over: Int) -> Bool {
+  was >= 0 and now >= 0 and (now * over - was * times).abs() <= over
+}
+
+pub spec fn Change.spares_replays(self, before: Melody, after: Melody) -> Bool {
+  every times: Int, over: Int {
+    if is_copy(before.phrase, after.phrase, times, over) { self == :same }
+  }
+}
+
 // `found` pairs the two melodies.
 pub fn compare(before: Melody, after: Melody, found: Pairing) -> Change {
+  claim result.spares_replays(before, after)
+
   // Chords and sweeps don't follow the tempo, so a replay's voices may have been split another way.
   if is_replay(before.phrase, after.phrase) { return :same }
 
@@ -55,10 +80,24 @@ fn has_moved(old_tune: [Note], new_tune: [Note], tempo: Scale, was: Int, now: In
 // Every press and release is the same interval away, and as far through the phrase, give or take
 // rounding. Grouping asks less, but how long a key is held can make it the accompaniment.
 fn is_replay(a: Phrase, b: Phrase) -> Bool {
+  claim every times: Int, over: Int {
+    if is_copy(a, b, times, over) { result }
+  }
+
   if not have_same_keys(a.notes, b.notes, b.notes[0].key - a.notes[0].key) { return false }
   (was, now) = (logged_times(a), logged_times(b))
   last = was.find_max_by(time => time) else panic("a phrase has a note")
   for at in 0..was.size {
+    prove every times: Int, over: Int {
+      if is_copy(a, b, times, over) {
+        (was[at] * now[last] - now[at] * was[last]).abs() <= 2 * was[last] and now[last] >= 0
+      }
+    } by {
+      time_is_copied(a, b, was, now, at, times, over)
+      time_is_copied(a, b, was, now, last, times, over)
+      groups.drift_is_small(was[at], was[last], now[at], now[last], times, over)
+    }
+
     drift = i128(was[at]) * now[last] - i128(now[at]) * was[last]
     if max(drift, -drift) > 2 * (was[last] + now[last]) { return false }
   }
@@ -69,8 +108,34 @@ fn is_replay(a: Phrase, b: Phrase) -> Bool {
 // Returns how far into the phrase each note starts, and then each ends. A guess wasn't played, so
 // that's 0.
 fn logged_times(phrase: Phrase) -> List<Int> {
+  claim are_times_of(result, phrase)
+
   phrase.notes.map(note => note.start - phrase.start())
     + phrase.notes.map(note => if note.is_guessed { 0 } else { note.end - phrase.start() })
+}
+
+spec fn are_times_of(logged: [Int], phrase: Phrase) -> Bool {
+  logged.size == 2 * phrase.notes.size and every at, note in phrase.notes {
+    logged[at] == note.start - phrase.start()
+      and logged[phrase.notes.size + at]
+        == if note.is_guessed { 0 } else { note.end - phrase.start() }
+  }
+}
+
+proof fn time_is_copied(
+  a: Phrase,
+  b: Phrase,
+  was: [Int],
+  now: [Int],
+  at: Int,
+  times: Int,
+  over: Int,
+) {
+  require is_copy(a, b, times, over), are_times_of(was, a), are_times_of(now, b), 0 <= at < was.size
+  claim is_scaled(was[at], now[at], times, over)
+
+  n = if at < a.notes.size { at } else { at - a.notes.size }
+  prove a.notes[n].is_guessed == b.notes[n].is_guessed
 }
 
 fn have_same_keys(was: [Note], now: [Note], shift: Int) -> Bool {

@@ -31,8 +31,12 @@ pub data Differences {
 // `pace` is how many times longer the new take is than the old one, beat for beat.
 type Comparison { before: read Melody, after: read Melody, shift: Int, pace: F64 }
 
+pub spec fn Differences.are_true_of(self, before: Melody, after: Melody) -> Bool {
+  @turns(before, after) and @accompaniment.spares_replays(before, after)
+}
+
 // Moving the old take by the shift, and then making each edit in turn, gives the new take's keys.
-pub spec fn Differences.turns(self, before: Melody, after: Melody) -> Bool {
+spec fn Differences.turns(self, before: Melody, after: Melody) -> Bool {
   edited(keys_of(before, @shift), @edits) == keys_of(after, 0)
     and every change in @edits { change.shows_in(keys_of(after, 0)) }
 }
@@ -60,7 +64,7 @@ spec fn has_at(keys: [Int], at: Int, run: [Int]) -> Bool {
 
 // Gives the simplest account of the new take, and of two as simple, the one in the nearer key.
 pub fn between(before: Melody, after: Melody) -> Differences {
-  claim result.turns(before, after)
+  claim result.are_true_of(before, after)
 
   accounts = pairing.candidates(before, after)
     .map(found => simplified(before, after, found))
@@ -139,7 +143,7 @@ fn Edit.complexity(self) -> Int {
 }
 
 fn account_of(before: Melody, after: Melody, found: Pairing) -> Differences {
-  claim result.turns(before, after)
+  claim result.are_true_of(before, after)
 
   stretches = found.stretches(before, after)
   comparison = Comparison { before, after, shift: found.shift, pace: found.pace(before, after) }

@@ -182,7 +182,14 @@ pub proof fn higher_or_faster_is_a_replay(a: Phrase, b: Phrase, shift: Int, time
   }
 }
 
-proof fn drift_is_small(a_time: Int, a_span: Int, b_time: Int, b_span: Int, times: Int, over: Int) {
+pub proof fn drift_is_small(
+  a_time: Int,
+  a_span: Int,
+  b_time: Int,
+  b_span: Int,
+  times: Int,
+  over: Int,
+) {
   require over > 0, 0 <= a_time <= a_span
   require (b_time * over - a_time * times).abs() <= over
   require (b_span * over - a_span * times).abs() <= over

@@ -46,7 +46,7 @@ spec fn compares_each_with_last(entries: [Entry]) -> Bool {
         some(changes) => any i in 0..j {
           entries[i].role is :attempt(_)
             and (every between in i + 1..j { entries[between].role is not :attempt(_) })
-            and changes.turns(entries[i].tune, entry.tune)
+            and changes.are_true_of(entries[i].tune, entry.tune)
         }
       }
     }

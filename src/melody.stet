@@ -62,9 +62,8 @@ pub fn Melody.new(phrase: Phrase) -> Melody {
   // The melody stays in order, and never loses a note that sounds alone. It loses at most two that
   // sound on top.
   spec held = find_held_keys(phrase.notes).map(at => phrase.notes[at])
-  claim held.size <= 2
   claim if is_in_order(phrase.notes) {
-    is_in_order(result.played.notes) and every note in result.accompaniment {
+    is_in_order(result.played.notes) and held.size <= 2 and every note in result.accompaniment {
       is_under_another(phrase.notes, note)
         or (held.has(note) and is_over_another(phrase.notes, note))
     }

@@ -18,7 +18,7 @@ spec fn follows_last_takes(roles: [Role], members: [Int], tunes: [Melody]) -> Bo
       match found.differences {
         none => is_last_take(none, roles, members, at)
         some(changes) => any last in 0..at {
-          is_last_take(last, roles, members, at) and changes.turns(tunes[last], tunes[at])
+          is_last_take(last, roles, members, at) and changes.are_true_of(tunes[last], tunes[at])
         }
       }
     }
