@@ -133,9 +133,6 @@ proof fn time_is_copied(
 ) {
   require is_copy(a, b, times, over), are_times_of(was, a), are_times_of(now, b), 0 <= at < was.size
   claim is_scaled(was[at], now[at], times, over)
-
-  n = if at < a.notes.size { at } else { at - a.notes.size }
-  prove a.notes[n].is_guessed == b.notes[n].is_guessed
 }
 
 fn have_same_keys(was: [Note], now: [Note], shift: Int) -> Bool {
