@@ -141,3 +141,8 @@ test "a replay is still one if both takes lost the same release" {
     replayed(played, 0, 80) + [Note { ..lost, start: 4800, end: 5300 }],
   ) == []
 }
+
+test "a held key is listed when both takes open with the same sweep" {
+  tune = phrase_of("C3:.1 D3:.1 E3:.1 G3:.1 A3:.1 {march}").notes
+  expect remarks(tune, tune + [pressed(88, 0, 6500)]) == [changed]
+}
