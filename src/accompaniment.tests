@@ -146,3 +146,17 @@ test "a held key is listed when both takes open with the same sweep" {
   tune = phrase_of("C3:.1 D3:.1 E3:.1 G3:.1 A3:.1 {march}").notes
   expect remarks(tune, tune + [pressed(88, 0, 6500)]) == [changed]
 }
+
+type SweepSize = Int where 0 <= it <= 12
+
+test "a key that comes or goes is listed wherever it's struck, if the opening is the same" (
+  size: SweepSize,
+  tones: Tune,
+) {
+  sweep = List.filled_by(size, n => "{48 + n}:.2").join(" ")
+  tune = phrase_of("{sweep} {tune_of(tones)}").notes
+  for note in tune {
+    with_bass = tune + [pressed(24, note.start, note.start + 600)]
+    expect remarks(tune, with_bass) == [changed] and remarks(with_bass, tune) == [changed]
+  }
+}
