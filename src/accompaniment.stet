@@ -1,4 +1,5 @@
 // Works out how a take's accompaniment differs from the one before it.
+import ./alignment { Pair }
 import ./groups
 import ./melody { Melody }
 import ./notes { Note, chord_spread }
@@ -39,12 +40,15 @@ pub fn compare(before: Melody, after: Melody, found: Pairing) -> Change {
   // Chords and sweeps don't follow the tempo, so a replay's voices may have been split another way.
   if is_replay(before.phrase, after.phrase) { return :same }
 
-  was = accompaniment_from(before, found.pairs[0].before, after, found.shift)
-  now = accompaniment_from(after, found.pairs[0].after, before, -found.shift)
+  // An ornament that both takes begin with isn't paired, but no opening has come or gone.
+  (old_tune, new_tune) = (before.played.notes, after.played.notes)
+  Pair { before: i, after: j } = found.pairs[0]
+  is_opening_kept = have_same_keys(old_tune[..i], new_tune[..j], found.shift)
+  was = accompaniment_from(before, if is_opening_kept { 0 } else { i }, after, found.shift)
+  now = accompaniment_from(after, if is_opening_kept { 0 } else { j }, before, -found.shift)
   if not have_same_keys(was, now, found.shift) or is_reordered(was, now) { return :notes }
 
   // A note only has a place to keep if both takes have all the same notes.
-  (old_tune, new_tune) = (before.played.notes, after.played.notes)
   if not have_same_keys(old_tune, new_tune, found.shift)
       or before.accompaniment.size != after.accompaniment.size {
     return :same
