@@ -1,21 +1,10 @@
 # Notes
 
 ## Open questions
-- **Is one or two notes with a tremolo or a sweep an idea?** Played plain, it's a fragment, but a
-  phrase that's only quick notes is an idea. It's listed as an idea, unless it's a false start.
-- **On just one or two keys, is it a new tempo or a tremolo?** Three slow strokes against nine quick
-  ones are either the same tempo with tremolos (rule 6), or a faster take with an opening put before
-  it (rule 7). Where both fit, it's listed as tremolos.
-- **Should a replay that's lost a release still be one phrase?** A guess goes by the notes around
-  it, so it can end a long note early, and leave a silence that cuts the phrase. It's cut there.
-- **How much of an idea can be rewritten?** Four to eight changed notes in a row make a new idea
-  about one time in twenty, and so can playing only its second half. Allowing more would join more
-  tunes.
-- **Are README.md's limits on ornaments good enough for rule 6?** A fifteen-note sweep that's slower
-  than four notes a second can make a new idea, and so can a turn that goes on for over 24 notes.
-  Tunes that differ only in a quick run, or in the length of the note before a sweep, are one idea.
-- **Can the recorder log a key's release just after its next press, at the same time?** That release
-  goes to the new press, so the new note has no length, which can cut the phrase.
+- **Should a bass that's struck with a melody note keep its place with that note?** Its place is a
+  share, so one that lands 20 ms ahead of the beat is expected 200 ms ahead if the note before is
+  held ten times as long. Struck as before, it's then listed as "different rhythm in the
+  accompaniment". That follows the rule as it was given.
 
 ## Rules that must always hold
 1. Every key I pressed becomes exactly one note.
@@ -34,7 +23,7 @@
    rule.
 
 ## Other rules
-- A release belongs to its key's latest press. One with no press is ignored, and counted.
+- A release with no press is ignored, and counted.
 - A guessed note is as long as the median of the logged notes among the four presses on each side,
   or half a second if there are none. It ends sooner if its key is pressed again, or if any key is
   pressed more than 50 ms after it.
@@ -56,7 +45,7 @@
 - A false start's notes are counted without its sweeps, tremolos and trills. The index lists and
   numbers every note of the melody, ornaments too.
 - A take may begin anywhere in its idea's first half, if its first five notes are right and it's
-  over half as long. Playing only an idea's second half can make a new idea.
+  over half as long.
 - A phrase joins the earlier one that it's most like, so an idea can drift over a night.
 - A group whose melodies have only one or two notes is listed under Fragments, and isn't an idea.
 - A false start is the opening of its idea's last take, or has at most seven notes and opens one of
@@ -75,8 +64,6 @@
   apart from a key that's held on into the rest and is in the other take too.
 - A take that starts partway through a tremolo is listed as leaving out an opening if the rest is
   timed the same, to within 5%. Otherwise it's listed as dropping some strokes.
-- On just one or two keys, strokes fit any tempo. So there the index prefers to say that only
-  tremolos came or went, at the same tempo, even if another account is shorter.
 - Differences leave out loudness, pedaling, how long keys are held, a change of tempo under 5%, and
   a change of under about 35% in the time from one note of the melody to the next.
 - A list of notes in the index stops after twelve, and says how many more there are.

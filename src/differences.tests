@@ -225,7 +225,7 @@ test "so is one that's cut from among sweeps and tremolos" (figures: Figures) {
       found = between(before, after)
       expect (found.shift, found.longer, found.shorter) == (0, [], [])
 
-      // NOTES.md has this exception: on one or two keys, tremolos are preferred to a new tempo.
+      // README.md has this exception: on one or two keys, tremolos are preferred to a new tempo.
       are_tremolos = 0.95 < found.speed < 1.05 and found.edits.all(change => change.is_tremolo())
       if beat != 500 and melody.is_mostly_tremolo(before, after) and are_tremolos { continue }
       expect found.edits.map(change => change.removed.size + change.added.size) == [cut]
