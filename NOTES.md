@@ -1,17 +1,14 @@
 # Notes
 
 ## Open questions
-- **Should a bass that's struck with a melody note keep its place with that note?** Its place is a
-  share, so one that lands 20 ms ahead of the beat is expected 200 ms ahead if the note before is
-  held ten times as long. Struck as before, it's then listed as "different rhythm in the
-  accompaniment". That follows the rule as it was given.
+None.
 
 ## Rules that must always hold
 1. Every key I pressed becomes exactly one note.
 2. An ending that was guessed is marked, and an ending that was logged is never changed.
-3. A pause under a held pedal never splits my phrase.
+3. A pause under a held pedal never splits my phrase, with `--breath` or without.
 4. The same phrase, played uniformly higher or faster, stays in the same group, and its
-   accompaniment isn't said to have changed.
+   accompaniment isn't said to have changed. This is about phrases as they're cut.
 5. Nothing that I played is missing from the index, or is in it twice.
 6. Adding a sweep, a tremolo or another ornament doesn't make a new idea, and different tunes aren't
    filed as one, even if they share one.
@@ -21,6 +18,10 @@
 8. Each note that I played is in its phrase's melody or its accompaniment, exactly once.
 9. A take is never called "same notes and rhythm" when its accompaniment has moved, by README.md's
    rule.
+10. If all that I play between two silences is one tune of three or more melody notes, over and
+    over, uniformly higher or faster, with a breath between playings and none inside, then
+    `--breath` makes each playing one phrase, and all are under one idea.
+11. `--breath` only adds cuts, and only at breaths. My notes and their endings are unchanged.
 
 ## Other rules
 - A release with no press is ignored, and counted.
@@ -28,7 +29,11 @@
   or half a second if there are none. It ends sooner if its key is pressed again, or if any key is
   pressed more than 50 ms after it.
 - A silence is an unbroken time with no key down and the pedal up. So changing the pedal, or
-  catching it a little late, doesn't end a phrase.
+  catching it a little late, is no silence, though either can make a breath.
+- A phrase that begins at a breath has "after a breath" as its first line of detail, even if it's a
+  false start. The summary's second line counts those cuts, if there are any.
+- Two stretches are matched at the times that they were played. So the earlier is only a false start
+  of the later if it ends at most 30 s before it, whatever lies between them.
 - A note in a chord, or under a higher key that's held, isn't in the top voice.
 - An accompaniment's keys are in the same order unless two have changed places, and aren't within a
   chord's 50 ms in either take. So a chord that's spread out is a change of rhythm.
@@ -55,8 +60,8 @@
   as fast. A slow tune on the same keys is a take.
 - If an exact replay of one idea's false start leads into another idea, it stays in its group, by
   rule 4, and is listed as "false start of idea N".
-- Breaking off and starting again with no silence is one take, and shows among its differences.
-  After more than 24 notes, it's listed as notes added at the start.
+- Breaking off and starting again with no silence is one take, unless `--breath` cuts it, and shows
+  among its differences. After more than 24 notes, it's listed as notes added at the start.
 - A take is a return if another idea has had a take since this one's last.
 - Where a take can be described in several ways, the index gives one difference if that's enough, or
   else about the fewest notes, and then the smallest change of key. So new keys in the same rhythm
