@@ -127,7 +127,7 @@ pub spec fn Groups.keeps_together(self, before: Groups) -> Bool {
 
 // Every note is the same interval away, and as far through the phrase, give or take the rounding of
 // times to milliseconds. Any rhythm fits a span of almost nothing, so a chord only replays a chord.
-fn is_replay(a: Phrase, b: Phrase) -> Bool {
+pub fn is_replay(a: Phrase, b: Phrase) -> Bool {
   claim result == replays(a, b)
 
   if a.notes.size != b.notes.size { return false }

@@ -26,6 +26,15 @@ pub fn group(played: [Phrase], tunes: [Melody]) -> List<List<Int>> {
   ideas.members()
 }
 
+// Both have a tune, and `group` would make them one idea if they were the night's only phrases.
+// This skips its shortlist, which costs more than the comparison. A test holds the two together.
+pub fn are_one_idea(earlier: Melody, later: Melody) -> Bool {
+  if min(earlier.size(), later.size()) < melody.fewest_notes { return false }
+  groups.is_replay(earlier.phrase, later.phrase)
+    or likeness.compare(earlier, later, :near) is not none
+    or (likeness.may_lead_into(earlier, later) and likeness.opens(earlier, later))
+}
+
 // Links each phrase to the one that it's most like, if any. There's at most one link from a phrase
 // and all its replays, so one that resembles two ideas can't merge them.
 fn find_links(tunes: [Melody], first_played: [Int]) -> List<(Int, Int)> {

@@ -1,4 +1,5 @@
 import random
+import ./index
 import ./log { Action, Event, Log }
 import ./notes
 import ./playing { Move, Tones, Wait, jasmine, log_of_moves, march, phrase_of, river, tune_of }
@@ -164,4 +165,54 @@ test "a log with chords and lost releases stays one idea when replayed" (
   }
 
   expect group_phrases(phrases.cut(night, notes.pair(night), 1500)) == [[0, 1]]
+}
+
+// Plays the second tune `gap` milliseconds after the first has ended.
+fn pair_of(first: Str, second: Str, gap: Int = 500, beat: Int = 500) -> List<Phrase> {
+  earlier = phrase_of(first)
+  [earlier, phrase_of(second, 0, beat, earlier.notes[earlier.notes.size - 1].end + gap)]
+}
+
+fn is_match(pair: [Phrase]) -> Bool { are_one_idea(Melody(pair[0]), Melody(pair[1])) }
+
+test "two takes are one idea, and so are a take and its false start, either way round" {
+  other = each(jasmine, ornamented, "E4 E4:.5 G4:.5 A4:.5")
+  expect is_match(pair_of(jasmine, other)) and is_match(pair_of(other, jasmine))
+  expect not is_match(pair_of(river, other))
+}
+
+test "but each needs three notes" {
+  expect not is_match(pair_of("G4 C5", each("G4 C5", march)))
+  expect not is_match(pair_of(march, "G4 C5"))
+  expect is_match(pair_of("G4 C5 C5", each("G4 C5 C5", march)))
+}
+
+const swept_march = "C3:.1 D3:.1 E3:.1 G3:.1 A3:.1 C4:.1 {march}"
+
+test "a false start that breaks off in a sweep counts, if the take follows within 30 s" {
+  opening = "C3:.1 D3:.1 E3:.1 G3:.1"
+  expect is_match(pair_of(opening, swept_march, 30_000))
+  expect not is_match(pair_of(opening, swept_march, 30_001))
+}
+
+// Plays some of the tune's opening, perhaps with a wrong note.
+fn attempt_at(edit rng: random.Rng, tune: Str) -> Text {
+  var words = tune.words().map(word => "{word}")
+  if rng.below(2) == 0 { words.truncate(1 + rng.below(8)) }
+  if rng.below(3) == 0 { words[rng.below(words.size)] = "Bb4" }
+  words.join(" ")
+}
+
+test "two melodies are one idea just when an index of those two says so" (seed: u64) {
+  var rng = random.new(seed)
+  tunes: List<Text> = [jasmine, ornamented, march, swept_march, "{"G4:.2 ".repeat(6)} {march}"]
+  for first in tunes {
+    for second in tunes {
+      (earlier, later) = (attempt_at(edit rng, first), attempt_at(edit rng, second))
+      pair = pair_of(earlier, later, [500, 40_000][rng.below(2)], [20, 300, 500][rng.below(3)])
+      found = index.build(pair)
+      expect is_match(pair)
+        == (found.ideas is [[a, b]] and a.tune.size() >= 3 and b.tune.size() >= 3)
+    }
+  }
 }

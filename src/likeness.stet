@@ -146,14 +146,14 @@ fn keeps_up(attempt: Outline, whole: Outline) -> Bool {
 // If this phrase is a false start of one that soon follows, returns that one's position.
 pub fn leads_into(tunes: [Melody], at: Int) -> Int? {
   for next in at + 1..min(at + 1 + near_phrases, tunes.size) {
-    before = tunes[next - 1]
-    hesitation = tunes[next].start() - before.end()
-    if before.main_keys().size > longest_false_start or hesitation > longest_hesitation {
-      return none
-    }
-
+    if not may_lead_into(tunes[next - 1], tunes[next]) { return none }
     if opens(tunes[at], tunes[next]) { return next }
   }
 
   none
+}
+
+// The first melody is short enough for a false start, and the second follows soon enough.
+pub fn may_lead_into(tune: Melody, next: Melody) -> Bool {
+  tune.main_keys().size <= longest_false_start and next.start() - tune.end() <= longest_hesitation
 }
