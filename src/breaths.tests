@@ -1,6 +1,10 @@
+import ./index
 import ./log { Log }
+import ./notes { Note }
 import ./passages
-import ./playing { Move, Wait, log_of, log_of_moves }
+import ./playing {
+  Move, Tones, Wait, jasmine, log_of, log_of_moves, march, phrase_of, river, tune_of,
+}
 
 fn stretches_in(night: Log, breath: Breath) -> List<Phrase> {
   passages.phrases_of(night, 1500).flat_map(phrase => stretches_of(phrase, Pedal(night), breath))
@@ -66,4 +70,115 @@ test "agrees with listening for a breath before each press" (moves: List<(Wait, 
   }
 
   expect stretches_in(night, breath).map(stretch => stretch.notes) == expected
+}
+
+// Plays the tunes as one phrase, with half a second between them.
+fn in_one_go(tunes: [Phrase]) -> Phrase {
+  var played = List<Note>()
+  for tune in tunes {
+    delay = (played.last()?.end else 0) + 500
+    played.append(tune.notes.map(note => Note {
+      ..note,
+      start: note.start + delay,
+      end: note.end + delay,
+    }))
+  }
+
+  Phrase { notes: played }
+}
+
+// `opening` is a false start of `a`, and `x` is too short to match anything.
+table Tune | text: Str {
+  a        | jasmine
+  b        | river
+  c        | march
+  opening  | "E4 E4:.5 G4:.5 A4:.5"
+  x        | "A3 B3"
+}
+
+fn phrase_for(tunes: [Tune]) -> Phrase { in_one_go(tunes.map(tune => phrase_of(tune.text))) }
+
+// Returns the names again, with a bar at each cut.
+fn with_cuts(names: Str) -> Text {
+  tunes = names.words().map(name => Tune.from_name(name) else panic("not a tune"))
+  whole = phrase_for(tunes)
+  firsts = cut(Log(), [whole], 400).map(piece => piece.notes[0])
+  var words = List<Text>(), heard = 0
+  for tune in tunes {
+    if heard > 0 and firsts.has(whole.notes[heard]) { words.push("|") }
+    words.push(tune.name)
+    heard += tune.text.words().count()
+  }
+
+  words.join(" ")
+}
+
+test "cuts where a tune starts again, and before the earliest stretch that it matches" {
+  expect with_cuts("a a a") == "a | a | a"
+  expect with_cuts("b a a") == "b | a | a"
+  expect with_cuts("a b a b c c") == "a b | a b | c | c"
+  expect with_cuts("opening a opening") == "opening | a | opening"
+}
+
+test "any other breath is a rest in the tune" {
+  expect with_cuts("a b c") == "a b c"
+  expect with_cuts("a a b") == "a | a b"
+  expect with_cuts("x x x") == "x x x"
+}
+
+test "a stretch is compared with the eight before it, back to the last cut" {
+  expect with_cuts("a x x x x x x x a") == "a x x x x x x x | a"
+  expect with_cuts("a x x x x x x x x a") == "a x x x x x x x x a"
+  expect with_cuts("b a a b") == "b | a | a b"
+}
+
+test "and never with one before a silence" {
+  played = [phrase_for([:a, :b]), phrase_for([:a, :c])]
+  expect cut(Log(), played, 400) == played
+}
+
+fn would_be_one_idea(earlier: Phrase, later: Phrase) -> Bool {
+  index.build([earlier, later]).ideas is [[a, b]] and a.tune.size() >= 3 and b.tune.size() >= 3
+}
+
+test "agrees with asking the index about each pair of stretches" (tunes: List<Tune>) {
+  if tunes.is_empty() { return }
+  whole = phrase_for(tunes)
+  stretches = stretches_of(whole, Pedal(Log()), 400)
+  expect stretches.size == tunes.size
+
+  var starts: List<Int> = [0]
+  for at, stretch in stretches {
+    matches = List.filled_by(at, n => n).filter(n => {
+      at - n <= 8 and starts.all(start => start <= n) and would_be_one_idea(stretches[n], stretch)
+    })
+
+    if matches.min() is some(earliest) {
+      starts.push_unique(earliest)
+      starts.push(at)
+    }
+  }
+
+  expected = List.filled_by(starts.size, n => Phrase {
+    notes: stretches[starts[n]..starts.get(n + 1) else tunes.size].flat_map(
+      stretch => stretch.notes
+    ),
+    is_after_breath: n > 0,
+  })
+
+  expect cut(Log(), [whole], 400) == expected
+}
+
+type Beat = Int where 20 <= it <= 2000
+type Shift = Int where -24 <= it <= 24
+
+test "any tune, over and over in any keys and tempos, is a take each time" (
+  tones: Tones,
+  playings: List<(Shift, Beat)>,
+) {
+  if tones.size < 3 or playings.is_empty() { return }
+  whole = in_one_go(playings.map(((shift, beat)) => phrase_of(tune_of(tones), shift, beat)))
+  pieces = cut(Log(), [whole], 400)
+  expect pieces.map(piece => piece.notes.size) == List.filled(playings.size, tones.size)
+  expect index.build(pieces).ideas is [entries] and entries.size == playings.size
 }

@@ -6,8 +6,9 @@ import ./pedal { Pedal }
 // The silence that ends a phrase, in milliseconds.
 pub type Pause = Int where it > 0
 
-// The notes are in the order that they were pressed.
-pub data Phrase { notes: List<Note> } where notes.size > 0
+// The notes are in the order that they were pressed. `is_after_breath` means that only a breath
+// parts them from the notes before, and not a silence.
+pub data Phrase { notes: List<Note>, is_after_breath: Bool = false } where notes.size > 0
 
 pub fn Phrase.start(self) -> Int { @notes[0].start }
 
