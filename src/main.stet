@@ -3,6 +3,8 @@
 // This is the only module that reads or prints. The others work on plain values.
 import cli
 import io
+import ./breaths
+import ./groups
 import ./index
 import ./log { Log, Problem }
 import ./notes
@@ -14,10 +16,13 @@ import ./report
 data Options {
   log: cli.FileOrDash?,     // the log of key and pedal events, or else standard input
   pause: Silence = 1500ms,  // how long a silence ends a phrase
+  breath: Silence?,         // also cut after a gap this long, if the tune starts again there
   notes: Bool,              // list every note, phrase by phrase, in place of the index
 }
 
-Options is cli.Cli { log as "LOG", pause as "--pause TIME" }
+Options is cli.Cli {
+  log as "LOG", pause as "--pause TIME", breath as "--breath TIME"
+}
 
 type Silence = Duration where it >= 1ms, "must be at least 1ms"
 
@@ -42,13 +47,22 @@ fn process(night: Log, options: Options) -> Text {
   claim before report.index_of(_, listed, shown) {
     notes.are_notes_of(listed.flat_map(phrase => phrase.notes), night.events)
       and shown.lists(listed)
-      and replays.stay_together(shown, night.events, options.pause.ms())
+      and groups.keeps_replays_together(shown.positions(), listed)
+      and if options.breath is none {
+        replays.stay_together(shown, night.events, options.pause.ms())
+      }
   }
 
-  played = passages.phrases_of(night, options.pause.ms())
+  whole = passages.phrases_of(night, options.pause.ms())
+  played = if options.breath is some(time) { breaths.cut(night, whole, time.ms()) } else { whole }
   if options.notes { return report.note_list(played) }
   found = index.build(played)
-  proof replays.follow_from_phrases(night, played, found, options.pause.ms())
+  prove if options.breath is none {
+    replays.stay_together(found, night.events, options.pause.ms())
+  } by {
+    replays.follow_from_phrases(night, played, found, options.pause.ms())
+  }
+
   report.index_of(night, played, found)
 }
 

@@ -31,6 +31,9 @@ fn summary(night: Log, played: [Phrase], idea_count: Int) -> Text {
   text.add("{played.size.with_noun("phrase", "phrases")}, ")
   text.add("from {note_count.with_noun("note", "notes")}.\n")
 
+  cuts = played.count(phrase => phrase.is_after_breath)
+  if cuts > 0 { text.add("Cut at {cuts.with_noun("breath", "breaths")}.\n") }
+
   guessed = played.sum(phrase => phrase.notes.count(note => note.is_guessed))
   if guessed > 0 {
     text.add("Guessed {guessed.with_noun("ending", "endings")} where the log has no release.\n")
@@ -99,6 +102,7 @@ fn entry_lines(label: Str, entry: Entry, details: [Text]) -> Text {
   played = entry.phrase.notes
   var text = "  {clock_time(played[0].start)}  {label}, "
   text.add("{played.size.with_noun("note", "notes")} from line {played[0].line}\n")
+  if entry.phrase.is_after_breath { text.add(detail("after a breath")) }
   for line in details { text.add(detail(line)) }
   for note in played.filter(note => note.is_guessed) {
     text.add(detail("ending guessed for {pitch.name(note.key)} on line {note.line}"))
