@@ -1,4 +1,5 @@
 // Sorts the night's phrases into ideas.
+import parallel
 import ./groups { Groups }
 import ./likeness { Distance, Match, near_phrases }
 import ./melody { Melody }
@@ -64,10 +65,11 @@ fn find_links(tunes: [Melody], first_played: [Int]) -> List<(Int, Int)> {
 }
 
 fn find_closest(tunes: [Melody], tune: Melody, recent: [Int], listed: [Int]) -> (Int, Match)? {
-  matches = Set.of(recent + listed).filter_map(model => {
+  // These alignments take most of a night's time, above all when one long tune fills the shortlist.
+  matches = parallel.map(Set.of(recent + listed).keys(), model => {
     distance: Distance = if recent.has(model) { :near } else { :far }
-    (model, try likeness.compare(tunes[model], tune, distance))
+    likeness.compare(tunes[model], tune, distance).map(found => (model, found))
   })
 
-  matches.max_by(((model, found)) => (found.score, model))
+  matches.filter_map(found => found).max_by(((model, found)) => (found.score, model))
 }

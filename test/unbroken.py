@@ -1,0 +1,43 @@
+#!/usr/bin/env python3
+"""Plays twelve-hour nights with no silence in them, and checks how `--breath` cuts each."""
+import itertools
+import os
+import random
+import subprocess
+import time
+
+rng = random.Random(1)
+NIGHT = 12 * 3600
+PENTATONIC = [55, 57, 60, 62, 64, 67, 69, 72, 74, 76]
+
+
+def invent(size):
+    """Returns a tune as (key, beats) pairs."""
+    return [(rng.choice(PENTATONIC), rng.choice([0.5, 1, 1, 1.5, 2])) for _ in range(size)]
+
+
+def play(tunes):
+    """Returns a night's events, with a breath after each tune, and how many tunes it had room for."""
+    events, now = [], 1.0
+    for count, tune in enumerate(tunes):
+        if now > NIGHT:
+            return events, count
+        for key, beats in tune:
+            length = beats * 0.3 * rng.gauss(1, 0.05)
+            events += [(now, f"on {key}"), (now + length * 0.9, f"off {key}")]
+            now += length
+        now += 0.5
+
+
+def summary(name, events):
+    log = "".join(f"{at:.3f} {words}\n" for at, words in sorted(events))
+    started = time.monotonic()
+    command = [os.environ["PROGRAM"], "--breath", "400ms"]
+    index = subprocess.run(command, input=log, check=True, capture_output=True, text=True).stdout
+    print(f"{name}: {time.monotonic() - started:.1f} s")
+    return index.split("\n\n")[0]
+
+
+events, count = play(itertools.repeat(invent(30)))
+assert summary("one tune all night", events) == (
+    f"1 idea in {count:,} phrases, from {count * 30:,} notes.\nCut at {count - 1:,} breaths.")
