@@ -143,7 +143,9 @@ pub fn Pedal.longest_lift(self, from: Int, to: Time) -> Int {
 
     hold = @holds[at]
     prove if lifted_at < to { @is_clear(lifted_at, min(hold.start, to)) }
-    if hold.start >= to { break }
+
+    // A held pedal may log many positions, and those holds all end together.
+    if hold.start >= to or lifted_at >= to { break }
     longest = max(longest, hold.start - lifted_at)
     lifted_at = max(lifted_at, hold.end else to)
   }

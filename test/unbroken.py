@@ -41,3 +41,9 @@ def summary(name, events):
 events, count = play(itertools.repeat(invent(30)))
 assert summary("one tune all night", events) == (
     f"1 idea in {count:,} phrases, from {count * 30:,} notes.\nCut at {count - 1:,} breaths.")
+
+# The pedal never comes up, but logs its position four times a second.
+positions = [(at / 4, f"pedal {rng.randint(100, 127)}") for at in range(NIGHT * 4)]
+assert summary("under the pedal", events + positions) == (
+    f"1 idea in 1 phrase, from {count * 30:,} notes.\n"
+    "The pedal never came up after 0:00:00, so it counts as held to the end.")
