@@ -15,19 +15,46 @@ pub fn Groups.of_replays(played: [Phrase]) -> Groups {
   }
 
   var groups = Groups { leaders: List.filled_by(played.size, at => at) }
-  for later in 0..played.size { groups.join_earlier_replays(played, later) }
+
+  // Breaths can make tens of thousands of phrases, which is too many to try every pair.
+  var by_intervals = Map<List<Int>, List<Int>>()
+  for later, phrase in played {
+    invariant groups.leaders.size == played.size
+    invariant every i in 0..later {
+      by_intervals.get(intervals_of(played[i])) is some(alike) and alike.has(i)
+    }
+
+    invariant every j in 0..later {
+      every i in 0..j {
+        if replays(played[i], played[j]) { groups.leaders[i] == groups.leaders[j] }
+      }
+    }
+
+    prove every i in 0..later {
+      if replays(played[i], phrase) { intervals_of(played[i]) == intervals_of(phrase) }
+    }
+
+    edit alike = by_intervals.get_or_insert(intervals_of(phrase), [])
+    groups.join_replays(played, later, alike)
+    alike.push(later)
+  }
 
   groups
 }
 
-fn Groups.join_earlier_replays(edit self, played: [Phrase], later: Size) {
+// How far each key is from the first. A replay has the same ones.
+fn intervals_of(phrase: Phrase) -> List<Int> {
+  phrase.notes.map(note => note.key - phrase.notes[0].key)
+}
+
+fn Groups.join_replays(edit self, played: [Phrase], later: Size, alike: [Int]) {
   require later < played.size, @leaders.size == played.size
   claim @keeps_together(old self)
-  claim every i in 0..later {
+  claim every i in alike {
     if replays(played[i], played[later]) { @leaders[i] == @leaders[later] }
   }
 
-  for earlier in 0..later {
+  for earlier in alike {
     if @leaders[earlier] != @leaders[later] and is_replay(played[earlier], played[later]) {
       @join(earlier, later)
     }

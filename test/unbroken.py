@@ -16,6 +16,10 @@ def invent(size):
     return [(rng.choice(PENTATONIC), rng.choice([0.5, 1, 1, 1.5, 2])) for _ in range(size)]
 
 
+def rising_motif():
+    return sorted(zip(rng.sample(PENTATONIC, 3), rng.choices([0.5, 1, 1.5], k=3)))
+
+
 def play(tunes):
     """Returns a night's events, with a breath after each tune, and how many tunes it had room for."""
     events, now = [], 1.0
@@ -47,3 +51,10 @@ positions = [(at / 4, f"pedal {rng.randint(100, 127)}") for at in range(NIGHT * 
 assert summary("under the pedal", events + positions) == (
     f"1 idea in 1 phrase, from {count * 30:,} notes.\n"
     "The pedal never came up after 0:00:00, so it counts as held to the end.")
+
+# Each motif is played twice. Neighbors take different steps, so each only matches its own repeat.
+motifs = (rising_motif()[::direction] for direction in itertools.cycle([1, -1]))
+events, count = play(motif for motif in motifs for _ in range(2))
+phrases = count // 2 * 2  # A last motif that's played just once stays in the take before.
+assert summary("short motifs", events).endswith(
+    f" in {phrases:,} phrases, from {count * 3:,} notes.\nCut at {phrases - 1:,} breaths.")
