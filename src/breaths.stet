@@ -1,7 +1,10 @@
 // Parts the takes that have only a breath between them, by cutting where a tune starts again.
+part proofs/breaths
+
 import ./ideas
 import ./log { Log }
 import ./melody { Melody }
+import ./notes { Note }
 import ./pedal { Pedal }
 import ./phrases { Phrase }
 
@@ -12,20 +15,87 @@ pub type Breath = Int where it > 0
 const look_back = 8
 
 pub fn cut(night: Log, played: [Phrase], breath: Breath) -> List<Phrase> {
+  claim notes_of(result) == notes_of(played)
+  claim only_adds_cuts(night, result, played, breath)
+  claim if phrases.spare_held_pedal(night, played) { phrases.spare_held_pedal(night, result) }
+
   sustain = Pedal(night)
-  played.flat_map(phrase => pieces_of(stretches_of(phrase, sustain, breath)))
+  var pieces = List<Phrase>()
+  for at, phrase in played {
+    invariant notes_of(pieces) == notes_of(played[..at])
+    invariant starts_after_silences(pieces) == played[..at].map(done => done.notes[0])
+    invariant are_cut_at_breaths(night, pieces, breath)
+    invariant if phrases.spare_held_pedal(night, played) { phrases.spare_held_pedal(night, pieces) }
+    invariant if pieces.last() is some(last) {
+      at > 0 and every note in last.notes { played[at - 1].notes.has(note) }
+    }
+
+    stretches = stretches_of(phrase, sustain, breath)
+    more = pieces_of(stretches)
+    proof pieces_are_cut_at_breaths(night, sustain, phrase, stretches, more, breath)
+    pieces.append(more)
+  }
+
+  pieces
+}
+
+// Every phrase still begins where it did, and every other piece begins at a breath.
+pub spec fn only_adds_cuts(night: Log, pieces: [Phrase], played: [Phrase], breath: Int) -> Bool {
+  starts_after_silences(pieces) == played.map(phrase => phrase.notes[0])
+    and are_cut_at_breaths(night, pieces, breath)
+}
+
+spec fn notes_of(played: [Phrase]) -> [Note] { played.flat_map(phrase => phrase.notes) }
+
+spec fn starts_after_silences(pieces: [Phrase]) -> [Note] {
+  pieces.filter(piece => not piece.is_after_breath).map(piece => piece.notes[0])
+}
+
+spec fn are_cut_at_breaths(night: Log, pieces: [Phrase], breath: Int) -> Bool {
+  every n, piece in pieces {
+    if piece.is_after_breath {
+      n > 0
+        and phrases.are_apart(night, pieces[n - 1], piece.notes[0], breath)
+        and phrases.follows_silence(night, pieces[n - 1].notes, piece.notes[0], 1)
+    }
+  }
+}
+
+// These notes have all been up for a whole breath, and the pedal for at least a millisecond of it.
+spec fn follows_breath(sustain: Pedal, earlier: [Note], next: Note, breath: Int) -> Bool {
+  (every note in earlier { next.start - note.end >= breath }) and any from: Int, to: Int {
+    from < to <= next.start
+      and sustain.is_clear(from, to)
+      and every note in earlier { note.end <= from }
+  }
+}
+
+// The parts hold the phrase's notes in order, and each but the first is marked.
+spec fn divides(parts: [Phrase], played: [Note]) -> Bool {
+  notes_of(parts) == played and every n, part in parts { part.is_after_breath == (n > 0) }
 }
 
 // Divides the phrase at each gap that has no key down, is long enough, and has the pedal up in it.
 fn stretches_of(phrase: Phrase, sustain: Pedal, breath: Breath) -> List<Phrase> {
-  var stretches = List<Phrase>(), keys_up_at = 0
+  claim divides(result, phrase.notes)
+  claim every n in 1..result.size {
+    follows_breath(sustain, notes_of(result[..n]), result[n].notes[0], breath)
+  }
+
+  var stretches = List<Phrase>(), keys_up_at = phrase.notes[0].end
   for at, note in phrase.notes {
+    invariant divides(stretches, phrase.notes[..at])
+    invariant every held in phrase.notes[..at] { held.end <= keys_up_at }
+    invariant every n in 1..stretches.size {
+      follows_breath(sustain, notes_of(stretches[..n]), stretches[n].notes[0], breath)
+    }
+
     if at == 0
         or (note.start - keys_up_at >= breath
           and sustain.longest_lift(keys_up_at, note.start) > 0) {
       stretches.push(Phrase { notes: [note], is_after_breath: at > 0 })
     } else {
-      stretches[stretches.size - 1].notes.push(note)
+      extend_last(edit stretches, [note])
     }
 
     keys_up_at = max(keys_up_at, note.end)
@@ -36,17 +106,34 @@ fn stretches_of(phrase: Phrase, sustain: Pedal, breath: Breath) -> List<Phrase> 
 
 // Joins one phrase's stretches up again, wherever the breath is only a rest in the tune.
 fn pieces_of(stretches: [Phrase]) -> List<Phrase> {
+  claim notes_of(result) == notes_of(stretches)
+  claim are_joined_from(result, stretches)
+
   is_cut = find_cuts(stretches.map(stretch => Melody(stretch)))
   var pieces = List<Phrase>()
   for at, stretch in stretches {
+    invariant notes_of(pieces) == notes_of(stretches[..at])
+    invariant are_joined_from(pieces, stretches) and pieces.size <= at
+
     if at == 0 or is_cut[at] {
       pieces.push(stretch)
     } else {
-      pieces[pieces.size - 1].notes.extend(stretch.notes)
+      extend_last(edit pieces, stretch.notes)
     }
   }
 
   pieces
+}
+
+fn extend_last(edit parts: List<Phrase>, more: [Note]) {
+  claim notes_of(parts) == notes_of(old parts) + more
+  claim parts.size == (old parts).size and every n, part in parts {
+    parts[..n] == (old parts)[..n]
+      and part.notes[0] == (old parts)[n].notes[0]
+      and part.is_after_breath == (old parts)[n].is_after_breath
+  }
+
+  parts[parts.size - 1].notes.extend(more)
 }
 
 // Marks each stretch that starts a tune again, and the earliest one that it matches.

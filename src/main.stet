@@ -9,6 +9,7 @@ import ./index
 import ./log { Log, Problem }
 import ./notes
 import ./passages
+import ./phrases { Phrase }
 import ./replays
 import ./report
 
@@ -38,14 +39,18 @@ fn read_log(path: Path?) -> Log {
   night
 }
 
+// The phrases have a note for every press, and none is split under a held pedal.
+spec fn are_faithful(listed: [Phrase], night: Log) -> Bool {
+  notes.are_notes_of(listed.flat_map(phrase => phrase.notes), night.events)
+    and phrases.spare_held_pedal(night, listed)
+}
+
 fn process(night: Log, options: Options) -> Text {
-  // What's reported has a note for every press, lists every phrase, and keeps replays together.
-  claim before report.note_list(listed) {
-    notes.are_notes_of(listed.flat_map(phrase => phrase.notes), night.events)
-  }
+  // What's reported is faithful to the log, lists every phrase, and keeps replays together.
+  claim before report.note_list(listed) { are_faithful(listed, night) }
 
   claim before report.index_of(_, listed, shown) {
-    notes.are_notes_of(listed.flat_map(phrase => phrase.notes), night.events)
+    are_faithful(listed, night)
       and shown.lists(listed)
       and groups.keeps_replays_together(shown.positions(), listed)
       and if options.breath is none {

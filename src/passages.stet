@@ -95,6 +95,7 @@ pub spec fn are_phrases_of(played: [Phrase], events: [Event], pause: Int) -> Boo
 pub fn phrases_of(night: Log, pause: phrases.Pause) -> List<Phrase> {
   claim are_notes_of(result.flat_map(phrase => phrase.notes), night.events)
   claim are_phrases_of(result, night.events, pause)
+  claim phrases.spare_held_pedal(night, result)
 
   played = notes.pair(night)
   found = phrases.cut(night, played, pause)

@@ -59,10 +59,15 @@ pub fn cut(night: Log, played: [Note], pause: Pause) -> List<Phrase> {
 }
 
 // After each note of the phrase, there's a whole pause that the pedal isn't held through.
-spec fn are_apart(night: Log, phrase: Phrase, next: Note, pause: Int) -> Bool {
+pub spec fn are_apart(night: Log, phrase: Phrase, next: Note, pause: Int) -> Bool {
   every note in phrase.notes {
     next.start - note.end >= pause and not pedal.is_held(night.events, note.end, next.start)
   }
+}
+
+// No phrase ends in a pause that the pedal is held through, or while one of its keys is down.
+pub spec fn spare_held_pedal(night: Log, played: [Phrase]) -> Bool {
+  every n in 1..played.size { are_apart(night, played[n - 1], played[n].notes[0], 1) }
 }
 
 // Between the end of all these notes and the start of the next, the pedal is up for a whole pause.
