@@ -1,6 +1,7 @@
 // Parts the takes that have only a breath between them, by cutting where a tune starts again.
 part proofs/breaths
 
+import ./groups
 import ./ideas
 import ./log { Log }
 import ./melody { Melody }
@@ -18,6 +19,14 @@ pub fn cut(night: Log, played: [Phrase], breath: Breath) -> List<Phrase> {
   claim notes_of(result) == notes_of(played)
   claim only_adds_cuts(night, result, played, breath)
   claim if phrases.spare_held_pedal(night, played) { phrases.spare_held_pedal(night, result) }
+
+  // One tune that's played over and over is cut at every breath.
+  claim every phrase in played {
+    playings = stretches_of(phrase, Pedal(night), breath)
+    if are_replays(playings) and playings.all(playing => Melody(playing).size() >= 3) {
+      every playing in playings { result.has(playing) }
+    }
+  }
 
   sustain = Pedal(night)
   var pieces = List<Phrase>()
@@ -43,6 +52,10 @@ pub fn cut(night: Log, played: [Phrase], breath: Breath) -> List<Phrase> {
 pub spec fn only_adds_cuts(night: Log, pieces: [Phrase], played: [Phrase], breath: Int) -> Bool {
   starts_after_silences(pieces) == played.map(phrase => phrase.notes[0])
     and are_cut_at_breaths(night, pieces, breath)
+}
+
+spec fn are_replays(playings: [Phrase]) -> Bool {
+  every n in 1..playings.size { groups.replays(playings[n - 1], playings[n]) }
 }
 
 spec fn notes_of(played: [Phrase]) -> [Note] { played.flat_map(phrase => phrase.notes) }
@@ -82,10 +95,34 @@ fn stretches_of(phrase: Phrase, sustain: Pedal, breath: Breath) -> List<Phrase> 
     follows_breath(sustain, notes_of(result[..n]), result[n].notes[0], breath)
   }
 
+  // No breath is left inside a stretch.
+  claim every n, stretch in result {
+    every k in 1..stretch.notes.size {
+      not follows_breath(
+        sustain,
+        notes_of(result[..n]) + stretch.notes[..k],
+        stretch.notes[k],
+        breath,
+      )
+    }
+  }
+
   var stretches = List<Phrase>(), keys_up_at = phrase.notes[0].end
   for at, note in phrase.notes {
     invariant divides(stretches, phrase.notes[..at])
     invariant every held in phrase.notes[..at] { held.end <= keys_up_at }
+    invariant any held in phrase.notes[..max(at, 1)] { held.end == keys_up_at }
+    invariant every n, stretch in stretches {
+      every k in 1..stretch.notes.size {
+        not follows_breath(
+          sustain,
+          notes_of(stretches[..n]) + stretch.notes[..k],
+          stretch.notes[k],
+          breath,
+        )
+      }
+    }
+
     invariant every n in 1..stretches.size {
       follows_breath(sustain, notes_of(stretches[..n]), stretches[n].notes[0], breath)
     }
@@ -108,12 +145,16 @@ fn stretches_of(phrase: Phrase, sustain: Pedal, breath: Breath) -> List<Phrase> 
 fn pieces_of(stretches: [Phrase]) -> List<Phrase> {
   claim notes_of(result) == notes_of(stretches)
   claim are_joined_from(result, stretches)
+  claim if are_replays(stretches) and stretches.all(stretch => Melody(stretch).size() >= 3) {
+    result == stretches
+  }
 
   is_cut = find_cuts(stretches.map(stretch => Melody(stretch)))
   var pieces = List<Phrase>()
   for at, stretch in stretches {
     invariant notes_of(pieces) == notes_of(stretches[..at])
     invariant are_joined_from(pieces, stretches) and pieces.size <= at
+    invariant if every n in 1..is_cut.size { is_cut[n] } { pieces == stretches[..at] }
 
     if at == 0 or is_cut[at] {
       pieces.push(stretch)
@@ -127,6 +168,7 @@ fn pieces_of(stretches: [Phrase]) -> List<Phrase> {
 
 fn extend_last(edit parts: List<Phrase>, more: [Note]) {
   claim notes_of(parts) == notes_of(old parts) + more
+  claim parts[parts.size - 1].notes == (old parts)[parts.size - 1].notes + more
   claim parts.size == (old parts).size and every n, part in parts {
     parts[..n] == (old parts)[..n]
       and part.notes[0] == (old parts)[n].notes[0]
@@ -138,8 +180,17 @@ fn extend_last(edit parts: List<Phrase>, more: [Note]) {
 
 // Marks each stretch that starts a tune again, and the earliest one that it matches.
 fn find_cuts(tunes: [Melody]) -> List<Bool> {
+  claim result.size == tunes.size
+  claim if is_one_tune(tunes) {
+    every n in 1..tunes.size { result[n] }
+  }
+
   var is_cut = List.filled(tunes.size, false), last_cut = 0
   for at, tune in tunes {
+    invariant if is_one_tune(tunes) {
+      last_cut == max(at - 1, 0) and every n in 1..at { is_cut[n] }
+    }
+
     from = max(at - look_back, last_cut)
     earliest =
       tunes[from..at].find_where(earlier => ideas.are_one_idea(earlier, tune)) else continue
@@ -149,4 +200,9 @@ fn find_cuts(tunes: [Melody]) -> List<Bool> {
   }
 
   is_cut
+}
+
+spec fn is_one_tune(tunes: [Melody]) -> Bool {
+  (every tune in tunes { tune.size() >= 3 })
+    and every n in 1..tunes.size { groups.replays(tunes[n - 1].phrase, tunes[n].phrase) }
 }

@@ -30,6 +30,10 @@ pub fn group(played: [Phrase], tunes: [Melody]) -> List<List<Int>> {
 // Both have a tune, and `group` would make them one idea if they were the night's only phrases.
 // This skips its shortlist, which costs more than the comparison. A test holds the two together.
 pub fn are_one_idea(earlier: Melody, later: Melody) -> Bool {
+  claim if min(earlier.size(), later.size()) >= 3 and groups.replays(earlier.phrase, later.phrase) {
+    result
+  }
+
   if min(earlier.size(), later.size()) < melody.fewest_notes { return false }
   groups.is_replay(earlier.phrase, later.phrase)
     or likeness.compare(earlier, later, :near) is not none
