@@ -1,7 +1,10 @@
 # Notes
 
 ## Open questions
-None.
+- **Should an exact replay match, even if it's so fast that only two melody notes are left?** Keys
+  within 50 ms are a chord at any tempo, so a three-note tune with an overlapping grace note can
+  lose it. The rule for matching asks for three notes in each stretch, so that playing stays in the
+  take before. Rule 10 is read as being about playings that each have three.
 
 ## Rules that must always hold
 1. Every key I pressed becomes exactly one note.

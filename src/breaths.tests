@@ -3,7 +3,8 @@ import ./log { Log }
 import ./notes { Note }
 import ./passages
 import ./playing {
-  Move, Tones, Wait, jasmine, log_of, log_of_moves, march, phrase_of, river, tune_of,
+  Move, Tones, Wait, jasmine, log_of, log_of_moves, march, phrase_of, pressed, river, together,
+  tune_of,
 }
 
 fn stretches_in(night: Log, breath: Breath) -> List<Phrase> {
@@ -181,4 +182,12 @@ test "any tune, over and over in any keys and tempos, is a take each time" (
   pieces = cut(Log(), [whole], 400)
   expect pieces.map(piece => piece.notes.size) == List.filled(playings.size, tones.size)
   expect index.build(pieces).ideas is [entries] and entries.size == playings.size
+}
+
+test "a playing so fast that only two notes are left in its melody matches nothing" {
+  // The grace note overlaps the next, and twice as fast the two are a chord.
+  slow = together([pressed(60, 0, 180), pressed(62, 80, 800), pressed(67, 800, 1600)])
+  fast = together([pressed(60, 0, 90), pressed(62, 40, 400), pressed(67, 400, 800)])
+  expect (Melody(slow).size(), Melody(fast).size()) == (3, 2)
+  expect cut(Log(), [in_one_go([slow, slow, fast])], 400).map(piece => piece.notes.size) == [3, 6]
 }
