@@ -18,11 +18,13 @@ expect_text() {
   grep -qF -- "$2" "$1" || { echo "expected '$2' in $1, but got: $(cat "$1")"; exit 1; }
 }
 
-# The example prints what README.md says that it does.
+# The examples print what README.md says that they do.
 project=$(dirname "$0")/..
 sed -n '/^```text$/,/^```$/p' "$project/README.md" | grep -v '^```' > expected
 expect_exit 0 "$PROGRAM" "$project/example/sketch.log"
-diff expected out
+mv out first
+expect_exit 0 "$PROGRAM" --breath 400ms "$project/example/breaths.log"
+cat first out | diff expected -
 
 printf '1 on C4\n2 off H4\n' > in
 expect_exit 1 "$PROGRAM" < in
