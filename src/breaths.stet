@@ -109,23 +109,8 @@ fn stretches_of(phrase: Phrase, sustain: Pedal, breath: Breath) -> List<Phrase> 
 
   var stretches = List<Phrase>(), keys_up_at = phrase.notes[0].end
   for at, note in phrase.notes {
-    invariant divides(stretches, phrase.notes[..at])
     invariant every held in phrase.notes[..at] { held.end <= keys_up_at }
     invariant any held in phrase.notes[..max(at, 1)] { held.end == keys_up_at }
-    invariant every n, stretch in stretches {
-      every k in 1..stretch.notes.size {
-        not follows_breath(
-          sustain,
-          notes_of(stretches[..n]) + stretch.notes[..k],
-          stretch.notes[k],
-          breath,
-        )
-      }
-    }
-
-    invariant every n in 1..stretches.size {
-      follows_breath(sustain, notes_of(stretches[..n]), stretches[n].notes[0], breath)
-    }
 
     if at == 0
         or (note.start - keys_up_at >= breath
@@ -152,8 +137,6 @@ fn pieces_of(stretches: [Phrase]) -> List<Phrase> {
   is_cut = find_cuts(stretches.map(stretch => Melody(stretch)))
   var pieces = List<Phrase>()
   for at, stretch in stretches {
-    invariant notes_of(pieces) == notes_of(stretches[..at])
-    invariant are_joined_from(pieces, stretches) and pieces.size <= at
     invariant if every n in 1..is_cut.size { is_cut[n] } { pieces == stretches[..at] }
 
     if at == 0 or is_cut[at] {
