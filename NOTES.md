@@ -1,15 +1,16 @@
 # Notes
 
 ## Open questions
-- **Should an exact replay match, even if it's so fast that only two melody notes are left?** Keys
-  within 50 ms are a chord at any tempo, so a three-note tune with an overlapping grace note can
-  lose it. The rule for matching asks for three notes in each stretch, so that playing stays in the
-  take before. Rule 10 is read as being about playings that each have three.
+- **Should `--take` print a pedal that went down before the take's first press?** The ticket only
+  lists its changes during the take. But without it the take plays back dry, and a pause under that
+  pedal splits the printed log, against rule 3. So the log opens with `0.000 pedal down`.
 
 ## Rules that must always hold
 1. Every key I pressed becomes exactly one note.
-2. An ending that was guessed is marked, and an ending that was logged is never changed.
-3. A pause under a held pedal never splits my phrase, with `--breath` or without.
+2. An ending that was guessed is marked, in a printed take too, and an ending that was logged is
+   never changed.
+3. A pause under a held pedal never splits my phrase, with `--breath` or without, or when a printed
+   take is read back.
 4. The same phrase, played uniformly higher or faster, stays in the same group, and its
    accompaniment isn't said to have changed. This is about phrases as they're cut.
 5. Nothing that I played is missing from the index, or is in it twice.
@@ -21,10 +22,12 @@
 8. Each note that I played is in its phrase's melody or its accompaniment, exactly once.
 9. A take is never called "same notes and rhythm" when its accompaniment has moved, by README.md's
    rule.
-10. If all that I play between two silences is one tune of three or more melody notes, over and
-    over, uniformly higher or faster, with a breath between playings and none inside, then
+10. If all that I play between two silences is one tune, over and over, uniformly higher or faster,
+    with three or more melody notes each time, a breath between playings and none inside, then
     `--breath` makes each playing one phrase, and all are under one idea.
 11. `--breath` only adds cuts, and only at breaths. My notes and their endings are unchanged.
+12. The log that `--take` prints has every note of that take exactly once, with its key and its
+    timing, and no note of any other phrase. It leaves no key or pedal down.
 
 ## Other rules
 - A release with no press is ignored, and counted.
@@ -75,3 +78,8 @@
 - Differences leave out loudness, pedaling, how long keys are held, a change of tempo under 5%, and
   a change of under about 35% in the time from one note of the melody to the next.
 - A list of notes in the index stops after twelve, and says how many more there are.
+- In a printed take, a guessed release comes before the lines that were logged at its time, unless
+  its own press is one of them. Then it comes straight after that press.
+- A pedal change at the very time of a take's first press or last release is only during the take if
+  it's logged after that press, or before that release.
+- The numbers of `--take` may have leading zeros, so `02.010` is `2.10`.
