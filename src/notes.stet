@@ -11,8 +11,16 @@ const neighbors = 4
 // A guess uses this length, in milliseconds, if none of the neighbors has a release.
 const fallback_length = 500
 
-// `end` is when the key came up, though the pedal may keep it sounding. `line` is its press's.
-pub data Note { key: Key, start: Time, end: Int, is_guessed: Bool, line: Size }
+// `end` is when the key came up, though the pedal may keep it sounding. `line` is its press's, and
+// `release_line` is its release's, if the log has one.
+pub data Note {
+  key: Key,
+  start: Time,
+  end: Int,
+  is_guessed: Bool,
+  line: Size,
+  release_line: Size? = none,
+}
 
 pub fn Note.length(self) -> Int { @end - @start }
 
@@ -74,8 +82,11 @@ pub spec fn is_note_of(note: Note, events: [Event], at: Int) -> Bool {
     and note.start == events[at].time
     and note.line == events[at].line
     and note.is_guessed == not (any later in at + 1..events.size { releases(events, later, at) })
+    and note.is_guessed == (note.release_line is none)
     and every later in at + 1..events.size {
-      if releases(events, later, at) { note.end == events[later].time }
+      if releases(events, later, at) {
+        note.end == events[later].time and note.release_line == events[later].line
+      }
     }
 }
 
@@ -138,8 +149,8 @@ fn note_at(night: Log, at: Size, nearby: [Size]) -> Note {
 
   press = night.events[at]
   key = pressed_key(press)
-  if release_time(night.events, at) is some(end) {
-    return Note { key, start: press.time, end, is_guessed: false, line: press.line }
+  if release_of(night.events, at) is some(Event { time: end, line: release_line, .. }) {
+    return Note { key, start: press.time, end, is_guessed: false, line: press.line, release_line }
   }
 
   usual_end = press.time + usual_length(night.events, nearby)
@@ -153,9 +164,9 @@ fn pressed_key(press: Event) -> Key {
 }
 
 // A release belongs to a press only if the key wasn't pressed again in between.
-fn release_time(events: [Event], at: Size) -> Time? {
+fn release_of(events: [Event], at: Size) -> Event? {
   claim every later in at + 1..events.size {
-    if releases(events, later, at) { result == events[later].time }
+    if releases(events, later, at) { result == events[later] }
   }
 
   claim if result is not none {
@@ -165,7 +176,7 @@ fn release_time(events: [Event], at: Size) -> Time? {
   key = pressed_key(events[at])
   for later in at + 1..events.size {
     if events[later].action == :press(key) { return none }
-    if events[later].action == :release(key) { return events[later].time }
+    if events[later].action == :release(key) { return events[later] }
   }
 
   none
@@ -173,7 +184,7 @@ fn release_time(events: [Event], at: Size) -> Time? {
 
 // The median follows the tempo, and isn't thrown by one grace note or one long bass note.
 fn usual_length(events: [Event], presses: [Size]) -> Int {
-  lengths = presses.filter_map(at => (try release_time(events, at)) - events[at].time).sorted()
+  lengths = presses.filter_map(at => (try release_of(events, at)).time - events[at].time).sorted()
   lengths.get(lengths.size / 2) else fallback_length
 }
 

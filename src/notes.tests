@@ -6,8 +6,8 @@ fn endings(text: Str) -> List<(Int, Bool)> {
 
 test "pairs overlapping keys" {
   expect pair(log_of("1 on C4; 1.5 on E4; 2 off E4; 3 off C4")) == [
-    Note { key: 60, start: 1000, end: 3000, is_guessed: false, line: 1 },
-    Note { key: 64, start: 1500, end: 2000, is_guessed: false, line: 2 },
+    Note { key: 60, start: 1000, end: 3000, is_guessed: false, line: 1, release_line: 4 },
+    Note { key: 64, start: 1500, end: 2000, is_guessed: false, line: 2, release_line: 3 },
   ]
 }
 
@@ -17,6 +17,11 @@ test "a release with no press makes no note" {
 
 test "a press doesn't take the release of a later press" {
   expect endings("0 on C4; 300 on C4; 300.2 off C4") == [(200, true), (300_200, false)]
+}
+
+test "a note has the line of its own release, and a guess has none" {
+  played = pair(log_of("1 on C4; 2 on C4; 2 off C4; 2 on C4; 2 off C4; 2 off C4"))
+  expect played.map(note => note.release_line) == [none, 3, 5]
 }
 
 test "a guess ends at the next strike, but not at one in the same chord" {
