@@ -1,4 +1,5 @@
 // Lays out what was found, for the composer to read.
+import ./excerpt { Line }
 import ./index { Entry, Index, Take }
 import ./log { Log }
 import ./notes { Note }
@@ -16,6 +17,23 @@ fn note_line(note: Note) -> Text {
   mark = if note.is_guessed { "  ending guessed" } else { "" }
   key = pitch.name(note.key).pad_end(4)
   "{exact_time(note.start)}  {exact_time(note.end)}  {key}  line {note.line}{mark}\n"
+}
+
+// Writes the lines in the log's own form, with times counted from `start`.
+pub fn take_log(lines: [Line], start: Int) -> Text {
+  lines.map(line => log_line(line, start)).join("")
+}
+
+fn log_line(line: Line, start: Int) -> Text {
+  words = match line.action {
+    :press(key) => "on {pitch.name(key)}"
+    :release(key) => "off {pitch.name(key)}"
+    :pedal_down => "pedal down"
+    :pedal_up => "pedal up"
+  }
+
+  mark = if line.is_guessed { " # ending guessed" } else { "" }
+  "{wording.exact_seconds(line.time - start)} {words}{mark}\n"
 }
 
 pub fn index_of(night: Log, played: [Phrase], found: Index) -> Text {

@@ -17,6 +17,10 @@ pub fn exact_time(milliseconds: Int) -> Text {
   "{clock_time(milliseconds)}.{(milliseconds % 1000).zero_pad(3)}"
 }
 
+pub fn exact_seconds(milliseconds: Int) -> Text {
+  "{milliseconds / 1000}.{(milliseconds % 1000).zero_pad(3)}"
+}
+
 pub fn key_names(keys: [Int]) -> Text { shortened(keys.map(pitch.name), " ") }
 
 fn shortened(items: [Text], separator: Str) -> Text {
