@@ -4,10 +4,12 @@
 import cli
 import io
 import ./breaths
+import ./excerpt
 import ./groups
 import ./index
 import ./log { Log, Problem }
 import ./notes
+import ./numbering { TakeName }
 import ./passages
 import ./phrases { Phrase }
 import ./replays
@@ -19,15 +21,17 @@ data Options {
   pause: Silence = 1500ms,  // how long a silence ends a phrase
   breath: Silence?,         // also cut after a gap this long, if the tune starts again there
   notes: Bool,              // list every note, phrase by phrase, in place of the index
-}
+  wanted: TakeName?,        // print this take as a log of its own, in place of the index
+} where wanted is none or not notes, "--take can't be used with --notes"
 
 Options is cli.Cli {
-  log as "LOG", pause as "--pause TIME", breath as "--breath TIME"
+  log as "LOG", pause as "--pause TIME", breath as "--breath TIME", wanted as "--take IDEA.TAKE"
 }
 
 type Silence = Duration where it >= 1ms, "must be at least 1ms"
 
 type BadLine { line: Size, problem: Problem }
+type NoSuchTake { name: TakeName }
 
 fn read_log(path: Path?) -> Log {
   var night = Log(), line: Size = 0
@@ -62,6 +66,11 @@ fn process(night: Log, options: Options) -> Text {
   played = if options.breath is some(time) { breaths.cut(night, whole, time.ms()) } else { whole }
   if options.notes { return report.note_list(played) }
   found = index.build(played)
+  if options.wanted is some(name) {
+    phrase = numbering.find_named(found, name) else fail NoSuchTake { name }
+    return report.take_log(excerpt.lines_of(night, phrase), phrase.start())
+  }
+
   prove if options.breath is none {
     replays.stay_together(found, night.events, options.pause.ms())
   } by {
@@ -80,7 +89,10 @@ fn main() -> u8 {
     }
   }
 
-  output = process(night, options)
+  output = process(night, options) catch missing {
+    return io.report(2, "takes: the index has no take {missing.name}")
+  }
+
   io.with_stdout(add => add(output)) catch e { return io.report(3, "takes: output was lost: {e}") }
 
   0
