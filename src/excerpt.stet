@@ -2,6 +2,7 @@
 import ./log { Action, Log }
 import ./notes { Note }
 import ./phrases { Phrase }
+import ./pitch { Key }
 
 // `time` is on the night's clock. `source` is the line of the night's log that this one goes by,
 // among those with the same time.
@@ -9,12 +10,45 @@ pub data Line { time: Int, source: Size, action: Action, is_guessed: Bool = fals
 
 fn Line.place(self) -> (Int, Size) { (@time, @source) }
 
+// Each note has one press and one release, at its own times, and no other key moves. A release is
+// marked just when it was guessed.
+pub spec fn has_just_the_notes(lines: [Line], phrase: Phrase) -> Bool {
+  every key: Key, time: Int, is_guessed: Bool {
+    agree_at(lines, phrase.notes, key, time, is_guessed)
+  }
+}
+
+spec fn agree_at(lines: [Line], played: [Note], key: Key, time: Int, is_guessed: Bool) -> Bool {
+  presses = lines.count(line => line.action == :press(key) and line.time == time)
+  releases = lines.count(line => {
+    line.action == :release(key) and line.time == time and line.is_guessed == is_guessed
+  })
+
+  starts = played.count(note => note.key == key and note.start == time)
+  ends = played.count(note => {
+    note.key == key and note.end == time and note.is_guessed == is_guessed
+  })
+
+  presses == starts and releases == ends
+}
+
 pub fn lines_of(night: Log, phrase: Phrase) -> List<Line> {
+  claim has_just_the_notes(result, phrase)
+  claim every n in 1..result.size { result[n - 1].time <= result[n].time }
+
   presses = phrase.notes.map(press_line)
   releases = phrase.notes.map(release_line)
   last = releases.max_by(line => line.place()) else panic("a phrase has a note")
-  lines = presses + releases + pedal_lines(night, presses[0], last)
-  lines.sorted_by(line => line.place())
+  pedaling = pedal_lines(night, presses[0], last)
+  spec pedal_moves = pedaling
+  lines = (presses + releases + pedaling).sorted_by(line => line.place())
+  prove every key: Key, time: Int, is_guessed: Bool {
+    agree_at(lines, phrase.notes, key, time, is_guessed)
+  } by {
+    sorting_keeps_the_notes(lines, phrase.notes, pedal_moves, key, time, is_guessed)
+  }
+
+  lines
 }
 
 fn press_line(note: Note) -> Line {
@@ -29,6 +63,8 @@ fn release_line(note: Note) -> Line {
 
 // Returns the pedal's changes from the first press to the last release, and leaves it up.
 fn pedal_lines(night: Log, first: Line, last: Line) -> List<Line> {
+  claim every line in result { line.action is :pedal_down | :pedal_up }
+
   moves = night.events.filter(event => {
     event.action is :pedal_down | :pedal_up and (event.time, event.line) < last.place()
   })
@@ -47,4 +83,23 @@ fn pedal_lines(night: Log, first: Line, last: Line) -> List<Line> {
   }
 
   lines
+}
+
+proof fn sorting_keeps_the_notes(
+  lines: [Line],
+  played: [Note],
+  pedaling: [Line],
+  key: Key,
+  time: Int,
+  is_guessed: Bool,
+) {
+  require is_permutation(lines, played.map(press_line) + played.map(release_line) + pedaling)
+  require every line in pedaling { line.action is :pedal_down | :pedal_up }
+  claim agree_at(lines, played, key, time, is_guessed)
+
+  presses = played.map(press_line)
+  releases = played.map(release_line)
+  prove agree_at(pedaling, [], key, time, is_guessed)
+  prove agree_at(presses + releases, played, key, time, is_guessed)
+  prove agree_at(presses + releases + pedaling, played, key, time, is_guessed)
 }

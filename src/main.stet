@@ -62,6 +62,15 @@ fn process(night: Log, options: Options) -> Text {
       }
   }
 
+  // A printed take has the notes of one phrase, counted from its first press.
+  claim before report.take_log(lines, start) {
+    any listed: [Phrase] {
+      are_faithful(listed, night) and any phrase in listed {
+        excerpt.has_just_the_notes(lines, phrase) and start == phrase.start()
+      }
+    }
+  }
+
   whole = passages.phrases_of(night, options.pause.ms())
   played = if options.breath is some(time) { breaths.cut(night, whole, time.ms()) } else { whole }
   if options.notes { return report.note_list(played) }

@@ -15,6 +15,12 @@ fn counts_from_one(digits: Str) -> Bool {
 }
 
 pub fn find_named(found: Index, name: TakeName) -> Phrase? {
+  claim if result is some(phrase) {
+    any entries in found.ideas {
+      any entry in entries { entry.role is :attempt(_) and entry.phrase == phrase }
+    }
+  }
+
   (idea, number) = name.cut('.')
 
   // A number that's too large for an Int is no take's either.
