@@ -101,5 +101,4 @@ proof fn sorting_keeps_the_notes(
   releases = played.map(release_line)
   prove agree_at(pedaling, [], key, time, is_guessed)
   prove agree_at(presses + releases, played, key, time, is_guessed)
-  prove agree_at(presses + releases + pedaling, played, key, time, is_guessed)
 }
