@@ -9,6 +9,7 @@ import time
 rng = random.Random(1)
 NIGHT = 12 * 3600
 PENTATONIC = [55, 57, 60, 62, 64, 67, 69, 72, 74, 76]
+NAMES = dict(zip(PENTATONIC, "G3 A3 C4 D4 E4 G4 A4 C5 D5 E5".split()))
 
 
 def invent(size):
@@ -33,13 +34,17 @@ def play(tunes):
         now += 0.5
 
 
-def summary(name, events):
+def run(name, events, *options):
     log = "".join(f"{at:.3f} {words}\n" for at, words in sorted(events))
     started = time.monotonic()
-    command = [os.environ["PROGRAM"], "--breath", "400ms"]
-    index = subprocess.run(command, input=log, check=True, capture_output=True, text=True).stdout
+    command = [os.environ["PROGRAM"], "--breath", "400ms", *options]
+    output = subprocess.run(command, input=log, check=True, capture_output=True, text=True).stdout
     print(f"{name}: {time.monotonic() - started:.1f} s")
-    return index.split("\n\n")[0]
+    return output
+
+
+def summary(name, events):
+    return run(name, events).split("\n\n")[0]
 
 
 events, count = play(itertools.repeat(invent(30)))
@@ -51,6 +56,13 @@ positions = [(at / 4, f"pedal {rng.randint(100, 127)}") for at in range(NIGHT * 
 assert summary("under the pedal", events + positions) == (
     f"1 idea in 1 phrase, from {count * 30:,} notes.\n"
     "The pedal never came up after 0:00:00, so it counts as held to the end.")
+
+# That night is one take, so it's the longest that can be printed. Its first press is at 1 s.
+keys = [(float(f"{at:.3f}") - 1, *words.split()) for at, words in sorted(events)]
+assert run("printed as one take", events + positions, "--take", "1.1").splitlines() == [
+    "0.000 pedal down",
+    *(f"{at:.3f} {word} {NAMES[int(key)]}" for at, word, key in keys),
+    f"{keys[-1][0]:.3f} pedal up"]
 
 # Each motif is played twice. Neighbors take different steps, so each only matches its own repeat.
 motifs = (rising_motif()[::direction] for direction in itertools.cycle([1, -1]))
