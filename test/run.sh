@@ -24,7 +24,9 @@ sed -n '/^```text$/,/^```$/p' "$project/README.md" | grep -v '^```' > expected
 expect_exit 0 "$PROGRAM" "$project/example/sketch.log"
 mv out first
 expect_exit 0 "$PROGRAM" --breath 400ms "$project/example/breaths.log"
-cat first out | diff expected -
+mv out second
+expect_exit 0 "$PROGRAM" --take 1.2 "$project/example/pedal.log"
+cat first second out | diff expected -
 
 printf '1 on C4\n2 off H4\n' > in
 expect_exit 1 "$PROGRAM" < in
