@@ -1,10 +1,5 @@
 # Notes
 
-## Open questions
-- **Should `--take` print a pedal that went down before the take's first press?** The ticket only
-  lists its changes during the take. But without it the take plays back dry, and a pause under that
-  pedal splits the printed log, against rule 3. So the log opens with `0.000 pedal down`.
-
 ## Rules that must always hold
 1. Every key I pressed becomes exactly one note.
 2. An ending that was guessed is marked, in a printed take too, and an ending that was logged is
