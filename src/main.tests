@@ -899,3 +899,45 @@ test "--take prints whichever take the index lists under those numbers" (
 
 // Returns which of `log_text`'s phrases this line is in.
 fn playing_at(line: Str) -> Int { (line.cut('.').0.to_int() else panic("no time")) / 30 }
+
+const climbing = "E4 G4 A4 C5:.5 D5:.5 E5:2 G5 E5:.5 D5:.5 C5 D5 C5:2"
+const sinking = "E4 G4 A4 D4:2 C4:.5 A3:.5 G3 A3:1.5 C4:.5 G3 E3 G3:2"
+
+test "an opening on its own stays with the first tune that carries it on" with scenarios {
+  tunes: List<(Int, Str)> = [
+    (1000, "E4 G4 A4"),
+    (34_000, climbing),
+    (45_000, sinking),
+    (56_000, climbing),
+    (67_000, sinking),
+  ]
+  with_tool(() => {
+    expect index_for(detached_log(tunes, beat: 500)) == """
+      2 ideas in 5 phrases, from 51 notes.
+
+      Idea 1: E4 G4 A4
+        0:00:01  take 1, 3 notes from line 1
+        0:00:34  take 2, 12 notes from line 7
+                   same key, same tempo
+                   adds C5 D5 E5 G5 E5 D5 C5 D5 C5 at the end
+        0:00:56  take 3, 12 notes from line 55
+                   a return, 0:00:22 after the last take
+                   same key, same tempo, same notes and rhythm
+
+      Idea 2: E4 G4 A4 D4 C4 A3 G3 A3 C4 G3 E3 G3
+        0:00:45  take 1, 12 notes from line 31
+        0:01:07  take 2, 12 notes from line 79
+                   a return, 0:00:22 after the last take
+                   same key, same tempo, same notes and rhythm
+
+      """
+  })
+}
+
+test "so does one that's tried four times running" with scenarios {
+  tries = List.filled_by(4, n => detached_notes("E4 G4 A4", 18_000 + n * 4000)).flatten()
+  input = log_of_notes(tries + detached_notes(climbing, 34_000) + detached_notes(sinking, 45_000))
+  with_tool(() => {
+    expect take_from(input, "2.1") == log_of_notes(detached_notes(sinking, 0))
+  })
+}

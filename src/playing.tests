@@ -105,8 +105,8 @@ pub fn log_text(played: [Phrase]) -> Text {
 }
 
 // Writes the log of tunes that start at these times, with a little air after each note.
-pub fn detached_log(tunes: [(Int, Str)]) -> Text {
-  log_of_notes(tunes.flat_map(((start, tune)) => detached_notes(tune, start, beat: 800)))
+pub fn detached_log(tunes: [(Int, Str)], beat: Int = 800) -> Text {
+  log_of_notes(tunes.flat_map(((start, tune)) => detached_notes(tune, start, beat: beat)))
 }
 
 // Writes the log of these notes, which may overlap.
