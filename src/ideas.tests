@@ -1,4 +1,5 @@
 import random
+import ./composing { Tone, filed, ideas_of, invent, night_of, uneven }
 import ./index
 import ./log { Action, Event, Log }
 import ./notes
@@ -215,4 +216,46 @@ test "two melodies are one idea just when an index of those two says so" (seed: 
         == (found.ideas is [[a, b]] and a.tune.size() >= 3 and b.tune.size() >= 3)
     }
   }
+}
+
+type OpeningSize = Int where 3 <= it <= 7
+
+test "openings played alone leave the tunes under the ideas that they'd have without" (
+  size: OpeningSize,
+  seed: u64,
+) {
+  var rng = random.new(seed)
+  opening = invent(edit rng, size)
+  tunes = List.filled_by(3, _ => opening + invent(edit rng, 8 + rng.below(8)))
+  for _ in 0..10 {
+    var takes = List<List<Tone>>(), night = List<List<Tone>>(), positions = List<Int>()
+    is_exact = rng.below(2) == 0
+    for _ in 0..5 {
+      for _ in 0..rng.below(6) {
+        tried = opening.first_items(3 + rng.below(5))
+        night.push(if is_exact { copy tried } else { uneven(edit rng, tried) })
+      }
+
+      takes.push(uneven(edit rng, tunes[rng.below(tunes.size)]))
+      positions.push(night.size)
+      night.push(takes[takes.size - 1])
+    }
+
+    expect ideas_of(night_of(night, [3000, 40_000][rng.below(2)]), positions) == filed(takes)
+  }
+}
+
+test "an opening stays with the first tune that carries it on, even one that's known" {
+  other = "G4 C5 C5 D5 A4:.5 F4:.5 F#4:3 B3:.5 Eb4:.5 Bb4 Ab3"
+  again = each(march, "G4:1.05 C5 C5 D5 E5:2 D5 G5 E5 D5 C5:2")
+  tunes: List<Text> = [march, river, jasmine, river, "G4 C5 C5 D5", again, other]
+  played = List.filled_by(tunes.size, at => phrase_of(tunes[at], start: at * 60_000))
+  expect group_phrases(played) == [[0, 4, 5], [1, 3], [2], [6]]
+}
+
+test "openings don't come between a tune and a take that only matches it from nearby" {
+  (tune, slipped) = ("G4 C5 C5 D5 E5:2 D5 G5", "G4 C5 C5 D5 F5:2 D5 G5")
+  between = each("G4 C5 C5 D5", river)
+  tunes: List<Text> = [tune, between, between, between, slipped]
+  expect group_tunes(tunes).any(idea => idea.has(0) and idea.has(4)) == (between != river)
 }
