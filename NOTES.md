@@ -23,6 +23,7 @@
 11. `--breath` only adds cuts, and only at breaths. My notes and their endings are unchanged.
 12. The log that `--take` prints has every note of that take exactly once, with its key and its
     timing, and no note of any other phrase. It leaves no key or pedal down.
+13. An opening played alone leaves my tunes under the ideas that they'd have without.
 
 ## Other rules
 - A release with no press is ignored, and counted.
@@ -57,6 +58,8 @@
 - A false start is the opening of its idea's last take, or has at most seven notes and opens one of
   the next three phrases, with no gap over 30 s. It has at most two thirds of the notes of each
   earlier take of its idea. It isn't numbered, and the next take isn't compared with it.
+- It takes less to match one of the last three phrases than an earlier one. False starts and other
+  openings don't use up those three.
 - A few notes only break off in an opening ornament if they're quick where it is, or at least half
   as fast. A slow tune on the same keys is a take.
 - If an exact replay of one idea's false start leads into another idea, it stays in its group, by

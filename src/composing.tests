@@ -13,7 +13,11 @@ pub const pentatonic = [55, 57, 60, 62, 64, 67, 69, 72, 74, 76, 79]
 pub fn invent(edit rng: random.Rng, size: Int) -> List<Tone> {
   var tune = List<Tone>(), degree = rng.below(pentatonic.size)
   for _ in 0..size {
-    tune.push(Tone { key: pentatonic[degree], length: [250, 250, 500, 500, 750, 1000][rng.below(6)] })
+    tune.push(Tone {
+      key: pentatonic[degree],
+      length: [250, 250, 500, 500, 750, 1000][rng.below(6)],
+    })
+
     step = [-3, -2, -1, -1, 1, 1, 2, 3][rng.below(8)]
     degree += if 0 <= degree + step < pentatonic.size { step } else { -step }
   }

@@ -40,40 +40,111 @@ pub fn are_one_idea(earlier: Melody, later: Melody) -> Bool {
     or (likeness.may_lead_into(earlier, later) and likeness.opens(earlier, later))
 }
 
+// A short phrase that has stood as a take is `waiting`, until a tune carries it on and shows it to
+// be an `opening`. It has the position of the first such playing, whose standing it shares.
+type Standing = tune | waiting(Int) | opening
+
+// What's known of the phrases so far. Later ones are compared with the `models`.
+type Filing {
+  tunes: [Melody],
+  first_played: [Int],
+  links: List<(Int, Int)> = [],
+  standings: List<Standing> = [],
+  models: Set<Int> = Set(),
+  catalog: Shortlist = Shortlist(),
+  heard: List<Int> = [],  // the first playing of each phrase, less some that are openings
+}
+
 // Links each phrase to the one that it's most like, if any. There's at most one link from a phrase
 // and all its replays, so one that resembles two ideas can't merge them.
 fn find_links(tunes: [Melody], first_played: [Int]) -> List<(Int, Int)> {
-  var links = List<(Int, Int)>(), models = Set<Int>(), catalog = Shortlist()
+  var filing = Filing { tunes, first_played }
   for at, tune in tunes {
-    if first_played[at] != at or tune.size() < melody.fewest_notes { continue }
-    recent = first_played[max(at - near_phrases, 0)..at].filter(other => models.has(other))
-    closest = find_closest(tunes, tune, recent, catalog.candidates(tune))
-    is_whole = closest is some((_, found)) and not found.is_opening
-
-    // A false start belongs to what follows, unless it's plainly a known idea played in full.
-    is_known = is_whole
-      and closest is some((model, _))
-      and (recent.has(model) or tune.plain.size() >= telling_notes)
-    next = if is_known { none } else { likeness.leads_into(tunes, at) }
-    link = next else closest?.0
-    if link is some(other) { links.push((at, other)) }
-
-    // An opening is no model, or it would draw in every tune that starts the same way.
-    if next is none and (is_whole or closest is none) {
-      models.add(at)
-      catalog.add(at, tune)
+    filing.gather_openings(at)
+    standing: Standing = if first_played[at] == at and tune.size() >= melody.fewest_notes {
+      filing.file(at)
+    } else if likeness.leads_into(tunes, at) is not none {
+      :opening
+    } else {
+      :tune
     }
+
+    filing.standings.push(standing)
+    filing.heard.push(first_played[at])
   }
 
-  links
+  filing.links
 }
 
-fn find_closest(tunes: [Melody], tune: Melody, recent: [Int], listed: [Int]) -> (Int, Match)? {
+fn Filing.standing(self, at: Int) -> Standing {
+  if @standings[at] is :waiting(first) { @standings[first] } else { @standings[at] }
+}
+
+// Returns the models among the last few phrases, both with the openings counted and without.
+fn Filing.recent(edit self, at: Int) -> List<Int> {
+  var from = @heard.size
+  while from > 0 and @heard.size - from < near_phrases {
+    from -= 1
+    if @standing(@heard[from]) == :opening { _ = @heard.remove(from) }
+  }
+
+  (@first_played[..at].last_items(near_phrases) + @heard[from..]).filter(
+    other => @models.has(other)
+  )
+}
+
+// Links the openings that were just played for this tune to it, whichever idea it turns out to be.
+fn Filing.gather_openings(edit self, at: Int) {
+  for model in @recent(at) {
+    if @standing(model) is :waiting(first) and likeness.carries_on(@tunes[model], @tunes[at]) {
+      @links.push((first, at))
+      @standings[first] = :opening
+    }
+  }
+}
+
+// Links a phrase that hasn't been played before, and returns its standing.
+fn Filing.file(edit self, at: Int) -> Standing {
+  recent = @recent(at)
+  closest = @find_closest(at, recent)
+  is_whole = closest is some((_, found)) and not found.is_opening
+
+  // A false start belongs to what follows, unless it's plainly a known idea played in full.
+  is_known = is_whole
+    and closest is some((model, _))
+    and (recent.has(model) or @tunes[at].plain.size() >= telling_notes)
+  next = if is_known { none } else { likeness.leads_into(@tunes, at) }
+  if (next else closest?.0) is some(other) { @links.push((at, other)) }
+
+  // This is no model, or it would draw in every tune that starts the same way.
+  if next is not none or (closest is not none and not is_whole) { return :opening }
+  @models.add(at)
+  @catalog.add(at, @tunes[at])
+
+  is_short = likeness.is_short(@tunes[at])
+  alone: Standing = if is_short { :waiting(at) } else { :tune }
+  (model, found) = closest else return alone
+  :waiting(first) = @standing(model) else return if is_short { :opening } else { :tune }
+  if is_short and found.unplayed >= 0 { return :waiting(first) }
+  @standings[first] = :opening
+  alone
+}
+
+// A tune that carries on a short phrase only matches it for want of anything else, and only if no
+// other tune has carried it on. So an opening never parts or joins two tunes.
+fn Filing.find_closest(self, at: Int, recent: [Int]) -> (Int, Match)? {
+  tune = @tunes[at]
+
   // These alignments take most of a night's time, above all when one long tune fills the shortlist.
-  matches = parallel.map(Set.of(recent + listed).keys(), model => {
+  matches = parallel.map(Set.of(recent + @catalog.candidates(tune)).keys(), model => {
     distance: Distance = if recent.has(model) { :near } else { :far }
-    likeness.compare(tunes[model], tune, distance).map(found => (model, found))
+    likeness.compare(@tunes[model], tune, distance).map(found => (model, found))
   })
 
-  matches.filter_map(found => found).max_by(((model, found)) => (found.score, model))
+  matches
+    .filter_map(found => found)
+    .filter(((model, found)) => found.unplayed >= 0 or @standing(model) != :opening)
+    .max_by(
+      ((model, found)) => (found.unplayed >= 0 or @standing(model) == :tune, found.score, model)
+    )
 }

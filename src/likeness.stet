@@ -29,8 +29,20 @@ const short_melody_share = 0.8
 // Timing that's out by less than this factor is only uneven, and isn't another rhythm.
 const uneven_timing = 1.5
 
-// `is_opening` means that the second melody stops well before the first one does.
-pub data Match { score: F64, is_opening: Bool }
+// The second melody stops `unplayed` notes before the first one does, so that's negative if it
+// carries on. `is_opening` means that it stops well before.
+pub data Match { score: F64, unplayed: Int, is_opening: Bool }
+
+// It has few enough notes to be only the opening of a tune.
+pub fn is_short(tune: Melody) -> Bool { tune.main_keys().size <= longest_false_start }
+
+// The second melody has all of the first, or nearly, and carries on.
+pub fn carries_on(opening: Melody, tune: Melody) -> Bool {
+  opening.bare.size() < tune.bare.size()
+    and compare(opening, tune, :near) is some(found)
+    and found.unplayed < 0
+    and found.score >= short_melody_share * opening.plain.total_weight()
+}
 
 // Ornaments say nothing about which idea this is, so melodies are compared without them.
 pub fn compare(model: Melody, attempt: Melody, distance: Distance) -> Match? {
@@ -43,7 +55,7 @@ pub fn compare(model: Melody, attempt: Melody, distance: Distance) -> Match? {
 
   if melody.is_mostly_tremolo(model, attempt) {
     if model.bare.steps() != attempt.bare.steps() { return none }
-    return Match { score: model.bare.total_weight(), is_opening: false }
+    return Match { score: model.bare.total_weight(), unplayed: 0, is_opening: false }
   }
 
   found = compare_outlines(model.plain, attempt.plain, distance)
@@ -52,6 +64,11 @@ pub fn compare(model: Melody, attempt: Melody, distance: Distance) -> Match? {
   plain = found else return merged
   Match {
     score: max(plain.score, merged.score),
+    unplayed: if plain.unplayed.abs() < merged.unplayed.abs() {
+      plain.unplayed
+    } else {
+      merged.unplayed
+    },
     is_opening: plain.is_opening and merged.is_opening,
   }
 }
@@ -93,7 +110,7 @@ fn compare_outlines(model: Outline, attempt: Outline, distance: Distance) -> Mat
   if not is_alike { return none }
   last = found.last_pair()
   unplayed = (model.size() - last.before) - (attempt.size() - last.after)
-  Match { score: found.score, is_opening: unplayed * 3 >= model.size() }
+  Match { score: found.score, unplayed, is_opening: unplayed * 3 >= model.size() }
 }
 
 fn is_close_throughout(model: Outline, attempt: Outline, found: Alignment) -> Bool {
@@ -155,5 +172,5 @@ pub fn leads_into(tunes: [Melody], at: Int) -> Int? {
 
 // The first melody is short enough for a false start, and the second follows soon enough.
 pub fn may_lead_into(tune: Melody, next: Melody) -> Bool {
-  tune.main_keys().size <= longest_false_start and next.start() - tune.end() <= longest_hesitation
+  is_short(tune) and next.start() - tune.end() <= longest_hesitation
 }
