@@ -941,3 +941,31 @@ test "so does one that's tried four times running" with scenarios {
     expect take_from(input, "2.1") == log_of_notes(detached_notes(sinking, 0))
   })
 }
+
+const stepping = "D5 C5 A4 G4 E4 G4 D4 C4"
+
+test "a single playing is a take, after one that played the tune twice" with scenarios {
+  input = log_of_notes(
+    detached_notes("{stepping} {stepping}", 1000)
+      + detached_notes(stepping, 12_000)
+      + detached_notes("D5 C5 A4 G4", 19_000)
+      + detached_notes(stepping, 24_000, shift: 2)
+  )
+  with_tool(() => {
+    expect index_for(input) == """
+      1 idea in 4 phrases, from 36 notes.
+
+      Idea 1: D5 C5 A4 G4 E4 G4 D4 C4 D5 C5 A4 G4 and 4 more
+        0:00:01  take 1, 16 notes from line 1
+        0:00:12  take 2, 8 notes from line 33
+                   same key, same tempo
+                   leaves out D5 C5 A4 G4 E4 G4 D4 C4 at the start
+        0:00:19  false start, 4 notes from line 49
+                   D5 C5 A4 G4
+        0:00:24  take 3, 8 notes from line 57
+                   up 2 semitones, same tempo, same notes and rhythm
+
+      """
+    expect take_from(input, "1.2") == log_of_notes(detached_notes(stepping, 0))
+  })
+}
