@@ -1,3 +1,5 @@
+import random
+import ./composing { Tone, invent, moved, night_of, uneven, with_slip }
 import ./playing { Tones, jasmine, march, phrase_of, river, tune_of }
 
 // Plays the tunes twenty seconds apart.
@@ -91,4 +93,49 @@ test "every phrase is in the index once, and every idea has a take" (tunes: List
   listed = (found.ideas.flatten() + found.fragments).map(entry => entry.phrase)
   expect listed.sorted_by(phrase => phrase.start()) == played
   expect found.ideas.all(entries => entries.any(entry => entry.role is :attempt(_)))
+}
+
+// Says whether the last of these is a take of the one idea that they all are.
+fn ends_in_take(tunes: [List<Tone>]) -> Bool {
+  [entries] = build(night_of(tunes)).ideas else panic("these should be one idea")
+  entries[entries.size - 1].role is :attempt(_)
+}
+
+type TuneSize = Int where 8 <= it <= 30
+type Shift = Int where -7 <= it <= 7
+type Percent = Int where 60 <= it <= 160
+
+test "a tune is no false start of a take that begins it again, in any key or tempo" (
+  size: TuneSize,
+  shift: Shift,
+  percent: Percent,
+  seed: u64,
+) {
+  var rng = random.new(seed)
+  tune = invent(edit rng, size)
+  again = moved(tune, shift, percent)
+  slipped = with_slip(edit rng, again)
+  for rest in [
+    again,
+    slipped,
+    slipped + tune,
+    again + invent(edit rng, 9),
+    copy again[..(size + 1) / 2],
+  ] {
+    first = uneven(edit rng, tune + rest)
+    for single in [tune, again, with_slip(edit rng, tune)] { expect ends_in_take([first, single]) }
+  }
+}
+
+test "but one that breaks off anywhere in the tune still is" (size: TuneSize, seed: u64) {
+  var rng = random.new(seed)
+  tune = invent(edit rng, size)
+  for stop in 4..size { expect not ends_in_take([tune + tune, copy tune[..stop]]) }
+}
+
+test "and so is a tune of seven notes, or one whose take ran on into another" {
+  seven = "G4 C5 C5 D5 E5:2 D5 G5"
+  (first, second) =
+    each(("{seven} {seven}", seven), ("{march} {river}", march), ("{march} {river} {march}", march))
+  expect outline([first, second]) == "0 take, 1 opens 0 | "
 }
