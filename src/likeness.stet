@@ -26,11 +26,15 @@ const same_key_evidence = 1.0
 // A melody that's too short for that much evidence has to agree in this share of its notes.
 const short_melody_share = 0.8
 
+// A tune that's begun again with a slip in its first notes has to score this share of an exact one.
+const repeat_share = 0.6
+
 // Timing that's out by less than this factor is only uneven, and isn't another rhythm.
 const uneven_timing = 1.5
 
 // The second melody stops `unplayed` notes before the first one does, so that's negative if it
-// carries on. `is_opening` means that it stops well before.
+// carries on. `is_opening` means that it stops well before, and not just where the tune begins
+// again.
 pub data Match { score: F64, unplayed: Int, is_opening: Bool }
 
 // It has few enough notes to be only the opening of a tune.
@@ -48,9 +52,11 @@ pub fn carries_on(opening: Melody, tune: Melody) -> Bool {
 pub fn compare(model: Melody, attempt: Melody, distance: Distance) -> Match? {
   if min(model.size(), attempt.size()) < fewest_notes { return none }
 
+  is_long = not is_short(attempt)
+
   // The same notes can be quick enough for an ornament in one take, and not in another.
   if model.plain.positions != attempt.plain.positions and is_repeat(model.played, attempt.played) {
-    return compare_outlines(model.played, attempt.played, distance)
+    return compare_outlines(model.played, attempt.played, distance, is_long)
   }
 
   if melody.is_mostly_tremolo(model, attempt) {
@@ -58,9 +64,9 @@ pub fn compare(model: Melody, attempt: Melody, distance: Distance) -> Match? {
     return Match { score: model.bare.total_weight(), unplayed: 0, is_opening: false }
   }
 
-  found = compare_outlines(model.plain, attempt.plain, distance)
+  found = compare_outlines(model.plain, attempt.plain, distance, is_long)
   if not (model.may_have_tremolo or attempt.may_have_tremolo) { return found }
-  merged = compare_outlines(model.bare, attempt.bare, distance) else return found
+  merged = compare_outlines(model.bare, attempt.bare, distance, is_long) else return found
   plain = found else return merged
   Match {
     score: max(plain.score, merged.score),
@@ -99,7 +105,7 @@ fn ends_with(whole: Outline, ending: Outline) -> Bool {
   true
 }
 
-fn compare_outlines(model: Outline, attempt: Outline, distance: Distance) -> Match? {
+fn compare_outlines(model: Outline, attempt: Outline, distance: Distance, is_long: Bool) -> Match? {
   if min(model.size(), attempt.size()) < fewest_notes { return none }
   found = align(model, attempt)
   evidence = found.score + if found.shift == 0 { same_key_evidence } else { 0.0 }
@@ -110,7 +116,29 @@ fn compare_outlines(model: Outline, attempt: Outline, distance: Distance) -> Mat
   if not is_alike { return none }
   last = found.last_pair()
   unplayed = (model.size() - last.before) - (attempt.size() - last.after)
-  Match { score: found.score, unplayed, is_opening: unplayed * 3 >= model.size() }
+  is_opening =
+    unplayed * 3 >= model.size() and not (is_long and begins_again(model, attempt, found))
+  Match { score: found.score, unplayed, is_opening }
+}
+
+// Straight after the notes that the attempt plays, the model starts them again.
+fn begins_again(model: Outline, attempt: Outline, found: Alignment) -> Bool {
+  (first, last) = (found.pairs[0], found.last_pair())
+  from = max(first.before - first.after, 0)
+
+  // Where the attempt's last notes differ, they may be added ones or changed ones.
+  [last.before + 1, last.before + attempt.size() - last.after, from + attempt.size()].any(to => {
+    to <= model.size() - fewest_notes
+      and starts_again(model.part(from, to), model.part(to, min(2 * to - from, model.size())))
+  })
+}
+
+fn starts_again(playing: Outline, rest: Outline) -> Bool {
+  size = min(rest.size(), alignment.late_start_notes)
+  if is_repeat(playing.part(0, size), rest.part(0, size)) { return true }
+  found = align(playing, rest)
+  found.pairs.first_items(size).any(pair => pair.before == pair.after)
+    and found.score >= repeat_share * min(playing.total_weight(), rest.total_weight())
 }
 
 fn is_close_throughout(model: Outline, attempt: Outline, found: Alignment) -> Bool {

@@ -76,6 +76,18 @@ fn pulse_of(top: [Note]) -> F64 {
   F64(max(gaps.get(gaps.size / 2) else 1, 1))
 }
 
+// The notes in `from..to`, as an outline of their own.
+pub fn Outline.part(self, from: Int, to: Int) -> Outline {
+  Outline {
+    notes: @notes[from..to],
+    positions: @positions[from..to],
+    pulse: pulse_of(@notes[from..to]),
+    last_of_tune: min(@last_of_tune, to - 1) - from,
+    weight_before: @weight_before[from..=to],
+    swept_before: @swept_before[from..to],
+  }
+}
+
 pub fn Outline.size(self) -> Int { @notes.size }
 pub fn Outline.key(self, at: Int) -> Key { @notes[at].key }
 
