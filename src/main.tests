@@ -969,3 +969,67 @@ test "a single playing is a take, after one that played the tune twice" with sce
     expect take_from(input, "1.2") == log_of_notes(detached_notes(stepping, 0))
   })
 }
+
+const flourish = "C4:.16 G4:.16 E4:.16 C5:.16 G4:.16 E5:.16 C5:.16 G5:.16"
+
+test "two tunes after the same flourish are two ideas" with scenarios {
+  first = "E4 G4 A4 C5:.5 D5:.5 E5:2 D5 C5:2"
+  second = "A5:1.5 G5:.5 D5:2 E5:.5 A4:.5 G4:1.5 D4:.5 A3:2"
+  tunes: List<(Int, Str)> = [
+    (1000, "{flourish} {first}"),
+    (15_000, "{flourish} {second}"),
+    (30_000, second),
+    (45_000, first),
+  ]
+  with_tool(() => {
+    expect index_for(detached_log(tunes, beat: 500)) == """
+      2 ideas in 4 phrases, from 48 notes.
+
+      Idea 1: C4 G4 E4 C5 G4 E5 C5 G5 E4 G4 A4 C5 and 4 more
+        0:00:01  take 1, 16 notes from line 1
+        0:00:45  take 2, 8 notes from line 81
+                   a return, 0:00:44 after the last take
+                   same key, same tempo
+                   drops an ornament at the start: C4 G4 E4 C5 G4 E5 C5 G5
+
+      Idea 2: C4 G4 E4 C5 G4 E5 C5 G5 A5 G5 D5 E5 and 4 more
+        0:00:15  take 1, 16 notes from line 33
+        0:00:30  take 2, 8 notes from line 65
+                   same key, same tempo
+                   drops an ornament at the start: C4 G4 E4 C5 G4 E5 C5 G5
+
+      """
+  })
+}
+
+test "so are two with the same flourish in the middle" with scenarios {
+  first = "E4 G4 A4 {flourish} C5:.5 D5:.5 E5:2 D5 C5:2"
+  second = "A5:1.5 G5:.5 D5:2 {flourish} E5:.5 A4:.5 G4:1.5 D4:.5 A3:2"
+  with_tool(() => {
+    expect index_for(detached_log([(1000, first), (15_000, second)], beat: 500)) == """
+      2 ideas in 2 phrases, from 32 notes.
+
+      Idea 1: E4 G4 A4 C4 G4 E4 C5 G4 E5 C5 G5 C5 and 4 more
+        0:00:01  take 1, 16 notes from line 1
+
+      Idea 2: A5 G5 D5 C4 G4 E4 C5 G4 E5 C5 G5 E5 and 4 more
+        0:00:15  take 1, 16 notes from line 33
+
+      """
+  })
+}
+
+test "a phrase that's only a flourish is an idea" with scenarios {
+  input = log_of_notes(detached_notes(flourish, 1000) + detached_notes(flourish, 5000, shift: 2))
+  with_tool(() => {
+    expect index_for(input) == """
+      1 idea in 2 phrases, from 16 notes.
+
+      Idea 1: C4 G4 E4 C5 G4 E5 C5 G5
+        0:00:01  take 1, 8 notes from line 1
+        0:00:05  take 2, 8 notes from line 17
+                   up 2 semitones, same tempo, same notes and rhythm
+
+      """
+  })
+}
