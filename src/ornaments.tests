@@ -1,4 +1,6 @@
 // Whatever ornaments are drawn, the index has to come out as it does without them.
+import random
+import ./composing { Tone, filed, invent, moved, night_of, performed, uneven, with_slip }
 import ./differences
 import ./index
 import ./melody { Melody }
@@ -488,4 +490,85 @@ test "two tunes aren't one idea for sharing a trill" (trill: Trill) {
   expect filing(["{shared} E5 C5 A4:2", "{shared} G4:2 B4 F5"]).size == 2
   expect filing(["A4 {shared} E5 C5 A4:2", "A4 {shared} G4:2 B4 F5"]).size == 2
   expect filing(["E5 C5 {shared}", "G4:2 B4 {shared}"]).size == 2
+}
+
+type FlourishSize = Int where 5 <= it <= 24
+type FlourishGap = Int where 40 <= it <= 100
+
+// Its keys are drawn at random, but never make a tremolo or a trill.
+fn flourish_of(edit rng: random.Rng, size: Int, length: Int) -> List<Tone> {
+  var flourish = List<Tone>()
+  while flourish.size < size {
+    key = composing.pentatonic[rng.below(composing.pentatonic.size)]
+    is_repeated = flourish.last()?.key == key
+      or (flourish.size >= 3
+        and flourish[flourish.size - 2].key == key
+        and flourish[flourish.size - 3].key == flourish[flourish.size - 1].key)
+    if not is_repeated { flourish.push(Tone { key, length }) }
+  }
+
+  flourish
+}
+
+fn inserted(tune: [Tone], at: Int, more: [Tone]) -> List<Tone> { tune[..at] + more + tune[at..] }
+
+test "any flourish, anywhere in any tune, is one ornament of the same idea" (
+  size: FlourishSize,
+  length: FlourishGap,
+  seed: u64,
+) {
+  var rng = random.new(seed)
+  (tune, flourish) = (invent(edit rng, 11), flourish_of(edit rng, size, length))
+  keys = key_names(flourish.map(tone => tone.key))
+  for at in 0..=tune.size {
+    (plain, florid) = (performed(tune), performed(inserted(tune, at, flourish)))
+    place: Text = if at == 0 {
+      "at the start"
+    } else if at == tune.size {
+      "at the end"
+    } else {
+      "after note {at}"
+    }
+
+    expect describe(plain, florid) == [unchanged, "adds an ornament {place}: {keys}"]
+    expect describe(florid, plain) == [unchanged, "drops an ornament {place}: {keys}"]
+    for pair in [[plain, florid], [florid, plain]] {
+      expect index.build(pair).ideas is [entries]
+        and entries.all(entry => entry.role is :attempt(_))
+    }
+  }
+}
+
+test "tunes that share a flourish are filed as they are without it" (
+  size: FlourishSize,
+  length: FlourishGap,
+  seed: u64,
+) {
+  var rng = random.new(seed)
+  (flourish, tunes) =
+    (flourish_of(edit rng, size, length), List.filled_by(3, _ => invent(edit rng, 11)))
+  takes = List.filled_by(8, _ => uneven(edit rng, tunes[rng.below(tunes.size)]))
+  for at in [0, 1, 5, 11] {
+    expect filed(takes.map(tune => inserted(tune, at, flourish))) == filed(takes)
+  }
+}
+
+test "a tune stays one idea when it's played so fast that its quick notes are a flourish" (
+  seed: u64,
+) {
+  var rng = random.new(seed)
+  long = invent(edit rng, 4).map(tone => Tone { ..tone, length: 1000 })
+  slow = inserted(long, rng.below(5), flourish_of(edit rng, 8, 200))
+  fast = with_slip(edit rng, moved(slow, 2, 50))
+  for pair in [[slow, fast], [fast, slow]] {
+    expect index.build(night_of(pair)).ideas is [entries]
+      and entries.all(entry => entry.role is :attempt(_))
+  }
+}
+
+test "two quick tunes aren't one idea for ending on the same long notes" {
+  ending = "G4 E4 C4:2"
+  first = "C5 D5 E5 G5 E5 D5 C5 A4 C5 D5 A4 G4 E4 G4 A4 C5".replace(" ", ":.25 ")
+  second = "E4 A4 G4 D4 E4 C5 A4 D5 G4 A4 E4 D4 G4 C4 D4 A3".replace(" ", ":.25 ")
+  expect filing(["{first}:.25 {ending}", "{second}:.25 {ending}"]).size == 2
 }
