@@ -23,7 +23,7 @@
 11. `--breath` only adds cuts, and only at breaths. My notes and their endings are unchanged.
 12. The log that `--take` prints has every note of that take exactly once, with its key and its
     timing, and no note of any other phrase. It leaves no key or pedal down.
-13. An opening played alone leaves my tunes under the ideas that they'd have without.
+13. A flourish or an opening played alone leaves my tunes under the ideas that they'd have without.
 
 ## Other rules
 - A release with no press is ignored, and counted.
@@ -49,8 +49,10 @@
   lower key that's held through a tremolo's strokes is accompaniment.
 - The usual note that a sweep is measured against is the phrase's median time between notes, with
   each tremolo, quick run and trill counted once.
-- A false start's notes are counted without its sweeps, tremolos and trills. The index lists and
-  numbers every note of the melody, ornaments too.
+- A flourish's notes are even if none is half as long again as the median of the fast notes in its
+  row. Fewer than one in five of them may repeat the key before.
+- A false start's notes are counted without its sweeps, flourishes, tremolos and trills. The index
+  lists and numbers every note of the melody, ornaments too.
 - A take may begin anywhere in its idea's first half, if its first five notes are right and it's
   over half as long.
 - A phrase joins the earlier one that it's most like, so an idea can drift over a night.

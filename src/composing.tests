@@ -1,6 +1,8 @@
 // Helpers that make up tunes and nights, for the tests that draw their cases.
 import random
+import ./alignment
 import ./index
+import ./melody { Melody }
 import ./notes { Note }
 import ./phrases { Phrase }
 
@@ -23,6 +25,22 @@ pub fn invent(edit rng: random.Rng, size: Int) -> List<Tone> {
   }
 
   tune
+}
+
+// An ornament leaves some doubt about the time of the notes beside it. That can tip two tunes that
+// all but match by chance, so none of these do.
+pub fn unlike_tunes(edit rng: random.Rng, count: Int, size: Int) -> List<List<Tone>> {
+  var tunes = List<List<Tone>>()
+  while tunes.size < count {
+    tune = invent(edit rng, size)
+    scores = tunes.map(other => {
+      alignment.align(Melody(performed(other)).plain, Melody(performed(tune)).plain).score
+    })
+
+    if scores.all(score => score < 2.0) { tunes.push(tune) }
+  }
+
+  tunes
 }
 
 // Plays the tune `shift` semitones higher, in `percent` of its time.

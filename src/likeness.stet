@@ -52,30 +52,54 @@ pub fn carries_on(opening: Melody, tune: Melody) -> Bool {
 pub fn compare(model: Melody, attempt: Melody, distance: Distance) -> Match? {
   if min(model.size(), attempt.size()) < fewest_notes { return none }
 
-  is_long = not is_short(attempt)
-
   // The same notes can be quick enough for an ornament in one take, and not in another.
   if model.plain.positions != attempt.plain.positions and is_repeat(model.played, attempt.played) {
-    return compare_outlines(model.played, attempt.played, distance, is_long)
+    return compare_outlines(model.played, attempt.played, distance)
   }
 
+  found = compare_tunes(model, attempt, distance)
+  if found?.unplayed == 0 { return found }
+  either(found, compare_with_quick_notes(model, attempt, distance))
+}
+
+fn compare_tunes(model: Melody, attempt: Melody, distance: Distance) -> Match? {
   if melody.is_mostly_tremolo(model, attempt) {
     if model.bare.steps() != attempt.bare.steps() { return none }
     return Match { score: model.bare.total_weight(), unplayed: 0, is_opening: false }
   }
 
-  found = compare_outlines(model.plain, attempt.plain, distance, is_long)
+  found = compare_outlines(model.plain, attempt.plain, distance)
   if not (model.may_have_tremolo or attempt.may_have_tremolo) { return found }
-  merged = compare_outlines(model.bare, attempt.bare, distance, is_long) else return found
-  plain = found else return merged
+  either(found, compare_outlines(model.bare, attempt.bare, distance))
+}
+
+// A tune's own notes can pass for ornaments in its faster take. Those that are ornaments in both
+// score nothing, and most of the others have to agree.
+fn compare_with_quick_notes(model: Melody, attempt: Melody, distance: Distance) -> Match? {
+  (was, now) = (model.with_sweeps, attempt.with_sweeps)
+  if was.size() == model.plain.size() and now.size() == attempt.plain.size() { return none }
+  found = align(was, now)
+  kinds = found.pairs.map(pair => {
+    (model.is_ornament(was.positions[pair.before]), attempt.is_ornament(now.positions[pair.after]))
+  })
+
+  if kinds.count(((a, b)) => not a and not b) * 2 <= min(model.plain.size(), attempt.plain.size()) {
+    return none
+  }
+
+  score = found.score - F64(kinds.count(((a, b)) => a and b))
+  alike = try judge(was, now, Alignment { ..found, score }, distance)
+  if kinds.any(((a, b)) => a != b) or begins_again(was, now, found) { alike } else { none }
+}
+
+// Gives the melodies the benefit of two ways of comparing them.
+fn either(first: Match?, second: Match?) -> Match? {
+  a = first else return second
+  b = second else return first
   Match {
-    score: max(plain.score, merged.score),
-    unplayed: if plain.unplayed.abs() < merged.unplayed.abs() {
-      plain.unplayed
-    } else {
-      merged.unplayed
-    },
-    is_opening: plain.is_opening and merged.is_opening,
+    score: max(a.score, b.score),
+    unplayed: if a.unplayed.abs() < b.unplayed.abs() { a.unplayed } else { b.unplayed },
+    is_opening: a.is_opening and b.is_opening,
   }
 }
 
@@ -105,9 +129,12 @@ fn ends_with(whole: Outline, ending: Outline) -> Bool {
   true
 }
 
-fn compare_outlines(model: Outline, attempt: Outline, distance: Distance, is_long: Bool) -> Match? {
+fn compare_outlines(model: Outline, attempt: Outline, distance: Distance) -> Match? {
   if min(model.size(), attempt.size()) < fewest_notes { return none }
-  found = align(model, attempt)
+  judge(model, attempt, align(model, attempt), distance)
+}
+
+fn judge(model: Outline, attempt: Outline, found: Alignment, distance: Distance) -> Match? {
   evidence = found.score + if found.shift == 0 { same_key_evidence } else { 0.0 }
   is_alike = evidence >= distance.evidence
     or is_close_throughout(model, attempt, found)
@@ -116,13 +143,13 @@ fn compare_outlines(model: Outline, attempt: Outline, distance: Distance, is_lon
   if not is_alike { return none }
   last = found.last_pair()
   unplayed = (model.size() - last.before) - (attempt.size() - last.after)
-  is_opening =
-    unplayed * 3 >= model.size() and not (is_long and begins_again(model, attempt, found))
+  is_opening = unplayed * 3 >= model.size() and not begins_again(model, attempt, found)
   Match { score: found.score, unplayed, is_opening }
 }
 
-// Straight after the notes that the attempt plays, the model starts them again.
+// The attempt is long enough for a whole tune, and straight after it the model starts that again.
 fn begins_again(model: Outline, attempt: Outline, found: Alignment) -> Bool {
+  if attempt.size() <= longest_false_start { return false }
   (first, last) = (found.pairs[0], found.last_pair())
   from = max(first.before - first.after, 0)
 

@@ -16,11 +16,13 @@ const hand_span = 12
 
 // The melody has one note at a time. `played` is all of it, and `plain` leaves out its
 // ornaments. `bare` also leaves out repeated notes, since a tremolo runs those together.
+// `with_sweeps` is `plain` with its sweeps and flourishes, which may be the tune in a slower take.
 pub type Melody {
   pub readonly phrase: Phrase,
   pub readonly played: Outline,
   pub readonly plain: Outline,
   pub readonly bare: Outline,
+  pub readonly with_sweeps: Outline,
   pub readonly accompaniment: List<Note>,  // all the other notes
   pub readonly has_quick_strokes: Bool,
   pub readonly may_have_tremolo: Bool,  // even a slow one
@@ -29,10 +31,11 @@ pub type Melody {
   claim @played.is_drawn_from(@played.notes)
   claim @plain.is_drawn_from(@played.notes) and @bare.is_drawn_from(@played.notes)
 
-  // `plain` leaves out only the notes of sweeps, tremolos and trills.
+  // `plain` leaves out only the notes of sweeps, flourishes, tremolos and trills.
   claim every at in 0..@played.size() {
     @plain.positions.has(at)
       or ornaments.is_in_sweep(@played.notes, at)
+      or ornaments.is_in_flourish(@played.notes, at)
       or ornaments.is_later_stroke(@played.notes, at)
       or ornaments.is_later_in_trill(@played.notes, at)
   }
@@ -96,6 +99,7 @@ pub fn Melody.new(phrase: Phrase) -> Melody {
       is_plain[at]
         and (at == 0 or top[at - 1].key != top[at].key or parts[at - 1] is :sweep | :trill)
     }),
+    with_sweeps: Outline(top, parts, at => is_plain[at] or parts[at] == :sweep),
     accompaniment,
     has_quick_strokes,
     may_have_tremolo: has_quick_strokes or has_slow_strokes(top, parts),

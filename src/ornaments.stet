@@ -14,13 +14,17 @@ const shortest_ornament = 5
 const shortest_clear_ornament = 3
 const rapid_limit = 150
 
+// A flourish has six or more notes a second. It may have any shape, so if it could be as slow as a
+// sweep, a tune's eighths would often be one.
+const flourish_limit = 167
+
 // The other hand can put down this many keys between two strokes.
 const fingers = 5
 
 // A tremolo's first stroke belongs to the tune, and `stroke` is each of the others. A `restrike`
 // may be either, since there are too few in a row to tell without another take.
 // A trill may start on either of its keys, so the outline keeps its first note and that note's
-// `partner`. The rest are `trill`.
+// `partner`. The rest are `trill`. A flourish is a `sweep` that needn't all rise or all fall.
 pub table Part | is_ornament: Bool {
   tune         | false
   restrike     | false
@@ -35,7 +39,7 @@ pub fn find_parts(top: [Note]) -> List<Part> {
   claim result.size == top.size
   claim every at, role in result {
     (if role == :stroke { is_later_stroke(top, at) })
-      and (if role == :sweep { is_in_sweep(top, at) })
+      and (if role == :sweep { is_in_sweep(top, at) or is_in_flourish(top, at) })
       and (if role == :trill { is_later_in_trill(top, at) })
   }
 
@@ -48,22 +52,25 @@ pub fn find_parts(top: [Note]) -> List<Part> {
 
   // Sweeps are measured against whole notes, so a tremolo or a trill counts as one.
   positions = List.filled_by(top.size, at => at)
-  usual = usual_length(positions.filter(at => parts[at] == :tune).map(at => top[at]))
+  whole_notes = positions.filter(at => parts[at] == :tune).map(at => top[at])
+  is_single = positions.map(
+    at => not parts[at..].first_items(2).any(role => role is :stroke | :partner | :trill)
+  )
+  usual = usual_length(whole_notes)
   is_quick = positions.map(at => {
     length = length_of(top, at)
-    length < quick_limit
-      and is_much_shorter(length, usual)
-      and not parts[at..].first_items(2).any(role => role is :stroke | :partner | :trill)
+    length < quick_limit and is_much_shorter(length, usual) and is_single[at]
   })
 
+  is_florid = find_flourishes(top, is_single, main_length(whole_notes))
   for at, is_swept in find_sweeps(top, is_quick) {
-    if is_swept { parts[at] = :sweep }
+    if is_swept or is_florid[at] { parts[at] = :sweep }
   }
 
   parts
 }
 
-// These three say the least that README.md asks of an ornament, in its own numbers.
+// These four say the least that README.md asks of an ornament, in its own numbers.
 pub spec fn is_later_stroke(top: [Note], at: Int) -> Bool {
   is_struck_again(top, at, 5, 250) or is_struck_again(top, at, 3, 150)
 }
@@ -73,6 +80,14 @@ pub spec fn is_in_sweep(top: [Note], at: Int) -> Bool {
     from <= at < to
       and is_run(top, from, to)
       and every n in from..to { (top.get(n + 1)?.start else top[n].end) - top[n].start < 250 }
+  }
+}
+
+pub spec fn is_in_flourish(top: [Note], at: Int) -> Bool {
+  any from: Int, to: Int {
+    0 <= from <= at < to <= top.size
+      and to - from >= 5
+      and every n in from..to { (top.get(n + 1)?.start else top[n].end) - top[n].start < 167 }
   }
 }
 
@@ -237,6 +252,62 @@ spec fn marks_quick_runs(marks: [Bool], top: [Note], is_quick: [Bool]) -> Bool {
     }
   }
 }
+
+// Half of the phrase's time goes to notes that are at least this long. So quick notes that take up
+// most of it are the tune. As for the usual note, the last is left out.
+fn main_length(top: [Note]) -> Int {
+  lengths = List.filled_by(top.size - 1, at => length_of(top, at)).sorted()
+  total = lengths.sum()
+  var passed = 0
+  for length in lengths {
+    passed += length
+    if passed * 2 > total { return length }
+  }
+
+  0
+}
+
+// Marks each long enough row of notes that are fast, even, and under half of the `main` one.
+fn find_flourishes(top: [Note], is_single: [Bool], main: Int) -> List<Bool> {
+  claim result.size == top.size and every at, is_marked in result {
+    if is_marked { is_in_flourish(top, at) }
+  }
+
+  lengths = List.filled_by(top.size, at => length_of(top, at))
+  is_fast = List.filled_by(top.size, at => {
+    is_single[at] and lengths[at] < flourish_limit and lengths[at] * 2 < main
+  })
+
+  paces = paces_of(lengths, is_fast)
+  var is_florid = List.filled(top.size, false), from = 0
+  for to in 0..=top.size {
+    invariant from <= to and every n in from..to { is_fast.get(n) == true }
+
+    if to < top.size and is_fast[to] and not is_clearly_longer(lengths[to], paces[to]) { continue }
+    if to - from >= shortest_ornament and keeps_moving(top[from..to]) {
+      is_florid[from..to].fill(true)
+    }
+
+    from = to + 1
+  }
+
+  is_florid
+}
+
+// A tune whose notes are each struck twice is no flourish.
+fn keeps_moving(row: [Note]) -> Bool {
+  repeats = row.size - row.chunks_by(note => note.key).size
+  repeats * 5 < row.size
+}
+
+// For each note, returns the median length of the row of fast notes, or of others, that it's in.
+fn paces_of(lengths: [Int], is_fast: [Bool]) -> List<Int> {
+  List.filled_by(lengths.size, at => at).chunks_by(at => is_fast[at]).flat_map(row => {
+    List.filled(row.size, row.map(at => lengths[at]).sorted()[(row.size - 1) / 2])
+  })
+}
+
+fn is_clearly_longer(length: Int, other: Int) -> Bool { length * 2 >= other * 3 }
 
 // Says whether two of a phrase's notes are close together in a sweep, where keys often overlap.
 pub fn are_swept_together(played: [Note], earlier: Int, later: Int) -> Bool {

@@ -545,8 +545,7 @@ test "tunes that share a flourish are filed as they are without it" (
   seed: u64,
 ) {
   var rng = random.new(seed)
-  (flourish, tunes) =
-    (flourish_of(edit rng, size, length), List.filled_by(3, _ => invent(edit rng, 11)))
+  (flourish, tunes) = (flourish_of(edit rng, size, length), composing.unlike_tunes(edit rng, 3, 11))
   takes = List.filled_by(8, _ => uneven(edit rng, tunes[rng.below(tunes.size)]))
   for at in [0, 1, 5, 11] {
     expect filed(takes.map(tune => inserted(tune, at, flourish))) == filed(takes)
@@ -571,4 +570,23 @@ test "two quick tunes aren't one idea for ending on the same long notes" {
   first = "C5 D5 E5 G5 E5 D5 C5 A4 C5 D5 A4 G4 E4 G4 A4 C5".replace(" ", ":.25 ")
   second = "E4 A4 G4 D4 E4 C5 A4 D5 G4 A4 E4 D4 G4 C4 D4 A3".replace(" ", ":.25 ")
   expect filing(["{first}:.25 {ending}", "{second}:.25 {ending}"]).size == 2
+}
+
+test "a flourish is five even notes, six to the second, among much longer ones" {
+  (lengths, main, count) = each<(List<Int>, Int, Int)>(
+    ([166, 166, 166, 166, 166], 900, 5),
+    ([167, 167, 167, 167, 167], 900, 0),
+    ([80, 80, 80, 80], 900, 0),
+    ([99, 99, 99, 99, 99], 200, 5),
+    ([100, 100, 100, 100, 100], 200, 0),
+    ([80, 119, 80, 119, 80], 900, 5),
+    ([80, 120, 80, 120, 80], 900, 0),
+  )
+  figure = List.filled_by(lengths.size, n => "{[48, 55, 52, 60, 55][n]}:{lengths[n]}").join(" ")
+  tune = "C5:{main} G4:{main} E5:{main} A4:{main}"
+  expect count_of(:sweep, "{tune} {figure} {tune}") == count
+}
+
+test "a tune whose quick notes are each struck twice is no flourish" {
+  expect count_of(:sweep, "C4:900 G4:900 {"E4:120 E4:120 A4:120 A4:120 D4:120 D4:120"} C4:900") == 0
 }
