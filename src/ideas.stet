@@ -60,7 +60,7 @@ type Filing {
 fn find_links(tunes: [Melody], first_played: [Int]) -> List<(Int, Int)> {
   var filing = Filing { tunes, first_played }
   for at, tune in tunes {
-    filing.gather_openings(at)
+    filing.gather_opening(at)
     standing: Standing = if first_played[at] == at and tune.size() >= melody.fewest_notes {
       filing.file(at)
     } else if likeness.leads_into(tunes, at) is not none {
@@ -80,39 +80,38 @@ fn Filing.standing(self, at: Int) -> Standing {
   if @standings[at] is :waiting(first) { @standings[first] } else { @standings[at] }
 }
 
-// Returns the models among the last few phrases, both with the openings counted and without.
-fn Filing.recent(edit self, at: Int) -> List<Int> {
+// Returns the last few phrases that aren't openings.
+fn Filing.latest_heard(edit self) -> List<Int> {
   var from = @heard.size
   while from > 0 and @heard.size - from < near_phrases {
     from -= 1
     if @standing(@heard[from]) == :opening { _ = @heard.remove(from) }
   }
 
-  (@first_played[..at].last_items(near_phrases) + @heard[from..]).filter(
-    other => @models.has(other)
-  )
+  copy @heard[from..]
 }
 
-// Links the openings that were just played for this tune to it, whichever idea it turns out to be.
-fn Filing.gather_openings(edit self, at: Int) {
-  for model in @recent(at) {
-    if @standing(model) is :waiting(first) and likeness.carries_on(@tunes[model], @tunes[at]) {
-      @links.push((first, at))
-      @standings[first] = :opening
-    }
+// If this tune carries on an opening just before it, links that to it, whichever idea it is.
+fn Filing.gather_opening(edit self, at: Int) {
+  last = @latest_heard().last() else return
+  if @standing(last) is :waiting(first) and likeness.carries_on(@tunes[last], @tunes[at]) {
+    @links.push((first, at))
+    @standings[first] = :opening
   }
 }
 
 // Links a phrase that hasn't been played before, and returns its standing.
 fn Filing.file(edit self, at: Int) -> Standing {
-  recent = @recent(at)
+  latest = @latest_heard()
+  recent =
+    (@first_played[..at].last_items(near_phrases) + latest).filter(other => @models.has(other))
   closest = @find_closest(at, recent)
   is_whole = closest is some((_, found)) and not found.is_opening
 
   // A false start belongs to what follows, unless it's plainly a known idea played in full.
   is_known = is_whole
-    and closest is some((model, _))
-    and (recent.has(model) or @tunes[at].plain.size() >= telling_notes)
+    and closest is some((model, found))
+    and (recent.has(model) or (@tunes[at].plain.size() >= telling_notes and found.unplayed >= 0))
   next = if is_known { none } else { likeness.leads_into(@tunes, at) }
   if (next else closest?.0) is some(other) { @links.push((at, other)) }
 
