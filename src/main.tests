@@ -1033,3 +1033,26 @@ test "a phrase that's only a flourish is an idea" with scenarios {
       """
   })
 }
+
+test "a rest after a tremolo lingers on its first stroke" with scenarios {
+  playings = [(1000, 0), (10_000, 1250), (20_000, 0)].flat_map(((start, rest)) => {
+    detached_notes("E4 G4 {"A4:.2 ".repeat(10)}", start)
+      + detached_notes("C5 D5 E5:2", start + 2000 + rest)
+  })
+
+  with_tool(() => {
+    expect index_for(log_of_notes(playings)) == """
+      1 idea in 3 phrases, from 45 notes.
+
+      Idea 1: E4 G4 A4 A4 A4 A4 A4 A4 A4 A4 A4 A4 and 3 more
+        0:00:01  take 1, 15 notes from line 1
+        0:00:10  take 2, 15 notes from line 31
+                   same key, same tempo
+                   lingers on note 3
+        0:00:20  take 3, 15 notes from line 61
+                   same key, same tempo
+                   hurries note 3
+
+      """
+  })
+}
