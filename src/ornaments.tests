@@ -590,3 +590,46 @@ test "a flourish is five even notes, six to the second, among much longer ones" 
 test "a tune whose quick notes are each struck twice is no flourish" {
   expect count_of(:sweep, "C4:900 G4:900 {"E4:120 E4:120 A4:120 A4:120 D4:120 D4:120"} C4:900") == 0
 }
+
+type StrokeCount = Int where 5 <= it <= 24
+type Rest = Int where 0 <= it <= 1400
+
+// The strokes are 100 ms apart, and the tune goes on `rest` milliseconds later than another would.
+fn trembled(tune: [Tone], at: Int, strokes: Int, rest: Int) -> Phrase {
+  all_but_last = List.filled(strokes - 1, Tone { key: tune[at].key, length: 100 })
+  opening = performed(tune[..at] + all_but_last + [all_but_last[0]])
+  time = tune[..at].sum(tone => tone.length) + strokes * 100 + rest
+  Phrase { notes: opening.notes + performed(tune[at + 1..], time).notes }
+}
+
+fn held(tune: [Tone], at: Int, length: Int) -> Phrase {
+  performed(tune[..at] + [Tone { key: tune[at].key, length }] + tune[at + 1..])
+}
+
+test "a tremolo's time is judged as one long note's is, however many strokes it has" (
+  was: StrokeCount,
+  now: StrokeCount,
+  rest: Rest,
+  seed: u64,
+) {
+  var rng = random.new(seed)
+  tune = invent(edit rng, 8)
+  for at in 0..tune.size - 1 {
+    (long, longer) = (held(tune, at, was * 100), held(tune, at, now * 100 + rest))
+    wanted = differences.between(Melody(long), Melody(longer))
+    for before in [long, trembled(tune, at, was, 0)] {
+      after = trembled(tune, at, now, rest)
+      found = differences.between(Melody(before), Melody(after))
+
+      // By rule 7 of NOTES.md, strokes that are only put before a take, or left out, are an
+      // opening.
+      if at == 0 and before != long and rest <= 6 and found.edits is [change] and change.at == 0 {
+        continue
+      }
+
+      expect (found.longer, found.shorter, found.speed)
+        == (wanted.longer, wanted.shorter, wanted.speed)
+      expect found.edits.size <= 1 and found.edits.all(change => change.kind == :ornament)
+    }
+  }
+}
