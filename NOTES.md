@@ -76,7 +76,8 @@
   are changed notes, unless fewer notes came and went. An opening's accompaniment goes with it,
   apart from a key that's held on into the rest and is in the other take too.
 - A take that starts partway through a tremolo is listed as leaving out an opening if the rest is
-  timed the same, to within 5%. Otherwise it's listed as dropping some strokes.
+  timed the same, to within 5%. So an opening tremolo that only has more or fewer strokes is one
+  difference, by rule 7. Otherwise it's listed as dropping some strokes, and its time is judged.
 - Differences leave out loudness, pedaling, how long keys are held, a change of tempo under 5%, and
   a change of under about 35% in the time from one note of the melody to the next.
 - A list of notes in the index stops after twelve, and says how many more there are.

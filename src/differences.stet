@@ -5,11 +5,7 @@ import ./accompaniment
 import ./alignment { Pair, misfit }
 import ./melody { Melody }
 import ./ornaments { sweep_share }
-import ./outline { Outline }
-import ./pairing { Pairing, Stretch, noticeable }
-
-// Two tempos within this factor count as the same.
-const same_tempo = 1.05
+import ./pairing { Pairing, Stretch, noticeable, same_tempo }
 
 pub type EditKind = ornament | restart | notes
 
@@ -71,7 +67,7 @@ pub fn between(before: Melody, after: Melody) -> Differences {
     .map(found => (account_of(before, after, found), found.unmatched(before, after)))
 
   has_no_beat = melody.is_mostly_tremolo(before, after)
-  are_ends_alike = end_in_same_rhythm(before.played, after.played)
+  are_ends_alike = pairing.end_in_same_rhythm(before.played, after.played)
   best = accounts.min_by(((account, unmatched)) => {
     complexity = account.complexity(unmatched)
     is_exact = are_ends_alike and account.is_only_opening()
@@ -115,19 +111,6 @@ fn Differences.is_only_tremolos(self) -> Bool {
 fn Differences.is_only_opening(self) -> Bool {
   [change] = @edits else return false
   @is_rhythm_kept() and change.at == 0 and (change.removed.is_empty() or change.added.is_empty())
-}
-
-// Says whether the shorter melody is timed just as the longer one ends, apart from its tempo.
-fn end_in_same_rhythm(before: Outline, after: Outline) -> Bool {
-  steps = min(before.size(), after.size()) - 1
-  (i, j) = (before.size() - 1 - steps, after.size() - 1 - steps)
-  pace = F64(after.time_between(j, j + steps) + 1) / F64(before.time_between(i, i + steps) + 1)
-  for n in 0..steps {
-    (was, now) = (before.time_between(i + n, i + n + 1), after.time_between(j + n, j + n + 1))
-    if misfit(F64(now) + 1.0, F64(was) * pace + 1.0) > same_tempo { return false }
-  }
-
-  true
 }
 
 fn Edit.is_in_place(self) -> Bool { @removed.size == @added.size }

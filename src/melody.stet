@@ -168,6 +168,12 @@ pub fn Melody.repeats(self, from: Int, to: Int) -> Int {
   to - from - 1
 }
 
+// Returns where the tremolo that has this note begins, if that's past the position `from`. If it
+// isn't, or there's no tremolo, that's the note itself.
+pub fn Melody.first_stroke(self, from: Int, at: Int) -> Int {
+  @parts[from + 1..=at].find_last_where(role => role != :stroke).map(n => from + 1 + n) else at
+}
+
 // Quick strokes on just one or two keys have too little shape to align.
 pub fn is_mostly_tremolo(a: Melody, b: Melody) -> Bool {
   (a.has_quick_strokes or b.has_quick_strokes) and max(a.bare.size(), b.bare.size()) < fewest_notes

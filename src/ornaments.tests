@@ -621,12 +621,11 @@ test "a tremolo's time is judged as one long note's is, however many strokes it 
       after = trembled(tune, at, now, rest)
       found = differences.between(Melody(before), Melody(after))
 
-      // By rule 7 of NOTES.md, strokes that are only put before a take, or left out, are an
+      // By rule 7 of NOTES.md, strokes that are only put before a take, or left out, are its
       // opening.
-      if at == 0 and before != long and rest <= 6 and found.edits is [change] and change.at == 0 {
-        continue
-      }
-
+      last = if before == long { was * 100 } else { 100 }
+      is_rest_alike = at == 0 and (100 + rest - last).abs() * 10 <= last
+      if is_rest_alike and found.edits is [change] and change.at == 0 { continue }
       expect (found.longer, found.shorter, found.speed)
         == (wanted.longer, wanted.shorter, wanted.speed)
       expect found.edits.size <= 1 and found.edits.all(change => change.kind == :ornament)

@@ -6,6 +6,9 @@ import ./outline { Outline }
 // Timing has to be out by this factor to count, since nobody plays the same way twice.
 pub const noticeable = 1.35
 
+// Two tempos within this factor count as the same.
+pub const same_tempo = 1.05
+
 // `shift` is how many semitones higher the second take is. The pairs are in order.
 pub data Pairing { pairs: List<Pair>, shift: Int } where pairs.size > 0
 
@@ -120,7 +123,9 @@ pub fn candidates(before: Melody, after: Melody) -> List<Pairing> {
   found.push(note_for_note(before.plain, after.plain))
   found.push(around_cut(before.plain, after.plain))
 
-  found.filter_map(proposed => (try proposed).completed(before, after))
+  found.filter_map(
+    proposed => (try proposed).at_first_strokes(before, after).completed(before, after)
+  )
 }
 
 fn by_alignment(before: Outline, after: Outline) -> Pairing {
@@ -180,6 +185,19 @@ fn in_same_rhythm(before: Outline, after: Outline, count: Int) -> Int {
   1 + (paces.find_where(pace => misfit(pace, paces[0]) > noticeable) else paces.size)
 }
 
+// Says whether the shorter melody is timed just as the longer one ends, apart from its tempo.
+pub fn end_in_same_rhythm(before: Outline, after: Outline) -> Bool {
+  steps = min(before.size(), after.size()) - 1
+  (i, j) = (before.size() - 1 - steps, after.size() - 1 - steps)
+  pace = F64(after.time_between(j, j + steps) + 1) / F64(before.time_between(i, i + steps) + 1)
+  for n in 0..steps {
+    (was, now) = (before.time_between(i + n, i + n + 1), after.time_between(j + n, j + n + 1))
+    if misfit(F64(now) + 1.0, F64(was) * pace + 1.0) > same_tempo { return false }
+  }
+
+  true
+}
+
 fn as_played(before: Outline, after: Outline, pair: Pair) -> Pair {
   Pair { before: before.positions[pair.before], after: after.positions[pair.after] }
 }
@@ -195,6 +213,36 @@ pub fn is_shared_ornament(before: Melody, after: Melody, pair: Pair) -> Bool {
 fn Pairing.without_ornaments(self, before: Melody, after: Melody) -> Pairing {
   pairs = @pairs.filter(pair => not is_shared_ornament(before, after, pair))
   if pairs.size < 2 { self } else { Pairing { pairs, shift: @shift } }
+}
+
+// A tremolo is one note, from its first stroke to the tune's next note. Pairing its other strokes
+// would leave some of that time unjudged.
+fn Pairing.at_first_strokes(self, before: Melody, after: Melody) -> Pairing {
+  var pairs = List<Pair>(), last = Pair { before: -1, after: -1 }
+  for n, pair in @pairs {
+    first = Pair {
+      before: before.first_stroke(last.before, pair.before),
+      after: after.first_stroke(last.after, pair.after),
+    }
+
+    if n == 0 and starts_partway(before, after, pair, first) {
+      pairs.push(pair)
+    } else if not (before.is_stroke(first.before) and after.is_stroke(first.after)) {
+      pairs.push(first)
+    }
+
+    last = pair
+  }
+
+  // A lone tremolo keeps its strokes, since nothing else gives it a tempo.
+  if pairs.size < 2 { self } else { Pairing { pairs, shift: @shift } }
+}
+
+// One take starts at this pair, which may be inside the other's tremolo. If no note comes before
+// the `first` stroke, it only leaves out an opening if the rest is timed the same.
+fn starts_partway(before: Melody, after: Melody, pair: Pair, first: Pair) -> Bool {
+  min(pair.before, pair.after) == 0
+    and (max(first.before, first.after) > 0 or end_in_same_rhythm(before.played, after.played))
 }
 
 // Pairs the notes that an outline left out, or that a change of key kept apart.
