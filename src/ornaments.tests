@@ -632,3 +632,64 @@ test "a tremolo's time is judged as one long note's is, however many strokes it 
     }
   }
 }
+
+type GraceLength = Int where 30 <= it <= 90
+type ShortTune = Int where 4 <= it <= 12
+
+// A grace is a step or two from its note, and takes its time from that or from the one before.
+fn with_graces(edit rng: random.Rng, tune: [Tone], length: Int) -> List<Tone> {
+  (is_on_beat, rarity) = (rng.below(2) == 0, 1 + rng.below(2))
+  var graced = List<Tone>()
+  for tone in tune {
+    if rng.below(rarity) > 0 {
+      graced.push(tone)
+      continue
+    }
+
+    if not is_on_beat and graced.size > 0 { graced[graced.size - 1].length -= length }
+    graced.push(Tone { key: tone.key + [-2, 2, 3][rng.below(3)], length })
+    graced.push(Tone {
+      ..tone,
+      length: if is_on_beat { tone.length - length } else { tone.length },
+    })
+  }
+
+  graced
+}
+
+test "a take that's a return without its graces is one with them, whichever takes have them" (
+  size: ShortTune,
+  length: GraceLength,
+  seed: u64,
+) {
+  var rng = random.new(seed)
+  [tune, other] = composing.unlike_tunes(edit rng, 2, size) else panic("two were asked for")
+  for again in [moved(tune, 0), moved(tune, 2, 120), with_slip(edit rng, tune)] {
+    if filed([tune, other, other, other, again])[4] != 0 { continue }
+    (first, last) = (with_graces(edit rng, tune, length), with_graces(edit rng, again, length))
+    for (before, after) in [(tune, last), (first, again), (first, last)] {
+      expect filed([before, other, other, other, after])[4] == 0
+    }
+  }
+}
+
+test "tunes that begin alike aren't one idea for having the same graces" (
+  length: GraceLength,
+  seed: u64,
+) {
+  var rng = random.new(seed)
+  opening = invent(edit rng, 5).map(tone => Tone { ..tone, length: 500 })
+  endings =
+    [[80, 73, 78, 85], [49, 54, 46, 42]].map(keys => keys.map(key => Tone { key, length: 500 }))
+  graced = with_graces(edit rng, opening, length)
+  expect filed(endings.map(ending => graced + ending))
+    == filed(endings.map(ending => opening + ending))
+}
+
+test "a tune stays one idea when it's played so fast that its short notes are graces" (seed: u64) {
+  var rng = random.new(seed)
+  tune = invent(edit rng, 10)
+  slow = List.filled_by(tune.size, at => Tone { ..tune[at], length: [750, 250][at % 2] })
+  fast = with_slip(edit rng, moved(slow, 2, 35))
+  expect filed([slow, fast]) == [0, 0] and filed([fast, slow]) == [0, 0]
+}
