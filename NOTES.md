@@ -23,7 +23,8 @@
 11. `--breath` only adds cuts, and only at breaths. My notes and their endings are unchanged.
 12. The log that `--take` prints has every note of that take exactly once, with its key and its
     timing, and no note of any other phrase. It leaves no key or pedal down.
-13. A flourish or an opening played alone leaves my tunes under the ideas that they'd have without.
+13. A flourish, grace notes or an opening played alone leave my tunes under the ideas that they'd
+    have without.
 
 ## Other rules
 - A release with no press is ignored, and counted.
@@ -56,6 +57,10 @@
 - A take may begin anywhere in its idea's first half, if its first five notes are right and it's
   over half as long.
 - A phrase joins the earlier one that it's most like, so an idea can drift over a night.
+- Two melodies only agree by chance if notes come or go in three or more places, and what's left is
+  worth under 40% of an exact repeat.
+- Graces are taken to come all on the beat or all before it, whichever gives a phrase the simpler
+  rhythm. They count among a false start's notes, but not among an opening's seven.
 - A group whose melodies have only one or two notes is listed under Fragments, and isn't an idea.
 - A false start is the opening of its idea's last take, or has at most seven notes and opens one of
   the next three phrases, with no gap over 30 s. It has at most two thirds of the notes of each

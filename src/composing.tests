@@ -37,7 +37,7 @@ pub fn unlike_tunes(edit rng: random.Rng, count: Int, size: Int) -> List<List<To
       alignment.align(Melody(performed(other)).plain, Melody(performed(tune)).plain).score
     })
 
-    if scores.all(score => score < 2.0) { tunes.push(tune) }
+    if scores.all(score => score < 1.0) { tunes.push(tune) }
   }
 
   tunes

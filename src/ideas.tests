@@ -259,3 +259,9 @@ test "openings don't come between a tune and a take that only matches it from ne
   tunes: List<Text> = [tune, between, between, between, slipped]
   expect group_tunes(tunes).any(idea => idea.has(0) and idea.has(4)) == (between != river)
 }
+
+test "two tunes aren't one idea for agreeing here and there" {
+  first = "E4 D4:.5 C4:.5 G4:.5 E4:.5 G4 E4 D4:2 C4 G3:.5 A3:.5 C4"
+  second = "E4:2 D4:2 A3:.5 C4:.5 D4:1.5 G3:.5 C4:.5 A3:.5 A3:.5 C4:.5 G3:.5 G3:.5"
+  expect not is_match(pair_of(first, second))
+}

@@ -26,6 +26,11 @@ const same_key_evidence = 1.0
 // A melody that's too short for that much evidence has to agree in this share of its notes.
 const short_melody_share = 0.8
 
+// Two long tunes often agree here and there. So it's chance if notes come or go in this many
+// places, and the rest score under this share of an exact repeat.
+const patchy_gaps = 3
+const patchy_share = 0.4
+
 // A tune that's begun again with a slip in its first notes has to score this share of an exact one.
 const repeat_share = 0.6
 
@@ -38,14 +43,14 @@ const uneven_timing = 1.5
 pub data Match { score: F64, unplayed: Int, is_opening: Bool }
 
 // It has few enough notes to be only the opening of a tune.
-pub fn is_short(tune: Melody) -> Bool { tune.main_keys().size <= longest_false_start }
+pub fn is_short(tune: Melody) -> Bool { tune.ungraced().main_keys().size <= longest_false_start }
 
 // The second melody has all of the first, or nearly, and carries on.
 pub fn carries_on(opening: Melody, tune: Melody) -> Bool {
-  opening.bare.size() < tune.bare.size()
+  opening.ungraced().bare.size() < tune.ungraced().bare.size()
     and compare(opening, tune, :near) is some(found)
     and found.unplayed < 0
-    and found.score >= short_melody_share * opening.plain.total_weight()
+    and found.score >= short_melody_share * opening.ungraced().plain.total_weight()
 }
 
 // Ornaments say nothing about which idea this is, so melodies are compared without them.
@@ -53,13 +58,17 @@ pub fn compare(model: Melody, attempt: Melody, distance: Distance) -> Match? {
   if min(model.size(), attempt.size()) < fewest_notes { return none }
 
   // The same notes can be quick enough for an ornament in one take, and not in another.
-  if model.plain.positions != attempt.plain.positions and is_repeat(model.played, attempt.played) {
+  if not are_ornamented_alike(model, attempt) and is_repeat(model.played, attempt.played) {
     return compare_outlines(model.played, attempt.played, distance)
   }
 
-  found = compare_tunes(model, attempt, distance)
+  found = compare_tunes(model.ungraced(), attempt.ungraced(), distance)
   if found?.unplayed == 0 { return found }
   either(found, compare_with_quick_notes(model, attempt, distance))
+}
+
+fn are_ornamented_alike(a: Melody, b: Melody) -> Bool {
+  a.plain.positions == b.plain.positions and a.ungraced().size() == b.ungraced().size()
 }
 
 fn compare_tunes(model: Melody, attempt: Melody, distance: Distance) -> Match? {
@@ -73,24 +82,28 @@ fn compare_tunes(model: Melody, attempt: Melody, distance: Distance) -> Match? {
   either(found, compare_outlines(model.bare, attempt.bare, distance))
 }
 
-// A tune's own notes can pass for ornaments in its faster take. Those that are ornaments in both
-// score nothing, and most of the others have to agree.
+// A tune's own notes can pass for ornaments in its faster take, so this leaves in sweeps,
+// flourishes and graces. Those that both takes have score nothing, and most of the other notes have
+// to agree.
 fn compare_with_quick_notes(model: Melody, attempt: Melody, distance: Distance) -> Match? {
   (was, now) = (model.with_sweeps, attempt.with_sweeps)
-  if was.size() == model.plain.size() and now.size() == attempt.plain.size() { return none }
+  (was_tune, now_tune) = (model.ungraced().plain.size(), attempt.ungraced().plain.size())
+  if was.size() == was_tune and now.size() == now_tune { return none }
   found = align(was, now)
   kinds = found.pairs.map(pair => {
-    (model.is_ornament(was.positions[pair.before]), attempt.is_ornament(now.positions[pair.after]))
+    (
+      is_decoration(model, was.positions[pair.before]),
+      is_decoration(attempt, now.positions[pair.after]),
+    )
   })
 
-  if kinds.count(((a, b)) => not a and not b) * 2 <= min(model.plain.size(), attempt.plain.size()) {
-    return none
-  }
-
+  if kinds.count(((a, b)) => not a and not b) * 2 <= min(was_tune, now_tune) { return none }
   score = found.score - F64(kinds.count(((a, b)) => a and b))
   alike = try judge(was, now, Alignment { ..found, score }, distance)
   if kinds.any(((a, b)) => a != b) or begins_again(was, now, found) { alike } else { none }
 }
+
+fn is_decoration(tune: Melody, at: Int) -> Bool { tune.is_ornament(at) or tune.is_grace(at) }
 
 // Gives the melodies the benefit of two ways of comparing them.
 fn either(first: Match?, second: Match?) -> Match? {
@@ -136,7 +149,7 @@ fn compare_outlines(model: Outline, attempt: Outline, distance: Distance) -> Mat
 
 fn judge(model: Outline, attempt: Outline, found: Alignment, distance: Distance) -> Match? {
   evidence = found.score + if found.shift == 0 { same_key_evidence } else { 0.0 }
-  is_alike = evidence >= distance.evidence
+  is_alike = (evidence >= distance.evidence and not is_patchy(model, attempt, found))
     or is_close_throughout(model, attempt, found)
     or starts_later(model, attempt)
     or starts_later(attempt, model)
@@ -168,6 +181,12 @@ fn starts_again(playing: Outline, rest: Outline) -> Bool {
     and found.score >= repeat_share * min(playing.total_weight(), rest.total_weight())
 }
 
+fn is_patchy(model: Outline, attempt: Outline, found: Alignment) -> Bool {
+  gaps = found.pairs.chunks_by(pair => pair.after - pair.before).size - 1
+  gaps >= patchy_gaps
+    and found.score < patchy_share * min(model.total_weight(), attempt.total_weight())
+}
+
 fn is_close_throughout(model: Outline, attempt: Outline, found: Alignment) -> Bool {
   last = found.last_pair()
   last.before >= model.last_of_tune
@@ -179,9 +198,14 @@ pub fn opens(attempt: Melody, whole: Melody) -> Bool {
   if is_first_two(attempt, whole) or stops_early(attempt, whole) { return true }
 
   // A tremolo can hide some of the whole melody's notes.
-  (whole.plain.size() > attempt.plain.size() or whole.may_have_tremolo)
-    and compare(whole, attempt, :near) is some(found)
-    and found.is_opening
+  if whole.plain.size() <= attempt.plain.size() and not whole.may_have_tremolo { return false }
+
+  if compare(whole, attempt, :near)?.is_opening == true { return true }
+
+  // A few notes may have too little shape left without those that pass for graces.
+  is_short(attempt)
+    and (whole.has_graces() or attempt.has_graces())
+    and compare_tunes(whole, attempt, :near)?.is_opening == true
 }
 
 // Two notes are too few to align, so they have to be the very keys that the longer melody starts
@@ -227,5 +251,5 @@ pub fn leads_into(tunes: [Melody], at: Int) -> Int? {
 
 // The first melody is short enough for a false start, and the second follows soon enough.
 pub fn may_lead_into(tune: Melody, next: Melody) -> Bool {
-  is_short(tune) and next.start() - tune.end() <= longest_hesitation
+  tune.main_keys().size <= longest_false_start and next.start() - tune.end() <= longest_hesitation
 }

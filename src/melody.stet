@@ -1,5 +1,6 @@
 // Picks out a phrase's melody, which is what phrases are compared by. It's the top voice, once any
 // keys that are only held above it have been set aside.
+import ./graces
 import ./notes { Note, chord_spread }
 import ./ornaments { Part }
 import ./outline { Outline }
@@ -14,8 +15,8 @@ const slow_tremolo_strokes = 4
 // Keys that are more than this many semitones apart, and down together, are played by two hands.
 const hand_span = 12
 
-// The melody has one note at a time. `played` is all of it, and `plain` leaves out its
-// ornaments. `bare` also leaves out repeated notes, since a tremolo runs those together.
+// The melody has one note at a time. `played` is all of it, and `plain` leaves out its ornaments,
+// apart from graces. `bare` also leaves out repeated notes, since a tremolo runs those together.
 // `with_sweeps` is `plain` with its sweeps and flourishes, which may be the tune in a slower take.
 pub type Melody {
   pub readonly phrase: Phrase,
@@ -27,6 +28,8 @@ pub type Melody {
   pub readonly has_quick_strokes: Bool,
   pub readonly may_have_tremolo: Bool,  // even a slow one
   parts: List<Part>,
+  grace_marks: List<Bool>,
+  without_graces: Box<Melody>?,  // unless that's the same
 }
   claim @played.is_drawn_from(@played.notes)
   claim @plain.is_drawn_from(@played.notes) and @bare.is_drawn_from(@played.notes)
@@ -85,6 +88,26 @@ pub fn Melody.new(phrase: Phrase) -> Melody {
     if is_accompaniment[at] { accompaniment.push(note) } else { top.push(note) }
   }
 
+  var tune = Melody.of_voices(phrase, top, accompaniment)
+  tune.set_graces_aside()
+  tune
+}
+
+// With too few other notes for a tune, the short ones are the tune too.
+fn Melody.set_graces_aside(edit self) {
+  top = @played.notes
+  is_grace = graces.find(top, @parts)
+  rest = graces.left_without(top, is_grace)
+  if rest.size < fewest_notes or rest.size == top.size { return }
+  @without_graces = Box.of(Melody.of_voices(Phrase { notes: rest }, rest, []))
+  @grace_marks = is_grace
+}
+
+fn Melody.of_voices(phrase: Phrase, top: [Note], accompaniment: [Note]) -> Melody {
+  claim result.phrase == phrase
+    and result.played.notes == top
+    and result.accompaniment == accompaniment
+
   parts = ornaments.find_parts(top)
 
   // With too few other notes for a tune, a quick run or a trill is the tune.
@@ -104,6 +127,8 @@ pub fn Melody.new(phrase: Phrase) -> Melody {
     has_quick_strokes,
     may_have_tremolo: has_quick_strokes or has_slow_strokes(top, parts),
     parts,
+    grace_marks: List.filled(top.size, false),
+    without_graces: none,
   }
 }
 
@@ -136,6 +161,11 @@ pub fn Melody.size(self) -> Int { @played.size() }
 pub fn Melody.start(self) -> Int { @played.notes[0].start }
 pub fn Melody.end(self) -> Int { @played.notes[@size() - 1].end }
 
+// The melody that this would be had its grace notes not been played.
+pub fn Melody.ungraced(self) -> read Melody {
+  if @without_graces is some(rest) { rest.value } else { self }
+}
+
 // The keys that are no part of an ornament, even if they're too few to be a tune.
 pub fn Melody.main_keys(self) -> List<Int> {
   @played.positions.filter(at => @parts[at] is :tune | :restrike).map(at => Int(@played.key(at)))
@@ -152,6 +182,8 @@ pub fn Melody.has_ornament(self, from: Int, to: Int) -> Bool {
 
 pub fn Melody.is_ornament(self, at: Int) -> Bool { @has_ornament(at, at + 1) }
 
+pub fn Melody.has_graces(self) -> Bool { @without_graces is not none }
+pub fn Melody.is_grace(self, at: Int) -> Bool { @grace_marks[at] }
 pub fn Melody.is_stroke(self, at: Int) -> Bool { @parts[at] == :stroke }
 pub fn Melody.is_trill(self, at: Int) -> Bool { @parts[at] is :partner | :trill }
 pub fn Melody.is_restrike(self, at: Int) -> Bool { @parts[at] == :restrike }

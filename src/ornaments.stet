@@ -10,7 +10,7 @@ pub const sweep_share = 0.45
 
 // Three or four quick notes in a row are common in a tune. So they're only an ornament if they
 // sweep into the phrase, or strike one key less than `rapid_limit` milliseconds apart.
-const shortest_ornament = 5
+pub const shortest_ornament = 5
 const shortest_clear_ornament = 3
 const rapid_limit = 150
 
@@ -182,7 +182,7 @@ fn turns_back(top: [Note], at: Int) -> Bool {
 }
 
 // A note lasts until the next one starts, and the last until its key comes up.
-fn length_of(top: [Note], at: Int) -> Int {
+pub fn length_of(top: [Note], at: Int) -> Int {
   (top.get(at + 1)?.start else top[at].end) - top[at].start
 }
 
@@ -307,7 +307,7 @@ fn paces_of(lengths: [Int], is_fast: [Bool]) -> List<Int> {
   })
 }
 
-fn is_clearly_longer(length: Int, other: Int) -> Bool { length * 2 >= other * 3 }
+pub fn is_clearly_longer(length: Int, other: Int) -> Bool { length * 2 >= other * 3 }
 
 // Says whether two of a phrase's notes are close together in a sweep, where keys often overlap.
 pub fn are_swept_together(played: [Note], earlier: Int, later: Int) -> Bool {

@@ -557,7 +557,7 @@ test "a tune stays one idea when it's played so fast that its quick notes are a 
 ) {
   var rng = random.new(seed)
   long = invent(edit rng, 4).map(tone => Tone { ..tone, length: 1000 })
-  slow = inserted(long, rng.below(5), flourish_of(edit rng, 8, 200))
+  slow = inserted(long, rng.below(5), flourish_of(edit rng, 8, 250))
   fast = with_slip(edit rng, moved(slow, 2, 50))
   for pair in [[slow, fast], [fast, slow]] {
     expect index.build(night_of(pair)).ideas is [entries]

@@ -21,7 +21,7 @@ pub type Shortlist { models: List<Model> = [], holders: Map<Feature, List<Int>> 
 pub fn Shortlist.new() -> Shortlist { Shortlist {} }
 
 pub fn Shortlist.add(edit self, phrase: Int, tune: Melody) {
-  features = features_of(tune.bare)
+  features = features_of(tune.ungraced().bare)
   for feature in features { @holders.get_or_insert(feature, []).push(@models.size) }
   @models.push(Model { phrase, feature_count: features.size })
 }
@@ -29,7 +29,7 @@ pub fn Shortlist.add(edit self, phrase: Int, tune: Melody) {
 // Returns the phrases that share the most features with this melody. Rare features count for more.
 pub fn Shortlist.candidates(self, tune: Melody) -> List<Int> {
   var shared = List.filled(@models.size, 0.0)
-  for feature in features_of(tune.bare) {
+  for feature in features_of(tune.ungraced().bare) {
     holders = @holders.get(feature) else continue
     rarity = (1.0 + F64(@models.size) / F64(holders.size)).ln()
     for at in holders { shared[at] += rarity }
