@@ -66,7 +66,7 @@
   the next three phrases, with no gap over 30 s. It has at most two thirds of the notes of each
   earlier take of its idea. It isn't numbered, and the next take isn't compared with it.
 - A take begins a tune again if its next five notes have the steps and rhythm of the tune's first
-  five, or if all that follows is like the tune, apart from slips and ornaments.
+  five, or if what follows is like the tune, apart from slips and ornaments.
 - It takes less to match one of the last three phrases than an earlier one. False starts and other
   openings don't use up those three.
 - A few notes only break off in an opening ornament if they're quick where it is, or at least half

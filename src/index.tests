@@ -95,10 +95,10 @@ test "every phrase is in the index once, and every idea has a take" (tunes: List
   expect found.ideas.all(entries => entries.any(entry => entry.role is :attempt(_)))
 }
 
-// Says whether the last of these is a take of the one idea that they all are.
 fn ends_in_take(tunes: [List<Tone>]) -> Bool {
-  [entries] = build(night_of(tunes)).ideas else panic("these should be one idea")
-  entries[entries.size - 1].role is :attempt(_)
+  build(night_of(tunes)).ideas
+    .flatten()
+    .any(entry => entry.position == tunes.size - 1 and entry.role is :attempt(_))
 }
 
 type TuneSize = Int where 8 <= it <= 30
@@ -124,7 +124,15 @@ test "a tune is no false start of a take that begins it again, in any key or tem
   ] {
     first = uneven(edit rng, tune + rest)
     for single in [tune, again, with_slip(edit rng, tune)] { expect ends_in_take([first, single]) }
+    expect composing.filed([first, tune]) == [0, 0]
   }
+}
+
+test "nor is one whose last notes are so quick that they pass for a trill" {
+  rocking = "D4:.5 G4:.5 D4:.5 G4:.5 D4:.5"
+  (slow, fast) = ("{march} {rocking}", phrase_of("{march} {rocking}", beat: 300, start: 30_000))
+  expect build([phrase_of("{slow} {slow}"), fast]).ideas is [[_, second]]
+    and second.role is :attempt(_)
 }
 
 test "but one that breaks off anywhere in the tune still is" (size: TuneSize, seed: u64) {

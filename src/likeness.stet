@@ -166,8 +166,14 @@ fn begins_again(model: Outline, attempt: Outline, found: Alignment) -> Bool {
   (first, last) = (found.pairs[0], found.last_pair())
   from = max(first.before - first.after, 0)
 
-  // Where the attempt's last notes differ, they may be added ones or changed ones.
-  [last.before + 1, last.before + attempt.size() - last.after, from + attempt.size()].any(to => {
+  // The attempt's last notes may be added ones or changed ones, or pass for an ornament.
+  ends = [
+    last.before + 1,
+    last.before + attempt.size() - last.after,
+    from + attempt.size(),
+    model.count_before(model.positions[from] + attempt.whole_size),
+  ]
+  ends.any(to => {
     to <= model.size() - fewest_notes
       and starts_again(model.part(from, to), model.part(to, min(2 * to - from, model.size())))
   })
@@ -177,8 +183,11 @@ fn starts_again(playing: Outline, rest: Outline) -> Bool {
   size = min(rest.size(), alignment.late_start_notes)
   if is_repeat(playing.part(0, size), rest.part(0, size)) { return true }
   found = align(playing, rest)
-  found.pairs.first_items(size).any(pair => pair.before == pair.after)
-    and found.score >= repeat_share * min(playing.total_weight(), rest.total_weight())
+  in_place = found.pairs.count(pair => pair.before == pair.after)
+
+  // Where a tune rocks between two keys it scores little, so it's enough that most notes agree.
+  (in_place > alignment.late_start_notes and in_place * 4 >= rest.size() * 3)
+    or (in_place >= 2 and found.score >= repeat_share * min(playing.total_weight(), rest.total_weight()))
 }
 
 fn is_patchy(model: Outline, attempt: Outline, found: Alignment) -> Bool {

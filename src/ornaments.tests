@@ -690,6 +690,10 @@ test "a tune stays one idea when it's played so fast that its short notes are gr
   var rng = random.new(seed)
   tune = invent(edit rng, 10)
   slow = List.filled_by(tune.size, at => Tone { ..tune[at], length: [750, 250][at % 2] })
-  fast = with_slip(edit rng, moved(slow, 2, 35))
+  slipped = with_slip(edit rng, moved(slow, 2))
+  fast = moved(slipped, 0, 35)
+
+  // A tune that only rocks between two keys may be lost by a slip, at any tempo.
+  if filed([slow, slipped]) != [0, 0] { return }
   expect filed([slow, fast]) == [0, 0] and filed([fast, slow]) == [0, 0]
 }

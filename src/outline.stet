@@ -10,6 +10,7 @@ const repetition_weight = 0.1
 pub type Outline {
   pub readonly notes: List<Note>,
   pub readonly positions: List<Int>,  // where each note is in the whole melody
+  pub readonly whole_size: Int,  // how many notes that has
   pub readonly pulse: F64,            // the usual time from one note to the next, in milliseconds
   pub readonly last_of_tune: Int,     // the last note, unless that's a trill's second key
   weight_before: List<F64>,           // a running total, with one more item than `notes`
@@ -30,6 +31,7 @@ pub fn Outline.new(top: [Note], parts: [Part], keeps: fn(Int) -> Bool) -> Outlin
   Outline {
     notes: kept,
     positions,
+    whole_size: top.size,
     pulse: pulse_of(of_tune.map(n => kept[n])),
     last_of_tune: of_tune[of_tune.size - 1],
     weight_before: running_weights(kept, is_spare),
@@ -81,6 +83,7 @@ pub fn Outline.part(self, from: Int, to: Int) -> Outline {
   Outline {
     notes: @notes[from..to],
     positions: @positions[from..to],
+    whole_size: @whole_size,
     pulse: pulse_of(@notes[from..to]),
     last_of_tune: min(@last_of_tune, to - 1) - from,
     weight_before: @weight_before[from..=to],
