@@ -106,6 +106,11 @@ test "or though rounding its few quick notes gives it another tempo" {
   expect remarks(played, replayed(played, 0, 75)) == []
 }
 
+test "or though rounding makes all of its times alike" {
+  played = [pressed(48, 12, 18), pressed(48, 13, 13), pressed(49, 14, 14)]
+  expect remarks(replayed(played, 0, 12), played) == []
+}
+
 type AnyKey = Int where 48 <= it <= 84
 type Gap = Int where 0 <= it <= 300
 type Length = Int where 0 <= it <= 900
