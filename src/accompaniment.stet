@@ -90,7 +90,10 @@ fn is_replay(a: Phrase, b: Phrase) -> Bool {
 
   if not have_same_keys(a.notes, b.notes, b.notes[0].key - a.notes[0].key) { return false }
   (was, now) = (logged_times(a), logged_times(b))
-  last = was.find_max_by(time => time) else panic("a phrase has a note")
+
+  // Rounding can make several times the latest in the faster take.
+  last = List.filled_by(was.size, at => (was[at], now[at])).find_max_by(times => times)
+    else panic("a phrase has a note")
   for at in 0..was.size {
     prove every times: Int, over: Int {
       if is_copy(a, b, times, over) {

@@ -187,7 +187,8 @@ fn starts_again(playing: Outline, rest: Outline) -> Bool {
 
   // Where a tune rocks between two keys it scores little, so it's enough that most notes agree.
   (in_place > alignment.late_start_notes and in_place * 4 >= rest.size() * 3)
-    or (in_place >= 2 and found.score >= repeat_share * min(playing.total_weight(), rest.total_weight()))
+    or (in_place >= 2
+      and found.score >= repeat_share * min(playing.total_weight(), rest.total_weight()))
 }
 
 fn is_patchy(model: Outline, attempt: Outline, found: Alignment) -> Bool {

@@ -10,7 +10,7 @@ const repetition_weight = 0.1
 pub type Outline {
   pub readonly notes: List<Note>,
   pub readonly positions: List<Int>,  // where each note is in the whole melody
-  pub readonly whole_size: Int,  // how many notes that has
+  pub readonly whole_size: Int,       // how many notes that has
   pub readonly pulse: F64,            // the usual time from one note to the next, in milliseconds
   pub readonly last_of_tune: Int,     // the last note, unless that's a trill's second key
   weight_before: List<F64>,           // a running total, with one more item than `notes`
