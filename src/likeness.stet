@@ -97,7 +97,7 @@ fn compare_with_quick_notes(model: Melody, attempt: Melody, distance: Distance) 
     )
   })
 
-  if kinds.count(((a, b)) => not a and not b) * 2 <= min(was_tune, now_tune) { return none }
+  if kinds.count(((a, b)) => not a and not b) * 2 < min(was_tune, now_tune) { return none }
   score = found.score - F64(kinds.count(((a, b)) => a and b))
   alike = try judge(was, now, Alignment { ..found, score }, distance)
   if kinds.any(((a, b)) => a != b) or begins_again(was, now, found) { alike } else { none }
