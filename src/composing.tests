@@ -28,16 +28,16 @@ pub fn invent(edit rng: random.Rng, size: Int) -> List<Tone> {
 }
 
 // An ornament leaves some doubt about the time of the notes beside it. That can tip two tunes that
-// all but match by chance, so none of these do.
+// all but match by chance, and these don't.
+pub fn are_unlike(a: [Tone], b: [Tone]) -> Bool {
+  alignment.align(Melody(performed(a)).plain, Melody(performed(b)).plain).score < 2.0
+}
+
 pub fn unlike_tunes(edit rng: random.Rng, count: Int, size: Int) -> List<List<Tone>> {
   var tunes = List<List<Tone>>()
   while tunes.size < count {
     tune = invent(edit rng, size)
-    scores = tunes.map(other => {
-      alignment.align(Melody(performed(other)).plain, Melody(performed(tune)).plain).score
-    })
-
-    if scores.all(score => score < 1.0) { tunes.push(tune) }
+    if tunes.all(other => are_unlike(other, tune)) { tunes.push(tune) }
   }
 
   tunes

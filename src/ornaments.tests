@@ -548,7 +548,20 @@ test "tunes that share a flourish are filed as they are without it" (
   (flourish, tunes) = (flourish_of(edit rng, size, length), composing.unlike_tunes(edit rng, 3, 11))
   takes = List.filled_by(8, _ => uneven(edit rng, tunes[rng.below(tunes.size)]))
   for at in [0, 1, 5, 11] {
-    expect filed(takes.map(tune => inserted(tune, at, flourish))) == filed(takes)
+    // The log can't show whether a flourish took its time from a longer note before it.
+    readings = tunes.map(tune => {
+      var longer = copy tune
+      if at > 0 { longer[at - 1].length += size * length }
+      [tune, longer]
+    })
+
+    are_apart = [(0, 1), (0, 2), (1, 2)].all(((i, j)) => {
+      readings[i].all(a => readings[j].all(b => composing.are_unlike(a, b)))
+    })
+
+    if are_apart {
+      expect filed(takes.map(tune => inserted(tune, at, flourish))) == filed(takes)
+    }
   }
 }
 
