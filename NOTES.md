@@ -57,8 +57,8 @@
 - A take may begin anywhere in its idea's first half, if its first five notes are right and it's
   over half as long.
 - A phrase joins the earlier one that it's most like, so an idea can drift over a night.
-- Two melodies only agree by chance if notes come or go in three or more places, and what's left is
-  worth under 40% of an exact repeat.
+- Two melodies don't match if notes come or go in three or more places, and what's left is worth
+  under 40% of an exact repeat.
 - Graces are taken to come all on the beat or all before it, whichever gives a phrase the simpler
   rhythm. They count among a false start's notes, but not among an opening's seven.
 - A group whose melodies have only one or two notes is listed under Fragments, and isn't an idea.

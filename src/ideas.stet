@@ -56,7 +56,8 @@ type Filing {
 }
 
 // Links each phrase to the one that it's most like, if any. There's at most one link from a phrase
-// and all its replays, so one that resembles two ideas can't merge them.
+// and all its replays, so one that resembles two ideas can't merge them. An opening that's waiting
+// has none, so it can be given one later.
 fn find_links(tunes: [Melody], first_played: [Int]) -> List<(Int, Int)> {
   var filing = Filing { tunes, first_played }
   for at, tune in tunes {
@@ -119,7 +120,11 @@ fn Filing.file(edit self, at: Int) -> Standing {
   if next is not none or (closest is not none and not is_whole) { return :opening }
   @models.add(at)
   @catalog.add(at, @tunes[at])
+  @settle(at, closest)
+}
 
+// Returns a new model's standing. One that outgrows a waiting opening ends its wait.
+fn Filing.settle(edit self, at: Int, closest: (Int, Match)?) -> Standing {
   is_short = likeness.is_short(@tunes[at])
   alone: Standing = if is_short { :waiting(at) } else { :tune }
   (model, found) = closest else return alone
