@@ -58,7 +58,9 @@
   over half as long.
 - A phrase joins the earlier one that it's most like, so an idea can drift over a night.
 - Two melodies don't match if notes come or go in three or more places, and what's left is worth
-  under 40% of an exact repeat.
+  under 40% of an exact repeat. Ornaments don't count towards that, by rule 6. Those are notes that
+  fit into the time that was there, where two notes in five keep one tempo, or any notes that are
+  added to a melody that keeps nine in ten of its own.
 - Graces are taken to come all on the beat or all before it, whichever gives a phrase the simpler
   rhythm. They count among a false start's notes, but not among an opening's seven.
 - A group whose melodies have only one or two notes is listed under Fragments, and isn't an idea.

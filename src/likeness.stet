@@ -3,6 +3,7 @@ import ./alignment { Alignment, align, felt_time, misfit }
 import ./melody { Melody, fewest_notes }
 import ./ornaments { quick_limit }
 import ./outline { Outline }
+import ./pairing
 
 // This many phrases on each side count as played moments apart.
 pub const near_phrases = 3
@@ -30,6 +31,11 @@ const short_melody_share = 0.8
 // places, and the rest score under this share of an exact repeat.
 const patchy_gaps = 3
 const patchy_share = 0.4
+
+// Those notes are ornaments if they keep the tempo to within this factor, or if this share of one
+// melody's notes are in the other.
+const steady_timing = 1.25
+const intact_share = 0.9
 
 // A tune that's begun again with a slip in its first notes has to score this share of an exact one.
 const repeat_share = 0.6
@@ -192,9 +198,28 @@ fn starts_again(playing: Outline, rest: Outline) -> Bool {
 }
 
 fn is_patchy(model: Outline, attempt: Outline, found: Alignment) -> Bool {
-  gaps = found.pairs.chunks_by(pair => pair.after - pair.before).size - 1
+  size = min(model.size(), attempt.size())
+  if found.score >= patchy_share * min(model.total_weight(), attempt.total_weight())
+      or F64(found.pairs.size) >= intact_share * F64(size) {
+    return false
+  }
+
+  steps = pairing.stretches_between(found.pairs)
+  paces = steps.map(step => {
+    F64(attempt.time_between(step.from.after, step.to.after) + 1)
+      / F64(model.time_between(step.from.before, step.to.before) + 1)
+  })
+
+  usual = paces.sorted().get(paces.size / 2) else return false
+  is_in_time = paces.map(pace => misfit(pace, usual) <= steady_timing)
+
+  // By chance, some notes fit any tempo. So that only counts if two notes in five keep to it.
+  keeps_time = is_in_time.count(fits => fits) * 5 >= size * 2
+  gaps = List.filled_by(steps.size, n => n).count(n => {
+    steps[n].removed() != steps[n].added() and not (keeps_time and is_in_time[n])
+  })
+
   gaps >= patchy_gaps
-    and found.score < patchy_share * min(model.total_weight(), attempt.total_weight())
 }
 
 fn is_close_throughout(model: Outline, attempt: Outline, found: Alignment) -> Bool {
