@@ -25,6 +25,7 @@
     timing, and no note of any other phrase. It leaves no key or pedal down.
 13. A flourish, grace notes or an opening played alone leave my tunes under the ideas that they'd
     have without.
+14. Ornaments that I fit between a tune's own notes don't make a new idea, within README.md's limit.
 
 ## Other rules
 - A release with no press is ignored, and counted.

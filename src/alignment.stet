@@ -6,7 +6,7 @@
 import ./outline { Outline }
 
 // The most notes in a row that can be added, as in a trill, or added before the first note.
-const longest_ornament = 24
+pub const longest_ornament = 24
 const longest_lead_in = 12
 
 // A melody may start later than that in the other, if this many of its first notes show where.
@@ -15,7 +15,7 @@ pub const late_start_notes = 5
 const late_start_share = 0.5
 
 // The most notes in a row that can be changed.
-const longest_change = 3
+pub const longest_change = 3
 
 // The search keeps this many chains at each note, and drops any that scores less than this.
 const chains_per_note = 5

@@ -1,5 +1,6 @@
 // Judges whether two melodies are attempts at one idea.
 import ./alignment { Alignment, align, felt_time, misfit }
+import ./beats
 import ./melody { Melody, fewest_notes }
 import ./ornaments { quick_limit }
 import ./outline { Outline }
@@ -68,9 +69,23 @@ pub fn compare(model: Melody, attempt: Melody, distance: Distance) -> Match? {
     return compare_outlines(model.played, attempt.played, distance)
   }
 
-  found = compare_tunes(model.ungraced(), attempt.ungraced(), distance)
-  if found?.unplayed == 0 { return found }
-  either(found, compare_with_quick_notes(model, attempt, distance))
+  var found = compare_tunes(model.ungraced(), attempt.ungraced(), distance)
+  if found?.unplayed != 0 {
+    found = either(found, compare_with_quick_notes(model, attempt, distance))
+  }
+
+  compare_on_beats(model, attempt, found) else found
+}
+
+// Matches a decorated take, if that scores more than the match so far.
+fn compare_on_beats(model: Melody, attempt: Melody, so_far: Match?) -> Match? {
+  to_beat = so_far?.score else 0.0
+
+  // Most takes of an idea match well enough already, and needn't be searched again.
+  exact = min(model.plain.total_weight(), attempt.plain.total_weight())
+  if so_far?.is_opening == false and to_beat >= short_melody_share * exact { return none }
+  score = (try beats.align(model, attempt)).score
+  if score > to_beat { Match { score, unplayed: 0, is_opening: false } } else { none }
 }
 
 fn are_ornamented_alike(a: Melody, b: Melody) -> Bool {
@@ -237,10 +252,12 @@ pub fn opens(attempt: Melody, whole: Melody) -> Bool {
 
   if compare(whole, attempt, :near)?.is_opening == true { return true }
 
-  // A few notes may have too little shape left without those that pass for graces.
+  // A few notes may have too little shape left without those that pass for graces. But with them
+  // left in, a whole tune can look like the opening of its decorated take.
   is_short(attempt)
     and (whole.has_graces() or attempt.has_graces())
     and compare_tunes(whole, attempt, :near)?.is_opening == true
+    and beats.align(whole, attempt) is none
 }
 
 // Two notes are too few to align, so they have to be the very keys that the longer melody starts
