@@ -1,6 +1,7 @@
 // However a take is decorated, it has to stay with its tune, and with no other.
 import random
 import ./composing { Tone, filed, invent, moved, night_of, performed, uneven, with_slip }
+import ./differences
 import ./index
 
 type Shift = Int where -7 <= it <= 7
@@ -135,4 +136,22 @@ test "another tune is another idea, however either is decorated" {
   })
 
   expect joined <= 1
+}
+
+test "each ornament is listed after its note, even with seven on every one" {
+  var rng = random.new(1)
+  for _ in 0..200 {
+    tune = moved(plain_tune(edit rng, 10), 0, 400)
+    flowers = Melody(performed(decorated(edit rng, tune, List.filled(9, 7) + [0])))
+
+    // An ornament that begins on the tune's next key can be listed with the next, as one
+    // difference.
+    if List.filled_by(9, n => flowers.played.key(n * 8 + 1) == tune[n + 1].key).has(true) {
+      continue
+    }
+
+    found = differences.between(Melody(performed(tune)), flowers)
+    listed = found.edits.map(change => (change.at, change.added.size, change.kind == :ornament))
+    expect listed == List.filled_by(9, n => (n * 8 + 1, 7, true))
+  }
 }

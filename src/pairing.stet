@@ -1,5 +1,6 @@
 // Proposes ways to say which note of one take stands for which note of the next.
 import ./alignment { Pair, felt_time, misfit }
+import ./beats
 import ./melody { Melody }
 import ./outline { Outline }
 
@@ -103,7 +104,7 @@ fn total_scale(times: [(Int, Int)]) -> Scale {
 // There is always at least one. Of two that explain a take equally well, prefer the earlier.
 pub fn candidates(before: Melody, after: Melody) -> List<Pairing> {
   may_have_tremolo = before.may_have_tremolo or after.may_have_tremolo
-  var found: List<Pairing?> = [by_alignment(before.plain, after.plain)]
+  var found: List<Pairing?> = [by_beats(before, after), by_alignment(before.plain, after.plain)]
   if may_have_tremolo { found.push(by_alignment(before.bare, after.bare)) }
   found.push(by_endings(before.plain, after.plain))
   if may_have_tremolo { found.push(by_endings(before.bare, after.bare)) }
@@ -126,6 +127,14 @@ pub fn candidates(before: Melody, after: Melody) -> List<Pairing> {
   found.filter_map(
     proposed => (try proposed).at_first_strokes(before, after).completed(before, after)
   )
+}
+
+// Where a take has more ornaments than notes, an alignment may pair the wrong ones.
+fn by_beats(before: Melody, after: Melody) -> Pairing? {
+  (was, now) = (before.plain.size(), after.plain.size())
+  if max(was, now) <= 2 * min(was, now) { return none }
+  found = try beats.align(before, after)
+  Pairing { pairs: found.pairs, shift: found.shift }
 }
 
 fn by_alignment(before: Outline, after: Outline) -> Pairing {
