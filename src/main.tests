@@ -1203,3 +1203,77 @@ test "another tune that's decorated in the same way is another idea" with scenar
       """
   })
 }
+
+const sixteenths = "C5:.25 A4:.25 D5:.25 C5:.25 E5:.25 D5:.25 G5:.25 E5:.25"
+const after_run = "D5:2 C5 A4 G4 A4 E4 D4 E4 G4 C4:2"
+
+test "breaking off in the tune's run is a false start" with scenarios {
+  input = log_of_notes(
+    detached_notes("E4 G4 {sixteenths} {after_run}", 1000)
+      + detached_notes("E4 G4 C5:.25 A4:.25 D5:.25 C5:.25", 12_000, shift: 2, beat: 450)
+  )
+  with_tool(() => {
+    expect index_for(input) == """
+      1 idea in 2 phrases, from 26 notes.
+
+      Idea 1: E4 G4 C5 A4 D5 C5 E5 D5 G5 E5 D5 C5 and 8 more
+        0:00:01  take 1, 20 notes from line 1
+        0:00:12  false start, 6 notes from line 41
+                   F#4 A4 D5 B4 E5 D5
+
+      """
+  })
+}
+
+test "so is stopping at the run's end, and the next take is no return" with scenarios {
+  tune = "G4:2 {sixteenths} {after_run}"
+  input = detached_log([(1000, tune), (12_000, "G4:2 {sixteenths}"), (18_000, tune)], beat: 500)
+  with_tool(() => {
+    expect index_for(input) == """
+      1 idea in 3 phrases, from 47 notes.
+
+      Idea 1: G4 C5 A4 D5 C5 E5 D5 G5 E5 D5 C5 A4 and 7 more
+        0:00:01  take 1, 19 notes from line 1
+        0:00:12  false start, 9 notes from line 39
+                   G4 C5 A4 D5 C5 E5 D5 G5 E5
+        0:00:18  take 2, 19 notes from line 57
+                   same key, same tempo, same notes and rhythm
+
+      """
+  })
+}
+
+test "so is stopping a note after the run" with scenarios {
+  input = log_of_notes(
+    detached_notes("E4 G4 {sixteenths} {after_run}", 1000)
+      + detached_notes("E4 G4 {sixteenths} D5:2", 12_000, shift: 2, beat: 450)
+  )
+  with_tool(() => {
+    expect index_for(input) == """
+      1 idea in 2 phrases, from 31 notes.
+
+      Idea 1: E4 G4 C5 A4 D5 C5 E5 D5 G5 E5 D5 C5 and 8 more
+        0:00:01  take 1, 20 notes from line 1
+        0:00:12  false start, 11 notes from line 41
+                   F#4 A4 D5 B4 E5 D5 F#5 E5 A5 F#5 E5
+
+      """
+  })
+}
+
+test "so is breaking off in the run before the first take" with scenarios {
+  opening = "D4 E4 G4 C5:.25 A4:.25 D5:.25 C5:.25"
+  tune = "D4 E4 G4 {sixteenths} E5:2 G5 E5 G4 A4 E4 D4 E4 C4:2"
+  input = detached_log([(1000, opening), (6000, tune)], beat: 500)
+  with_tool(() => {
+    expect index_for(input) == """
+      1 idea in 2 phrases, from 27 notes.
+
+      Idea 1: D4 E4 G4 C5 A4 D5 C5 E5 D5 G5 E5 E5 and 8 more
+        0:00:01  false start, 7 notes from line 1
+                   D4 E4 G4 C5 A4 D5 C5
+        0:00:06  take 1, 20 notes from line 15
+
+      """
+  })
+}
