@@ -10,7 +10,7 @@
    accompaniment isn't said to have changed. This is about phrases as they're cut.
 5. Nothing that I played is missing from the index, or is in it twice.
 6. Adding a sweep, a tremolo or another ornament doesn't make a new idea, and different tunes aren't
-   filed as one, even if they share one.
+   filed as one, even if they share an ornament or an opening.
 7. The differences listed for a take are the real ones from the take before. If it's that take with
    only its opening left out, or only an opening put before it, that's its one difference, apart
    from key and tempo.
@@ -26,6 +26,7 @@
 13. A flourish, grace notes or an opening played alone leave my tunes under the ideas that they'd
     have without.
 14. Ornaments that I fit between a tune's own notes don't make a new idea, within README.md's limit.
+15. Breaking off in a tune's quick run leaves my attempt under that tune, by README.md's rule.
 
 ## Other rules
 - A release with no press is ignored, and counted.
@@ -68,6 +69,10 @@
 - A false start is the opening of its idea's last take, or has at most seven notes and opens one of
   the next three phrases, with no gap over 30 s. It has at most two thirds of the notes of each
   earlier take of its idea. It isn't numbered, and the next take isn't compared with it.
+- A phrase that breaks off in a take's run, or after it, is counted by that take's notes without the
+  run. It may be a false start of any of its idea's last three takes. If it has up to seven such
+  notes, it also goes with a take that comes too late for a false start, so long as nothing comes
+  between but up to eleven more tries.
 - A take begins a tune again if its next five notes have the steps and rhythm of the tune's first
   five, or if what follows is like the tune, apart from slips and ornaments.
 - It takes less to match one of the last three phrases than an earlier one. False starts and other

@@ -1,13 +1,16 @@
 // Sorts the night's phrases into ideas.
 import parallel
 import ./groups { Groups }
-import ./likeness { Distance, Match, near_phrases }
+import ./likeness { Distance, Match, Stumble, near_phrases }
 import ./melody { Melody }
 import ./phrases { Phrase }
 import ./shortlist { Shortlist }
 
 // Over a long night, a shorter phrase often matches some earlier one by chance.
 const telling_notes = 5
+
+// A tune may come after this many tries in a row that break off in its run.
+const most_tries = 12
 
 // Returns the positions of each idea's phrases, in the order that they were played. `tunes` has the
 // melody of each phrase.
@@ -38,6 +41,8 @@ pub fn are_one_idea(earlier: Melody, later: Melody) -> Bool {
   groups.is_replay(earlier.phrase, later.phrase)
     or likeness.compare(earlier, later, :near) is not none
     or (likeness.may_lead_into(earlier, later) and likeness.opens(earlier, later))
+    or likeness.stumble(earlier, later)?.is_short == true
+    or likeness.stumble(later, earlier) is not none
 }
 
 // A short phrase that has stood as a take is `waiting`, until a tune carries it on and shows it to
@@ -103,17 +108,25 @@ fn Filing.gather_opening(edit self, at: Int) {
 
 // Links a phrase that hasn't been played before, and returns its standing.
 fn Filing.file(edit self, at: Int) -> Standing {
-  latest = @latest_heard()
-  recent =
-    (@first_played[..at].last_items(near_phrases) + latest).filter(other => @models.has(other))
+  near = @latest_heard() + @first_played[..at].last_items(near_phrases)
+  broken_off = @find_stumble(at, likeness.soon_after(@tunes, at) + near.reversed())
+
+  // This is little more than a run, so it goes with its take whatever else it resembles.
+  if broken_off is some((whole, stumble)) and stumble.is_short {
+    @links.push((at, whole))
+    return :opening
+  }
+
+  recent = near.filter(other => @models.has(other))
   closest = @find_closest(at, recent)
+    else @find_stumble(at, near.reversed()).map(((whole, stumble)) => (whole, stumble.found))
   is_whole = closest is some((_, found)) and not found.is_opening
 
   // A false start belongs to what follows, unless it's plainly a known idea played in full.
   is_known = is_whole
     and closest is some((model, found))
     and (recent.has(model) or (@tunes[at].plain.size() >= telling_notes and found.unplayed >= 0))
-  next = if is_known { none } else { likeness.leads_into(@tunes, at) }
+  next = if is_known { none } else { @tried_for(at) else likeness.leads_into(@tunes, at) }
   if (next else closest?.0) is some(other) { @links.push((at, other)) }
 
   // This is no model, or it would draw in every tune that starts the same way.
@@ -121,6 +134,21 @@ fn Filing.file(edit self, at: Int) -> Standing {
   @models.add(at)
   @catalog.add(at, @tunes[at])
   @settle(at, closest)
+}
+
+// Returns the first of these phrases whose run this one stumbles in.
+fn Filing.find_stumble(self, at: Int, others: [Int]) -> (Int, Stumble)? {
+  others.filter_map(other => (other, try likeness.stumble(@tunes[at], @tunes[other]))).first()
+}
+
+// A stumble that's too long or too early for a false start still goes with the take that it led to.
+fn Filing.tried_for(self, at: Int) -> Int? {
+  for next in at + 1..min(at + 1 + most_tries, @tunes.size) {
+    if not likeness.start_alike(@tunes[at], @tunes[next]) { return none }
+    if likeness.stumble(@tunes[at], @tunes[next])?.is_short == true { return next }
+  }
+
+  none
 }
 
 // Returns a new model's standing. One that outgrows a waiting opening ends its wait.

@@ -192,12 +192,30 @@ fn ideas_by_phrase(full: [List<Int>]) -> Map<Int, Int> {
 
 // Returns the phrase that this one is a false start of. `takes` are the earlier ones of its idea.
 fn false_start_of(tunes: [Melody], at: Int, takes: [Int]) -> Int? {
-  // Once a short version has stood as a take, playing it again isn't a false start.
-  if takes.any(other => tunes[at].plain.size() * 3 > tunes[other].plain.size() * 2) { return none }
+  nearby = likeness.soon_after(tunes, at) + takes.last_items(likeness.near_phrases).reversed()
+  if nearby.first_where(whole => is_false_start_in_run(tunes, at, whole, takes)) is some(whole) {
+    return whole
+  }
+
+  if takes.any(other => is_most_of(tunes[at].plain.size(), tunes[other])) { return none }
   if likeness.leads_into(tunes, at) is some(next) { return next }
   last = try takes.last()
   if likeness.opens(tunes[at], tunes[last]) { last } else { none }
 }
+
+// The phrase stumbles in the run of `whole`, and is short enough for a false start without that
+// run.
+fn is_false_start_in_run(tunes: [Melody], at: Int, whole: Int, takes: [Int]) -> Bool {
+  stumble = likeness.stumble(tunes[at], tunes[whole]) else return false
+  stumble.found.is_opening and not takes.any(other => {
+    // A take that stumbled too may count the run's notes as its own, so the two are counted alike.
+    has_stumbled = likeness.stumble(tunes[other], tunes[whole]) is not none
+    is_most_of(if has_stumbled { tunes[at].plain.size() } else { stumble.reached }, tunes[other])
+  })
+}
+
+// Once a short version has stood as a take, playing about as many notes again isn't a false start.
+fn is_most_of(notes: Int, earlier: Melody) -> Bool { notes * 3 > earlier.plain.size() * 2 }
 
 // `last` is the idea's last take, and `latest` is the last take of any idea.
 fn take_of(tunes: [Melody], at: Int, last: Int?, latest: Int?) -> Take {

@@ -1,4 +1,6 @@
 // Judges whether two melodies are attempts at one idea.
+part stumbles
+
 import ./alignment { Alignment, align, felt_time, misfit }
 import ./beats
 import ./melody { Melody, fewest_notes }
@@ -54,6 +56,7 @@ pub fn is_short(tune: Melody) -> Bool { tune.ungraced().main_keys().size <= long
 
 // The second melody has all of the first, or nearly, and carries on.
 pub fn carries_on(opening: Melody, tune: Melody) -> Bool {
+  if stumble(opening, tune) is not none { return true }
   opening.ungraced().bare.size() < tune.ungraced().bare.size()
     and compare(opening, tune, :near) is some(found)
     and found.unplayed < 0
@@ -194,13 +197,13 @@ fn begins_again(model: Outline, attempt: Outline, found: Alignment) -> Bool {
     from + attempt.size(),
     model.count_before(model.positions[from] + attempt.whole_size),
   ]
-  ends.any(to => {
-    to <= model.size() - fewest_notes
-      and starts_again(model.part(from, to), model.part(to, min(2 * to - from, model.size())))
-  })
+  ends.any(to => starts_again(model, from, to))
 }
 
-fn starts_again(playing: Outline, rest: Outline) -> Bool {
+// The notes in `from..to` are followed by the same tune.
+fn starts_again(model: Outline, from: Int, to: Int) -> Bool {
+  if to > model.size() - fewest_notes { return false }
+  (playing, rest) = (model.part(from, to), model.part(to, min(2 * to - from, model.size())))
   size = min(rest.size(), alignment.late_start_notes)
   if is_repeat(playing.part(0, size), rest.part(0, size)) { return true }
   found = align(playing, rest)
@@ -293,12 +296,18 @@ fn keeps_up(attempt: Outline, whole: Outline) -> Bool {
 
 // If this phrase is a false start of one that soon follows, returns that one's position.
 pub fn leads_into(tunes: [Melody], at: Int) -> Int? {
+  soon_after(tunes, at).first_where(next => opens(tunes[at], tunes[next]))
+}
+
+// Returns the phrases that follow closely enough for this one to be their false start.
+pub fn soon_after(tunes: [Melody], at: Int) -> List<Int> {
+  var following = List<Int>()
   for next in at + 1..min(at + 1 + near_phrases, tunes.size) {
-    if not may_lead_into(tunes[next - 1], tunes[next]) { return none }
-    if opens(tunes[at], tunes[next]) { return next }
+    if not may_lead_into(tunes[next - 1], tunes[next]) { break }
+    following.push(next)
   }
 
-  none
+  following
 }
 
 // The first melody is short enough for a false start, and the second follows soon enough.

@@ -245,3 +245,14 @@ test "a flourish with none of the tune before it is still an idea" {
   expect filed([tune, moved(flourish, 2)]) == [0, 1]
   expect filed([moved(flourish, 2), tune]) == [0, 1]
 }
+
+test "a stumble's length is counted without the run, unless one like it has stood as a take" {
+  var rng = random.new(1)
+  run = Run { after: 4, size: 8, gap: 125, is_sweep: false }
+  tune = run.in_tune(edit rng)
+  (tried, again) = (copy tune[..8], uneven(edit rng, tune[..8]))
+  var slipped = copy tune
+  slipped[5].key += 12
+  expect roles_with(night_of([tune, slipped, tried]), 0) == ["take", "take", "false start"]
+  expect roles_with(night_of([tried, tune, again]), 0) == ["take", "take", "take"]
+}
