@@ -108,8 +108,11 @@ fn Filing.gather_opening(edit self, at: Int) {
 
 // Links a phrase that hasn't been played before, and returns its standing.
 fn Filing.file(edit self, at: Int) -> Standing {
-  near = @latest_heard() + @first_played[..at].last_items(near_phrases)
-  broken_off = @find_stumble(at, likeness.soon_after(@tunes, at) + near.reversed())
+  latest = @latest_heard()
+
+  // A run can be an ornament in a replay and not in its first playing, so these are as played.
+  earlier = List.filled_by(min(at, near_phrases), n => at - 1 - n) + latest.reversed()
+  broken_off = @find_stumble(at, likeness.soon_after(@tunes, at) + earlier)
 
   // This is little more than a run, so it goes with its take whatever else it resembles.
   if broken_off is some((whole, stumble)) and stumble.is_short {
@@ -117,9 +120,10 @@ fn Filing.file(edit self, at: Int) -> Standing {
     return :opening
   }
 
-  recent = near.filter(other => @models.has(other))
+  recent =
+    (@first_played[..at].last_items(near_phrases) + latest).filter(other => @models.has(other))
   closest = @find_closest(at, recent)
-    else @find_stumble(at, near.reversed()).map(((whole, stumble)) => (whole, stumble.found))
+    else @find_stumble(at, earlier).map(((whole, stumble)) => (whole, stumble.found))
   is_whole = closest is some((_, found)) and not found.is_opening
 
   // A false start belongs to what follows, unless it's plainly a known idea played in full.

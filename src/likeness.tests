@@ -256,3 +256,10 @@ test "a stumble's length is counted without the run, unless one like it has stoo
   expect roles_with(night_of([tune, slipped, tried]), 0) == ["take", "take", "false start"]
   expect roles_with(night_of([tried, tune, again]), 0) == ["take", "take", "take"]
 }
+
+test "a take's run counts even if that take replays a slower one, where it was no flourish" {
+  var rng = random.new(1)
+  run = Run { after: 2, size: 8, gap: 125, is_sweep: false }
+  tune = run.in_tune(edit rng)
+  expect filed([moved(tune, 0, 200), tune, moved(tune[..3], 2)]) == [0, 0, 0]
+}
