@@ -72,7 +72,7 @@
 - A phrase that breaks off in a take's run, or after it, is counted by that take's notes without the
   run. It may be a false start of any of its idea's last three takes. If it has up to seven such
   notes, it also goes with a take that comes too late for a false start, so long as nothing comes
-  between but up to eleven more tries.
+  between but up to eleven more tries at it.
 - A take begins a tune again if its next five notes have the steps and rhythm of the tune's first
   five, or if what follows is like the tune, apart from slips and ornaments.
 - It takes less to match one of the last three phrases than an earlier one. False starts and other

@@ -166,6 +166,12 @@ test "any sweep after any note leaves it one idea" (tones: Tune, sweep: InnerSwe
   }
 }
 
+test "a tune is no false start of a sweep that sets off from its last key" {
+  beats = each(".04", ".27")
+  swept = "C4 E4 {"F4 E4 D4 C4 B3 ".replace(" ", ":{beats} ")} F4"
+  expect filing(["C4 E4 F4", swept]) == [[(0, true), (1, true)]]
+}
+
 test "a tune isn't heard again, much faster, in the end of its sweep" {
   expect words("G4 F#4 G4", "G4 F#4 Bb4:.04 A4:.04 Ab4:.04 G4:.04 F#4:.04 G4")
     == [unchanged, "adds an ornament after note 2: Bb4 A4 Ab4 G4 F#4"]

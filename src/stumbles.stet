@@ -15,7 +15,9 @@ pub fn stumble(attempt: Melody, whole: Melody) -> Stumble? {
     return none
   }
 
-  reached = whole.plain.count_before(size)
+  // A whole tune's last note may be the first of a sweep that the take has before that note.
+  is_whole = whole.plain.steps() == attempt.plain.steps()
+  reached = if is_whole { whole.plain.size() } else { whole.plain.count_before(size) }
   unplayed = whole.plain.size() - reached
   is_opening = unplayed * 3 >= whole.plain.size()
     and not begins_again_at(whole.plain, size)
