@@ -87,7 +87,12 @@ fn compare_on_beats(model: Melody, attempt: Melody, so_far: Match?) -> Match? {
   // Most takes of an idea match well enough already, and needn't be searched again.
   exact = min(model.plain.total_weight(), attempt.plain.total_weight())
   if so_far?.is_opening == false and to_beat >= short_melody_share * exact { return none }
-  score = (try beats.align(model, attempt)).score
+
+  // A turn can pass for graces and take one of the tune's notes with it, so this tries both ways.
+  has_graces = model.has_graces() or attempt.has_graces()
+  as_played = if has_graces { beats.align(model, attempt) } else { none }
+  ungraced = beats.align(model.ungraced(), attempt.ungraced())
+  score = try [as_played, ungraced].filter_map(found => found?.score).max()
   if score > to_beat { Match { score, unplayed: 0, is_opening: false } } else { none }
 }
 

@@ -681,6 +681,14 @@ test "a take that's a return without its graces is one with them, whichever take
   length: GraceLength,
   seed: u64,
 ) {
+  expect_graced_returns(size, length, seed)
+}
+
+test "even one with a slip, which only matches by its beats" {
+  expect_graced_returns(9, 30, u64.max_value())
+}
+
+fn expect_graced_returns(size: Int, length: Int, seed: u64) {
   var rng = random.new(seed)
   [tune, other] = composing.unlike_tunes(edit rng, 2, size) else panic("two were asked for")
   for again in [moved(tune, 0), moved(tune, 2, 120), with_slip(edit rng, tune)] {
