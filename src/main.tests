@@ -1277,3 +1277,161 @@ test "so is breaking off in the run before the first take" with scenarios {
       """
   })
 }
+
+test "a log with comments, clock times and every repair gets its index" with scenarios {
+  night = lines("""
+    # warming up; 0:59 off C4; 1:00 on 64 80; 1:00.45 on 64 0; 1:00.5 on G#4  # its release is lost
+    1:01 on Bb4; 1:01.45 off A#4; 1:01.5 pedal 64; 1:01.5 on Db5; 1:02.4 off C#5; 1:00:00 on E4
+    1:00:00.5 off E4
+    """)
+  with_tool(() => {
+    scenarios.write_file("night.log", night.replace("\n", "\r\n"))
+    expect run_command("night.log").stdout == """
+      1 idea in 1 phrase, from 5 notes.
+      Guessed 1 ending where the log has no release.
+      Ignored 1 release with no press.
+      The pedal never came up after 0:01:01, so it counts as held to the end.
+
+      Idea 1: E4 Ab4 Bb4 C#5 E4
+        0:01:00  take 1, 5 notes from line 3
+                   ending guessed for Ab4 on line 5
+
+      """
+  })
+}
+
+test "a time that goes back by a millisecond stops the run" with scenarios {
+  with_tool(() => {
+    expect run_command("", input: "1 on C4\n2 off C4\n1.999 on D4\n") == CommandResult {
+      exit_code: 1,
+      stderr: "takes: line 3: the time is earlier than the event before it\n",
+    }
+  })
+}
+
+test "a silence has to last the whole --pause, after the pedal comes up" with scenarios {
+  input = lines("""
+    1 on C4; 1.5 off C4; 4.499 on D4; 4.6 pedal down; 5 off D4; 20 on E4; 20.5 off E4; 21 pedal up
+    24 on G4; 24.5 off G4
+    """)
+  with_tool(() => {
+    expect run_command("--pause 3s --notes", input: input).stdout == """
+      0:00:01.000  0:00:01.500  C4    line 1
+      0:00:04.499  0:00:05.000  D4    line 3
+      0:00:20.000  0:00:20.500  E4    line 6
+
+      0:00:24.000  0:00:24.500  G4    line 9
+
+      """
+  })
+}
+
+test "a restart comes and goes, and changed notes are named in the new key" with scenarios {
+  tune = "{stepping} D4 E4 A4 G4:2"
+  played = detached_notes(tune, 1000)
+    + detached_notes("D5 C5 A4 {tune}", 10_000)
+    + detached_notes(tune, 20_000)
+    + detached_notes("D5 C5 A4 G4 B4 F5 D4 C4 D4 E4 A4 G4:2", 30_000, shift: -2, beat: 625)
+  with_tool(() => {
+    expect index_for(log_of_notes(played)) == """
+      1 idea in 4 phrases, from 51 notes.
+
+      Idea 1: D5 C5 A4 G4 E4 G4 D4 C4 D4 E4 A4 G4
+        0:00:01  take 1, 12 notes from line 1
+        0:00:10  take 2, 15 notes from line 25
+                   same key, same tempo
+                   breaks off and starts again after D5 C5 A4
+        0:00:20  take 3, 12 notes from line 55
+                   same key, same tempo
+                   doesn't break off after D5 C5 A4
+        0:00:30  take 4, 12 notes from line 79
+                   down 2 semitones, 20% slower
+                   notes 5-6 are A4 Eb5, not D4 F4
+
+      """
+  })
+}
+
+test "a trill of eight notes on one note of a short tune is an ornament" with scenarios {
+  trilled = "E4 G4 A4 {"C5:.25 D5:.25 ".repeat(4)} G4 E4 D4:2"
+  input = detached_log([(1000, "E4 G4 A4 C5:2 G4 E4 D4:2"), (10_000, trilled)], beat: 500)
+  with_tool(() => {
+    expect index_for(input) == """
+      1 idea in 2 phrases, from 21 notes.
+
+      Idea 1: E4 G4 A4 C5 G4 E4 D4
+        0:00:01  take 1, 7 notes from line 1
+        0:00:10  take 2, 14 notes from line 15
+                   same key, same tempo
+                   adds an ornament after note 4: D5 C5 D5 C5 D5 C5 D5
+
+      """
+  })
+}
+
+test "a tune of seven notes can return with each beat divided into four" with scenarios {
+  other = "C3 A3:.5 F3:.5 B3:1.5 D3:.5 G3 C#3:2"
+  flowers = "E4 D4 C4 D4 G4 E4 D4 E4 C5 D5 E5 D5 A4 G4 E4 G4 E5 G5 A5 G5 D5 C5 A4 C5 G4:8"
+  played = detached_notes("E4 G4 C5 A4 E5 D5 G4:2", 1000, beat: 1200)
+    + [15_000, 22_000, 29_000].flat_map(start => detached_notes(other, start))
+    + detached_notes(flowers, 40_000, beat: 300)
+  with_tool(() => {
+    expect index_for(log_of_notes(played)) == """
+      2 ideas in 5 phrases, from 53 notes.
+
+      Idea 1: E4 G4 C5 A4 E5 D5 G4
+        0:00:01  take 1, 7 notes from line 1
+        0:00:40  take 2, 25 notes from line 57
+                   a return, 0:00:39 after the last take
+                   same key, same tempo
+                   adds an ornament after note 1: D4 C4 D4
+                   adds an ornament after note 5: E4 D4 E4
+                   adds an ornament after note 9: D5 E5 D5
+                   adds an ornament after note 13: G4 E4 G4
+                   adds an ornament after note 17: G5 A5 G5
+                   adds an ornament after note 21: C5 A4 C5
+
+      Idea 2: C3 A3 F3 B3 D3 G3 C#3
+        0:00:15  take 1, 7 notes from line 15
+        0:00:22  take 2, 7 notes from line 29
+                   same key, same tempo, same notes and rhythm
+        0:00:29  take 3, 7 notes from line 43
+                   same key, same tempo, same notes and rhythm
+
+      """
+  })
+}
+
+test "a stumble is a take if it's too early or too long for a false start" with scenarios {
+  played = detached_notes("E4 G4 C5:.25 A4:.25 D5:.25 C5:.25", 1000)
+    + detached_notes("E4 G4 {sixteenths} {after_run}", 40_000)
+    + detached_notes("E4 G4 {sixteenths} D5:2 C5 A4 G4", 52_000, shift: 2)
+  with_tool(() => {
+    expect index_for(log_of_notes(played)) == """
+      1 idea in 3 phrases, from 40 notes.
+
+      Idea 1: E4 G4 C5 A4 D5 C5
+        0:00:01  take 1, 6 notes from line 1
+        0:00:40  take 2, 20 notes from line 13
+                   same key, same tempo
+                   adds E5 D5 G5 E5 D5 C5 A4 G4 A4 E4 D4 E4 and 2 more at the end
+        0:00:52  take 3, 14 notes from line 53
+                   up 2 semitones, same tempo
+                   leaves out B4 F#4 E4 F#4 A4 D4 at the end
+
+      """
+  })
+}
+
+test "--take opens with a pedal that's down, and marks a guessed ending" with scenarios {
+  input = lines("""
+    9 pedal down; 10 on E4 70; 10.4 off E4; 10.5 on G4 72; 11 on A4 75; 11.4 off A4; 11.5 on C5 80
+    11.9 off C5; 15 pedal up
+    """)
+  with_tool(() => {
+    expect take_from(input, "1.1") == lines("""
+      0.000 pedal down; 0.000 on E4; 0.400 off E4; 0.500 on G4; 0.900 off G4 # ending guessed
+      1.000 on A4; 1.400 off A4; 1.500 on C5; 1.900 off C5; 1.900 pedal up
+      """)
+  })
+}
