@@ -1,9 +1,11 @@
 // Sorts the night's phrases into ideas.
 import parallel
+import ./brevity
 import ./groups { Groups }
 import ./likeness { Distance, Match, Stumble, near_phrases }
 import ./melody { Melody }
 import ./phrases { Phrase }
+import ./repeats
 import ./shortlist { Shortlist }
 
 // Over a long night, a shorter phrase often matches some earlier one by chance.
@@ -148,7 +150,7 @@ fn Filing.find_stumble(self, at: Int, others: [Int]) -> (Int, Stumble)? {
 // A stumble that's too long or too early for a false start still goes with the take that it led to.
 fn Filing.tried_for(self, at: Int) -> Int? {
   for next in at + 1..min(at + 1 + most_tries, @tunes.size) {
-    if not likeness.start_alike(@tunes[at], @tunes[next]) { return none }
+    if not repeats.start_alike(@tunes[at].played, @tunes[next].played) { return none }
     if likeness.stumble(@tunes[at], @tunes[next])?.is_short == true { return next }
   }
 
@@ -157,7 +159,7 @@ fn Filing.tried_for(self, at: Int) -> Int? {
 
 // Returns a new model's standing. One that outgrows a waiting opening ends its wait.
 fn Filing.settle(edit self, at: Int, closest: (Int, Match)?) -> Standing {
-  is_short = likeness.is_short(@tunes[at])
+  is_short = brevity.is_short_for_filing(@tunes[at])
   alone: Standing = if is_short { :waiting(at) } else { :tune }
   (model, found) = closest else return alone
   :waiting(first) = @standing(model) else return if is_short { :opening } else { :tune }

@@ -1,6 +1,7 @@
 // Builds the index of a night's ideas.
 part proofs/index
 
+import ./brevity
 import ./differences { Differences }
 import ./groups
 import ./ideas
@@ -197,7 +198,12 @@ fn false_start_of(tunes: [Melody], at: Int, takes: [Int]) -> Int? {
     return whole
   }
 
-  if takes.any(other => is_most_of(tunes[at].plain.size(), tunes[other])) { return none }
+  // Once a short version has stood as a take, playing about as many notes again isn't a false
+  // start.
+  if takes.any(other => brevity.is_most_of(tunes[at].plain.size(), tunes[other].plain)) {
+    return none
+  }
+
   if likeness.leads_into(tunes, at) is some(next) { return next }
   last = try takes.last()
   if likeness.opens(tunes[at], tunes[last]) { last } else { none }
@@ -210,12 +216,10 @@ fn is_false_start_in_run(tunes: [Melody], at: Int, whole: Int, takes: [Int]) -> 
   stumble.found.is_opening and not takes.any(other => {
     // A take that stumbled too may count the run's notes as its own, so the two are counted alike.
     has_stumbled = likeness.stumble(tunes[other], tunes[whole]) is not none
-    is_most_of(if has_stumbled { tunes[at].plain.size() } else { stumble.reached }, tunes[other])
+    notes = if has_stumbled { tunes[at].plain.size() } else { stumble.reached }
+    brevity.is_most_of(notes, tunes[other].plain)
   })
 }
-
-// Once a short version has stood as a take, playing about as many notes again isn't a false start.
-fn is_most_of(notes: Int, earlier: Melody) -> Bool { notes * 3 > earlier.plain.size() * 2 }
 
 // `last` is the idea's last take, and `latest` is the last take of any idea.
 fn take_of(tunes: [Melody], at: Int, last: Int?, latest: Int?) -> Take {

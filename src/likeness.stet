@@ -3,16 +3,15 @@ part stumbles
 
 import ./alignment { Alignment, align, felt_time, misfit }
 import ./beats
+import ./brevity
 import ./melody { Melody, fewest_notes }
 import ./ornaments { quick_limit }
 import ./outline { Outline }
 import ./pairing
+import ./repeats
 
 // This many phrases on each side count as played moments apart.
 pub const near_phrases = 3
-
-// Before an idea has been played in full, a phrase with more notes is a first version of it.
-const longest_false_start = 7
 
 // The take follows its false start within this many milliseconds.
 const longest_hesitation = 30_000
@@ -40,19 +39,10 @@ const patchy_share = 0.4
 const steady_timing = 1.25
 const intact_share = 0.9
 
-// A tune that's begun again with a slip in its first notes has to score this share of an exact one.
-const repeat_share = 0.6
-
-// Timing that's out by less than this factor is only uneven, and isn't another rhythm.
-const uneven_timing = 1.5
-
 // The second melody stops `unplayed` notes before the first one does, so that's negative if it
 // carries on. `is_opening` means that it stops well before, and not just where the tune begins
 // again.
 pub data Match { score: F64, unplayed: Int, is_opening: Bool }
-
-// It has few enough notes to be only the opening of a tune.
-pub fn is_short(tune: Melody) -> Bool { tune.ungraced().main_keys().size <= longest_false_start }
 
 // The second melody has all of the first, or nearly, and carries on.
 pub fn carries_on(opening: Melody, tune: Melody) -> Bool {
@@ -68,7 +58,7 @@ pub fn compare(model: Melody, attempt: Melody, distance: Distance) -> Match? {
   if min(model.size(), attempt.size()) < fewest_notes { return none }
 
   // The same notes can be quick enough for an ornament in one take, and not in another.
-  if not are_ornamented_alike(model, attempt) and is_repeat(model.played, attempt.played) {
+  if not are_ornamented_alike(model, attempt) and repeats.is_repeat(model.played, attempt.played) {
     return compare_outlines(model.played, attempt.played, distance)
   }
 
@@ -145,32 +135,6 @@ fn either(first: Match?, second: Match?) -> Match? {
   }
 }
 
-fn is_repeat(model: Outline, attempt: Outline) -> Bool {
-  model.size() == attempt.size() and ends_with(model, attempt)
-}
-
-// Repeated notes score little, so even an exact later start can fall short in an alignment.
-fn starts_later(whole: Outline, later: Outline) -> Bool {
-  alignment.late_start_notes <= later.size() < whole.size() < 2 * later.size()
-    and ends_with(whole, later)
-}
-
-// The whole melody's last notes have the steps and the rhythm of `ending`.
-fn ends_with(whole: Outline, ending: Outline) -> Bool {
-  (from, last) = (whole.size() - ending.size(), ending.size() - 1)
-  for at in 1..=last {
-    if whole.key(from + at) - whole.key(from) != ending.key(at) - ending.key(0) { return false }
-  }
-
-  pace = felt_time(ending, 0, last) / felt_time(whole, from, from + last)
-  for at in 0..last {
-    step_pace = felt_time(ending, at, at + 1) / felt_time(whole, from + at, from + at + 1)
-    if misfit(step_pace, pace) > uneven_timing { return false }
-  }
-
-  true
-}
-
 fn compare_outlines(model: Outline, attempt: Outline, distance: Distance) -> Match? {
   if min(model.size(), attempt.size()) < fewest_notes { return none }
   judge(model, attempt, align(model, attempt), distance)
@@ -180,44 +144,28 @@ fn judge(model: Outline, attempt: Outline, found: Alignment, distance: Distance)
   evidence = found.score + if found.shift == 0 { same_key_evidence } else { 0.0 }
   is_alike = (evidence >= distance.evidence and not is_patchy(model, attempt, found))
     or is_close_throughout(model, attempt, found)
-    or starts_later(model, attempt)
-    or starts_later(attempt, model)
+    or repeats.starts_later(model, attempt)
+    or repeats.starts_later(attempt, model)
   if not is_alike { return none }
   last = found.last_pair()
   unplayed = (model.size() - last.before) - (attempt.size() - last.after)
-  is_opening = unplayed * 3 >= model.size() and not begins_again(model, attempt, found)
+  is_opening = not brevity.is_most_of(model.size() - unplayed, model)
+    and not begins_again(model, attempt, found)
   Match { score: found.score, unplayed, is_opening }
 }
 
-// The attempt is long enough for a whole tune, and straight after it the model starts that again.
+// Straight after the notes that the attempt was aligned with, the model starts that tune again.
 fn begins_again(model: Outline, attempt: Outline, found: Alignment) -> Bool {
-  if attempt.size() <= longest_false_start { return false }
   (first, last) = (found.pairs[0], found.last_pair())
   from = max(first.before - first.after, 0)
 
   // The attempt's last notes may be added ones or changed ones, or pass for an ornament.
-  ends = [
+  brevity.is_played_twice(model, attempt.size(), from, [
     last.before + 1,
     last.before + attempt.size() - last.after,
     from + attempt.size(),
     model.count_before(model.positions[from] + attempt.whole_size),
-  ]
-  ends.any(to => starts_again(model, from, to))
-}
-
-// The notes in `from..to` are followed by the same tune.
-fn starts_again(model: Outline, from: Int, to: Int) -> Bool {
-  if to > model.size() - fewest_notes { return false }
-  (playing, rest) = (model.part(from, to), model.part(to, min(2 * to - from, model.size())))
-  size = min(rest.size(), alignment.late_start_notes)
-  if is_repeat(playing.part(0, size), rest.part(0, size)) { return true }
-  found = align(playing, rest)
-  in_place = found.pairs.count(pair => pair.before == pair.after)
-
-  // Where a tune rocks between two keys it scores little, so it's enough that most notes agree.
-  (in_place > alignment.late_start_notes and in_place * 4 >= rest.size() * 3)
-    or (in_place >= 2
-      and found.score >= repeat_share * min(playing.total_weight(), rest.total_weight()))
+  ])
 }
 
 fn is_patchy(model: Outline, attempt: Outline, found: Alignment) -> Bool {
@@ -262,7 +210,7 @@ pub fn opens(attempt: Melody, whole: Melody) -> Bool {
 
   // A few notes may have too little shape left without those that pass for graces. But with them
   // left in, a whole tune can look like the opening of its decorated take.
-  is_short(attempt)
+  brevity.is_short_for_filing(attempt)
     and (whole.has_graces() or attempt.has_graces())
     and compare_tunes(whole, attempt, :near)?.is_opening == true
     and beats.align(whole, attempt) is none
@@ -282,7 +230,8 @@ fn is_first_two(attempt: Melody, whole: Melody) -> Bool {
 
 // So do a few notes that break off in an opening ornament, or just after it.
 fn stops_early(attempt: Melody, whole: Melody) -> Bool {
-  2 <= attempt.size() <= longest_false_start
+  attempt.size() >= 2
+    and brevity.are_few(attempt.size())
     and whole.plain.count_before(attempt.size()) < fewest_notes <= whole.plain.size()
     and whole.played.keys().starts_with(attempt.played.keys())
     and keeps_up(attempt.played, whole.played)
@@ -317,5 +266,5 @@ pub fn soon_after(tunes: [Melody], at: Int) -> List<Int> {
 
 // The first melody is short enough for a false start, and the second follows soon enough.
 pub fn may_lead_into(tune: Melody, next: Melody) -> Bool {
-  tune.main_keys().size <= longest_false_start and next.start() - tune.end() <= longest_hesitation
+  brevity.is_short_for_false_start(tune) and next.start() - tune.end() <= longest_hesitation
 }

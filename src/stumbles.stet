@@ -11,20 +11,24 @@ pub data Stumble { reached: Int, is_short: Bool, found: Match }
 // a sweep or a flourish that comes after the tune has begun.
 pub fn stumble(attempt: Melody, whole: Melody) -> Stumble? {
   size = attempt.size()
-  if size >= whole.size() or not reaches_run(attempt, whole) or not start_alike(attempt, whole) {
+  if size >= whole.size()
+      or not reaches_run(attempt, whole)
+      or not repeats.start_alike(attempt.played, whole.played) {
     return none
   }
 
   // A whole tune's last note may be the first of a sweep that the take has before that note.
   is_whole = whole.plain.steps() == attempt.plain.steps()
-  reached = if is_whole { whole.plain.size() } else { whole.plain.count_before(size) }
+  (stop, stop_with_runs) = (whole.plain.count_before(size), whole.with_sweeps.count_before(size))
+  reached = if is_whole { whole.plain.size() } else { stop }
   unplayed = whole.plain.size() - reached
-  is_opening = unplayed * 3 >= whole.plain.size()
-    and not begins_again_at(whole.plain, size)
-    and not begins_again_at(whole.with_sweeps, size)
+  is_opening = not brevity.is_most_of(reached, whole.plain)
+    and not brevity.is_played_twice(whole.plain, stop, 0, [stop])
+    and not brevity.is_played_twice(whole.with_sweeps, stop_with_runs, 0, [stop_with_runs])
+
   Stumble {
     reached,
-    is_short: reached <= longest_false_start or is_short(attempt),
+    is_short: brevity.is_short_for_stumble(attempt, reached),
     found: Match { score: F64(reached), unplayed, is_opening },
   }
 }
@@ -39,16 +43,4 @@ fn reaches_run(attempt: Melody, whole: Melody) -> Bool {
   }
 
   false
-}
-
-// As far as the shorter melody goes, they have the same steps and rhythm.
-pub fn start_alike(a: Melody, b: Melody) -> Bool {
-  size = min(a.size(), b.size())
-  size >= fewest_notes and is_repeat(a.played.part(0, size), b.played.part(0, size))
-}
-
-// At this position in the whole melody, a tune that's too long for a false start begins again.
-fn begins_again_at(model: Outline, at: Int) -> Bool {
-  to = model.count_before(at)
-  to > longest_false_start and starts_again(model, 0, to)
 }
