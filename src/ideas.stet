@@ -1,12 +1,14 @@
 // Sorts the night's phrases into ideas.
 import parallel
 import ./brevity
+import ./false_starts
 import ./groups { Groups }
-import ./likeness { Distance, Match, Stumble, near_phrases }
+import ./likeness { Distance, Match, near_phrases }
 import ./melody { Melody }
 import ./phrases { Phrase }
 import ./repeats
 import ./shortlist { Shortlist }
+import ./stumbles { Stumble }
 
 // Over a long night, a shorter phrase often matches some earlier one by chance.
 const telling_notes = 5
@@ -42,9 +44,9 @@ pub fn are_one_idea(earlier: Melody, later: Melody) -> Bool {
   if min(earlier.size(), later.size()) < melody.fewest_notes { return false }
   groups.is_replay(earlier.phrase, later.phrase)
     or likeness.compare(earlier, later, :near) is not none
-    or (likeness.may_lead_into(earlier, later) and likeness.opens(earlier, later))
-    or likeness.stumble(earlier, later)?.is_short == true
-    or likeness.stumble(later, earlier) is not none
+    or (false_starts.may_lead_into(earlier, later) and false_starts.opens(earlier, later))
+    or stumbles.find(earlier, later)?.is_short == true
+    or stumbles.find(later, earlier) is not none
 }
 
 // A short phrase that has stood as a take is `waiting`, until a tune carries it on and shows it to
@@ -71,7 +73,7 @@ fn find_links(tunes: [Melody], first_played: [Int]) -> List<(Int, Int)> {
     filing.gather_opening(at)
     standing: Standing = if first_played[at] == at and tune.size() >= melody.fewest_notes {
       filing.file(at)
-    } else if likeness.leads_into(tunes, at) is not none {
+    } else if false_starts.leads_into(tunes, at) is not none {
       :opening
     } else {
       :tune
@@ -102,7 +104,7 @@ fn Filing.latest_heard(edit self) -> List<Int> {
 // If this tune carries on an opening just before it, links that to it, whichever idea it is.
 fn Filing.gather_opening(edit self, at: Int) {
   last = @latest_heard().last() else return
-  if @standing(last) is :waiting(first) and likeness.carries_on(@tunes[last], @tunes[at]) {
+  if @standing(last) is :waiting(first) and carries_on(@tunes[last], @tunes[at]) {
     @links.push((first, at))
     @standings[first] = :opening
   }
@@ -114,7 +116,7 @@ fn Filing.file(edit self, at: Int) -> Standing {
 
   // A run can be an ornament in a replay and not in its first playing, so these are as played.
   earlier = List.filled_by(min(at, near_phrases), n => at - 1 - n) + latest.reversed()
-  broken_off = @find_stumble(at, likeness.soon_after(@tunes, at) + earlier)
+  broken_off = @find_stumble(at, false_starts.soon_after(@tunes, at) + earlier)
 
   // This is little more than a run, so it goes with its take whatever else it resembles.
   if broken_off is some((whole, stumble)) and stumble.is_short {
@@ -132,7 +134,7 @@ fn Filing.file(edit self, at: Int) -> Standing {
   is_known = is_whole
     and closest is some((model, found))
     and (recent.has(model) or (@tunes[at].plain.size() >= telling_notes and found.unplayed >= 0))
-  next = if is_known { none } else { @tried_for(at) else likeness.leads_into(@tunes, at) }
+  next = if is_known { none } else { @tried_for(at) else false_starts.leads_into(@tunes, at) }
   if (next else closest?.0) is some(other) { @links.push((at, other)) }
 
   // This is no model, or it would draw in every tune that starts the same way.
@@ -144,14 +146,14 @@ fn Filing.file(edit self, at: Int) -> Standing {
 
 // Returns the first of these phrases whose run this one stumbles in.
 fn Filing.find_stumble(self, at: Int, others: [Int]) -> (Int, Stumble)? {
-  others.filter_map(other => (other, try likeness.stumble(@tunes[at], @tunes[other]))).first()
+  others.filter_map(other => (other, try stumbles.find(@tunes[at], @tunes[other]))).first()
 }
 
 // A stumble that's too long or too early for a false start still goes with the take that it led to.
 fn Filing.tried_for(self, at: Int) -> Int? {
   for next in at + 1..min(at + 1 + most_tries, @tunes.size) {
     if not repeats.start_alike(@tunes[at].played, @tunes[next].played) { return none }
-    if likeness.stumble(@tunes[at], @tunes[next])?.is_short == true { return next }
+    if stumbles.find(@tunes[at], @tunes[next])?.is_short == true { return next }
   }
 
   none
@@ -185,4 +187,13 @@ fn Filing.find_closest(self, at: Int, recent: [Int]) -> (Int, Match)? {
     .max_by(
       ((model, found)) => (found.unplayed >= 0 or @standing(model) == :tune, found.score, model)
     )
+}
+
+// The second melody has all of the first, or nearly, and carries on.
+fn carries_on(opening: Melody, tune: Melody) -> Bool {
+  if stumbles.find(opening, tune) is not none { return true }
+  opening.ungraced().bare.size() < tune.ungraced().bare.size()
+    and likeness.compare(opening, tune, :near) is some(found)
+    and found.unplayed < 0
+    and found.score >= likeness.short_melody_share * opening.ungraced().plain.total_weight()
 }

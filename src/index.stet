@@ -1,11 +1,10 @@
 // Builds the index of a night's ideas.
 part proofs/index
 
-import ./brevity
 import ./differences { Differences }
+import ./false_starts
 import ./groups
 import ./ideas
-import ./likeness
 import ./melody { Melody }
 import ./phrases { Phrase }
 
@@ -154,7 +153,7 @@ fn find_roles(tunes: [Melody], full: [List<Int>]) -> List<Role> {
     invariant every n, members in full { is_last_take(takes[n].last(), roles, members, at) }
 
     earlier: [Int] = if idea_of.get(at) is some(own) { takes[own] } else { [] }
-    if false_start_of(tunes, at, earlier) is some(whole) {
+    if false_starts.find_whole(tunes, at, earlier) is some(whole) {
       roles.push(:false_start(idea_of.get(whole) else panic("a fragment has no false starts")))
     } else if idea_of.get(at) is some(idea) {
       roles.push(:attempt(take_of(tunes, at, earlier.last(), latest_take)))
@@ -189,36 +188,6 @@ fn ideas_by_phrase(full: [List<Int>]) -> Map<Int, Int> {
   }
 
   idea_of
-}
-
-// Returns the phrase that this one is a false start of. `takes` are the earlier ones of its idea.
-fn false_start_of(tunes: [Melody], at: Int, takes: [Int]) -> Int? {
-  nearby = likeness.soon_after(tunes, at) + takes.last_items(likeness.near_phrases).reversed()
-  if nearby.first_where(whole => is_false_start_in_run(tunes, at, whole, takes)) is some(whole) {
-    return whole
-  }
-
-  // Once a short version has stood as a take, playing about as many notes again isn't a false
-  // start.
-  if takes.any(other => brevity.is_most_of(tunes[at].plain.size(), tunes[other].plain)) {
-    return none
-  }
-
-  if likeness.leads_into(tunes, at) is some(next) { return next }
-  last = try takes.last()
-  if likeness.opens(tunes[at], tunes[last]) { last } else { none }
-}
-
-// The phrase stumbles in the run of `whole`, and is short enough for a false start without that
-// run.
-fn is_false_start_in_run(tunes: [Melody], at: Int, whole: Int, takes: [Int]) -> Bool {
-  stumble = likeness.stumble(tunes[at], tunes[whole]) else return false
-  stumble.found.is_opening and not takes.any(other => {
-    // A take that stumbled too may count the run's notes as its own, so the two are counted alike.
-    has_stumbled = likeness.stumble(tunes[other], tunes[whole]) is not none
-    notes = if has_stumbled { tunes[at].plain.size() } else { stumble.reached }
-    brevity.is_most_of(notes, tunes[other].plain)
-  })
 }
 
 // `last` is the idea's last take, and `latest` is the last take of any idea.

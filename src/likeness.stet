@@ -1,20 +1,14 @@
 // Judges whether two melodies are attempts at one idea.
-part stumbles
-
 import ./alignment { Alignment, align, felt_time, misfit }
 import ./beats
 import ./brevity
 import ./melody { Melody, fewest_notes }
-import ./ornaments { quick_limit }
 import ./outline { Outline }
 import ./pairing
 import ./repeats
 
 // This many phrases on each side count as played moments apart.
 pub const near_phrases = 3
-
-// The take follows its false start within this many milliseconds.
-const longest_hesitation = 30_000
 
 // Among a night's phrases, a few notes often agree by chance. So it takes less to match a phrase
 // that was played moments ago than one from any time.
@@ -27,7 +21,7 @@ pub table Distance | evidence: F64 {
 const same_key_evidence = 1.0
 
 // A melody that's too short for that much evidence has to agree in this share of its notes.
-const short_melody_share = 0.8
+pub const short_melody_share = 0.8
 
 // Two long tunes often agree here and there. So it's chance if notes come or go in this many
 // places, and the rest score under this share of an exact repeat.
@@ -43,15 +37,6 @@ const intact_share = 0.9
 // carries on. `is_opening` means that it stops well before, and not just where the tune begins
 // again.
 pub data Match { score: F64, unplayed: Int, is_opening: Bool }
-
-// The second melody has all of the first, or nearly, and carries on.
-pub fn carries_on(opening: Melody, tune: Melody) -> Bool {
-  if stumble(opening, tune) is not none { return true }
-  opening.ungraced().bare.size() < tune.ungraced().bare.size()
-    and compare(opening, tune, :near) is some(found)
-    and found.unplayed < 0
-    and found.score >= short_melody_share * opening.ungraced().plain.total_weight()
-}
 
 // Ornaments say nothing about which idea this is, so melodies are compared without them.
 pub fn compare(model: Melody, attempt: Melody, distance: Distance) -> Match? {
@@ -90,7 +75,7 @@ fn are_ornamented_alike(a: Melody, b: Melody) -> Bool {
   a.plain.positions == b.plain.positions and a.ungraced().size() == b.ungraced().size()
 }
 
-fn compare_tunes(model: Melody, attempt: Melody, distance: Distance) -> Match? {
+pub fn compare_tunes(model: Melody, attempt: Melody, distance: Distance) -> Match? {
   if melody.is_mostly_tremolo(model, attempt) {
     if model.bare.steps() != attempt.bare.steps() { return none }
     return Match { score: model.bare.total_weight(), unplayed: 0, is_opening: false }
@@ -198,73 +183,4 @@ fn is_close_throughout(model: Outline, attempt: Outline, found: Alignment) -> Bo
   last.before >= model.last_of_tune
     and last.after >= attempt.last_of_tune
     and found.score >= short_melody_share * min(model.total_weight(), attempt.total_weight())
-}
-
-pub fn opens(attempt: Melody, whole: Melody) -> Bool {
-  if is_first_two(attempt, whole) or stops_early(attempt, whole) { return true }
-
-  // A tremolo can hide some of the whole melody's notes.
-  if whole.plain.size() <= attempt.plain.size() and not whole.may_have_tremolo { return false }
-
-  if compare(whole, attempt, :near)?.is_opening == true { return true }
-
-  // A few notes may have too little shape left without those that pass for graces. But with them
-  // left in, a whole tune can look like the opening of its decorated take.
-  brevity.is_short_for_filing(attempt)
-    and (whole.has_graces() or attempt.has_graces())
-    and compare_tunes(whole, attempt, :near)?.is_opening == true
-    and beats.align(whole, attempt) is none
-}
-
-// Two notes are too few to align, so they have to be the very keys that the longer melody starts
-// on.
-fn is_first_two(attempt: Melody, whole: Melody) -> Bool {
-  var opening = attempt.main_keys(), keys = whole.main_keys()
-  if attempt.may_have_tremolo or whole.may_have_tremolo {
-    opening.dedup()
-    keys.dedup()
-  }
-
-  opening.size == 2 and keys.size > 2 and keys.starts_with(opening)
-}
-
-// So do a few notes that break off in an opening ornament, or just after it.
-fn stops_early(attempt: Melody, whole: Melody) -> Bool {
-  attempt.size() >= 2
-    and brevity.are_few(attempt.size())
-    and whole.plain.count_before(attempt.size()) < fewest_notes <= whole.plain.size()
-    and whole.played.keys().starts_with(attempt.played.keys())
-    and keeps_up(attempt.played, whole.played)
-}
-
-// A slow tune may have an ornament's first keys by chance. So where the whole melody is quick, the
-// attempt has to be quick too, or at least half as fast.
-fn keeps_up(attempt: Outline, whole: Outline) -> Bool {
-  for at in 1..attempt.size() {
-    (time, wanted) = (attempt.time_between(at - 1, at), whole.time_between(at - 1, at))
-    if wanted < quick_limit <= time and time > 2 * wanted { return false }
-  }
-
-  true
-}
-
-// If this phrase is a false start of one that soon follows, returns that one's position.
-pub fn leads_into(tunes: [Melody], at: Int) -> Int? {
-  soon_after(tunes, at).first_where(next => opens(tunes[at], tunes[next]))
-}
-
-// Returns the phrases that follow closely enough for this one to be their false start.
-pub fn soon_after(tunes: [Melody], at: Int) -> List<Int> {
-  var following = List<Int>()
-  for next in at + 1..min(at + 1 + near_phrases, tunes.size) {
-    if not may_lead_into(tunes[next - 1], tunes[next]) { break }
-    following.push(next)
-  }
-
-  following
-}
-
-// The first melody is short enough for a false start, and the second follows soon enough.
-pub fn may_lead_into(tune: Melody, next: Melody) -> Bool {
-  brevity.is_short_for_false_start(tune) and next.start() - tune.end() <= longest_hesitation
 }

@@ -1,7 +1,10 @@
 // Knows an attempt that breaks off in a take's quick run, or after it. A run that's cut short, or
 // has little around it, isn't found to be an ornament. So the attempt has more of a tune than the
 // take's opening has, and the two can only be compared as they were played.
-part of likeness
+import ./brevity
+import ./likeness { Match }
+import ./melody { Melody }
+import ./repeats
 
 // `reached` is how many of the take's notes it has, apart from ornaments. If it `is_short`, those
 // or its own are few enough to be only an opening.
@@ -9,7 +12,7 @@ pub data Stumble { reached: Int, is_short: Bool, found: Match }
 
 // The attempt has the take's first notes and their rhythm, in any key or tempo, and gets as far as
 // a sweep or a flourish that comes after the tune has begun.
-pub fn stumble(attempt: Melody, whole: Melody) -> Stumble? {
+pub fn find(attempt: Melody, whole: Melody) -> Stumble? {
   size = attempt.size()
   if size >= whole.size()
       or not reaches_run(attempt, whole)
