@@ -38,43 +38,72 @@ const intact_share = 0.9
 // again.
 pub data Match { score: F64, unplayed: Int, is_opening: Bool }
 
-// Ornaments say nothing about which idea this is, so melodies are compared without them.
+// The ways to match two melodies, in the order that they're tried. Each allows for more than the
+// one before, so it's a fallback for what that one leaves unexplained.
+type Way =
+  | as_played         // with every note, for a repeat whose ornaments were found differently
+  | by_tune           // without ornaments, which say nothing about which idea this is
+  | with_quick_notes  // with some put back, since a tune's own notes can pass for them
+  | on_beats          // by time alone, for a take that has too many added notes to align
+
 pub fn compare(model: Melody, attempt: Melody, distance: Distance) -> Match? {
   if min(model.size(), attempt.size()) < fewest_notes { return none }
 
-  // The same notes can be quick enough for an ornament in one take, and not in another.
-  if not are_ornamented_alike(model, attempt) and repeats.is_repeat(model.played, attempt.played) {
-    return compare_outlines(model.played, attempt.played, distance)
+  // A repeat leaves nothing for the other ways to explain.
+  ways: [Way] = if is_repeat_with_other_ornaments(model, attempt) {
+    [:as_played]
+  } else {
+    [:by_tune, :with_quick_notes, :on_beats]
   }
 
-  var found = compare_tunes(model.ungraced(), attempt.ungraced(), distance)
-  if found?.unplayed != 0 {
-    found = either(found, compare_with_quick_notes(model, attempt, distance))
+  var best: Match? = none
+  for way in ways {
+    if not way.is_needed(model, attempt, best) { continue }
+    best = best_of_both(best, match way {
+      :as_played => compare_outlines(model.played, attempt.played, distance)
+      :by_tune => compare_tunes(model.ungraced(), attempt.ungraced(), distance)
+      :with_quick_notes => compare_with_quick_notes(model, attempt, distance)
+      :on_beats => compare_on_beats(model, attempt, best?.score else 0.0)
+    })
   }
 
-  compare_on_beats(model, attempt, found) else found
+  best
 }
 
-// Matches a decorated take, if that scores more than the match so far.
-fn compare_on_beats(model: Melody, attempt: Melody, so_far: Match?) -> Match? {
-  to_beat = so_far?.score else 0.0
+// Says whether the `best` match so far leaves room for this way to improve on it.
+fn Way.is_needed(self, model: Melody, attempt: Melody, best: Match?) -> Bool {
+  found = best else return true
+  match self {
+    :as_played | :by_tune => true
 
-  // Most takes of an idea match well enough already, and needn't be searched again.
-  exact = min(model.plain.total_weight(), attempt.plain.total_weight())
-  if so_far?.is_opening == false and to_beat >= short_melody_share * exact { return none }
+    // Notes that were taken for ornaments may be why one melody seems to stop before the other.
+    :with_quick_notes => found.unplayed != 0
 
-  // A turn can pass for graces and take one of the tune's notes with it, so this tries both ways.
-  has_graces = model.has_graces() or attempt.has_graces()
-  as_played = if has_graces { beats.align(model, attempt) } else { none }
-  ungraced = beats.align(model.ungraced(), attempt.ungraced())
-  score = try [as_played, ungraced].filter_map(found => found?.score).max()
-  if score > to_beat { Match { score, unplayed: 0, is_opening: false } } else { none }
+    // Most takes of an idea match well enough already, and needn't be searched again.
+    :on_beats => found.is_opening or not is_near_exact(found.score, model.plain, attempt.plain)
+  }
 }
 
-fn are_ornamented_alike(a: Melody, b: Melody) -> Bool {
-  a.plain.positions == b.plain.positions and a.ungraced().size() == b.ungraced().size()
+// Gives the melodies the benefit of two ways of comparing them.
+fn best_of_both(first: Match?, second: Match?) -> Match? {
+  a = first else return second
+  b = second else return first
+  Match {
+    score: max(a.score, b.score),
+    unplayed: if a.unplayed.abs() < b.unplayed.abs() { a.unplayed } else { b.unplayed },
+    is_opening: a.is_opening and b.is_opening,
+  }
 }
 
+// The same notes can be quick enough for an ornament in one take, and not in another.
+fn is_repeat_with_other_ornaments(model: Melody, attempt: Melody) -> Bool {
+  are_ornamented_alike = model.plain.positions == attempt.plain.positions
+    and model.ungraced().size() == attempt.ungraced().size()
+  not are_ornamented_alike and repeats.is_repeat(model.played, attempt.played)
+}
+
+// Compares the `plain` outlines. A tremolo runs repeated notes together, so where there may be one,
+// this compares the `bare` outlines too.
 pub fn compare_tunes(model: Melody, attempt: Melody, distance: Distance) -> Match? {
   if melody.is_mostly_tremolo(model, attempt) {
     if model.bare.steps() != attempt.bare.steps() { return none }
@@ -83,12 +112,11 @@ pub fn compare_tunes(model: Melody, attempt: Melody, distance: Distance) -> Matc
 
   found = compare_outlines(model.plain, attempt.plain, distance)
   if not (model.may_have_tremolo or attempt.may_have_tremolo) { return found }
-  either(found, compare_outlines(model.bare, attempt.bare, distance))
+  best_of_both(found, compare_outlines(model.bare, attempt.bare, distance))
 }
 
-// A tune's own notes can pass for ornaments in its faster take, so this leaves in sweeps,
-// flourishes and graces. Those that both takes have score nothing, and most of the other notes have
-// to agree.
+// This leaves in sweeps, flourishes and graces. Those that both takes have score nothing, and most
+// of the other notes have to agree.
 fn compare_with_quick_notes(model: Melody, attempt: Melody, distance: Distance) -> Match? {
   (was, now) = (model.with_sweeps, attempt.with_sweeps)
   (was_tune, now_tune) = (model.ungraced().plain.size(), attempt.ungraced().plain.size())
@@ -109,15 +137,15 @@ fn compare_with_quick_notes(model: Melody, attempt: Melody, distance: Distance) 
 
 fn is_decoration(tune: Melody, at: Int) -> Bool { tune.is_ornament(at) or tune.is_grace(at) }
 
-// Gives the melodies the benefit of two ways of comparing them.
-fn either(first: Match?, second: Match?) -> Match? {
-  a = first else return second
-  b = second else return first
-  Match {
-    score: max(a.score, b.score),
-    unplayed: if a.unplayed.abs() < b.unplayed.abs() { a.unplayed } else { b.unplayed },
-    is_opening: a.is_opening and b.is_opening,
-  }
+// This only matches whole takes, so it has to score more than a match that may be of an opening.
+fn compare_on_beats(model: Melody, attempt: Melody, to_beat: F64) -> Match? {
+  // A turn can pass for graces and take one of the tune's notes with it, so this tries with them
+  // too.
+  has_graces = model.has_graces() or attempt.has_graces()
+  graced = if has_graces { beats.align(model, attempt) } else { none }
+  ungraced = beats.align(model.ungraced(), attempt.ungraced())
+  score = try [graced, ungraced].filter_map(found => found?.score).max()
+  if score > to_beat { Match { score, unplayed: 0, is_opening: false } } else { none }
 }
 
 fn compare_outlines(model: Outline, attempt: Outline, distance: Distance) -> Match? {
@@ -182,5 +210,9 @@ fn is_close_throughout(model: Outline, attempt: Outline, found: Alignment) -> Bo
   last = found.last_pair()
   last.before >= model.last_of_tune
     and last.after >= attempt.last_of_tune
-    and found.score >= short_melody_share * min(model.total_weight(), attempt.total_weight())
+    and is_near_exact(found.score, model, attempt)
+}
+
+fn is_near_exact(score: F64, model: Outline, attempt: Outline) -> Bool {
+  score >= short_melody_share * min(model.total_weight(), attempt.total_weight())
 }
