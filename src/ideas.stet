@@ -3,11 +3,12 @@ import parallel
 import ./brevity
 import ./false_starts
 import ./groups { Groups }
-import ./likeness { Distance, Match, near_phrases }
+import ./likeness { Distance, Match }
 import ./melody { Melody }
 import ./phrases { Phrase }
 import ./repeats
 import ./shortlist { Shortlist }
+import ./standings { Standing, Standings }
 import ./stumbles { Stumble }
 
 // Over a long night, a shorter phrase often matches some earlier one by chance.
@@ -49,83 +50,59 @@ pub fn are_one_idea(earlier: Melody, later: Melody) -> Bool {
     or stumbles.find(later, earlier) is not none
 }
 
-// A short phrase that has stood as a take is `waiting`, until a tune carries it on and shows it to
-// be an `opening`. It has the position of the first such playing, whose standing it shares.
-type Standing = tune | waiting(Int) | opening
-
-// What's known of the phrases so far. Later ones are compared with the `models`.
+// What's known of the phrases so far. The `catalog` has each one that's a model.
 type Filing {
   tunes: [Melody],
-  first_played: [Int],
   links: List<(Int, Int)> = [],
-  standings: List<Standing> = [],
-  models: Set<Int> = Set(),
+  standings: Standings = Standings(),
   catalog: Shortlist = Shortlist(),
-  heard: List<Int> = [],  // the first playing of each phrase, less some that are openings
 }
 
 // Links each phrase to the one that it's most like, if any. There's at most one link from a phrase
 // and all its replays, so one that resembles two ideas can't merge them. An opening that's waiting
 // has none, so it can be given one later.
 fn find_links(tunes: [Melody], first_played: [Int]) -> List<(Int, Int)> {
-  var filing = Filing { tunes, first_played }
+  var filing = Filing { tunes }
   for at, tune in tunes {
     filing.gather_opening(at)
-    standing: Standing = if first_played[at] == at and tune.size() >= melody.fewest_notes {
+    standing: Standing = if first_played[at] != at {
+      :replay(first_played[at])
+    } else if tune.size() >= melody.fewest_notes {
       filing.file(at)
     } else if false_starts.leads_into(tunes, at) is not none {
-      :opening
+      :broken_off
     } else {
-      :tune
+      :fragment
     }
 
-    filing.standings.push(standing)
-    filing.heard.push(first_played[at])
+    filing.standings.add(standing)
   }
 
   filing.links
 }
 
-fn Filing.standing(self, at: Int) -> Standing {
-  if @standings[at] is :waiting(first) { @standings[first] } else { @standings[at] }
-}
-
-// Returns the last few phrases that aren't openings.
-fn Filing.latest_heard(edit self) -> List<Int> {
-  var from = @heard.size
-  while from > 0 and @heard.size - from < near_phrases {
-    from -= 1
-    if @standing(@heard[from]) == :opening { _ = @heard.remove(from) }
-  }
-
-  copy @heard[from..]
-}
-
 // If this tune carries on an opening just before it, links that to it, whichever idea it is.
 fn Filing.gather_opening(edit self, at: Int) {
-  last = @latest_heard().last() else return
-  if @standing(last) is :waiting(first) and carries_on(@tunes[last], @tunes[at]) {
+  last = @standings.last_counted() else return
+  if @standings.of(last) is :waiting(first) and carries_on(@tunes[last], @tunes[at]) {
     @links.push((first, at))
-    @standings[first] = :opening
+    @standings.end_wait(first)
   }
 }
 
 // Links a phrase that hasn't been played before, and returns its standing.
 fn Filing.file(edit self, at: Int) -> Standing {
-  latest = @latest_heard()
-
   // A run can be an ornament in a replay and not in its first playing, so these are as played.
-  earlier = List.filled_by(min(at, near_phrases), n => at - 1 - n) + latest.reversed()
+  earlier = @standings.nearby()
   broken_off = @find_stumble(at, false_starts.soon_after(@tunes, at) + earlier)
 
   // This is little more than a run, so it goes with its take whatever else it resembles.
   if broken_off is some((whole, stumble)) and stumble.is_short {
     @links.push((at, whole))
-    return :opening
+    return :broken_off
   }
 
-  recent =
-    (@first_played[..at].last_items(near_phrases) + latest).filter(other => @models.has(other))
+  recent = @standings.models_of(earlier)
   closest = @find_closest(at, recent)
     else @find_stumble(at, earlier).map(((whole, stumble)) => (whole, stumble.found))
   is_whole = closest is some((_, found)) and not found.is_opening
@@ -137,9 +114,7 @@ fn Filing.file(edit self, at: Int) -> Standing {
   next = if is_known { none } else { @tried_for(at) else false_starts.leads_into(@tunes, at) }
   if (next else closest?.0) is some(other) { @links.push((at, other)) }
 
-  // This is no model, or it would draw in every tune that starts the same way.
-  if next is not none or (closest is not none and not is_whole) { return :opening }
-  @models.add(at)
+  if next is not none or (closest is not none and not is_whole) { return :broken_off }
   @catalog.add(at, @tunes[at])
   @settle(at, closest)
 }
@@ -164,9 +139,9 @@ fn Filing.settle(edit self, at: Int, closest: (Int, Match)?) -> Standing {
   is_short = brevity.is_short_for_filing(@tunes[at])
   alone: Standing = if is_short { :waiting(at) } else { :tune }
   (model, found) = closest else return alone
-  :waiting(first) = @standing(model) else return if is_short { :opening } else { :tune }
+  :waiting(first) = @standings.of(model) else return if is_short { :opening } else { :tune }
   if is_short and found.unplayed >= 0 { return :waiting(first) }
-  @standings[first] = :opening
+  @standings.end_wait(first)
   alone
 }
 
@@ -183,9 +158,9 @@ fn Filing.find_closest(self, at: Int, recent: [Int]) -> (Int, Match)? {
 
   matches
     .filter_map(found => found)
-    .filter(((model, found)) => found.unplayed >= 0 or @standing(model) != :opening)
+    .filter(((model, found)) => found.unplayed >= 0 or @standings.of(model) != :opening)
     .max_by(
-      ((model, found)) => (found.unplayed >= 0 or @standing(model) == :tune, found.score, model)
+      ((model, found)) => (found.unplayed >= 0 or @standings.of(model) == :tune, found.score, model)
     )
 }
 

@@ -1,5 +1,5 @@
 // Judges whether two melodies are attempts at one idea.
-import ./alignment { Alignment, align, felt_time, misfit }
+import ./alignment { Alignment, align, misfit }
 import ./beats
 import ./brevity
 import ./melody { Melody, fewest_notes }
