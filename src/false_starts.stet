@@ -40,6 +40,12 @@ fn is_false_start_in_run(tunes: [Melody], at: Int, whole: Int, takes: [Int]) -> 
   })
 }
 
+// Returns the later phrase that this one goes with. A stumble does even if it's too long or too
+// early for a false start.
+pub fn take_after(tunes: [Melody], at: Int) -> Int? {
+  stumbles.tried_for(tunes, at) else leads_into(tunes, at)
+}
+
 // If this phrase is a false start of one that soon follows, returns that one's position.
 pub fn leads_into(tunes: [Melody], at: Int) -> Int? {
   soon_after(tunes, at).first_where(next => opens(tunes[at], tunes[next]))

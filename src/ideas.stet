@@ -6,16 +6,12 @@ import ./groups { Groups }
 import ./likeness { Distance, Match }
 import ./melody { Melody }
 import ./phrases { Phrase }
-import ./repeats
 import ./shortlist { Shortlist }
 import ./standings { Standing, Standings }
-import ./stumbles { Stumble }
+import ./stumbles
 
 // Over a long night, a shorter phrase often matches some earlier one by chance.
 const telling_notes = 5
-
-// A tune may come after this many tries in a row that break off in its run.
-const most_tries = 12
 
 // Returns the positions of each idea's phrases, in the order that they were played. `tunes` has the
 // melody of each phrase.
@@ -58,6 +54,18 @@ type Filing {
   catalog: Shortlist = Shortlist(),
 }
 
+// How a phrase matches the earlier one at the position `model`.
+data Resemblance { model: Int, found: Match }
+
+// The phrase carries on past the model's end.
+fn Resemblance.is_outgrown(self) -> Bool { @found.unplayed < 0 }
+
+// Where a new phrase belongs.
+type Place =
+  | begins(Int)         // it breaks off in the take at this position, which may be still to come
+  | joins(Resemblance)  // it's another take of an earlier idea
+  | alone               // it's the first take of a new one
+
 // Links each phrase to the one that it's most like, if any. There's at most one link from a phrase
 // and all its replays, so one that resembles two ideas can't merge them. An opening that's waiting
 // has none, so it can be given one later.
@@ -90,80 +98,6 @@ fn Filing.gather_opening(edit self, at: Int) {
   }
 }
 
-// Links a phrase that hasn't been played before, and returns its standing.
-fn Filing.file(edit self, at: Int) -> Standing {
-  // A run can be an ornament in a replay and not in its first playing, so these are as played.
-  earlier = @standings.nearby()
-  broken_off = @find_stumble(at, false_starts.soon_after(@tunes, at) + earlier)
-
-  // This is little more than a run, so it goes with its take whatever else it resembles.
-  if broken_off is some((whole, stumble)) and stumble.is_short {
-    @links.push((at, whole))
-    return :broken_off
-  }
-
-  recent = @standings.models_of(earlier)
-  closest = @find_closest(at, recent)
-    else @find_stumble(at, earlier).map(((whole, stumble)) => (whole, stumble.found))
-  is_whole = closest is some((_, found)) and not found.is_opening
-
-  // A false start belongs to what follows, unless it's plainly a known idea played in full.
-  is_known = is_whole
-    and closest is some((model, found))
-    and (recent.has(model) or (@tunes[at].plain.size() >= telling_notes and found.unplayed >= 0))
-  next = if is_known { none } else { @tried_for(at) else false_starts.leads_into(@tunes, at) }
-  if (next else closest?.0) is some(other) { @links.push((at, other)) }
-
-  if next is not none or (closest is not none and not is_whole) { return :broken_off }
-  @catalog.add(at, @tunes[at])
-  @settle(at, closest)
-}
-
-// Returns the first of these phrases whose run this one stumbles in.
-fn Filing.find_stumble(self, at: Int, others: [Int]) -> (Int, Stumble)? {
-  others.filter_map(other => (other, try stumbles.find(@tunes[at], @tunes[other]))).first()
-}
-
-// A stumble that's too long or too early for a false start still goes with the take that it led to.
-fn Filing.tried_for(self, at: Int) -> Int? {
-  for next in at + 1..min(at + 1 + most_tries, @tunes.size) {
-    if not repeats.start_alike(@tunes[at].played, @tunes[next].played) { return none }
-    if stumbles.find(@tunes[at], @tunes[next])?.is_short == true { return next }
-  }
-
-  none
-}
-
-// Returns a new model's standing. One that outgrows a waiting opening ends its wait.
-fn Filing.settle(edit self, at: Int, closest: (Int, Match)?) -> Standing {
-  is_short = brevity.is_short_for_filing(@tunes[at])
-  alone: Standing = if is_short { :waiting(at) } else { :tune }
-  (model, found) = closest else return alone
-  :waiting(first) = @standings.of(model) else return if is_short { :opening } else { :tune }
-  if is_short and found.unplayed >= 0 { return :waiting(first) }
-  @standings.end_wait(first)
-  alone
-}
-
-// A tune that carries on a short phrase only matches it for want of anything else, and only if no
-// other tune has carried it on. So an opening never parts or joins two tunes.
-fn Filing.find_closest(self, at: Int, recent: [Int]) -> (Int, Match)? {
-  tune = @tunes[at]
-
-  // These alignments take most of a night's time, above all when one long tune fills the shortlist.
-  matches = parallel.map(Set.of(recent + @catalog.candidates(tune)).keys(), model => {
-    distance: Distance = if recent.has(model) { :near } else { :far }
-    likeness.compare(@tunes[model], tune, distance).map(found => (model, found))
-  })
-
-  matches
-    .filter_map(found => found)
-    .filter(((model, found)) => found.unplayed >= 0 or @standings.of(model) != :opening)
-    .max_by(
-      ((model, found)) => (found.unplayed >= 0 or @standings.of(model) == :tune, found.score, model)
-    )
-}
-
 // The second melody has all of the first, or nearly, and carries on.
 fn carries_on(opening: Melody, tune: Melody) -> Bool {
   if stumbles.find(opening, tune) is not none { return true }
@@ -171,4 +105,86 @@ fn carries_on(opening: Melody, tune: Melody) -> Bool {
     and likeness.compare(opening, tune, :near) is some(found)
     and found.unplayed < 0
     and found.score >= likeness.short_melody_share * opening.ungraced().plain.total_weight()
+}
+
+// Links a phrase that hasn't been played before, and returns its standing.
+fn Filing.file(edit self, at: Int) -> Standing {
+  match @place(at) {
+    :begins(whole) => {
+      @links.push((at, whole))
+      :broken_off
+    }
+    :joins(closest) => {
+      @links.push((at, closest.model))
+      @catalog.add(at, @tunes[at])
+      @settle(at, closest)
+    }
+    :alone => {
+      @catalog.add(at, @tunes[at])
+      @standing_alone(at)
+    }
+  }
+}
+
+fn Filing.place(self, at: Int) -> Place {
+  // A run can be an ornament in a replay and not in its first playing, so stumbles go by the
+  // phrases as they were played.
+  nearby = @standings.nearby()
+  stumbled = stumbles.find_among(@tunes, at, false_starts.soon_after(@tunes, at) + nearby)
+
+  // A short one is little more than a run, so it goes with its take whatever else it resembles.
+  if stumbled.first() is some((whole, stumble)) and stumble.is_short { return :begins(whole) }
+
+  // A longer one goes with an earlier take, if it resembles nothing else.
+  near_models = @standings.models_of(nearby)
+  closest = @find_closest(at, near_models)
+    else stumbled
+      .first_where(((whole, _)) => whole < at)
+      .map(((whole, stumble)) => Resemblance { model: whole, found: stumble.found })
+
+  // A false start belongs to what follows, unless it's plainly a known idea played in full.
+  is_known = closest is some(earlier) and earlier.is_convincing(@tunes[at], near_models)
+  if not is_known and false_starts.take_after(@tunes, at) is some(next) { return :begins(next) }
+
+  earlier = closest else return :alone
+  if earlier.found.is_opening { :begins(earlier.model) } else { :joins(earlier) }
+}
+
+fn Resemblance.is_convincing(self, tune: Melody, near_models: [Int]) -> Bool {
+  not @found.is_opening
+    and (near_models.has(@model) or (tune.plain.size() >= telling_notes and not @is_outgrown()))
+}
+
+// A tune that carries on a short phrase only matches it for want of anything else, and only if no
+// other tune has carried it on. So an opening never parts or joins two tunes.
+fn Filing.find_closest(self, at: Int, near_models: [Int]) -> Resemblance? {
+  tune = @tunes[at]
+
+  // These alignments take most of a night's time, above all when one long tune fills the shortlist.
+  matches = parallel.map(Set.of(near_models + @catalog.candidates(tune)).keys(), model => {
+    distance: Distance = if near_models.has(model) { :near } else { :far }
+    likeness.compare(@tunes[model], tune, distance).map(found => Resemblance { model, found })
+  })
+
+  matches
+    .filter_map(other => other)
+    .filter(other => not other.is_outgrown() or @standings.of(other.model) != :opening)
+    .max_by(other => {
+      is_preferred = not other.is_outgrown() or @standings.of(other.model) == :tune
+      (is_preferred, other.found.score, other.model)
+    })
+}
+
+// Returns the standing of a take that joins an earlier one. If it outgrows one that's waiting, it
+// ends that wait.
+fn Filing.settle(edit self, at: Int, closest: Resemblance) -> Standing {
+  is_short = brevity.is_short_for_filing(@tunes[at])
+  :waiting(first) = @standings.of(closest.model) else return if is_short { :opening } else { :tune }
+  if is_short and not closest.is_outgrown() { return :waiting(first) }
+  @standings.end_wait(first)
+  @standing_alone(at)
+}
+
+fn Filing.standing_alone(self, at: Int) -> Standing {
+  if brevity.is_short_for_filing(@tunes[at]) { :waiting(at) } else { :tune }
 }

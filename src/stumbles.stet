@@ -6,6 +6,9 @@ import ./likeness { Match }
 import ./melody { Melody }
 import ./repeats
 
+// A tune may come after this many tries in a row that break off in its run.
+const most_tries = 12
+
 // `reached` is how many of the take's notes it has, apart from ornaments. If it `is_short`, those
 // or its own are few enough to be only an opening.
 pub data Stumble { reached: Int, is_short: Bool, found: Match }
@@ -34,6 +37,21 @@ pub fn find(attempt: Melody, whole: Melody) -> Stumble? {
     is_short: brevity.is_short_for_stumble(attempt, reached),
     found: Match { score: F64(reached), unplayed, is_opening },
   }
+}
+
+// Returns each of these `others` whose run the phrase at `at` stumbles in, in the same order.
+pub fn find_among(tunes: [Melody], at: Int, others: [Int]) -> List<(Int, Stumble)> {
+  others.filter_map(other => (other, try find(tunes[at], tunes[other])))
+}
+
+// Returns the take that a short stumble led to, however much later, with only more tries between.
+pub fn tried_for(tunes: [Melody], at: Int) -> Int? {
+  for next in at + 1..min(at + 1 + most_tries, tunes.size) {
+    if not repeats.start_alike(tunes[at].played, tunes[next].played) { return none }
+    if find(tunes[at], tunes[next])?.is_short == true { return next }
+  }
+
+  none
 }
 
 // A run may be quick enough for an ornament in just one of the two.
