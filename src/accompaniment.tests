@@ -2,11 +2,11 @@
 import ./differences
 import ./melody { Melody }
 import ./notes { Note }
-import ./playing { Beats, Degree, march, phrase_of, pressed, together, tune_of }
+import ./playing { Beats, Degree, detached_notes, march, phrase_of, pressed, together, tune_of }
 import ./wording
 
-const moved = "different rhythm in the accompaniment"
-const changed = "different notes in the accompaniment"
+const new_rhythm = "different rhythm in the accompaniment"
+const new_notes = "different notes in the accompaniment"
 
 // Returns the lines that are about the accompaniment.
 fn remarks(before: [Note], after: [Note]) -> List<Text> {
@@ -18,7 +18,7 @@ fn remarks(before: [Note], after: [Note]) -> List<Text> {
 fn bass(key: Int, start: Int) -> List<Note> { [pressed(key, start, start + 20)] }
 
 fn expected_for(slip: Int) -> List<Text> {
-  if slip.abs() > 150 { [moved] } else { [] }
+  if slip.abs() > 150 { [new_rhythm] } else { [] }
 }
 
 type Tune = List<(Degree, Beats)> where 4 <= it.size <= 10
@@ -72,15 +72,15 @@ test "one moved note among many is enough, and the line comes once" (count: Beat
   for from in 0..=line.size - count {
     var late = copy line
     for at in from..from + count { late[at] = bass(36 + at % 2, at * 1000 + 500) }
-    expect remarks(tune + line.flatten(), tune + late.flatten()) == [moved]
+    expect remarks(tune + line.flatten(), tune + late.flatten()) == [new_rhythm]
   }
 }
 
 test "a chord that's spread out has moved, but keys in another order have changed" {
   tune = phrase_of(march).notes
   spread = tune + bass(43, 1000) + bass(36, 1500)
-  expect remarks(tune + bass(36, 1000) + bass(43, 1000), spread) == [moved]
-  expect remarks(tune + bass(36, 1000) + bass(43, 1500), spread) == [changed]
+  expect remarks(tune + bass(36, 1000) + bass(43, 1000), spread) == [new_rhythm]
+  expect remarks(tune + bass(36, 1000) + bass(43, 1500), spread) == [new_notes]
 }
 
 test "a move isn't looked for if the melody has other keys" {
@@ -97,7 +97,7 @@ fn replayed(played: [Note], shift: Int, percent: Int) -> List<Note> {
 }
 
 test "a faster replay has the same accompaniment, though its grace note is now in a chord" {
-  played = playing.detached_notes(march, 0) + [pressed(71, 940, 1060)]
+  played = detached_notes(march, 0) + [pressed(71, 940, 1060)]
   expect remarks(played, replayed(played, 0, 80)) == []
 }
 
@@ -135,11 +135,11 @@ test "no phrase's accompaniment changes when it's played uniformly higher or fas
 
 test "but the same presses may be held so that another key is the accompaniment" {
   tune = phrase_of(march).notes
-  expect remarks(tune + [pressed(88, 0, 6000)], tune + [pressed(88, 0, 400)]) == [changed]
+  expect remarks(tune + [pressed(88, 0, 6000)], tune + [pressed(88, 0, 400)]) == [new_notes]
 }
 
 test "a replay is still one if both takes lost the same release" {
-  played = playing.detached_notes(march, 0) + [pressed(71, 940, 1060)]
+  played = detached_notes(march, 0) + [pressed(71, 940, 1060)]
   lost = Note { ..pressed(72, 6000, 6500), is_guessed: true }
   expect remarks(
     played + [lost],
@@ -149,7 +149,7 @@ test "a replay is still one if both takes lost the same release" {
 
 test "a held key is listed when both takes open with the same sweep" {
   tune = phrase_of("C3:.1 D3:.1 E3:.1 G3:.1 A3:.1 {march}").notes
-  expect remarks(tune, tune + [pressed(88, 0, 6500)]) == [changed]
+  expect remarks(tune, tune + [pressed(88, 0, 6500)]) == [new_notes]
 }
 
 type SweepSize = Int where 0 <= it <= 12
@@ -162,6 +162,6 @@ test "a key that comes or goes is listed wherever it's struck, if the opening is
   tune = phrase_of("{sweep} {tune_of(tones)}").notes
   for note in tune {
     with_bass = tune + [pressed(24, note.start, note.start + 600)]
-    expect remarks(tune, with_bass) == [changed] and remarks(with_bass, tune) == [changed]
+    expect remarks(tune, with_bass) == [new_notes] and remarks(with_bass, tune) == [new_notes]
   }
 }

@@ -1,5 +1,5 @@
 import ./melody { Melody }
-import ./playing { Tones, jasmine, march, phrase_of, river, tune_of }
+import ./playing { AnyTune, jasmine, march, phrase_of, river, tune_of }
 
 fn align_tunes(before: Str, after: Str) -> Alignment {
   align(Melody(phrase_of(before)).plain, Melody(phrase_of(after, shift: 5, beat: 380)).plain)
@@ -10,14 +10,14 @@ fn found_at(before: Str, after: Str) -> List<Int> {
   align_tunes(before, after).pairs.map(pair => pair.after)
 }
 
-test "a repeat in another key and tempo pairs every note" (tones: Tones) {
+test "a repeat in another key and tempo pairs every note" (tones: AnyTune) {
   found = align_tunes(tune_of(tones), tune_of(tones))
   expect found.shift == 5
     and found.score > Melody(phrase_of(tune_of(tones))).plain.total_weight() - 0.01
   expect found.pairs == List.filled_by(tones.size, at => Pair { before: at, after: at })
 }
 
-test "pairs are in order, and all the same interval apart" (first: Tones, second: Tones) {
+test "pairs are in order, and all the same interval apart" (first: AnyTune, second: AnyTune) {
   (before, after) =
     (Melody(phrase_of(tune_of(first))).plain, Melody(phrase_of(tune_of(second))).plain)
   found = align(before, after)

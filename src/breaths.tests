@@ -1,11 +1,9 @@
 import ./index
 import ./log { Log }
+import ./logs { Move, Wait, log_of, log_of_moves }
 import ./notes { Note }
 import ./passages
-import ./playing {
-  Move, Tones, Wait, jasmine, log_of, log_of_moves, march, phrase_of, pressed, river, together,
-  tune_of,
-}
+import ./playing { AnyTune, jasmine, march, phrase_of, pressed, river, together, tune_of }
 
 fn stretches_in(night: Log, breath: Breath) -> List<Phrase> {
   passages.phrases_of(night, 1500).flat_map(phrase => stretches_of(phrase, Pedal(night), breath))
@@ -89,19 +87,19 @@ fn in_one_go(tunes: [Phrase]) -> Phrase {
 }
 
 // `opening` is a false start of `a`, and `x` is too short to match anything.
-table Tune | text: Str {
-  a        | jasmine
-  b        | river
-  c        | march
-  opening  | "E4 E4:.5 G4:.5 A4:.5"
-  x        | "A3 B3"
+table Named | text: Str {
+  a         | jasmine
+  b         | river
+  c         | march
+  opening   | "E4 E4:.5 G4:.5 A4:.5"
+  x         | "A3 B3"
 }
 
-fn phrase_for(tunes: [Tune]) -> Phrase { in_one_go(tunes.map(tune => phrase_of(tune.text))) }
+fn phrase_for(tunes: [Named]) -> Phrase { in_one_go(tunes.map(tune => phrase_of(tune.text))) }
 
 // Returns the names again, with a bar at each cut.
 fn with_cuts(names: Str) -> Text {
-  tunes = names.words().map(name => Tune.from_name(name) else panic("not a tune"))
+  tunes = names.words().map(name => Named.from_name(name) else panic("not a tune"))
   whole = phrase_for(tunes)
   firsts = cut(Log(), [whole], 400).map(piece => piece.notes[0])
   var words = List<Text>(), heard = 0
@@ -142,7 +140,7 @@ fn would_be_one_idea(earlier: Phrase, later: Phrase) -> Bool {
   index.build([earlier, later]).ideas is [[a, b]] and a.tune.size() >= 3 and b.tune.size() >= 3
 }
 
-test "agrees with asking the index about each pair of stretches" (tunes: List<Tune>) {
+test "agrees with asking the index about each pair of stretches" (tunes: List<Named>) {
   if tunes.is_empty() { return }
   whole = phrase_for(tunes)
   stretches = stretches_of(whole, Pedal(Log()), 400)
@@ -174,7 +172,7 @@ type Beat = Int where 20 <= it <= 2000
 type Shift = Int where -24 <= it <= 24
 
 test "any tune, over and over in any keys and tempos, is a take each time" (
-  tones: Tones,
+  tones: AnyTune,
   playings: List<(Shift, Beat)>,
 ) {
   if tones.size < 3 or playings.is_empty() { return }

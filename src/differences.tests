@@ -1,7 +1,8 @@
 import random
-import ./playing { Tones, log_of, march, phrase_of, pressed, together, tune_of }
+import ./logs { log_of }
 import ./notes
 import ./phrases { Phrase }
+import ./playing { AnyTune, Beats, Degree, march, over_bass, phrase_of, pressed, together, tune_of }
 
 // The second take is a tone higher and a quarter faster, which shouldn't show up as anything else.
 fn compare(before: Str, after: Str) -> Differences {
@@ -10,7 +11,7 @@ fn compare(before: Str, after: Str) -> Differences {
 
 const plain = "60 64 67 69 67 62"
 
-test "a replay differs only in key and tempo" (tones: Tones) {
+test "a replay differs only in key and tempo" (tones: AnyTune) {
   expect compare(tune_of(tones), tune_of(tones)) == Differences {
     shift: 2,
     speed: if tones.size > 1 { 1.25 } else { 1.0 },
@@ -21,7 +22,7 @@ test "a replay differs only in key and tempo" (tones: Tones) {
   }
 }
 
-test "making the listed edits turns any take into the next" (first: Tones, second: Tones) {
+test "making the listed edits turns any take into the next" (first: AnyTune, second: AnyTune) {
   found = compare(tune_of(first), tune_of(second))
   var keys = first.map(tone => 60 + tone.0 + found.shift)
   for change in found.edits {
@@ -61,7 +62,7 @@ test "a change of rhythm isn't a change of tempo" {
   expect (found.longer, found.shorter, found.speed, found.edits) == ([1, 4], [2], 1.25, [])
 }
 
-type LongTones = List<(playing.Degree, playing.Beats)> where 6 <= it.size <= 16
+type LongTones = List<(Degree, Beats)> where 6 <= it.size <= 16
 
 test "one note that's held longer is the one difference" (tones: LongTones) {
   for at in 0..tones.size - 1 {
@@ -76,11 +77,11 @@ test "one note that's held longer is the one difference" (tones: LongTones) {
 
 // These have few keys, so that a changed note is often the same as one nearby.
 type FewDegrees = Int where 0 <= it <= 4
-type Passage = List<(FewDegrees, playing.Beats)> where 3 <= it.size <= 8
+type Passage = List<(FewDegrees, Beats)> where 3 <= it.size <= 8
 type NewKeys = List<FewDegrees> where 1 <= it.size <= 6
 
-fn text_of(tones: [(FewDegrees, playing.Beats)]) -> Text {
-  tones.map(((degree, beats)) => "{60 + degree}:{beats}").join(" ")
+fn joined(passages: [[(FewDegrees, Beats)]]) -> List<(Degree, Beats)> {
+  passages.flat_map(passage => passage.map(((degree, beats)) => (Degree(degree), beats)))
 }
 
 // Counts each note that the differences mention, where a changed note is mentioned once.
@@ -93,11 +94,11 @@ test "new keys in the same rhythm are listed as just those, or as something simp
   rest: Passage,
   keys: NewKeys,
 ) {
-  tones = opening + rest + opening
+  tones = joined([opening, rest, opening])
   for at in 0..=tones.size - keys.size {
     var changed = copy tones
     for n, key in keys { changed[at + n].0 = key }
-    found = compare(text_of(tones), text_of(changed))
+    found = compare(tune_of(tones), tune_of(changed))
     count = List.filled_by(tones.size, n => tones[n] != changed[n]).count(differs => differs)
 
     is_as_played = found.shift.abs() <= 2
@@ -117,7 +118,8 @@ test "notes that come or go together, anywhere, are one difference" (
   rest: Passage,
 ) {
   for size in 1..=middle.size {
-    (long, short) = (text_of(opening + middle[..size] + rest), text_of(opening + rest))
+    (long, short) =
+      (tune_of(joined([opening, middle[..size], rest])), tune_of(joined([opening, rest])))
     for found in [compare(long, short), compare(short, long)] {
       expect found.edits.size == 1 and found.notes_listed() == size
     }
@@ -185,7 +187,7 @@ test "but a chord's keys may land in any order" {
   expect between(rising, falling).accompaniment == change
 }
 
-test "an opening that comes or goes is the one difference" (opening: Tones, rest: Tones) {
+test "an opening that comes or goes is the one difference" (opening: AnyTune, rest: AnyTune) {
   (whole, later) = (tune_of(opening + rest), tune_of(rest))
   keys = opening.map(tone => 60 + tone.0)
   is_added = each(true, false)
@@ -249,16 +251,14 @@ test "starting inside an ornament is one difference, and leaves the tempo as it 
     == [(0, opening.words().count())]
 }
 
-fn steps_in(tones: [(playing.Degree, playing.Beats)]) -> List<Int> {
-  tones.map(tone => tone.0 - tones[0].0)
-}
+fn steps_in(tones: [(Degree, Beats)]) -> List<Int> { tones.map(tone => tone.0 - tones[0].0) }
 
 test "an opening's accompaniment comes and goes with it" {
-  whole = Melody(playing.over_bass(phrase_of("D5 A4 {march}"), [0, 1000, 3000]))
-  later = Melody(playing.over_bass(phrase_of(march), [0, 2000]))
+  whole = Melody(over_bass(phrase_of("D5 A4 {march}"), [0, 1000, 3000]))
+  later = Melody(over_bass(phrase_of(march), [0, 2000]))
   expect between(whole, later).accompaniment == :same
   expect between(later, whole).accompaniment == :same
-  thinner = Melody(playing.over_bass(phrase_of(march), [2000]))
+  thinner = Melody(over_bass(phrase_of(march), [2000]))
   expect between(whole, thinner).accompaniment == :notes
 }
 

@@ -1,16 +1,16 @@
 import ./log { Event }
+import ./logs { Move, Wait, log_of, log_of_moves }
 import ./passages
-import ./playing { Move, Wait, log_of, log_of_moves }
 import ./report
 
-fn text_of(night: Log, phrase: Phrase) -> Text {
+fn take_log(night: Log, phrase: Phrase) -> Text {
   report.take_log(lines_of(night, phrase), phrase.start())
 }
 
 // Prints each of the log's phrases, with semicolons between lines as `log_of` takes them.
 fn printed(text: Str) -> List<Text> {
   night = log_of(text)
-  passages.phrases_of(night, 1500).map(phrase => text_of(night, phrase).lines().join("; "))
+  passages.phrases_of(night, 1500).map(phrase => take_log(night, phrase).lines().join("; "))
 }
 
 test "times count from the first press, and only the notes' own lines are kept" {
@@ -64,7 +64,7 @@ test "any phrase reads back as one phrase of the same notes, with its guesses ma
   night = log_of_moves(moves)
   pause = each(1, 1500)
   for phrase in passages.phrases_of(night, pause) {
-    text = text_of(night, phrase)
+    text = take_log(night, phrase)
     lines = text.lines()
     [copied] = passages.phrases_of(read_back(text), pause) else panic("the phrase was split")
     expect lines.count(line => not line.contains("pedal")) == 2 * phrase.notes.size

@@ -1,4 +1,4 @@
-import ./playing { Tones, jasmine, phrase_of, river, tune_of }
+import ./playing { AnyTune, jasmine, phrase_of, river, tune_of }
 
 type Beat = Int where 60 <= it <= 5000
 type Shift = Int where -48 <= it <= 48
@@ -8,7 +8,7 @@ test "replays share a leader, and other tunes don't" {
   expect Groups.of_replays(played).leaders == [0, 1, 0, 1]
 }
 
-test "any tune replays itself in any key and tempo" (tones: Tones, shift: Shift, beat: Beat) {
+test "any tune replays itself in any key and tempo" (tones: AnyTune, shift: Shift, beat: Beat) {
   expect is_replay(phrase_of(tune_of(tones)), phrase_of(tune_of(tones), shift, beat, 9000))
 }
 

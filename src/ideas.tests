@@ -1,9 +1,12 @@
 import random
-import ./composing { Tone, filed, ideas_of, invent, night_of, uneven }
 import ./index
 import ./log { Action, Event, Log }
+import ./logs { Move, Wait, log_of_moves }
 import ./notes
-import ./playing { Move, Tones, Wait, jasmine, log_of_moves, march, phrase_of, river, tune_of }
+import ./playing {
+  AnyTune, Tone, invent, jasmine, march, night_of, phrase_of, river, spaced_night, tune_of, uneven,
+}
+import ./summaries { filed, ideas_of }
 
 fn group_phrases(played: [Phrase]) -> List<List<Int>> {
   group(played, played.map(phrase => Melody(phrase)))
@@ -127,7 +130,7 @@ test "an opening that two ideas share doesn't merge them" {
   expect group_tunes([march, "G4 C5 C5 D5", other, "G4 C5 C5 D5"]) == [[0], [1, 2, 3]]
 }
 
-test "a replay stays with its phrase, whatever comes between" (tunes: List<Tones>, choice: u8) {
+test "a replay stays with its phrase, whatever comes between" (tunes: List<AnyTune>, choice: u8) {
   if tunes.is_empty() { return }
   chosen = Int(choice) % tunes.size
   replay = phrase_of(tune_of(tunes[chosen]), shift: 7, beat: 217)
@@ -249,8 +252,7 @@ test "an opening stays with the first tune that carries it on, even one that's k
   other = "G4 C5 C5 D5 A4:.5 F4:.5 F#4:3 B3:.5 Eb4:.5 Bb4 Ab3"
   again = each(march, "G4:1.05 C5 C5 D5 E5:2 D5 G5 E5 D5 C5:2")
   tunes: List<Text> = [march, river, jasmine, river, "G4 C5 C5 D5", again, other]
-  played = List.filled_by(tunes.size, at => phrase_of(tunes[at], start: at * 60_000))
-  expect group_phrases(played) == [[0, 4, 5], [1, 3], [2], [6]]
+  expect group_phrases(spaced_night(tunes, 60_000)) == [[0, 4, 5], [1, 3], [2], [6]]
 }
 
 test "openings don't come between a tune and a take that only matches it from nearby" {

@@ -1,11 +1,12 @@
 import random
-import ./composing { Tone, invent, moved, night_of, uneven, with_slip }
-import ./playing { Tones, jasmine, march, phrase_of, river, tune_of }
+import ./playing {
+  AnyTune, Tone, invent, jasmine, march, moved, night_of, phrase_of, river, spaced_night, tune_of,
+  uneven, with_slip,
+}
+import ./summaries { filed }
 
 // Plays the tunes twenty seconds apart.
-fn index_of(tunes: [Str]) -> Index {
-  build(List.filled_by(tunes.size, at => phrase_of(tunes[at], start: at * 20_000)))
-}
+fn index_of(tunes: [Str]) -> Index { build(spaced_night(tunes)) }
 
 // Lists each idea's entries by the order they were played in, and then the fragments.
 fn outline(tunes: [Str]) -> Text {
@@ -87,8 +88,9 @@ test "before its idea's first take, it has at most seven notes" {
   expect outline(["{seven} E5", "{march} {river}"]) == "0 take, 1 take | "
 }
 
-test "every phrase is in the index once, and every idea has a take" (tunes: List<Tones>) {
-  played = List.filled_by(tunes.size, at => phrase_of(tune_of(tunes[at]), start: at * 20_000))
+test "every phrase is in the index once, and every idea has a take" (tunes: List<AnyTune>) {
+  written = tunes.map(tones => tune_of(tones))
+  played = spaced_night(written)
   found = build(played)
   listed = (found.ideas.flatten() + found.fragments).map(entry => entry.phrase)
   expect listed.sorted_by(phrase => phrase.start()) == played
@@ -124,7 +126,7 @@ test "a tune is no false start of a take that begins it again, in any key or tem
   ] {
     first = uneven(edit rng, tune + rest)
     for single in [tune, again, with_slip(edit rng, tune)] { expect ends_in_take([first, single]) }
-    expect composing.filed([first, tune]) == [0, 0]
+    expect filed([first, tune]) == [0, 0]
   }
 }
 

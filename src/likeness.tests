@@ -1,9 +1,10 @@
 // However a take is decorated or broken off, it has to stay with its tune, and with no other.
 import random
-import ./composing { Tone, filed, ideas_of, invent, moved, night_of, performed, uneven, with_slip }
 import ./differences
 import ./index
 import ./phrases { Phrase }
+import ./playing { Tone, invent, moved, night_of, performed, uneven, with_slip }
+import ./summaries { filed, ideas_of }
 
 type Shift = Int where -7 <= it <= 7
 type Percent = Int where 70 <= it <= 140

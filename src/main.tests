@@ -1,10 +1,10 @@
 // These tests run the real main on a simulated machine.
 import server/scenarios { CommandResult, run_command, start_command }
-import ./pitch
-import ./playing {
-  Move, Wait, detached_log, detached_notes, jasmine, log_of_moves, log_of_notes, log_text, march,
-  phrase_of,
+import ./logs {
+  Move, Wait, detached_log, log_of_events, log_of_moves, log_of_notes, log_of_phrases, seconds,
 }
+import ./pitch
+import ./playing { detached_notes, jasmine, march, phrase_of, pressed, tremolo, trill }
 
 fn with_tool(scene: fn()) {
   scenarios.run(main, autostart: false, files: [("night.log", "1 on C4\r\n2 off C4\r\n")], scene)
@@ -37,7 +37,7 @@ test "--pause sets the silence that ends a phrase" with scenarios {
 }
 
 test "prints each idea, with its takes and their differences" with scenarios {
-  input = log_text([
+  input = log_of_phrases([
     phrase_of(march),
     phrase_of(march, shift: 2, beat: 400),
     phrase_of("G4 C5 C5 D5:.9 G5:.1 E5:2 D5 G5 E5 D5 C5:2", shift: 2, beat: 400),
@@ -65,7 +65,7 @@ test "prints each idea, with its takes and their differences" with scenarios {
 test "shows false starts, returns and fragments" with scenarios {
   tunes = ["G4 C5 C5", march, "C3", "E4 E4", jasmine, march]
   with_tool(() => {
-    expect run_command("", input: log_text(tunes.map(tune => phrase_of(tune)))).stdout == """
+    expect run_command("", input: log_of_phrases(tunes.map(tune => phrase_of(tune)))).stdout == """
       2 ideas in 6 phrases, from 37 notes.
 
       Idea 1: G4 C5 C5 D5 E5 D5 G5 E5 D5 C5
@@ -91,7 +91,7 @@ test "shows false starts, returns and fragments" with scenarios {
 
 test "a replayed false start names the other idea that it leads into" with scenarios {
   other = "G4 C5 C5 D5 A4:.5 F4:.5 F#4:3 B3:.5 Eb4:.5 Bb4 Ab3"
-  input = log_text(["G4 C5 C5 D5", march, "G4 C5 C5 D5", other].map(tune => phrase_of(tune)))
+  input = log_of_phrases(["G4 C5 C5 D5", march, "G4 C5 C5 D5", other].map(tune => phrase_of(tune)))
   with_tool(() => {
     expect all_after("false start", index_for(input))
       == [", 4 notes from line 1", " of idea 2, 4 notes from line 29"]
@@ -183,21 +183,6 @@ fn index_for(input: Str) -> Text {
   outcome.stdout
 }
 
-fn text_of(night: Log) -> Text {
-  lines = night.events.map(event => {
-    words = match event.action {
-      :press(key) => "on {key}"
-      :release(key) => "off {key}"
-      :pedal_down => "pedal down"
-      :pedal_up => "pedal up"
-    }
-
-    "{playing.seconds(event.time)} {words}\n"
-  })
-
-  lines.join("")
-}
-
 // Returns what follows the mark in each line that has it.
 fn all_after(mark: Str, text: Str) -> List<Text> {
   text.lines().filter_map(line => "{try line.cut_text(mark).1}")
@@ -211,7 +196,7 @@ test "any log's notes are printed once each, and its guesses are marked" (moves:
   })
 
   with_tool(() => {
-    listing = run_command("--notes", input: text_of(night)).stdout
+    listing = run_command("--notes", input: log_of_events(night)).stdout
     blocks = listing.split_text("\n\n").filter(block => not block.is_empty())
     expect blocks.map(block => all_after("  line ", block)) == expected
   })
@@ -224,7 +209,7 @@ test "any log's phrases are printed under their own headings, with their guesses
   found = index.build(passages.phrases_of(night, 1500))
   expected = (found.ideas + [found.fragments]).filter(entries => entries.size > 0)
   with_tool(() => {
-    printed = index_for(text_of(night))
+    printed = index_for(log_of_events(night))
     sections = printed.split_text("\n\n").map(section => "{section}")
     expect sections.size == 1 + expected.size
     for at, entries in expected {
@@ -245,8 +230,8 @@ test "a faster replay stays whole, but a slower one is cut where its rest become
   var input = ""
   for (start, scale) in [(0, 100), (60_000, percent)] {
     for (time, key) in [(0, 60), (500, 64), (1000, 67), (2900, 69), (3400, 62), (3900, 72)] {
-      input.add("{playing.seconds(start + time * scale / 100)} on {key}\n")
-      input.add("{playing.seconds(start + (time + 500) * scale / 100)} off {key}\n")
+      input.add("{seconds(start + time * scale / 100)} on {key}\n")
+      input.add("{seconds(start + (time + 500) * scale / 100)} off {key}\n")
     }
   }
 
@@ -331,8 +316,6 @@ test "a phrase that's only a quick run is an idea" with scenarios {
   })
 }
 
-fn tremolo(key: Str, strokes: Int) -> Text { "{key}:.125 ".repeat(strokes) }
-
 test "a long tremolo is an ornament" with scenarios {
   input = detached_log([
     (1000, "A4 C5 D5:4 E5 D5:.5 C5:.5 A4:2"),
@@ -373,10 +356,6 @@ test "a tremolo on the first note is no stumble" with scenarios {
   })
 }
 
-fn trill(first: Str, second: Str, pairs: Int) -> Text {
-  "{first}:.125 {second}:.125 ".repeat(pairs)
-}
-
 test "a long trill is an ornament" with scenarios {
   input = detached_log([
     (1000, "A4 C5 D5:4 E5 D5:.5 C5:.5 A4:2"),
@@ -415,15 +394,13 @@ test "a trill on the first note is no stumble" with scenarios {
 const sketch = "E4 G4 A4 C5 A4 G4 D4 E4"
 
 // Holds each of the keys from one time to another.
-fn held(keys: [(Str, Int, Int)]) -> List<notes.Note> {
-  keys.map(
-    ((key, start, end)) => playing.pressed(pitch.parse(key) else panic("not a key"), start, end)
-  )
+fn held_keys(keys: [(Str, Int, Int)]) -> List<notes.Note> {
+  keys.map(((key, start, end)) => pressed(pitch.parse(key) else panic("not a key"), start, end))
 }
 
 test "a tune under a held high key is a take of that tune" with scenarios {
   played = detached_notes(sketch, 1000)
-    + held([("E6", 10_000, 14_000)])
+    + held_keys([("E6", 10_000, 14_000)])
     + detached_notes(sketch, 10_000)
     + detached_notes(sketch, 20_000, shift: 2)
   with_tool(() => {
@@ -444,11 +421,11 @@ test "a tune under a held high key is a take of that tune" with scenarios {
 }
 
 test "two tunes under the same held keys are two ideas" with scenarios {
-  played = held([("E6", 1000, 3000), ("D6", 3000, 5000)])
+  played = held_keys([("E6", 1000, 3000), ("D6", 3000, 5000)])
     + detached_notes(sketch, 1000)
-    + held([("E6", 10_000, 12_000), ("D6", 12_000, 14_000)])
+    + held_keys([("E6", 10_000, 12_000), ("D6", 12_000, 14_000)])
     + detached_notes("D5:1.5 C5:.5 A4:2 G4:.5 E4:.5 G4 C4:2", 10_000)
-    + held([("G6", 20_000, 21_600), ("F6", 21_600, 23_200)])
+    + held_keys([("G6", 20_000, 21_600), ("F6", 21_600, 23_200)])
     + detached_notes(sketch, 20_000, shift: 3, beat: 400)
   with_tool(() => {
     expect index_for(log_of_notes(played)) == """
@@ -468,8 +445,8 @@ test "two tunes under the same held keys are two ideas" with scenarios {
 }
 
 test "it takes three notes under a held key to make a tune" with scenarios {
-  played = ["C4", "E4", "G4", "C5"].flat_map(key => held([(key, 1000, 1900)]))
-    + held([("E6", 5000, 6500), ("E6", 10_000, 11_500)])
+  played = ["C4", "E4", "G4", "C5"].flat_map(key => held_keys([(key, 1000, 1900)]))
+    + held_keys([("E6", 5000, 6500), ("E6", 10_000, 11_500)])
     + detached_notes("C4 D4", 5000)
     + detached_notes("A4 G4 D4", 10_000)
   with_tool(() => {
@@ -490,8 +467,9 @@ test "it takes three notes under a held key to make a tune" with scenarios {
 }
 
 test "a last note that outlasts the held key stays in the tune" with scenarios {
-  played =
-    detached_notes(sketch, 1000) + held([("E6", 10_000, 13_450)]) + detached_notes(sketch, 10_000)
+  played = detached_notes(sketch, 1000)
+    + held_keys([("E6", 10_000, 13_450)])
+    + detached_notes(sketch, 10_000)
   with_tool(() => {
     expect index_for(log_of_notes(played)) == """
       1 idea in 2 phrases, from 17 notes.
@@ -508,13 +486,13 @@ test "a last note that outlasts the held key stays in the tune" with scenarios {
 
 test "a bass on other beats is a different rhythm" with scenarios {
   played = detached_notes(sketch, 1000)
-    + held([("C3", 1000, 1100), ("G2", 3000, 3100)])
+    + held_keys([("C3", 1000, 1100), ("G2", 3000, 3100)])
     + detached_notes(sketch, 10_000)
-    + held([("C3", 10_500, 10_600), ("G2", 12_500, 12_600)])
+    + held_keys([("C3", 10_500, 10_600), ("G2", 12_500, 12_600)])
     + detached_notes(sketch, 20_000, shift: 2, beat: 400)
-    + held([("D3", 20_400, 20_500), ("A2", 22_000, 22_100)])
+    + held_keys([("D3", 20_400, 20_500), ("A2", 22_000, 22_100)])
     + detached_notes(sketch, 30_000, shift: 2, beat: 400)
-    + held([("D3", 30_000, 30_100), ("B2", 31_600, 31_700)])
+    + held_keys([("D3", 30_000, 30_100), ("B2", 31_600, 31_700)])
   with_tool(() => {
     expect index_for(log_of_notes(played)) == """
       1 idea in 4 phrases, from 40 notes.
@@ -536,7 +514,8 @@ test "a bass on other beats is a different rhythm" with scenarios {
 
 test "a bass note has to move by more than 0.15 s" with scenarios {
   played = [(1000, 3000), (10_000, 12_150), (20_000, 22_301)].flat_map(((start, late)) => {
-    detached_notes(sketch, start) + held([("C3", start, start + 100), ("G2", late, late + 100)])
+    detached_notes(sketch, start)
+      + held_keys([("C3", start, start + 100), ("G2", late, late + 100)])
   })
 
   with_tool(() => {
@@ -557,11 +536,11 @@ test "a bass note has to move by more than 0.15 s" with scenarios {
 
 test "a bass note keeps its place by its share of a lingering note" with scenarios {
   played = detached_notes(sketch, 1000)
-    + held([("C3", 2750, 2850), ("G2", 4000, 4100)])
+    + held_keys([("C3", 2750, 2850), ("G2", 4000, 4100)])
     + detached_notes("E4 G4 A4 C5:3 A4 G4 D4 E4", 10_000)
-    + held([("C3", 12_250, 12_350), ("G2", 14_000, 14_100)])
+    + held_keys([("C3", 12_250, 12_350), ("G2", 14_000, 14_100)])
     + detached_notes(sketch, 20_000)
-    + held([("C3", 21_750, 21_850), ("G2", 22_500, 22_600)])
+    + held_keys([("C3", 21_750, 21_850), ("G2", 22_500, 22_600)])
   with_tool(() => {
     expect index_for(log_of_notes(played)) == """
       1 idea in 3 phrases, from 30 notes.
@@ -660,7 +639,7 @@ test "a sweep or a held key doesn't hide that the tune starts again" with scenar
     + detached_notes("C3 D3 E3 G3 A3 C4", 5600, beat: 80)
     + detached_notes(jasmine, 6080)
     + detached_notes(jasmine, 10_700)
-    + held([("E6", 10_700, 14_700)])
+    + held_keys([("E6", 10_700, 14_700)])
   with_tool(() => {
     expect with_breath(log_of_notes(played)) == """
       1 idea in 3 phrases, from 40 notes.
@@ -754,7 +733,7 @@ test "changing the pedal is a breath, but holding it or lifting it with the next
 }
 
 test "a breath lasts the whole time, with no key down" with scenarios {
-  played = motifs([1000, 3350, 5699, 10_000, 12_700]) + held([("C2", 10_000, 12_400)])
+  played = motifs([1000, 3350, 5699, 10_000, 12_700]) + held_keys([("C2", 10_000, 12_400)])
   with_tool(() => { expect sizes_with_breath(log_of_notes(played)) == [4, 8, 9] })
 }
 
@@ -882,7 +861,7 @@ test "--take prints whichever take the index lists under those numbers" (
     phrase_of(words.first_items(if is_whole { words.size } else { 3 }).join(" "), shift: at)
   })
 
-  input = log_text(played)
+  input = log_of_phrases(played)
   with_tool(() => {
     for idea, section in index_for(input).split_text("\n\nIdea ").list()[1..] {
       listed = all_after("  take ", section)
@@ -897,7 +876,7 @@ test "--take prints whichever take the index lists under those numbers" (
   })
 }
 
-// Returns which of `log_text`'s phrases this line is in.
+// Returns which of `log_of_phrases`'s phrases this line is in.
 fn playing_at(line: Str) -> Int { (line.cut('.').0.to_int() else panic("no time")) / 30 }
 
 const climbing = "E4 G4 A4 C5:.5 D5:.5 E5:2 G5 E5:.5 D5:.5 C5 D5 C5:2"

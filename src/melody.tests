@@ -1,7 +1,6 @@
+import ./logs { Move, Wait, log_of, log_of_moves }
 import ./pitch
-import ./playing {
-  Beats, Degree, Move, Wait, log_of, log_of_moves, phrase_of, pressed, together, tune_of,
-}
+import ./playing { Beats, Degree, phrase_of, pressed, together, tune_of }
 
 fn top_voice(text: Str) -> Text {
   tune = Melody(Phrase { notes: notes.pair(log_of(text)) })

@@ -1,4 +1,4 @@
-import ./playing { Move, Wait, log_of, log_of_moves }
+import ./logs { Move, Wait, log_of, log_of_moves }
 
 fn endings(text: Str) -> List<(Int, Bool)> {
   pair(log_of(text)).map(note => (note.end, note.is_guessed))

@@ -1,12 +1,15 @@
 // Whatever ornaments are drawn, the index has to come out as it does without them.
 import random
-import ./composing { Tone, filed, invent, moved, night_of, performed, uneven, with_slip }
 import ./differences
 import ./index
 import ./melody { Melody }
 import ./notes { Note }
 import ./phrases { Phrase }
-import ./playing { Beats, Degree, march, over_bass, phrase_of, river, tune_of }
+import ./playing {
+  Beats, Degree, Tone, are_unlike, invent, march, moved, night_of, over_bass, pentatonic, performed,
+  phrase_of, river, tremolo, tune_of, uneven, unlike_tunes, with_slip,
+}
+import ./summaries { filed }
 import ./wording { key_names }
 
 type Tune = List<(Degree, Beats)> where 3 <= it.size <= 16
@@ -273,14 +276,11 @@ test "each tremolo is one ornament after its first stroke" (tones: Trembling) {
 type Strokes = Int where 9 <= it <= 200
 
 test "two tunes aren't one idea for sharing a tremolo" (strokes: Strokes) {
-  tremolo = "D5:{4.0 / F64(strokes)} ".repeat(strokes)
-  expect filing(["{tremolo} E5 C5 A4:2", "{tremolo} G4:2 B4 F5"]).size == 2
-  expect filing(["A4 {tremolo} E5 C5 A4:2", "A4 {tremolo} G4:2 B4 F5"]).size == 2
-  expect filing(["E5 C5 {tremolo}", "G4:2 B4 {tremolo}"]).size == 2
+  shared = "D5:{4.0 / F64(strokes)} ".repeat(strokes)
+  expect filing(["{shared} E5 C5 A4:2", "{shared} G4:2 B4 F5"]).size == 2
+  expect filing(["A4 {shared} E5 C5 A4:2", "A4 {shared} G4:2 B4 F5"]).size == 2
+  expect filing(["E5 C5 {shared}", "G4:2 B4 {shared}"]).size == 2
 }
-
-// Strikes a key eight times a beat.
-fn roll(key: Str, strokes: Int) -> Text { "{key}:.125 ".repeat(strokes) }
 
 test "a slow tremolo is known by the long note that it stands for" {
   strokes = each(2, 3, 6, 32)
@@ -294,21 +294,23 @@ test "a slow tremolo is known by the long note that it stands for" {
 test "a tremolo is listed apart from the changes beside it" {
   plain = "D5:.5 C5 A4 G4 E4 G4 D4"
   added = "adds an ornament after note 1: D5 D5 D5"
-  expect words(plain, "{roll("D5", 4)} B4 A4 G4 E4 G4 D4")[1..] == [added, "note 5 is B4, not C5"]
-  expect words("E5:.5 C5 A4 G4 E4", "{roll("D5", 4)} C5 A4 G4 E4")[1..]
+  expect words(plain, "{tremolo("D5", 4)} B4 A4 G4 E4 G4 D4")[1..]
+    == [added, "note 5 is B4, not C5"]
+  expect words("E5:.5 C5 A4 G4 E4", "{tremolo("D5", 4)} C5 A4 G4 E4")[1..]
     == ["note 1 is D5, not E5", added]
-  expect words("D5:2 C5 A4 G4 E4", "{roll("D5", 4)} C5 A4 G4 E4")[1..] == [added, "hurries note 1"]
-  expect words(plain, "{down} {roll("D5", 4)} C5 A4 G4 E4 G4 D4")[1..] == [
+  expect words("D5:2 C5 A4 G4 E4", "{tremolo("D5", 4)} C5 A4 G4 E4")[1..]
+    == [added, "hurries note 1"]
+  expect words(plain, "{down} {tremolo("D5", 4)} C5 A4 G4 E4 G4 D4")[1..] == [
     "adds an ornament at the start: A6 G6 E6 D6 C6 A5",
     "adds an ornament after note 7: D5 D5 D5",
   ]
-  expect words("{"D5:.15 ".repeat(10)} C5 A4 G4", "{roll("D5", 12)} C5 A4 G4")
+  expect words("{"D5:.15 ".repeat(10)} C5 A4 G4", "{tremolo("D5", 12)} C5 A4 G4")
     == [unchanged, "adds an ornament after note 10: D5 D5"]
 }
 
 test "a sweep that sets off from a tremolo's key begins after that stroke" {
   sweep = "D5:.1 C5:.1 A4:.1 G4:.1 E4:.1 D4:.1"
-  expect words("A4 C5 D5 E5 G5", "A4 C5 {roll("D5", 4)} {sweep} E5 G5") == [
+  expect words("A4 C5 D5 E5 G5", "A4 C5 {tremolo("D5", 4)} {sweep} E5 G5") == [
     unchanged,
     "adds an ornament after note 3: D5 D5 D5 D5",
     "adds an ornament after note 7: C5 A4 G4 E4 D4",
@@ -317,8 +319,8 @@ test "a sweep that sets off from a tremolo's key begins after that stroke" {
 
 test "a real stumble is still one, among quick strokes" {
   (stumble, rest, keys) = each(
-    ("{roll("D5", 4)} C5 A4:2", "{roll("D5", 4)} C5 A4 G4 E4 G4", "D5 D5 D5 D5 C5 A4"),
-    ("{roll("E4", 6)} G4:2", "{roll("E4", 6)} G4 A4 C5 A4 G4", "E4 E4 E4 E4 E4 E4 G4"),
+    ("{tremolo("D5", 4)} C5 A4:2", "{tremolo("D5", 4)} C5 A4 G4 E4 G4", "D5 D5 D5 D5 C5 A4"),
+    ("{tremolo("E4", 6)} G4:2", "{tremolo("E4", 6)} G4 A4 C5 A4 G4", "E4 E4 E4 E4 E4 E4 G4"),
     ("C4:.4 C4:.4 C4:2", "C4:.4 C4:.4 C4:.4 G4 E4 A4 D4", "C4 C4 C4"),
     ("C4 C4 C4:3", "C4 C4 C4 G4 E4 A4 D4", "C4 C4 C4"),
   )
@@ -332,8 +334,8 @@ test "starting among quick repeated notes is still one difference" {
 
 test "a false start may have a tremolo that its take hasn't, or the other way round" {
   rest = "A4:.5 C5:.5 C5:.5 A4:.5 G4 G4:.5 A4:.5 G4:2"
-  opening = each("E4 E4:.5 G4:.5", "{roll("E4", 12)} {roll("G4", 4)}") + each("", " A4")
-  whole = each("E4 E4:.5 G4:.5 {rest}", "{roll("E4", 12)} {roll("G4", 4)} {rest}")
+  opening = each("E4 E4:.5 G4:.5", "{tremolo("E4", 12)} {tremolo("G4", 4)}") + each("", " A4")
+  whole = each("E4 E4:.5 G4:.5 {rest}", "{tremolo("E4", 12)} {tremolo("G4", 4)} {rest}")
   found = index.build([phrase_of(opening), phrase_of(whole, start: 9000)])
   expect found.ideas.size == 1 and found.ideas[0][0].role is :false_start(0)
 }
@@ -344,7 +346,7 @@ test "a slow tune is no false start of an ornament that begins on its keys" {
   (tune, next, count) = each(
     ("C3 D3 E3 G3 A3", "{up} C3 D3 E3 G3 A3", 1),
     ("C3 D3 E3 G3 A3", "{up} {march}", 2),
-    ("D5 D5 D5", "{roll("D5", 8)} D5 D5", 1),
+    ("D5 D5 D5", "{tremolo("D5", 8)} D5 D5", 1),
   )
   found = index.build([phrase_of(tune), phrase_of(next, start: 9000)])
   expect found.ideas.size == count
@@ -360,8 +362,8 @@ test "in the same key too, any tremolos make a second take" (tones: Trembling) {
 }
 
 test "a lone tremolo is still an idea, with a tempo" {
-  (slow, fast) = (phrase_of(roll("D5", 20)), phrase_of(roll("E5", 20), beat: 250))
-  expect index.build([slow, fast, phrase_of(roll("D5", 9))]).ideas.map(idea => idea.size) == [3]
+  (slow, fast) = (phrase_of(tremolo("D5", 20)), phrase_of(tremolo("E5", 20), beat: 250))
+  expect index.build([slow, fast, phrase_of(tremolo("D5", 9))]).ideas.map(idea => idea.size) == [3]
   expect describe(slow, fast) == ["up 2 semitones, 100% faster, same notes and rhythm"]
 }
 
@@ -462,8 +464,8 @@ test "any trill on any note is one ornament of the same idea" (tones: Tune, tril
 
 test "a trill is five notes under 250 ms, of which the outline keeps two" {
   (size, gap, later) = each((5, 249, 3), (5, 250, 0), (4, 60, 0))
-  trill = List.filled_by(size, n => "{62 + n % 2 * 2}:{gap}").join(" ")
-  expect count_of(:trill, "C4:900 {trill} G4:900 E4:900") == later
+  figure = List.filled_by(size, n => "{62 + n % 2 * 2}:{gap}").join(" ")
+  expect count_of(:trill, "C4:900 {figure} G4:900 E4:900") == later
 }
 
 test "a trill may start on its other key" {
@@ -505,7 +507,7 @@ type FlourishGap = Int where 40 <= it <= 100
 fn flourish_of(edit rng: random.Rng, size: Int, length: Int) -> List<Tone> {
   var flourish = List<Tone>()
   while flourish.size < size {
-    key = composing.pentatonic[rng.below(composing.pentatonic.size)]
+    key = pentatonic[rng.below(pentatonic.size)]
     is_repeated = flourish.last()?.key == key
       or (flourish.size >= 3
         and flourish[flourish.size - 2].key == key
@@ -551,7 +553,7 @@ test "tunes that share a flourish are filed as they are without it" (
   seed: u64,
 ) {
   var rng = random.new(seed)
-  (flourish, tunes) = (flourish_of(edit rng, size, length), composing.unlike_tunes(edit rng, 3, 11))
+  (flourish, tunes) = (flourish_of(edit rng, size, length), unlike_tunes(edit rng, 3, 11))
   takes = List.filled_by(8, _ => uneven(edit rng, tunes[rng.below(tunes.size)]))
   for at in [0, 1, 5, 11] {
     // The log can't show whether a flourish took its time from a longer note before it.
@@ -562,7 +564,7 @@ test "tunes that share a flourish are filed as they are without it" (
     })
 
     are_apart = [(0, 1), (0, 2), (1, 2)].all(((i, j)) => {
-      readings[i].all(a => readings[j].all(b => composing.are_unlike(a, b)))
+      readings[i].all(a => readings[j].all(b => are_unlike(a, b)))
     })
 
     if are_apart {
@@ -621,7 +623,8 @@ fn trembled(tune: [Tone], at: Int, strokes: Int, rest: Int) -> Phrase {
   Phrase { notes: opening.notes + performed(tune[at + 1..], time).notes }
 }
 
-fn held(tune: [Tone], at: Int, length: Int) -> Phrase {
+// The note at `at` lasts `length` milliseconds.
+fn lengthened(tune: [Tone], at: Int, length: Int) -> Phrase {
   performed(tune[..at] + [Tone { key: tune[at].key, length }] + tune[at + 1..])
 }
 
@@ -634,7 +637,7 @@ test "a tremolo's time is judged as one long note's is, however many strokes it 
   var rng = random.new(seed)
   tune = invent(edit rng, 8)
   for at in 0..tune.size - 1 {
-    (long, longer) = (held(tune, at, was * 100), held(tune, at, now * 100 + rest))
+    (long, longer) = (lengthened(tune, at, was * 100), lengthened(tune, at, now * 100 + rest))
     wanted = differences.between(Melody(long), Melody(longer))
     for before in [long, trembled(tune, at, was, 0)] {
       after = trembled(tune, at, now, rest)
@@ -690,7 +693,7 @@ test "even one with a slip, which only matches by its beats" {
 
 fn expect_graced_returns(size: Int, length: Int, seed: u64) {
   var rng = random.new(seed)
-  [tune, other] = composing.unlike_tunes(edit rng, 2, size) else panic("two were asked for")
+  [tune, other] = unlike_tunes(edit rng, 2, size) else panic("two were asked for")
   for again in [moved(tune, 0), moved(tune, 2, 120), with_slip(edit rng, tune)] {
     if filed([tune, other, other, other, again])[4] != 0 { continue }
     (first, last) = (with_graces(edit rng, tune, length), with_graces(edit rng, again, length))

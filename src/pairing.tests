@@ -20,7 +20,7 @@ type Count = Int where 1 <= it <= 7
 data Gesture { key: NearKey, step: Step, count: Count, gap: Gap, length: Gap }
 type Gestures = List<Gesture> where 1 <= it.size <= 8
 
-fn phrase_of(gestures: [Gesture]) -> Phrase {
+fn rough_phrase(gestures: [Gesture]) -> Phrase {
   var played = List<Note>(), start = 0
   for Gesture { key, step, count, gap, length } in gestures {
     for n in 0..count {
@@ -38,8 +38,8 @@ test "every pairing of any two takes is in order, and inside both" (
   second: Gestures,
   common: Gestures,
 ) {
-  before = Melody(phrase_of(each(first, first + common, common + first)))
-  after = Melody(phrase_of(each(second, second + common, common + second)))
+  before = Melody(rough_phrase(each(first, first + common, common + first)))
+  after = Melody(rough_phrase(each(second, second + common, common + second)))
   for found in candidates(before, after) {
     expect found.stretches(before, after)
       .all(stretch => stretch.removed() >= 0 and stretch.added() >= 0)
@@ -48,10 +48,10 @@ test "every pairing of any two takes is in order, and inside both" (
 
 test "any rough takes get an index" (first: Gestures, second: Gestures) {
   played = [
-    phrase_of(first),
-    phrase_of(first + second),
-    phrase_of(second),
-    phrase_of(second + first),
+    rough_phrase(first),
+    rough_phrase(first + second),
+    rough_phrase(second),
+    rough_phrase(second + first),
   ]
   found = index.build(played)
   expect found.ideas.flatten().size + found.fragments.size == played.size

@@ -1,4 +1,4 @@
-import ./playing { Move, Wait, log_of, log_of_moves }
+import ./logs { Move, Wait, log_of, log_of_moves }
 
 fn sizes(text: Str) -> List<Int> {
   night = log_of(text)
