@@ -1,18 +1,14 @@
 // Wherever the accompaniment is put, the index has to say whether it moved.
-import ./differences
-import ./melody { Melody }
 import ./notes { Note }
 import ./playing { Beats, Degree, detached_notes, march, phrase_of, pressed, together, tune_of }
-import ./wording
+import ./summaries { differences_of }
 
 const new_rhythm = "different rhythm in the accompaniment"
 const new_notes = "different notes in the accompaniment"
 
 // Returns the lines that are about the accompaniment.
 fn remarks(before: [Note], after: [Note]) -> List<Text> {
-  tune = Melody(together(after))
-  wording.describe(differences.between(Melody(together(before)), tune), tune.size())
-    .filter(line => line.ends_with("accompaniment"))
+  differences_of(together(before), together(after)).filter(line => line.ends_with("accompaniment"))
 }
 
 fn bass(key: Int, start: Int) -> List<Note> { [pressed(key, start, start + 20)] }

@@ -6,7 +6,7 @@ import ./notes
 import ./playing {
   AnyTune, Tone, invent, jasmine, march, night_of, phrase_of, river, spaced_night, tune_of, uneven,
 }
-import ./summaries { filed, ideas_of }
+import ./summaries { ideas_of }
 
 fn group_phrases(played: [Phrase]) -> List<List<Int>> {
   group(played, played.map(phrase => Melody(phrase)))
@@ -244,7 +244,8 @@ test "openings played alone leave the tunes under the ideas that they'd have wit
       night.push(takes[takes.size - 1])
     }
 
-    expect ideas_of(night_of(night, [3000, 40_000][rng.below(2)]), positions) == filed(takes)
+    expect ideas_of(night_of(night, [3000, 40_000][rng.below(2)]), positions)
+      == ideas_of(night_of(takes))
   }
 }
 

@@ -2,9 +2,8 @@
 import random
 import ./differences
 import ./index
-import ./phrases { Phrase }
 import ./playing { Tone, invent, moved, night_of, performed, uneven, with_slip }
-import ./summaries { filed, ideas_of }
+import ./summaries { ideas_of, summary_of }
 
 type Shift = Int where -7 <= it <= 7
 type Percent = Int where 70 <= it <= 140
@@ -48,12 +47,13 @@ fn other_tune() -> List<Tone> {
 
 // Whichever comes first, both are takes of one idea, straight away or as a return.
 fn expect_two_takes(a: [Tone], b: [Tone]) {
-  for between in [0, 3] {
+  for (between, summary) in [
+    (0, "0 take, 1 take"),
+    (3, "0 take, 4 return | 1 take, 2 take, 3 take"),
+  ] {
     others = List.filled(between, other_tune())
     for night in [[copy a] + others + [copy b], [copy b] + others + [copy a]] {
-      entries = index.build(night_of(night)).ideas[0]
-      expect entries.map(entry => entry.position) == [0, between + 1]
-      expect entries.all(entry => entry.role is :attempt(_))
+      expect summary_of(night_of(night)) == summary
     }
   }
 }
@@ -103,7 +103,7 @@ fn count_joined(play: fn(edit random.Rng, [Tone]) -> List<List<Tone>>) -> Int {
   var rng = random.new(1), joined = 0
   for n in 0..100 {
     tune = plain_tune(edit rng, 16 + n % 9)
-    if filed(play(edit rng, tune)) == [0, 0] { joined += 1 }
+    if ideas_of(night_of(play(edit rng, tune))) == [0, 0] { joined += 1 }
   }
 
   joined
@@ -181,17 +181,6 @@ fn Run.in_tune(self, edit rng: random.Rng) -> List<Tone> {
   tune[..@after] + keys.map(key => Tone { key, length: @gap }) + rest
 }
 
-// Lists the roles of the phrases that are under the same idea as the one at `at`.
-fn roles_with(night: [Phrase], at: Int) -> List<Text> {
-  entries = index.build(night).ideas.first_where(idea => idea.any(entry => entry.position == at))
-    else return []
-  entries.map(entry => match entry.role {
-    :attempt(found) => if found.away is none { "take" } else { "return" }
-    :false_start(_) => "false start"
-    :fragment => "fragment"
-  })
-}
-
 test "a stumble anywhere in a tune's run, or after it, stays under that tune" (
   run: Run,
   shift: Shift,
@@ -203,16 +192,14 @@ test "a stumble anywhere in a tune's run, or after it, stays under that tune" (
   for stop in max(run.after + 1, 3)..=run.after + run.size + 4 {
     tried = uneven(edit rng, moved(tune[..stop], shift, percent))
     reached = max(run.after, stop - run.size)
-    role: Text = if reached * 3 <= own_notes * 2 { "false start" } else { "take" }
-    expect roles_with(night_of([tune, tried, tune]), 0) == ["take", role, "take"]
-    expect filed([tune, other, other, tried]) == [0, 1, 1, 0]
+    role: Text = if reached * 3 <= own_notes * 2 { "opens 0" } else { "take" }
+    expect summary_of(night_of([tune, tried, tune])) == "0 take, 1 {role}, 2 take"
+    expect ideas_of(night_of([tune, other, other, tried])) == [0, 1, 1, 0]
     if stop <= 7 {
-      expect roles_with(night_of([tried, tune]), 1) == ["false start", "take"]
+      expect summary_of(night_of([tried, tune])) == "0 opens 0, 1 take"
     }
 
-    if reached <= 7 {
-      expect ideas_of(night_of([tried, tune], 40_000), [0, 1]) == [0, 0]
-    }
+    if reached <= 7 { expect ideas_of(night_of([tried, tune], 40_000)) == [0, 0] }
   }
 }
 
@@ -236,15 +223,15 @@ test "stumbles leave tunes that share an opening and a run under the ideas they'
   }
 
   played = night_of(night)
-  expect ideas_of(played, positions) == filed(takes)
+  expect ideas_of(played, positions) == ideas_of(night_of(takes))
   expect index.build(played).ideas.size == index.build(night_of(takes)).ideas.size
 }
 
 test "a flourish with none of the tune before it is still an idea" {
   flourish = [72, 69, 74, 72, 76, 74, 79, 76].map(key => Tone { key, length: 125 })
   tune = other_tune().first_items(each(0, 2)) + flourish + other_tune()
-  expect filed([tune, moved(flourish, 2)]) == [0, 1]
-  expect filed([moved(flourish, 2), tune]) == [0, 1]
+  expect ideas_of(night_of([tune, moved(flourish, 2)])) == [0, 1]
+  expect ideas_of(night_of([moved(flourish, 2), tune])) == [0, 1]
 }
 
 test "a stumble's length is counted without the run, unless one like it has stood as a take" {
@@ -254,13 +241,13 @@ test "a stumble's length is counted without the run, unless one like it has stoo
   (tried, again) = (copy tune[..8], uneven(edit rng, tune[..8]))
   var slipped = copy tune
   slipped[5].key += 12
-  expect roles_with(night_of([tune, slipped, tried]), 0) == ["take", "take", "false start"]
-  expect roles_with(night_of([tried, tune, again]), 0) == ["take", "take", "take"]
+  expect summary_of(night_of([tune, slipped, tried])) == "0 take, 1 take, 2 opens 0"
+  expect summary_of(night_of([tried, tune, again])) == "0 take, 1 take, 2 take"
 }
 
 test "a take's run counts even if that take replays a slower one, where it was no flourish" {
   var rng = random.new(1)
   run = Run { after: 2, size: 8, gap: 125, is_sweep: false }
   tune = run.in_tune(edit rng)
-  expect filed([moved(tune, 0, 200), tune, moved(tune[..3], 2)]) == [0, 0, 0]
+  expect ideas_of(night_of([moved(tune, 0, 200), tune, moved(tune[..3], 2)])) == [0, 0, 0]
 }

@@ -1,10 +1,5 @@
-import ./melody { Melody }
 import ./playing { jasmine, over_bass, phrase_of }
-
-fn words(before: Str, after: Str, shift: Int = 0, beat: Int = 500) -> List<Text> {
-  tune = Melody(phrase_of(after, shift, beat))
-  describe(differences.between(Melody(phrase_of(before)), tune), tune.size())
-}
+import ./summaries { differences_of, words }
 
 const plain = "C4 E4 G4 A4 G4 D4 E4 C4"
 
@@ -26,8 +21,7 @@ test "a change of tempo is listed from 5%, and of one note's length from about 3
 }
 
 test "a new accompaniment" {
-  over_bass = Melody(over_bass(phrase_of(plain), [1000]))
-  expect describe(differences.between(Melody(phrase_of(plain)), over_bass), over_bass.size())
+  expect differences_of(phrase_of(plain), over_bass(phrase_of(plain), [1000]))
     == ["same key, same tempo", "different notes in the accompaniment"]
 }
 
