@@ -41,7 +41,7 @@ test "a bass note has moved if it's over 0.15 s from its share of the way to the
   }
 }
 
-test "before the melody or after its last note, it keeps its distance at the new tempo" (
+test "before the melody or after its last note, a key keeps its distance at the new tempo" (
   tones: Tune,
   distance: Tenths,
   drawn: Slip,
@@ -97,12 +97,12 @@ test "a faster replay has the same accompaniment, though its grace note is now i
   expect remarks(played, replayed(played, 0, 80)) == []
 }
 
-test "or though rounding its few quick notes gives it another tempo" {
+test "a replay has the same accompaniment, though rounding its quick notes changes its tempo" {
   played = [pressed(72, 0, 65), pressed(76, 65, 130), pressed(74, 130, 60_000)] + bass(36, 59_000)
   expect remarks(played, replayed(played, 0, 75)) == []
 }
 
-test "or though rounding makes all of its times alike" {
+test "a replay has the same accompaniment, though rounding makes all of its times alike" {
   played = [pressed(48, 12, 18), pressed(48, 13, 13), pressed(49, 14, 14)]
   expect remarks(replayed(played, 0, 12), played) == []
 }
@@ -129,7 +129,7 @@ test "no phrase's accompaniment changes when it's played uniformly higher or fas
   expect remarks(played, replay) == [] and remarks(replay, played) == []
 }
 
-test "but the same presses may be held so that another key is the accompaniment" {
+test "the same presses may be held so that another key is the accompaniment" {
   tune = phrase_of(march).notes
   expect remarks(tune + [pressed(88, 0, 6000)], tune + [pressed(88, 0, 400)]) == [new_notes]
 }

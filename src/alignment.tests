@@ -42,7 +42,7 @@ test "steps over changed notes, even the first" {
   expect found_at("C4 E4 G4 A4 G4 E4 D4 C4", "D4 E4 G4 A4 C5 E4 D4 C4") == [1, 2, 3, 5, 6, 7]
 }
 
-test "skips a stumble at the start" {
+test "skips the notes before a restart" {
   expect found_at("C4 E4 G4 A4 G4 D4", "C4 E4 G4:3 C4 E4 G4 A4 G4 D4") == [3, 4, 5, 6, 7, 8]
 }
 

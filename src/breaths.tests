@@ -18,22 +18,22 @@ test "a breath lasts at least its time" {
   expect sizes("0 on 60; 1 off 60; 1.4 on 62; 2 off 62") == [1, 1]
 }
 
-test "it starts when the last key comes up" {
+test "a breath starts when the last key comes up" {
   expect sizes("0 on 36; 0 on 60; 1 off 60; 1.5 off 36; 1.8 on 62; 2 off 62") == [3]
   expect sizes("0 on 36; 0 on 60; 1 off 60; 1.5 off 36; 1.9 on 62; 2 off 62") == [2, 1]
 }
 
-test "or at a guessed ending" {
+test "a breath can start at a guessed ending" {
   expect sizes("0 on 60; 0.5 off 60; 0.5 on 62; 1.399 on 64") == [3]
   expect sizes("0 on 60; 0.5 off 60; 0.5 on 62; 1.4 on 64") == [2, 1]
 }
 
-test "it needs the pedal up for a millisecond, anywhere in it" {
+test "a breath needs the pedal up for a millisecond, anywhere in it" {
   lift = each("1 pedal up; 1.001 pedal down", "3 pedal up; 3.001 pedal down", "4.999 pedal up")
   expect sizes("0 pedal down; 0 on 60; 1 off 60; {lift}; 5 on 62") == [1, 1]
 }
 
-test "so a pedal that's held, or only comes up with the next note, leaves none" {
+test "a pedal that's held, or only comes up with the next note, leaves no breath" {
   rest = each(
     "5 on 62",
     "5 pedal up; 5 on 62",
@@ -49,7 +49,9 @@ test "a breath may be longer than the pause" {
   expect sizes(text, 3001) == [2]
 }
 
-test "agrees with listening for a breath before each press" (moves: List<(Wait, Move)>) {
+test "the stretches agree with listening for a breath before each press" (
+  moves: List<(Wait, Move)>,
+) {
   breath = each(1, 500, 520, 3000)
   night = log_of_moves(moves)
   played = notes.pair(night)
@@ -119,7 +121,7 @@ test "cuts where a tune starts again, and before the earliest stretch that it ma
   expect with_cuts("opening a opening") == "opening | a | opening"
 }
 
-test "any other breath is a rest in the tune" {
+test "a breath is only a rest if no tune starts again there" {
   expect with_cuts("a b c") == "a b c"
   expect with_cuts("a a b") == "a | a b"
   expect with_cuts("x x x") == "x x x"
@@ -131,7 +133,7 @@ test "a stretch is compared with the eight before it, back to the last cut" {
   expect with_cuts("b a a b") == "b | a | a b"
 }
 
-test "and never with one before a silence" {
+test "a stretch is never compared with one before a silence" {
   played = [phrase_for([:a, :b]), phrase_for([:a, :c])]
   expect cut(Log(), played, 400) == played
 }
@@ -140,7 +142,7 @@ fn would_be_one_idea(earlier: Phrase, later: Phrase) -> Bool {
   index.build([earlier, later]).ideas is [[a, b]] and a.tune.size() >= 3 and b.tune.size() >= 3
 }
 
-test "agrees with asking the index about each pair of stretches" (tunes: List<Named>) {
+test "the cuts agree with asking the index about each pair of stretches" (tunes: List<Named>) {
   if tunes.is_empty() { return }
   whole = phrase_for(tunes)
   stretches = stretches_of(whole, Pedal(Log()), 400)

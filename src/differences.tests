@@ -42,7 +42,7 @@ test "an ornament takes no extra time, and other notes do" {
     == [Edit { at: 2, removed: [67], added: [], kind: :ornament }]
 }
 
-test "tells a grace note, an upbeat and a stumble apart" {
+test "tells a grace note, an upbeat and a restart apart" {
   (start, kind) = each(("59:.1", EditKind.ornament), ("59", :notes), ("60 64 67:2", :restart))
   expect compare(plain, "{start} {plain}").edits.map(change => (change.at, change.kind))
     == [(0, kind)]
@@ -136,7 +136,7 @@ test "changed keys are preferred to a new tempo that happens to match more of th
   expect (found.edits.size, found.notes_listed(), found.speed) == (1, 3, 1.25)
 }
 
-test "notices the accompaniment" {
+test "a bass is compared in the new key" {
   over_c = Melody(Phrase { notes: notes.pair(log_of("0 on C3; 0 on G4")) })
   over_d = Melody(Phrase { notes: notes.pair(log_of("0 on A4; 0 on D3")) })
   over_e = Melody(Phrase { notes: notes.pair(log_of("0 on E3; 0 on G4")) })
@@ -181,7 +181,7 @@ test "an accompaniment is the same only if its keys come in the same order" (
   expect between(before, after).accompaniment == if first == second { timing } else { :notes }
 }
 
-test "but a chord's keys may land in any order" {
+test "an accompanying chord's keys may land in any order" {
   (gap, change) = each((0, accompaniment.Change.same), (25, :same), (26, :notes))
   (rising, falling) = (march_over([40, 43, 48], gap), march_over([48, 43, 40], gap))
   expect between(rising, falling).accompaniment == change
@@ -213,7 +213,9 @@ type Count = Int where 1 <= it <= 7
 data Figure { key: NearKey, step: Step, count: Count, is_quick: Bool }
 type Figures = List<Figure> where 1 <= it.size <= 5
 
-test "so is one that's cut from among sweeps and tremolos" (figures: Figures) {
+test "an opening that's cut from among sweeps and tremolos is the one difference" (
+  figures: Figures,
+) {
   whole = figures.flat_map(figure => List.filled_by(figure.count, n => {
     "{figure.key + n * figure.step}:{if figure.is_quick { 0.2 } else { 1.0 }}"
   }))

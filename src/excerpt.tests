@@ -39,7 +39,7 @@ test "a pedal that's already down is pressed at the start, and lifted at the end
   ) == ["0.000 pedal down; 0.000 on C4; 1.000 off C4; 8.000 on D4; 9.000 off D4; 9.000 pedal up"]
 }
 
-test "a position that changes nothing is left out" {
+test "a pedal position that changes nothing is left out" {
   expect printed("0 pedal 127; 1 on C4; 1.1 pedal 90; 1.2 pedal 10; 1.3 pedal 0; 2 off C4")
     == ["0.000 pedal down; 0.000 on C4; 0.200 pedal up; 1.000 off C4"]
 }
@@ -125,7 +125,7 @@ fn cut_by_hand(night: Log, phrase: Phrase) -> List<(Int, Action)> {
   kept
 }
 
-test "agrees with cutting the log by hand" (moves: List<(Wait, Move)>) {
+test "a take's lines agree with cutting the log by hand" (moves: List<(Wait, Move)>) {
   night = log_of_moves(moves)
   for phrase in passages.phrases_of(night, 1500) {
     expect lines_of(night, phrase).map(line => (line.time, line.action))

@@ -30,13 +30,13 @@ test "ornaments don't make a new idea, whichever comes first" {
   expect group_tunes([ornamented, river, jasmine]) == [[0, 2], [1]]
 }
 
-test "nor does an ornament on every note, even in a short motif" {
+test "an ornament on every note doesn't make a new idea, even in a short motif" {
   expect group_tunes(["C4 E4 G4 A4 G4", "C4:.5 D4:.5 E4:.5 F4:.5 G4:.5 C5:.5 A4:.5 C5:.5 G4"])
     == [[0, 1]]
   expect group_tunes(["C4 G4 E4", "C4:.9 A4:.1 G4 E4"]) == [[0, 1]]
 }
 
-test "nor does a wrong note, a new ending or carrying on" {
+test "a wrong note, a new ending or carrying on doesn't make a new idea" {
   other = each(
     "G4 C5 C5 D5 F5:2 D5 G5 E5 D5 C5:2",
     "G4 C5 C5 D5 E5:2 D5 G5 A5 B5 C6:2",
@@ -45,13 +45,13 @@ test "nor does a wrong note, a new ending or carrying on" {
   expect group_tunes([march, other]) == [[0, 1]]
 }
 
-test "nor does holding the first note" {
+test "holding the first note doesn't make a new idea" {
   expect group_tunes([march, "G4:30 C5 C5 D5 E5:2 D5 G5 E5 D5 C5:2"]) == [[0, 1]]
 }
 
 type Times = Int where 2 <= it <= 2000
 
-test "any one note may be held for any time" (seed: u64, times: Times) {
+test "holding any one note for any time doesn't make a new idea" (seed: u64, times: Times) {
   var rng = random.new(seed)
   lengths = List.filled_by(10, _ => 1 + rng.below(4))
   keys = phrase_of(each(march, jasmine)).notes.map(note => note.key)
@@ -64,13 +64,13 @@ test "any one note may be held for any time" (seed: u64, times: Times) {
   }
 }
 
-test "nor does starting at the eleventh note of twenty-six" {
+test "starting at the eleventh note of twenty-six doesn't make a new idea" {
   opening = "C4:1.5 A3:.5 C4:.5 C4:.5 C4 G4:2 E4:1.5 G4:.5 E4 G4:.5"
   rest = "G4:.5 D5:.5 A4:.5 C5:2 A4:.5 D4:.25 C4:.25 G3:2 D4 G4 C4 E4:.5 D4:.25 E4:.25 C4 A3"
   expect group_tunes(["{opening} {rest}", rest]) == [[0, 1]]
 }
 
-test "or where the tune rocks between two keys" {
+test "starting where the tune rocks between two keys doesn't make a new idea" {
   rest = "57 59 57:3 59:3 58:3"
   expect group_tunes(["59 59:3 59 59:2 {rest}", rest]) == [[0, 1]]
 }
@@ -87,7 +87,7 @@ fn wandering_tune(edit rng: random.Rng, size: Int) -> List<Text> {
   tune
 }
 
-test "nor does starting anywhere in the first half" (size: TuneSize, seed: u64) {
+test "starting anywhere in the first half doesn't make a new idea" (size: TuneSize, seed: u64) {
   var rng = random.new(seed)
   whole = wandering_tune(edit rng, size)
   for cut in 1..=(size - 1) / 2 {
@@ -96,7 +96,7 @@ test "nor does starting anywhere in the first half" (size: TuneSize, seed: u64) 
   }
 }
 
-test "even with a slip later on" {
+test "starting in the first half doesn't make a new idea, even with a slip later on" {
   whole = phrase_of("{jasmine} {river} {march}").notes
     .map(note => "{note.key}:{F64(note.length()) / 500.0}")
   for cut in 1..15 {
@@ -109,7 +109,7 @@ test "even with a slip later on" {
   }
 }
 
-test "but half of a tune, or less, is an idea of its own" {
+test "the last half of a tune, or less, is an idea of its own" {
   later = "{river} F#5 Bb3"
   expect group_tunes(["{jasmine} {march} {later}", later]) == [[0], [1]]
 }
@@ -185,7 +185,7 @@ test "two takes are one idea, and so are a take and its false start, either way 
   expect not is_match(pair_of(river, other))
 }
 
-test "but each needs three notes" {
+test "two melodies need three notes each to be one idea" {
   expect not is_match(pair_of("G4 C5", each("G4 C5", march)))
   expect not is_match(pair_of(march, "G4 C5"))
   expect is_match(pair_of("G4 C5 C5", each("G4 C5 C5", march)))

@@ -10,7 +10,7 @@ test "false starts may come before an idea's first take" {
     == "0 opens 0, 1 opens 0, 2 take"
 }
 
-test "or after its last" {
+test "a false start may come after its idea's last take" {
   expect summary_of(spaced_night([march, "G4 C5 C5 D5", river])) == "0 take, 1 opens 0 | 2 take"
 }
 
@@ -65,7 +65,7 @@ test "a false start is followed within 30 s" {
   expect (found.ideas[0][0].role is :false_start(_)) == is_false_start
 }
 
-test "before its idea's first take, it has at most seven notes" {
+test "before its idea's first take, a false start has at most seven notes" {
   seven = "G4 C5 C5 D5 E5:2 D5 G5"
   expect summary_of(spaced_night([seven, "{march} {river}"])) == "0 opens 0, 1 take"
   expect summary_of(spaced_night(["{seven} E5", "{march} {river}"])) == "0 take, 1 take"
@@ -113,20 +113,23 @@ test "a tune is no false start of a take that begins it again, in any key or tem
   }
 }
 
-test "nor is one whose last notes are so quick that they pass for a trill" {
+test "a tune is no false start of its double playing, even if its end passes for a trill" {
   rocking = "D4:.5 G4:.5 D4:.5 G4:.5 D4:.5"
   (slow, fast) = ("{march} {rocking}", phrase_of("{march} {rocking}", beat: 300, start: 30_000))
   expect build([phrase_of("{slow} {slow}"), fast]).ideas is [[_, second]]
     and second.role is :attempt(_)
 }
 
-test "but one that breaks off anywhere in the tune still is" (size: TuneSize, seed: u64) {
+test "breaking off anywhere in a tune that was played twice is a false start" (
+  size: TuneSize,
+  seed: u64,
+) {
   var rng = random.new(seed)
   tune = invent(edit rng, size)
   for stop in 4..size { expect not ends_in_take([tune + tune, copy tune[..stop]]) }
 }
 
-test "and so is a tune of seven notes, or one whose take ran on into another" {
+test "a tune is a false start if it has seven notes and was played twice, or ran on into another" {
   seven = "G4 C5 C5 D5 E5:2 D5 G5"
   (first, second) =
     each(("{seven} {seven}", seven), ("{march} {river}", march), ("{march} {river} {march}", march))

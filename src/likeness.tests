@@ -79,7 +79,11 @@ test "notes that are fitted between a tune's own never make a new idea" (
 
 type LongerSize = Int where 10 <= it <= 24
 
-test "nor do they when each take has its own" (size: LongerSize, shift: Shift, seed: u64) {
+test "two takes that each have their own fitted notes are one idea" (
+  size: LongerSize,
+  shift: Shift,
+  seed: u64,
+) {
   var rng = random.new(seed)
   tune = plain_tune(edit rng, size)
   var first = List<Int>(), second = List<Int>(), spare = size - 10
@@ -114,7 +118,7 @@ fn half_divided(edit rng: random.Rng, tune: [Tone], count: Int) -> List<Tone> {
   decorated(edit rng, tune, counts)
 }
 
-test "a decorated take seldom makes one if it also has a slip, or stops early" {
+test "a decorated take seldom makes a new idea if it also has a slip, or stops early" {
   slipped = count_joined((edit rng, tune) => {
     changed = with_slip(edit rng, tune)
     [copy tune, divided(edit rng, changed)]

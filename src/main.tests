@@ -18,7 +18,7 @@ test "reads a file or standard input" with scenarios {
   })
 }
 
-test "marks a guessed ending" with scenarios {
+test "--notes marks a guessed ending" with scenarios {
   with_tool(() => {
     expect run_command("--notes", input: "1 on F#4\n").stdout
       == "0:00:01.000  0:00:01.500  F#4   line 1  ending guessed\n"
@@ -335,7 +335,7 @@ test "a long tremolo is an ornament" with scenarios {
   })
 }
 
-test "a tremolo on the first note is no stumble" with scenarios {
+test "a tremolo on the first note is no restart" with scenarios {
   trembling = "{tremolo("D5", 12)} C5:.5 {tremolo("A4", 8)} G4:.5 E4:.5 "
     + "{tremolo("G4", 8)} D4:.5 C4:.5 {tremolo("D4", 16)}"
   input = detached_log([(1000, falling), (10_400, trembling)])
@@ -375,7 +375,7 @@ test "a long trill is an ornament" with scenarios {
   })
 }
 
-test "a trill on the first note is no stumble" with scenarios {
+test "a trill on the first note is no restart" with scenarios {
   trilled = "{trill("D5", "E5", 6)} {falling.trim_prefix("D5:1.5")}"
   with_tool(() => {
     expect index_for(detached_log([(1000, falling), (10_400, trilled)])) == """
@@ -604,7 +604,7 @@ test "--breath parts a false start and three takes" with scenarios {
   })
 }
 
-test "a tune keeps its own rests" with scenarios {
+test "with --breath, a tune keeps its own rests" with scenarios {
   second_line = "G4 G4 G4 E4:.5 G4:.5 A4 A4 G4:2"
   played = detached_notes(jasmine, 1000)
     + detached_notes(second_line, 6000)
@@ -694,7 +694,7 @@ test "a breath can follow a guessed ending, and a return can come before one" wi
   })
 }
 
-test "a false start can come after a breath too" with scenarios {
+test "a false start can come after a breath" with scenarios {
   played = detached_notes(march, 1000) + detached_notes("G4 C5 C5 D5", 7500)
   with_tool(() => {
     expect with_breath(log_of_notes(played)) == """
@@ -913,7 +913,7 @@ test "an opening on its own stays with the first tune that carries it on" with s
   })
 }
 
-test "so does one that's tried four times running" with scenarios {
+test "an opening that's tried four times running doesn't join two tunes" with scenarios {
   tries = List.filled_by(4, n => detached_notes("E4 G4 A4", 18_000 + n * 4000)).flatten()
   input = log_of_notes(tries + detached_notes(climbing, 34_000) + detached_notes(sinking, 45_000))
   with_tool(() => {
@@ -981,7 +981,7 @@ test "two tunes after the same flourish are two ideas" with scenarios {
   })
 }
 
-test "so are two with the same flourish in the middle" with scenarios {
+test "two tunes with the same flourish in the middle are two ideas" with scenarios {
   first = "E4 G4 A4 {flourish} C5:.5 D5:.5 E5:2 D5 C5:2"
   second = "A5:1.5 G5:.5 D5:2 {flourish} E5:.5 A4:.5 G4:1.5 D4:.5 A3:2"
   with_tool(() => {
@@ -1106,7 +1106,7 @@ test "a take with each beat divided into four adds an ornament to each" with sce
   })
 }
 
-test "the decorated take may come first, in another key and tempo" with scenarios {
+test "a decorated take may come before the plain one, in another key and tempo" with scenarios {
   flowers = "{arching_flowers} G4 A4 C5 A4 E4 G4 A4 G4 D4 C4 A3 C4 E4 D4 C4 G4 A4 C5 D5 C5 "
     + "G4 A4 C5 A4 E4 G4 A4 G4 C4:8"
   plain = "E4 G4 A4 C5 D5 C5 A4 G4 E4 D4 E4 A4 G4 E4 C4:2"
@@ -1204,7 +1204,7 @@ test "breaking off in the tune's run is a false start" with scenarios {
   })
 }
 
-test "so is stopping at the run's end, and the next take is no return" with scenarios {
+test "stopping at the run's end is a false start, and the next take is no return" with scenarios {
   tune = "G4:2 {sixteenths} {after_run}"
   input = detached_log([(1000, tune), (12_000, "G4:2 {sixteenths}"), (18_000, tune)], beat: 500)
   with_tool(() => {
@@ -1222,7 +1222,7 @@ test "so is stopping at the run's end, and the next take is no return" with scen
   })
 }
 
-test "so is stopping a note after the run" with scenarios {
+test "stopping a note after the run is a false start" with scenarios {
   input = log_of_notes(
     detached_notes("E4 G4 {sixteenths} {after_run}", 1000)
       + detached_notes("E4 G4 {sixteenths} D5:2", 12_000, shift: 2, beat: 450)
@@ -1240,7 +1240,7 @@ test "so is stopping a note after the run" with scenarios {
   })
 }
 
-test "so is breaking off in the run before the first take" with scenarios {
+test "breaking off in the run before the first take is a false start" with scenarios {
   opening = "D4 E4 G4 C5:.25 A4:.25 D5:.25 C5:.25"
   tune = "D4 E4 G4 {sixteenths} E5:2 G5 E5 G4 A4 E4 D4 E4 C4:2"
   input = detached_log([(1000, opening), (6000, tune)], beat: 500)

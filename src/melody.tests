@@ -67,7 +67,10 @@ test "a tune is the top voice, wherever a bass comes in below it and however lon
   }
 }
 
-test "but a tune may leap down any distance, even legato" (key: BassKey, held: HeldPercent) {
+test "a tune may leap down any distance and stay the top voice, even legato" (
+  key: BassKey,
+  held: HeldPercent,
+) {
   tune = phrase_of("G5 {key} G5:.5 {key}:.5 G5:.25 {key}:2").notes
     .map(note => Note { ..note, end: note.start + note.length() * (held + 20) / 100 })
 
@@ -106,12 +109,12 @@ test "a tune is the melody under any one or two held keys, wherever they change"
   }
 }
 
-test "but three high notes are the tune, even a tremolo's strokes" {
+test "three high notes are the tune and not held keys, even a tremolo's strokes" {
   above = phrase_of(each("E6 D6 E6:2", "E6:.25 E6:.25 E6:3.5")).notes
   expect Melody(together(above + phrase_of("E4 G4 A4 C5").notes)).played.notes == above
 }
 
-test "and so is the top of a held chord, since keys are set aside only once" {
+test "the top of a held chord is the tune, since keys are set aside only once" {
   chord = [pressed(88, 0, 2000), pressed(84, 0, 2000)]
   expect Melody(together(chord + phrase_of("E4 G4 A4 C5").notes)).played.notes == chord[..1]
 }

@@ -47,7 +47,9 @@ test "a guess looks at just the four presses on each side" {
   expect endings(text)[5] == (5450, true)
 }
 
-test "agrees with a keyboard that remembers which keys are down" (moves: List<(Wait, Move)>) {
+test "the notes agree with a keyboard that remembers which keys are down" (
+  moves: List<(Wait, Move)>,
+) {
   night = log_of_moves(moves)
   var expected = List<(Int, Int, Int?)>(), down = Map<Int, Int>()
   for event in night.events {

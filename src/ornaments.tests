@@ -195,11 +195,11 @@ test "a sweep is listed apart from the changes beside it" {
     == ["breaks off and starts again after G4 C5 C5"]
 }
 
-test "a stumble may break off in a sweep, or just after it" {
-  stumble = each("C3:.1 D3:.1 E3:.1 G3:2", "{up} G4 C5:2")
-  expect words("{up} {march}", "{stumble} {up} {march}") == [
+test "a restart may come in a sweep, or just after it" {
+  first_try = each("C3:.1 D3:.1 E3:.1 G3:2", "{up} G4 C5:2")
+  expect words("{up} {march}", "{first_try} {up} {march}") == [
     unchanged,
-    "breaks off and starts again after {key_names(Melody(phrase_of(stumble)).played.keys())}",
+    "breaks off and starts again after {key_names(Melody(phrase_of(first_try)).played.keys())}",
   ]
 }
 
@@ -309,14 +309,15 @@ test "a sweep that sets off from a tremolo's key begins after that stroke" {
   ]
 }
 
-test "a real stumble is still one, among quick strokes" {
-  (stumble, rest, keys) = each(
+test "a restart is still listed as one among quick strokes" {
+  (first_try, rest, keys) = each(
     ("{tremolo("D5", 4)} C5 A4:2", "{tremolo("D5", 4)} C5 A4 G4 E4 G4", "D5 D5 D5 D5 C5 A4"),
     ("{tremolo("E4", 6)} G4:2", "{tremolo("E4", 6)} G4 A4 C5 A4 G4", "E4 E4 E4 E4 E4 E4 G4"),
     ("C4:.4 C4:.4 C4:2", "C4:.4 C4:.4 C4:.4 G4 E4 A4 D4", "C4 C4 C4"),
     ("C4 C4 C4:3", "C4 C4 C4 G4 E4 A4 D4", "C4 C4 C4"),
   )
-  expect words(rest, "{stumble} {rest}") == [unchanged, "breaks off and starts again after {keys}"]
+  expect words(rest, "{first_try} {rest}")
+    == [unchanged, "breaks off and starts again after {keys}"]
 }
 
 test "starting among quick repeated notes is still one difference" {
@@ -343,7 +344,9 @@ test "a slow tune is no false start of an ornament that begins on its keys" {
   expect summary_of([phrase_of(tune), phrase_of(next, start: 9000)]) == summary
 }
 
-test "in the same key too, any tremolos make a second take" (tones: Trembling) {
+test "a tune with any tremolos is a second take, and no false start, in the same key" (
+  tones: Trembling,
+) {
   (plain, trembling) = (without_tremolos(tones), with_tremolos(tones))
   (first, second) = each((plain, trembling), (trembling, plain))
   start = tones.sum(tone => Int(tone.1)) * 500 + 2000
@@ -356,7 +359,7 @@ test "a lone tremolo is still an idea, with a tempo" {
   expect differences_of(slow, fast) == ["up 2 semitones, 100% faster, same notes and rhythm"]
 }
 
-test "tremolos on a tune that rocks between two keys" {
+test "tremolos on a tune that rocks between two keys are ornaments" {
   (c, d) = ("C4:.333 ".repeat(3), "D4:.333 ".repeat(3))
   expect summary_of(varied(["C4 C4 D4 C4", "C4 C4 D4 {c}"])) == "0 take, 1 take"
   expect words("C4 D4 C4 D4", "C4 D4 {c} D4") == [unchanged, "adds an ornament after note 3: C4 C4"]
@@ -672,7 +675,7 @@ test "a take that's a return without its graces is one with them, whichever take
   expect_graced_returns(size, length, seed)
 }
 
-test "even one with a slip, which only matches by its beats" {
+test "a return with a slip, which only matches by its beats, is still one with graces" {
   expect_graced_returns(9, 30, u64.max_value())
 }
 

@@ -16,7 +16,7 @@ test "a held key keeps a phrase going, but a lost release doesn't" {
   expect sizes("0 on 48; 0 on 60; 1 off 60; 9 on 48; 10 off 48") == [2, 1]
 }
 
-test "so a long note whose release was lost can end its phrase" {
+test "a long note whose release was lost can end its phrase" {
   expect sizes("0 on 60; 0.5 off 60; 0.5 on 62; 3 off 62; 3 on 64; 3.5 off 64") == [3]
   expect sizes("0 on 60; 0.5 off 60; 0.5 on 62; 3 on 64; 3.5 off 64") == [2, 1]
 }
@@ -26,7 +26,7 @@ test "a pause under the pedal doesn't split a phrase" {
   expect sizes("0 on 60; 1 off 60; 1 pedal down; 9 pedal up; 9 on 62") == [2]
 }
 
-test "nor does changing the pedal, or catching it late" {
+test "changing the pedal, or catching it late, doesn't split a phrase" {
   expect sizes("0 pedal down; 0 on 60; 1 off 60; 5 pedal up; 5.2 pedal down; 9 on 62") == [2]
   expect sizes("0 on 60; 1 off 60; 1.2 pedal down; 9 on 62") == [2]
 }
@@ -40,7 +40,9 @@ test "a silence before or after the pedal still ends a phrase" {
   expect sizes("0 on 60; 1 off 60; 8.8 pedal down; 9 on 62") == [1, 1]
 }
 
-test "agrees with listening for a silence before each event" (moves: List<(Wait, Move)>) {
+test "the phrases agree with listening for a silence before each event" (
+  moves: List<(Wait, Move)>,
+) {
   night = log_of_moves(moves)
   played = notes.pair(night)
   var expected = List<List<Note>>(), heard = 0, is_over = true

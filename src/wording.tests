@@ -7,7 +7,7 @@ expect exact_time(0) == "0:00:00.000" and exact_time(90_061_005) == "25:01:01.00
 expect key_names(List.filled(14, 60)) == "{"C4 ".repeat(12)}and 2 more"
 expect key_names(List.filled(12, 60)) == "{"C4 ".repeat(11)}C4"
 
-test "key and tempo" {
+test "a change of key is given in semitones, and of tempo in percent" {
   expect words(plain, plain, 0, 510) == ["same key, same tempo, same notes and rhythm"]
   expect words(plain, plain, 1, 400) == ["up 1 semitone, 25% faster, same notes and rhythm"]
   expect words(plain, plain, -12, 625) == ["down 12 semitones, 20% slower, same notes and rhythm"]
@@ -20,7 +20,7 @@ test "a change of tempo is listed from 5%, and of one note's length from about 3
   expect words(plain, "C4 E4:1.42 G4 A4 G4 D4 E4 C4")[1..] == ["lingers on note 2"]
 }
 
-test "a new accompaniment" {
+test "a new accompaniment has a line of its own" {
   expect differences_of(phrase_of(plain), over_bass(phrase_of(plain), [1000]))
     == ["same key, same tempo", "different notes in the accompaniment"]
 }
@@ -46,7 +46,7 @@ test "a cut from the middle is one omission" {
     == ["same key, same tempo", "leaves out E4 C5 after note 2"]
 }
 
-test "notes that come and go" {
+test "notes that come or go are named by their kind and their place" {
   (other, added, dropped) = each(
     (
       "C4 E4:.5 F4:.5 G4 A4 G4 D4 E4 C4",
@@ -64,7 +64,7 @@ test "notes that come and go" {
   expect words(plain, other)[1..] == [added] and words(other, plain)[1..] == [dropped]
 }
 
-test "rhythm" {
+test "a change of rhythm lists the notes that linger and those that hurry" {
   expect words(plain, "C4:1.5 E4:.5 G4 A4:2 G4 D4 E4 C4")
     == ["same key, same tempo", "lingers on notes 1, 4", "hurries note 2"]
   expect words("{plain} G3", "C4:1.6 E4:.4 G4:1.6 A4:.4 G4:1.6 D4:.4 E4:1.6 C4:.4 G3")
@@ -76,6 +76,6 @@ test "a run that stops early hasn't started late, an octave down" {
     == ["same key, same tempo", "leaves out C5 E5 G5 at the end"]
 }
 
-test "a tune that's played through twice is no stumble" {
+test "a tune that's played through twice is no restart" {
   expect words(plain, "{plain} {plain}")[1..] == ["adds {plain} at the start"]
 }
