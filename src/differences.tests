@@ -2,7 +2,9 @@ import random
 import ./logs { log_of }
 import ./notes
 import ./phrases { Phrase }
-import ./playing { AnyTune, Beats, Degree, march, over_bass, phrase_of, pressed, together, tune_of }
+import ./playing {
+  AnyTune, Beats, Degree, falling, march, over_bass, phrase_of, pressed, together, tune_of,
+}
 
 // The second take is a tone higher and a quarter faster, which shouldn't show up as anything else.
 fn compare(before: Str, after: Str) -> Differences {
@@ -183,8 +185,8 @@ test "an accompaniment is the same only if its keys come in the same order" (
 
 test "an accompanying chord's keys may land in any order" {
   (gap, change) = each((0, accompaniment.Change.same), (25, :same), (26, :notes))
-  (rising, falling) = (march_over([40, 43, 48], gap), march_over([48, 43, 40], gap))
-  expect between(rising, falling).accompaniment == change
+  (upward, downward) = (march_over([40, 43, 48], gap), march_over([48, 43, 40], gap))
+  expect between(upward, downward).accompaniment == change
 }
 
 test "an opening that comes or goes is the one difference" (opening: AnyTune, rest: AnyTune) {

@@ -88,3 +88,6 @@ pub fn log_of_notes(played: [Note]) -> Text {
 pub fn seconds(milliseconds: Int) -> Text {
   "{milliseconds / 1000}.{(milliseconds % 1000).zero_pad(3)}"
 }
+
+// Makes a log from its lines, where a semicolon ends one too.
+pub fn log_of_lines(text: Str) -> Text { "{text.replace("; ", "\n")}\n" }

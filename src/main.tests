@@ -1,13 +1,34 @@
-// These tests run the real main on a simulated machine.
+// These tests run the real main on a simulated machine. They cover how it reads a log, and how it
+// fails. Those in command/ use the same helpers, and have a file for each other subject.
 import server/scenarios { CommandResult, run_command, start_command }
 import ./logs {
-  Move, Wait, detached_log, log_of_events, log_of_moves, log_of_notes, log_of_phrases, seconds,
+  Move, Wait, detached_log, log_of_events, log_of_lines, log_of_moves, log_of_notes, log_of_phrases,
+  seconds,
 }
 import ./pitch
-import ./playing { detached_notes, jasmine, march, phrase_of, pressed, tremolo, trill }
+import ./playing {
+  detached_notes, falling, held_keys, jasmine, march, phrase_of, stepping, tremolo, trill,
+}
 
-fn with_tool(scene: fn()) {
+pub fn with_tool(scene: fn()) {
   scenarios.run(main, autostart: false, files: [("night.log", "1 on C4\r\n2 off C4\r\n")], scene)
+}
+
+pub fn index_for(input: Str) -> Text {
+  outcome = run_command("", input: input)
+  expect outcome.exit_code == 0
+  outcome.stdout
+}
+
+pub fn take_from(input: Str, options: Str) -> Text {
+  outcome = run_command("--take {options}", input: input)
+  expect outcome.exit_code == 0 and outcome.stderr == ""
+  outcome.stdout
+}
+
+// Returns what follows the mark in each line that has it.
+pub fn all_after(mark: Str, text: Str) -> List<Text> {
+  text.lines().filter_map(line => "{try line.cut_text(mark).1}")
 }
 
 test "reads a file or standard input" with scenarios {
@@ -177,17 +198,6 @@ test "a reader that goes away ends the tool with 141" with scenarios {
   })
 }
 
-fn index_for(input: Str) -> Text {
-  outcome = run_command("", input: input)
-  expect outcome.exit_code == 0
-  outcome.stdout
-}
-
-// Returns what follows the mark in each line that has it.
-fn all_after(mark: Str, text: Str) -> List<Text> {
-  text.lines().filter_map(line => "{try line.cut_text(mark).1}")
-}
-
 test "any log's notes are printed once each, and its guesses are marked" (moves: List<(Wait, Move)>)
     with scenarios {
   night = log_of_moves(moves)
@@ -265,7 +275,6 @@ test "starting later is one difference" with scenarios {
 
 const two_octaves = "C2:.1 D2:.1 E2:.1 G2:.1 A2:.1 C3:.1 D3:.1 E3:.1 G3:.1 A3:.1"
 const three_octaves = "{two_octaves} C4:.1 D4:.1 E4:.1 G4:.1 A4:.1"
-const falling = "D5:1.5 C5:.5 A4 G4:.5 E4:.5 G4 D4:.5 C4:.5 D4:2"
 
 test "two tunes after the same sweep are two ideas" with scenarios {
   input = detached_log([(1000, "{two_octaves} {jasmine}"), (11_200, "{two_octaves} {falling}")])
@@ -392,11 +401,6 @@ test "a trill on the first note is no restart" with scenarios {
 }
 
 const sketch = "E4 G4 A4 C5 A4 G4 D4 E4"
-
-// Holds each of the keys from one time to another.
-fn held_keys(keys: [(Str, Int, Int)]) -> List<notes.Note> {
-  keys.map(((key, start, end)) => pressed(pitch.parse(key) else panic("not a key"), start, end))
-}
 
 test "a tune under a held high key is a take of that tune" with scenarios {
   played = detached_notes(sketch, 1000)
@@ -559,326 +563,6 @@ test "a bass note keeps its place by its share of a lingering note" with scenari
   })
 }
 
-fn with_breath(input: Str, options: Str = "") -> Text {
-  outcome = run_command("--breath 400ms {options}", input: input)
-  expect outcome.exit_code == 0
-  outcome.stdout
-}
-
-test "--breath is read and refused as --pause is" with scenarios {
-  with_tool(() => {
-    time = each("0ms", "999us", "soon", "400")
-    refusal = run_command("--pause {time} night.log")
-    expect refusal.exit_code == 2
-    expect run_command("--breath {time} night.log")
-      == CommandResult { exit_code: 2, stderr: refusal.stderr.replace("--pause", "--breath") }
-    expect run_command("--breath 0ms night.log").stderr.contains("at least 1ms")
-    expect run_command("--breath 1m night.log") == run_command("night.log")
-  })
-}
-
-test "--breath parts a false start and three takes" with scenarios {
-  played = detached_notes("E4 E4:.5 G4:.5 A4:.5", 1000)
-    + detached_notes(jasmine, 2950)
-    + detached_notes(jasmine, 7650, shift: 2)
-    + detached_notes(jasmine, 12_350, shift: 2, beat: 400)
-  with_tool(() => {
-    expect index_for(log_of_notes(played)).starts_with("1 idea in 1 phrase, from 37 notes.\n\n")
-    expect with_breath(log_of_notes(played)) == """
-      1 idea in 4 phrases, from 37 notes.
-      Cut at 3 breaths.
-
-      Idea 1: E4 E4 G4 A4 C5 C5 A4 G4 G4 A4 G4
-        0:00:01  false start, 4 notes from line 1
-                   E4 E4 G4 A4
-        0:00:02  take 1, 11 notes from line 9
-                   after a breath
-        0:00:07  take 2, 11 notes from line 31
-                   after a breath
-                   up 2 semitones, same tempo, same notes and rhythm
-        0:00:12  take 3, 11 notes from line 53
-                   after a breath
-                   same key, 25% faster, same notes and rhythm
-
-      """
-  })
-}
-
-test "with --breath, a tune keeps its own rests" with scenarios {
-  second_line = "G4 G4 G4 E4:.5 G4:.5 A4 A4 G4:2"
-  played = detached_notes(jasmine, 1000)
-    + detached_notes(second_line, 6000)
-    + detached_notes(jasmine, 10_500, shift: 5)
-    + detached_notes(second_line, 15_500, shift: 5)
-    + detached_notes(falling, 20_000)
-    + detached_notes(falling, 24_500)
-  with_tool(() => {
-    expect with_breath(log_of_notes(played)) == """
-      2 ideas in 4 phrases, from 56 notes.
-      Cut at 3 breaths.
-
-      Idea 1: E4 E4 G4 A4 C5 C5 A4 G4 G4 A4 G4 G4 and 7 more
-        0:00:01  take 1, 19 notes from line 1
-        0:00:10  take 2, 19 notes from line 39
-                   after a breath
-                   up 5 semitones, same tempo, same notes and rhythm
-
-      Idea 2: D5 C5 A4 G4 E4 G4 D4 C4 D4
-        0:00:20  take 1, 9 notes from line 77
-                   after a breath
-        0:00:24  take 2, 9 notes from line 95
-                   after a breath
-                   same key, same tempo, same notes and rhythm
-
-      """
-  })
-}
-
-test "a sweep or a held key doesn't hide that the tune starts again" with scenarios {
-  played = detached_notes(jasmine, 1000)
-    + detached_notes("C3 D3 E3 G3 A3 C4", 5600, beat: 80)
-    + detached_notes(jasmine, 6080)
-    + detached_notes(jasmine, 10_700)
-    + held_keys([("E6", 10_700, 14_700)])
-  with_tool(() => {
-    expect with_breath(log_of_notes(played)) == """
-      1 idea in 3 phrases, from 40 notes.
-      Cut at 2 breaths.
-
-      Idea 1: E4 E4 G4 A4 C5 C5 A4 G4 G4 A4 G4
-        0:00:01  take 1, 11 notes from line 1
-        0:00:05  take 2, 17 notes from line 23
-                   after a breath
-                   same key, same tempo
-                   adds an ornament at the start: C3 D3 E3 G3 A3 C4
-        0:00:10  take 3, 12 notes from line 57
-                   after a breath
-                   same key, same tempo
-                   drops an ornament at the start: C3 D3 E3 G3 A3 C4
-                   different notes in the accompaniment
-
-      """
-  })
-}
-
-test "a breath can follow a guessed ending, and a return can come before one" with scenarios {
-  played = detached_notes(jasmine, 1000)
-    + detached_notes(falling, 9000)
-    + detached_notes(falling, 13_600)
-    + detached_notes(jasmine, 22_000)
-    + detached_notes(jasmine, 26_600, shift: -2)
-  input = log_of_notes(played).replace("12.900 off D4\n", "")
-  with_tool(() => {
-    expect with_breath(input) == """
-      2 ideas in 5 phrases, from 51 notes.
-      Cut at 2 breaths.
-      Guessed 1 ending where the log has no release.
-
-      Idea 1: E4 E4 G4 A4 C5 C5 A4 G4 G4 A4 G4
-        0:00:01  take 1, 11 notes from line 1
-        0:00:22  take 2, 11 notes from line 58
-                   a return, 0:00:21 after the last take
-                   same key, same tempo, same notes and rhythm
-        0:00:26  take 3, 11 notes from line 80
-                   after a breath
-                   down 2 semitones, same tempo, same notes and rhythm
-
-      Idea 2: D5 C5 A4 G4 E4 G4 D4 C4 D4
-        0:00:09  take 1, 9 notes from line 23
-                   ending guessed for D4 on line 39
-        0:00:13  take 2, 9 notes from line 40
-                   after a breath
-                   same key, same tempo, same notes and rhythm
-
-      """
-  })
-}
-
-test "a false start can come after a breath" with scenarios {
-  played = detached_notes(march, 1000) + detached_notes("G4 C5 C5 D5", 7500)
-  with_tool(() => {
-    expect with_breath(log_of_notes(played)) == """
-      1 idea in 2 phrases, from 14 notes.
-      Cut at 1 breath.
-
-      Idea 1: G4 C5 C5 D5 E5 D5 G5 E5 D5 C5
-        0:00:01  take 1, 10 notes from line 1
-        0:00:07  false start, 4 notes from line 21
-                   after a breath
-                   G4 C5 C5 D5
-
-      """
-  })
-}
-
-// Returns how many notes `--notes` lists in each phrase. Only blank lines may differ from usual.
-fn sizes_with_breath(input: Str) -> List<Int> {
-  listing = with_breath(input, "--notes")
-  usual = run_command("--notes", input: input).stdout
-  expect listing.replace("\n\n", "\n") == usual.replace("\n\n", "\n")
-  listing.split_text("\n\n").map(block => block.count("line"))
-}
-
-fn motifs(starts: [Int]) -> List<notes.Note> {
-  starts.flat_map(start => detached_notes("C4 D4 G4 E4", start))
-}
-
-test "changing the pedal is a breath, but holding it or lifting it with the next note isn't"
-    with scenarios {
-  input = "0.900 pedal down\n{log_of_notes(motifs([1000]))}5.900 pedal up\n5.901 pedal down\n"
-    + log_of_notes(motifs([6000, 11_000, 16_000]))
-      .replace("11.000 on C4\n", "11.000 on C4\n11.000 pedal up\n11.100 pedal down\n")
-    + "18.000 pedal up\n"
-  with_tool(() => { expect sizes_with_breath(input) == [4, 12] })
-}
-
-test "a breath lasts the whole time, with no key down" with scenarios {
-  played = motifs([1000, 3350, 5699, 10_000, 12_700]) + held_keys([("C2", 10_000, 12_400)])
-  with_tool(() => { expect sizes_with_breath(log_of_notes(played)) == [4, 8, 9] })
-}
-
-// Plays a tune twice, with some single notes between that are each a stretch.
-fn twice_around(single_notes: Int, start: Int) -> List<notes.Note> {
-  detached_notes("C4 D4 G4", start)
-    + List.filled_by(single_notes, n => detached_notes("A3", start + 2000 + n * 1000)).flatten()
-    + detached_notes("C4 D4 G4", start + 2000 + single_notes * 1000)
-}
-
-test "a tune is heard to start again after seven other stretches, but not eight" with scenarios {
-  with_tool(() => {
-    expect sizes_with_breath(log_of_notes(twice_around(7, 1000) + twice_around(8, 15_000)))
-      == [10, 3, 14]
-  })
-}
-
-// Makes a log from its lines, where a semicolon ends one too.
-fn lines(text: Str) -> Text { "{text.replace("; ", "\n")}\n" }
-
-fn take_from(input: Str, options: Str) -> Text {
-  outcome = run_command("--take {options}", input: input)
-  expect outcome.exit_code == 0 and outcome.stderr == ""
-  outcome.stdout
-}
-
-const two_takes = lines("""
-  1.000 on E4; 1.450 off E4; 1.500 on G4; 1.950 off G4; 2.000 on A4; 2.450 off A4; 2.500 on C5
-  3.400 off C5; 1:10.25 on 66 80 # try it higher; 1:10.7 on 66 0; 1:10.75 on A4 72; 1:11 off C2
-  1:11.2 off A4; 1:11.25 on B4; 1:11.7 off 71 40; 1:11.75 on D5 90; 1:12.65 off D5
-  """)
-
-test "--take prints one take in the log's own form" with scenarios {
-  with_tool(() => {
-    expect take_from(two_takes, each("1.2", "01.002")) == lines("""
-      0.000 on F#4; 0.450 off F#4; 0.500 on A4; 0.950 off A4; 1.000 on B4; 1.450 off B4
-      1.500 on D5; 2.400 off D5
-      """)
-  })
-}
-
-test "--take doesn't count a false start, and keeps the accompaniment" with scenarios {
-  played = detached_notes("E4 E4:.5 G4:.5", 1000)
-    + detached_notes("E4 E4:.5 G4:.5 A4:.5 C5:.5 A4:2", 5000)
-    + detached_notes("C2", 10_500)
-    + detached_notes("D5:.5 G4:.5 D4:2 F4 B4", 14_000)
-  input = log_of_notes(played) + lines("""
-    40 on E4; 40 on C3; 40.5 off E4; 40.5 on E4; 40.75 on G4; 40.75 off E4; 41 off G4; 41 on A4
-    41.25 off A4; 41.25 on C5; 41.5 off C5; 41.5 on A4; 42.4 off A4; 42.6 off C3
-    """)
-  with_tool(() => {
-    expect take_from(input, "1.2") == lines("""
-      0.000 on E4; 0.000 on C3; 0.500 off E4; 0.500 on E4; 0.750 on G4; 0.750 off E4; 1.000 off G4
-      1.000 on A4; 1.250 off A4; 1.250 on C5; 1.500 off C5; 1.500 on A4; 2.400 off A4; 2.600 off C3
-      """)
-
-    // The false start and the fragment are no one's take.
-    expect run_command("--take {each("1.3", "3.1")}", input: input).exit_code == 2
-  })
-}
-
-test "--take prints the pedal's changes, and lifts it at the end" with scenarios {
-  input = lines("""
-    2 pedal down; 3 pedal up; 5 on Db4; 5.05 pedal 30; 5.1 pedal 70; 5.2 pedal 127; 5.4 off Db4
-    5.5 on D#4; 5.9 off D#4; 6 on F4; 6.02 pedal 63; 6.15 pedal down; 6.4 off F4; 6.5 on G#4
-    7.4 off G#4; 9 pedal up
-    """)
-  with_tool(() => {
-    expect take_from(input, "1.1") == lines("""
-      0.000 on C#4; 0.100 pedal down; 0.400 off C#4; 0.500 on Eb4; 0.900 off Eb4; 1.000 on F4
-      1.020 pedal up; 1.150 pedal down; 1.400 off F4; 1.500 on Ab4; 2.400 off Ab4; 2.400 pedal up
-      """)
-  })
-}
-
-test "--take has the index's numbers for the same --pause and --breath" with scenarios {
-  tune = "E4 G4 A4 C5:2"
-  input = log_of_notes(
-    detached_notes(tune, 1000)
-      + detached_notes(tune, 4100, shift: 2)
-      + detached_notes(tune, 7200, shift: 5, beat: 400)
-  )
-  with_tool(() => {
-    expect take_from(input, "1.3 {each("--breath", "--pause")} 400ms") == lines("""
-      0.000 on A4; 0.360 off A4; 0.400 on C5; 0.760 off C5; 0.800 on D5; 1.160 off D5; 1.200 on F5
-      1.920 off F5
-      """)
-    expect run_command("--take 1.3", input: input)
-      == CommandResult { exit_code: 2, stderr: "takes: the index has no take 1.3\n" }
-  })
-}
-
-test "--take 2.10 is the tenth take, and not the first" with scenarios {
-  tries = List.filled_by(11, n => detached_notes("C4 D4 G4:2", 6500 + n * 5000, shift: n))
-  input = log_of_notes(detached_notes("D5:.5 G4:.5 D4:2 F4 B4", 1000) + tries.flatten())
-  with_tool(() => {
-    expect take_from(input, "2.10")
-      == lines("0.000 on A4; 0.450 off A4; 0.500 on B4; 0.950 off B4; 1.000 on E5; 1.900 off E5")
-  })
-}
-
-test "a take that the index doesn't have is named as it was given" with scenarios {
-  name = each("1.3", "2.1", "01.020", "1.99999999999999999999", "99999999999999999999.1")
-  with_tool(() => {
-    expect run_command("--take {name}", input: each(two_takes, ""))
-      == CommandResult { exit_code: 2, stderr: "takes: the index has no take {name}\n" }
-  })
-}
-
-test "a wrong --take is refused before the log is read" with scenarios {
-  value = each("1", "1.", ".1", "0.1", "1.00", "1.1.1", "-1.1", "+1.1", "1,1", "1.a", "1.1 --notes")
-  with_tool(() => {
-    outcome = run_command("--take {value}", input: each(two_takes, "not a log"))
-    expect outcome.exit_code == 2 and outcome.stdout == "" and outcome.stderr.contains("--take")
-  })
-}
-
-test "--take prints whichever take the index lists under those numbers" (
-  choices: List<(Bool, Bool)>,
-) with scenarios {
-  // Each phrase is in its own key, and is one of two tunes, whole or broken off.
-  played = List.filled_by(min(choices.size, 8), at => {
-    (is_march, is_whole) = choices[at]
-    words = (if is_march { march } else { jasmine }).words().list()
-    phrase_of(words.first_items(if is_whole { words.size } else { 3 }).join(" "), shift: at)
-  })
-
-  input = log_of_phrases(played)
-  with_tool(() => {
-    for idea, section in index_for(input).split_text("\n\nIdea ").list()[1..] {
-      listed = all_after("  take ", section)
-      for at, entry in listed {
-        line = entry.cut_last(' ').1?.to_int() else panic("no line")
-        phrase = played[playing_at(input.lines()[line - 1])]
-        expect take_from(input, "{idea + 1}.{at + 1}") == log_of_notes(phrase.notes)
-      }
-
-      expect run_command("--take {idea + 1}.{listed.size + 1}", input: input).exit_code == 2
-    }
-  })
-}
-
-// Returns which of `log_of_phrases`'s phrases this line is in.
-fn playing_at(line: Str) -> Int { (line.cut('.').0.to_int() else panic("no time")) / 30 }
-
 const climbing = "E4 G4 A4 C5:.5 D5:.5 E5:2 G5 E5:.5 D5:.5 C5 D5 C5:2"
 const sinking = "E4 G4 A4 D4:2 C4:.5 A3:.5 G3 A3:1.5 C4:.5 G3 E3 G3:2"
 
@@ -920,8 +604,6 @@ test "an opening that's tried four times running doesn't join two tunes" with sc
     expect take_from(input, "2.1") == log_of_notes(detached_notes(sinking, 0))
   })
 }
-
-const stepping = "D5 C5 A4 G4 E4 G4 D4 C4"
 
 test "a single playing is a take, after one that played the tune twice" with scenarios {
   input = log_of_notes(
@@ -1258,7 +940,7 @@ test "breaking off in the run before the first take is a false start" with scena
 }
 
 test "a log with comments, clock times and every repair gets its index" with scenarios {
-  night = lines("""
+  night = log_of_lines("""
     # warming up; 0:59 off C4; 1:00 on 64 80; 1:00.45 on 64 0; 1:00.5 on G#4  # its release is lost
     1:01 on Bb4; 1:01.45 off A#4; 1:01.5 pedal 64; 1:01.5 on Db5; 1:02.4 off C#5; 1:00:00 on E4
     1:00:00.5 off E4
@@ -1289,7 +971,7 @@ test "a time that goes back by a millisecond stops the run" with scenarios {
 }
 
 test "a silence has to last the whole --pause, after the pedal comes up" with scenarios {
-  input = lines("""
+  input = log_of_lines("""
     1 on C4; 1.5 off C4; 4.499 on D4; 4.6 pedal down; 5 off D4; 20 on E4; 20.5 off E4; 21 pedal up
     24 on G4; 24.5 off G4
     """)
@@ -1399,18 +1081,5 @@ test "a stumble is a take if it's too early or too long for a false start" with 
                    leaves out B4 F#4 E4 F#4 A4 D4 at the end
 
       """
-  })
-}
-
-test "--take opens with a pedal that's down, and marks a guessed ending" with scenarios {
-  input = lines("""
-    9 pedal down; 10 on E4 70; 10.4 off E4; 10.5 on G4 72; 11 on A4 75; 11.4 off A4; 11.5 on C5 80
-    11.9 off C5; 15 pedal up
-    """)
-  with_tool(() => {
-    expect take_from(input, "1.1") == lines("""
-      0.000 pedal down; 0.000 on E4; 0.400 off E4; 0.500 on G4; 0.900 off G4 # ending guessed
-      1.000 on A4; 1.400 off A4; 1.500 on C5; 1.900 off C5; 1.900 pedal up
-      """)
   })
 }

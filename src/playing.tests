@@ -10,10 +10,12 @@ import ./pitch
 // `length` is the milliseconds until the next note.
 pub data Tone { key: Int, length: Int }
 
-// The opening of "Jasmine Flower", and two other tunes on the same five notes.
+// The opening of "Jasmine Flower", and some other tunes on the same five notes.
 pub const jasmine = "E4 E4:.5 G4:.5 A4:.5 C5:.5 C5:.5 A4:.5 G4 G4:.5 A4:.5 G4:2"
 pub const river = "D5:1.5 C5:.5 A4 G4 E4:.5 G4:.5 D4 C4 D4:2"
 pub const march = "G4 C5 C5 D5 E5:2 D5 G5 E5 D5 C5:2"
+pub const falling = "D5:1.5 C5:.5 A4 G4:.5 E4:.5 G4 D4:.5 C4:.5 D4:2"
+pub const stepping = "D5 C5 A4 G4 E4 G4 D4 C4"
 
 // Reads a tune such as "D4 E4:0.5 G4:2", where a note lasts one beat unless it says otherwise.
 fn tones_of(tune: Str, beat: Int) -> List<Tone> {
@@ -123,6 +125,11 @@ pub fn detached_notes(tune: Str, start: Int, shift: Int = 0, beat: Int = 500) ->
 
 pub fn pressed(key: Int, start: Int, end: Int) -> Note {
   Note { key, start, end, is_guessed: false, line: 1 }
+}
+
+// Holds each of the keys from one time to another.
+pub fn held_keys(keys: [(Str, Int, Int)]) -> List<Note> {
+  keys.map(((key, start, end)) => pressed(pitch.parse(key) else panic("not a key"), start, end))
 }
 
 // Plays the notes of both hands as one phrase.
