@@ -2,9 +2,7 @@ import random
 import ./logs { log_of }
 import ./notes
 import ./phrases { Phrase }
-import ./playing {
-  AnyTune, Beats, Degree, falling, march, over_bass, phrase_of, pressed, together, tune_of,
-}
+import ./playing { AnyTune, Beats, Degree, march, over_bass, phrase_of, pressed, together, tune_of }
 
 // The second take is a tone higher and a quarter faster, which shouldn't show up as anything else.
 fn compare(before: Str, after: Str) -> Differences {
