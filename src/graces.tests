@@ -1,4 +1,6 @@
-import ./playing { phrase_of }
+import random
+import ./playing { Tone, invent, moved, night_of, phrase_of, unlike_tunes, with_slip }
+import ./summaries { ideas_of }
 
 // Lists the positions of the graces in a tune whose lengths are in milliseconds.
 fn graces_in(tune: Str) -> List<Int> {
@@ -30,4 +32,77 @@ test "a note starts where it would have without its grace, on the beat or before
   ).notes
   expect left_without(top, [false, true, false, false, false]).map(note => note.start)
     == [0, 500, 750, 1000]
+}
+
+type GraceLength = Int where 30 <= it <= 90
+type ShortTune = Int where 4 <= it <= 12
+
+// A grace is a step or two from its note, and takes its time from that or from the one before.
+fn with_graces(edit rng: random.Rng, tune: [Tone], length: Int) -> List<Tone> {
+  (is_on_beat, rarity) = (rng.below(2) == 0, 1 + rng.below(2))
+  var graced = List<Tone>()
+  for tone in tune {
+    if rng.below(rarity) > 0 {
+      graced.push(tone)
+      continue
+    }
+
+    if not is_on_beat and graced.size > 0 { graced[graced.size - 1].length -= length }
+    graced.push(Tone { key: tone.key + [-2, 2, 3][rng.below(3)], length })
+    graced.push(Tone {
+      ..tone,
+      length: if is_on_beat { tone.length - length } else { tone.length },
+    })
+  }
+
+  graced
+}
+
+test "a take that's a return without its graces is one with them, whichever takes have them" (
+  size: ShortTune,
+  length: GraceLength,
+  seed: u64,
+) {
+  expect_graced_returns(size, length, seed)
+}
+
+test "a return with a slip, which only matches by its beats, is still one with graces" {
+  expect_graced_returns(9, 30, u64.max_value())
+}
+
+fn expect_graced_returns(size: Int, length: Int, seed: u64) {
+  var rng = random.new(seed)
+  [tune, other] = unlike_tunes(edit rng, 2, size) else panic("two were asked for")
+  for again in [moved(tune, 0), moved(tune, 2, 120), with_slip(edit rng, tune)] {
+    if ideas_of(night_of([tune, other, other, other, again]))[4] != 0 { continue }
+    (first, last) = (with_graces(edit rng, tune, length), with_graces(edit rng, again, length))
+    for (before, after) in [(tune, last), (first, again), (first, last)] {
+      expect ideas_of(night_of([before, other, other, other, after]))[4] == 0
+    }
+  }
+}
+
+test "tunes that begin alike aren't one idea for having the same graces" (
+  length: GraceLength,
+  seed: u64,
+) {
+  var rng = random.new(seed)
+  opening = invent(edit rng, 5).map(tone => Tone { ..tone, length: 500 })
+  endings =
+    [[80, 73, 78, 85], [49, 54, 46, 42]].map(keys => keys.map(key => Tone { key, length: 500 }))
+  graced = with_graces(edit rng, opening, length)
+  expect ideas_of(night_of(endings.map(ending => graced + ending)))
+    == ideas_of(night_of(endings.map(ending => opening + ending)))
+}
+
+test "a tune stays one idea when it's played so fast that its short notes are graces" (seed: u64) {
+  var rng = random.new(seed)
+  tune = invent(edit rng, 10)
+  slow = List.filled_by(tune.size, at => Tone { ..tune[at], length: [750, 250][at % 2] })
+  slipped = with_slip(edit rng, moved(slow, 2))
+  fast = moved(slipped, 0, 35)
+
+  // A tune that only rocks between two keys may be lost by a slip, at any tempo.
+  if ideas_of(night_of([slow, slipped])) != [0, 0] { return }
+  expect ideas_of(night_of([slow, fast])) == [0, 0] and ideas_of(night_of([fast, slow])) == [0, 0]
 }

@@ -70,6 +70,21 @@ pub fn invent(edit rng: random.Rng, size: Int) -> List<Tone> {
   tune
 }
 
+// No key is played twice running, and the tune never rocks between two.
+pub fn plain_tune(edit rng: random.Rng, size: Int) -> List<Tone> {
+  loop {
+    tune = invent(edit rng, size)
+    keys = tune.map(tone => tone.key)
+    rocks = List.filled_by(size - 3, at => keys[at..at + 2] == keys[at + 2..at + 4]).has(true)
+    if not rocks { return moved(tune, 0, 160) }
+  }
+}
+
+// No other tune in the tests is like this one.
+pub fn other_tune() -> List<Tone> {
+  [40, 91, 45, 86, 38, 97, 51, 80, 33].map(key => Tone { key, length: 400 })
+}
+
 // An ornament leaves some doubt about the time of the notes beside it. That can tip two tunes that
 // all but match by chance, and these don't.
 pub fn are_unlike(a: [Tone], b: [Tone]) -> Bool {
