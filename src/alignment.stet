@@ -50,8 +50,8 @@ pub data Alignment { pairs: List<Pair>, shift: Int, score: F64 } where pairs.siz
 
 pub fn Alignment.last_pair(self) -> Pair { @pairs[@pairs.size - 1] }
 
-// How many times longer the second melody takes. It's a range, since a sweep may take its time from
-// the note before it, or add its own, or some of each. With no sweep, the two ends are the same.
+// How many times longer the second melody takes. It's a range, since a run may take its time from
+// the note before it, or add its own, or some of each. With no run, the two ends are the same.
 type Pace { least: F64, most: F64 }
 
 fn Pace.nearest(self, pace: F64) -> F64 { pace.clamp(@least, @most) }
@@ -236,8 +236,8 @@ fn Link.pace_for(self, step: Pace) -> Pace {
 fn Search.pace(self, from: Pair, to: Pair) -> Pace {
   (was, now) = (felt_time(@before, from.before, to.before), felt_time(@after, from.after, to.after))
   Pace {
-    least: (now - F64(@after.time_swept(from.after, to.after))) / was,
-    most: now / (was - F64(@before.time_swept(from.before, to.before))),
+    least: (now - F64(@after.time_in_runs(from.after, to.after))) / was,
+    most: now / (was - F64(@before.time_in_runs(from.before, to.before))),
   }
 }
 

@@ -40,7 +40,7 @@ fn find_in(tune: Outline, decorated: Melody) -> Alignment? {
     else panic("an outline has notes")
   search = Search { tune, whole: decorated, decorated: decorated.played, longest }
 
-  // The tune may also start after a sweep.
+  // The tune may also start after a run.
   var firsts = List.filled_by(longest_lead_in + 1, at => at)
   firsts.push_unique(decorated.plain.positions[0])
   firsts

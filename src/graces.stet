@@ -31,7 +31,7 @@ pub fn find(top: [Note], parts: [Part]) -> List<Bool> {
     }
 
     ends_ornament = from > 0
-      and parts[from - 1] is :sweep | :trill
+      and parts[from - 1] is :run | :trill
       and not is_clearly_longer(lengths[from - 1], lengths[from])
     if main - from < shortest_ornament
         and not ends_ornament

@@ -118,7 +118,7 @@ pub fn compare_tunes(model: Melody, attempt: Melody, distance: Distance) -> Matc
 // This leaves in sweeps, flourishes and graces. Those that both takes have score nothing, and most
 // of the other notes have to agree.
 fn compare_with_quick_notes(model: Melody, attempt: Melody, distance: Distance) -> Match? {
-  (was, now) = (model.with_sweeps, attempt.with_sweeps)
+  (was, now) = (model.with_runs, attempt.with_runs)
   (was_tune, now_tune) = (model.ungraced().plain.size(), attempt.ungraced().plain.size())
   if was.size() == was_tune and now.size() == now_tune { return none }
   found = align(was, now)

@@ -17,13 +17,13 @@ const hand_span = 12
 
 // The melody has one note at a time. `played` is all of it, and `plain` leaves out its ornaments,
 // apart from graces. `bare` also leaves out repeated notes, since a tremolo runs those together.
-// `with_sweeps` is `plain` with its sweeps and flourishes, which may be the tune in a slower take.
+// `with_runs` is `plain` with its sweeps and flourishes, which may be the tune in a slower take.
 pub type Melody {
   pub readonly phrase: Phrase,
   pub readonly played: Outline,
   pub readonly plain: Outline,
   pub readonly bare: Outline,
-  pub readonly with_sweeps: Outline,
+  pub readonly with_runs: Outline,
   pub readonly accompaniment: List<Note>,  // all the other notes
   pub readonly has_quick_strokes: Bool,
   pub readonly may_have_tremolo: Bool,  // even a slow one
@@ -43,11 +43,11 @@ pub type Melody {
       or ornaments.is_later_in_trill(@played.notes, at)
   }
 
-  // It does leave out those that were found, unless a sweep or a trill is all the tune that there
+  // It does leave out those that were found, unless a run or a trill is all the tune that there
   // is.
   claim @parts.size == @played.size() and every at in @plain.positions {
     if @parts[at].is_ornament {
-      @parts[at] is :sweep | :trill and @parts.count(role => not role.is_ornament) < 3
+      @parts[at] is :run | :trill and @parts.count(role => not role.is_ornament) < 3
     }
   }
 
@@ -111,18 +111,17 @@ fn Melody.of_voices(phrase: Phrase, top: [Note], accompaniment: [Note]) -> Melod
   parts = ornaments.find_parts(top)
 
   // With too few other notes for a tune, a quick run or a trill is the tune.
-  is_run = parts.count(role => not role.is_ornament) < fewest_notes
-  is_plain = parts.map(role => not role.is_ornament or (role is :sweep | :trill and is_run))
+  has_no_tune = parts.count(role => not role.is_ornament) < fewest_notes
+  is_plain = parts.map(role => not role.is_ornament or (role is :run | :trill and has_no_tune))
   has_quick_strokes = parts.count(role => role is :stroke | :restrike) > 1
   Melody {
     phrase,
     played: Outline(top, parts, _ => true),
     plain: Outline(top, parts, at => is_plain[at]),
     bare: Outline(top, parts, at => {
-      is_plain[at]
-        and (at == 0 or top[at - 1].key != top[at].key or parts[at - 1] is :sweep | :trill)
+      is_plain[at] and (at == 0 or top[at - 1].key != top[at].key or parts[at - 1] is :run | :trill)
     }),
-    with_sweeps: Outline(top, parts, at => is_plain[at] or parts[at] == :sweep),
+    with_runs: Outline(top, parts, at => is_plain[at] or parts[at] == :run),
     accompaniment,
     has_quick_strokes,
     may_have_tremolo: has_quick_strokes or has_slow_strokes(top, parts),
@@ -132,9 +131,9 @@ fn Melody.of_voices(phrase: Phrase, top: [Note], accompaniment: [Note]) -> Melod
   }
 }
 
-// A sweep that lands on a key, or sets off from it, isn't one of its strokes.
+// A run that lands on a key, or sets off from it, isn't one of its strokes.
 fn has_slow_strokes(top: [Note], parts: [Part]) -> Bool {
-  keys = List.filled_by(top.size, at => (top[at].key, parts[at] == :sweep))
+  keys = List.filled_by(top.size, at => (top[at].key, parts[at] == :run))
   keys.chunks_by(key => key).any(row => row.size >= slow_tremolo_strokes)
 }
 
@@ -188,13 +187,13 @@ pub fn Melody.is_stroke(self, at: Int) -> Bool { @parts[at] == :stroke }
 pub fn Melody.is_trill(self, at: Int) -> Bool { @parts[at] is :partner | :trill }
 pub fn Melody.is_restrike(self, at: Int) -> Bool { @parts[at] == :restrike }
 pub fn Melody.has_restrike(self, from: Int, to: Int) -> Bool { @parts[from..to].has(:restrike) }
-pub fn Melody.has_sweep(self, from: Int, to: Int) -> Bool { @parts[from..to].has(:sweep) }
+pub fn Melody.has_run(self, from: Int, to: Int) -> Bool { @parts[from..to].has(:run) }
 
-// Returns how many notes in a row repeat the key at `from`, before the position `to`. A sweep that
+// Returns how many notes in a row repeat the key at `from`, before the position `to`. A run that
 // sets off from that key doesn't repeat it.
 pub fn Melody.repeats(self, from: Int, to: Int) -> Int {
   for at in from + 1..to {
-    if @played.key(at) != @played.key(from) or @parts[at] == :sweep { return at - from - 1 }
+    if @played.key(at) != @played.key(from) or @parts[at] == :run { return at - from - 1 }
   }
 
   to - from - 1

@@ -24,12 +24,13 @@ const fingers = 5
 // A tremolo's first stroke belongs to the tune, and `stroke` is each of the others. A `restrike`
 // may be either, since there are too few in a row to tell without another take.
 // A trill may start on either of its keys, so the outline keeps its first note and that note's
-// `partner`. The rest are `trill`. A flourish is a `sweep` that needn't all rise or all fall.
+// `partner`. The rest are `trill`. A `run` is a sweep, or a flourish, which needn't all rise or all
+// fall.
 pub table Part | is_ornament: Bool {
   tune         | false
   restrike     | false
   stroke       | true
-  sweep        | true
+  run          | true
   partner      | false
   trill        | true
 }
@@ -39,7 +40,7 @@ pub fn find_parts(top: [Note]) -> List<Part> {
   claim result.size == top.size
   claim every at, role in result {
     (if role == :stroke { is_later_stroke(top, at) })
-      and (if role == :sweep { is_in_sweep(top, at) or is_in_flourish(top, at) })
+      and (if role == :run { is_in_sweep(top, at) or is_in_flourish(top, at) })
       and (if role == :trill { is_later_in_trill(top, at) })
   }
 
@@ -64,7 +65,7 @@ pub fn find_parts(top: [Note]) -> List<Part> {
 
   is_florid = find_flourishes(top, is_single, main_length(whole_notes))
   for at, is_swept in find_sweeps(top, is_quick) {
-    if is_swept or is_florid[at] { parts[at] = :sweep }
+    if is_swept or is_florid[at] { parts[at] = :run }
   }
 
   parts
@@ -78,7 +79,7 @@ pub spec fn is_later_stroke(top: [Note], at: Int) -> Bool {
 pub spec fn is_in_sweep(top: [Note], at: Int) -> Bool {
   any from: Int, to: Int {
     from <= at < to
-      and is_run(top, from, to)
+      and has_sweep_shape(top, from, to)
       and every n in from..to { (top.get(n + 1)?.start else top[n].end) - top[n].start < 250 }
   }
 }
@@ -118,7 +119,7 @@ spec fn are_strokes(top: [Note], from: Int, to: Int, limit: Int) -> Bool {
   }
 }
 
-spec fn is_run(top: [Note], from: Int, to: Int) -> Bool {
+spec fn has_sweep_shape(top: [Note], from: Int, to: Int) -> Bool {
   to - from >= (if from == 0 { 3 } else { 5 })
     and (moves(top, from, to, 1) or moves(top, from, to, -1))
 }
@@ -218,7 +219,7 @@ fn is_flurry(lengths: [Int]) -> Bool {
 
 // Marks each long enough row of quick notes that all rise or all fall.
 fn find_sweeps(top: [Note], is_quick: [Bool]) -> List<Bool> {
-  claim marks_quick_runs(result, top, is_quick)
+  claim marks_sweeps(result, top, is_quick)
 
   var is_swept = List.filled(top.size, false)
   for direction in [1, -1] {
@@ -241,12 +242,12 @@ fn find_sweeps(top: [Note], is_quick: [Bool]) -> List<Bool> {
   is_swept
 }
 
-spec fn marks_quick_runs(marks: [Bool], top: [Note], is_quick: [Bool]) -> Bool {
+spec fn marks_sweeps(marks: [Bool], top: [Note], is_quick: [Bool]) -> Bool {
   marks.size == top.size and every at, is_marked in marks {
     if is_marked {
       any from: Int, to: Int {
         from <= at < to
-          and is_run(top, from, to)
+          and has_sweep_shape(top, from, to)
           and every n in from..to { is_quick.get(n) == true }
       }
     }

@@ -63,8 +63,8 @@ test "a sweep is five notes under 250 ms and 45% of the usual one, or three at t
   )
   sweep = List.filled_by(size, n => "{40 + n}:{gap}").join(" ")
   tune = "C4:{usual} G4:{usual} E4:{usual} A4:{usual} ".repeat(2)
-  expect count_of(:sweep, "{tune} {sweep} {tune}") == inside
-  expect count_of(:sweep, "{sweep} {tune}") == opening
+  expect count_of(:run, "{tune} {sweep} {tune}") == inside
+  expect count_of(:run, "{sweep} {tune}") == opening
 }
 
 test "any sweep into any tune is one ornament of the same idea" (tones: Tune, sweep: Sweep) {
@@ -593,11 +593,11 @@ test "a flourish is five even notes, six to the second, among much longer ones" 
   )
   figure = List.filled_by(lengths.size, n => "{[48, 55, 52, 60, 55][n]}:{lengths[n]}").join(" ")
   tune = "C5:{main} G4:{main} E5:{main} A4:{main}"
-  expect count_of(:sweep, "{tune} {figure} {tune}") == count
+  expect count_of(:run, "{tune} {figure} {tune}") == count
 }
 
 test "a tune whose quick notes are each struck twice is no flourish" {
-  expect count_of(:sweep, "C4:900 G4:900 {"E4:120 E4:120 A4:120 A4:120 D4:120 D4:120"} C4:900") == 0
+  expect count_of(:run, "C4:900 G4:900 {"E4:120 E4:120 A4:120 A4:120 D4:120 D4:120"} C4:900") == 0
 }
 
 type StrokeCount = Int where 5 <= it <= 24

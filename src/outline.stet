@@ -14,7 +14,7 @@ pub type Outline {
   pub readonly pulse: F64,            // the usual time from one note to the next, in milliseconds
   pub readonly last_of_tune: Int,     // the last note, unless that's a trill's second key
   weight_before: List<F64>,           // a running total, with one more item than `notes`
-  swept_before: List<Int>,            // a running total of the time in sweeps that were left out
+  run_time_before: List<Int>,         // a running total of the time in runs that were left out
 } where notes.size > 0
 
 pub fn Outline.new(top: [Note], parts: [Part], keeps: fn(Int) -> Bool) -> Outline {
@@ -35,7 +35,7 @@ pub fn Outline.new(top: [Note], parts: [Part], keeps: fn(Int) -> Bool) -> Outlin
     pulse: pulse_of(of_tune.map(n => kept[n])),
     last_of_tune: of_tune[of_tune.size - 1],
     weight_before: running_weights(kept, is_spare),
-    swept_before: running_sweep_times(top, parts, positions),
+    run_time_before: running_time_in_runs(top, parts, positions),
   }
 }
 
@@ -48,11 +48,11 @@ pub spec fn Outline.is_drawn_from(self, top: [Note]) -> Bool {
     }
 }
 
-fn running_sweep_times(top: [Note], parts: [Part], kept: [Int]) -> List<Int> {
+fn running_time_in_runs(top: [Note], parts: [Part], kept: [Int]) -> List<Int> {
   var totals: List<Int> = [0], total = 0
   for n in 1..kept.size {
     for at in kept[n - 1] + 1..kept[n] {
-      if parts[at] == :sweep { total += top[at + 1].start - top[at].start }
+      if parts[at] == :run { total += top[at + 1].start - top[at].start }
     }
 
     totals.push(total)
@@ -87,7 +87,7 @@ pub fn Outline.part(self, from: Int, to: Int) -> Outline {
     pulse: pulse_of(@notes[from..to]),
     last_of_tune: min(@last_of_tune, to - 1) - from,
     weight_before: @weight_before[from..=to],
-    swept_before: @swept_before[from..to],
+    run_time_before: @run_time_before[from..to],
   }
 }
 
@@ -103,9 +103,9 @@ pub fn Outline.time_between(self, from: Int, to: Int) -> Int {
   @notes[to].start - @notes[from].start
 }
 
-// How many of those milliseconds go to sweeps that this outline leaves out.
-pub fn Outline.time_swept(self, from: Int, to: Int) -> Int {
-  @swept_before[to] - @swept_before[from]
+// How many of those milliseconds go to sweeps and flourishes that this outline leaves out.
+pub fn Outline.time_in_runs(self, from: Int, to: Int) -> Int {
+  @run_time_before[to] - @run_time_before[from]
 }
 
 pub fn Outline.keys(self) -> List<Int> { @notes.map(note => Int(note.key)) }

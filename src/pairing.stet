@@ -70,13 +70,13 @@ pub fn Pairing.scale(self, before: Melody, after: Melody) -> Scale {
   stretches = @stretches(before, after)
   steps = stretches[1..stretches.size - 1]
 
-  // A sweep may take time of its own.
-  unswept = steps.filter(step => {
-    not before.has_sweep(step.from.before + 1, step.to.before)
-      and not after.has_sweep(step.from.after + 1, step.to.after)
+  // A run may take time of its own.
+  without_runs = steps.filter(step => {
+    not before.has_run(step.from.before + 1, step.to.before)
+      and not after.has_run(step.from.after + 1, step.to.after)
   })
 
-  timed: [Stretch] = if unswept.is_empty() { steps } else { unswept }
+  timed: [Stretch] = if without_runs.is_empty() { steps } else { without_runs }
   times = timed
     .map(
       step => (

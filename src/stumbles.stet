@@ -25,12 +25,12 @@ pub fn find(attempt: Melody, whole: Melody) -> Stumble? {
 
   // A whole tune's last note may be the first of a sweep that the take has before that note.
   is_whole = whole.plain.steps() == attempt.plain.steps()
-  (stop, stop_with_runs) = (whole.plain.count_before(size), whole.with_sweeps.count_before(size))
+  (stop, stop_with_runs) = (whole.plain.count_before(size), whole.with_runs.count_before(size))
   reached = if is_whole { whole.plain.size() } else { stop }
   unplayed = whole.plain.size() - reached
   is_opening = not brevity.is_most_of(reached, whole.plain)
     and not brevity.is_played_twice(whole.plain, stop, 0, [stop])
-    and not brevity.is_played_twice(whole.with_sweeps, stop_with_runs, 0, [stop_with_runs])
+    and not brevity.is_played_twice(whole.with_runs, stop_with_runs, 0, [stop_with_runs])
 
   Stumble {
     reached,
@@ -58,7 +58,7 @@ pub fn tried_for(tunes: [Melody], at: Int) -> Int? {
 fn reaches_run(attempt: Melody, whole: Melody) -> Bool {
   var has_begun = false
   for at in 0..attempt.size() {
-    is_in_run = attempt.has_sweep(at, at + 1) or whole.has_sweep(at, at + 1)
+    is_in_run = attempt.has_run(at, at + 1) or whole.has_run(at, at + 1)
     if is_in_run and has_begun { return true }
     if not is_in_run { has_begun = true }
   }
