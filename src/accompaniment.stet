@@ -41,7 +41,7 @@ pub fn compare(before: Melody, after: Melody, found: Pairing) -> Change {
   if is_replay(before.phrase, after.phrase) { return :same }
 
   // An ornament that both takes begin with isn't paired, but no opening has come or gone.
-  (old_tune, new_tune) = (before.played.notes, after.played.notes)
+  (old_tune, new_tune) = (before.voice.played.notes, after.voice.played.notes)
   Pair { before: i, after: j } = found.pairs[0]
   is_opening_kept = have_same_keys(old_tune[..i], new_tune[..j], found.shift)
   was = accompaniment_from(before, if is_opening_kept { 0 } else { i }, after, found.shift)
@@ -54,7 +54,7 @@ pub fn compare(before: Melody, after: Melody, found: Pairing) -> Change {
     return :same
   }
 
-  tempo = found.scale(before, after)
+  tempo = found.scale(before.voice, after.voice)
   for at, note in was {
     if has_moved(old_tune, new_tune, tempo, note.start, now[at].start) { return :rhythm }
   }
@@ -168,7 +168,7 @@ fn is_reordered(was: [Note], now: [Note]) -> Bool {
 // take's, which is `shift` higher, those before its note at `first` are left out, since they came
 // with a listed opening. One that's held on stays, if the other take has it too.
 fn accompaniment_from(tune: Melody, first: Int, other: Melody, shift: Int) -> List<Note> {
-  begins = tune.played.notes[first].start
+  begins = tune.voice.played.notes[first].start
   var kept = List<Note>(), extra = tune.accompaniment.size - other.accompaniment.size
   for note in tune.accompaniment {
     is_dropped = extra > 0

@@ -2,7 +2,10 @@ import ./melody { Melody }
 import ./playing { AnyTune, jasmine, march, phrase_of, river, tune_of }
 
 fn align_tunes(before: Str, after: Str) -> Alignment {
-  align(Melody(phrase_of(before)).plain, Melody(phrase_of(after, shift: 5, beat: 380)).plain)
+  align(
+    Melody(phrase_of(before)).voice.plain,
+    Melody(phrase_of(after, shift: 5, beat: 380)).voice.plain,
+  )
 }
 
 // Returns the positions in `after` that the notes of `before` were found at.
@@ -13,13 +16,13 @@ fn found_at(before: Str, after: Str) -> List<Int> {
 test "a repeat in another key and tempo pairs every note" (tones: AnyTune) {
   found = align_tunes(tune_of(tones), tune_of(tones))
   expect found.shift == 5
-    and found.score > Melody(phrase_of(tune_of(tones))).plain.total_weight() - 0.01
+    and found.score > Melody(phrase_of(tune_of(tones))).voice.plain.total_weight() - 0.01
   expect found.pairs == List.filled_by(tones.size, at => Pair { before: at, after: at })
 }
 
 test "pairs are in order, and all the same interval apart" (first: AnyTune, second: AnyTune) {
   (before, after) =
-    (Melody(phrase_of(tune_of(first))).plain, Melody(phrase_of(tune_of(second))).plain)
+    (Melody(phrase_of(tune_of(first))).voice.plain, Melody(phrase_of(tune_of(second))).voice.plain)
   found = align(before, after)
   for at, pair in found.pairs {
     expect after.key(pair.after) - before.key(pair.before) == found.shift
@@ -35,7 +38,8 @@ test "rhythm tells a trill's notes from the note after it" {
   trill = "G4:.125 A4:.125 ".repeat(8)
   (held, trilled) =
     (Melody(phrase_of("C4 E4 G4:2 A4 C5")), Melody(phrase_of("C4 E4 {trill} A4 C5", 5, 380)))
-  expect align(held.played, trilled.played).pairs.map(pair => pair.after) == [0, 1, 2, 18, 19]
+  expect align(held.voice.played, trilled.voice.played).pairs.map(pair => pair.after)
+    == [0, 1, 2, 18, 19]
 }
 
 test "steps over changed notes, even the first" {

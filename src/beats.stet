@@ -3,9 +3,9 @@
 // `alignment` charges for each note that it skips, so it loses a tune that has more ornaments than
 // notes. This goes by time, and only answers for two whole takes that keep a steady tempo.
 import ./alignment { Alignment, Pair, longest_change, longest_ornament }
-import ./melody { Melody }
 import ./ornaments
 import ./outline { Outline }
+import ./voice { Voice }
 
 // The most notes that can be fitted after each of the tune's, and before its first.
 const most_fitted = 7
@@ -19,7 +19,7 @@ const least_score = 6.0
 
 // The pairs are positions in the whole melodies. Each scores a point, apart from the first, which
 // only sets the key. Notes between two pairs are free, unless the other take has some there too.
-pub fn align(before: Melody, after: Melody) -> Alignment? {
+pub fn align(before: Voice, after: Voice) -> Alignment? {
   added = find_in(before.plain, after)
   dropped = find_in(after.plain, before).map(found => Alignment {
     pairs: found.pairs.map(pair => Pair { before: pair.after, after: pair.before }),
@@ -32,9 +32,9 @@ pub fn align(before: Melody, after: Melody) -> Alignment? {
 
 // The tune's own notes can pass for part of a flourish or a trill, so `decorated` has every note of
 // the `whole` melody. `longest` is the tune's longest note, in milliseconds.
-type Search { tune: read Outline, whole: read Melody, decorated: read Outline, longest: Int }
+type Search { tune: read Outline, whole: read Voice, decorated: read Outline, longest: Int }
 
-fn find_in(tune: Outline, decorated: Melody) -> Alignment? {
+fn find_in(tune: Outline, decorated: Voice) -> Alignment? {
   if decorated.size() < tune.size() or tune.size() <= longest_lead_in { return none }
   longest = List.filled_by(tune.size(), at => ornaments.length_of(tune.notes, at)).max()
     else panic("an outline has notes")

@@ -17,7 +17,7 @@ pub fn is_short_for_filing(tune: Melody) -> Bool { are_few(tune.ungraced().main_
 
 // This decides whether a phrase gives up its number to a take that follows. Graces count here,
 // since they may be a fast tune's own notes.
-pub fn is_short_for_false_start(tune: Melody) -> Bool { are_few(tune.main_keys().size) }
+pub fn is_short_for_false_start(tune: Melody) -> Bool { are_few(tune.voice.main_keys().size) }
 
 // A run that's cut short isn't found to be an ornament, so a stumble's own count can be too high.
 // It's enough that it `reached` few of its take's notes.

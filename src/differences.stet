@@ -6,6 +6,7 @@ import ./alignment { Pair, misfit }
 import ./melody { Melody }
 import ./ornaments { sweep_share }
 import ./pairing { Pairing, Stretch, noticeable, same_tempo }
+import ./voice { Voice }
 
 pub type EditKind = ornament | restart | notes
 
@@ -25,19 +26,19 @@ pub data Differences {
 }
 
 // `pace` is how many times longer the new take is than the old one, beat for beat.
-type Comparison { before: read Melody, after: read Melody, shift: Int, pace: F64 }
+type Comparison { before: read Voice, after: read Voice, shift: Int, pace: F64 }
 
 pub spec fn Differences.are_true_of(self, before: Melody, after: Melody) -> Bool {
-  @turns(before, after) and @accompaniment.spares_replays(before, after)
+  @turns(before.voice, after.voice) and @accompaniment.spares_replays(before, after)
 }
 
 // Moving the old take by the shift, and then making each edit in turn, gives the new take's keys.
-spec fn Differences.turns(self, before: Melody, after: Melody) -> Bool {
+spec fn Differences.turns(self, before: Voice, after: Voice) -> Bool {
   edited(keys_of(before, @shift), @edits) == keys_of(after, 0)
     and every change in @edits { change.shows_in(keys_of(after, 0)) }
 }
 
-spec fn keys_of(tune: Melody, shift: Int) -> [Int] {
+spec fn keys_of(tune: Voice, shift: Int) -> [Int] {
   tune.played.notes.map(note => note.key + shift)
 }
 
@@ -62,12 +63,13 @@ spec fn has_at(keys: [Int], at: Int, run: [Int]) -> Bool {
 pub fn between(before: Melody, after: Melody) -> Differences {
   claim result.are_true_of(before, after)
 
-  accounts = pairing.candidates(before, after)
-    .map(found => simplified(before, after, found))
-    .map(found => (account_of(before, after, found), found.unmatched(before, after)))
+  (was, now) = (before.voice, after.voice)
+  accounts = pairing.candidates(was, now)
+    .map(found => simplified(was, now, found))
+    .map(found => (account_of(before, after, found), found.unmatched(was, now)))
 
-  has_no_beat = melody.is_mostly_tremolo(before, after)
-  are_ends_alike = pairing.end_in_same_rhythm(before.played, after.played)
+  has_no_beat = voice.is_mostly_tremolo(was, now)
+  are_ends_alike = pairing.end_in_same_rhythm(was.played, now.played)
   best = accounts.min_by(((account, unmatched)) => {
     complexity = account.complexity(unmatched)
     is_exact = are_ends_alike and account.is_only_opening()
@@ -128,8 +130,15 @@ fn Edit.complexity(self) -> Int {
 fn account_of(before: Melody, after: Melody, found: Pairing) -> Differences {
   claim result.are_true_of(before, after)
 
-  stretches = found.stretches(before, after)
-  comparison = Comparison { before, after, shift: found.shift, pace: found.pace(before, after) }
+  (was, now) = (before.voice, after.voice)
+  stretches = found.stretches(was, now)
+  comparison = Comparison {
+    before: was,
+    after: now,
+    shift: found.shift,
+    pace: found.pace(was, now),
+  }
+
   steps = stretches.flat_map(stretch => comparison.steps_of(stretch))
   Differences {
     shift: found.shift,
@@ -261,12 +270,12 @@ fn Comparison.edits_in(self, stretch: Stretch, whole: Stretch) -> List<Edit> {
 }
 
 // Says what the notes in `from..to` are, if their own melody shows that.
-fn known_kind(tune: Melody, from: Int, to: Int) -> EditKind? {
+fn known_kind(tune: Voice, from: Int, to: Int) -> EditKind? {
   if tune.plain_in(from, to).all(at => tune.is_trill(at)) { return :ornament }
   if tune.plain.count_before(from) == 0 and breaks_off_at(tune, to) { :restart } else { none }
 }
 
-fn breaks_off_at(tune: Melody, at: Int) -> Bool {
+fn breaks_off_at(tune: Voice, at: Int) -> Bool {
   if at == tune.size() or tune.is_stroke(at) or tune.is_trill(at) { return false }
 
   // A melody that's played through twice hasn't broken off.

@@ -231,7 +231,10 @@ test "an opening that's cut from among sweeps and tremolos is the one difference
 
       // README.md has this exception: on one or two keys, tremolos are preferred to a new tempo.
       are_tremolos = 0.95 < found.speed < 1.05 and found.edits.all(change => change.is_tremolo())
-      if beat != 500 and melody.is_mostly_tremolo(before, after) and are_tremolos { continue }
+      if beat != 500 and voice.is_mostly_tremolo(before.voice, after.voice) and are_tremolos {
+        continue
+      }
+
       expect found.edits.map(change => change.removed.size + change.added.size) == [cut]
 
       // The shorter take may as well be how the longer one begins.

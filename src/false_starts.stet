@@ -2,10 +2,11 @@
 import ./beats
 import ./brevity
 import ./likeness { near_phrases }
-import ./melody { Melody, fewest_notes }
+import ./melody { Melody }
 import ./ornaments { quick_limit }
 import ./outline { Outline }
 import ./stumbles
+import ./voice { Voice, fewest_notes }
 
 // The take follows its false start within this many milliseconds.
 const longest_hesitation = 30_000
@@ -19,7 +20,9 @@ pub fn find_whole(tunes: [Melody], at: Int, takes: [Int]) -> Int? {
 
   // Once a short version has stood as a take, playing about as many notes again isn't a false
   // start.
-  if takes.any(other => brevity.is_most_of(tunes[at].plain.size(), tunes[other].plain)) {
+  if takes.any(
+    other => brevity.is_most_of(tunes[at].voice.plain.size(), tunes[other].voice.plain)
+  ) {
     return none
   }
 
@@ -35,8 +38,8 @@ fn is_false_start_in_run(tunes: [Melody], at: Int, whole: Int, takes: [Int]) -> 
   stumble.found.is_opening and not takes.any(other => {
     // A take that stumbled too may count the run's notes as its own, so the two are counted alike.
     has_stumbled = stumbles.find(tunes[other], tunes[whole]) is not none
-    notes = if has_stumbled { tunes[at].plain.size() } else { stumble.reached }
-    brevity.is_most_of(notes, tunes[other].plain)
+    notes = if has_stumbled { tunes[at].voice.plain.size() } else { stumble.reached }
+    brevity.is_most_of(notes, tunes[other].voice.plain)
   })
 }
 
@@ -70,14 +73,18 @@ pub fn may_lead_into(tune: Melody, next: Melody) -> Bool {
 // The attempt is an opening of the whole melody. Any one of four ways is enough, so they're tried
 // from the cheapest. The first two are for an attempt that's too slight for the others to align.
 pub fn opens(attempt: Melody, whole: Melody) -> Bool {
-  if is_first_two(attempt, whole) or stops_in_opening_ornament(attempt, whole) { return true }
-  may_be_shorter(attempt, whole)
+  if is_first_two(attempt.voice, whole.voice)
+      or stops_in_opening_ornament(attempt.voice, whole.voice) {
+    return true
+  }
+
+  may_be_shorter(attempt.voice, whole.voice)
     and (matches_opening(attempt, whole) or matches_opening_with_graces(attempt, whole))
 }
 
 // Two notes are too few to align, so they have to be the very keys that the longer melody starts
 // on.
-fn is_first_two(attempt: Melody, whole: Melody) -> Bool {
+fn is_first_two(attempt: Voice, whole: Voice) -> Bool {
   var opening = attempt.main_keys(), keys = whole.main_keys()
   if attempt.may_have_tremolo or whole.may_have_tremolo {
     opening.dedup()
@@ -89,7 +96,7 @@ fn is_first_two(attempt: Melody, whole: Melody) -> Bool {
 
 // A few notes that break off in an opening ornament, or just after it, have too little of the tune
 // to align. So they have to be the very keys too.
-fn stops_in_opening_ornament(attempt: Melody, whole: Melody) -> Bool {
+fn stops_in_opening_ornament(attempt: Voice, whole: Voice) -> Bool {
   attempt.size() >= 2
     and brevity.are_few(attempt.size())
     and whole.plain.count_before(attempt.size()) < fewest_notes <= whole.plain.size()
@@ -109,7 +116,7 @@ fn keeps_up(attempt: Outline, whole: Outline) -> Bool {
 }
 
 // A tremolo can hide some of the whole melody's notes.
-fn may_be_shorter(attempt: Melody, whole: Melody) -> Bool {
+fn may_be_shorter(attempt: Voice, whole: Voice) -> Bool {
   attempt.plain.size() < whole.plain.size() or whole.may_have_tremolo
 }
 
@@ -122,6 +129,6 @@ fn matches_opening(attempt: Melody, whole: Melody) -> Bool {
 fn matches_opening_with_graces(attempt: Melody, whole: Melody) -> Bool {
   brevity.is_short_for_filing(attempt)
     and (whole.has_graces() or attempt.has_graces())
-    and likeness.compare_tunes(whole, attempt, :near)?.is_opening == true
-    and beats.align(whole, attempt) is none
+    and likeness.compare_tunes(whole.voice, attempt.voice, :near)?.is_opening == true
+    and beats.align(whole.voice, attempt.voice) is none
 }

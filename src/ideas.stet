@@ -9,6 +9,7 @@ import ./phrases { Phrase }
 import ./shortlist { Shortlist }
 import ./standings { Standing, Standings }
 import ./stumbles
+import ./voice { fewest_notes }
 
 // Over a long night, a shorter phrase often matches some earlier one by chance.
 const telling_notes = 5
@@ -38,7 +39,7 @@ pub fn are_one_idea(earlier: Melody, later: Melody) -> Bool {
     result
   }
 
-  if min(earlier.size(), later.size()) < melody.fewest_notes { return false }
+  if min(earlier.size(), later.size()) < fewest_notes { return false }
   groups.is_replay(earlier.phrase, later.phrase)
     or likeness.compare(earlier, later, :near) is not none
     or (false_starts.may_lead_into(earlier, later) and false_starts.opens(earlier, later))
@@ -75,7 +76,7 @@ fn find_links(tunes: [Melody], first_played: [Int]) -> List<(Int, Int)> {
     filing.gather_opening(at)
     standing: Standing = if first_played[at] != at {
       :replay(first_played[at])
-    } else if tune.size() >= melody.fewest_notes {
+    } else if tune.size() >= fewest_notes {
       filing.file(at)
     } else if false_starts.leads_into(tunes, at) is not none {
       :broken_off
@@ -152,7 +153,8 @@ fn Filing.place(self, at: Int) -> Place {
 
 fn Resemblance.is_convincing(self, tune: Melody, near_models: [Int]) -> Bool {
   not @found.is_opening
-    and (near_models.has(@model) or (tune.plain.size() >= telling_notes and not @is_outgrown()))
+    and (near_models.has(@model)
+      or (tune.voice.plain.size() >= telling_notes and not @is_outgrown()))
 }
 
 // A tune that carries on a short phrase only matches it for want of anything else, and only if no

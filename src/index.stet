@@ -7,6 +7,7 @@ import ./groups
 import ./ideas
 import ./melody { Melody }
 import ./phrases { Phrase }
+import ./voice { fewest_notes }
 
 // `differences` are from the idea's last take, so the first take has none. `away` is how many
 // milliseconds ago that take began, if there's been a take of another idea since.
@@ -138,7 +139,7 @@ fn set_fragments_aside(tunes: [Melody], found: [List<Int>]) -> (List<List<Int>>,
 }
 
 fn is_fragment(tunes: [Melody], members: [Int]) -> Bool {
-  members.all(at => tunes[at].size() < melody.fewest_notes)
+  members.all(at => tunes[at].size() < fewest_notes)
 }
 
 fn find_roles(tunes: [Melody], full: [List<Int>]) -> List<Role> {

@@ -2,10 +2,11 @@
 import ./alignment { Alignment, align, misfit }
 import ./beats
 import ./brevity
-import ./melody { Melody, fewest_notes }
+import ./melody { Melody }
 import ./outline { Outline }
 import ./pairing
 import ./repeats
+import ./voice { Voice, fewest_notes }
 
 // This many phrases on each side count as played moments apart.
 pub const near_phrases = 3
@@ -60,7 +61,7 @@ pub fn compare(model: Melody, attempt: Melody, distance: Distance) -> Match? {
   for way in ways {
     if not way.is_needed(model, attempt, best) { continue }
     best = best_of_both(best, match way {
-      :as_played => compare_outlines(model.played, attempt.played, distance)
+      :as_played => compare_outlines(model.voice.played, attempt.voice.played, distance)
       :by_tune => compare_tunes(model.ungraced(), attempt.ungraced(), distance)
       :with_quick_notes => compare_with_quick_notes(model, attempt, distance)
       :on_beats => compare_on_beats(model, attempt, best?.score else 0.0)
@@ -80,7 +81,8 @@ fn Way.is_needed(self, model: Melody, attempt: Melody, best: Match?) -> Bool {
     :with_quick_notes => found.unplayed != 0
 
     // Most takes of an idea match well enough already, and needn't be searched again.
-    :on_beats => found.is_opening or not is_near_exact(found.score, model.plain, attempt.plain)
+    :on_beats =>
+      found.is_opening or not is_near_exact(found.score, model.voice.plain, attempt.voice.plain)
   }
 }
 
@@ -97,15 +99,15 @@ fn best_of_both(first: Match?, second: Match?) -> Match? {
 
 // The same notes can be quick enough for an ornament in one take, and not in another.
 fn is_repeat_with_other_ornaments(model: Melody, attempt: Melody) -> Bool {
-  are_ornamented_alike = model.plain.positions == attempt.plain.positions
+  are_ornamented_alike = model.voice.plain.positions == attempt.voice.plain.positions
     and model.ungraced().size() == attempt.ungraced().size()
-  not are_ornamented_alike and repeats.is_repeat(model.played, attempt.played)
+  not are_ornamented_alike and repeats.is_repeat(model.voice.played, attempt.voice.played)
 }
 
 // Compares the `plain` outlines. A tremolo runs repeated notes together, so where there may be one,
 // this compares the `bare` outlines too.
-pub fn compare_tunes(model: Melody, attempt: Melody, distance: Distance) -> Match? {
-  if melody.is_mostly_tremolo(model, attempt) {
+pub fn compare_tunes(model: Voice, attempt: Voice, distance: Distance) -> Match? {
+  if voice.is_mostly_tremolo(model, attempt) {
     if model.bare.steps() != attempt.bare.steps() { return none }
     return Match { score: model.bare.total_weight(), unplayed: 0, is_opening: false }
   }
@@ -118,14 +120,14 @@ pub fn compare_tunes(model: Melody, attempt: Melody, distance: Distance) -> Matc
 // This leaves in sweeps, flourishes and graces. Those that both takes have score nothing, and most
 // of the other notes have to agree.
 fn compare_with_quick_notes(model: Melody, attempt: Melody, distance: Distance) -> Match? {
-  (was, now) = (model.with_runs, attempt.with_runs)
+  (was, now) = (model.voice.with_runs, attempt.voice.with_runs)
   (was_tune, now_tune) = (model.ungraced().plain.size(), attempt.ungraced().plain.size())
   if was.size() == was_tune and now.size() == now_tune { return none }
   found = align(was, now)
   kinds = found.pairs.map(pair => {
     (
-      is_decoration(model, was.positions[pair.before]),
-      is_decoration(attempt, now.positions[pair.after]),
+      is_decoration(model.voice, was.positions[pair.before]),
+      is_decoration(attempt.voice, now.positions[pair.after]),
     )
   })
 
@@ -135,14 +137,14 @@ fn compare_with_quick_notes(model: Melody, attempt: Melody, distance: Distance) 
   if kinds.any(((a, b)) => a != b) or begins_again(was, now, found) { alike } else { none }
 }
 
-fn is_decoration(tune: Melody, at: Int) -> Bool { tune.is_ornament(at) or tune.is_grace(at) }
+fn is_decoration(tune: Voice, at: Int) -> Bool { tune.is_ornament(at) or tune.is_grace(at) }
 
 // This only matches whole takes, so it has to score more than a match that may be of an opening.
 fn compare_on_beats(model: Melody, attempt: Melody, to_beat: F64) -> Match? {
   // A turn can pass for graces and take one of the tune's notes with it, so this tries with them
   // too.
   has_graces = model.has_graces() or attempt.has_graces()
-  graced = if has_graces { beats.align(model, attempt) } else { none }
+  graced = if has_graces { beats.align(model.voice, attempt.voice) } else { none }
   ungraced = beats.align(model.ungraced(), attempt.ungraced())
   score = try [graced, ungraced].filter_map(found => found?.score).max()
   if score > to_beat { Match { score, unplayed: 0, is_opening: false } } else { none }

@@ -82,7 +82,7 @@ test "two takes that each have their own fitted notes are one idea" (
   (one, other) = (decorated(edit rng, tune, first + [0]), decorated(edit rng, tune, second + [0]))
 
   // README.md's limit leaves out a plainer take whose own notes are lost in a sweep or the like.
-  plainer = Melody(performed(if one.size < other.size { one } else { other }))
+  plainer = Melody(performed(if one.size < other.size { one } else { other })).voice
   if not plainer.has_ornament(0, plainer.size()) { expect_two_takes(one, moved(other, shift)) }
 }
 
@@ -136,7 +136,7 @@ test "each ornament is listed after its note, even with seven on every one" {
 
     // An ornament that begins on the tune's next key can be listed with the next, as one
     // difference.
-    if List.filled_by(9, n => flowers.played.key(n * 8 + 1) == tune[n + 1].key).has(true) {
+    if List.filled_by(9, n => flowers.voice.played.key(n * 8 + 1) == tune[n + 1].key).has(true) {
       continue
     }
 

@@ -4,7 +4,7 @@ import ./playing { Beats, Degree, phrase_of, pressed, together, tune_of }
 
 fn top_voice(text: Str) -> Text {
   tune = Melody(Phrase { notes: notes.pair(log_of(text)) })
-  tune.played.notes.map(note => pitch.name(note.key)).join(" ")
+  tune.voice.played.notes.map(note => pitch.name(note.key)).join(" ")
 }
 
 test "takes the top of a chord, in whatever order its keys land" {
@@ -26,7 +26,7 @@ test "every note is in the melody or under it" (moves: List<(Wait, Move)>) {
   played = notes.pair(log_of_moves(moves))
   if played.is_empty() { return }
   tune = Melody(Phrase { notes: played })
-  expect (tune.played.notes + tune.accompaniment).map(note => note.key).sorted()
+  expect (tune.voice.played.notes + tune.accompaniment).map(note => note.key).sorted()
     == played.map(note => note.key).sorted()
 }
 
@@ -63,7 +63,7 @@ test "a tune is the top voice, wherever a bass comes in below it and however lon
   for start in 0..tune[tune.size - 1].end - length by 35 {
     bass = Note { key, start, end: start + length, is_guessed: false, line: 0 }
     found = Melody(Phrase { notes: (tune + [bass]).sorted_by(note => note.start) })
-    expect found.played.notes == tune
+    expect found.voice.played.notes == tune
   }
 }
 
@@ -74,7 +74,7 @@ test "a tune may leap down any distance and stay the top voice, even legato" (
   tune = phrase_of("G5 {key} G5:.5 {key}:.5 G5:.25 {key}:2").notes
     .map(note => Note { ..note, end: note.start + note.length() * (held + 20) / 100 })
 
-  expect Melody(Phrase { notes: tune }).played.notes == tune
+  expect Melody(Phrase { notes: tune }).voice.played.notes == tune
 }
 
 type HighKey = Int where 73 <= it <= 108
@@ -104,27 +104,27 @@ test "a tune is the melody under any one or two held keys, wherever they change"
 
   for descant in descants {
     found = Melody(together(tune + bass + descant))
-    expect found.played.notes == tune
+    expect found.voice.played.notes == tune
     expect found.accompaniment == together(bass + descant).notes
   }
 }
 
 test "three high notes are the tune and not held keys, even a tremolo's strokes" {
   above = phrase_of(each("E6 D6 E6:2", "E6:.25 E6:.25 E6:3.5")).notes
-  expect Melody(together(above + phrase_of("E4 G4 A4 C5").notes)).played.notes == above
+  expect Melody(together(above + phrase_of("E4 G4 A4 C5").notes)).voice.played.notes == above
 }
 
 test "the top of a held chord is the tune, since keys are set aside only once" {
   chord = [pressed(88, 0, 2000), pressed(84, 0, 2000)]
-  expect Melody(together(chord + phrase_of("E4 G4 A4 C5").notes)).played.notes == chord[..1]
+  expect Melody(together(chord + phrase_of("E4 G4 A4 C5").notes)).voice.played.notes == chord[..1]
 }
 
 test "a broken chord under two long notes is taken for the tune" {
   broken = phrase_of("C3 E3 G3 B2 D3 G3").notes
-  expect Melody(together(phrase_of("E5:3 D5:3").notes + broken)).played.notes == broken
+  expect Melody(together(phrase_of("E5:3 D5:3").notes + broken)).voice.played.notes == broken
 }
 
 test "a last note isn't set aside for overlapping the one before it" {
   tune = [pressed(64, 0, 600), pressed(62, 500, 1100), pressed(67, 1000, 1500)]
-  expect Melody(together(tune + [pressed(88, 0, 1000)])).played.notes == tune
+  expect Melody(together(tune + [pressed(88, 0, 1000)])).voice.played.notes == tune
 }

@@ -199,7 +199,7 @@ test "a restart may come in a sweep, or just after it" {
   first_try = each("C3:.1 D3:.1 E3:.1 G3:2", "{up} G4 C5:2")
   expect words("{up} {march}", "{first_try} {up} {march}") == [
     unchanged,
-    "breaks off and starts again after {key_names(Melody(phrase_of(first_try)).played.keys())}",
+    "breaks off and starts again after {key_names(Melody(phrase_of(first_try)).voice.played.keys())}",
   ]
 }
 
@@ -479,7 +479,7 @@ test "a trill's second key doesn't make the notes after it a repetition" {
 }
 
 test "a trill on every note of a tune leaves it one idea" (trill: Trill) {
-  keys = Melody(phrase_of(each(march, river))).bare.keys()
+  keys = Melody(phrase_of(each(march, river))).voice.bare.keys()
   plain = keys.map(key => trill.held(key)).join(" ")
   trilled = keys.map(key => trill.played(key)).join(" ")
   expect summary_of(varied([plain, trilled])) == "0 take, 1 take"

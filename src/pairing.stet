@@ -1,8 +1,8 @@
 // Proposes ways to say which note of one take stands for which note of the next.
 import ./alignment { Pair, felt_time, misfit }
 import ./beats
-import ./melody { Melody }
 import ./outline { Outline }
+import ./voice { Voice }
 
 // Timing has to be out by this factor to count, since nobody plays the same way twice.
 pub const noticeable = 1.35
@@ -27,7 +27,7 @@ pub fn Stretch.added(self) -> Int { @to.after - @from.after - 1 }
 pub fn Stretch.shared(self) -> Int { min(@removed(), @added()) }
 
 // If either take has a tremolo on the first pair, returns what follows its strokes.
-pub fn Stretch.past_tremolo(self, before: Melody, after: Melody) -> Stretch {
+pub fn Stretch.past_tremolo(self, before: Voice, after: Voice) -> Stretch {
   Pair { before: i, after: j } = @from
   if j < 0 { return self }
   last = Pair { before: i + before.repeats(i, @to.before), after: j + after.repeats(j, @to.after) }
@@ -37,13 +37,13 @@ pub fn Stretch.past_tremolo(self, before: Melody, after: Melody) -> Stretch {
 }
 
 // Each stretch starts where the last one ended, from before both melodies to past their ends.
-pub spec fn run_end_to_end(stretches: [Stretch], before: Melody, after: Melody) -> Bool {
+pub spec fn run_end_to_end(stretches: [Stretch], before: Voice, after: Voice) -> Bool {
   stretches.first()?.from == Pair { before: -1, after: -1 }
     and stretches.last()?.to == Pair { before: before.size(), after: after.size() }
     and every at in 1..stretches.size { stretches[at].from == stretches[at - 1].to }
 }
 
-pub fn Pairing.stretches(self, before: Melody, after: Melody) -> List<Stretch> {
+pub fn Pairing.stretches(self, before: Voice, after: Voice) -> List<Stretch> {
   claim run_end_to_end(result, before, after)
 
   past_ends = Pair { before: before.size(), after: after.size() }
@@ -55,7 +55,7 @@ pub fn stretches_between(ends: [Pair]) -> List<Stretch> {
 }
 
 // Counts the notes of both takes that aren't ornaments, and aren't paired with the same key.
-pub fn Pairing.unmatched(self, before: Melody, after: Melody) -> Int {
+pub fn Pairing.unmatched(self, before: Voice, after: Voice) -> Int {
   matched =
     @pairs.filter(pair => after.played.key(pair.after) - before.played.key(pair.before) == @shift)
   was = matched.count(pair => not before.is_ornament(pair.before))
@@ -63,10 +63,10 @@ pub fn Pairing.unmatched(self, before: Melody, after: Melody) -> Int {
   before.plain.size() - was + after.plain.size() - now
 }
 
-pub fn Pairing.pace(self, before: Melody, after: Melody) -> F64 { @scale(before, after).pace() }
+pub fn Pairing.pace(self, before: Voice, after: Voice) -> F64 { @scale(before, after).pace() }
 
 // If most steps agree on a tempo, the rest are left out, so one held note isn't a slower take.
-pub fn Pairing.scale(self, before: Melody, after: Melody) -> Scale {
+pub fn Pairing.scale(self, before: Voice, after: Voice) -> Scale {
   stretches = @stretches(before, after)
   steps = stretches[1..stretches.size - 1]
 
@@ -102,7 +102,7 @@ fn total_scale(times: [(Int, Int)]) -> Scale {
 }
 
 // There is always at least one. Of two that explain a take equally well, prefer the earlier.
-pub fn candidates(before: Melody, after: Melody) -> List<Pairing> {
+pub fn candidates(before: Voice, after: Voice) -> List<Pairing> {
   may_have_tremolo = before.may_have_tremolo or after.may_have_tremolo
   var found: List<Pairing?> = [by_beats(before, after), by_alignment(before.plain, after.plain)]
   if may_have_tremolo { found.push(by_alignment(before.bare, after.bare)) }
@@ -130,7 +130,7 @@ pub fn candidates(before: Melody, after: Melody) -> List<Pairing> {
 }
 
 // Where a take has more ornaments than notes, an alignment may pair the wrong ones.
-fn by_beats(before: Melody, after: Melody) -> Pairing? {
+fn by_beats(before: Voice, after: Voice) -> Pairing? {
   (was, now) = (before.plain.size(), after.plain.size())
   if max(was, now) <= 2 * min(was, now) { return none }
   found = try beats.align(before, after)
@@ -212,21 +212,21 @@ fn as_played(before: Outline, after: Outline, pair: Pair) -> Pair {
 }
 
 // An ornament that both takes have says nothing about their tempo or rhythm.
-pub fn is_shared_ornament(before: Melody, after: Melody, pair: Pair) -> Bool {
+pub fn is_shared_ornament(before: Voice, after: Voice, pair: Pair) -> Bool {
   before.is_ornament(pair.before)
     and after.is_ornament(pair.after)
     and before.is_stroke(pair.before) == after.is_stroke(pair.after)
 }
 
 // A lone tremolo keeps its strokes, since nothing else gives it a tempo.
-fn Pairing.without_ornaments(self, before: Melody, after: Melody) -> Pairing {
+fn Pairing.without_ornaments(self, before: Voice, after: Voice) -> Pairing {
   pairs = @pairs.filter(pair => not is_shared_ornament(before, after, pair))
   if pairs.size < 2 { self } else { Pairing { pairs, shift: @shift } }
 }
 
 // A tremolo is one note, from its first stroke to the tune's next note. Pairing its other strokes
 // would leave some of that time unjudged.
-fn Pairing.at_first_strokes(self, before: Melody, after: Melody) -> Pairing {
+fn Pairing.at_first_strokes(self, before: Voice, after: Voice) -> Pairing {
   var pairs = List<Pair>(), last = Pair { before: -1, after: -1 }
   for n, pair in @pairs {
     first = Pair {
@@ -249,25 +249,25 @@ fn Pairing.at_first_strokes(self, before: Melody, after: Melody) -> Pairing {
 
 // One take starts at this pair, which may be inside the other's tremolo. If no note comes before
 // the `first` stroke, it only leaves out an opening if the rest is timed the same.
-fn starts_partway(before: Melody, after: Melody, pair: Pair, first: Pair) -> Bool {
+fn starts_partway(before: Voice, after: Voice, pair: Pair, first: Pair) -> Bool {
   min(pair.before, pair.after) == 0
     and (max(first.before, first.after) > 0 or end_in_same_rhythm(before.played, after.played))
 }
 
 // Pairs the notes that an outline left out, or that a change of key kept apart.
-fn Pairing.completed(self, before: Melody, after: Melody) -> Pairing {
+fn Pairing.completed(self, before: Voice, after: Voice) -> Pairing {
   pace = @pace(before, after)
   @filled(before, after, stretch => repeated_notes(before, after, stretch, pace))
     .filled(before, after, stretch => changed_notes(before, after, stretch))
 }
 
-fn Pairing.filled(self, before: Melody, after: Melody, find: fn(Stretch) -> List<Pair>) -> Pairing {
+fn Pairing.filled(self, before: Voice, after: Voice, find: fn(Stretch) -> List<Pair>) -> Pairing {
   more = @stretches(before, after).flat_map(stretch => find(stretch))
   Pairing { pairs: (@pairs + more).sorted_by(pair => pair.before), shift: @shift }
 }
 
 // Pairs each repeated note with the stroke of a tremolo that falls at the same time.
-fn repeated_notes(before: Melody, after: Melody, stretch: Stretch, pace: F64) -> List<Pair> {
+fn repeated_notes(before: Voice, after: Voice, stretch: Stretch, pace: F64) -> List<Pair> {
   Stretch { from, to } = stretch
   if from.after < 0 or not (before.may_have_tremolo or after.may_have_tremolo) { return [] }
   was = repeat_times(before, from.before, to.before).map(time => time * pace)
@@ -285,7 +285,7 @@ fn repeated_notes(before: Melody, after: Melody, stretch: Stretch, pace: F64) ->
 
 // Returns how long after the note at `from` it and each of its repeats start, and then when they
 // end.
-fn repeat_times(tune: Melody, from: Int, to: Int) -> List<F64> {
+fn repeat_times(tune: Voice, from: Int, to: Int) -> List<F64> {
   top = tune.played.notes
   List.filled_by(tune.repeats(from, to) + 2, n => {
     F64((top.get(from + n)?.start else tune.end()) - top[from].start)
@@ -299,7 +299,7 @@ fn nearest(times: [F64], time: F64) -> Int {
 }
 
 // Pairs the changed notes beside an ornament, so that it isn't listed as one of them.
-fn changed_notes(before: Melody, after: Melody, stretch: Stretch) -> List<Pair> {
+fn changed_notes(before: Voice, after: Voice, stretch: Stretch) -> List<Pair> {
   rest = stretch.past_tremolo(before, after)
   was = before.plain_in(rest.from.before + 1, rest.to.before)
   now = after.plain_in(rest.from.after + 1, rest.to.after)

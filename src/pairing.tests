@@ -1,6 +1,7 @@
 // The proof about edits covers the calls that return, and pairs that were out of order would panic.
 // These tests try that on rough playing, with chords, ties, sweeps and tremolos run together.
 import ./index
+import ./melody { Melody }
 import ./notes { Note }
 import ./phrases { Phrase }
 
@@ -38,8 +39,8 @@ test "every pairing of any two takes is in order, and inside both" (
   second: Gestures,
   common: Gestures,
 ) {
-  before = Melody(rough_phrase(each(first, first + common, common + first)))
-  after = Melody(rough_phrase(each(second, second + common, common + second)))
+  before = Melody(rough_phrase(each(first, first + common, common + first))).voice
+  after = Melody(rough_phrase(each(second, second + common, common + second))).voice
   for found in candidates(before, after) {
     expect found.stretches(before, after)
       .all(stretch => stretch.removed() >= 0 and stretch.added() >= 0)

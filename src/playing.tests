@@ -88,7 +88,7 @@ pub fn other_tune() -> List<Tone> {
 // An ornament leaves some doubt about the time of the notes beside it. That can tip two tunes that
 // all but match by chance, and these don't.
 pub fn are_unlike(a: [Tone], b: [Tone]) -> Bool {
-  alignment.align(Melody(performed(a)).plain, Melody(performed(b)).plain).score < 2.0
+  alignment.align(Melody(performed(a)).voice.plain, Melody(performed(b)).voice.plain).score < 2.0
 }
 
 pub fn unlike_tunes(edit rng: random.Rng, count: Int, size: Int) -> List<List<Tone>> {

@@ -1,7 +1,7 @@
 // Finds where some notes are played again, in any key or tempo.
 import ./alignment { align, felt_time, misfit }
-import ./melody { fewest_notes }
 import ./outline { Outline }
+import ./voice { fewest_notes }
 
 // Timing that's out by less than this factor is only uneven, and isn't another rhythm.
 const uneven_timing = 1.5

@@ -114,7 +114,7 @@ fn take_details(found: Take, entry: Entry) -> List<Text> {
   lines
 }
 
-fn melody_of(entry: Entry) -> Text { key_names(entry.tune.played.keys()) }
+fn melody_of(entry: Entry) -> Text { key_names(entry.tune.voice.played.keys()) }
 
 fn entry_lines(label: Str, entry: Entry, details: [Text]) -> Text {
   played = entry.phrase.notes

@@ -12,7 +12,7 @@ const most_rounds = 8
 // Pairs that can stand in for those inside the stretches up to the one at `last`.
 data Merge { pairs: List<Pair>, last: Int, saving: (Int, Int) }
 
-fn simplified(before: Melody, after: Melody, take found: Pairing) -> Pairing {
+fn simplified(before: Voice, after: Voice, take found: Pairing) -> Pairing {
   var simplest = found
   for _ in 0..most_rounds {
     comparison = Comparison {

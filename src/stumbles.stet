@@ -5,6 +5,7 @@ import ./brevity
 import ./likeness { Match }
 import ./melody { Melody }
 import ./repeats
+import ./voice { Voice }
 
 // A tune may come after this many tries in a row that break off in its run.
 const most_tries = 12
@@ -16,26 +17,24 @@ pub data Stumble { reached: Int, is_short: Bool, found: Match }
 // The attempt has the take's first notes and their rhythm, in any key or tempo, and gets as far as
 // a sweep or a flourish that comes after the tune has begun.
 pub fn find(attempt: Melody, whole: Melody) -> Stumble? {
-  size = attempt.size()
-  if size >= whole.size()
-      or not reaches_run(attempt, whole)
-      or not repeats.start_alike(attempt.played, whole.played) {
+  (tried, tune, size) = (attempt.voice, whole.voice, attempt.size())
+  if size >= tune.size()
+      or not reaches_run(tried, tune)
+      or not repeats.start_alike(tried.played, tune.played) {
     return none
   }
 
   // A whole tune's last note may be the first of a sweep that the take has before that note.
-  is_whole = whole.plain.steps() == attempt.plain.steps()
-  (stop, stop_with_runs) = (whole.plain.count_before(size), whole.with_runs.count_before(size))
-  reached = if is_whole { whole.plain.size() } else { stop }
-  unplayed = whole.plain.size() - reached
-  is_opening = not brevity.is_most_of(reached, whole.plain)
-    and not brevity.is_played_twice(whole.plain, stop, 0, [stop])
-    and not brevity.is_played_twice(whole.with_runs, stop_with_runs, 0, [stop_with_runs])
-
+  is_whole = tune.plain.steps() == tried.plain.steps()
+  (stop, stop_with_runs) = (tune.plain.count_before(size), tune.with_runs.count_before(size))
+  reached = if is_whole { tune.plain.size() } else { stop }
+  is_opening = not brevity.is_most_of(reached, tune.plain)
+    and not brevity.is_played_twice(tune.plain, stop, 0, [stop])
+    and not brevity.is_played_twice(tune.with_runs, stop_with_runs, 0, [stop_with_runs])
   Stumble {
     reached,
     is_short: brevity.is_short_for_stumble(attempt, reached),
-    found: Match { score: F64(reached), unplayed, is_opening },
+    found: Match { score: F64(reached), unplayed: tune.plain.size() - reached, is_opening },
   }
 }
 
@@ -47,7 +46,7 @@ pub fn find_among(tunes: [Melody], at: Int, others: [Int]) -> List<(Int, Stumble
 // Returns the take that a short stumble led to, however much later, with only more tries between.
 pub fn tried_for(tunes: [Melody], at: Int) -> Int? {
   for next in at + 1..min(at + 1 + most_tries, tunes.size) {
-    if not repeats.start_alike(tunes[at].played, tunes[next].played) { return none }
+    if not repeats.start_alike(tunes[at].voice.played, tunes[next].voice.played) { return none }
     if find(tunes[at], tunes[next])?.is_short == true { return next }
   }
 
@@ -55,7 +54,7 @@ pub fn tried_for(tunes: [Melody], at: Int) -> Int? {
 }
 
 // A run may be quick enough for an ornament in just one of the two.
-fn reaches_run(attempt: Melody, whole: Melody) -> Bool {
+fn reaches_run(attempt: Voice, whole: Voice) -> Bool {
   var has_begun = false
   for at in 0..attempt.size() {
     is_in_run = attempt.has_run(at, at + 1) or whole.has_run(at, at + 1)
