@@ -161,7 +161,7 @@ fn Comparison.steps_of(self, stretch: Stretch) -> List<Stretch> {
       from: if n == 0 { stretch.from } else { rest.from.moved(n) },
       to: rest.from.moved(n + 1),
     })
-    .filter(step => @is_inside(step) and not pairing.is_shared_ornament(@before, @after, step.from))
+    .filter(step => @is_inside(step) and not pairing.is_shared_figure(@before, @after, step.from))
 }
 
 fn Comparison.is_inside(self, stretch: Stretch) -> Bool {

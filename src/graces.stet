@@ -1,13 +1,13 @@
 // Finds a melody's grace notes.
 import ./alignment { misfit }
 import ./notes { Note }
-import ./ornaments { Part, is_clearly_longer, shortest_ornament }
+import ./ornaments { Figure, is_clearly_longer, shortest_ornament }
 
 // A grace lasts at most this many milliseconds.
 const grace_limit = 100
 
 // Marks each row of a few short notes that leads into a clearly longer one.
-pub fn find(top: [Note], parts: [Part]) -> List<Bool> {
+pub fn find(top: [Note], figures: [Figure]) -> List<Bool> {
   claim result.size == top.size and every at, is_grace in result {
     if is_grace {
       at + 1 < top.size and top[at + 1].start - top[at].start <= 100
@@ -17,7 +17,7 @@ pub fn find(top: [Note], parts: [Part]) -> List<Bool> {
   // A tremolo is one note, so it may have graces but isn't one.
   var lengths = List.filled_by(top.size, at => ornaments.length_of(top, at))
   for at in reverse 1..top.size {
-    if parts[at] == :stroke { lengths[at - 1] += lengths[at] }
+    if figures[at] == :stroke { lengths[at - 1] += lengths[at] }
   }
 
   var is_grace = List.filled(top.size, false), main = top.size - 1
@@ -25,13 +25,13 @@ pub fn find(top: [Note], parts: [Part]) -> List<Bool> {
     var from = main
     while from > 0
         and top[from].start - top[from - 1].start <= grace_limit
-        and not parts[from - 1..=from].has(:stroke)
+        and not figures[from - 1..=from].has(:stroke)
         and (from == main or not is_clearly_longer(lengths[from - 1], lengths[from])) {
       from -= 1
     }
 
     ends_ornament = from > 0
-      and parts[from - 1] is :run | :trill
+      and figures[from - 1] is :run | :trill
       and not is_clearly_longer(lengths[from - 1], lengths[from])
     if main - from < shortest_ornament
         and not ends_ornament

@@ -5,7 +5,7 @@ import ./summaries { ideas_of }
 // Lists the positions of the graces in a tune whose lengths are in milliseconds.
 fn graces_in(tune: Str) -> List<Int> {
   top = phrase_of(tune, beat: 1).notes
-  is_grace = find(top, ornaments.find_parts(top))
+  is_grace = find(top, ornaments.find_figures(top))
   List.filled_by(top.size, at => at).filter(at => is_grace[at])
 }
 

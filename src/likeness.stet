@@ -124,20 +124,18 @@ fn compare_with_quick_notes(model: Melody, attempt: Melody, distance: Distance) 
   (was_tune, now_tune) = (model.ungraced().plain.size(), attempt.ungraced().plain.size())
   if was.size() == was_tune and now.size() == now_tune { return none }
   found = align(was, now)
-  kinds = found.pairs.map(pair => {
+  are_ornaments = found.pairs.map(pair => {
     (
-      is_decoration(model.voice, was.positions[pair.before]),
-      is_decoration(attempt.voice, now.positions[pair.after]),
+      model.voice.is_ornament(was.positions[pair.before]),
+      attempt.voice.is_ornament(now.positions[pair.after]),
     )
   })
 
-  if kinds.count(((a, b)) => not a and not b) * 2 < min(was_tune, now_tune) { return none }
-  score = found.score - F64(kinds.count(((a, b)) => a and b))
+  if are_ornaments.count(((a, b)) => not a and not b) * 2 < min(was_tune, now_tune) { return none }
+  score = found.score - F64(are_ornaments.count(((a, b)) => a and b))
   alike = try judge(was, now, Alignment { ..found, score }, distance)
-  if kinds.any(((a, b)) => a != b) or begins_again(was, now, found) { alike } else { none }
+  if are_ornaments.any(((a, b)) => a != b) or begins_again(was, now, found) { alike } else { none }
 }
-
-fn is_decoration(tune: Voice, at: Int) -> Bool { tune.is_ornament(at) or tune.is_grace(at) }
 
 // This only matches whole takes, so it has to score more than a match that may be of an opening.
 fn compare_on_beats(model: Melody, attempt: Melody, to_beat: F64) -> Match? {

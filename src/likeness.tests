@@ -83,7 +83,7 @@ test "two takes that each have their own fitted notes are one idea" (
 
   // README.md's limit leaves out a plainer take whose own notes are lost in a sweep or the like.
   plainer = Melody(performed(if one.size < other.size { one } else { other })).voice
-  if not plainer.has_ornament(0, plainer.size()) { expect_two_takes(one, moved(other, shift)) }
+  if not plainer.has_set_aside(0, plainer.size()) { expect_two_takes(one, moved(other, shift)) }
 }
 
 // Of a hundred tunes of 16 to 24 notes, counts those whose two playings are one idea.

@@ -1,4 +1,4 @@
-// Tells a melody's ornaments from its tune.
+// Finds a melody's tremolos, trills, sweeps and flourishes. Its other ornaments are in graces.stet.
 import ./notes { Note }
 
 // A note that lasts this many milliseconds is never quick.
@@ -21,41 +21,41 @@ const flourish_limit = 167
 // The other hand can put down this many keys between two strokes.
 const fingers = 5
 
+// Which figure of quick notes a note is in, if any, and whether it's extra to the tune's own.
 // A tremolo's first stroke belongs to the tune, and `stroke` is each of the others. A `restrike`
 // may be either, since there are too few in a row to tell without another take.
 // A trill may start on either of its keys, so the outline keeps its first note and that note's
 // `partner`. The rest are `trill`. A `run` is a sweep, or a flourish, which needn't all rise or all
 // fall.
-pub table Part | is_ornament: Bool {
-  tune         | false
-  restrike     | false
-  stroke       | true
-  run          | true
-  partner      | false
-  trill        | true
+pub table Figure | is_extra: Bool {
+  tune           | false
+  restrike       | false
+  stroke         | true
+  run            | true
+  partner        | false
+  trill          | true
 }
 
-// Says what part each note of a top voice plays.
-pub fn find_parts(top: [Note]) -> List<Part> {
+pub fn find_figures(top: [Note]) -> List<Figure> {
   claim result.size == top.size
-  claim every at, role in result {
-    (if role == :stroke { is_later_stroke(top, at) })
-      and (if role == :run { is_in_sweep(top, at) or is_in_flourish(top, at) })
-      and (if role == :trill { is_later_in_trill(top, at) })
+  claim every at, figure in result {
+    (if figure == :stroke { is_later_stroke(top, at) })
+      and (if figure == :run { is_in_sweep(top, at) or is_in_flourish(top, at) })
+      and (if figure == :trill { is_later_in_trill(top, at) })
   }
 
-  var parts = List.filled(top.size, Part.tune)
-  mark_repeats(edit parts, top, 2, rapid_limit, :restrike)
-  mark_repeats(edit parts, top, shortest_clear_ornament, quick_limit, :restrike)
-  mark_repeats(edit parts, top, shortest_clear_ornament, rapid_limit, :stroke)
-  mark_repeats(edit parts, top, shortest_ornament, quick_limit, :stroke)
-  mark_trills(edit parts, top)
+  var figures = List.filled(top.size, Figure.tune)
+  mark_repeats(edit figures, top, 2, rapid_limit, :restrike)
+  mark_repeats(edit figures, top, shortest_clear_ornament, quick_limit, :restrike)
+  mark_repeats(edit figures, top, shortest_clear_ornament, rapid_limit, :stroke)
+  mark_repeats(edit figures, top, shortest_ornament, quick_limit, :stroke)
+  mark_trills(edit figures, top)
 
   // Sweeps are measured against whole notes, so a tremolo or a trill counts as one.
   positions = List.filled_by(top.size, at => at)
-  whole_notes = positions.filter(at => parts[at] == :tune).map(at => top[at])
+  whole_notes = positions.filter(at => figures[at] == :tune).map(at => top[at])
   is_single = positions.map(
-    at => not parts[at..].first_items(2).any(role => role is :stroke | :partner | :trill)
+    at => not figures[at..].first_items(2).any(figure => figure is :stroke | :partner | :trill)
   )
   usual = usual_length(whole_notes)
   is_quick = positions.map(at => {
@@ -65,10 +65,10 @@ pub fn find_parts(top: [Note]) -> List<Part> {
 
   is_florid = find_flourishes(top, is_single, main_length(whole_notes))
   for at, is_swept in find_sweeps(top, is_quick) {
-    if is_swept or is_florid[at] { parts[at] = :run }
+    if is_swept or is_florid[at] { figures[at] = :run }
   }
 
-  parts
+  figures
 }
 
 // These four say the least that README.md asks of an ornament, in its own numbers.
@@ -131,9 +131,9 @@ spec fn moves(top: [Note], from: Int, to: Int, direction: Int) -> Bool {
 }
 
 // Marks all but the first of each long enough row of strokes that are under `limit` apart.
-fn mark_repeats(edit parts: [Part], top: [Note], shortest: Int, limit: Int, mark: Part) {
-  claim every at, role in parts {
-    role == (old parts)[at] or (role == mark and is_struck_again(top, at, shortest, limit))
+fn mark_repeats(edit figures: [Figure], top: [Note], shortest: Int, limit: Int, mark: Figure) {
+  claim every at, figure in figures {
+    figure == (old figures)[at] or (figure == mark and is_struck_again(top, at, shortest, limit))
   }
 
   var from = 0
@@ -141,7 +141,7 @@ fn mark_repeats(edit parts: [Part], top: [Note], shortest: Int, limit: Int, mark
     invariant from < to and are_strokes(top, from, min(to, top.size), limit)
 
     if to < top.size and is_restrike(top[to - 1], top[to], limit) { continue }
-    if to - from >= shortest { parts[from + 1..to].fill(mark) }
+    if to - from >= shortest { figures[from + 1..to].fill(mark) }
     from = to
   }
 }
@@ -152,23 +152,23 @@ fn is_restrike(note: Note, next: Note, limit: Int) -> Bool {
 }
 
 // Marks all but the first of each long enough row of quick notes that go back and forth.
-fn mark_trills(edit parts: [Part], top: [Note]) {
-  claim every at, role in parts {
-    role == (old parts)[at]
-      or role is :tune | :partner
-      or (role == :trill and is_later_in_trill(top, at))
+fn mark_trills(edit figures: [Figure], top: [Note]) {
+  claim every at, figure in figures {
+    figure == (old figures)[at]
+      or figure is :tune | :partner
+      or (figure == :trill and is_later_in_trill(top, at))
   }
 
   var from = 0
   for to in 2..=top.size {
     invariant 0 <= from <= to - 2 and alternate(top, from, min(to, top.size))
 
-    if to < top.size and turns_back(top, to) and parts.get(to + 1) != :stroke { continue }
+    if to < top.size and turns_back(top, to) and figures.get(to + 1) != :stroke { continue }
     if to - from >= shortest_ornament {
       // The trill before may have run on into this one's first note.
-      if parts[from] == :trill { parts[from] = :tune }
-      parts[from + 1] = :partner
-      parts[from + 2..to].fill(:trill)
+      if figures[from] == :trill { figures[from] = :tune }
+      figures[from + 1] = :partner
+      figures[from + 2..to].fill(:trill)
     }
 
     from = to - 1

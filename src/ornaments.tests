@@ -42,8 +42,8 @@ fn varied(tunes: [Text]) -> List<Phrase> {
 const unchanged = "same key, same tempo"
 
 // Counts the ornaments in a tune whose lengths are in milliseconds.
-fn count_of(role: Part, tune: Str) -> Int {
-  find_parts(phrase_of(tune, beat: 1).notes).count(found => found == role)
+fn count_of(figure: Figure, tune: Str) -> Int {
+  find_figures(phrase_of(tune, beat: 1).notes).count(found => found == figure)
 }
 
 test "a tremolo is five strokes under 250 ms apart, or three under 150" {

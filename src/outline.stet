@@ -1,6 +1,6 @@
 // Some or all of a melody's notes, which can be lined up with another's.
 import ./notes { Note }
-import ./ornaments { Part }
+import ./ornaments { Figure }
 import ./pitch { Key }
 
 // A note that only carries on a trill or a repeated key says this much about the tune. Others
@@ -17,7 +17,7 @@ pub type Outline {
   run_time_before: List<Int>,         // a running total of the time in runs that were left out
 } where notes.size > 0
 
-pub fn Outline.new(top: [Note], parts: [Part], keeps: fn(Int) -> Bool) -> Outline {
+pub fn Outline.new(top: [Note], figures: [Figure], keeps: fn(Int) -> Bool) -> Outline {
   claim result.is_drawn_from(top)
   claim every at in 0..top.size { result.positions.has(at) == keeps(at) }
   claim if every at in 0..top.size { keeps(at) } { result.notes == top }
@@ -26,7 +26,7 @@ pub fn Outline.new(top: [Note], parts: [Part], keeps: fn(Int) -> Bool) -> Outlin
   kept = positions.map(at => top[at])
 
   // This note is only here in case the trill that was left out began on its other key.
-  is_spare = positions.map(at => parts[at] == :partner and not keeps(at + 1))
+  is_spare = positions.map(at => figures[at] == :partner and not keeps(at + 1))
   of_tune = List.filled_by(kept.size, n => n).filter(n => not is_spare[n])
   Outline {
     notes: kept,
@@ -35,7 +35,7 @@ pub fn Outline.new(top: [Note], parts: [Part], keeps: fn(Int) -> Bool) -> Outlin
     pulse: pulse_of(of_tune.map(n => kept[n])),
     last_of_tune: of_tune[of_tune.size - 1],
     weight_before: running_weights(kept, is_spare),
-    run_time_before: running_time_in_runs(top, parts, positions),
+    run_time_before: running_time_in_runs(top, figures, positions),
   }
 }
 
@@ -48,11 +48,11 @@ pub spec fn Outline.is_drawn_from(self, top: [Note]) -> Bool {
     }
 }
 
-fn running_time_in_runs(top: [Note], parts: [Part], kept: [Int]) -> List<Int> {
+fn running_time_in_runs(top: [Note], figures: [Figure], kept: [Int]) -> List<Int> {
   var totals: List<Int> = [0], total = 0
   for n in 1..kept.size {
     for at in kept[n - 1] + 1..kept[n] {
-      if parts[at] == :run { total += top[at + 1].start - top[at].start }
+      if figures[at] == :run { total += top[at + 1].start - top[at].start }
     }
 
     totals.push(total)

@@ -32,7 +32,7 @@ pub fn Stretch.past_tremolo(self, before: Voice, after: Voice) -> Stretch {
   if j < 0 { return self }
   last = Pair { before: i + before.repeats(i, @to.before), after: j + after.repeats(j, @to.after) }
   is_tremolo =
-    before.has_ornament(i + 1, last.before + 1) or after.has_ornament(j + 1, last.after + 1)
+    before.has_set_aside(i + 1, last.before + 1) or after.has_set_aside(j + 1, last.after + 1)
   if is_tremolo { Stretch { from: last, to: @to } } else { self }
 }
 
@@ -54,12 +54,12 @@ pub fn stretches_between(ends: [Pair]) -> List<Stretch> {
   List.filled_by(ends.size - 1, at => Stretch { from: ends[at], to: ends[at + 1] })
 }
 
-// Counts the notes of both takes that aren't ornaments, and aren't paired with the same key.
+// Counts the notes of both takes that aren't set aside, and aren't paired with the same key.
 pub fn Pairing.unmatched(self, before: Voice, after: Voice) -> Int {
   matched =
     @pairs.filter(pair => after.played.key(pair.after) - before.played.key(pair.before) == @shift)
-  was = matched.count(pair => not before.is_ornament(pair.before))
-  now = matched.count(pair => not after.is_ornament(pair.after))
+  was = matched.count(pair => not before.is_set_aside(pair.before))
+  now = matched.count(pair => not after.is_set_aside(pair.after))
   before.plain.size() - was + after.plain.size() - now
 }
 
@@ -116,7 +116,7 @@ pub fn candidates(before: Voice, after: Voice) -> List<Pairing> {
   }
 
   // What looks like an ornament in one take may be the tune in the other.
-  if before.has_ornament(0, before.size()) or after.has_ornament(0, after.size()) {
+  if before.has_set_aside(0, before.size()) or after.has_set_aside(0, after.size()) {
     found.push(by_alignment(before.played, after.played))
   }
 
@@ -211,16 +211,16 @@ fn as_played(before: Outline, after: Outline, pair: Pair) -> Pair {
   Pair { before: before.positions[pair.before], after: after.positions[pair.after] }
 }
 
-// An ornament that both takes have says nothing about their tempo or rhythm.
-pub fn is_shared_ornament(before: Voice, after: Voice, pair: Pair) -> Bool {
-  before.is_ornament(pair.before)
-    and after.is_ornament(pair.after)
+// A figure that both takes have says nothing about their tempo or rhythm.
+pub fn is_shared_figure(before: Voice, after: Voice, pair: Pair) -> Bool {
+  before.is_set_aside(pair.before)
+    and after.is_set_aside(pair.after)
     and before.is_stroke(pair.before) == after.is_stroke(pair.after)
 }
 
 // A lone tremolo keeps its strokes, since nothing else gives it a tempo.
 fn Pairing.without_ornaments(self, before: Voice, after: Voice) -> Pairing {
-  pairs = @pairs.filter(pair => not is_shared_ornament(before, after, pair))
+  pairs = @pairs.filter(pair => not is_shared_figure(before, after, pair))
   if pairs.size < 2 { self } else { Pairing { pairs, shift: @shift } }
 }
 
@@ -277,7 +277,7 @@ fn repeated_notes(before: Voice, after: Voice, stretch: Stretch, pace: F64) -> L
     j = nearest(now, was[i])
     if j == 0 or j == now.size - 1 or nearest(was, now[j]) != i { continue }
     pair = Pair { before: from.before + i, after: from.after + j }
-    if not is_shared_ornament(before, after, pair) { pairs.push(pair) }
+    if not is_shared_figure(before, after, pair) { pairs.push(pair) }
   }
 
   pairs

@@ -52,7 +52,7 @@ fn Comparison.best_merge(self, stretches: [Stretch], first: Int) -> Merge? {
   var merges = List<Merge>(), notes_were = 0, gaps_were = 0
   for last in first..stretches.size {
     span = Stretch { from: stretches[first].from, to: stretches[last].to }
-    if span.shared() > widest_merge or @has_known_ornament(span) { break }
+    if span.shared() > widest_merge or @has_set_aside(span) { break }
     (notes_here, gaps_here) = @cost([stretches[last]])
     notes_were += notes_here
     gaps_were += gaps_here
@@ -102,9 +102,9 @@ fn Comparison.cost(self, stretches: [Stretch]) -> (Int, Int) {
 }
 
 // Each of these is listed by itself.
-fn Comparison.has_known_ornament(self, span: Stretch) -> Bool {
-  @before.has_ornament(span.from.before + 1, span.to.before)
-    or @after.has_ornament(span.from.after + 1, span.to.after)
+fn Comparison.has_set_aside(self, span: Stretch) -> Bool {
+  @before.has_set_aside(span.from.before + 1, span.to.before)
+    or @after.has_set_aside(span.from.after + 1, span.to.after)
 }
 
 // Extra notes among quick strokes may be a short tremolo on each key.
