@@ -112,7 +112,7 @@ pub fn candidates(before: Voice, after: Voice) -> List<Pairing> {
   // This is the likeliest, unless it has one take start in the middle of the other's tremolo.
   if by_endings(before.played, after.played) is some(all) {
     is_split = before.is_stroke(all.pairs[0].before) or after.is_stroke(all.pairs[0].after)
-    found.insert(if is_split { found.size } else { 0 }, all.without_ornaments(before, after))
+    found.insert(if is_split { found.size } else { 0 }, all.without_shared_figures(before, after))
   }
 
   // What looks like an ornament in one take may be the tune in the other.
@@ -218,9 +218,13 @@ pub fn is_shared_figure(before: Voice, after: Voice, pair: Pair) -> Bool {
     and before.is_stroke(pair.before) == after.is_stroke(pair.after)
 }
 
-// A lone tremolo keeps its strokes, since nothing else gives it a tempo.
-fn Pairing.without_ornaments(self, before: Voice, after: Voice) -> Pairing {
-  pairs = @pairs.filter(pair => not is_shared_figure(before, after, pair))
+// Leaves the figures that both takes have unpaired, as the pairings of their plain outlines do.
+fn Pairing.without_shared_figures(self, before: Voice, after: Voice) -> Pairing {
+  @thinned_to(@pairs.filter(pair => not is_shared_figure(before, after, pair)))
+}
+
+// It takes two pairs to give a tempo. So a take that's only one tremolo keeps its strokes paired.
+fn Pairing.thinned_to(self, take pairs: List<Pair>) -> Pairing {
   if pairs.size < 2 { self } else { Pairing { pairs, shift: @shift } }
 }
 
@@ -243,8 +247,7 @@ fn Pairing.at_first_strokes(self, before: Voice, after: Voice) -> Pairing {
     last = pair
   }
 
-  // A lone tremolo keeps its strokes, since nothing else gives it a tempo.
-  if pairs.size < 2 { self } else { Pairing { pairs, shift: @shift } }
+  @thinned_to(pairs)
 }
 
 // One take starts at this pair, which may be inside the other's tremolo. If no note comes before
