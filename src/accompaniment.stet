@@ -13,7 +13,7 @@ pub type Change = same | notes | rhythm
 
 // `b` is `a` in some key, with its presses and releases at `times / over` of their times, to within
 // a millisecond.
-spec fn is_copy(a: Phrase, b: Phrase, times: Int, over: Int) -> Bool {
+spec fn copies_notes(a: Phrase, b: Phrase, times: Int, over: Int) -> Bool {
   times > 0 and over > 0 and a.notes.size == b.notes.size and every at, was in a.notes {
     now = b.notes[at]
     now.key - was.key == b.notes[0].key - a.notes[0].key
@@ -29,7 +29,7 @@ spec fn is_scaled(was: Int, now: Int, times: Int, over: Int) -> Bool {
 
 pub spec fn Change.spares_replays(self, before: Melody, after: Melody) -> Bool {
   every times: Int, over: Int {
-    if is_copy(before.phrase, after.phrase, times, over) { self == :same }
+    if copies_notes(before.phrase, after.phrase, times, over) { self == :same }
   }
 }
 
@@ -38,7 +38,7 @@ pub fn compare(before: Melody, after: Melody, found: Pairing) -> Change {
   claim result.spares_replays(before, after)
 
   // Chords and sweeps don't follow the tempo, so a replay's voices may have been split another way.
-  if is_replay(before.phrase, after.phrase) { return :same }
+  if is_replay_with_releases(before.phrase, after.phrase) { return :same }
 
   // An ornament that both takes begin with isn't paired, but no opening has come or gone.
   (old_tune, new_tune) = (before.voice.played.notes, after.voice.played.notes)
@@ -83,9 +83,9 @@ fn has_moved(old_tune: [Note], new_tune: [Note], tempo: Scale, was: Int, now: In
 
 // Every press and release is the same interval away, and as far through the phrase, give or take
 // rounding. Grouping asks less, but how long a key is held can make it the accompaniment.
-fn is_replay(a: Phrase, b: Phrase) -> Bool {
+fn is_replay_with_releases(a: Phrase, b: Phrase) -> Bool {
   claim every times: Int, over: Int {
-    if is_copy(a, b, times, over) { result }
+    if copies_notes(a, b, times, over) { result }
   }
 
   if not have_same_keys(a.notes, b.notes, b.notes[0].key - a.notes[0].key) { return false }
@@ -96,7 +96,7 @@ fn is_replay(a: Phrase, b: Phrase) -> Bool {
     else panic("a phrase has a note")
   for at in 0..was.size {
     prove every times: Int, over: Int {
-      if is_copy(a, b, times, over) {
+      if copies_notes(a, b, times, over) {
         (was[at] * now[last] - now[at] * was[last]).abs() <= 2 * was[last] and now[last] >= 0
       }
     } by {
@@ -138,7 +138,10 @@ proof fn time_is_copied(
   times: Int,
   over: Int,
 ) {
-  require is_copy(a, b, times, over), are_times_of(was, a), are_times_of(now, b), 0 <= at < was.size
+  require copies_notes(a, b, times, over),
+    are_times_of(was, a),
+    are_times_of(now, b),
+    0 <= at < was.size
   claim is_scaled(was[at], now[at], times, over)
 }
 

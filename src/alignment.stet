@@ -7,7 +7,7 @@ import ./outline { Outline }
 
 // The most notes in a row that can be added, as in a trill, or added before the first note.
 pub const longest_ornament = 24
-const longest_lead_in = 12
+const most_skipped_first = 12
 
 // A melody may start later than that in the other, if this many of its first notes show where.
 // They often agree by chance, so it also has to score this share of what an exact repeat would.
@@ -115,8 +115,8 @@ pub fn find_restart(tune: Outline) -> Int? {
 
 fn first_links(before: Outline, after: Outline) -> List<Link> {
   var links = List<Link>()
-  for i in 0..min(before.size(), longest_lead_in + 1) {
-    for j in 0..min(after.size(), reach(i, longest_lead_in) + 1) {
+  for i in 0..min(before.size(), most_skipped_first + 1) {
+    for j in 0..min(after.size(), reach(i, most_skipped_first) + 1) {
       cost = skip_cost(before.weight(0, i), after.weight(0, j), changed_edge_cost)
       links.push(first_link(before, after, Pair { before: i, after: j }, cost))
     }

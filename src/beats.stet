@@ -9,7 +9,7 @@ import ./voice { Voice }
 
 // The most notes that can be fitted after each of the tune's, and before its first.
 const most_fitted = 7
-const longest_lead_in = 3
+const most_fitted_first = 3
 
 // A note is on its beat if it's out by at most this share of the time from the last that was.
 const slack = 0.15
@@ -35,13 +35,13 @@ pub fn align(before: Voice, after: Voice) -> Alignment? {
 type Search { tune: read Outline, whole: read Voice, decorated: read Outline, longest: Int }
 
 fn find_in(tune: Outline, decorated: Voice) -> Alignment? {
-  if decorated.size() < tune.size() or tune.size() <= longest_lead_in { return none }
+  if decorated.size() < tune.size() or tune.size() <= longest_change { return none }
   longest = List.filled_by(tune.size(), at => ornaments.length_of(tune.notes, at)).max()
     else panic("an outline has notes")
   search = Search { tune, whole: decorated, decorated: decorated.played, longest }
 
   // The tune may also start after a run.
-  var firsts = List.filled_by(longest_lead_in + 1, at => at)
+  var firsts = List.filled_by(most_fitted_first + 1, at => at)
   firsts.push_unique(decorated.plain.positions[0])
   firsts
     .flat_map(first => search.paces(first).filter_map(pace => search.follow(first, pace)))

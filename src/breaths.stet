@@ -83,9 +83,9 @@ spec fn follows_breath(sustain: Pedal, earlier: [Note], next: Note, breath: Int)
   }
 }
 
-// The parts hold the phrase's notes in order, and each but the first is marked.
-spec fn divides(parts: [Phrase], played: [Note]) -> Bool {
-  notes_of(parts) == played and every n, part in parts { part.is_after_breath == (n > 0) }
+// The pieces hold the phrase's notes in order, and each but the first is marked.
+spec fn divides(pieces: [Phrase], played: [Note]) -> Bool {
+  notes_of(pieces) == played and every n, piece in pieces { piece.is_after_breath == (n > 0) }
 }
 
 // Divides the phrase at each gap that has no key down, is long enough, and has the pedal up in it.
@@ -149,16 +149,16 @@ fn pieces_of(stretches: [Phrase]) -> List<Phrase> {
   pieces
 }
 
-fn extend_last(edit parts: List<Phrase>, more: [Note]) {
-  claim notes_of(parts) == notes_of(old parts) + more
-  claim parts[parts.size - 1].notes == (old parts)[parts.size - 1].notes + more
-  claim parts.size == (old parts).size and every n, part in parts {
-    parts[..n] == (old parts)[..n]
-      and part.notes[0] == (old parts)[n].notes[0]
-      and part.is_after_breath == (old parts)[n].is_after_breath
+fn extend_last(edit pieces: List<Phrase>, more: [Note]) {
+  claim notes_of(pieces) == notes_of(old pieces) + more
+  claim pieces[pieces.size - 1].notes == (old pieces)[pieces.size - 1].notes + more
+  claim pieces.size == (old pieces).size and every n, piece in pieces {
+    pieces[..n] == (old pieces)[..n]
+      and piece.notes[0] == (old pieces)[n].notes[0]
+      and piece.is_after_breath == (old pieces)[n].is_after_breath
   }
 
-  parts[parts.size - 1].notes.extend(more)
+  pieces[pieces.size - 1].notes.extend(more)
 }
 
 // Marks each stretch that starts a tune again, and the earliest one that it matches.

@@ -5,7 +5,7 @@ import ./accompaniment
 import ./alignment { Pair, misfit }
 import ./melody { Melody }
 import ./ornaments { sweep_share }
-import ./pairing { Pairing, Stretch, noticeable, same_tempo }
+import ./pairing { Pairing, Segment, noticeable, same_tempo }
 import ./voice { Voice }
 
 pub type EditKind = ornament | restart | notes
@@ -131,7 +131,7 @@ fn account_of(before: Melody, after: Melody, found: Pairing) -> Differences {
   claim result.are_true_of(before, after)
 
   (was, now) = (before.voice, after.voice)
-  stretches = found.stretches(was, now)
+  segments = found.segments(was, now)
   comparison = Comparison {
     before: was,
     after: now,
@@ -139,11 +139,11 @@ fn account_of(before: Melody, after: Melody, found: Pairing) -> Differences {
     pace: found.pace(was, now),
   }
 
-  steps = stretches.flat_map(stretch => comparison.steps_of(stretch))
+  steps = segments.flat_map(segment => comparison.steps_of(segment))
   Differences {
     shift: found.shift,
     speed: 1.0 / comparison.pace,
-    edits: comparison.edits_along(stretches),
+    edits: comparison.edits_along(segments),
     longer: steps.filter(step => comparison.growth(step) > noticeable).map(step => step.from.after),
     shorter: steps
       .filter(step => comparison.growth(step) < 1.0 / noticeable)
@@ -153,41 +153,41 @@ fn account_of(before: Melody, after: Melody, found: Pairing) -> Differences {
 }
 
 // Returns the steps from one note to the next that both melodies have, even if the keys differ.
-fn Comparison.steps_of(self, stretch: Stretch) -> List<Stretch> {
-  rest = stretch.past_tremolo(@before, @after)
+fn Comparison.steps_of(self, segment: Segment) -> List<Segment> {
+  rest = segment.past_tremolo(@before, @after)
   if rest.removed() != rest.added() { return [] }
   List
-    .filled_by(rest.added() + 1, n => Stretch {
-      from: if n == 0 { stretch.from } else { rest.from.moved(n) },
+    .filled_by(rest.added() + 1, n => Segment {
+      from: if n == 0 { segment.from } else { rest.from.moved(n) },
       to: rest.from.moved(n + 1),
     })
     .filter(step => @is_inside(step) and not pairing.is_shared_figure(@before, @after, step.from))
 }
 
-fn Comparison.is_inside(self, stretch: Stretch) -> Bool {
-  stretch.from.after >= 0 and stretch.to.after < @after.size()
+fn Comparison.is_inside(self, segment: Segment) -> Bool {
+  segment.from.after >= 0 and segment.to.after < @after.size()
 }
 
-// Returns how many times longer the stretch has become, once the new tempo is allowed for.
-fn Comparison.growth(self, stretch: Stretch) -> F64 {
+// Returns how many times longer the segment has become, once the new tempo is allowed for.
+fn Comparison.growth(self, segment: Segment) -> F64 {
   slack = @after.plain.pulse / 8.0
-  was = F64(@before.played.time_between(stretch.from.before, stretch.to.before)) * @pace
-  (F64(@after.played.time_between(stretch.from.after, stretch.to.after)) + slack) / (was + slack)
+  was = F64(@before.played.time_between(segment.from.before, segment.to.before)) * @pace
+  (F64(@after.played.time_between(segment.from.after, segment.to.after)) + slack) / (was + slack)
 }
 
-fn Comparison.edits_along(self, stretches: [Stretch]) -> List<Edit> {
-  proved require pairing.run_end_to_end(stretches, @before, @after)
+fn Comparison.edits_along(self, segments: [Segment]) -> List<Edit> {
+  proved require pairing.run_end_to_end(segments, @before, @after)
   claim @rewrites(result, 0, 0, @before.size(), @after.size())
 
   var edits = List<Edit>()
-  for at, stretch in stretches {
+  for at, segment in segments {
     invariant if at == 0 {
       edits.is_empty()
     } else {
-      @rewrites(edits, 0, 0, stretches[at - 1].to.before, stretches[at - 1].to.after)
+      @rewrites(edits, 0, 0, segments[at - 1].to.before, segments[at - 1].to.after)
     }
 
-    more = @edits_of(stretch)
+    more = @edits_of(segment)
     proof edits_compose(@halfway(0, 0), edits, more)
     edits.append(more)
   }
@@ -195,46 +195,46 @@ fn Comparison.edits_along(self, stretches: [Stretch]) -> List<Edit> {
   edits
 }
 
-// Lists the edits from the stretch's first pair up to its second.
-fn Comparison.edits_of(self, stretch: Stretch) -> List<Edit> {
-  spec lead = Int(stretch.from.after < 0)
+// Lists the edits from the segment's first pair up to its second.
+fn Comparison.edits_of(self, segment: Segment) -> List<Edit> {
+  spec lead = Int(segment.from.after < 0)
   claim @rewrites(
     result,
-    stretch.from.before + lead,
-    stretch.from.after + lead,
-    stretch.to.before,
-    stretch.to.after,
+    segment.from.before + lead,
+    segment.from.after + lead,
+    segment.to.before,
+    segment.to.after,
   )
 
-  from = stretch.from
-  if from.after < 0 { return @edits_in(stretch, stretch) }
-  paired = Stretch { from: from.moved(-1), to: from.moved(1) }
-  rest = stretch.past_tremolo(@before, @after)
-  strokes = @edits_in(Stretch { from, to: rest.from.moved(1) }, stretch)
+  from = segment.from
+  if from.after < 0 { return @edits_in(segment, segment) }
+  paired = Segment { from: from.moved(-1), to: from.moved(1) }
+  rest = segment.past_tremolo(@before, @after)
+  strokes = @edits_in(Segment { from, to: rest.from.moved(1) }, segment)
   tremolo = strokes.map(change => Edit { ..change, kind: :ornament })
-  (own, others) = (@edits_in(paired, stretch), @edits_in(rest, stretch))
+  (own, others) = (@edits_in(paired, segment), @edits_in(rest, segment))
   proof kind_is_ignored(@halfway(from.before + 1, from.after + 1), strokes, tremolo)
   proof edits_compose(@halfway(from.before, from.after), own, tremolo)
   proof edits_compose(@halfway(from.before, from.after), own + tremolo, others)
   own + tremolo + others
 }
 
-// The stretch may be only a part of `whole`, which runs from one pair to the next.
-fn Comparison.edits_in(self, stretch: Stretch, whole: Stretch) -> List<Edit> {
+// The segment may be only a part of `whole`, which runs from one pair to the next.
+fn Comparison.edits_in(self, segment: Segment, whole: Segment) -> List<Edit> {
   claim @rewrites(
     result,
-    stretch.from.before + 1,
-    stretch.from.after + 1,
-    stretch.to.before,
-    stretch.to.after,
+    segment.from.before + 1,
+    segment.from.after + 1,
+    segment.to.before,
+    segment.to.after,
   )
 
-  (i, j) = (stretch.from.before + 1, stretch.from.after + 1)
-  removed = @before.played.notes[i..stretch.to.before].map(note => note.key + @shift)
-  added = @after.played.notes[j..stretch.to.after].map(note => Int(note.key))
+  (i, j) = (segment.from.before + 1, segment.from.after + 1)
+  removed = @before.played.notes[i..segment.to.before].map(note => note.key + @shift)
+  added = @after.played.notes[j..segment.to.after].map(note => Int(note.key))
   spec was_keys = keys_of(@before, @shift)
   spec now_keys = keys_of(@after, 0)
-  prove removed == was_keys[i..stretch.to.before] and added == now_keys[j..stretch.to.after]
+  prove removed == was_keys[i..segment.to.before] and added == now_keys[j..segment.to.after]
   if removed == added { return [] }
 
   // An alignment may skip a note whose key is right, but that's no change of key.
@@ -249,21 +249,21 @@ fn Comparison.edits_in(self, stretch: Stretch, whole: Stretch) -> List<Edit> {
   }
 
   proof trimmed_edit_rewrites(
-    was_keys, now_keys, i, j, stretch.to.before, stretch.to.after, head, tail, change,
+    was_keys, now_keys, i, j, segment.to.before, segment.to.after, head, tail, change,
   )
   if change.removed.is_empty() or change.added.is_empty() {
     known = if change.added.is_empty() {
-      known_kind(@before, i + head, stretch.to.before - tail)
+      known_kind(@before, i + head, segment.to.before - tail)
     } else {
-      known_kind(@after, j + head, stretch.to.after - tail)
+      known_kind(@after, j + head, segment.to.after - tail)
     }
 
-    return [Edit { ..change, kind: known else @kind_by_timing(stretch, whole) }]
+    return [Edit { ..change, kind: known else @kind_by_timing(segment, whole) }]
   }
 
   // An ornament that has little to do with what stood in its place isn't a change to that.
-  was = known_kind(@before, i, stretch.to.before) else :notes
-  now = known_kind(@after, j, stretch.to.after) else :notes
+  was = known_kind(@before, i, segment.to.before) else :notes
+  now = known_kind(@after, j, segment.to.after) else :notes
   is_alike = (head + tail) * 2 >= max(removed.size, added.size)
   if is_alike or (was != :ornament and now != :ornament) { return [change] }
   [Edit { at: j, removed, added: [], kind: was }, Edit { at: j, removed: [], added, kind: now }]
@@ -292,15 +292,15 @@ fn breaks_off_at(tune: Voice, at: Int) -> Bool {
   opening.size >= 2 and rest.starts_with(opening)
 }
 
-fn Comparison.kind_by_timing(self, stretch: Stretch, whole: Stretch) -> EditKind {
-  if stretch.removed() > 0 and stretch.added() > 0 { return :notes }
+fn Comparison.kind_by_timing(self, segment: Segment, whole: Segment) -> EditKind {
+  if segment.removed() > 0 and segment.added() > 0 { return :notes }
 
   // Ornaments are fitted into the time that was already there.
   if @is_inside(whole) {
     return if misfit(@growth(whole), 1.0) <= noticeable { :ornament } else { :notes }
   }
 
-  (tune, from, to, plain_pulse) = if stretch.added() > 0 {
+  (tune, from, to, plain_pulse) = if segment.added() > 0 {
     (@after, whole.from.after, whole.to.after, @before.plain.pulse * @pace)
   } else {
     (@before, whole.from.before, whole.to.before, @after.plain.pulse / @pace)

@@ -188,7 +188,7 @@ fn is_patchy(model: Outline, attempt: Outline, found: Alignment) -> Bool {
     return false
   }
 
-  steps = pairing.stretches_between(found.pairs)
+  steps = pairing.segments_between(found.pairs)
   paces = steps.map(step => {
     F64(attempt.time_between(step.from.after, step.to.after) + 1)
       / F64(model.time_between(step.from.before, step.to.before) + 1)

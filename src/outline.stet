@@ -79,7 +79,7 @@ fn pulse_of(top: [Note]) -> F64 {
 }
 
 // The notes in `from..to`, as an outline of their own.
-pub fn Outline.part(self, from: Int, to: Int) -> Outline {
+pub fn Outline.slice(self, from: Int, to: Int) -> Outline {
   Outline {
     notes: @notes[from..to],
     positions: @positions[from..to],

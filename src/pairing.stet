@@ -20,38 +20,38 @@ fn Scale.pace(self) -> F64 { F64(@now) / F64(@was) }
 
 // The notes between two pairs. The first pair may be before the start of both melodies, and the
 // second may be past their ends.
-pub data Stretch { from: Pair, to: Pair }
+pub data Segment { from: Pair, to: Pair }
 
-pub fn Stretch.removed(self) -> Int { @to.before - @from.before - 1 }
-pub fn Stretch.added(self) -> Int { @to.after - @from.after - 1 }
-pub fn Stretch.shared(self) -> Int { min(@removed(), @added()) }
+pub fn Segment.removed(self) -> Int { @to.before - @from.before - 1 }
+pub fn Segment.added(self) -> Int { @to.after - @from.after - 1 }
+pub fn Segment.shared(self) -> Int { min(@removed(), @added()) }
 
 // If either take has a tremolo on the first pair, returns what follows its strokes.
-pub fn Stretch.past_tremolo(self, before: Voice, after: Voice) -> Stretch {
+pub fn Segment.past_tremolo(self, before: Voice, after: Voice) -> Segment {
   Pair { before: i, after: j } = @from
   if j < 0 { return self }
   last = Pair { before: i + before.repeats(i, @to.before), after: j + after.repeats(j, @to.after) }
   is_tremolo =
     before.has_set_aside(i + 1, last.before + 1) or after.has_set_aside(j + 1, last.after + 1)
-  if is_tremolo { Stretch { from: last, to: @to } } else { self }
+  if is_tremolo { Segment { from: last, to: @to } } else { self }
 }
 
-// Each stretch starts where the last one ended, from before both melodies to past their ends.
-pub spec fn run_end_to_end(stretches: [Stretch], before: Voice, after: Voice) -> Bool {
-  stretches.first()?.from == Pair { before: -1, after: -1 }
-    and stretches.last()?.to == Pair { before: before.size(), after: after.size() }
-    and every at in 1..stretches.size { stretches[at].from == stretches[at - 1].to }
+// Each segment starts where the last one ended, from before both melodies to past their ends.
+pub spec fn run_end_to_end(segments: [Segment], before: Voice, after: Voice) -> Bool {
+  segments.first()?.from == Pair { before: -1, after: -1 }
+    and segments.last()?.to == Pair { before: before.size(), after: after.size() }
+    and every at in 1..segments.size { segments[at].from == segments[at - 1].to }
 }
 
-pub fn Pairing.stretches(self, before: Voice, after: Voice) -> List<Stretch> {
+pub fn Pairing.segments(self, before: Voice, after: Voice) -> List<Segment> {
   claim run_end_to_end(result, before, after)
 
   past_ends = Pair { before: before.size(), after: after.size() }
-  stretches_between([Pair { before: -1, after: -1 }] + @pairs + [past_ends])
+  segments_between([Pair { before: -1, after: -1 }] + @pairs + [past_ends])
 }
 
-pub fn stretches_between(ends: [Pair]) -> List<Stretch> {
-  List.filled_by(ends.size - 1, at => Stretch { from: ends[at], to: ends[at + 1] })
+pub fn segments_between(ends: [Pair]) -> List<Segment> {
+  List.filled_by(ends.size - 1, at => Segment { from: ends[at], to: ends[at + 1] })
 }
 
 // Counts the notes of both takes that aren't set aside, and aren't paired with the same key.
@@ -67,8 +67,8 @@ pub fn Pairing.pace(self, before: Voice, after: Voice) -> F64 { @scale(before, a
 
 // If most steps agree on a tempo, the rest are left out, so one held note isn't a slower take.
 pub fn Pairing.scale(self, before: Voice, after: Voice) -> Scale {
-  stretches = @stretches(before, after)
-  steps = stretches[1..stretches.size - 1]
+  segments = @segments(before, after)
+  steps = segments[1..segments.size - 1]
 
   // A run may take time of its own.
   without_runs = steps.filter(step => {
@@ -76,7 +76,7 @@ pub fn Pairing.scale(self, before: Voice, after: Voice) -> Scale {
       and not after.has_run(step.from.after + 1, step.to.after)
   })
 
-  timed: [Stretch] = if without_runs.is_empty() { steps } else { without_runs }
+  timed: [Segment] = if without_runs.is_empty() { steps } else { without_runs }
   times = timed
     .map(
       step => (
@@ -260,18 +260,18 @@ fn starts_partway(before: Voice, after: Voice, pair: Pair, first: Pair) -> Bool 
 // Pairs the notes that an outline left out, or that a change of key kept apart.
 fn Pairing.completed(self, before: Voice, after: Voice) -> Pairing {
   pace = @pace(before, after)
-  @filled(before, after, stretch => repeated_notes(before, after, stretch, pace))
-    .filled(before, after, stretch => changed_notes(before, after, stretch))
+  @filled(before, after, segment => repeated_notes(before, after, segment, pace))
+    .filled(before, after, segment => changed_notes(before, after, segment))
 }
 
-fn Pairing.filled(self, before: Voice, after: Voice, find: fn(Stretch) -> List<Pair>) -> Pairing {
-  more = @stretches(before, after).flat_map(stretch => find(stretch))
+fn Pairing.filled(self, before: Voice, after: Voice, find: fn(Segment) -> List<Pair>) -> Pairing {
+  more = @segments(before, after).flat_map(segment => find(segment))
   Pairing { pairs: (@pairs + more).sorted_by(pair => pair.before), shift: @shift }
 }
 
 // Pairs each repeated note with the stroke of a tremolo that falls at the same time.
-fn repeated_notes(before: Voice, after: Voice, stretch: Stretch, pace: F64) -> List<Pair> {
-  Stretch { from, to } = stretch
+fn repeated_notes(before: Voice, after: Voice, segment: Segment, pace: F64) -> List<Pair> {
+  Segment { from, to } = segment
   if from.after < 0 or not (before.may_have_tremolo or after.may_have_tremolo) { return [] }
   was = repeat_times(before, from.before, to.before).map(time => time * pace)
   now = repeat_times(after, from.after, to.after)
@@ -302,12 +302,12 @@ fn nearest(times: [F64], time: F64) -> Int {
 }
 
 // Pairs the changed notes beside an ornament, so that it isn't listed as one of them.
-fn changed_notes(before: Voice, after: Voice, stretch: Stretch) -> List<Pair> {
-  rest = stretch.past_tremolo(before, after)
+fn changed_notes(before: Voice, after: Voice, segment: Segment) -> List<Pair> {
+  rest = segment.past_tremolo(before, after)
   was = before.plain_in(rest.from.before + 1, rest.to.before)
   now = after.plain_in(rest.from.after + 1, rest.to.after)
-  if was.size == stretch.removed() and now.size == stretch.added() { return [] }
+  if was.size == segment.removed() and now.size == segment.added() { return [] }
   size = min(was.size, now.size)
-  (i, j) = if stretch.from.after < 0 { (was.size - size, now.size - size) } else { (0, 0) }
+  (i, j) = if segment.from.after < 0 { (was.size - size, now.size - size) } else { (0, 0) }
   List.filled_by(size, n => Pair { before: was[i + n], after: now[j + n] })
 }

@@ -42,8 +42,8 @@ test "every pairing of any two takes is in order, and inside both" (
   before = Melody(rough_phrase(each(first, first + common, common + first))).voice
   after = Melody(rough_phrase(each(second, second + common, common + second))).voice
   for found in candidates(before, after) {
-    expect found.stretches(before, after)
-      .all(stretch => stretch.removed() >= 0 and stretch.added() >= 0)
+    expect found.segments(before, after)
+      .all(segment => segment.removed() >= 0 and segment.added() >= 0)
   }
 }
 

@@ -17,7 +17,7 @@ pub fn is_repeat(model: Outline, attempt: Outline) -> Bool {
 // As far as the shorter melody goes, they have the same steps and rhythm.
 pub fn start_alike(a: Outline, b: Outline) -> Bool {
   size = min(a.size(), b.size())
-  size >= fewest_notes and is_repeat(a.part(0, size), b.part(0, size))
+  size >= fewest_notes and is_repeat(a.slice(0, size), b.slice(0, size))
 }
 
 // Repeated notes score little, so even an exact later start can fall short in an alignment.
@@ -45,9 +45,9 @@ fn ends_with(whole: Outline, ending: Outline) -> Bool {
 // The notes in `from..to` are followed by the same tune.
 pub fn starts_again(model: Outline, from: Int, to: Int) -> Bool {
   if to > model.size() - fewest_notes { return false }
-  (playing, rest) = (model.part(from, to), model.part(to, min(2 * to - from, model.size())))
+  (playing, rest) = (model.slice(from, to), model.slice(to, min(2 * to - from, model.size())))
   size = min(rest.size(), alignment.late_start_notes)
-  if is_repeat(playing.part(0, size), rest.part(0, size)) { return true }
+  if is_repeat(playing.slice(0, size), rest.slice(0, size)) { return true }
   found = align(playing, rest)
   in_place = found.pairs.count(pair => pair.before == pair.after)
 

@@ -9,12 +9,12 @@ import ./passages { Passage, has_press }
 import ./phrases { Phrase }
 
 // Moves each key up by `shift`, and multiplies each time by `times / over`.
-pub data Change { shift: Int, times: Int, over: Int } where times > 0 and over > 0
+pub data Transform { shift: Int, times: Int, over: Int } where times > 0 and over > 0
 
 // A passage and any replay of it are a phrase each, and are listed under one heading.
 pub spec fn stay_together(found: Index, events: [Event], pause: Int) -> Bool {
-  every original: Passage, replay: Passage, change: Change {
-    if is_replay(events, original, replay, change, pause) {
+  every original: Passage, replay: Passage, transform: Transform {
+    if is_passage_replay(events, original, replay, transform, pause) {
       share_a_section(found, events, original, replay)
     }
   }
@@ -29,33 +29,33 @@ spec fn share_a_section(found: Index, events: [Event], a: Passage, b: Passage) -
 
 // Either may come first. Rounding can make a rest a millisecond longer, and a slower tempo can make
 // it a whole pause. A chord only replays a chord.
-spec fn is_replay(
+spec fn is_passage_replay(
   events: [Event],
   original: Passage,
   replay: Passage,
-  change: Change,
+  transform: Transform,
   pause: Int,
 ) -> Bool {
-  is_copy(events, original, replay, change)
+  copies_events(events, original, replay, transform)
     and original.is_set_off(events, pause)
     and replay.is_set_off(events, pause)
     and not original.has_rest(events, pause - 1)
-    and (change.times <= change.over or not replay.has_rest(events, pause))
+    and (transform.times <= transform.over or not replay.has_rest(events, pause))
     and is_chord(events, original) == is_chord(events, replay)
 }
 
-// `b` has the events of `a` with that change, to within a millisecond.
-spec fn is_copy(events: [Event], a: Passage, b: Passage, change: Change) -> Bool {
+// `b` has the events of `a` with that transform, to within a millisecond.
+spec fn copies_events(events: [Event], a: Passage, b: Passage, transform: Transform) -> Bool {
   distance = b.from - a.from
   a.to <= events.size
     and b.to <= events.size
     and b.to == a.to + distance
     and every j in a.from..a.to {
-      is_moved(events[j].action, events[j + distance].action, change.shift)
+      is_moved(events[j].action, events[j + distance].action, transform.shift)
         and every i in a.from..j {
           was = events[j].time - events[i].time
           now = events[j + distance].time - events[i + distance].time
-          (now * change.over - was * change.times).abs() <= change.over
+          (now * transform.over - was * transform.times).abs() <= transform.over
         }
     }
 }
@@ -85,10 +85,12 @@ pub proof fn follow_from_phrases(night: Log, played: [Phrase], found: Index, pau
   require found.lists(played), groups.keeps_replays_together(found.positions(), played)
   claim stay_together(found, night.events, pause)
 
-  prove every a: Passage, b: Passage, change: Change {
-    if is_replay(night.events, a, b, change, pause) { share_a_section(found, night.events, a, b) }
+  prove every a: Passage, b: Passage, transform: Transform {
+    if is_passage_replay(night.events, a, b, transform, pause) {
+      share_a_section(found, night.events, a, b)
+    }
   } by {
-    both_stand_alone(night, a, b, change, pause)
-    copies_share_a_section(night, played, found, a, b, change)
+    both_stand_alone(night, a, b, transform, pause)
+    copies_share_a_section(night, played, found, a, b, transform)
   }
 }

@@ -9,7 +9,7 @@ const widest_merge = 32
 // A new tempo could also undo a merge, so there's a limit.
 const most_rounds = 8
 
-// Pairs that can stand in for those inside the stretches up to the one at `last`.
+// Pairs that can stand in for those inside the segments up to the one at `last`.
 data Merge { pairs: List<Pair>, last: Int, saving: (Int, Int) }
 
 fn simplified(before: Voice, after: Voice, take found: Pairing) -> Pairing {
@@ -31,15 +31,15 @@ fn simplified(before: Voice, after: Voice, take found: Pairing) -> Pairing {
 }
 
 fn Comparison.merged(self, found: Pairing) -> Pairing {
-  stretches = found.stretches(@before, @after)
+  segments = found.segments(@before, @after)
   var pairs = List<Pair>(), at = 0
-  while at < stretches.size {
-    if @best_merge(stretches, at) is some(merge) {
+  while at < segments.size {
+    if @best_merge(segments, at) is some(merge) {
       pairs.extend(merge.pairs)
       at = merge.last
     }
 
-    if at < stretches.size - 1 { pairs.push(stretches[at].to) }
+    if at < segments.size - 1 { pairs.push(segments[at].to) }
     at += 1
   }
 
@@ -47,18 +47,18 @@ fn Comparison.merged(self, found: Pairing) -> Pairing {
 }
 
 // Tries each span from the difference at `first` to a later one, with all its extra notes together.
-fn Comparison.best_merge(self, stretches: [Stretch], first: Int) -> Merge? {
-  if @cost([stretches[first]]) == (0, 0) { return none }
+fn Comparison.best_merge(self, segments: [Segment], first: Int) -> Merge? {
+  if @cost([segments[first]]) == (0, 0) { return none }
   var merges = List<Merge>(), notes_were = 0, gaps_were = 0
-  for last in first..stretches.size {
-    span = Stretch { from: stretches[first].from, to: stretches[last].to }
+  for last in first..segments.size {
+    span = Segment { from: segments[first].from, to: segments[last].to }
     if span.shared() > widest_merge or @has_set_aside(span) { break }
-    (notes_here, gaps_here) = @cost([stretches[last]])
+    (notes_here, gaps_here) = @cost([segments[last]])
     notes_were += notes_here
     gaps_were += gaps_here
     if notes_here == 0 or @may_be_tremolos(span) { continue }
     for pairs in @pairings_from_both_ends(span, notes_were) {
-      (notes_are, gaps_are) = @cost(pairing.stretches_between([span.from] + pairs + [span.to]))
+      (notes_are, gaps_are) = @cost(pairing.segments_between([span.from] + pairs + [span.to]))
       saving = (notes_were - notes_are, gaps_were - gaps_are)
       if saving > (0, 0) { merges.push(Merge { pairs, last, saving }) }
     }
@@ -69,7 +69,7 @@ fn Comparison.best_merge(self, stretches: [Stretch], first: Int) -> Merge? {
 
 // Lists the ways to pair some of the span's notes from its start and the rest from its end, where
 // their keys agree. It leaves out any that has more than `most_unpaired` notes to list.
-fn Comparison.pairings_from_both_ends(self, span: Stretch, most_unpaired: Int) -> List<List<Pair>> {
+fn Comparison.pairings_from_both_ends(self, span: Segment, most_unpaired: Int) -> List<List<Pair>> {
   (shared, longer) = (span.shared(), max(span.removed(), span.added()))
   from_start = List.filled_by(shared, n => span.from.moved(n + 1))
   from_end = List.filled_by(shared, n => span.to.moved(n - shared))
@@ -92,23 +92,23 @@ fn Comparison.agrees(self, pair: Pair) -> Bool {
 }
 
 // Counts the notes that would be listed, and then the places where notes come or go.
-fn Comparison.cost(self, stretches: [Stretch]) -> (Int, Int) {
-  listed = stretches.sum(stretch => {
-    mistimed = @steps_of(stretch).count(step => misfit(@growth(step), 1.0) > noticeable)
-    max(stretch.removed(), stretch.added()) + mistimed
+fn Comparison.cost(self, segments: [Segment]) -> (Int, Int) {
+  listed = segments.sum(segment => {
+    mistimed = @steps_of(segment).count(step => misfit(@growth(step), 1.0) > noticeable)
+    max(segment.removed(), segment.added()) + mistimed
   })
 
-  (listed, stretches.count(stretch => stretch.removed() != stretch.added()))
+  (listed, segments.count(segment => segment.removed() != segment.added()))
 }
 
 // Each of these is listed by itself.
-fn Comparison.has_set_aside(self, span: Stretch) -> Bool {
+fn Comparison.has_set_aside(self, span: Segment) -> Bool {
   @before.has_set_aside(span.from.before + 1, span.to.before)
     or @after.has_set_aside(span.from.after + 1, span.to.after)
 }
 
 // Extra notes among quick strokes may be a short tremolo on each key.
-fn Comparison.may_be_tremolos(self, span: Stretch) -> Bool {
+fn Comparison.may_be_tremolos(self, span: Segment) -> Bool {
   if span.removed() > span.added() {
     return @before.has_restrike(span.from.before + 1, span.to.before)
   }

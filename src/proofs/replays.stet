@@ -1,14 +1,14 @@
 // Why a replay in the log is a replay among the phrases.
 part of replays
 
-proof fn both_stand_alone(night: Log, a: Passage, b: Passage, change: Change, pause: Int) {
+proof fn both_stand_alone(night: Log, a: Passage, b: Passage, transform: Transform, pause: Int) {
   spec events = night.events
 
-  require is_replay(events, a, b, change, pause)
+  require is_passage_replay(events, a, b, transform, pause)
 
   claim a.stands_alone(events, pause) and b.stands_alone(events, pause)
 
-  if change.times <= change.over {
+  if transform.times <= transform.over {
     prove every first: Int, last: Int {
       if b.rests(events, first, last)
           and has_press(events, b.from, first + 1)
@@ -16,7 +16,7 @@ proof fn both_stand_alone(night: Log, a: Passage, b: Passage, change: Change, pa
         a.has_rest(events, events[last].time - events[first].time - 1)
       }
     } by {
-      rest_was_in_original(events, a, b, change, first, last)
+      rest_was_in_original(events, a, b, transform, first, last)
     }
   }
 }
@@ -26,11 +26,11 @@ proof fn rest_was_in_original(
   events: [Event],
   a: Passage,
   b: Passage,
-  change: Change,
+  transform: Transform,
   first: Int,
   last: Int,
 ) {
-  require is_copy(events, a, b, change), change.times <= change.over
+  require copies_events(events, a, b, transform), transform.times <= transform.over
   require b.rests(events, first, last),
     has_press(events, b.from, first + 1),
     has_press(events, last, b.to)
@@ -40,7 +40,7 @@ proof fn rest_was_in_original(
   distance = b.from - a.from
   (i, j) = (first - distance, last - distance)
   prove every at in b.from..b.to {
-    is_moved(events[at - distance].action, events[at].action, change.shift)
+    is_moved(events[at - distance].action, events[at].action, transform.shift)
   }
 
   prove every at in a.from..a.to {
@@ -55,22 +55,22 @@ proof fn rest_was_in_original(
   faster_is_no_longer(
     events[j].time - events[i].time,
     events[last].time - events[first].time,
-    change,
+    transform,
   )
 }
 
-proof fn faster_is_no_longer(was: Int, now: Int, change: Change) {
-  require was >= 0, change.times <= change.over
-  require now * change.over - was * change.times <= change.over
+proof fn faster_is_no_longer(was: Int, now: Int, transform: Transform) {
+  require was >= 0, transform.times <= transform.over
+  require now * transform.over - was * transform.times <= transform.over
   claim now <= was + 1
 }
 
-proof fn presses_keep_step(events: [Event], a: Passage, b: Passage, change: Change, at: Int) {
-  require is_copy(events, a, b, change), a.from <= at <= a.to
+proof fn presses_keep_step(events: [Event], a: Passage, b: Passage, transform: Transform, at: Int) {
+  require copies_events(events, a, b, transform), a.from <= at <= a.to
   claim presses_before(events, at) - presses_before(events, a.from)
     == presses_before(events, at + (b.from - a.from)) - presses_before(events, b.from)
 
-  if at > a.from { presses_keep_step(events, a, b, change, at - 1) }
+  if at > a.from { presses_keep_step(events, a, b, transform, at - 1) }
 }
 
 // Returns the position of the press that has this number among the passage's.
@@ -132,48 +132,51 @@ proof fn note_is_copied(
   events: [Event],
   a: Passage,
   b: Passage,
-  change: Change,
+  transform: Transform,
   first: Phrase,
   second: Phrase,
   n: Int,
 ) {
-  require is_copy(events, a, b, change), a.became(events, first), b.became(events, second)
+  require copies_events(events, a, b, transform), a.became(events, first), b.became(events, second)
   require 0 <= n < first.notes.size
   claim starts_note(events, a, first, press_of(events, a, n), n)
   claim starts_note(events, b, second, press_of(events, a, n) + (b.from - a.from), n)
 
   note_has_a_press(events, a, first, n)
-  presses_keep_step(events, a, b, change, press_of(events, a, n))
+  presses_keep_step(events, a, b, transform, press_of(events, a, n))
 }
 
 proof fn copies_are_replays(
   night: Log,
   a: Passage,
   b: Passage,
-  change: Change,
+  transform: Transform,
   first: Phrase,
   second: Phrase,
 ) {
   spec events = night.events
 
-  require is_copy(events, a, b, change), is_chord(events, a) == is_chord(events, b)
+  require copies_events(events, a, b, transform), is_chord(events, a) == is_chord(events, b)
   require a.became(events, first), b.became(events, second)
 
   claim groups.replays(first, second) and groups.replays(second, first)
 
-  presses_keep_step(events, a, b, change, a.to)
+  presses_keep_step(events, a, b, transform, a.to)
   span_is_the_passages(night, a, first)
   span_is_the_passages(night, b, second)
   prove every n in 0..first.notes.size {
-    second.notes[n].key == first.notes[n].key + change.shift
-      and (groups.offset(second, n) * change.over - groups.offset(first, n) * change.times).abs()
-        <= change.over
+    second.notes[n].key == first.notes[n].key + transform.shift
+      and (
+        groups.offset(second, n) * transform.over - groups.offset(first, n) * transform.times
+      ).abs() <= transform.over
   } by {
-    note_is_copied(events, a, b, change, first, second, 0)
-    note_is_copied(events, a, b, change, first, second, n)
+    note_is_copied(events, a, b, transform, first, second, 0)
+    note_is_copied(events, a, b, transform, first, second, n)
   }
 
-  groups.higher_or_faster_is_a_replay(first, second, change.shift, change.times, change.over)
+  groups.higher_or_faster_is_a_replay(
+    first, second, transform.shift, transform.times, transform.over,
+  )
 }
 
 proof fn copies_share_a_section(
@@ -182,11 +185,11 @@ proof fn copies_share_a_section(
   found: Index,
   a: Passage,
   b: Passage,
-  change: Change,
+  transform: Transform,
 ) {
   spec events = night.events
 
-  require is_copy(events, a, b, change), is_chord(events, a) == is_chord(events, b)
+  require copies_events(events, a, b, transform), is_chord(events, a) == is_chord(events, b)
   require any phrase in played { a.became(events, phrase) }
   require any phrase in played { b.became(events, phrase) }
   require found.lists(played), groups.keeps_replays_together(found.positions(), played)
@@ -195,7 +198,7 @@ proof fn copies_share_a_section(
 
   if played.find_where(phrase => a.became(events, phrase)) is some(i)
       and played.find_where(phrase => b.became(events, phrase)) is some(j) {
-    copies_are_replays(night, a, b, change, played[i], played[j])
+    copies_are_replays(night, a, b, transform, played[i], played[j])
     prove any list in found.positions() { list.has(i) and list.has(j) }
     prove any entries in found.sections() {
       (any entry in entries { entry.phrase == played[i] })
@@ -217,7 +220,7 @@ pub proof fn a_log_can_hold_a_replay(events: [Event]) {
 
   spec original = Passage { from: 0, to: 5 }
   spec replay = Passage { from: 5, to: 10 }
-  claim is_replay(events, original, replay, Change { shift: 2, times: 1, over: 2 }, 1500)
+  claim is_passage_replay(events, original, replay, Transform { shift: 2, times: 1, over: 2 }, 1500)
 }
 
 spec fn is_event(event: Event, time: Int, action: Action) -> Bool {
