@@ -7,7 +7,7 @@ import ./voice { Voice }
 // Timing has to be out by this factor to count, since nobody plays the same way twice.
 pub const noticeable = 1.35
 
-// Two tempos within this factor count as the same.
+// Two tempos within this factor count as the same, so a smaller change isn't listed.
 pub const same_tempo = 1.05
 
 // `shift` is how many semitones higher the second take is. The pairs are in order.

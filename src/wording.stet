@@ -1,12 +1,10 @@
 // Puts times, keys and the differences between takes into words.
 import ./differences { Differences, Edit }
+import ./pairing { same_tempo }
 import ./pitch
 
 // A longer list is cut short, so that a line stays readable.
 const most_listed = 12
-
-// A smaller change of tempo isn't worth a mention.
-const noticeable_percent = 5.0
 
 pub fn clock_time(milliseconds: Int) -> Text {
   seconds = milliseconds / 1000
@@ -50,7 +48,7 @@ fn describe_shift(shift: Int) -> Text {
 
 fn describe_speed(speed: F64) -> Text {
   percent = ((speed - 1.0) * 100.0).abs().round()
-  if percent < noticeable_percent { return "same tempo" }
+  if 1.0 + percent / 100.0 < same_tempo { return "same tempo" }
   "{percent.to_fixed(0)}% {if speed > 1.0 { "faster" } else { "slower" }}"
 }
 

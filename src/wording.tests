@@ -16,6 +16,7 @@ test "a change of key is given in semitones, and of tempo in percent" {
 test "a change of tempo is listed from 5%, and of one note's length from about 35%" {
   expect words(plain, plain, 0, 480) == ["same key, same tempo, same notes and rhythm"]
   expect words(plain, plain, 0, 476) == ["same key, 5% faster, same notes and rhythm"]
+  expect words(plain, plain, 0, 526) == ["same key, 5% slower, same notes and rhythm"]
   expect words(plain, "C4 E4:1.3 G4 A4 G4 D4 E4 C4")[1..] == []
   expect words(plain, "C4 E4:1.42 G4 A4 G4 D4 E4 C4")[1..] == ["lingers on note 2"]
 }
