@@ -2,11 +2,10 @@ import ./index
 import ./log { Log }
 import ./logs { Move, Wait, log_of, log_of_moves }
 import ./notes { Note }
-import ./passages
 import ./playing { AnyTune, jasmine, march, phrase_of, pressed, river, together, tune_of }
 
 fn stretches_in(night: Log, breath: Breath) -> List<Phrase> {
-  passages.phrases_of(night, 1500).flat_map(phrase => stretches_of(phrase, Pedal(night), breath))
+  phrases.of_log(night, 1500).flat_map(phrase => stretches_of(phrase, Pedal(night), breath))
 }
 
 fn sizes(text: Str, breath: Breath = 400) -> List<Int> {
@@ -55,7 +54,7 @@ test "the stretches agree with listening for a breath before each press" (
   breath = each(1, 500, 520, 3000)
   night = log_of_moves(moves)
   played = notes.pair(night)
-  firsts = passages.phrases_of(night, 1500).map(phrase => phrase.notes[0])
+  firsts = phrases.of_log(night, 1500).map(phrase => phrase.notes[0])
   var expected = List<List<Note>>(), heard = 0, keys_up_at = 0
   var is_pedal_down = false, pedal_last_up = 0, time = 0
   for event in night.events {

@@ -1,6 +1,5 @@
 import ./log { Event }
 import ./logs { Move, Wait, log_of, log_of_moves }
-import ./passages
 import ./report
 
 fn take_log(night: Log, phrase: Phrase) -> Text {
@@ -10,7 +9,7 @@ fn take_log(night: Log, phrase: Phrase) -> Text {
 // Prints each of the log's phrases, with semicolons between lines as `log_of` takes them.
 fn printed(text: Str) -> List<Text> {
   night = log_of(text)
-  passages.phrases_of(night, 1500).map(phrase => take_log(night, phrase).lines().join("; "))
+  phrases.of_log(night, 1500).map(phrase => take_log(night, phrase).lines().join("; "))
 }
 
 test "times count from the first press, and only the notes' own lines are kept" {
@@ -63,10 +62,10 @@ test "any phrase reads back as one phrase of the same notes, with its guesses ma
 ) {
   night = log_of_moves(moves)
   pause = each(1, 1500)
-  for phrase in passages.phrases_of(night, pause) {
+  for phrase in phrases.of_log(night, pause) {
     text = take_log(night, phrase)
     lines = text.lines()
-    [copied] = passages.phrases_of(read_back(text), pause) else panic("the phrase was split")
+    [copied] = phrases.of_log(read_back(text), pause) else panic("the phrase was split")
     expect lines.count(line => not line.contains("pedal")) == 2 * phrase.notes.size
     expect copied.notes.size == phrase.notes.size
     for at, note in phrase.notes {
@@ -127,7 +126,7 @@ fn cut_by_hand(night: Log, phrase: Phrase) -> List<(Int, Action)> {
 
 test "a take's lines agree with cutting the log by hand" (moves: List<(Wait, Move)>) {
   night = log_of_moves(moves)
-  for phrase in passages.phrases_of(night, 1500) {
+  for phrase in phrases.of_log(night, 1500) {
     expect lines_of(night, phrase).map(line => (line.time, line.action))
       == cut_by_hand(night, phrase)
   }

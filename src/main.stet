@@ -10,7 +10,6 @@ import ./index
 import ./log { Log, Problem }
 import ./notes
 import ./numbering { TakeName }
-import ./passages
 import ./phrases { Phrase }
 import ./replays
 import ./report
@@ -71,7 +70,7 @@ fn process(night: Log, options: Options) -> Text {
     }
   }
 
-  whole = passages.phrases_of(night, options.pause.ms())
+  whole = phrases.of_log(night, options.pause.ms())
   played = if options.breath is some(time) { breaths.cut(night, whole, time.ms()) } else { whole }
   if options.notes { return report.note_list(played) }
   found = index.build(played)

@@ -103,7 +103,7 @@ test "--notes marks a guessed ending" with scenarios {
 test "any log's notes are printed once each, and its guesses are marked" (moves: List<(Wait, Move)>)
     with scenarios {
   night = log_of_moves(moves)
-  expected = passages.phrases_of(night, 1500).map(phrase => {
+  expected = phrases.of_log(night, 1500).map(phrase => {
     phrase.notes.map(note => "{note.line}{if note.is_guessed { "  ending guessed" } else { "" }}")
   })
 
@@ -138,7 +138,7 @@ test "any log's phrases are printed under their own headings, with their guesses
   moves: List<(Wait, Move)>,
 ) with scenarios {
   night = log_of_moves(moves)
-  found = index.build(passages.phrases_of(night, 1500))
+  found = index.build(phrases.of_log(night, 1500))
   expected = (found.ideas + [found.fragments]).filter(entries => entries.size > 0)
   with_tool(() => {
     printed = index_for(log_of_events(night))

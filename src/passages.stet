@@ -1,4 +1,4 @@
-// Takes a log to its phrases, and says from its events alone which have to become one phrase.
+// Says from a log's events alone which have to become one phrase. Nothing here runs.
 part proofs/passages
 
 import ./log { Event, Log }
@@ -90,22 +90,4 @@ pub spec fn are_phrases_of(played: [Phrase], events: [Event], pause: Int) -> Boo
       any phrase in played { passage.became(events, phrase) }
     }
   }
-}
-
-pub fn phrases_of(night: Log, pause: phrases.Pause) -> List<Phrase> {
-  claim are_notes_of(result.flat_map(phrase => phrase.notes), night.events)
-  claim are_phrases_of(result, night.events, pause)
-  claim phrases.spare_held_pedal(night, result)
-
-  played = notes.pair(night)
-  found = phrases.cut(night, played, pause)
-  prove every passage: Passage {
-    if passage.stands_alone(night.events, pause) {
-      any phrase in found { passage.became(night.events, phrase) }
-    }
-  } by {
-    passage_is_a_phrase(night, played, found, passage, pause)
-  }
-
-  found
 }

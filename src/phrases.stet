@@ -1,6 +1,7 @@
 // Cuts the night's notes into phrases, wherever the keyboard falls silent.
 import ./log { Log }
 import ./notes { Note }
+import ./passages { Passage }
 import ./pedal { Pedal }
 
 // The silence that ends a phrase, in milliseconds.
@@ -11,6 +12,25 @@ pub type Pause = Int where it > 0
 pub data Phrase { notes: List<Note>, is_after_breath: Bool = false } where notes.size > 0
 
 pub fn Phrase.start(self) -> Int { @notes[0].start }
+
+// Pairs the night's presses with their releases, and cuts those notes into phrases.
+pub fn of_log(night: Log, pause: Pause) -> List<Phrase> {
+  claim notes.are_notes_of(result.flat_map(phrase => phrase.notes), night.events)
+  claim passages.are_phrases_of(result, night.events, pause)
+  claim spare_held_pedal(night, result)
+
+  played = notes.pair(night)
+  found = cut(night, played, pause)
+  prove every passage: Passage {
+    if passage.stands_alone(night.events, pause) {
+      any phrase in found { passage.became(night.events, phrase) }
+    }
+  } by {
+    passages.passage_is_a_phrase(night, played, found, passage, pause)
+  }
+
+  found
+}
 
 // A silence is a time with no key down and the pedal up.
 pub fn cut(night: Log, played: [Note], pause: Pause) -> List<Phrase> {

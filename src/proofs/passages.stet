@@ -130,7 +130,7 @@ proof fn edge_is_a_rest(night: Log, played: [Note], passage: Passage, at: Int, p
   }
 }
 
-proof fn passage_is_a_phrase(
+pub proof fn passage_is_a_phrase(
   night: Log,
   played: [Note],
   found: [Phrase],
