@@ -45,6 +45,13 @@ pub type Voice {
     }
   }
 
+  // A grace lasts at most a tenth of a second.
+  claim every at, part in @parts {
+    if part.is_grace {
+      at + 1 < @played.size() and @played.notes[at + 1].start - @played.notes[at].start <= 100
+    }
+  }
+
   // `bare` leaves out those too, and otherwise only a key that's played again.
   claim every at in @bare.positions { @plain.positions.has(at) }
   claim every at in @plain.positions {
