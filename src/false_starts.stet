@@ -18,14 +18,9 @@ pub fn find_whole(tunes: [Melody], at: Int, takes: [Int]) -> Int? {
     return whole
   }
 
-  // Once a short version has stood as a take, playing about as many notes again isn't a false
-  // start.
-  if takes.any(
-    other => brevity.is_most_of(tunes[at].voice.plain.size(), tunes[other].voice.plain)
-  ) {
-    return none
-  }
-
+  // Once a short version has stood as a take, playing about as much again is a take too.
+  notes = tunes[at].voice.plain.size()
+  if takes.any(other => brevity.is_most_of(notes, tunes[other].voice.plain)) { return none }
   if leads_into(tunes, at) is some(next) { return next }
   last = try takes.last()
   if opens(tunes[at], tunes[last]) { last } else { none }

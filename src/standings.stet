@@ -1,15 +1,14 @@
 // Keeps track of what each phrase has turned out to be, while a night is sorted into ideas.
 import ./likeness { near_phrases }
 
-// A short take is `waiting` until a tune carries it on, and shows it to be an `opening`. It has the
-// position of the first such take that it matches, whose standing it shares.
+// The takes that share a wait all have the position of the first, whose standing is theirs too.
 pub type Standing =
-  | tune  // a take that's too long to be only an opening
-  | waiting(Int)
-  | opening
-  | broken_off   // a false start or a stumble
-  | fragment     // too short to compare, and no false start
-  | replay(Int)  // the phrase at this position, played again exactly
+  | tune          // a take that's too long to be only an opening
+  | waiting(Int)  // a short take that no tune has carried on yet
+  | opening       // a short take that a tune carries on
+  | broken_off    // a false start or a stumble
+  | fragment      // too short to compare, and no false start
+  | replay(Int)   // the phrase at this position, played again exactly
 
 // Later phrases are compared with a model. One that broke off is none, or it would draw in every
 // tune that starts the same way.
